@@ -1,0 +1,115 @@
+// The strings as they really are: where each is tied, and what the caretaker has done to it.
+import json { Json }
+import ../senses { Cord, Part, Pulls, Stuck, cord_count, part_count, slack }
+import ./skeleton { Hook, Pose, at_rest, hook_count }
+
+// A push on each joint, from -1 to 1, in the order of Hook.
+pub type Sway = [F64; hook_count]
+
+pub const no_sway: Sway = [0.0; hook_count]
+
+pub type Rig {
+  hooks: [Hook; cord_count],
+  snapped: [Bool; cord_count],
+  tied: [Bool; cord_count],
+  steadied: [Bool; part_count],
+}
+  // Each string has one entry in `hooks`, so it's on exactly one point. No two strings share one.
+  claim every a in 0..cord_count {
+    every b in 0..cord_count { a == b or @hooks[a] != @hooks[b] }
+  }
+
+pub Rig is Json
+
+pub fn Rig.new() -> Rig {
+  Rig {
+    hooks: [:heel, :back_knee, :spine, :brow, :front_knee, :toe, :elbow, :wrist],
+    snapped: [false; cord_count],
+    tied: [false; cord_count],
+    steadied: [false; part_count],
+  }
+}
+
+pub fn Rig.hook(self, cord: Cord) -> Hook { @hooks[Int(cord)] }
+pub fn Rig.is_snapped(self, cord: Cord) -> Bool { @snapped[Int(cord)] }
+pub fn Rig.is_tied(self, cord: Cord) -> Bool { @tied[Int(cord)] }
+pub fn Rig.is_steadied(self, part: Part) -> Bool { @steadied[Int(part)] }
+pub fn Rig.snapped_cords(self) -> List<Cord> { Cord.all.filter(cord => @is_snapped(cord)) }
+
+pub fn Rig.toggle_tie(edit self, cord: Cord) { @tied[Int(cord)] = not @is_tied(cord) }
+pub fn Rig.toggle_steady(edit self, part: Part) { @steadied[Int(part)] = not @is_steadied(part) }
+
+// Moves a string to another hook. The string that was there takes the hook that this one leaves.
+pub fn Rig.rehook(edit self, cord: Cord, hook: Hook) {
+  claim @hook(cord) == hook
+  claim every other: Cord {
+    if other != cord {
+      @hook(other) == if old @hook(other) == hook { old @hook(cord) } else { old @hook(other) }
+    }
+  }
+
+  if @hooks.find(hook) is some(other) { @hooks[other] = @hook(cord) }
+  @hooks[Int(cord)] = hook
+}
+
+pub fn Rig.snap(edit self, hook: Hook) {
+  if @hooks.find(hook) is some(index) { @snapped[index] = true }
+}
+
+// The loose ends are in a tangle, so each new string goes on the hook of another that snapped.
+pub fn Rig.replace_snapped(edit self) {
+  claim every cord: Cord { not @is_snapped(cord) }
+
+  cords = @snapped_cords()
+  for i in 1..cords.size { @rehook(cords[i - 1], @hook(cords[i])) }
+  @snapped = [false; cord_count]
+}
+
+// A string won't budge if it's tied off, or if it leads to a limb that's being held.
+pub fn Rig.is_stuck(self, cord: Cord) -> Bool {
+  @is_tied(cord) or (@is_steadied(@hook(cord).part) and not @is_snapped(cord))
+}
+
+pub fn Rig.stuck(self) -> Stuck {
+  var stuck = [false; cord_count]
+  for i, cord in Cord.all { stuck[i] = @is_stuck(cord) }
+  stuck
+}
+
+// How far the strings really move when the puppet tries these pulls.
+pub fn Rig.allow(self, wanted: Pulls) -> Pulls {
+  claim every cord: Cord {
+    if @is_tied(cord) { result[Int(cord)] == 0 }
+  }
+
+  claim every cord: Cord {
+    result[Int(cord)] == if @is_stuck(cord) { 0 } else { wanted[Int(cord)] }
+  }
+
+  var pulls = slack
+  for i, cord in Cord.all {
+    if not @is_stuck(cord) { pulls[i] = wanted[i] }
+  }
+
+  pulls
+}
+
+// The pose that the body settles in. The more strings are hauled at once, the more it sways, and
+// each limb that's held calms all the others.
+pub fn Rig.pose(self, wanted: Pulls, sway: Sway, clumsiness: F64) -> Pose {
+  claim every hook: Hook {
+    if @is_steadied(hook.part) { result[Int(hook)] == 0.0 }
+  }
+
+  pulls = @allow(wanted)
+  effort = F64(pulls.sum(pull => Int(pull))) / 200.0
+  shake = clumsiness * min(effort, 1.5) / F64(1 + @steadied.count(held => held))
+  var pose = at_rest
+  for i, hook in @hooks {
+    if @is_steadied(hook.part) { continue }
+    lift = if @snapped[i] { 0.0 } else { F64(pulls[i]) / 100.0 }
+    pose[Int(hook)] = (lift + shake * sway[Int(hook)]).clamp(0.0, 1.0)
+  }
+
+  pose
+}
