@@ -1,0 +1,55 @@
+// Trying something new, and being surprised by the result.
+import random { Rng }
+import ../point { Point }
+import ../senses { Cord, Part, Pulls, Stuck, slack }
+import ./hunches { Hunches }
+import ./memory { Doubt, Memories, greatest_doubt }
+import ./plan { Goal, Plan }
+
+// Every string gets this much attention, however useless it seems. The puppet may be wrong.
+const open_mind = 22.0
+
+// Swaying and blending explain a miss of this much, so it's no surprise.
+const everyday_miss = 24.0
+
+// The strings that it's free to pull, and doesn't remember ever pulling.
+pub fn untried_cords(memories: Memories, stuck: Stuck) -> List<Cord> {
+  Cord.all.filter(cord => not stuck[Int(cord)] and not memories.has_tugged(cord))
+}
+
+// A good pull on one string, to see what it does.
+pub fn babble(cord: Cord, edit rng: Rng) -> Pulls {
+  var pulls = slack
+  pulls[Int(cord)] = rng.between(35, 70)
+  pulls
+}
+
+// A variation on a plan. The farther the plan falls short of its goal, the bolder this is.
+pub fn vary(plan: Plan, goal: Goal, hunches: Hunches, stuck: Stuck, edit rng: Rng) -> Pulls {
+  var pulls = plan.pulls
+
+  // It lets out the strings that don't seem to help, so that its gestures get tidier with time.
+  for i, cord in Cord.all {
+    if hunches.effect(cord, goal.part) < open_mind { pulls[i] = pulls[i] / 2 }
+  }
+
+  interest = Cord.all.map(cord => {
+    if stuck[Int(cord)] { 0.0 } else { open_mind + hunches.effect(cord, goal.part).sqrt() * 4.0 }
+  })
+
+  boldness = (10.0 + 0.4 * plan.expected.distance(goal.place)).clamp(10.0, 45.0)
+  for _ in 0..3 {
+    i = rng.weighted(interest) else break
+
+    // A slack string can only be pulled in, so a change that would let it out is turned round.
+    pulls[i] = (F64(pulls[i]) + boldness * rng.normal()).abs().to_int_clamped(0, 100)
+  }
+
+  pulls
+}
+
+// How much farther a part ended up from where it was expected than the pulls can account for.
+pub fn surprise(plan: Plan, part: Part, pulled: Pulls, seen: Point, hunches: Hunches) -> Doubt {
+  allowance = everyday_miss + 1.5 * hunches.shift(part, plan.pulls, pulled)
+  (seen.distance(plan.expected) - allowance).to_int_clamped(0, greatest_doubt)
+}
