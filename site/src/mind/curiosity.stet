@@ -1,4 +1,5 @@
 // Choosing where to practice, when there's no toy to go for.
+import random { Rng }
 import ../point { Point, at }
 import ../senses { Part }
 import ./memory { Memory }
@@ -61,14 +62,21 @@ pub fn take_stock(memories: [Memory], size: F64) -> List<Progress> {
   })
 }
 
-// Picks the patch that has improved most. A `whim` settles a tie, as when nothing has improved.
-pub fn most_improved(stock: [Progress], whim: Size) -> Progress {
+// A position in the stock, which is likelier to be that of a patch where it has much to learn.
+pub fn whim(stock: [Progress], edit rng: Rng) -> Size {
+  weights = stock.map(progress => F64(105 - progress.skill))
+  rng.weighted(weights) else panic("every patch has some weight")
+}
+
+// Picks the patch that has improved most. The one at `tiebreak` wins a tie, as when none has
+// improved.
+pub fn most_improved(stock: [Progress], tiebreak: Size) -> Progress {
   require not stock.is_empty()
 
   claim stock.has(result)
   claim every other in stock { result.gain >= other.gain }
 
-  var best = stock[whim % stock.size]
+  var best = stock[tiebreak % stock.size]
   for progress in stock {
     if progress.gain > best.gain { best = progress }
   }

@@ -1,0 +1,73 @@
+// Making up its mind what to try next.
+import random { Rng }
+import ../body/rig { Sway, no_sway }
+import ../mind/curiosity { Patch }
+import ../mind/experiment
+import ../mind/plan { Goal, plan_reach }
+import ../senses { Cord, slack }
+import ./puppet { Attempt, Puppet, Reach }
+
+pub type Purpose = babble(Cord) | practice(Patch) | wait
+
+// An attempt, and what it's for.
+pub data Intent { purpose: Purpose, attempt: Attempt }
+
+pub fn random_sway(edit rng: Rng) -> Sway {
+  var sway = no_sway
+  for edit push in sway { push = 2.0 * rng.float() - 1.0 }
+  sway
+}
+
+// A try for a goal, or none if it has nothing to go on.
+pub fn reach_for(puppet: Puppet, goal: Goal, is_experiment: Bool, edit rng: Rng) -> Attempt? {
+  claim (result is none) == puppet.memories.all.is_empty()
+  claim if result is some(attempt) {
+    attempt.reach is some(reach)
+      and reach.is_experiment == is_experiment
+      and (is_experiment or attempt.pulls == reach.plan.pulls)
+      and identical(
+        some(reach.plan),
+        plan_reach(puppet.memories.all, goal, puppet.hunches(), puppet.rig.stuck()),
+      )
+  }
+
+  (hunches, stuck) = (puppet.hunches(), puppet.rig.stuck())
+  plan = try plan_reach(puppet.memories.all, goal, hunches, stuck)
+  pulls = if is_experiment {
+    experiment.vary(plan, goal, hunches, stuck, edit rng)
+  } else {
+    plan.pulls
+  }
+
+  Attempt { pulls, sway: random_sway(edit rng), reach: Reach { goal, plan, is_experiment } }
+}
+
+// Left to itself, it tries each string once, and then practices.
+pub fn free_play(puppet: Puppet, edit rng: Rng) -> Intent {
+  claim if result.purpose is :practice(patch) { is_most_improved(patch, puppet) }
+
+  untried = experiment.untried_cords(puppet.memories, puppet.rig.stuck())
+  if rng.choice(untried) is some(cord) {
+    attempt = Attempt { pulls: experiment.babble(cord, edit rng), sway: random_sway(edit rng) }
+    return Intent { purpose: :babble(cord), attempt }
+  }
+
+  stock = curiosity.take_stock(puppet.memories.all, puppet.size())
+  patch = curiosity.most_improved(stock, curiosity.whim(stock, edit rng)).patch
+  goal = Goal { part: patch.part, place: patch.marks(puppet.size())[rng.below(3)] }
+  is_experiment = rng.chance(0.7)
+  attempt = reach_for(puppet, goal, is_experiment, edit rng) else return waiting()
+  Intent { purpose: :practice(patch), attempt }
+}
+
+// With every string stuck and nothing remembered, all that it can do is look at itself.
+fn waiting() -> Intent {
+  Intent { purpose: :wait, attempt: Attempt { pulls: slack, sway: no_sway } }
+}
+
+pub spec fn is_most_improved(patch: Patch, puppet: Puppet) -> Bool {
+  stock = curiosity.take_stock(puppet.memories.all, puppet.size())
+  any chosen in stock {
+    chosen.patch == patch and every other in stock { chosen.gain >= other.gain }
+  }
+}

@@ -1,0 +1,57 @@
+import random
+import ../senses { Part }
+
+fn play(edit puppet: Puppet, tugs: Int, seed: Int) {
+  var rng = random.new(seed)
+  for _ in 0..tugs { _ = puppet.tug(free_play(puppet, edit rng).attempt) }
+}
+
+fn skill(puppet: Puppet, part: Part) -> Int {
+  stock =
+    curiosity.take_stock(puppet.memories.all, puppet.size()).filter(it => it.patch.part == part)
+  stock.sum(it => it.skill) / stock.size
+}
+
+fn right_hunches(puppet: Puppet) -> Int {
+  Cord.all.count(cord => puppet.hunches().part_moved_by(cord) == puppet.rig.hook(cord).part)
+}
+
+test "a newborn tries each free string once before it practices" {
+  var puppet = Puppet(), rng = random.new(1), tried = List<Cord>()
+  puppet.toggle_tie(:green)
+  loop {
+    intent = free_play(puppet, edit rng)
+    :babble(cord) = intent.purpose else break
+    tried.push(cord)
+    _ = puppet.tug(intent.attempt)
+  }
+
+  expect tried.sorted_by(cord => Int(cord)) == Cord.all.filter(cord => cord != :green)
+}
+
+test "a newborn with every string tied off waits, and comes to no harm" {
+  var puppet = Puppet(), rng = random.new(1)
+  for cord in Cord.all { puppet.toggle_tie(cord) }
+  expect free_play(puppet, edit rng).purpose == :wait
+  play(edit puppet, 20, 1)
+  expect puppet.memories.all.all(memory => memory.tug.pulls == slack)
+}
+
+test "left alone, it learns what its strings do, and gets good with every part" {
+  var puppet = Puppet()
+  play(edit puppet, 200, each(1..=3))
+  expect right_hunches(puppet) >= 7
+  expect Part.all.all(part => skill(puppet, part) >= 80)
+}
+
+test "it believes the old wiring until its own tugs show it the new" {
+  var puppet = Puppet()
+  play(edit puppet, 120, each(1..=3))
+  puppet.grow()
+  puppet.replace_snapped()
+  expect puppet.rig.hook(:violet) == :front_knee
+  expect puppet.hunches().part_moved_by(:violet) == Part.hand
+  play(edit puppet, 200, 9)
+  expect puppet.hunches().part_moved_by(:violet) == Part.front_foot
+  expect puppet.hunches().part_moved_by(:teal) == Part.hand
+}
