@@ -5,9 +5,10 @@ import ../mind/curiosity { Patch }
 import ../mind/experiment
 import ../mind/plan { Goal, plan_reach }
 import ../senses { Cord, slack }
+import ./gesture { Gesture }
 import ./puppet { Attempt, Puppet, Reach }
 
-pub type Purpose = babble(Cord) | practice(Patch) | wait
+pub type Purpose = babble(Cord) | practice(Patch) | toy(Gesture) | wait
 
 // An attempt, and what it's for.
 pub data Intent { purpose: Purpose, attempt: Attempt }

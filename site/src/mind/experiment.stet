@@ -9,6 +9,8 @@ import ./plan { Goal, Plan }
 // Every string gets this much attention, however useless it seems. The puppet may be wrong.
 const open_mind = 22.0
 
+const leap_chance = 0.2
+
 // Swaying and blending explain a miss of this much, so it's no surprise.
 const everyday_miss = 24.0
 
@@ -31,6 +33,13 @@ pub fn vary(plan: Plan, goal: Goal, hunches: Hunches, stuck: Stuck, edit rng: Rn
   // It lets out the strings that don't seem to help, so that its gestures get tidier with time.
   for i, cord in Cord.all {
     if hunches.effect(cord, goal.part) < open_mind { pulls[i] = pulls[i] / 2 }
+  }
+
+  // Small changes can circle a goal for ever, so now and then it starts afresh.
+  if rng.chance(leap_chance) {
+    for i, cord in Cord.all {
+      if hunches.effect(cord, goal.part) >= open_mind { pulls[i] = rng.between(0, 100) }
+    }
   }
 
   interest = Cord.all.map(cord => {

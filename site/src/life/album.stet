@@ -1,0 +1,52 @@
+// The album, which keeps the first time that each gesture went right.
+import json { Json }
+import ../body/age { Age }
+import ../body/rig { Rig }
+import ../body/skeleton { Pose }
+import ../point { Point }
+import ../senses { Pulls }
+import ./gesture { Gesture }
+
+// One touch of the toy.
+pub data Frame { pulls: Pulls, pose: Pose }
+pub Frame is Json
+
+pub type Frames = List<Frame> where it.size >= 1
+
+// A photo keeps the body and strings of its day, so it looks the same however the puppet changes.
+pub data Photo {
+  gesture: Gesture,
+  age: Age,
+  rig: Rig,
+  tug_number: Size,
+  toy_place: Point,
+  frames: Frames,
+}
+
+pub Photo is Json
+
+pub type Album { pub readonly photos: List<Photo> }
+  // allow(slow-guard): there are only five gestures.
+  claim every later in 0..@photos.size {
+    every earlier in 0..later { @photos[earlier].gesture != @photos[later].gesture }
+  }
+
+pub Album is Json
+
+pub fn Album.new() -> Album { Album { photos: [] } }
+
+pub fn Album.has(self, gesture: Gesture) -> Bool { @photos.any(photo => photo.gesture == gesture) }
+
+pub fn Album.photo_of(self, gesture: Gesture) -> Photo? {
+  @photos.first_where(photo => photo.gesture == gesture)
+}
+
+// Keeps a photo if it's the first of its gesture, and says whether it was.
+pub fn Album.keep(edit self, photo: Photo) -> Bool {
+  claim result == every kept in old @photos { kept.gesture != photo.gesture }
+  claim identical(@photos, if result { old @photos + [photo] } else { old @photos })
+
+  if @has(photo.gesture) { return false }
+  @photos.push(photo)
+  true
+}

@@ -1,0 +1,110 @@
+// A lesson with a toy: the puppet tries for it, experiments after a miss, and tries again.
+import random { Rng }
+import ../mind/plan { Goal }
+import ../point { Point }
+import ./album { Frame, Photo }
+import ./gesture { Gesture, is_touching }
+import ./intent { Intent, free_play, reach_for }
+import ./puppet { Attempt, Outcome, Puppet }
+
+// After a miss, it experiments this many times before it tries in earnest again.
+const experiments_after_miss = 3
+
+// After this many tugs, or a success, it wanders off to play by itself for a few.
+const attention_span = 14
+const break_length = 3
+
+pub type Lesson {
+  pub readonly gesture: Gesture,
+  pub readonly place: Point,
+
+  // Which of the toy's goals it's going for.
+  pub readonly beat: Size = 0,
+
+  // The touches that it has made in a row, each by following a plan exactly.
+  pub readonly streak: List<Frame> = [],
+  experiments_left: Size = 0,
+  tugs_since_break: Size = 0,
+  break_left: Size = 0,
+}
+
+pub type Verdict = missed | fluke | touched | done(Photo)
+
+pub fn Lesson.new(gesture: Gesture, place: Point) -> Lesson { Lesson { gesture, place } }
+
+pub fn Lesson.goal(self, size: F64) -> Goal {
+  goals = @gesture.goals(@place, size)
+  goals[@beat % goals.size]
+}
+
+// A toy that moves catches its eye again. Touches in the old place no longer count.
+pub fn Lesson.move_toy(edit self, place: Point) {
+  self = Lesson { gesture: @gesture, place, beat: @beat, experiments_left: @experiments_left }
+}
+
+pub fn Lesson.next(edit self, puppet: Puppet, edit rng: Rng) -> Intent {
+  if @break_left > 0 {
+    @break_left -= 1
+    return free_play(puppet, edit rng)
+  }
+
+  attempt = reach_for(puppet, @goal(puppet.size()), @experiments_left > 0, edit rng)
+    else return free_play(puppet, edit rng)
+
+  Intent { purpose: :toy(@gesture), attempt }
+}
+
+// Judges a tug at the toy, which the puppet has just made.
+pub fn Lesson.judge(edit self, puppet: Puppet, attempt: Attempt, outcome: Outcome) -> Verdict {
+  // A lucky experiment never goes in the album, and nor does a miss.
+  claim if result is :done(_) {
+    attempt.reach is some(reach)
+      and not reach.is_experiment
+      and is_touching(
+        outcome.tug.place(old @goal(puppet.size()).part),
+        old @goal(puppet.size()).place,
+        puppet.size(),
+      )
+  }
+
+  goal = @goal(puppet.size())
+  is_touch = is_touching(outcome.tug.place(goal.part), goal.place, puppet.size())
+  is_planned = attempt.reach is some(reach) and not reach.is_experiment
+  @tugs_since_break += 1
+  if is_touch and is_planned { return @add_touch(puppet, outcome) }
+
+  @streak.clear()
+  @experiments_left = if is_touch {
+    0
+  } else if is_planned {
+    experiments_after_miss
+  } else {
+    max(@experiments_left, 1) - 1
+  }
+
+  if not is_touch and @tugs_since_break >= attention_span { @take_break() }
+  if is_touch { :fluke } else { :missed }
+}
+
+fn Lesson.add_touch(edit self, puppet: Puppet, outcome: Outcome) -> Verdict {
+  @streak.push(Frame { pulls: outcome.tug.pulls, pose: outcome.pose })
+  @beat += 1
+  if @streak.size < @gesture.touches { return :touched }
+
+  frames = replace(edit @streak, [])
+  @take_break()
+  if not @gesture.suits(@place, puppet.size()) { return :touched }
+  :done(Photo {
+    gesture: @gesture,
+    age: puppet.age,
+    rig: puppet.rig,
+    tug_number: puppet.tug_count,
+    toy_place: @place,
+    frames,
+  })
+}
+
+fn Lesson.take_break(edit self) {
+  @tugs_since_break = 0
+  @break_left = break_length
+}

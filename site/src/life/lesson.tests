@@ -1,0 +1,77 @@
+import random
+import ../body/rig { no_sway }
+import ../body/skeleton { at_rest }
+import ../mind/plan { Plan }
+import ../point { at }
+import ../senses { Cord, Part, Tug, slack }
+import ./gesture { usual_place }
+import ./puppet { Reach }
+
+// Dangles a toy until its gesture is done, and returns how many tugs that took.
+fn tugs_to_learn(edit puppet: Puppet, gesture: Gesture, seed: Int) -> Int {
+  var rng = random.new(seed), lesson = Lesson(gesture, usual_place(gesture) * puppet.size())
+  for count in 1..=400 {
+    intent = lesson.next(puppet, edit rng)
+    outcome = puppet.tug(intent.attempt)
+    if intent.purpose is not :toy(_) { continue }
+    if lesson.judge(puppet, intent.attempt, outcome) is :done(_) { return count }
+  }
+
+  400
+}
+
+// Judges a made-up tug, in which every part lands just within touch of the goal, or just outside.
+fn judge_try(edit lesson: Lesson, is_hit: Bool, is_experiment: Bool = false) -> Verdict {
+  goal = lesson.goal(Puppet().size())
+  plan = Plan { sources: [0], pulls: slack, expected: goal.place }
+  attempt = Attempt { pulls: slack, sway: no_sway, reach: Reach { goal, plan, is_experiment } }
+  tug = Tug { pulls: slack, seen: [goal.place + at(if is_hit { 18.0 } else { 19.0 }, 0.0); 4] }
+  lesson.judge(Puppet(), attempt, Outcome { tug, pose: at_rest, surprise: 0 })
+}
+
+fn usual_lesson(gesture: Gesture) -> Lesson { Lesson(gesture, usual_place(gesture) * 0.76) }
+
+test "a wave is four planned touches in a row, and a miss or a fluke starts the count again" {
+  var lesson = usual_lesson(:wave)
+  for _ in 0..3 { expect judge_try(edit lesson, true) == :touched }
+  expect judge_try(edit lesson, false) == :missed
+  for _ in 0..3 { expect judge_try(edit lesson, true) == :touched }
+  expect judge_try(edit lesson, true, is_experiment: true) == :fluke
+  for _ in 0..3 { expect judge_try(edit lesson, true) == :touched }
+  expect judge_try(edit lesson, true) is :done(photo) and photo.frames.size == 4
+}
+
+test "a jig changes feet with each touch" {
+  var lesson = usual_lesson(:jig)
+  expect lesson.goal(1.0).part == :front_foot
+  _ = judge_try(edit lesson, true)
+  expect lesson.goal(1.0).part == :back_foot
+}
+
+test "moving the toy starts the count again, and sniffing a high flower is no bow" {
+  var lesson = usual_lesson(:bow)
+  expect judge_try(edit lesson, true) == :touched
+  lesson.move_toy(at(60.0, -245.0))
+  expect lesson.streak.is_empty()
+  for _ in 0..4 { expect judge_try(edit lesson, true) == :touched }
+}
+
+test "a newborn can learn any gesture with no help" {
+  var puppet = Puppet()
+  expect tugs_to_learn(edit puppet, each(Gesture.all), each(1..=3)) < 400
+}
+
+test "steadying the idle limbs, or tying off their strings, at least halves a wave's lesson" {
+  var alone = 0, steadied = 0, tied = 0
+  for seed in 0..12 {
+    var first = Puppet(), second = Puppet(), third = Puppet()
+    for part in [Part.nose, Part.front_foot, Part.back_foot] { second.toggle_steady(part) }
+    for cord in Cord.all[..6] { third.toggle_tie(cord) }
+    alone += tugs_to_learn(edit first, :wave, seed)
+    steadied += tugs_to_learn(edit second, :wave, seed)
+    tied += tugs_to_learn(edit third, :wave, seed)
+  }
+
+  expect steadied < alone / 2
+  expect tied < alone / 2
+}
