@@ -1,0 +1,38 @@
+// The swing of the limbs between one pose and the next. It's only for show: what the puppet
+// remembers is the pose that they settle in.
+import ../body/skeleton { Pose, at_rest }
+import ../senses { Pulls, cord_count }
+
+// Time is measured in tugs, so that the swing keeps up at any speed.
+const stiffness = 260.0
+const damping = 17.0
+const longest_step = 0.01
+
+// Each of `reels` is how far a string is wound in, from 0 to 1.
+pub type Motion {
+  pub readonly pose: Pose = at_rest,
+  pub readonly reels: [F64; cord_count] = [0.0; cord_count],
+  velocity: Pose = at_rest,
+}
+
+pub fn Motion.new() -> Motion { Motion {} }
+
+pub fn Motion.advance(edit self, pose: Pose, pulls: Pulls, time: F64) {
+  steps = (time / longest_step).ceil().to_int_clamped(1, 400)
+  step = min(time / F64(steps), longest_step)
+  for _ in 0..steps {
+    for i, goal in pose {
+      @velocity[i] += (stiffness * (goal - @pose[i]) - damping * @velocity[i]) * step
+      @pose[i] += @velocity[i] * step
+    }
+
+    for i, pull in pulls { @reels[i] += (F64(pull) / 100.0 - @reels[i]) * 18.0 * step }
+  }
+}
+
+test "the limbs have settled within half a tug, however few frames there are" {
+  var motion = Motion()
+  frames = each(1, 3, 40)
+  for _ in 0..frames { motion.advance([1.0; 8], [100; 8], 0.5 / F64(frames)) }
+  expect motion.pose[0].is_near(1.0, 0.03) and motion.reels[0].is_near(1.0, 0.03)
+}

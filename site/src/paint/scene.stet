@@ -1,0 +1,31 @@
+// Everything on the stage that moves, painted afresh for each frame.
+import browser
+import ../body/skeleton { Skeleton }
+import ../life/nursery { Nursery }
+import ../point { Point, at }
+import ./brush { Pen, oval }
+import ./face { Face }
+import ./figure { paint_figure }
+import ./motion { Motion }
+import ./strings { paint_knots, paint_strings }
+import ./theater { height, origin, sharpness, width }
+
+pub fn paint_scene(pen: Pen, nursery: Nursery, motion: Motion, seconds: F64) {
+  puppet = nursery.life.puppet
+  body = Skeleton(motion.pose, puppet.size())
+  pen.set_transform(sharpness, 0, 0, sharpness, 0, 0)
+  pen.clear_rect(0, 0, width, height)
+  pen.translate(origin.x, origin.y)
+  oval(pen, at(8.0 + 0.3 * body.neck.x, 1.0), 74.0 * body.size, 9.0, "#1d0e0855")
+  paint_strings(pen, body, puppet.rig, motion.reels, seconds)
+  paint_figure(pen, body, puppet.age, face_for(nursery, body, seconds))
+  paint_knots(pen, body, puppet.rig)
+}
+
+fn face_for(nursery: Nursery, body: Skeleton, seconds: F64) -> Face {
+  is_blinking = seconds.floor_mod(3.7) > 3.58
+  turn = nursery.turn else return Face { mood: :curious, is_blinking }
+  reach = turn.intent.attempt.reach else return Face { mood: :curious, is_blinking }
+  toward = (reach.goal.place - body.head).turned(-body.nod)
+  Face { mood: :intent, gaze: toward / max(toward.length(), 1.0), is_blinking }
+}

@@ -1,0 +1,50 @@
+// What the page knows, and the clock that keeps the puppet tugging.
+import random
+import ./body/skeleton { at_rest }
+import ./life/nursery { Life, Nursery }
+import ./paint/motion { Motion }
+import ./senses { slack }
+
+const seconds_per_tug = 1.3
+
+// Within a tug, the puppet lets its strings out, pulls, sees where it has landed, and holds still.
+const pull_begins = 0.2
+const landing = 0.68
+
+pub table Pace | label: Str   | speed: F64 {
+  paused       | "Pause"      | 0.0
+  gentle       | "Gentle"     | 1.0
+  brisk        | "Brisk"      | 3.0
+  racing       | "Time-lapse" | 10.0
+}
+
+pub var nursery = Nursery(Life {})
+pub var motion = Motion()
+pub var pace = Pace.gentle
+
+var rng = random.new(Random.below(1_000_000_000))
+
+// How far through the present tug it is, from 0 to 1.
+var phase = 0.0
+
+pub fn set_pace(chosen: Pace) { @pace = chosen }
+
+pub fn pass_time(seconds: F64) {
+  time = seconds * @pace.speed / seconds_per_tug
+  if @pace != :paused { advance_turn(time) }
+
+  // While it's paused, the limbs still swing to a stop.
+  (pose, pulls) = if @phase < pull_begins { (at_rest, slack) } else { @nursery.heading() }
+  @motion.advance(pose, pulls, max(time, seconds / seconds_per_tug))
+}
+
+fn advance_turn(time: F64) {
+  if @nursery.turn is none or @phase >= 1.0 {
+    @nursery.begin_turn(edit @rng)
+    @phase = 0.0
+  }
+
+  before = @phase
+  @phase += time
+  if before < landing <= @phase { @nursery.land_turn() }
+}
