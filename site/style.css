@@ -31,3 +31,47 @@ h1 { font-size: 1.65rem; font-style: italic; color: var(--gold) }
 .stage { position: relative; overflow: hidden; border-radius: 12px 12px 0 0 }
 .stage canvas { display: block; width: 100%; height: auto }
 #scene { position: absolute; inset: 0 }
+#scene.has-toy { touch-action: none; cursor: crosshair }
+#scene.over-toy { cursor: grab }
+#scene:focus-visible { outline-offset: -3px }
+
+main { display: grid; grid-template-columns: minmax(0, 1fr) 25rem; gap: 1.25rem; align-items: start }
+aside { display: grid; gap: 0.75rem; min-width: 0 }
+
+.playhouse { border-radius: 12px; box-shadow: 0 0 0 1px var(--edge), 0 1.5rem 3rem #0008 }
+
+.thought {
+  display: grid;
+  place-items: center;
+  min-height: 3.25rem;
+  padding: 0.25rem 1rem;
+  border-radius: 0 0 12px 12px;
+  background: #24120d;
+  color: var(--cream);
+  font: italic 1.25rem/1.2 var(--font-heading);
+  text-align: center;
+}
+
+/* The toy shelf */
+
+.shelf { display: grid; grid-template-columns: repeat(5, minmax(0, 1fr)); gap: 0.4rem }
+
+.shelf button {
+  display: grid;
+  justify-items: center;
+  gap: 0;
+  padding: 0.45rem 0 0.35rem;
+  border: 1px solid var(--edge);
+  border-radius: 10px;
+  background: var(--panel);
+  font-size: 0.85rem;
+  line-height: 1.25;
+  cursor: pointer;
+}
+
+.shelf button:hover { border-color: var(--gold) }
+.shelf button[aria-pressed="true"] { border-color: var(--gold); background: #55361f; box-shadow: 0 0 0 1px var(--gold) }
+.shelf canvas { width: 2.6rem; height: 2.6rem }
+.shelf small { color: var(--muted-foreground) }
+.shelf .learned small { color: #8fdc8a }
+.shelf .learned small::before { content: "✓ " }

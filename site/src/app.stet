@@ -1,5 +1,7 @@
 import ./state { Pace }
+import ./views/shelf { Shelf }
 import ./views/stage { Stage }
+import ./words
 
 view Page() {
   live puppet = state.nursery.life.puppet
@@ -21,7 +23,13 @@ view Page() {
       </div>
     </header>
     <main>
-      <section class="playhouse" aria-label="Stage"><Stage/></section>
+      <section class="playhouse" aria-label="Stage">
+        <Stage/>
+        <p class="thought">{words.thought(state.nursery)}</p>
+      </section>
+      <aside>
+        <Shelf/>
+      </aside>
     </main>
   </div>
 }

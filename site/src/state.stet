@@ -1,8 +1,10 @@
 // What the page knows, and the clock that keeps the puppet tugging.
 import random
 import ./body/skeleton { at_rest }
+import ./life/gesture { Gesture }
 import ./life/nursery { Life, Nursery }
 import ./paint/motion { Motion }
+import ./point { Point }
 import ./senses { slack }
 
 const seconds_per_tug = 1.3
@@ -29,12 +31,20 @@ var phase = 0.0
 
 pub fn set_pace(chosen: Pace) { @pace = chosen }
 
+// Choosing the toy that's already out puts it away.
+pub fn toggle_toy(gesture: Gesture) {
+  @nursery.dangle(if @nursery.lesson?.gesture == gesture { none } else { gesture })
+}
+
+pub fn move_toy(place: Point) { @nursery.move_toy(place) }
+
 pub fn pass_time(seconds: F64) {
   time = seconds * @pace.speed / seconds_per_tug
   if @pace != :paused { advance_turn(time) }
 
   // While it's paused, the limbs still swing to a stop.
-  (pose, pulls) = if @phase < pull_begins { (at_rest, slack) } else { @nursery.heading() }
+  is_letting_out = @phase < pull_begins and @nursery.turn?.follows_on != true
+  (pose, pulls) = if is_letting_out { (at_rest, slack) } else { @nursery.heading() }
   @motion.advance(pose, pulls, max(time, seconds / seconds_per_tug))
 }
 

@@ -69,7 +69,9 @@ pub fn Lesson.judge(edit self, puppet: Puppet, attempt: Attempt, outcome: Outcom
 
   goal = @goal(puppet.size())
   is_touch = is_touching(outcome.tug.place(goal.part), goal.place, puppet.size())
-  is_planned = attempt.reach is some(reach) and not reach.is_experiment
+
+  // A toy that's been moved into the way of a reach wasn't touched on purpose.
+  is_planned = attempt.reach is some(reach) and not reach.is_experiment and reach.goal == goal
   @tugs_since_break += 1
   if is_touch and is_planned { return @add_touch(puppet, outcome) }
 

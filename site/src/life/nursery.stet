@@ -2,35 +2,100 @@
 import json { Json }
 import random { Rng }
 import ../body/skeleton { Pose, at_rest }
+import ../point { Point }
 import ../senses { Pulls, slack }
 import ./album { Album }
+import ./gesture { Gesture, usual_place }
 import ./intent { Intent, free_play }
+import ./lesson { Lesson }
 import ./puppet { Outcome, Puppet }
 
 // All that lasts from one visit to the next.
 pub data Life { puppet: Puppet = Puppet(), album: Album = Album() }
 pub Life is Json
 
-// The tug that's under way. It has an outcome once it has landed.
-pub data Turn { intent: Intent, outcome: Outcome? = none }
+// How a tug went. `first` and `again` are a whole gesture, which is new to the album or isn't.
+pub type Result = played | missed | fluke | touched | first(Gesture) | again(Gesture)
 
-pub type Nursery { pub readonly life: Life, pub readonly turn: Turn? = none }
+pub data Landing { outcome: Outcome, result: Result }
+
+pub fn Landing.is_startling(self) -> Bool {
+  @outcome.surprise >= 25 and @result is :played | :missed
+}
+
+// The tug that's under way. It `follows_on` if it goes straight on from the last pose, as the
+// beats of a wave do, and doesn't start from rest.
+pub data Turn { intent: Intent, follows_on: Bool = false, landing: Landing? = none }
+
+pub type Nursery {
+  pub readonly life: Life,
+  pub readonly lesson: Lesson? = none,
+  pub readonly turn: Turn? = none,
+}
+  // Nothing that the caretaker does changes a memory. Only landing a tug can.
+  claim every method except [land_turn] {
+    identical(@life.puppet.memories, old @life.puppet.memories)
+  }
+  // A photo is never changed, moved or taken out.
+  claim every method {
+    @life.album.photos.size >= old @life.album.photos.size
+      and every i, photo in old @life.album.photos { identical(@life.album.photos[i], photo) }
+  }
 
 pub fn Nursery.new(life: Life) -> Nursery { Nursery { life } }
 
 pub fn Nursery.begin_turn(edit self, edit rng: Rng) {
-  @turn = Turn { intent: free_play(@life.puppet, edit rng) }
+  puppet = @life.puppet
+  if edit @lesson is some(lesson) {
+    follows_on = not lesson.streak.is_empty() and lesson.gesture.touches > 2
+    @turn = Turn { intent: lesson.next(puppet, edit rng), follows_on }
+  } else {
+    @turn = Turn { intent: free_play(puppet, edit rng) }
+  }
 }
 
 // The tug is made with the strings as they are now, which may have changed since it was chosen.
 pub fn Nursery.land_turn(edit self) {
   turn = @turn else return
-  if turn.outcome is not none { return }
-  @turn = Turn { intent: turn.intent, outcome: @life.puppet.tug(turn.intent.attempt) }
+  if turn.landing is not none { return }
+  outcome = @life.puppet.tug(turn.intent.attempt)
+  result = match turn.intent.purpose {
+    :toy(_) => judge_toy(edit @life, edit @lesson, turn.intent, outcome)
+    else => :played
+  }
+
+  @turn = Turn { ..turn, landing: Landing { outcome, result } }
+}
+
+fn judge_toy(edit life: Life, edit lesson: Lesson?, intent: Intent, outcome: Outcome) -> Result {
+  edit present = lesson else return :played
+  match present.judge(life.puppet, intent.attempt, outcome) {
+    :missed => :missed
+    :fluke => :fluke
+    :touched => :touched
+    :done(photo) => if life.album.keep(photo) {
+      :first(photo.gesture)
+    } else {
+      :again(photo.gesture)
+    }
+  }
 }
 
 // The pose and the pulls that the present tug leads to.
 pub fn Nursery.heading(self) -> (Pose, Pulls) {
   attempt = (@turn else return (at_rest, slack)).intent.attempt
   (@life.puppet.pose_for(attempt), @life.puppet.rig.allow(attempt.pulls))
+}
+
+// Hangs a toy in its usual place, or takes the toy away. The puppet drops what it was doing.
+pub fn Nursery.dangle(edit self, toy: Gesture?) {
+  @lesson = toy.map(gesture => Lesson(gesture, usual_place(gesture) * @life.puppet.size()))
+  @turn = none
+}
+
+// The toy stays between the curtains, and off the floor.
+pub fn Nursery.move_toy(edit self, place: Point) {
+  if edit @lesson is some(lesson) {
+    lesson.move_toy(Point { x: place.x.clamp(-270.0, 290.0), y: place.y.clamp(-490.0, -20.0) })
+  }
 }

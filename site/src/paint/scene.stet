@@ -1,14 +1,15 @@
 // Everything on the stage that moves, painted afresh for each frame.
 import browser
 import ../body/skeleton { Skeleton }
-import ../life/nursery { Nursery }
+import ../life/nursery { Nursery, Turn }
 import ../point { Point, at }
 import ./brush { Pen, oval }
-import ./face { Face }
+import ./face { Face, Mood }
 import ./figure { paint_figure }
 import ./motion { Motion }
 import ./strings { paint_knots, paint_strings }
 import ./theater { height, origin, sharpness, width }
+import ./toys { paint_lesson }
 
 pub fn paint_scene(pen: Pen, nursery: Nursery, motion: Motion, seconds: F64) {
   puppet = nursery.life.puppet
@@ -20,12 +21,23 @@ pub fn paint_scene(pen: Pen, nursery: Nursery, motion: Motion, seconds: F64) {
   paint_strings(pen, body, puppet.rig, motion.reels, seconds)
   paint_figure(pen, body, puppet.age, face_for(nursery, body, seconds))
   paint_knots(pen, body, puppet.rig)
+  if nursery.lesson is some(lesson) { paint_lesson(pen, lesson, body, seconds) }
 }
 
 fn face_for(nursery: Nursery, body: Skeleton, seconds: F64) -> Face {
   is_blinking = seconds.floor_mod(3.7) > 3.58
   turn = nursery.turn else return Face { mood: :curious, is_blinking }
-  reach = turn.intent.attempt.reach else return Face { mood: :curious, is_blinking }
+  reach = turn.intent.attempt.reach else return Face { mood: mood_in(turn), is_blinking }
   toward = (reach.goal.place - body.head).turned(-body.nod)
-  Face { mood: :intent, gaze: toward / max(toward.length(), 1.0), is_blinking }
+  Face { mood: mood_in(turn), gaze: toward / max(toward.length(), 1.0), is_blinking }
+}
+
+fn mood_in(turn: Turn) -> Mood {
+  landing = turn.landing else return if turn.intent.purpose is :toy(_) { :intent } else { :curious }
+  if landing.is_startling() { return :startled }
+  match landing.result {
+    :played => if turn.intent.purpose is :babble(_) { :startled } else { :curious }
+    :missed => :glum
+    :fluke | :touched | :first(_) | :again(_) => :glad
+  }
 }

@@ -1,8 +1,10 @@
 // The stage, which is two canvases: the theater behind, and all that moves in front.
 import browser
 import ../paint/scene { paint_scene }
-import ../paint/theater { height, paint_theater, sharpness, width }
+import ../paint/theater { height, origin, paint_theater, sharpness, width }
+import ../point { Point, at }
 import ../state
+import ./targets { Target, target_at }
 
 // A hidden tab gets no frames, so a long gap counts as a short one.
 const longest_frame_ms = 250.0
@@ -18,7 +20,56 @@ fn animate(canvas: HTMLCanvasElement) {
   }
 }
 
+// The event gives pixels on the screen, and the stage may be drawn at any size.
+fn on_stage(event: PointerEvent) -> Point { at(event.x, event.y) * (width / event.width) - origin }
+
+table nudge(key: Str) -> Point? {
+  "ArrowLeft"  => at(-12.0, 0.0)
+  "ArrowRight" => at(12.0, 0.0)
+  "ArrowUp"    => at(0.0, -12.0)
+  "ArrowDown"  => at(0.0, 12.0)
+  else         => none
+}
+
+fn nudge_toy(event: KeyEvent) {
+  lesson = state.nursery.lesson else return
+  step = nudge(event.key) else return
+  event.prevent_default()
+  state.move_toy(lesson.place + step)
+}
+
+// A pointer that's down, and what it came down on.
+data Press { pointer: Int, target: Target }
+
 pub view Stage() {
+  var press: Press? = none
+  var hovered = Target.nothing
+
+  fn target_of(event: PointerEvent) -> Target {
+    target_at(on_stage(event), state.nursery, state.motion)
+  }
+
+  fn put_down(event: PointerEvent) {
+    if event.button != 0 or @press is not none { return }
+    target = target_of(event)
+    @press = Press { pointer: event.id, target }
+    if target == :nothing and state.nursery.lesson is not none {
+      @press = Press { pointer: event.id, target: :toy(Point {}) }
+      state.move_toy(on_stage(event))
+    }
+  }
+
+  fn slide(event: PointerEvent) {
+    if @press is none { @hovered = target_of(event) }
+    if @press is some(Press { pointer, target: :toy(offset) }) and pointer == event.id {
+      state.move_toy(on_stage(event) + offset)
+    }
+  }
+
+  fn let_go(event: PointerEvent) {
+    if @press?.pointer == event.id { @press = none }
+  }
+
   <div class="stage">
     <canvas
       aria-hidden="true"
@@ -29,10 +80,18 @@ pub view Stage() {
     <canvas
       id="scene"
       role="img"
-      aria-label="Pip, a wooden marionette, holding up its own control bar on a stage"
+      aria-label="Pip, a wooden marionette, holding up its own control bar on a stage. The arrow keys move its toy."
       width={width * sharpness}
       height={height * sharpness}
+      tabindex="0"
+      class.has-toy={state.nursery.lesson is not none}
+      class.over-toy={@hovered is :toy(_)}
       on.mount={await animate(element)}
+      on.keydown={nudge_toy(event)}
+      on.pointerdown={put_down(event)}
+      on.pointermove={slide(event)}
+      on.pointerup={let_go(event)}
+      on.pointercancel={let_go(event)}
     ></canvas>
   </div>
 }

@@ -1,0 +1,49 @@
+import test_tabs { BrowserTab, becomes_true, css, wait }
+import ../helpers { color_on_stage, open_nursery, point_at_stage, text_of }
+
+with test_tabs
+
+fn shows_star_at(tab: BrowserTab, x: F64, y: F64) -> Bool {
+  wait(300ms)
+  color_on_stage(tab, x, y - 9.0) == (255, 216, 77)
+}
+
+test "a toy can be hung, dragged, nudged by keys and put away" {
+  tab = open_nursery()
+  tab.click("Pause")
+  tab.click("Star")
+  expect shows_star_at(tab, 132.0, -237.0)
+
+  // It's picked up by its edge, and keeps that distance from the pointer.
+  point_at_stage(tab, 152.0, -237.0)
+  tab.pointer_down()
+  point_at_stage(tab, 220.0, -300.0)
+  tab.pointer_up()
+  point_at_stage(tab, 240.0, -100.0)
+  expect shows_star_at(tab, 200.0, -300.0) and not shows_star_at(tab, 132.0, -237.0)
+
+  for _ in 0..4 { tab.press_in(css("#scene"), "down") }
+  expect shows_star_at(tab, 200.0, -252.0)
+  tab.click("Star")
+  expect not shows_star_at(tab, 200.0, -252.0)
+}
+
+test "pressing on the empty stage brings the toy there, but it can't be dragged out of sight" {
+  tab = open_nursery()
+  tab.click("Pause")
+  tab.click("Star")
+  point_at_stage(tab, -200.0, -100.0)
+  tab.pointer_down()
+  expect shows_star_at(tab, -200.0, -100.0)
+  point_at_stage(tab, -400.0, -100.0)
+  tab.pointer_up()
+  expect shows_star_at(tab, -270.0, -100.0)
+}
+
+test "tempted by the flower, it learns to bow" {
+  tab = open_nursery()
+  expect tab.count(css(".learned")) == 0
+  tab.click("Flower")
+  tab.click("Time-lapse")
+  expect becomes_true(60s, () => text_of(tab, ".learned small") == "Bow")
+}
