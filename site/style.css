@@ -10,7 +10,7 @@
   --edge: #4a3030;
 }
 
-body { background: radial-gradient(120% 80% at 35% 0, #35191d, #170e10 70%) no-repeat #170e10 }
+body { min-height: 100dvh; background: radial-gradient(120% 80% at 35% 0, #35191d, #170e10 70%) no-repeat #170e10 }
 
 .page { max-width: 84rem; margin: 0 auto; padding: 0.9rem 1.25rem 2.5rem; background: none }
 
@@ -33,6 +33,7 @@ h1 { font-size: 1.65rem; font-style: italic; color: var(--gold) }
 #scene { position: absolute; inset: 0 }
 #scene.has-toy { touch-action: none; cursor: crosshair }
 #scene.over-toy { cursor: grab }
+#scene.over-puppet { cursor: pointer }
 #scene:focus-visible { outline-offset: -3px }
 
 main { display: grid; grid-template-columns: minmax(0, 1fr) 25rem; gap: 1.25rem; align-items: start }
@@ -75,3 +76,33 @@ aside { display: grid; gap: 0.75rem; min-width: 0 }
 .shelf small { color: var(--muted-foreground) }
 .shelf .learned small { color: #8fdc8a }
 .shelf .learned small::before { content: "✓ " }
+
+/* Limbs and strings */
+
+aside h2 { font-size: 1.05rem; color: var(--cream) }
+.toggle[aria-pressed="true"] { border-color: var(--cream); background: var(--cream); color: #2a1a1c }
+
+.steadying { display: grid; grid-template-columns: repeat(4, minmax(0, 1fr)); gap: 0.3rem 0.4rem; align-items: center }
+.steadying h2 { grid-column: span 2 }
+.steadying .link { grid-column: span 2; justify-self: end; font-size: 0.8rem }
+.steadying .toggle { padding-inline: 0; text-transform: capitalize }
+
+.strings { margin: 0; padding: 0; list-style: none }
+
+.string {
+  display: grid;
+  grid-template-columns: 4.6rem 6.9rem minmax(0, 1fr) auto;
+  gap: 0.5rem;
+  align-items: center;
+  margin: 0;
+  padding: 0.17rem 0;
+  font-size: 0.875rem;
+}
+
+.string.headings { color: var(--muted-foreground); font-size: 0.75rem }
+.string.headings :last-child { grid-column: span 2 }
+.string select { min-height: 0; height: 1.9rem; padding-block: 0; font-size: 0.85rem }
+.string .name, .hunch { display: flex; align-items: center; gap: 0.35rem }
+.swatch { flex: none; width: 0.75rem; height: 0.75rem; border-radius: 50% }
+.snapped .name { text-decoration: line-through }
+.hunch.wrong { color: #ff8d7e }

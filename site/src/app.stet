@@ -1,6 +1,7 @@
 import ./state { Pace }
 import ./views/shelf { Shelf }
 import ./views/stage { Stage }
+import ./views/strings { Steadying, Strings }
 import ./words
 
 view Page() {
@@ -29,6 +30,8 @@ view Page() {
       </section>
       <aside>
         <Shelf/>
+        <Steadying/>
+        <Strings/>
       </aside>
     </main>
   </div>

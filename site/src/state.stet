@@ -1,11 +1,11 @@
 // What the page knows, and the clock that keeps the puppet tugging.
 import random
-import ./body/skeleton { at_rest }
+import ./body/skeleton { Hook, at_rest }
 import ./life/gesture { Gesture }
 import ./life/nursery { Life, Nursery }
 import ./paint/motion { Motion }
 import ./point { Point }
-import ./senses { slack }
+import ./senses { Cord, Part, slack }
 
 const seconds_per_tug = 1.3
 
@@ -24,6 +24,9 @@ pub var nursery = Nursery(Life {})
 pub var motion = Motion()
 pub var pace = Pace.gentle
 
+pub live rig = @nursery.life.puppet.rig
+pub live hunches = @nursery.life.puppet.hunches()
+
 var rng = random.new(Random.below(1_000_000_000))
 
 // How far through the present tug it is, from 0 to 1.
@@ -37,6 +40,10 @@ pub fn toggle_toy(gesture: Gesture) {
 }
 
 pub fn move_toy(place: Point) { @nursery.move_toy(place) }
+pub fn toggle_tie(cord: Cord) { @nursery.toggle_tie(cord) }
+pub fn toggle_steady(part: Part) { @nursery.toggle_steady(part) }
+pub fn let_go() { @nursery.let_go() }
+pub fn rehook(cord: Cord, hook: Hook) { @nursery.rehook(cord, hook) }
 
 pub fn pass_time(seconds: F64) {
   time = seconds * @pace.speed / seconds_per_tug

@@ -8,7 +8,7 @@ pub fn thought(nursery: Nursery) -> Text {
   turn = nursery.turn else return "…"
   if turn.landing is some(landing) and afterthought(turn, landing) is some(words) { return words }
   match turn.intent.purpose {
-    :wait => "None of my strings will budge."
+    :look => "Hello. Is all of this me?"
     :babble(cord) => "What does the {cord.name} string do?"
     :practice(patch) => practicing(nursery, patch)
     :toy(gesture) => reaching(gesture, turn.intent.attempt)

@@ -39,6 +39,13 @@ pub fn Rig.snapped_cords(self) -> List<Cord> { Cord.all.filter(cord => @is_snapp
 pub fn Rig.toggle_tie(edit self, cord: Cord) { @tied[Int(cord)] = not @is_tied(cord) }
 pub fn Rig.toggle_steady(edit self, part: Part) { @steadied[Int(part)] = not @is_steadied(part) }
 
+pub fn Rig.is_helped(self) -> Bool { @tied.has(true) or @steadied.has(true) }
+
+pub fn Rig.let_go(edit self) {
+  @tied = [false; cord_count]
+  @steadied = [false; part_count]
+}
+
 // Moves a string to another hook. The string that was there takes the hook that this one leaves.
 pub fn Rig.rehook(edit self, cord: Cord, hook: Hook) {
   claim @hook(cord) == hook

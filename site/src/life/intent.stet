@@ -8,7 +8,7 @@ import ../senses { Cord, slack }
 import ./gesture { Gesture }
 import ./puppet { Attempt, Puppet, Reach }
 
-pub type Purpose = babble(Cord) | practice(Patch) | toy(Gesture) | wait
+pub type Purpose = look | babble(Cord) | practice(Patch) | toy(Gesture)
 
 // An attempt, and what it's for.
 pub data Intent { purpose: Purpose, attempt: Attempt }
@@ -43,9 +43,13 @@ pub fn reach_for(puppet: Puppet, goal: Goal, is_experiment: Bool, edit rng: Rng)
   Attempt { pulls, sway: random_sway(edit rng), reach: Reach { goal, plan, is_experiment } }
 }
 
-// Left to itself, it tries each string once, and then practices.
+// Left to itself, it looks at itself, tries each string once, and then practices.
 pub fn free_play(puppet: Puppet, edit rng: Rng) -> Intent {
   claim if result.purpose is :practice(patch) { is_most_improved(patch, puppet) }
+
+  if puppet.memories.all.is_empty() {
+    return Intent { purpose: :look, attempt: Attempt { pulls: slack, sway: no_sway } }
+  }
 
   untried = experiment.untried_cords(puppet.memories, puppet.rig.stuck())
   if rng.choice(untried) is some(cord) {
@@ -57,13 +61,8 @@ pub fn free_play(puppet: Puppet, edit rng: Rng) -> Intent {
   patch = curiosity.most_improved(stock, curiosity.whim(stock, edit rng)).patch
   goal = Goal { part: patch.part, place: patch.marks(puppet.size())[rng.below(3)] }
   is_experiment = rng.chance(0.7)
-  attempt = reach_for(puppet, goal, is_experiment, edit rng) else return waiting()
+  attempt = reach_for(puppet, goal, is_experiment, edit rng) else panic("it has memories by now")
   Intent { purpose: :practice(patch), attempt }
-}
-
-// With every string stuck and nothing remembered, all that it can do is look at itself.
-fn waiting() -> Intent {
-  Intent { purpose: :wait, attempt: Attempt { pulls: slack, sway: no_sway } }
 }
 
 pub spec fn is_most_improved(patch: Patch, puppet: Puppet) -> Bool {

@@ -16,9 +16,11 @@ fn right_hunches(puppet: Puppet) -> Int {
   Cord.all.count(cord => puppet.hunches().part_moved_by(cord) == puppet.rig.hook(cord).part)
 }
 
-test "a newborn tries each free string once before it practices" {
+test "a newborn looks at itself, and tries each free string once, before it practices" {
   var puppet = Puppet(), rng = random.new(1), tried = List<Cord>()
   puppet.toggle_tie(:green)
+  expect free_play(puppet, edit rng).purpose == :look
+  play(edit puppet, 1, 1)
   loop {
     intent = free_play(puppet, edit rng)
     :babble(cord) = intent.purpose else break
@@ -29,10 +31,9 @@ test "a newborn tries each free string once before it practices" {
   expect tried.sorted_by(cord => Int(cord)) == Cord.all.filter(cord => cord != :green)
 }
 
-test "a newborn with every string tied off waits, and comes to no harm" {
-  var puppet = Puppet(), rng = random.new(1)
+test "a newborn with every string tied off comes to no harm" {
+  var puppet = Puppet()
   for cord in Cord.all { puppet.toggle_tie(cord) }
-  expect free_play(puppet, edit rng).purpose == :wait
   play(edit puppet, 20, 1)
   expect puppet.memories.all.all(memory => memory.tug.pulls == slack)
 }
@@ -54,4 +55,14 @@ test "it believes the old wiring until its own tugs show it the new" {
   play(edit puppet, 200, 9)
   expect puppet.hunches().part_moved_by(:violet) == Part.front_foot
   expect puppet.hunches().part_moved_by(:teal) == Part.hand
+}
+
+test "after one tug of each string, it has no false ideas" {
+  var puppet = Puppet()
+  play(edit puppet, 9, each(1..=20))
+  for cord in Cord.all {
+    if puppet.hunches().part_moved_by(cord) is some(part) {
+      expect part == puppet.rig.hook(cord).part
+    }
+  }
 }

@@ -1,9 +1,9 @@
 // A day in the nursery: one tug after another, each chosen and then made.
 import json { Json }
 import random { Rng }
-import ../body/skeleton { Pose, at_rest }
+import ../body/skeleton { Hook, Pose, at_rest }
 import ../point { Point }
-import ../senses { Pulls, slack }
+import ../senses { Cord, Part, Pulls, slack }
 import ./album { Album }
 import ./gesture { Gesture, usual_place }
 import ./intent { Intent, free_play }
@@ -99,3 +99,8 @@ pub fn Nursery.move_toy(edit self, place: Point) {
     lesson.move_toy(Point { x: place.x.clamp(-270.0, 290.0), y: place.y.clamp(-490.0, -20.0) })
   }
 }
+
+pub fn Nursery.toggle_tie(edit self, cord: Cord) { @life.puppet.toggle_tie(cord) }
+pub fn Nursery.toggle_steady(edit self, part: Part) { @life.puppet.toggle_steady(part) }
+pub fn Nursery.rehook(edit self, cord: Cord, hook: Hook) { @life.puppet.rehook(cord, hook) }
+pub fn Nursery.let_go(edit self) { @life.puppet.let_go() }

@@ -69,6 +69,7 @@ pub fn Puppet.tug(edit self, attempt: Attempt) -> Outcome {
 
 pub fn Puppet.toggle_tie(edit self, cord: Cord) { @rig.toggle_tie(cord) }
 pub fn Puppet.toggle_steady(edit self, part: Part) { @rig.toggle_steady(part) }
+pub fn Puppet.let_go(edit self) { @rig.let_go() }
 pub fn Puppet.rehook(edit self, cord: Cord, hook: Hook) { @rig.rehook(cord, hook) }
 pub fn Puppet.replace_snapped(edit self) { @rig.replace_snapped() }
 

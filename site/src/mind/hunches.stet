@@ -13,72 +13,93 @@ const fading = 0.985
 // This pulls each slope toward zero, so that a string that's hardly been tried gets no credit.
 const caution = 0.04
 
-// For each part and each string, how far a full pull seems to move the part.
-pub type Hunches { effects: [[F64; cord_count]; part_count] }
+// For each string, `effects` has how far a full pull seems to move a part. `scatter` is how much
+// the part usually strays from where those would put it.
+data Fit { effects: [F64; cord_count] = [0.0; cord_count], scatter: F64 = 0.0 }
+
+// There's a fit for each part.
+pub type Hunches { fits: [Fit; part_count] }
 
 pub fn Hunches.new(memories: [Memory]) -> Hunches {
-  var effects = [[0.0; cord_count]; part_count]
-  for p, part in Part.all {
-    for c, slope in slopes(memories, part) { effects[p][c] = slope.length() }
-  }
-
-  Hunches { effects }
+  var fits = [Fit {}; part_count]
+  for i, part in Part.all { fits[i] = fit(memories, part) }
+  Hunches { fits }
 }
 
-pub fn Hunches.effect(self, cord: Cord, part: Part) -> F64 { @effects[Int(part)][Int(cord)] }
+pub fn Hunches.effect(self, cord: Cord, part: Part) -> F64 { @fits[Int(part)].effects[Int(cord)] }
 
-// The part that a string seems to move most, if it seems to move any.
+// The part that a string moves most clearly, if it seems to move any. A part that's been flailing
+// about seems to answer to every string, so its scatter counts against it.
 pub fn Hunches.part_moved_by(self, cord: Cord) -> Part? {
-  part = try Part.all.max_by(part => @effect(cord, part))
-  if @effect(cord, part) < noticeable { none } else { part }
+  moved = Part.all.filter(part => {
+    @effect(cord, part) >= max(noticeable, 2.5 * @fits[Int(part)].scatter)
+  })
+
+  moved.max_by(part => @effect(cord, part) / (4.0 + @fits[Int(part)].scatter))
 }
 
 // How far a part might move if the pulls changed from one set to another.
 pub fn Hunches.shift(self, part: Part, from: Pulls, to: Pulls) -> F64 {
   var total = 0.0
-  for i, effect in @effects[Int(part)] { total += effect * F64((Int(to[i]) - from[i]).abs()) }
+  for i, effect in @fits[Int(part)].effects { total += effect * F64((Int(to[i]) - from[i]).abs()) }
   total / 100.0
 }
 
 // The line has a term for each string, and a last one for where the part rests.
 const term_count = cord_count + 1
 
-// The normal equations of a weighted least-squares fit.
-data Equations { left: [[F64; term_count]; term_count], right: [Point; term_count] }
+data Sample { terms: [F64; term_count], place: Point, weight: F64 }
 
-fn equations(memories: [Memory], part: Part) -> Equations {
-  var left = [[0.0; term_count]; term_count], right = [Point {}; term_count], freshness = 1.0
+fn samples_of(memories: [Memory], part: Part) -> List<Sample> {
+  var samples = List<Sample>(), freshness = 1.0
   for memory in reverse memories {
-    weight = freshness / (1.0 + memory.doubt(part) / 25.0).powi(3)
     var terms = [1.0; term_count]
     for i, pull in memory.tug.pulls { terms[i] = F64(pull) / 100.0 }
-    for row, term in terms {
-      right[row] += memory.tug.place(part) * (weight * term)
-      for column, other in terms { left[row][column] += weight * term * other }
-    }
-
+    weight = freshness / (1.0 + memory.doubt(part) / 25.0).powi(3)
+    samples.push(Sample { terms, place: memory.tug.place(part), weight })
     freshness *= fading
   }
 
-  for i in 0..cord_count { left[i][i] += caution }
-  left[cord_count][cord_count] += 1e-9
-  Equations { left, right }
+  samples
 }
 
-// Solves by Gauss-Jordan elimination. The matrix is positive definite, so no pivot is zero.
-fn slopes(memories: [Memory], part: Part) -> List<Point> {
-  var system = equations(memories, part)
-  for pivot in 0..term_count {
-    for row in 0..term_count {
-      if row == pivot { continue }
-      factor = system.left[row][pivot] / system.left[pivot][pivot]
-      for column in 0..term_count {
-        system.left[row][column] -= factor * system.left[pivot][column]
-      }
+fn fit(memories: [Memory], part: Part) -> Fit {
+  samples = samples_of(memories, part)
+  slopes = least_squares(samples)
+  var effects = [0.0; cord_count], squares = 0.0, weights = 1e-9
+  for i in 0..cord_count { effects[i] = slopes[i].length() }
+  for sample in samples {
+    var fitted = Point {}
+    for i, term in sample.terms { fitted += slopes[i] * term }
+    squares += sample.weight * fitted.distance(sample.place).powi(2)
+    weights += sample.weight
+  }
 
-      system.right[row] -= system.right[pivot] * factor
+  Fit { effects, scatter: (squares / weights).sqrt() }
+}
+
+// Solves the normal equations by elimination. Their matrix is positive definite, so no pivot is 0.
+fn least_squares(samples: [Sample]) -> List<Point> {
+  var left = [[0.0; term_count]; term_count], right = [Point {}; term_count]
+  for i in 0..term_count {
+    left[i][i] = if i < cord_count { caution } else { 1e-9 }
+  }
+
+  for sample in samples {
+    for row, term in sample.terms {
+      right[row] += sample.place * (sample.weight * term)
+      for column, other in sample.terms { left[row][column] += sample.weight * term * other }
     }
   }
 
-  List.filled_by(cord_count, i => system.right[i] / system.left[i][i])
+  for pivot in 0..term_count {
+    for row in 0..term_count {
+      if row == pivot { continue }
+      factor = left[row][pivot] / left[pivot][pivot]
+      for column in 0..term_count { left[row][column] -= factor * left[pivot][column] }
+      right[row] -= right[pivot] * factor
+    }
+  }
+
+  List.filled_by(term_count, i => right[i] / left[i][i])
 }

@@ -22,9 +22,9 @@ test "it finds the string that moves its hand, and how far" {
   expect hunches.shift(:hand, slack, pulling(:blue, 50)).is_near(100.0, 5.0)
 }
 
-test "doubted memories give way to new ones" {
+test "memories that disagree leave it unsure, until the old ones are doubted" {
   var memories = remembering(lessons(:blue, :red) + lessons(:red, :blue))
-  expect Hunches(memories.all).part_moved_by(:blue) == Part.hand
+  expect Hunches(memories.all).part_moved_by(:red) is none
   memories.doubt_back_from(11, :hand, 100)
   expect Hunches(memories.all).part_moved_by(:blue) is none
   expect Hunches(memories.all).part_moved_by(:red) == Part.hand

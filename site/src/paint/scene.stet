@@ -6,6 +6,7 @@ import ../point { Point, at }
 import ./brush { Pen, oval }
 import ./face { Face, Mood }
 import ./figure { paint_figure }
+import ./gloves { paint_gloves }
 import ./motion { Motion }
 import ./strings { paint_knots, paint_strings }
 import ./theater { height, origin, sharpness, width }
@@ -21,6 +22,7 @@ pub fn paint_scene(pen: Pen, nursery: Nursery, motion: Motion, seconds: F64) {
   paint_strings(pen, body, puppet.rig, motion.reels, seconds)
   paint_figure(pen, body, puppet.age, face_for(nursery, body, seconds))
   paint_knots(pen, body, puppet.rig)
+  paint_gloves(pen, body, puppet.rig)
   if nursery.lesson is some(lesson) { paint_lesson(pen, lesson, body, seconds) }
 }
 

@@ -10,7 +10,7 @@ pub fn paint_lesson(pen: Pen, lesson: Lesson, body: Skeleton, seconds: F64) {
   next = lesson.goal(body.size)
   for goal in lesson.gesture.goals(lesson.place, body.size) {
     is_touched = is_touching(body.tip(goal.part), goal.place, body.size)
-    if is_touched { glow(pen, goal.place, 64.0, "#fff0b0", 0.7) }
+    if is_touched { glow(pen, goal.place, 52.0, "#fff0b0", 0.45) }
     if lesson.gesture == :wave and goal != next {
       ring(pen, goal.place, 5.0, 2.0, "#8fd3ff99")
       continue

@@ -66,8 +66,16 @@ pub view Stage() {
     }
   }
 
-  fn let_go(event: PointerEvent) {
-    if @press?.pointer == event.id { @press = none }
+  // A reel or a limb acts on release, so that a finger that goes on to scroll does nothing.
+  fn lift(event: PointerEvent) {
+    ended = @press else return
+    if ended.pointer != event.id { return }
+    @press = none
+    match ended.target {
+      :reel(cord) => state.toggle_tie(cord)
+      :limb(part) => state.toggle_steady(part)
+      :nothing | :toy(_) => {}
+    }
   }
 
   <div class="stage">
@@ -86,12 +94,13 @@ pub view Stage() {
       tabindex="0"
       class.has-toy={state.nursery.lesson is not none}
       class.over-toy={@hovered is :toy(_)}
+      class.over-puppet={@hovered is :reel(_) | :limb(_)}
       on.mount={await animate(element)}
       on.keydown={nudge_toy(event)}
       on.pointerdown={put_down(event)}
       on.pointermove={slide(event)}
-      on.pointerup={let_go(event)}
-      on.pointercancel={let_go(event)}
+      on.pointerup={lift(event)}
+      on.pointercancel={if @press?.pointer == event.id { @press = none }}
     ></canvas>
   </div>
 }

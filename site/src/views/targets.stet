@@ -1,19 +1,52 @@
 // What's under the pointer on the stage.
+import ../body/skeleton { Limb, Skeleton }
+import ../life/lesson { Lesson }
 import ../life/nursery { Nursery }
 import ../paint/motion { Motion }
+import ../paint/strings { Bar }
 import ../point { Point }
+import ../senses { Cord, Part }
 
-// A toy's `offset` leads from the pointer to its place, so that it doesn't jump when it's picked
-// up.
-pub type Target = nothing | toy(offset: Point)
+// A toy's `offset` leads from the pointer to its place, so it doesn't jump when it's picked up.
+pub type Target = nothing | toy(offset: Point) | reel(Cord) | limb(Part)
 
 const toy_radius = 34.0
 
 pub fn target_at(place: Point, nursery: Nursery, motion: Motion) -> Target {
-  lesson = nursery.lesson else return :nothing
-  goals = lesson.gesture.goals(lesson.place, nursery.life.puppet.size())
-  goal = goals.first_where(goal => goal.place.distance(place) <= toy_radius) else return :nothing
+  body = Skeleton(motion.pose, nursery.life.puppet.size())
+  if nursery.lesson is some(lesson) and toy_offset(place, lesson, body.size) is some(offset) {
+    return :toy(offset)
+  }
+
+  bar = Bar(body, motion.reels)
+  if Cord.all.first_where(cord => bar.reel(cord).distance(place) <= 22.0 * body.size)
+      is some(cord) {
+    return :reel(cord)
+  }
+
+  part = Part.all.min_by(part => distance_to(place, body, part)) else return :nothing
+  if distance_to(place, body, part) <= 20.0 { :limb(part) } else { :nothing }
+}
+
+fn toy_offset(place: Point, lesson: Lesson, size: F64) -> Point? {
+  goals = lesson.gesture.goals(lesson.place, size)
+  goal = try goals.first_where(goal => goal.place.distance(place) <= toy_radius)
 
   // Either bell can be picked up, and the other mirrors it.
-  :toy((if lesson.gesture == :jig { goal.place } else { lesson.place }) - place)
+  (if lesson.gesture == :jig { goal.place } else { lesson.place }) - place
+}
+
+fn distance_to(place: Point, body: Skeleton, part: Part) -> F64 {
+  match part {
+    :hand => distance_to_limb(place, body.arm)
+    :front_foot => distance_to_limb(place, body.front_leg)
+    :back_foot => distance_to_limb(place, body.back_leg)
+
+    // The head and the trunk are thicker than a limb.
+    :nose => place.distance_to_line(body.hips.toward(body.neck, 0.2), body.head) - 20.0 * body.size
+  }
+}
+
+fn distance_to_limb(place: Point, limb: Limb) -> F64 {
+  min(place.distance_to_line(limb.root, limb.joint), place.distance_to_line(limb.joint, limb.end))
 }

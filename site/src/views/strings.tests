@@ -1,0 +1,63 @@
+import test_tabs { BrowserTab, css, open_blank_tab, wait }
+import ../helpers { color_on_stage, open_nursery, point_at_stage, text_of }
+
+with test_tabs
+
+fn pressed(tab: BrowserTab) -> List<Text> { tab.texts(css(".toggle[aria-pressed=true]")) }
+
+fn click_stage(tab: BrowserTab, x: F64, y: F64) {
+  point_at_stage(tab, x, y)
+  tab.pointer_down()
+  tab.pointer_up()
+  wait(300ms)
+}
+
+test "it finds out about just the strings that it's left free to pull" {
+  tab = open_nursery()
+  expect tab.texts(css(".hunch")) == List<Text>.filled(8, "no idea")
+  for limb in ["body", "front leg", "back leg"] { tab.click("Steady the {limb}") }
+  tab.click("Tie off the pink string")
+  wait(8s)
+  expect tab.texts(css(".hunch")) == List<Text>.filled(6, "no idea") + ["hand", "no idea"]
+  tab.click("Let go and untie all")
+  expect pressed(tab).is_empty() and tab.is_disabled("Let go and untie all")
+}
+
+test "moving a string swaps it with another, and the puppet goes on believing what it did" {
+  tab = open_nursery()
+  wait(14s)
+  tab.click("Pause")
+  expect tab.texts(css(".hunch"))[6] == "hand"
+  tab.type("Where the violet string is tied", "Heel")
+  expect tab.value("Where the violet string is tied") == "heel"
+  expect tab.value("Where the red string is tied") == "elbow"
+  expect text_of(tab, ".hunch.wrong") == "back foot (wrong) | hand (wrong)"
+}
+
+test "a click on a limb steadies it with a glove, and a click on a reel ties it off" {
+  tab = open_nursery()
+  tab.click("Pause")
+  click_stage(tab, -13.0, -50.0)
+  expect pressed(tab) == ["back leg"]
+  expect color_on_stage(tab, -31.0, -46.0) == (255, 255, 255)
+  click_stage(tab, -13.0, -50.0)
+  expect pressed(tab).is_empty()
+  expect color_on_stage(tab, -31.0, -46.0) != (255, 255, 255)
+
+  click_stage(tab, 110.0, -370.0)
+  expect tab.attribute("Tie off the pink string", "aria-pressed") == "true"
+}
+
+test "a touch on a limb that's interrupted does nothing, and the next one works" {
+  tab = open_blank_tab()
+  tab.add_touch_screen()
+  tab.visit("/")
+  tab.click("Pause")
+  box = tab.bounding_box(css("#scene"))
+  tab.finger_down(css("#scene"), box.width * 0.485, box.height * 0.6)
+  tab.cancel_touch()
+  expect pressed(tab).is_empty()
+  tab.finger_down(css("#scene"), box.width * 0.485, box.height * 0.6)
+  tab.finger_up()
+  expect pressed(tab) == ["body"]
+}
