@@ -106,3 +106,26 @@ aside h2 { font-size: 1.05rem; color: var(--cream) }
 .swatch { flex: none; width: 0.75rem; height: 0.75rem; border-radius: 50% }
 .snapped .name { text-decoration: line-through }
 .hunch.wrong { color: #ff8d7e }
+
+/* The notebook, and its page on practice */
+
+.notebook [role="tabpanel"] { padding: 0.4rem 0 0; margin: 0 }
+.hint { margin: 0 0 0.3rem; color: var(--muted-foreground); font-size: 0.8rem; line-height: 1.35 }
+.patches { margin: 0; padding: 0; list-style: none; font-size: 0.875rem }
+
+.patches li {
+  display: grid;
+  grid-template-columns: 7.2rem minmax(0, 1fr) 2.5rem 2.2rem;
+  gap: 0.4rem;
+  align-items: center;
+  margin: 0;
+  padding: 0.25rem 0.5rem;
+  border-radius: 6px;
+}
+
+.patches li[aria-current="true"] { background: #55361f }
+.bar { display: flex; height: 0.55rem; overflow: hidden; border-radius: 1rem; background: #ffffff14 }
+.bar span { opacity: 0.55; transition: width 0.25s }
+.bar .gained { opacity: 1; background: #fff }
+.skill, .gain { text-align: right; font-variant-numeric: tabular-nums }
+.gain { color: #8fdc8a; font-weight: 600 }

@@ -1,7 +1,8 @@
 import ./state { Pace }
+import ./views/notebook { Notebook }
 import ./views/shelf { Shelf }
 import ./views/stage { Stage }
-import ./views/strings { Steadying, Strings }
+import ./views/strings { Steadying }
 import ./words
 
 view Page() {
@@ -15,6 +16,15 @@ view Page() {
           "Pip · {@puppet.age.label} · {@puppet.tug_count.with_noun("tug", "tugs")}"
         </p>
       </hgroup>
+      <label>
+        <input
+          type="checkbox"
+          role="switch"
+          checked={state.shows_thoughts}
+          on.change={state.show_thoughts(checked)}
+        />
+        "Memories"
+      </label>
       <div class="segmented" role="group" aria-label="Pace">
         for pace in Pace.all {
           <button aria-pressed={state.pace == pace} on.click={state.set_pace(pace)}>
@@ -31,7 +41,7 @@ view Page() {
       <aside>
         <Shelf/>
         <Steadying/>
-        <Strings/>
+        <Notebook/>
       </aside>
     </main>
   </div>

@@ -3,6 +3,7 @@ import random
 import ./body/skeleton { Hook, at_rest }
 import ./life/gesture { Gesture }
 import ./life/nursery { Life, Nursery }
+import ./mind/curiosity { take_stock }
 import ./paint/motion { Motion }
 import ./point { Point }
 import ./senses { Cord, Part, slack }
@@ -23,9 +24,11 @@ pub table Pace | label: Str   | speed: F64 {
 pub var nursery = Nursery(Life {})
 pub var motion = Motion()
 pub var pace = Pace.gentle
+pub var shows_thoughts = true
 
 pub live rig = @nursery.life.puppet.rig
 pub live hunches = @nursery.life.puppet.hunches()
+pub live stock = take_stock(@nursery.life.puppet.memories.all, @nursery.life.puppet.size())
 
 var rng = random.new(Random.below(1_000_000_000))
 
@@ -33,6 +36,7 @@ var rng = random.new(Random.below(1_000_000_000))
 var phase = 0.0
 
 pub fn set_pace(chosen: Pace) { @pace = chosen }
+pub fn show_thoughts(is_on: Bool) { @shows_thoughts = is_on }
 
 // Choosing the toy that's already out puts it away.
 pub fn toggle_toy(gesture: Gesture) {

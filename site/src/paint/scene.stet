@@ -10,20 +10,24 @@ import ./gloves { paint_gloves }
 import ./motion { Motion }
 import ./strings { paint_knots, paint_strings }
 import ./theater { height, origin, sharpness, width }
+import ./thoughts { paint_memories, paint_patch, paint_plan }
 import ./toys { paint_lesson }
 
-pub fn paint_scene(pen: Pen, nursery: Nursery, motion: Motion, seconds: F64) {
+pub fn paint_scene(pen: Pen, nursery: Nursery, motion: Motion, seconds: F64, shows_thoughts: Bool) {
   puppet = nursery.life.puppet
   body = Skeleton(motion.pose, puppet.size())
   pen.set_transform(sharpness, 0, 0, sharpness, 0, 0)
   pen.clear_rect(0, 0, width, height)
   pen.translate(origin.x, origin.y)
   oval(pen, at(8.0 + 0.3 * body.neck.x, 1.0), 74.0 * body.size, 9.0, "#1d0e0855")
+  if shows_thoughts { paint_memories(pen, puppet.memories.all, nursery.turn) }
+  if nursery.turn?.intent.purpose is some(:practice(patch)) { paint_patch(pen, patch, body.size) }
   paint_strings(pen, body, puppet.rig, motion.reels, seconds)
   paint_figure(pen, body, puppet.age, face_for(nursery, body, seconds))
   paint_knots(pen, body, puppet.rig)
   paint_gloves(pen, body, puppet.rig)
   if nursery.lesson is some(lesson) { paint_lesson(pen, lesson, body, seconds) }
+  if shows_thoughts and nursery.turn is some(turn) { paint_plan(pen, puppet, turn) }
 }
 
 fn face_for(nursery: Nursery, body: Skeleton, seconds: F64) -> Face {

@@ -16,7 +16,7 @@ fn animate(canvas: HTMLCanvasElement) {
     now = await Window.next_frame()
     state.pass_time(min(now - last_frame, longest_frame_ms) / 1000.0)
     last_frame = now
-    paint_scene(pen, state.nursery, state.motion, now / 1000.0)
+    paint_scene(pen, state.nursery, state.motion, now / 1000.0, state.shows_thoughts)
   }
 }
 

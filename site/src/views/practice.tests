@@ -1,0 +1,41 @@
+import test_tabs { BrowserTab, becomes_true, css, wait }
+import ../helpers { color_on_stage, open_nursery, text_of }
+
+with test_tabs
+
+fn gain_in(text: Str) -> Int {
+  if text == "" { 0 } else { text.to_int() else panic("not a gain") }
+}
+
+test "the place that it goes to practice is one that showed the greatest gain" {
+  set_time_limit(120s)
+  tab = open_nursery()
+  tab.click("Practice")
+  expect tab.texts(css(".skill")) == List<Text>.filled(9, "0%")
+  for tugs in 9..=14 {
+    expect becomes_true(20s, () => text_of(tab, ".vitals").ends_with(" {tugs} tugs"))
+
+    // By now it has chosen its next tug, which hasn't landed.
+    wait(750ms)
+    best = tab.texts(css(".gain")).map(gain_in).max() else 0
+    expect best > 0 and gain_in(text_of(tab, "[aria-current=true] .gain")) == best
+    name = text_of(tab, "[aria-current=true] .name").lower_ascii()
+    expect text_of(tab, ".thought") == "Practicing: {name}."
+  }
+}
+
+test "a dot marks where it saw its hand, unless memories are hidden" {
+  tab = open_nursery()
+
+  // Its first tug is a look at itself, so the dot shows once the hand has left its place of rest.
+  for limb in ["body", "front leg", "back leg"] { tab.click("Steady the {limb}") }
+  expect becomes_true(6s, () => text_of(tab, ".thought").contains("violet"))
+  wait(750ms)
+  tab.click("Pause")
+  wait(1s)
+  (red, green, blue) = color_on_stage(tab, 49.0, -105.0)
+  expect red > 245 and 200 < green < 222 and 110 < blue < 132
+  tab.click("Memories")
+  wait(300ms)
+  expect color_on_stage(tab, 49.0, -105.0) == (0, 0, 0)
+}
