@@ -129,3 +129,46 @@ aside h2 { font-size: 1.05rem; color: var(--cream) }
 .bar .gained { opacity: 1; background: #fff }
 .skill, .gain { text-align: right; font-variant-numeric: tabular-nums }
 .gain { color: #8fdc8a; font-weight: 600 }
+
+/* The album */
+
+.album { grid-column: 1 / -1 }
+.album h2 { font-size: 1.35rem; font-style: italic; color: var(--gold) }
+
+.album ul {
+  display: grid;
+  grid-template-columns: repeat(auto-fit, minmax(9.5rem, 1fr));
+  gap: 1.25rem;
+  margin: 1rem 0 0;
+  padding: 0;
+  list-style: none;
+}
+
+.album li { margin: 0; border-radius: 4px }
+.album h3 { font: italic 700 1.1rem var(--font-heading) }
+.album li p { font-size: 0.8rem }
+
+.blank {
+  display: grid;
+  place-content: center;
+  min-height: 11rem;
+  border: 2px dashed var(--edge);
+  color: var(--muted-foreground);
+  text-align: center;
+}
+
+.snapshot {
+  display: grid;
+  gap: 0.1rem;
+  align-content: start;
+  padding: 0.6rem;
+  background: var(--cream);
+  color: #3a2118;
+  text-align: center;
+  box-shadow: 0 0.5rem 1.25rem #0009;
+  rotate: -1.2deg;
+}
+
+.snapshot:nth-child(even) { rotate: 1.1deg }
+.snapshot canvas { width: 100%; height: auto; margin-bottom: 0.4rem }
+.snapshot button { margin-top: 0.35rem; background: #8c1b2c; color: #fff }

@@ -1,4 +1,6 @@
+import widgets/toasts
 import ./state { Pace }
+import ./views/album { AlbumPages }
 import ./views/notebook { Notebook }
 import ./views/shelf { Shelf }
 import ./views/stage { Stage }
@@ -43,6 +45,8 @@ view Page() {
         <Steadying/>
         <Notebook/>
       </aside>
+      <AlbumPages/>
     </main>
+    <toasts.ToastList/>
   </div>
 }

@@ -1,8 +1,9 @@
 // What the page knows, and the clock that keeps the puppet tugging.
 import random
+import widgets/toasts
 import ./body/skeleton { Hook, at_rest }
 import ./life/gesture { Gesture }
-import ./life/nursery { Life, Nursery }
+import ./life/nursery { Life, Nursery, Result }
 import ./mind/curiosity { take_stock }
 import ./paint/motion { Motion }
 import ./point { Point }
@@ -35,6 +36,9 @@ var rng = random.new(Random.below(1_000_000_000))
 // How far through the present tug it is, from 0 to 1.
 var phase = 0.0
 
+// How many more seconds it holds a pose that deserves a look.
+var linger = 0.0
+
 pub fn set_pace(chosen: Pace) { @pace = chosen }
 pub fn show_thoughts(is_on: Bool) { @shows_thoughts = is_on }
 
@@ -49,14 +53,23 @@ pub fn toggle_steady(part: Part) { @nursery.toggle_steady(part) }
 pub fn let_go() { @nursery.let_go() }
 pub fn rehook(cord: Cord, hook: Hook) { @nursery.rehook(cord, hook) }
 
+pub fn encore(gesture: Gesture) {
+  @nursery.encore(gesture)
+  if @pace == :paused { @pace = :gentle }
+}
+
 pub fn pass_time(seconds: F64) {
-  time = seconds * @pace.speed / seconds_per_tug
-  if @pace != :paused { advance_turn(time) }
+  // A performance is there to be watched, so it's never hurried.
+  speed = if @nursery.routine is none { @pace.speed } else { min(@pace.speed, 1.0) }
+  time = seconds * speed / seconds_per_tug
+  @linger = if @nursery.turn is none { 0.0 } else { max(@linger - seconds, 0.0) }
+  if @pace != :paused and @linger == 0.0 { advance_turn(time) }
 
   // While it's paused, the limbs still swing to a stop.
   is_letting_out = @phase < pull_begins and @nursery.turn?.follows_on != true
   (pose, pulls) = if is_letting_out { (at_rest, slack) } else { @nursery.heading() }
   @motion.advance(pose, pulls, max(time, seconds / seconds_per_tug))
+  @motion.age(seconds)
 }
 
 fn advance_turn(time: F64) {
@@ -67,5 +80,20 @@ fn advance_turn(time: F64) {
 
   before = @phase
   @phase += time
-  if before < landing <= @phase { @nursery.land_turn() }
+  if before < landing <= @phase {
+    @nursery.land_turn()
+    if @nursery.turn?.landing is some(landed) { react_to(landed.result) }
+  }
+}
+
+fn react_to(result: Result) {
+  match result {
+    :first(gesture) => {
+      @linger = 2.2
+      @motion.cheer()
+      toasts.show("Pip's first {gesture.name} is in the album.", kind: :success)
+    }
+    :nailed(_) | :botched(_) => @linger = 1.2
+    else => {}
+  }
 }

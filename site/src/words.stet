@@ -12,6 +12,7 @@ pub fn thought(nursery: Nursery) -> Text {
     :babble(cord) => "What does the {cord.name} string do?"
     :practice(patch) => practicing(nursery, patch)
     :toy(gesture) => reaching(gesture, turn.intent.attempt)
+    :encore(gesture) => "My famous {gesture.name}! I know this one by heart."
   }
 }
 
@@ -47,5 +48,7 @@ fn afterthought(turn: Turn, landing: Landing) -> Text? {
     :touched => "Got it!"
     :first(gesture) => "My very first {gesture.name}!"
     :again(gesture) => "Another {gesture.name}. I'm good at this."
+    :nailed(gesture) => "Ta-da! A {gesture.name}."
+    :botched(gesture) => "Er. That was meant to be a {gesture.name}."
   }
 }

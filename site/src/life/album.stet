@@ -4,11 +4,11 @@ import ../body/age { Age }
 import ../body/rig { Rig }
 import ../body/skeleton { Pose }
 import ../point { Point }
-import ../senses { Pulls }
+import ../senses { Part, Pulls }
 import ./gesture { Gesture }
 
 // One touch of the toy.
-pub data Frame { pulls: Pulls, pose: Pose }
+pub data Frame { part: Part, pulls: Pulls, pose: Pose }
 pub Frame is Json
 
 pub type Frames = List<Frame> where it.size >= 1

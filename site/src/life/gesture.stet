@@ -17,6 +17,9 @@ pub table Gesture | label: Str | toy: Str    | touches: Int {
 
 pub Gesture is Json
 
+// These go from one beat straight to the next. The others go back to rest between touches.
+pub fn Gesture.has_rhythm(self) -> Bool { self is :wave | :jig }
+
 // A part touches a toy if it comes this near, for a grown-up.
 pub const touch_radius = 24.0
 

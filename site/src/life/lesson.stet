@@ -89,7 +89,8 @@ pub fn Lesson.judge(edit self, puppet: Puppet, attempt: Attempt, outcome: Outcom
 }
 
 fn Lesson.add_touch(edit self, puppet: Puppet, outcome: Outcome) -> Verdict {
-  @streak.push(Frame { pulls: outcome.tug.pulls, pose: outcome.pose })
+  part = @goal(puppet.size()).part
+  @streak.push(Frame { part, pulls: outcome.tug.pulls, pose: outcome.pose })
   @beat += 1
   if @streak.size < @gesture.touches { return :touched }
 

@@ -9,13 +9,22 @@ import ./gesture { Gesture, usual_place }
 import ./intent { Intent, free_play }
 import ./lesson { Lesson }
 import ./puppet { Outcome, Puppet }
+import ./routine { Routine }
 
 // All that lasts from one visit to the next.
 pub data Life { puppet: Puppet = Puppet(), album: Album = Album() }
 pub Life is Json
 
-// How a tug went. `first` and `again` are a whole gesture, which is new to the album or isn't.
-pub type Result = played | missed | fluke | touched | first(Gesture) | again(Gesture)
+// How a tug went. The cases that name a gesture are for the tug that completes it.
+pub type Result =
+  | played
+  | missed
+  | fluke
+  | touched
+  | first(Gesture)
+  | again(Gesture)
+  | nailed(Gesture)
+  | botched(Gesture)
 
 pub data Landing { outcome: Outcome, result: Result }
 
@@ -30,6 +39,7 @@ pub data Turn { intent: Intent, follows_on: Bool = false, landing: Landing? = no
 pub type Nursery {
   pub readonly life: Life,
   pub readonly lesson: Lesson? = none,
+  pub readonly routine: Routine? = none,
   pub readonly turn: Turn? = none,
 }
   // Nothing that the caretaker does changes a memory. Only landing a tug can.
@@ -46,8 +56,14 @@ pub fn Nursery.new(life: Life) -> Nursery { Nursery { life } }
 
 pub fn Nursery.begin_turn(edit self, edit rng: Rng) {
   puppet = @life.puppet
+  if @routine?.step() is some(step) {
+    @turn = Turn { intent: step.intent(), follows_on: step.beat > 0 and step.gesture.has_rhythm() }
+    return
+  }
+
+  @routine = none
   if edit @lesson is some(lesson) {
-    follows_on = not lesson.streak.is_empty() and lesson.gesture.touches > 2
+    follows_on = not lesson.streak.is_empty() and lesson.gesture.has_rhythm()
     @turn = Turn { intent: lesson.next(puppet, edit rng), follows_on }
   } else {
     @turn = Turn { intent: free_play(puppet, edit rng) }
@@ -61,7 +77,8 @@ pub fn Nursery.land_turn(edit self) {
   outcome = @life.puppet.tug(turn.intent.attempt)
   result = match turn.intent.purpose {
     :toy(_) => judge_toy(edit @life, edit @lesson, turn.intent, outcome)
-    else => :played
+    :encore(gesture) => judge_step(edit @routine, gesture, outcome, @life.puppet.size())
+    :look | :babble(_) | :practice(_) => :played
   }
 
   @turn = Turn { ..turn, landing: Landing { outcome, result } }
@@ -81,6 +98,12 @@ fn judge_toy(edit life: Life, edit lesson: Lesson?, intent: Intent, outcome: Out
   }
 }
 
+fn judge_step(edit routine: Routine?, gesture: Gesture, outcome: Outcome, size: F64) -> Result {
+  edit present = routine else return :played
+  went_right = present.judge(outcome, size) else return :played
+  if went_right { :nailed(gesture) } else { :botched(gesture) }
+}
+
 // The pose and the pulls that the present tug leads to.
 pub fn Nursery.heading(self) -> (Pose, Pulls) {
   attempt = (@turn else return (at_rest, slack)).intent.attempt
@@ -90,7 +113,14 @@ pub fn Nursery.heading(self) -> (Pose, Pulls) {
 // Hangs a toy in its usual place, or takes the toy away. The puppet drops what it was doing.
 pub fn Nursery.dangle(edit self, toy: Gesture?) {
   @lesson = toy.map(gesture => Lesson(gesture, usual_place(gesture) * @life.puppet.size()))
+  @routine = none
   @turn = none
+}
+
+pub fn Nursery.encore(edit self, gesture: Gesture) {
+  photo = @life.album.photo_of(gesture) else return
+  @dangle(none)
+  @routine = Routine.encore(photo, @life.puppet.size())
 }
 
 // The toy stays between the curtains, and off the floor.

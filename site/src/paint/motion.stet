@@ -12,10 +12,18 @@ const longest_step = 0.01
 pub type Motion {
   pub readonly pose: Pose = at_rest,
   pub readonly reels: [F64; cord_count] = [0.0; cord_count],
+
+  // The seconds since there was last something to throw confetti for.
+  pub readonly since_cheer: F64? = none,
   velocity: Pose = at_rest,
 }
 
 pub fn Motion.new() -> Motion { Motion {} }
+
+pub fn Motion.cheer(edit self) { @since_cheer = 0.0 }
+
+// Confetti falls in real time, however fast the puppet is going.
+pub fn Motion.age(edit self, seconds: F64) { @since_cheer = @since_cheer.map(age => age + seconds) }
 
 pub fn Motion.advance(edit self, pose: Pose, pulls: Pulls, time: F64) {
   steps = (time / longest_step).ceil().to_int_clamped(1, 400)

@@ -4,6 +4,7 @@ import ../body/skeleton { Skeleton }
 import ../life/nursery { Nursery, Turn }
 import ../point { Point, at }
 import ./brush { Pen, oval }
+import ./confetti { paint_confetti }
 import ./face { Face, Mood }
 import ./figure { paint_figure }
 import ./gloves { paint_gloves }
@@ -28,6 +29,7 @@ pub fn paint_scene(pen: Pen, nursery: Nursery, motion: Motion, seconds: F64, sho
   paint_gloves(pen, body, puppet.rig)
   if nursery.lesson is some(lesson) { paint_lesson(pen, lesson, body, seconds) }
   if shows_thoughts and nursery.turn is some(turn) { paint_plan(pen, puppet, turn) }
+  if motion.since_cheer is some(age) { paint_confetti(pen, age) }
 }
 
 fn face_for(nursery: Nursery, body: Skeleton, seconds: F64) -> Face {
@@ -44,6 +46,7 @@ fn mood_in(turn: Turn) -> Mood {
   match landing.result {
     :played => if turn.intent.purpose is :babble(_) { :startled } else { :curious }
     :missed => :glum
-    :fluke | :touched | :first(_) | :again(_) => :glad
+    :fluke | :touched | :first(_) | :again(_) | :nailed(_) => :glad
+    :botched(_) => :startled
   }
 }

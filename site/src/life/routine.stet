@@ -1,0 +1,48 @@
+// Gestures that are performed with no toy, and no second tries.
+import ../body/rig { no_sway }
+import ../body/skeleton { Skeleton }
+import ../mind/plan { Goal }
+import ../senses { Pulls }
+import ./album { Photo }
+import ./gesture { Gesture, touch_radius }
+import ./intent { Intent }
+import ./puppet { Attempt, Outcome }
+
+// With no toy to touch, a gesture looks right if it comes this near.
+const near_enough = 1.5 * touch_radius
+
+pub data Step { gesture: Gesture, beat: Int, goal: Goal, pulls: Pulls }
+
+// What's left of a routine. `has_slipped` is about the gesture that's under way.
+pub type Routine { steps: List<Step>, has_slipped: Bool = false }
+
+// Repeats the very pulls of a photo, whatever has happened to the strings since.
+pub fn Routine.encore(photo: Photo, size: F64) -> Routine {
+  var steps = List<Step>()
+  for beat, frame in photo.frames {
+    then = Skeleton(photo.rig.pose(frame.pulls, no_sway, 0.0), size)
+    goal = Goal { part: frame.part, place: then.tip(frame.part) }
+    steps.push(Step { gesture: photo.gesture, beat, goal, pulls: frame.pulls })
+  }
+
+  Routine { steps }
+}
+
+pub fn Routine.step(self) -> Step? { @steps.first() }
+
+// It knows an encore by heart, so that doesn't sway.
+pub fn Step.intent(self) -> Intent {
+  Intent { purpose: :encore(@gesture), attempt: Attempt { pulls: @pulls, sway: no_sway } }
+}
+
+// Moves on from a step. If that ends a gesture, this says whether the gesture went right.
+pub fn Routine.judge(edit self, outcome: Outcome, size: F64) -> Bool? {
+  if @steps.is_empty() { return none }
+  step = @steps.remove(0)
+  if outcome.tug.place(step.goal.part).distance(step.goal.place) > near_enough * size {
+    @has_slipped = true
+  }
+
+  if @step()?.gesture == step.gesture { return none }
+  not replace(edit @has_slipped, false)
+}

@@ -1,0 +1,49 @@
+// The album, with a place for the first of each gesture.
+import browser
+import ../life/album { Photo }
+import ../life/gesture { Gesture }
+import ../paint/photo { paint_photo, photo_height, photo_width }
+import ../state
+
+pub view AlbumPages() {
+  <section class="album" aria-labelledby="album-title">
+    <h2 id="album-title">"Pip's album of firsts"</h2>
+    <p class="hint">
+      "An encore repeats the very tugs in the photo, whatever has happened to the strings since."
+    </p>
+    <ul>
+      for gesture in Gesture.all {
+        if state.nursery.life.album.photo_of(gesture) is some(photo) {
+          <Snapshot key={photo.tug_number} photo={photo}/>
+        } else {
+          <li class="blank">
+            <h3>"First {gesture.name}"</h3>
+            <p>"Dangle the {gesture.toy.lower_ascii()}"</p>
+          </li>
+        }
+      }
+    </ul>
+  </section>
+}
+
+view Snapshot(photo: Photo) {
+  fn encore() {
+    state.encore(photo.gesture)
+    Window.scroll_into_view("scene")
+  }
+
+  <li class="snapshot">
+    <canvas
+      role="img"
+      aria-label="Pip's first {photo.gesture.name}"
+      width={photo_width}
+      height={photo_height}
+      on.mount={if element.get_context("2d") is some(pen) { paint_photo(pen, photo) }}
+    ></canvas>
+    <h3>"First {photo.gesture.name}"</h3>
+    <p>"{photo.age.label}, tug {photo.tug_number.with_commas()}"</p>
+    <button class="small" aria-label="Encore the {photo.gesture.name}" on.click={encore()}>
+      "Encore"
+    </button>
+  </li>
+}
