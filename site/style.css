@@ -53,6 +53,27 @@ aside { display: grid; gap: 0.75rem; min-width: 0 }
   text-align: center;
 }
 
+/* The guide. Its height is fixed, so that the toys don't move when its words change. */
+
+.guide {
+  display: grid;
+  grid-template-rows: minmax(4.2rem, auto) 1.9rem;
+  gap: 0.25rem;
+  padding: 0.7rem 0.9rem 0.6rem;
+  border: 1px solid #7a5a2c;
+  border-radius: 10px;
+  background: linear-gradient(#3a2420, var(--panel));
+  outline: none;
+}
+
+.guide p { font-size: 0.925rem; line-height: 1.45; color: var(--cream) }
+.guide p.warning { color: #ffb48a }
+.next { display: flex; align-items: center; gap: 0.3rem; font-size: 0.8rem }
+.next button { margin-left: auto }
+.beads { display: flex; gap: 0.2rem; margin-right: 0.2rem }
+.beads span { width: 0.65rem; height: 0.65rem; border: 1px solid var(--gold); border-radius: 50% }
+.beads .lit { background: var(--gold) }
+
 /* The toy shelf */
 
 .shelf { display: grid; grid-template-columns: repeat(5, minmax(0, 1fr)); gap: 0.4rem }

@@ -1,6 +1,7 @@
 import widgets/toasts
 import ./state { Pace }
 import ./views/album { AlbumPages }
+import ./views/guide { Guide }
 import ./views/notebook { Notebook }
 import ./views/shelf { Shelf }
 import ./views/stage { Stage }
@@ -41,6 +42,7 @@ view Page() {
         <p class="thought">{words.thought(state.nursery)}</p>
       </section>
       <aside>
+        <Guide/>
         <Shelf/>
         <Steadying/>
         <Notebook/>

@@ -3,7 +3,8 @@ import random
 import widgets/toasts
 import ./body/skeleton { Hook, at_rest }
 import ./life/gesture { Gesture }
-import ./life/nursery { Life, Nursery, Result }
+import ./life/life { Life }
+import ./life/nursery { Nursery, Result }
 import ./mind/curiosity { take_stock }
 import ./paint/motion { Motion }
 import ./point { Point }
@@ -23,7 +24,7 @@ pub table Pace | label: Str   | speed: F64 {
 }
 
 pub var nursery = Nursery(Life {})
-pub var motion = Motion()
+pub var motion = Motion(@nursery.life.puppet.size())
 pub var pace = Pace.gentle
 pub var shows_thoughts = true
 
@@ -52,6 +53,12 @@ pub fn toggle_tie(cord: Cord) { @nursery.toggle_tie(cord) }
 pub fn toggle_steady(part: Part) { @nursery.toggle_steady(part) }
 pub fn let_go() { @nursery.let_go() }
 pub fn rehook(cord: Cord, hook: Hook) { @nursery.rehook(cord, hook) }
+pub fn replace_snapped() { @nursery.replace_snapped() }
+
+pub fn grow() {
+  @nursery.grow()
+  @motion.cheer()
+}
 
 pub fn encore(gesture: Gesture) {
   @nursery.encore(gesture)
@@ -69,7 +76,7 @@ pub fn pass_time(seconds: F64) {
   is_letting_out = @phase < pull_begins and @nursery.turn?.follows_on != true
   (pose, pulls) = if is_letting_out { (at_rest, slack) } else { @nursery.heading() }
   @motion.advance(pose, pulls, max(time, seconds / seconds_per_tug))
-  @motion.age(seconds)
+  @motion.age(@nursery.life.puppet.size(), seconds)
 }
 
 fn advance_turn(time: F64) {

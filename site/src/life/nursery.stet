@@ -1,19 +1,14 @@
 // A day in the nursery: one tug after another, each chosen and then made.
-import json { Json }
 import random { Rng }
 import ../body/skeleton { Hook, Pose, at_rest }
 import ../point { Point }
 import ../senses { Cord, Part, Pulls, slack }
-import ./album { Album }
 import ./gesture { Gesture, usual_place }
 import ./intent { Intent, free_play }
 import ./lesson { Lesson }
-import ./puppet { Outcome, Puppet }
+import ./life { Life }
+import ./puppet { Outcome }
 import ./routine { Routine }
-
-// All that lasts from one visit to the next.
-pub data Life { puppet: Puppet = Puppet(), album: Album = Album() }
-pub Life is Json
 
 // How a tug went. The cases that name a gesture are for the tug that completes it.
 pub type Result =
@@ -90,11 +85,7 @@ fn judge_toy(edit life: Life, edit lesson: Lesson?, intent: Intent, outcome: Out
     :missed => :missed
     :fluke => :fluke
     :touched => :touched
-    :done(photo) => if life.album.keep(photo) {
-      :first(photo.gesture)
-    } else {
-      :again(photo.gesture)
-    }
+    :done(photo) => if life.record(photo) { :first(photo.gesture) } else { :again(photo.gesture) }
   }
 }
 
@@ -134,3 +125,11 @@ pub fn Nursery.toggle_tie(edit self, cord: Cord) { @life.puppet.toggle_tie(cord)
 pub fn Nursery.toggle_steady(edit self, part: Part) { @life.puppet.toggle_steady(part) }
 pub fn Nursery.rehook(edit self, cord: Cord, hook: Hook) { @life.puppet.rehook(cord, hook) }
 pub fn Nursery.let_go(edit self) { @life.puppet.let_go() }
+pub fn Nursery.replace_snapped(edit self) { @life.puppet.replace_snapped() }
+
+pub fn Nursery.grow(edit self) {
+  if not @life.can_grow() { return }
+  @dangle(none)
+  @life.puppet.let_go()
+  @life.grow()
+}

@@ -2,11 +2,12 @@
 import ../body/rig { no_sway }
 import ../body/skeleton { Skeleton }
 import ../mind/plan { Goal }
+import ../point { Point }
 import ../senses { Pulls }
 import ./album { Photo }
 import ./gesture { Gesture, touch_radius }
 import ./intent { Intent }
-import ./puppet { Attempt, Outcome }
+import ./puppet { Attempt, Outcome, Puppet }
 
 // With no toy to touch, a gesture looks right if it comes this near.
 const near_enough = 1.5 * touch_radius
@@ -28,6 +29,20 @@ pub fn Routine.encore(photo: Photo, size: F64) -> Routine {
   Routine { steps }
 }
 
+// Whether an encore would go wrong today, even with no limb held and no string tied off.
+pub fn Routine.would_slip(photo: Photo, puppet: Puppet) -> Bool {
+  var rig = copy puppet.rig
+  rig.let_go()
+  Routine.encore(photo, puppet.size()).steps.any(step => {
+    body = Skeleton(rig.pose(step.pulls, no_sway, 0.0), puppet.size())
+    step.is_slip(body.tip(step.goal.part), puppet.size())
+  })
+}
+
+fn Step.is_slip(self, tip: Point, size: F64) -> Bool {
+  tip.distance(@goal.place) > near_enough * size
+}
+
 pub fn Routine.step(self) -> Step? { @steps.first() }
 
 // It knows an encore by heart, so that doesn't sway.
@@ -39,9 +54,7 @@ pub fn Step.intent(self) -> Intent {
 pub fn Routine.judge(edit self, outcome: Outcome, size: F64) -> Bool? {
   if @steps.is_empty() { return none }
   step = @steps.remove(0)
-  if outcome.tug.place(step.goal.part).distance(step.goal.place) > near_enough * size {
-    @has_slipped = true
-  }
+  if step.is_slip(outcome.tug.place(step.goal.part), size) { @has_slipped = true }
 
   if @step()?.gesture == step.gesture { return none }
   not replace(edit @has_slipped, false)

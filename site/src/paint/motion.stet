@@ -10,6 +10,7 @@ const longest_step = 0.01
 
 // Each of `reels` is how far a string is wound in, from 0 to 1.
 pub type Motion {
+  pub readonly size: F64,
   pub readonly pose: Pose = at_rest,
   pub readonly reels: [F64; cord_count] = [0.0; cord_count],
 
@@ -18,12 +19,15 @@ pub type Motion {
   velocity: Pose = at_rest,
 }
 
-pub fn Motion.new() -> Motion { Motion {} }
+pub fn Motion.new(size: F64) -> Motion { Motion { size } }
 
 pub fn Motion.cheer(edit self) { @since_cheer = 0.0 }
 
-// Confetti falls in real time, however fast the puppet is going.
-pub fn Motion.age(edit self, seconds: F64) { @since_cheer = @since_cheer.map(age => age + seconds) }
+// Growing and confetti go by real time, however fast the puppet is tugging.
+pub fn Motion.age(edit self, size: F64, seconds: F64) {
+  @size += (size - @size) * min(2.5 * seconds, 1.0)
+  @since_cheer = @since_cheer.map(age => age + seconds)
+}
 
 pub fn Motion.advance(edit self, pose: Pose, pulls: Pulls, time: F64) {
   steps = (time / longest_step).ceil().to_int_clamped(1, 400)
@@ -39,7 +43,7 @@ pub fn Motion.advance(edit self, pose: Pose, pulls: Pulls, time: F64) {
 }
 
 test "the limbs have settled within half a tug, however few frames there are" {
-  var motion = Motion()
+  var motion = Motion(1.0)
   frames = each(1, 3, 40)
   for _ in 0..frames { motion.advance([1.0; 8], [100; 8], 0.5 / F64(frames)) }
   expect motion.pose[0].is_near(1.0, 0.03) and motion.reels[0].is_near(1.0, 0.03)

@@ -16,7 +16,7 @@ import ./toys { paint_lesson }
 
 pub fn paint_scene(pen: Pen, nursery: Nursery, motion: Motion, seconds: F64, shows_thoughts: Bool) {
   puppet = nursery.life.puppet
-  body = Skeleton(motion.pose, puppet.size())
+  body = Skeleton(motion.pose, motion.size)
   pen.set_transform(sharpness, 0, 0, sharpness, 0, 0)
   pen.clear_rect(0, 0, width, height)
   pen.translate(origin.x, origin.y)

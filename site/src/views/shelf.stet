@@ -16,7 +16,7 @@ pub view Shelf() {
     for gesture in Gesture.all {
       <button
         class="plain"
-        class.learned={state.nursery.life.album.has(gesture)}
+        class.learned={state.nursery.life.mastered.has(gesture)}
         aria-label={gesture.toy}
         aria-pressed={state.nursery.lesson?.gesture == gesture}
         on.click={state.toggle_toy(gesture)}

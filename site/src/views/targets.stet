@@ -13,7 +13,7 @@ pub type Target = nothing | toy(offset: Point) | reel(Cord) | limb(Part)
 const toy_radius = 34.0
 
 pub fn target_at(place: Point, nursery: Nursery, motion: Motion) -> Target {
-  body = Skeleton(motion.pose, nursery.life.puppet.size())
+  body = Skeleton(motion.pose, motion.size)
   if nursery.lesson is some(lesson) and toy_offset(place, lesson, body.size) is some(offset) {
     return :toy(offset)
   }

@@ -1,0 +1,36 @@
+// What the caretaker might do next.
+import ../senses { Cord }
+import ./gesture { Gesture, Snag, find_snag }
+import ./nursery { Nursery }
+import ./routine { Routine }
+
+pub type Advice =
+  | welcome
+  | pick_toy
+  | coach(Gesture)
+  | snag(Gesture, Snag)
+  | birthday
+  | restring(List<Cord>)
+  | rusty(Gesture)
+
+pub fn advise(nursery: Nursery) -> Advice {
+  life = nursery.life
+  snapped = life.puppet.rig.snapped_cords()
+  if not snapped.is_empty() { return :restring(snapped) }
+  if life.can_grow() { return :birthday }
+  if nursery.lesson is some(lesson) {
+    if find_snag(life.puppet, lesson.gesture, lesson.place) is some(snag) {
+      return :snag(lesson.gesture, snag)
+    }
+
+    return if life.mastered.has(lesson.gesture) { :pick_toy } else { :coach(lesson.gesture) }
+  }
+
+  if life.album.photos.is_empty() { return :welcome }
+  for photo in life.album.photos {
+    if life.mastered.has(photo.gesture) { continue }
+    if Routine.would_slip(photo, life.puppet) { return :rusty(photo.gesture) }
+  }
+
+  :pick_toy
+}

@@ -1,0 +1,31 @@
+import random
+import ../point { at }
+import ./helpers { teach }
+import ./life { Life }
+
+test "the advice leads from birth, through a birthday, to new strings and a rusty wave" {
+  var nursery = Nursery(Life {}), rng = random.new(1)
+  expect advise(nursery) == :welcome
+  nursery.dangle(:bow)
+  expect advise(nursery) == :coach(:bow)
+  nursery.move_toy(at(-200.0, -400.0))
+  expect advise(nursery) == :snag(:bow, :out_of_reach)
+
+  // The same gesture twice isn't enough to grow on.
+  for _ in 0..2 { teach(edit nursery, :bow, edit rng) }
+  expect advise(nursery) == :pick_toy
+  nursery.grow()
+  expect nursery.life.puppet.age == :newborn
+
+  teach(edit nursery, :wave, edit rng)
+  expect advise(nursery) == :birthday
+  for _ in 0..2 { nursery.grow() }
+  expect nursery.life.puppet.age == :toddler and nursery.life.mastered_count() == 0
+  expect advise(nursery) == :restring([:teal, :violet])
+
+  // The spine's string is as it was, so it's the wave that has gone wrong, and not the bow.
+  nursery.replace_snapped()
+  expect advise(nursery) == :rusty(:wave)
+  teach(edit nursery, :wave, edit rng)
+  expect advise(nursery) == :pick_toy
+}

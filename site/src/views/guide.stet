@@ -1,0 +1,83 @@
+// The card that says what to do next, and how near the puppet is to growing.
+import ../life/advice { Advice, advise }
+import ../life/gesture { Gesture, Snag }
+import ../senses { Cord }
+import ../state
+
+pub view Guide() {
+  live advice = advise(state.nursery)
+  live age = state.nursery.life.puppet.age
+  live done = min(state.nursery.life.mastered_count(), @age.lessons)
+
+  <section class="guide" aria-label="What to do next" tabindex="-1">
+    <p role="status" class.warning={@advice is :snag(_, _)}>{explain(@advice)}</p>
+    <div class="next">
+      <span class="beads" aria-hidden="true">
+        for i in 0..@age.lessons { <span class.lit={i < @done}></span> }
+      </span>
+      <span class="tally">"{@done} of {@age.lessons} gestures"</span>
+      match @advice {
+        :birthday => <button class="primary small" on.click={state.grow()}>
+          "Have a birthday"
+        </button>
+        :restring(_) => <button class="primary small" on.click={state.replace_snapped()}>
+          "Replace the strings"
+        </button>
+        :rusty(gesture) => <button class="primary small" on.click={state.encore(gesture)}>
+          "Ask for a {gesture.name}"
+        </button>
+        else => <span class="muted">"until its next birthday"</span>
+      }
+    </div>
+  </section>
+}
+
+fn explain(advice: Advice) -> Text {
+  match advice {
+    :welcome =>
+      "Pip is newly carved, and has to find out which string moves what. Pick a toy to tempt it."
+    :pick_toy =>
+      "Pick a toy that has no tick yet. Or leave Pip to play, and it will practice by itself."
+    :coach(gesture) =>
+      "Pip has to touch the {toy(gesture)} {gesture.touches} times in a row, on purpose. "
+        + "To make that simpler, steady the limbs that it doesn't need, or tie off their strings."
+    :snag(gesture, snag) => explain_snag(gesture, snag)
+    :birthday => "Pip is ready to grow. Its strings look a little tight."
+    :restring(cords) => "Twang! Pip has outgrown the {list_of(cords)} strings, and they've snapped."
+    :rusty(gesture) => "The strings are crossed now, and nobody has told Pip. "
+      + "See what has become of its {gesture.name}, and then teach it again."
+  }
+}
+
+fn explain_snag(gesture: Gesture, snag: Snag) -> Text {
+  match snag {
+    :out_of_reach => "Pip could never get to the {toy(gesture)} there. Drag it somewhere else."
+    :held_back =>
+      "Pip can't get to the {toy(gesture)}, since a string that it needs is tied off or held."
+    :too_easy =>
+      "That wouldn't count as a {gesture.name}. Hang the {toy(gesture)} {remedy(gesture)}."
+  }
+}
+
+table remedy(gesture: Gesture) -> Str {
+  :reach => "farther out"
+  :bow   => "lower"
+  else   => "higher"
+}
+
+fn toy(gesture: Gesture) -> Text { gesture.toy.lower_ascii() }
+
+fn list_of(cords: [Cord]) -> Text {
+  var text = ""
+  for i, cord in cords {
+    if i > 0 {
+      text.add(if i == cords.size - 1 { " and " } else { ", " })
+    }
+
+    text.add(cord.name)
+  }
+
+  text
+}
+
+expect list_of([:red, :teal, :pink]) == "red, teal and pink"
