@@ -193,3 +193,15 @@ aside h2 { font-size: 1.05rem; color: var(--cream) }
 .snapshot:nth-child(even) { rotate: 1.1deg }
 .snapshot canvas { width: 100%; height: auto; margin-bottom: 0.4rem }
 .snapshot button { margin-top: 0.35rem; background: #8c1b2c; color: #fff }
+
+.ticket {
+  width: fit-content;
+  margin: 1.75rem auto 0;
+  padding: 0.7rem 1.75rem;
+  outline: 2px dashed #8c1b2c;
+  outline-offset: -6px;
+  background: var(--gold);
+  color: #4a0f18;
+  font: italic 700 1.15rem var(--font-heading);
+  rotate: -1deg;
+}

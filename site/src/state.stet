@@ -65,6 +65,11 @@ pub fn encore(gesture: Gesture) {
   if @pace == :paused { @pace = :gentle }
 }
 
+pub fn start_show() {
+  @nursery.start_show()
+  if @pace == :paused { @pace = :gentle }
+}
+
 pub fn pass_time(seconds: F64) {
   // A performance is there to be watched, so it's never hurried.
   speed = if @nursery.routine is none { @pace.speed } else { min(@pace.speed, 1.0) }
@@ -101,6 +106,10 @@ fn react_to(result: Result) {
       toasts.show("Pip's first {gesture.name} is in the album.", kind: :success)
     }
     :nailed(_) | :botched(_) => @linger = 1.2
+    :ovation => {
+      @linger = 5.0
+      @motion.cheer()
+    }
     else => {}
   }
 }

@@ -13,6 +13,7 @@ pub fn thought(nursery: Nursery) -> Text {
     :practice(patch) => practicing(nursery, patch)
     :toy(gesture) => reaching(gesture, turn.intent.attempt)
     :encore(gesture) => "My famous {gesture.name}! I know this one by heart."
+    :show(gesture) => "And now, dear friends: the {gesture.name}."
   }
 }
 
@@ -50,5 +51,6 @@ fn afterthought(turn: Turn, landing: Landing) -> Text? {
     :again(gesture) => "Another {gesture.name}. I'm good at this."
     :nailed(gesture) => "Ta-da! A {gesture.name}."
     :botched(gesture) => "Er. That was meant to be a {gesture.name}."
+    :ovation => "Thank you! Thank you! I pulled a few strings."
   }
 }

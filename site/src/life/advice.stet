@@ -12,12 +12,21 @@ pub type Advice =
   | birthday
   | restring(List<Cord>)
   | rusty(Gesture)
+  | opening_night
+  | hush
+  | rehearse(Gesture)
+  | famous
 
 pub fn advise(nursery: Nursery) -> Advice {
   life = nursery.life
+  if nursery.is_showtime() { return :hush }
   snapped = life.puppet.rig.snapped_cords()
   if not snapped.is_empty() { return :restring(snapped) }
   if life.can_grow() { return :birthday }
+  if life.can_perform() {
+    return if life.ovation is none { :opening_night } else { :famous }
+  }
+
   if nursery.lesson is some(lesson) {
     if find_snag(life.puppet, lesson.gesture, lesson.place) is some(snag) {
       return :snag(lesson.gesture, snag)
@@ -27,6 +36,10 @@ pub fn advise(nursery: Nursery) -> Advice {
   }
 
   if life.album.photos.is_empty() { return :welcome }
+  if nursery.fluffed.first_where(gesture => not life.mastered.has(gesture)) is some(gesture) {
+    return :rehearse(gesture)
+  }
+
   for photo in life.album.photos {
     if life.mastered.has(photo.gesture) { continue }
     if Routine.would_slip(photo, life.puppet) { return :rusty(photo.gesture) }

@@ -17,3 +17,16 @@ pub fn teach(edit nursery: Nursery, gesture: Gesture, edit rng: Rng) {
 
   panic("it never learned to {gesture.name}")
 }
+
+// Teaches all that each age asks for, until the puppet is grown and ready for a show.
+pub fn raise(edit nursery: Nursery, edit rng: Rng) {
+  loop {
+    for gesture in Gesture.all[..nursery.life.puppet.age.lessons] {
+      teach(edit nursery, gesture, edit rng)
+    }
+
+    if not nursery.life.can_grow() { return }
+    nursery.grow()
+    nursery.replace_snapped()
+  }
+}

@@ -8,7 +8,13 @@ import ../senses { Cord, slack }
 import ./gesture { Gesture }
 import ./puppet { Attempt, Puppet, Reach }
 
-pub type Purpose = look | babble(Cord) | practice(Patch) | toy(Gesture) | encore(Gesture)
+pub type Purpose =
+  | look
+  | babble(Cord)
+  | practice(Patch)
+  | toy(Gesture)
+  | encore(Gesture)
+  | show(Gesture)
 
 // An attempt, and what it's for.
 pub data Intent { purpose: Purpose, attempt: Attempt }

@@ -4,8 +4,15 @@ import ./album { Album, Photo }
 import ./gesture { Gesture }
 import ./puppet { Puppet }
 
-// `mastered` has the gestures that it has done since it last grew.
-pub data Life { puppet: Puppet = Puppet(), album: Album = Album(), mastered: List<Gesture> = [] }
+// `mastered` has the gestures that it has done since it last grew, and hasn't fluffed in a show.
+// `ovation` is the number of the tug that ended its first faultless show.
+pub data Life {
+  puppet: Puppet = Puppet(),
+  album: Album = Album(),
+  mastered: List<Gesture> = [],
+  ovation: Size? = none,
+}
+
 pub Life is Json
 
 pub fn Life.mastered_count(self) -> Int { Gesture.all.count(gesture => @mastered.has(gesture)) }
@@ -22,6 +29,7 @@ pub fn Life.is_ready(self) -> Bool {
 }
 
 pub fn Life.can_grow(self) -> Bool { @is_ready() and @puppet.age != :trouper }
+pub fn Life.can_perform(self) -> Bool { @is_ready() and @puppet.age == :trouper }
 
 pub fn Life.grow(edit self) {
   @puppet.grow()

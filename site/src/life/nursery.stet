@@ -20,6 +20,7 @@ pub type Result =
   | again(Gesture)
   | nailed(Gesture)
   | botched(Gesture)
+  | ovation
 
 pub data Landing { outcome: Outcome, result: Result }
 
@@ -36,6 +37,9 @@ pub type Nursery {
   pub readonly lesson: Lesson? = none,
   pub readonly routine: Routine? = none,
   pub readonly turn: Turn? = none,
+
+  // What went wrong in the latest show.
+  pub readonly fluffed: List<Gesture> = [],
 }
   // Nothing that the caretaker does changes a memory. Only landing a tug can.
   claim every method except [land_turn] {
@@ -52,7 +56,8 @@ pub fn Nursery.new(life: Life) -> Nursery { Nursery { life } }
 pub fn Nursery.begin_turn(edit self, edit rng: Rng) {
   puppet = @life.puppet
   if @routine?.step() is some(step) {
-    @turn = Turn { intent: step.intent(), follows_on: step.beat > 0 and step.gesture.has_rhythm() }
+    follows_on = step.beat > 0 and step.gesture.has_rhythm()
+    @turn = Turn { intent: step.intent(puppet, edit rng), follows_on }
     return
   }
 
@@ -73,6 +78,7 @@ pub fn Nursery.land_turn(edit self) {
   result = match turn.intent.purpose {
     :toy(_) => judge_toy(edit @life, edit @lesson, turn.intent, outcome)
     :encore(gesture) => judge_step(edit @routine, gesture, outcome, @life.puppet.size())
+    :show(gesture) => @judge_show(gesture, outcome)
     :look | :babble(_) | :practice(_) => :played
   }
 
@@ -95,6 +101,23 @@ fn judge_step(edit routine: Routine?, gesture: Gesture, outcome: Outcome, size: 
   if went_right { :nailed(gesture) } else { :botched(gesture) }
 }
 
+// A gesture that's fluffed has to be taught again before the next show.
+fn Nursery.judge_show(edit self, gesture: Gesture, outcome: Outcome) -> Result {
+  result = judge_step(edit @routine, gesture, outcome, @life.puppet.size())
+  if result is :botched(_) {
+    @fluffed.push(gesture)
+    @life.mastered.retain(other => other != gesture)
+  }
+
+  if @routine?.step() is not none or not @fluffed.is_empty() { return result }
+  @life.ovation = @life.ovation else @life.puppet.tug_count
+  :ovation
+}
+
+pub fn Nursery.is_showtime(self) -> Bool {
+  @turn?.intent.purpose is some(:show(_)) or (@routine?.step() is some(step) and step.pulls is none)
+}
+
 // The pose and the pulls that the present tug leads to.
 pub fn Nursery.heading(self) -> (Pose, Pulls) {
   attempt = (@turn else return (at_rest, slack)).intent.attempt
@@ -112,6 +135,14 @@ pub fn Nursery.encore(edit self, gesture: Gesture) {
   photo = @life.album.photo_of(gesture) else return
   @dangle(none)
   @routine = Routine.encore(photo, @life.puppet.size())
+}
+
+pub fn Nursery.start_show(edit self) {
+  if not @life.can_perform() { return }
+  @dangle(none)
+  @life.puppet.let_go()
+  @fluffed.clear()
+  @routine = Routine.show(@life.puppet.size())
 }
 
 // The toy stays between the curtains, and off the floor.

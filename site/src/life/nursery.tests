@@ -1,5 +1,5 @@
 import random
-import ./helpers { take_turn, teach }
+import ./helpers { raise, take_turn, teach }
 
 fn encore_of(edit nursery: Nursery, gesture: Gesture, edit rng: Rng) -> Result {
   nursery.encore(gesture)
@@ -34,4 +34,34 @@ test "a tug lands once, with the strings as they are by then" {
   nursery.land_turn()
   nursery.land_turn()
   expect nursery.life.puppet.memories.all.map(memory => memory.tug.pulls) == [slack, slack]
+}
+
+// A show is 14 tugs.
+fn perform(edit nursery: Nursery, edit rng: Rng) -> Result {
+  nursery.start_show()
+  for _ in 1..14 { _ = take_turn(edit nursery, edit rng) }
+  take_turn(edit nursery, edit rng)
+}
+
+test "a puppet can be raised from birth to a standing ovation, within three shows" {
+  var nursery = Nursery(Life {}), rng = random.new(each(1..=8))
+  raise(edit nursery, edit rng)
+  for _ in 0..3 {
+    if perform(edit nursery, edit rng) == :ovation { break }
+    for gesture in copy nursery.fluffed { teach(edit nursery, gesture, edit rng) }
+  }
+
+  expect nursery.life.ovation == nursery.life.puppet.tug_count
+}
+
+test "a show with crossed strings gets no ovation, and what's fluffed has to be taught again" {
+  var nursery = Nursery(Life {}), rng = random.new(1)
+  raise(edit nursery, edit rng)
+  nursery.rehook(
+    Cord.all.first_where(cord => nursery.life.puppet.rig.hook(cord) == :elbow) else :red,
+    :heel,
+  )
+  expect perform(edit nursery, edit rng) != :ovation and nursery.life.ovation is none
+  expect nursery.fluffed.has(:wave) and not nursery.life.mastered.has(:wave)
+  expect not nursery.life.can_perform()
 }

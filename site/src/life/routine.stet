@@ -1,18 +1,20 @@
 // Gestures that are performed with no toy, and no second tries.
+import random { Rng }
 import ../body/rig { no_sway }
 import ../body/skeleton { Skeleton }
 import ../mind/plan { Goal }
 import ../point { Point }
 import ../senses { Pulls }
 import ./album { Photo }
-import ./gesture { Gesture, touch_radius }
-import ./intent { Intent }
+import ./gesture { Gesture, touch_radius, usual_place }
+import ./intent { Intent, free_play, reach_for }
 import ./puppet { Attempt, Outcome, Puppet }
 
 // With no toy to touch, a gesture looks right if it comes this near.
 const near_enough = 1.5 * touch_radius
 
-pub data Step { gesture: Gesture, beat: Int, goal: Goal, pulls: Pulls }
+// An encore's step has its pulls already. In a show, each step is planned when it comes.
+pub data Step { gesture: Gesture, beat: Int, goal: Goal, pulls: Pulls? = none }
 
 // What's left of a routine. `has_slipped` is about the gesture that's under way.
 pub type Routine { steps: List<Step>, has_slipped: Bool = false }
@@ -29,12 +31,25 @@ pub fn Routine.encore(photo: Photo, size: F64) -> Routine {
   Routine { steps }
 }
 
+// Every gesture in turn, ending with the bow.
+pub fn Routine.show(size: F64) -> Routine {
+  var steps = List<Step>()
+  for gesture in [Gesture.wave, Gesture.reach, Gesture.kick, Gesture.jig, Gesture.bow] {
+    goals = gesture.goals(usual_place(gesture) * size, size)
+    for beat in 0..gesture.touches {
+      steps.push(Step { gesture, beat, goal: goals[beat % goals.size] })
+    }
+  }
+
+  Routine { steps }
+}
+
 // Whether an encore would go wrong today, even with no limb held and no string tied off.
 pub fn Routine.would_slip(photo: Photo, puppet: Puppet) -> Bool {
   var rig = copy puppet.rig
   rig.let_go()
   Routine.encore(photo, puppet.size()).steps.any(step => {
-    body = Skeleton(rig.pose(step.pulls, no_sway, 0.0), puppet.size())
+    body = Skeleton(rig.pose(photo.frames[step.beat].pulls, no_sway, 0.0), puppet.size())
     step.is_slip(body.tip(step.goal.part), puppet.size())
   })
 }
@@ -46,8 +61,13 @@ fn Step.is_slip(self, tip: Point, size: F64) -> Bool {
 pub fn Routine.step(self) -> Step? { @steps.first() }
 
 // It knows an encore by heart, so that doesn't sway.
-pub fn Step.intent(self) -> Intent {
-  Intent { purpose: :encore(@gesture), attempt: Attempt { pulls: @pulls, sway: no_sway } }
+pub fn Step.intent(self, puppet: Puppet, edit rng: Rng) -> Intent {
+  if @pulls is some(pulls) {
+    return Intent { purpose: :encore(@gesture), attempt: Attempt { pulls, sway: no_sway } }
+  }
+
+  attempt = reach_for(puppet, @goal, false, edit rng) else return free_play(puppet, edit rng)
+  Intent { purpose: :show(@gesture), attempt }
 }
 
 // Moves on from a step. If that ends a gesture, this says whether the gesture went right.

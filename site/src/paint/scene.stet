@@ -3,6 +3,7 @@ import browser
 import ../body/skeleton { Skeleton }
 import ../life/nursery { Nursery, Turn }
 import ../point { Point, at }
+import ./audience { paint_audience, paint_roses }
 import ./brush { Pen, oval }
 import ./confetti { paint_confetti }
 import ./face { Face, Mood }
@@ -20,6 +21,7 @@ pub fn paint_scene(pen: Pen, nursery: Nursery, motion: Motion, seconds: F64, sho
   pen.set_transform(sharpness, 0, 0, sharpness, 0, 0)
   pen.clear_rect(0, 0, width, height)
   pen.translate(origin.x, origin.y)
+  if nursery.life.ovation is not none { paint_roses(pen) }
   oval(pen, at(8.0 + 0.3 * body.neck.x, 1.0), 74.0 * body.size, 9.0, "#1d0e0855")
   if shows_thoughts { paint_memories(pen, puppet.memories.all, nursery.turn) }
   if nursery.turn?.intent.purpose is some(:practice(patch)) { paint_patch(pen, patch, body.size) }
@@ -29,6 +31,10 @@ pub fn paint_scene(pen: Pen, nursery: Nursery, motion: Motion, seconds: F64, sho
   paint_gloves(pen, body, puppet.rig)
   if nursery.lesson is some(lesson) { paint_lesson(pen, lesson, body, seconds) }
   if shows_thoughts and nursery.turn is some(turn) { paint_plan(pen, puppet, turn) }
+  if nursery.is_showtime() {
+    paint_audience(pen, seconds, nursery.turn?.landing?.result is some(:nailed(_) | :ovation))
+  }
+
   if motion.since_cheer is some(age) { paint_confetti(pen, age) }
 }
 
@@ -46,7 +52,7 @@ fn mood_in(turn: Turn) -> Mood {
   match landing.result {
     :played => if turn.intent.purpose is :babble(_) { :startled } else { :curious }
     :missed => :glum
-    :fluke | :touched | :first(_) | :again(_) | :nailed(_) => :glad
+    :fluke | :touched | :first(_) | :again(_) | :nailed(_) | :ovation => :glad
     :botched(_) => :startled
   }
 }

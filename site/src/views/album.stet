@@ -23,6 +23,9 @@ pub view AlbumPages() {
         }
       }
     </ul>
+    if state.nursery.life.ovation is some(tug) {
+      <p class="ticket">"Opening night: a standing ovation, at tug {tug.with_commas()}"</p>
+    }
   </section>
 }
 

@@ -26,7 +26,13 @@ pub view Guide() {
         :rusty(gesture) => <button class="primary small" on.click={state.encore(gesture)}>
           "Ask for a {gesture.name}"
         </button>
-        else => <span class="muted">"until its next birthday"</span>
+        :opening_night | :famous => <button class="primary small" on.click={state.start_show()}>
+          "Put on a show"
+        </button>
+        :hush => {}
+        else => <span class="muted">
+          if @age == :trouper { "before it can put on a show" } else { "before it can grow" }
+        </span>
       }
     </div>
   </section>
@@ -46,6 +52,13 @@ fn explain(advice: Advice) -> Text {
     :restring(cords) => "Twang! Pip has outgrown the {list_of(cords)} strings, and they've snapped."
     :rusty(gesture) => "The strings are crossed now, and nobody has told Pip. "
       + "See what has become of its {gesture.name}, and then teach it again."
+    :opening_night =>
+      "Pip is ready for opening night: all five gestures, with no toys and no second tries."
+    :hush => "Hush. The house is full, and Pip is on."
+    :rehearse(gesture) =>
+      "Pip fluffed its {gesture.name}. Rehearse that with the {toy(gesture)}, and try again."
+    :famous =>
+      "Pip has found its feet. Put on another show, or cross a few strings and see what happens."
   }
 }
 

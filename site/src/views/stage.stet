@@ -16,7 +16,8 @@ fn animate(canvas: HTMLCanvasElement) {
     now = await Window.next_frame()
     state.pass_time(min(now - last_frame, longest_frame_ms) / 1000.0)
     last_frame = now
-    paint_scene(pen, state.nursery, state.motion, now / 1000.0, state.shows_thoughts)
+    shows_thoughts = state.shows_thoughts and not state.nursery.is_showtime()
+    paint_scene(pen, state.nursery, state.motion, now / 1000.0, shows_thoughts)
   }
 }
 
