@@ -205,3 +205,16 @@ aside h2 { font-size: 1.05rem; color: var(--cream) }
   font: italic 700 1.15rem var(--font-heading);
   rotate: -1deg;
 }
+
+.page > footer {
+  display: flex;
+  flex-wrap: wrap;
+  align-items: center;
+  justify-content: space-between;
+  gap: 0.75rem 2rem;
+  margin-top: 2rem;
+  padding-top: 1rem;
+  border-top: 1px solid var(--edge);
+}
+
+.page > footer p { max-width: 48rem; color: var(--muted-foreground); font-size: 0.85rem }

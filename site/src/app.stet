@@ -1,3 +1,4 @@
+import widgets/dialog
 import widgets/toasts
 import ./state { Pace }
 import ./views/album { AlbumPages }
@@ -49,6 +50,15 @@ view Page() {
       </aside>
       <AlbumPages/>
     </main>
+    <footer>
+      <p>
+        "Each dot on the stage is somewhere that Pip has seen its hand, nose or foot, and turns gray "
+        "once Pip doubts it. The cross is where Pip expects its blend of tugs to take it. "
+        "Click a limb to steady it, or a reel to tie off its string."
+      </p>
+      <button class="small ghost" on.click={state.start_over()}>"Carve a new puppet"</button>
+    </footer>
+    <dialog.ConfirmDialog/>
     <toasts.ToastList/>
   </div>
 }

@@ -1,6 +1,19 @@
-import test_tabs { css, open_tab, wait }
+import json
+import random
+import test_tabs { becomes_true, css, open_blank_tab, open_tab, role, wait }
+import ./helpers { open_nursery, open_with, saved_life, text_of }
+import ./life/gesture { Gesture }
+import ./life/helpers as lessons
+import ./life/life { Life }
+import ./life/nursery { Nursery }
 
 with test_tabs
+
+fn taught(gestures: [Gesture]) -> Life {
+  var nursery = Nursery(Life {}), rng = random.new(1)
+  for gesture in gestures { lessons.teach(edit nursery, gesture, edit rng) }
+  nursery.life
+}
 
 test "it tugs by itself, about once in 1.3 seconds, until it's paused" {
   tab = open_tab("/")
@@ -11,4 +24,89 @@ test "it tugs by itself, about once in 1.3 seconds, until it's paused" {
   tab.click("Pause")
   wait(5s)
   expect tab.texts(css(".vitals")) == ["Pip · Newborn · 3 tugs"]
+}
+
+test "its tugs and its strings outlast a reload" {
+  tab = open_nursery()
+  tab.click("Time-lapse")
+
+  // There are four frames in this second, and a time-lapse makes a tug in each.
+  wait(1s)
+  tab.click("Pause")
+  expect saved_life(tab).puppet.tug_count == 4
+  tab.click("Tie off the red string")
+  tab.type("Where the pink string is tied", "Toe")
+  tab.reload()
+  expect text_of(tab, ".vitals") == "Pip · Newborn · 4 tugs"
+  expect tab.attribute("Tie off the red string", "aria-pressed") == "true"
+  expect tab.value("Where the blue string is tied") == "wrist"
+}
+
+test "a birthday snaps strings, new ones spoil the wave, and no memory changes meanwhile" {
+  life = taught([:bow, :wave])
+  tab = open_with(life)
+  expect text_of(tab, ".tally") == "2 of 2 gestures"
+    and text_of(tab, ".learned small") == "Wave | Bow"
+  tab.click("Have a birthday")
+  expect text_of(tab, ".vitals").contains("Toddler") and text_of(tab, ".tally") == "0 of 3 gestures"
+  expect text_of(tab, ".snapped .name") == "Teal | Violet"
+  tab.click("Replace the strings")
+  expect tab.value("Where the teal string is tied") == "elbow"
+  expect text_of(tab, ".hunch.wrong") == "front foot (wrong) | hand (wrong)"
+  expect saved_life(tab).puppet.age == :toddler
+  expect saved_life(tab).puppet.memories == life.puppet.memories
+  expect saved_life(tab).album == life.album
+
+  tab.click("Ask for a wave")
+  expect becomes_true(8s, () => text_of(tab, ".thought") == "Er. That was meant to be a wave.")
+}
+
+test "a grown puppet puts on a show, and the album keeps the ticket" {
+  set_time_limit(120s)
+  var nursery = Nursery(Life {}), rng = random.new(1)
+  lessons.raise(edit nursery, edit rng)
+  tab = open_with(nursery.life)
+  expect tab.count(css(".ticket")) == 0
+  tab.click("Put on a show")
+  expect text_of(tab, ".guide p") == "Hush. The house is full, and Pip is on."
+  expect becomes_true(40s, () => tab.count(css(".ticket")) == 1)
+  last_tug = nursery.life.puppet.tug_count + 14
+  expect text_of(tab, ".ticket") == "Opening night: a standing ovation, at tug {last_tug}"
+}
+
+test "starting over asks first" {
+  tab = open_with(taught([:bow]))
+  tab.click("Carve a new puppet")
+  tab.press("escape")
+  expect tab.count(css(".snapshot")) == 1
+  tab.click("Carve a new puppet")
+  tab.click("Start over")
+  expect tab.count(css(".snapshot")) == 0 and saved_life(tab) == Life {}
+}
+
+test "when another tab saves, this one takes up that puppet and pauses" {
+  tab = open_nursery()
+  wait(2s)
+  life = taught([:bow])
+  tab.store(:local, "marionette", json.encode(life))
+  wait(3s)
+  expect tab.attribute("Pause", "aria-pressed") == "true"
+  expect text_of(tab, ".snapshot h3") == "First bow" and saved_life(tab) == life
+}
+
+test "two tabs that play at once end up with one puppet" {
+  (first, second) = (open_nursery(), open_nursery())
+  wait(6s)
+  expect [first, second].any(tab => tab.attribute("Pause", "aria-pressed") == "true")
+  expect text_of(first, ".vitals") == text_of(second, ".vitals")
+}
+
+test "a damaged save is set aside, and a newborn takes the stage" {
+  tab = open_blank_tab()
+  tab.store(:local, "marionette", "\{\"puppet\": 7}")
+  tab.set_frame_rate(4)
+  tab.visit("/")
+  wait(2s)
+  expect text_of(tab, ".vitals") == "Pip · Newborn · 1 tug"
+  expect tab.stored(:local, "marionette.unread") == "\{\"puppet\": 7}"
 }

@@ -1,4 +1,6 @@
-import test_tabs { BrowserTab, TestColor, css, open_tab }
+import json
+import test_tabs { BrowserTab, TestColor, css, open_blank_tab, open_tab }
+import ./life/life { Life }
 import ./paint/theater { origin, width }
 import ./point { Point, at }
 
@@ -7,6 +9,20 @@ pub fn open_nursery() -> BrowserTab {
   tab = open_tab("/")
   tab.set_frame_rate(4)
   tab
+}
+
+// Opens the page on a puppet that was saved earlier, and pauses it.
+pub fn open_with(life: Life) -> BrowserTab {
+  tab = open_blank_tab()
+  tab.store(:local, "marionette", json.encode(life))
+  tab.set_frame_rate(4)
+  tab.visit("/")
+  tab.click("Pause")
+  tab
+}
+
+pub fn saved_life(tab: BrowserTab) -> Life {
+  json.try_decode<Life>(tab.stored(:local, "marionette") else "") else panic("nothing is saved")
 }
 
 pub fn text_of(tab: BrowserTab, selector: Str) -> Text { tab.texts(css(selector)).join(" | ") }

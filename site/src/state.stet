@@ -1,5 +1,7 @@
 // What the page knows, and the clock that keeps the puppet tugging.
 import random
+import storage
+import widgets/dialog
 import widgets/toasts
 import ./body/skeleton { Hook, at_rest }
 import ./life/gesture { Gesture }
@@ -23,7 +25,9 @@ pub table Pace | label: Str   | speed: F64 {
   racing       | "Time-lapse" | 10.0
 }
 
-pub var nursery = Nursery(Life {})
+live saved = storage.slot("marionette", Life {}, on.outside_change: follow_other_tab())
+
+pub var nursery = Nursery(@saved.value)
 pub var motion = Motion(@nursery.life.puppet.size())
 pub var pace = Pace.gentle
 pub var shows_thoughts = true
@@ -40,7 +44,11 @@ var phase = 0.0
 // How many more seconds it holds a pose that deserves a look.
 var linger = 0.0
 
-pub fn set_pace(chosen: Pace) { @pace = chosen }
+pub fn set_pace(chosen: Pace) {
+  if @pace == :racing { save() }
+  @pace = chosen
+}
+
 pub fn show_thoughts(is_on: Bool) { @shows_thoughts = is_on }
 
 // Choosing the toy that's already out puts it away.
@@ -49,14 +57,48 @@ pub fn toggle_toy(gesture: Gesture) {
 }
 
 pub fn move_toy(place: Point) { @nursery.move_toy(place) }
-pub fn toggle_tie(cord: Cord) { @nursery.toggle_tie(cord) }
-pub fn toggle_steady(part: Part) { @nursery.toggle_steady(part) }
-pub fn let_go() { @nursery.let_go() }
-pub fn rehook(cord: Cord, hook: Hook) { @nursery.rehook(cord, hook) }
-pub fn replace_snapped() { @nursery.replace_snapped() }
+pub fn toggle_tie(cord: Cord) { tend((edit it) => it.toggle_tie(cord)) }
+pub fn toggle_steady(part: Part) { tend((edit it) => it.toggle_steady(part)) }
+pub fn let_go() { tend((edit it) => it.let_go()) }
+pub fn rehook(cord: Cord, hook: Hook) { tend((edit it) => it.rehook(cord, hook)) }
+pub fn replace_snapped() { tend((edit it) => it.replace_snapped()) }
+
+// Makes a change that should outlast a reload.
+fn tend(change: pure fn(edit Nursery)) {
+  change(edit @nursery)
+  save()
+}
+
+fn save() { @saved.set(@nursery.life) }
+
+// Two tabs that both played would keep saving over each other, so this one gives way.
+fn follow_other_tab() {
+  @nursery = Nursery(@saved.value)
+  if @pace != :paused {
+    toasts.show("Pip is playing in another tab, so it's paused here.")
+  }
+
+  @pace = :paused
+}
+
+pub action start_over() {
+  skip if running
+
+  detail = "Pip will forget everything, and its album will be emptied."
+  if await dialog.confirm(
+    "Carve a new puppet?",
+    detail: detail,
+    accept: "Start over",
+    is_destructive: true,
+  ) {
+    @nursery = Nursery(Life {})
+    @pace = :gentle
+    save()
+  }
+}
 
 pub fn grow() {
-  @nursery.grow()
+  tend((edit it) => it.grow())
   @motion.cheer()
 }
 
@@ -66,7 +108,7 @@ pub fn encore(gesture: Gesture) {
 }
 
 pub fn start_show() {
-  @nursery.start_show()
+  tend((edit it) => it.start_show())
   if @pace == :paused { @pace = :gentle }
 }
 
@@ -99,6 +141,9 @@ fn advance_turn(time: F64) {
 }
 
 fn react_to(result: Result) {
+  // A time-lapse makes too many tugs to save each, so it saves every tenth and all that matter.
+  can_wait = @pace == :racing and result is :played | :missed | :fluke | :touched
+  if not can_wait or @nursery.life.puppet.tug_count % 10 == 0 { save() }
   match result {
     :first(gesture) => {
       @linger = 2.2
