@@ -14,6 +14,9 @@ body { min-height: 100dvh; background: radial-gradient(120% 80% at 35% 0, #35191
 
 .page { max-width: 84rem; margin: 0 auto; padding: 0.9rem 1.25rem 2.5rem; background: none }
 
+.page :is(section, .steadying, .snapshot, .blank) > * { margin-block: 0 }
+h2 { font-family: var(--font-heading) }
+
 .page > header {
   display: flex;
   flex-wrap: wrap;
@@ -28,7 +31,7 @@ h1 { font-size: 1.65rem; font-style: italic; color: var(--gold) }
 
 /* The stage */
 
-.stage { position: relative; overflow: hidden; border-radius: 12px 12px 0 0 }
+.stage { position: relative }
 .stage canvas { display: block; width: 100%; height: auto }
 #scene { position: absolute; inset: 0 }
 #scene.has-toy { touch-action: none; cursor: crosshair }
@@ -39,14 +42,13 @@ h1 { font-size: 1.65rem; font-style: italic; color: var(--gold) }
 main { display: grid; grid-template-columns: minmax(0, 1fr) 25rem; gap: 1.25rem; align-items: start }
 aside { display: grid; gap: 0.75rem; min-width: 0 }
 
-.playhouse { border-radius: 12px; box-shadow: 0 0 0 1px var(--edge), 0 1.5rem 3rem #0008 }
+.playhouse { overflow: hidden; border-radius: 12px; box-shadow: 0 0 0 1px var(--edge), 0 1.5rem 3rem #0008 }
 
 .thought {
   display: grid;
   place-items: center;
   min-height: 3.25rem;
   padding: 0.25rem 1rem;
-  border-radius: 0 0 12px 12px;
   background: #24120d;
   color: var(--cream);
   font: italic 1.25rem/1.2 var(--font-heading);
@@ -100,7 +102,7 @@ aside { display: grid; gap: 0.75rem; min-width: 0 }
 
 /* Limbs and strings */
 
-aside h2 { font-size: 1.05rem; color: var(--cream) }
+aside h2 { font-size: 1.1rem; color: var(--cream) }
 .toggle[aria-pressed="true"] { border-color: var(--cream); background: var(--cream); color: #2a1a1c }
 
 .steadying { display: grid; grid-template-columns: repeat(4, minmax(0, 1fr)); gap: 0.3rem 0.4rem; align-items: center }
@@ -153,10 +155,10 @@ aside h2 { font-size: 1.05rem; color: var(--cream) }
 
 /* The album */
 
-.album { grid-column: 1 / -1 }
+.album { grid-column: 1 / -1; margin-top: 0.5rem }
 .album h2 { font-size: 1.35rem; font-style: italic; color: var(--gold) }
 
-.album ul {
+.page .album ul {
   display: grid;
   grid-template-columns: repeat(auto-fit, minmax(9.5rem, 1fr));
   gap: 1.25rem;
@@ -191,10 +193,10 @@ aside h2 { font-size: 1.05rem; color: var(--cream) }
 }
 
 .snapshot:nth-child(even) { rotate: 1.1deg }
-.snapshot canvas { width: 100%; height: auto; margin-bottom: 0.4rem }
-.snapshot button { margin-top: 0.35rem; background: #8c1b2c; color: #fff }
+.album .snapshot canvas { width: 100%; height: auto; margin-bottom: 0.4rem }
+.album .snapshot button { margin-top: 0.35rem; background: #8c1b2c; color: #fff }
 
-.ticket {
+.page .album .ticket {
   width: fit-content;
   margin: 1.75rem auto 0;
   padding: 0.7rem 1.75rem;
@@ -218,3 +220,23 @@ aside h2 { font-size: 1.05rem; color: var(--cream) }
 }
 
 .page > footer p { max-width: 48rem; color: var(--muted-foreground); font-size: 0.85rem }
+
+/* The stage stays short enough to see all at once, and goes above the controls on a small screen. */
+
+@media (min-width: 60.01rem) {
+  .page { max-width: max(62rem, min(100rem, calc((100dvh - 8.5rem) * 4 / 3 + 28.75rem))) }
+}
+
+@media (max-width: 60rem) {
+  .page { max-width: 44rem; padding-inline: 0.75rem }
+  main { grid-template-columns: minmax(0, 1fr); gap: 0.9rem }
+}
+
+@media (max-width: 30rem) {
+  h1 { font-size: 1.4rem }
+  .page > header .segmented { flex-basis: 100% }
+  .page > header .segmented button { flex: 1 }
+  .stage { margin-inline: -17% }
+  .thought { font-size: 1.05rem }
+  .guide { grid-template-rows: minmax(5.4rem, auto) minmax(1.9rem, auto) }
+}

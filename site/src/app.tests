@@ -110,3 +110,9 @@ test "a damaged save is set aside, and a newborn takes the stage" {
   expect text_of(tab, ".vitals") == "Pip · Newborn · 1 tug"
   expect tab.stored(:local, "marionette.unread") == "\{\"puppet\": 7}"
 }
+
+test "it fits a phone, with photos in the album" {
+  tab = open_with(taught([:reach, :bow]))
+  tab.resize(360, 740)
+  expect not tab.overflows_horizontally(css("html"))
+}

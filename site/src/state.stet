@@ -54,6 +54,7 @@ pub fn show_thoughts(is_on: Bool) { @shows_thoughts = is_on }
 // Choosing the toy that's already out puts it away.
 pub fn toggle_toy(gesture: Gesture) {
   @nursery.dangle(if @nursery.lesson?.gesture == gesture { none } else { gesture })
+  @linger = 0.0
 }
 
 pub fn move_toy(place: Point) { @nursery.move_toy(place) }
@@ -99,30 +100,43 @@ pub action start_over() {
 
 pub fn grow() {
   tend((edit it) => it.grow())
-  @motion.cheer()
+  celebrate(3.0)
 }
 
 pub fn encore(gesture: Gesture) {
   @nursery.encore(gesture)
-  if @pace == :paused { @pace = :gentle }
+  get_going()
 }
 
 pub fn start_show() {
   tend((edit it) => it.start_show())
+  get_going()
+}
+
+fn get_going() {
+  @linger = 0.0
   if @pace == :paused { @pace = :gentle }
+}
+
+// It holds its pose under the confetti, which is left out for those who prefer less motion.
+fn celebrate(seconds: F64) {
+  @linger = seconds
+  if not Window.matches_media("(prefers-reduced-motion: reduce)") { @motion.cheer() }
 }
 
 pub fn pass_time(seconds: F64) {
   // A performance is there to be watched, so it's never hurried.
   speed = if @nursery.routine is none { @pace.speed } else { min(@pace.speed, 1.0) }
   time = seconds * speed / seconds_per_tug
-  @linger = if @nursery.turn is none { 0.0 } else { max(@linger - seconds, 0.0) }
+  @linger = max(@linger - seconds, 0.0)
   if @pace != :paused and @linger == 0.0 { advance_turn(time) }
 
   // While it's paused, the limbs still swing to a stop.
   is_letting_out = @phase < pull_begins and @nursery.turn?.follows_on != true
   (pose, pulls) = if is_letting_out { (at_rest, slack) } else { @nursery.heading() }
-  @motion.advance(pose, pulls, max(time, seconds / seconds_per_tug))
+  swing_time = max(time, seconds / seconds_per_tug)
+  @motion.advance(pose, pulls, swing_time)
+  if @nursery.lesson is some(lesson) { @motion.flutter(lesson.beat, swing_time) }
   @motion.age(@nursery.life.puppet.size(), seconds)
 }
 
@@ -146,15 +160,11 @@ fn react_to(result: Result) {
   if not can_wait or @nursery.life.puppet.tug_count % 10 == 0 { save() }
   match result {
     :first(gesture) => {
-      @linger = 2.2
-      @motion.cheer()
+      celebrate(2.2)
       toasts.show("Pip's first {gesture.name} is in the album.", kind: :success)
     }
     :nailed(_) | :botched(_) => @linger = 1.2
-    :ovation => {
-      @linger = 5.0
-      @motion.cheer()
-    }
+    :ovation => celebrate(5.0)
     else => {}
   }
 }

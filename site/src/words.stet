@@ -5,7 +5,12 @@ import ./life/puppet { Attempt }
 import ./mind/curiosity { Patch }
 
 pub fn thought(nursery: Nursery) -> Text {
-  turn = nursery.turn else return "…"
+  turn = nursery.turn else return idle_thought(nursery)
+  if turn.landing is not none and turn.intent.purpose is :babble(cord) {
+    part = nursery.life.puppet.hunches().part_moved_by(cord) else return "Not much, it seems."
+    return "Oh! The {cord.name} string moves my {part.label}."
+  }
+
   if turn.landing is some(landing) and afterthought(turn, landing) is some(words) { return words }
   match turn.intent.purpose {
     :look => "Hello. Is all of this me?"
@@ -15,6 +20,12 @@ pub fn thought(nursery: Nursery) -> Text {
     :encore(gesture) => "My famous {gesture.name}! I know this one by heart."
     :show(gesture) => "And now, dear friends: the {gesture.name}."
   }
+}
+
+fn idle_thought(nursery: Nursery) -> Text {
+  if nursery.lesson is some(lesson) { return "Ooh, the {lesson.gesture.toy.lower_ascii()}!" }
+  if nursery.life.puppet.rig.snapped_cords().is_empty() { return "Now, let me see." }
+  "I feel taller! But what was that twang?"
 }
 
 fn practicing(nursery: Nursery, patch: Patch) -> Text {

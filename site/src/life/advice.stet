@@ -22,16 +22,17 @@ pub fn advise(nursery: Nursery) -> Advice {
   if nursery.is_showtime() { return :hush }
   snapped = life.puppet.rig.snapped_cords()
   if not snapped.is_empty() { return :restring(snapped) }
+  if nursery.lesson is some(lesson)
+      and find_snag(life.puppet, lesson.gesture, lesson.place) is some(snag) {
+    return :snag(lesson.gesture, snag)
+  }
+
   if life.can_grow() { return :birthday }
   if life.can_perform() {
     return if life.ovation is none { :opening_night } else { :famous }
   }
 
   if nursery.lesson is some(lesson) {
-    if find_snag(life.puppet, lesson.gesture, lesson.place) is some(snag) {
-      return :snag(lesson.gesture, snag)
-    }
-
     return if life.mastered.has(lesson.gesture) { :pick_toy } else { :coach(lesson.gesture) }
   }
 

@@ -16,6 +16,9 @@ pub type Motion {
 
   // The seconds since there was last something to throw confetti for.
   pub readonly since_cheer: F64? = none,
+
+  // How far the butterfly has flitted from the first of its two places to the second.
+  pub readonly flit: F64 = 0.0,
   velocity: Pose = at_rest,
 }
 
@@ -27,6 +30,10 @@ pub fn Motion.cheer(edit self) { @since_cheer = 0.0 }
 pub fn Motion.age(edit self, size: F64, seconds: F64) {
   @size += (size - @size) * min(2.5 * seconds, 1.0)
   @since_cheer = @since_cheer.map(age => age + seconds)
+}
+
+pub fn Motion.flutter(edit self, beat: Size, time: F64) {
+  @flit += (F64(beat % 2) - @flit) * min(7.0 * time, 1.0)
 }
 
 pub fn Motion.advance(edit self, pose: Pose, pulls: Pulls, time: F64) {

@@ -29,7 +29,7 @@ pub fn paint_scene(pen: Pen, nursery: Nursery, motion: Motion, seconds: F64, sho
   paint_figure(pen, body, puppet.age, face_for(nursery, body, seconds))
   paint_knots(pen, body, puppet.rig)
   paint_gloves(pen, body, puppet.rig)
-  if nursery.lesson is some(lesson) { paint_lesson(pen, lesson, body, seconds) }
+  if nursery.lesson is some(lesson) { paint_lesson(pen, lesson, body, motion.flit, seconds) }
   if shows_thoughts and nursery.turn is some(turn) { paint_plan(pen, puppet, turn) }
   if nursery.is_showtime() {
     paint_audience(pen, seconds, nursery.turn?.landing?.result is some(:nailed(_) | :ovation))

@@ -6,18 +6,22 @@ import ../life/lesson { Lesson }
 import ../point { Point, at }
 import ./brush { Pen, disc, glow, ink, line, outline, oval, placed, ring, shape }
 
-pub fn paint_lesson(pen: Pen, lesson: Lesson, body: Skeleton, seconds: F64) {
-  next = lesson.goal(body.size)
-  for goal in lesson.gesture.goals(lesson.place, body.size) {
+pub fn paint_lesson(pen: Pen, lesson: Lesson, body: Skeleton, flit: F64, seconds: F64) {
+  goals = lesson.gesture.goals(lesson.place, body.size)
+  for goal in goals {
     is_touched = is_touching(body.tip(goal.part), goal.place, body.size)
     if is_touched { glow(pen, goal.place, 52.0, "#fff0b0", 0.45) }
-    if lesson.gesture == :wave and goal != next {
-      ring(pen, goal.place, 5.0, 2.0, "#8fd3ff99")
-      continue
-    }
-
     wobble = if is_touched { 16.0 * (22.0 * seconds).sin() } else { 5.0 * (2.0 * seconds).sin() }
-    hang_toy(pen, lesson.gesture, goal.place, wobble, seconds)
+    if lesson.gesture == :wave {
+      ring(pen, goal.place, 5.0, 2.0, "#8fd3ff99")
+    } else {
+      hang_toy(pen, lesson.gesture, goal.place, wobble, seconds)
+    }
+  }
+
+  if lesson.gesture == :wave {
+    place = goals[0].place.toward(goals[1].place, flit) - at(0.0, 80.0 * flit * (1.0 - flit))
+    hang_toy(pen, :wave, place, 8.0 * (3.0 * seconds).sin(), seconds)
   }
 
   paint_tally(pen, lesson)

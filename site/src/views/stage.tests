@@ -47,3 +47,18 @@ test "tempted by the flower, it learns to bow" {
   tab.click("Time-lapse")
   expect becomes_true(60s, () => text_of(tab, ".learned small") == "Bow")
 }
+
+test "the guide says what's wrong with where a toy hangs" {
+  tab = open_nursery()
+  tab.click("Pause")
+  tab.click("Flower")
+  expect text_of(tab, ".guide p").starts_with("Pip has to touch the flower 2 times in a row")
+  tab.click("Steady the body")
+  expect text_of(tab, ".guide p").ends_with("since a string that it needs is tied off or held.")
+  point_at_stage(tab, 138.0, -172.0)
+  tab.pointer_down()
+  point_at_stage(tab, 62.0, -244.0)
+  expect text_of(tab, ".guide p") == "That wouldn't count as a bow. Hang the flower lower."
+  point_at_stage(tab, -200.0, -400.0)
+  expect text_of(tab, ".guide p").starts_with("Pip could never get to the flower there.")
+}

@@ -1,4 +1,4 @@
-import test_tabs { BrowserTab, css, open_blank_tab, wait }
+import test_tabs { BrowserTab, becomes_true, css, open_blank_tab, wait }
 import ../helpers { color_on_stage, open_nursery, point_at_stage, text_of }
 
 with test_tabs
@@ -17,7 +17,9 @@ test "it finds out about just the strings that it's left free to pull" {
   expect tab.texts(css(".hunch")) == List<Text>.filled(8, "no idea")
   for limb in ["body", "front leg", "back leg"] { tab.click("Steady the {limb}") }
   tab.click("Tie off the pink string")
-  wait(8s)
+  expect becomes_true(4s, () => text_of(tab, ".thought") == "What does the violet string do?")
+  expect becomes_true(2s, () => text_of(tab, ".thought") == "Oh! The violet string moves my hand.")
+  wait(5s)
   expect tab.texts(css(".hunch")) == List<Text>.filled(6, "no idea") + ["hand", "no idea"]
   tab.click("Let go and untie all")
   expect pressed(tab).is_empty() and tab.is_disabled("Let go and untie all")
