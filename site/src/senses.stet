@@ -25,6 +25,8 @@ pub type Pulls = [Pull; cord_count]
 
 pub const slack: Pulls = [0; cord_count]
 
+pub fn effort(pulls: Pulls) -> Int { pulls.sum(pull => Int(pull)) }
+
 // For each string, whether it won't budge. The puppet feels this on the bar, but not the reason.
 pub type Stuck = [Bool; cord_count]
 

@@ -39,7 +39,8 @@ fn practicing(nursery: Nursery, patch: Patch) -> Text {
 fn reaching(gesture: Gesture, attempt: Attempt) -> Text {
   toy = gesture.toy.lower_ascii()
   reach = attempt.reach else return "Ooh, the {toy}!"
-  if reach.is_experiment { return "What if I tug a little differently?" }
+  if reach.manner == :varied { return "What if I tug a little differently?" }
+  if reach.manner == :tidied { return "Could I do that with less flailing?" }
   count = Set.of(reach.plan.sources).size
   if count == 1 {
     "The {toy}! I remember a tug that might do."

@@ -1,6 +1,6 @@
 // The strings as they really are: where each is tied, and what the caretaker has done to it.
 import json { Json }
-import ../senses { Cord, Part, Pulls, Stuck, cord_count, part_count, slack }
+import ../senses { Cord, Part, Pulls, Stuck, cord_count, effort, part_count, slack }
 import ./skeleton { Hook, Pose, at_rest, hook_count }
 
 // A push on each joint, from -1 to 1, in the order of Hook.
@@ -109,8 +109,7 @@ pub fn Rig.pose(self, wanted: Pulls, sway: Sway, clumsiness: F64) -> Pose {
   }
 
   pulls = @allow(wanted)
-  effort = F64(pulls.sum(pull => Int(pull))) / 200.0
-  shake = clumsiness * min(effort, 1.5) / F64(1 + @steadied.count(held => held))
+  shake = clumsiness * min(F64(effort(pulls)) / 200.0, 1.5) / F64(1 + @steadied.count(held => held))
   var pose = at_rest
   for i, hook in @hooks {
     if @is_steadied(hook.part) { continue }

@@ -6,7 +6,7 @@ import ../mind/experiment
 import ../mind/plan { Goal, plan_reach }
 import ../senses { Cord, slack }
 import ./gesture { Gesture }
-import ./puppet { Attempt, Puppet, Reach }
+import ./puppet { Attempt, Manner, Puppet, Reach }
 
 pub type Purpose =
   | look
@@ -26,12 +26,12 @@ pub fn random_sway(edit rng: Rng) -> Sway {
 }
 
 // A try for a goal, or none if it has nothing to go on.
-pub fn reach_for(puppet: Puppet, goal: Goal, is_experiment: Bool, edit rng: Rng) -> Attempt? {
+pub fn reach_for(puppet: Puppet, goal: Goal, manner: Manner, edit rng: Rng) -> Attempt? {
   claim (result is none) == puppet.memories.all.is_empty()
   claim if result is some(attempt) {
     attempt.reach is some(reach)
-      and reach.is_experiment == is_experiment
-      and (is_experiment or attempt.pulls == reach.plan.pulls)
+      and reach.manner == manner
+      and (manner != :exact or attempt.pulls == reach.plan.pulls)
       and identical(
         some(reach.plan),
         plan_reach(puppet.memories.all, goal, puppet.hunches(), puppet.rig.stuck()),
@@ -40,13 +40,21 @@ pub fn reach_for(puppet: Puppet, goal: Goal, is_experiment: Bool, edit rng: Rng)
 
   (hunches, stuck) = (puppet.hunches(), puppet.rig.stuck())
   plan = try plan_reach(puppet.memories.all, goal, hunches, stuck)
-  pulls = if is_experiment {
-    experiment.vary(plan, goal, hunches, stuck, edit rng)
-  } else {
-    plan.pulls
+  pulls = match manner {
+    :exact => plan.pulls
+    :varied => experiment.vary(plan, goal, hunches, stuck, edit rng)
+    :tidied => experiment.tidy(plan.pulls, goal.part, hunches)
   }
 
-  Attempt { pulls, sway: random_sway(edit rng), reach: Reach { goal, plan, is_experiment } }
+  Attempt { pulls, sway: random_sway(edit rng), reach: Reach { goal, plan, manner } }
+}
+
+// How to go for a goal that it isn't searching for. A newborn doesn't mind how it looks.
+pub fn polished(puppet: Puppet, goal: Goal) -> Manner {
+  if puppet.age == :newborn { return :exact }
+  hunches = puppet.hunches()
+  plan = plan_reach(puppet.memories.all, goal, hunches, puppet.rig.stuck()) else return :exact
+  if experiment.is_worth_tidying(plan, goal, hunches) { :tidied } else { :exact }
 }
 
 // Left to itself, it looks at itself, tries each string once, and then practices.
@@ -66,8 +74,8 @@ pub fn free_play(puppet: Puppet, edit rng: Rng) -> Intent {
   stock = curiosity.take_stock(puppet.memories.all, puppet.size())
   patch = curiosity.most_improved(stock, curiosity.whim(stock, edit rng)).patch
   goal = Goal { part: patch.part, place: patch.marks(puppet.size())[rng.below(3)] }
-  is_experiment = rng.chance(0.7)
-  attempt = reach_for(puppet, goal, is_experiment, edit rng) else panic("it has memories by now")
+  manner = if rng.chance(0.7) { Manner.varied } else { polished(puppet, goal) }
+  attempt = reach_for(puppet, goal, manner, edit rng) else panic("it has memories by now")
   Intent { purpose: :practice(patch), attempt }
 }
 

@@ -4,11 +4,14 @@ import ../mind/plan { Goal }
 import ../point { Point }
 import ./album { Frame, Photo }
 import ./gesture { Gesture, is_touching }
-import ./intent { Intent, free_play, reach_for }
-import ./puppet { Attempt, Outcome, Puppet }
+import ./intent { Intent, free_play, polished, reach_for }
+import ./puppet { Attempt, Manner, Outcome, Puppet }
 
 // After a miss, it experiments this many times before it tries in earnest again.
 const experiments_after_miss = 3
+
+// It tries to tidy a plan at most this many times between breaks.
+const tidyings_per_spell = 3
 
 // After this many tugs, or a success, it wanders off to play by itself for a few.
 const attention_span = 14
@@ -24,6 +27,7 @@ pub type Lesson {
   // The touches that it has made in a row, each by following a plan exactly.
   pub readonly streak: List<Frame> = [],
   experiments_left: Size = 0,
+  tidyings_left: Size = tidyings_per_spell,
   tugs_since_break: Size = 0,
   break_left: Size = 0,
 }
@@ -48,9 +52,15 @@ pub fn Lesson.next(edit self, puppet: Puppet, edit rng: Rng) -> Intent {
     return free_play(puppet, edit rng)
   }
 
-  attempt = reach_for(puppet, @goal(puppet.size()), @experiments_left > 0, edit rng)
-    else return free_play(puppet, edit rng)
+  goal = @goal(puppet.size())
+  var manner = if @experiments_left > 0 { Manner.varied } else { polished(puppet, goal) }
 
+  // A plan may only look untidy, so it doesn't keep on trying to tidy one.
+  if manner == :tidied {
+    if @tidyings_left == 0 { manner = :exact } else { @tidyings_left -= 1 }
+  }
+
+  attempt = reach_for(puppet, goal, manner, edit rng) else return free_play(puppet, edit rng)
   Intent { purpose: :toy(@gesture), attempt }
 }
 
@@ -59,7 +69,7 @@ pub fn Lesson.judge(edit self, puppet: Puppet, attempt: Attempt, outcome: Outcom
   // A lucky experiment never goes in the album, and nor does a miss.
   claim if result is :done(_) {
     attempt.reach is some(reach)
-      and not reach.is_experiment
+      and reach.manner == :exact
       and is_touching(
         outcome.tug.place(old @goal(puppet.size()).part),
         old @goal(puppet.size()).place,
@@ -71,7 +81,7 @@ pub fn Lesson.judge(edit self, puppet: Puppet, attempt: Attempt, outcome: Outcom
   is_touch = is_touching(outcome.tug.place(goal.part), goal.place, puppet.size())
 
   // A toy that's been moved into the way of a reach wasn't touched on purpose.
-  is_planned = attempt.reach is some(reach) and not reach.is_experiment and reach.goal == goal
+  is_planned = attempt.reach is some(reach) and reach.manner == :exact and reach.goal == goal
   @tugs_since_break += 1
   if is_touch and is_planned { return @add_touch(puppet, outcome) }
 
@@ -109,5 +119,6 @@ fn Lesson.add_touch(edit self, puppet: Puppet, outcome: Outcome) -> Verdict {
 
 fn Lesson.take_break(edit self) {
   @tugs_since_break = 0
+  @tidyings_left = tidyings_per_spell
   @break_left = break_length
 }

@@ -21,10 +21,10 @@ fn tugs_to_learn(edit puppet: Puppet, gesture: Gesture, seed: Int) -> Int {
 }
 
 // Judges a made-up tug, in which every part lands just within touch of the goal, or just outside.
-fn judge_try(edit lesson: Lesson, is_hit: Bool, is_experiment: Bool = false) -> Verdict {
+fn judge_try(edit lesson: Lesson, is_hit: Bool, manner: Manner = :exact) -> Verdict {
   goal = lesson.goal(Puppet().size())
   plan = Plan { sources: [0], pulls: slack, expected: goal.place }
-  attempt = Attempt { pulls: slack, sway: no_sway, reach: Reach { goal, plan, is_experiment } }
+  attempt = Attempt { pulls: slack, sway: no_sway, reach: Reach { goal, plan, manner } }
   tug = Tug { pulls: slack, seen: [goal.place + at(if is_hit { 18.0 } else { 19.0 }, 0.0); 4] }
   lesson.judge(Puppet(), attempt, Outcome { tug, pose: at_rest, surprise: 0 })
 }
@@ -36,7 +36,7 @@ test "a wave is four planned touches in a row, and a miss or a fluke starts the 
   for _ in 0..3 { expect judge_try(edit lesson, true) == :touched }
   expect judge_try(edit lesson, false) == :missed
   for _ in 0..3 { expect judge_try(edit lesson, true) == :touched }
-  expect judge_try(edit lesson, true, is_experiment: true) == :fluke
+  expect judge_try(edit lesson, true, manner: each(Manner.varied, Manner.tidied)) == :fluke
   for _ in 0..3 { expect judge_try(edit lesson, true) == :touched }
   expect judge_try(edit lesson, true) is :done(photo) and photo.frames.size == 4
 }

@@ -18,7 +18,11 @@ test "the album keeps the first bow, and not the second" {
 
 test "an encore goes wrong once the strings are crossed, and right when they're put back" {
   var nursery = Nursery(Life {}), rng = random.new(1)
+
+  // A wave that happened to pull the knee's string as hard as the elbow's would survive the swap.
+  nursery.toggle_steady(:front_foot)
   teach(edit nursery, :wave, edit rng)
+  nursery.let_go()
   expect encore_of(edit nursery, :wave, edit rng) == :nailed(:wave)
   nursery.rehook(:violet, :front_knee)
   expect encore_of(edit nursery, :wave, edit rng) == :botched(:wave)

@@ -9,8 +9,10 @@ import ../mind/memory { Memories }
 import ../mind/plan { Goal, Plan }
 import ../senses { Cord, Part, Pulls, Tug }
 
-// An experiment varies its plan's pulls. Any other reach follows them exactly.
-pub data Reach { goal: Goal, plan: Plan, is_experiment: Bool }
+// A reach follows its plan exactly, or else is one of two kinds of experiment on it.
+pub type Manner = exact | varied | tidied
+
+pub data Reach { goal: Goal, plan: Plan, manner: Manner }
 
 // A tug that it's about to make. It has no reach if it isn't aiming for anything.
 pub data Attempt { pulls: Pulls, sway: Sway, reach: Reach? = none }

@@ -66,7 +66,7 @@ pub fn Step.intent(self, puppet: Puppet, edit rng: Rng) -> Intent {
     return Intent { purpose: :encore(@gesture), attempt: Attempt { pulls, sway: no_sway } }
   }
 
-  attempt = reach_for(puppet, @goal, false, edit rng) else return free_play(puppet, edit rng)
+  attempt = reach_for(puppet, @goal, :exact, edit rng) else return free_play(puppet, edit rng)
   Intent { purpose: :show(@gesture), attempt }
 }
 

@@ -1,7 +1,7 @@
 // Trying something new, and being surprised by the result.
 import random { Rng }
 import ../point { Point }
-import ../senses { Cord, Part, Pulls, Stuck, slack }
+import ../senses { Cord, Part, Pulls, Stuck, effort, slack }
 import ./hunches { Hunches }
 import ./memory { Doubt, Memories, greatest_doubt }
 import ./plan { Goal, Plan }
@@ -55,6 +55,25 @@ pub fn vary(plan: Plan, goal: Goal, hunches: Hunches, stuck: Stuck, edit rng: Rn
   }
 
   pulls
+}
+
+// The same tug without the flailing. A string that's known for another part is kept only if it
+// makes a great difference to this one, as the spine's does to the hand.
+pub fn tidy(pulls: Pulls, part: Part, hunches: Hunches) -> Pulls {
+  var tidied = slack
+  for i, cord in Cord.all {
+    is_for_another = hunches.part_moved_by(cord) is some(other) and other != part
+    least = if is_for_another { 4.0 * open_mind } else { open_mind }
+    if hunches.effect(cord, part) >= least { tidied[i] = pulls[i] }
+  }
+
+  tidied
+}
+
+// Whether a plan should work, but hauls on a good deal that it doesn't need.
+pub fn is_worth_tidying(plan: Plan, goal: Goal, hunches: Hunches) -> Bool {
+  waste = effort(plan.pulls) - effort(tidy(plan.pulls, goal.part, hunches))
+  waste >= 50 and plan.expected.distance(goal.place) <= everyday_miss
 }
 
 // How much farther a part ended up from where it was expected than the pulls can account for.

@@ -26,3 +26,14 @@ test "a miss is a surprise only if the pulls don't explain it" {
   expect surprise(halfway, :hand, halfway.pulls, at(0.0, 0.0), hunches) == 76
   expect surprise(halfway, :hand, slack, at(0.0, 0.0), hunches) == 0
 }
+
+test "tidying drops the strings that do nothing for the part, if the plan is any good" {
+  flailing = Plan { ..halfway, pulls: [50, 0, 30, 0, 0, 40, 0, 0] }
+  (near, far) =
+    (Goal { part: :hand, place: at(110.0, 0.0) }, Goal { part: :hand, place: at(200.0, 0.0) })
+  hunches = red_moves_the_hand()
+  expect tidy(flailing.pulls, :hand, hunches) == pulling(:red, 50)
+  expect is_worth_tidying(flailing, near, hunches)
+  expect not is_worth_tidying(flailing, far, hunches)
+    and not is_worth_tidying(halfway, near, hunches)
+}

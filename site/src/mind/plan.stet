@@ -14,7 +14,7 @@ const shortlist_size = 10
 const widest_blend = 150.0
 
 // Hauling a string all the way counts as missing by this much, so it prefers tidy tugs.
-const effort_cost = 4.0
+const effort_cost = 9.0
 
 // `sources` are positions in the memories. `expected` is where the part should end up.
 pub data Plan { sources: List<Int>, pulls: Pulls, expected: Point }
