@@ -1,5 +1,6 @@
 import widgets/dialog
 import widgets/toasts
+import ./music
 import ./state { Pace }
 import ./views/album { AlbumPages }
 import ./views/guide { Guide }
@@ -28,6 +29,15 @@ view Page() {
           on.change={state.show_thoughts(checked)}
         />
         "Memories"
+      </label>
+      <label>
+        <input
+          type="checkbox"
+          role="switch"
+          checked={music.is_on}
+          on.change={music.turn_on(checked)}
+        />
+        "Sound"
       </label>
       <div class="segmented" role="group" aria-label="Pace">
         for pace in Pace.all {

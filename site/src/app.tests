@@ -116,3 +116,16 @@ test "it fits a phone, with photos in the album" {
   tab.resize(360, 740)
   expect not tab.overflows_horizontally(css("html"))
 }
+
+test "it's silent until it's asked, and plays on with the sound on" {
+  tab = open_nursery()
+  expect not tab.is_checked("Sound")
+  tab.click("Sound")
+  wait(5s)
+  expect tab.is_checked("Sound") and text_of(tab, ".vitals") == "Pip · Newborn · 3 tugs"
+}
+
+test "nothing that's clicked or typed at random breaks it" {
+  set_time_limit(120s)
+  open_with(taught([:bow, :wave])).run_random_steps(40)
+}

@@ -8,6 +8,7 @@ import ./life/gesture { Gesture }
 import ./life/life { Life }
 import ./life/nursery { Nursery, Result }
 import ./mind/curiosity { take_stock }
+import ./music
 import ./paint/motion { Motion }
 import ./point { Point }
 import ./senses { Cord, Part, slack }
@@ -101,6 +102,7 @@ pub action start_over() {
 pub fn grow() {
   tend((edit it) => it.grow())
   celebrate(3.0)
+  music.twang()
 }
 
 pub fn encore(gesture: Gesture) {
@@ -121,6 +123,7 @@ fn get_going() {
 // It holds its pose under the confetti, which is left out for those who prefer less motion.
 fn celebrate(seconds: F64) {
   @linger = seconds
+  music.fanfare()
   if not Window.matches_media("(prefers-reduced-motion: reduce)") { @motion.cheer() }
 }
 
@@ -148,6 +151,7 @@ fn advance_turn(time: F64) {
 
   before = @phase
   @phase += time
+  if before < pull_begins <= @phase and @pace != :racing { music.strum(@nursery.heading().1) }
   if before < landing <= @phase {
     @nursery.land_turn()
     if @nursery.turn?.landing is some(landed) { react_to(landed.result) }
@@ -163,8 +167,16 @@ fn react_to(result: Result) {
       celebrate(2.2)
       toasts.show("Pip's first {gesture.name} is in the album.", kind: :success)
     }
-    :nailed(_) | :botched(_) => @linger = 1.2
+    :nailed(_) => {
+      @linger = 1.2
+      music.chime()
+    }
+    :botched(_) => {
+      @linger = 1.8
+      music.twang()
+    }
+    :fluke | :touched | :again(_) => music.chime()
     :ovation => celebrate(5.0)
-    else => {}
+    :played | :missed => {}
   }
 }
