@@ -31,6 +31,7 @@ pub fn reach_for(puppet: Puppet, goal: Goal, manner: Manner, edit rng: Rng) -> A
   claim if result is some(attempt) {
     attempt.reach is some(reach)
       and reach.manner == manner
+      and identical(reach.goal, goal)
       and (manner != :exact or attempt.pulls == reach.plan.pulls)
       and identical(
         some(reach.plan),
@@ -59,7 +60,11 @@ pub fn polished(puppet: Puppet, goal: Goal) -> Manner {
 
 // Left to itself, it looks at itself, tries each string once, and then practices.
 pub fn free_play(puppet: Puppet, edit rng: Rng) -> Intent {
-  claim if result.purpose is :practice(patch) { is_most_improved(patch, puppet) }
+  claim if result.purpose is :practice(patch) {
+    is_most_improved(patch, puppet)
+      and result.attempt.reach is some(reach)
+      and reach.goal.part == patch.part
+  }
 
   if puppet.memories.all.is_empty() {
     return Intent { purpose: :look, attempt: Attempt { pulls: slack, sway: no_sway } }

@@ -75,3 +75,17 @@ test "steadying the idle limbs, or tying off their strings, at least halves a wa
   expect steadied < alone / 2
   expect tied < alone / 2
 }
+
+test "a toy that's moved into the way of a reach is touched only by a fluke" {
+  var lesson = usual_lesson(:reach)
+  plan = Plan { sources: [0], pulls: slack, expected: lesson.place }
+  reach = Reach { goal: lesson.goal(0.76), plan, manner: :exact }
+  lesson.move_toy(at(130.0, -200.0))
+  outcome = Outcome {
+    tug: Tug { pulls: slack, seen: [lesson.place; 4] },
+    pose: at_rest,
+    surprise: 0,
+  }
+
+  expect lesson.judge(Puppet(), Attempt { pulls: slack, sway: no_sway, reach }, outcome) == :fluke
+}

@@ -69,3 +69,17 @@ test "a show with crossed strings gets no ovation, and what's fluffed has to be 
   expect nursery.fluffed.has(:wave) and not nursery.life.mastered.has(:wave)
   expect not nursery.life.can_perform()
 }
+
+test "a toy ends a show at once, with no ovation, and the next show starts from the top" {
+  var nursery = Nursery(Life {}), rng = random.new(1)
+  raise(edit nursery, edit rng)
+  nursery.start_show()
+  for _ in 0..13 { _ = take_turn(edit nursery, edit rng) }
+  nursery.begin_turn(edit rng)
+  nursery.dangle(:bow)
+  nursery.land_turn()
+  expect not nursery.is_showtime() and nursery.life.ovation is none
+  nursery.start_show()
+  nursery.begin_turn(edit rng)
+  expect nursery.turn?.intent.purpose == some(:show(:wave)) and nursery.lesson is none
+}

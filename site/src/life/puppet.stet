@@ -5,7 +5,7 @@ import ../body/rig { Rig, Sway }
 import ../body/skeleton { Hook, Pose, Skeleton }
 import ../mind/experiment
 import ../mind/hunches { Hunches }
-import ../mind/memory { Memories }
+import ../mind/memory { Memories, capacity }
 import ../mind/plan { Goal, Plan }
 import ../senses { Cord, Part, Pulls, Tug }
 
@@ -50,6 +50,14 @@ pub fn Puppet.tug(edit self, attempt: Attempt) -> Outcome {
   claim identical(result.pose, old @pose_for(attempt))
   claim identical(result.tug.seen, Skeleton(result.pose, old @size()).sight())
   claim @memories.all.size > 0 and identical(@memories.all[@memories.all.size - 1].tug, result.tug)
+
+  // It never rewrites an earlier tug, and forgets one only to make room.
+  spec forgotten = if old @memories.all.size == capacity { 1 } else { 0 }
+  claim @memories.all.size == old @memories.all.size - forgotten + 1
+  claim every i in 0..@memories.all.size - 1 {
+    identical(@memories.all[i].tug, old @memories.all[i + forgotten].tug)
+  }
+
   claim identical(@rig, old @rig) and @age == old @age
 
   pose = @pose_for(attempt)

@@ -45,7 +45,7 @@ fn explain(advice: Advice) -> Text {
     :pick_toy =>
       "Pick a toy that has no tick yet. Or leave Pip to play, and it will practice by itself."
     :coach(gesture) =>
-      "Pip has to touch the {toy(gesture)} {gesture.touches} times in a row, on purpose. "
+      "Pip has to touch the {toy(gesture)} {times(gesture.touches)} in a row, on purpose. "
         + "To make that simpler, steady the limbs that it doesn't need, or tie off their strings."
     :snag(gesture, snag) => explain_snag(gesture, snag)
     :birthday => "Pip is ready to grow. Its strings look a little tight."
@@ -79,6 +79,10 @@ table remedy(gesture: Gesture) -> Str {
 }
 
 fn toy(gesture: Gesture) -> Text { gesture.toy.lower_ascii() }
+
+fn times(count: Int) -> Text {
+  if count == 2 { "twice" } else { "{count} times" }
+}
 
 fn list_of(cords: [Cord]) -> Text {
   var text = ""

@@ -52,7 +52,7 @@ test "the guide says what's wrong with where a toy hangs" {
   tab = open_nursery()
   tab.click("Pause")
   tab.click("Flower")
-  expect text_of(tab, ".guide p").starts_with("Pip has to touch the flower 2 times in a row")
+  expect text_of(tab, ".guide p").starts_with("Pip has to touch the flower twice in a row")
   tab.click("Steady the body")
   expect text_of(tab, ".guide p").ends_with("since a string that it needs is tied off or held.")
   point_at_stage(tab, 138.0, -172.0)
