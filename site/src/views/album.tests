@@ -1,5 +1,11 @@
 import test_tabs { becomes_true, css }
-import ../helpers { open_nursery, text_of }
+import ../body/rig { Rig }
+import ../body/skeleton { at_rest }
+import ../helpers { open_nursery, open_with, text_of }
+import ../life/album { Frame }
+import ../life/life { Life }
+import ../point { at }
+import ../senses { slack }
 
 with test_tabs
 
@@ -22,4 +28,30 @@ test "a first bow goes in the album with its tug, and can be asked for again" {
   tab.type("Where the yellow string is tied", "Heel")
   tab.click("Encore the bow")
   expect becomes_true(5s, () => text_of(tab, ".thought") == "Er. That was meant to be a bow.")
+}
+
+test "a photo shows the pose and the clothes of its own day" {
+  var life = Life {}, bowed = at_rest
+  bowed[2] = 1.0
+  frames: List<Frame> = [Frame { part: :nose, pulls: slack, pose: bowed }]
+  _ = life.record(Photo {
+    gesture: :bow,
+    age: :trouper,
+    rig: Rig(),
+    tug_number: 9,
+    toy_place: at(182.0, -226.0),
+    frames,
+  })
+
+  tab = open_with(life)
+  photo = css(".snapshot canvas")
+  scale = tab.bounding_box(photo).width / 440.0
+
+  // The red shirt is out in front of the hips, and not above them.
+  (ahead, above) = (
+    tab.color_at(photo, 245.0 * scale, 275.0 * scale),
+    tab.color_at(photo, 185.0 * scale, 225.0 * scale),
+  )
+  expect (ahead.r, ahead.g, ahead.b) == (214, 69, 61)
+  expect (above.r, above.g, above.b) != (214, 69, 61)
 }

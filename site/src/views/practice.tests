@@ -1,5 +1,9 @@
 import test_tabs { BrowserTab, becomes_true, css, wait }
-import ../helpers { color_on_stage, open_nursery, text_of }
+import ../body/rig { no_sway }
+import ../helpers { color_on_stage, open_nursery, open_with, text_of }
+import ../life/life { Life }
+import ../life/puppet { Attempt }
+import ../senses { slack }
 
 with test_tabs
 
@@ -38,4 +42,18 @@ test "a dot marks where it saw its hand, unless memories are hidden" {
   tab.click("Memories")
   wait(300ms)
   expect color_on_stage(tab, 49.0, -105.0) == (0, 0, 0)
+}
+
+// At rest the back ankle is at (-13, -9), and its knee's string half pulled takes it to (-84, -32).
+// The low patch's marks are then 76, 55 and 77 away, and 23, 21 and 2 away, out of a hopeless 120.
+test "a row gives the whole skill, and marks off the part that's new" {
+  var life = Life {}
+  for _ in 0..10 { _ = life.puppet.tug(Attempt { pulls: slack, sway: no_sway }) }
+  _ = life.puppet.tug(Attempt { pulls: [0, 50, 0, 0, 0, 0, 0, 0], sway: no_sway })
+  tab = open_with(life)
+  tab.click("Practice")
+  row = ".patches li:nth-child(8)"
+  expect text_of(tab, "{row} :is(.name, .skill, .gain)") == "Back foot low | 87% | +45"
+  expect tab.attribute(css("{row} .bar :first-child"), "style")?.contains("width: 42%") == true
+  expect tab.attribute(css("{row} .gained"), "style")?.contains("width: 45%") == true
 }

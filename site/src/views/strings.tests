@@ -63,3 +63,25 @@ test "a touch on a limb that's interrupted does nothing, and the next one works"
   tab.finger_up()
   expect pressed(tab) == ["body"]
 }
+
+fn is_pink_at(tab: BrowserTab, x: F64, y: F64) -> Bool {
+  (red, green, blue) = color_on_stage(tab, x, y)
+  red > 240 and 135 < green < 160 and 195 < blue < 220
+}
+
+test "a string and its knot are drawn to the hook that it's really on" {
+  tab = open_nursery()
+  tab.click("Pause")
+  wait(300ms)
+  knee = (13.0, -71.0)
+  below_the_bar = List.filled_by(40, i => 50.0 + F64(i))
+  expect not is_pink_at(tab, knee.0, knee.1)
+  expect not below_the_bar.any(x => is_pink_at(tab, x, -300.0))
+
+  tab.type("Where the pink string is tied", "Brow")
+  wait(300ms)
+  expect below_the_bar.any(x => is_pink_at(tab, x, -300.0))
+  tab.type("Where the pink string is tied", "Front knee")
+  wait(300ms)
+  expect is_pink_at(tab, knee.0, knee.1)
+}

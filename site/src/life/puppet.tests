@@ -1,0 +1,29 @@
+import ../body/rig { no_sway }
+import ../mind/plan { Goal, Plan }
+import ./life { Life }
+
+const raise_arm = Attempt { pulls: [0, 0, 0, 0, 0, 0, 80, 0], sway: no_sway }
+
+test "a surprise casts doubt on the plan's oldest memory and those before it, for that part alone" {
+  var puppet = Puppet()
+  raised = puppet.tug(raise_arm).tug.place(:hand)
+  for _ in 0..3 { _ = puppet.tug(raise_arm) }
+  plan = Plan { sources: [2, 1], pulls: raise_arm.pulls, expected: raised }
+  reach = Reach { goal: Goal { part: :hand, place: raised }, plan, manner: :exact }
+  expect puppet.tug(Attempt { ..raise_arm, reach }).surprise == 0
+
+  puppet.rehook(:violet, :front_knee)
+  expect puppet.tug(Attempt { ..raise_arm, reach }).surprise > 100
+  expect puppet.memories.all.map(memory => memory.doubt(:hand) > 100.0)
+    == [true, true, false, false, false, false]
+  expect puppet.memories.all.all(memory => memory.doubt(:front_foot) == 0.0)
+}
+
+test "it can't grow again until its snapped strings are replaced" {
+  var life = Life {}
+  life.grow()
+  life.mastered = [:reach, :bow, :jig]
+  expect not life.can_grow()
+  life.puppet.replace_snapped()
+  expect life.can_grow()
+}
