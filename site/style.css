@@ -42,7 +42,7 @@ h1 { font-size: 1.65rem; font-style: italic; color: var(--gold) }
 main { display: grid; grid-template-columns: minmax(0, 1fr) 25rem; gap: 1.25rem; align-items: start }
 aside { display: grid; gap: 0.75rem; min-width: 0 }
 
-.playhouse { overflow: hidden; border-radius: 12px; box-shadow: 0 0 0 1px var(--edge), 0 1.5rem 3rem #0008 }
+.playhouse { overflow: clip; border-radius: 12px; box-shadow: 0 0 0 1px var(--edge), 0 1.5rem 3rem #0008 }
 
 .thought {
   display: grid;
