@@ -1,5 +1,5 @@
-// All that passes between the puppet's mind and its body: pulls go one way, and sights come back.
-// The files in mind/ import this, and nothing from body/.
+// All that passes between the puppet's mind and its body: pulls go one way, and what it sees and
+// feels comes back. The files in mind/ import this, and nothing from body/.
 import json { Json }
 import ./point { Point }
 
@@ -27,8 +27,10 @@ pub const slack: Pulls = [0; cord_count]
 
 pub fn effort(pulls: Pulls) -> Int { pulls.sum(pull => Int(pull)) }
 
-// For each string, whether it won't budge. The puppet feels this on the bar, but not the reason.
+// For each string, whether it won't budge. The puppet feels this as it tugs, but not the reason.
 pub type Stuck = [Bool; cord_count]
+
+pub const all_free: Stuck = [false; cord_count]
 
 pub const part_count = 4
 
@@ -45,8 +47,8 @@ pub Part is Json
 // Where each part was seen, in the order of Part.
 pub type Sight = [Point; part_count]
 
-// One thing that the puppet tried, and what it saw happen.
-pub data Tug { pulls: Pulls, seen: Sight }
+// One thing that the puppet tried, and what it saw and felt happen.
+pub data Tug { pulls: Pulls, seen: Sight, stuck: Stuck = all_free }
 pub Tug is Json
 
 pub fn Tug.place(self, part: Part) -> Point { @seen[Int(part)] }

@@ -14,6 +14,7 @@ pub fn thought(nursery: Nursery) -> Text {
   if turn.landing is some(landing) and afterthought(turn, landing) is some(words) { return words }
   match turn.intent.purpose {
     :look => "Hello. Is all of this me?"
+    :limber_up => "One moment. Are all my strings free?"
     :babble(cord) => "What does the {cord.name} string do?"
     :practice(patch) => practicing(nursery, patch)
     :toy(gesture) => reaching(gesture, turn.intent.attempt)

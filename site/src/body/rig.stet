@@ -1,6 +1,6 @@
 // The strings as they really are: where each is tied, and what the caretaker has done to it.
 import json { Json }
-import ../senses { Cord, Part, Pulls, Stuck, cord_count, effort, part_count, slack }
+import ../senses { Cord, Part, Pulls, Stuck, all_free, cord_count, effort, part_count, slack }
 import ./skeleton { Hook, Pose, at_rest, hook_count }
 
 // A push on each joint, from -1 to 1, in the order of Hook.
@@ -77,9 +77,20 @@ pub fn Rig.is_stuck(self, cord: Cord) -> Bool {
   @is_tied(cord) or (@is_steadied(@hook(cord).part) and not @is_snapped(cord))
 }
 
-pub fn Rig.stuck(self) -> Stuck {
-  var stuck = [false; cord_count]
-  for i, cord in Cord.all { stuck[i] = @is_stuck(cord) }
+// The strings that a tug shows to be stuck. A knot on the bar is plain to see, but a string that
+// leads to a held limb has to be pulled. Once it has been, the puppet keeps a `strain` on it, and
+// so feels it come free.
+pub fn Rig.felt(self, wanted: Pulls, strain: Stuck) -> Stuck {
+  claim every cord: Cord {
+    is_tried = wanted[Int(cord)] > 0 or strain[Int(cord)]
+    result[Int(cord)] == if is_tried { @is_stuck(cord) } else { @is_tied(cord) }
+  }
+
+  var stuck = all_free
+  for i, cord in Cord.all {
+    stuck[i] = if wanted[i] > 0 or strain[i] { @is_stuck(cord) } else { @is_tied(cord) }
+  }
+
   stuck
 }
 

@@ -23,7 +23,7 @@ test "a tied string and the strings of a steadied limb don't budge" {
   rig.toggle_tie(:red)
   rig.toggle_steady(:hand)
   expect rig.allow(hauled) == [0, 100, 100, 100, 100, 100, 0, 0]
-  expect rig.stuck() == [true, false, false, false, false, false, true, true]
+  expect rig.felt(hauled, all_free) == [true, false, false, false, false, false, true, true]
   rig.toggle_tie(:red)
   rig.toggle_steady(:hand)
   expect rig.allow(hauled) == hauled

@@ -10,6 +10,7 @@ import ./puppet { Attempt, Manner, Puppet, Reach }
 
 pub type Purpose =
   | look
+  | limber_up
   | babble(Cord)
   | practice(Patch)
   | toy(Gesture)
@@ -18,6 +19,11 @@ pub type Purpose =
 
 // An attempt, and what it's for.
 pub data Intent { purpose: Purpose, attempt: Attempt }
+
+// A tug that pulls nothing in, but still shows it where it rests, and which strings have come free.
+pub fn stand_still(purpose: Purpose) -> Intent {
+  Intent { purpose, attempt: Attempt { pulls: slack, sway: no_sway } }
+}
 
 pub fn random_sway(edit rng: Rng) -> Sway {
   var sway = no_sway
@@ -35,11 +41,11 @@ pub fn reach_for(puppet: Puppet, goal: Goal, manner: Manner, edit rng: Rng) -> A
       and (manner != :exact or attempt.pulls == reach.plan.pulls)
       and identical(
         some(reach.plan),
-        plan_reach(puppet.memories.all, goal, puppet.hunches(), puppet.rig.stuck()),
+        plan_reach(puppet.memories.all, goal, puppet.hunches(), puppet.memories.stuck()),
       )
   }
 
-  (hunches, stuck) = (puppet.hunches(), puppet.rig.stuck())
+  (hunches, stuck) = (puppet.hunches(), puppet.memories.stuck())
   plan = try plan_reach(puppet.memories.all, goal, hunches, stuck)
   pulls = match manner {
     :exact => plan.pulls
@@ -54,7 +60,7 @@ pub fn reach_for(puppet: Puppet, goal: Goal, manner: Manner, edit rng: Rng) -> A
 pub fn polished(puppet: Puppet, goal: Goal) -> Manner {
   if puppet.age == :newborn { return :exact }
   hunches = puppet.hunches()
-  plan = plan_reach(puppet.memories.all, goal, hunches, puppet.rig.stuck()) else return :exact
+  plan = plan_reach(puppet.memories.all, goal, hunches, puppet.memories.stuck()) else return :exact
   if experiment.is_worth_tidying(plan, goal, hunches) { :tidied } else { :exact }
 }
 
@@ -66,11 +72,9 @@ pub fn free_play(puppet: Puppet, edit rng: Rng) -> Intent {
       and reach.goal.part == patch.part
   }
 
-  if puppet.memories.all.is_empty() {
-    return Intent { purpose: :look, attempt: Attempt { pulls: slack, sway: no_sway } }
-  }
+  if puppet.memories.all.is_empty() { return stand_still(:look) }
 
-  untried = experiment.untried_cords(puppet.memories, puppet.rig.stuck())
+  untried = experiment.untried_cords(puppet.memories, puppet.memories.stuck())
   if rng.choice(untried) is some(cord) {
     attempt = Attempt { pulls: experiment.babble(cord, edit rng), sway: random_sway(edit rng) }
     return Intent { purpose: :babble(cord), attempt }

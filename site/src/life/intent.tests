@@ -1,5 +1,7 @@
 import random
+import ../mind/plan { Plan }
 import ../senses { Part }
+import ./gesture { usual_place }
 
 fn play(edit puppet: Puppet, tugs: Int, seed: Int) {
   var rng = random.new(seed)
@@ -65,4 +67,25 @@ test "after one tug of each string, it has no false ideas" {
       expect part == puppet.rig.hook(cord).part
     }
   }
+}
+
+fn plan_for_star(puppet: Puppet) -> Plan? {
+  var rng = random.new(1)
+  goal = Goal { part: :hand, place: usual_place(:reach) * puppet.size() }
+  reach_for(puppet, goal, :exact, edit rng)?.reach?.plan
+}
+
+test "moving a string to a held limb changes no plan, until it has tugged that string" {
+  var puppet = Puppet()
+  play(edit puppet, 80, each(1..=20))
+  before = plan_for_star(puppet) else panic("it has memories")
+  puppet.toggle_steady(:back_foot)
+  puppet.rehook(:violet, :heel)
+  expect plan_for_star(puppet) == before
+
+  _ = puppet.tug(Attempt { pulls: [50, 50, 50, 50, 50, 50, 0, 50], sway: no_sway })
+  expect not puppet.memories.stuck()[Int(Cord.violet)]
+  _ = puppet.tug(Attempt { pulls: before.pulls, sway: no_sway })
+  expect puppet.memories.stuck()[Int(Cord.violet)]
+  expect plan_for_star(puppet) != before
 }

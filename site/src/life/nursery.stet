@@ -4,7 +4,7 @@ import ../body/skeleton { Hook, Pose, at_rest }
 import ../point { Point }
 import ../senses { Cord, Part, Pulls, slack }
 import ./gesture { Gesture, usual_place }
-import ./intent { Intent, free_play }
+import ./intent { Intent, free_play, stand_still }
 import ./lesson { Lesson }
 import ./life { Life }
 import ./puppet { Outcome }
@@ -55,6 +55,11 @@ pub fn Nursery.new(life: Life) -> Nursery { Nursery { life } }
 
 pub fn Nursery.begin_turn(edit self, edit rng: Rng) {
   puppet = @life.puppet
+  if edit @routine is some(routine) and routine.take_warm_up() {
+    @turn = Turn { intent: stand_still(:limber_up) }
+    return
+  }
+
   if @routine?.step() is some(step) {
     follows_on = step.beat > 0 and step.gesture.has_rhythm()
     @turn = Turn { intent: step.intent(puppet, edit rng), follows_on }
@@ -79,7 +84,7 @@ pub fn Nursery.land_turn(edit self) {
     :toy(_) => judge_toy(edit @life, edit @lesson, turn.intent, outcome)
     :encore(gesture) => judge_step(edit @routine, gesture, outcome, @life.puppet.size())
     :show(gesture) => @judge_show(gesture, outcome)
-    :look | :babble(_) | :practice(_) => :played
+    :look | :limber_up | :babble(_) | :practice(_) => :played
   }
 
   @turn = Turn { ..turn, landing: Landing { outcome, result } }
@@ -142,7 +147,9 @@ pub fn Nursery.start_show(edit self) {
   @dangle(none)
   @life.puppet.let_go()
   @fluffed.clear()
-  @routine = Routine.show(@life.puppet.size())
+
+  // It has no second tries, so it has to find out beforehand that it's been let go.
+  @routine = Routine.show(@life.puppet.size(), @life.puppet.memories.stuck().has(true))
 }
 
 // The toy stays between the curtains, and off the floor.

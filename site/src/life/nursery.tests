@@ -58,6 +58,20 @@ test "a puppet can be raised from birth to a standing ovation, within three show
   expect nursery.life.ovation == nursery.life.puppet.tug_count
 }
 
+test "if it was held or tied just before a show, it limbers up first, and that spoils nothing" {
+  var nursery = Nursery(Life {}), rng = random.new(1)
+  raise(edit nursery, edit rng)
+  nursery.toggle_steady(:hand)
+  nursery.toggle_tie(:red)
+  nursery.dangle(:wave)
+  _ = take_turn(edit nursery, edit rng)
+  nursery.start_show()
+  expect take_turn(edit nursery, edit rng) == :played
+  expect nursery.turn?.intent.purpose == some(:limber_up) and nursery.is_showtime()
+  for _ in 1..14 { _ = take_turn(edit nursery, edit rng) }
+  expect take_turn(edit nursery, edit rng) == :ovation
+}
+
 test "a show with crossed strings gets no ovation, and what's fluffed has to be taught again" {
   var nursery = Nursery(Life {}), rng = random.new(1)
   raise(edit nursery, edit rng)

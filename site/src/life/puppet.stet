@@ -47,6 +47,7 @@ pub fn Puppet.pose_for(self, attempt: Attempt) -> Pose {
 pub fn Puppet.tug(edit self, attempt: Attempt) -> Outcome {
   // It remembers the pulls that really happened, and where its parts really went.
   claim result.tug.pulls == old @rig.allow(attempt.pulls)
+  claim result.tug.stuck == old @rig.felt(attempt.pulls, @memories.stuck())
   claim identical(result.pose, old @pose_for(attempt))
   claim identical(result.tug.seen, Skeleton(result.pose, old @size()).sight())
   claim @memories.all.size > 0 and identical(@memories.all[@memories.all.size - 1].tug, result.tug)
@@ -61,7 +62,12 @@ pub fn Puppet.tug(edit self, attempt: Attempt) -> Outcome {
   claim identical(@rig, old @rig) and @age == old @age
 
   pose = @pose_for(attempt)
-  tug = Tug { pulls: @rig.allow(attempt.pulls), seen: Skeleton(pose, @size()).sight() }
+  tug = Tug {
+    pulls: @rig.allow(attempt.pulls),
+    seen: Skeleton(pose, @size()).sight(),
+    stuck: @rig.felt(attempt.pulls, @memories.stuck()),
+  }
+
   var surprise = 0
   if attempt.reach is some(reach) {
     part = reach.goal.part

@@ -1,8 +1,14 @@
+import json
 import ../body/rig { no_sway }
 import ../mind/plan { Goal, Plan }
+import ../senses { slack }
 import ./life { Life }
 
 const raise_arm = Attempt { pulls: [0, 0, 0, 0, 0, 0, 80, 0], sway: no_sway }
+
+fn stuck_cords(puppet: Puppet) -> List<Cord> {
+  Cord.all.filter(cord => puppet.memories.stuck()[Int(cord)])
+}
 
 test "a surprise casts doubt on the plan's oldest memory and those before it, for that part alone" {
   var puppet = Puppet()
@@ -26,4 +32,24 @@ test "it can't grow again until its snapped strings are replaced" {
   expect not life.can_grow()
   life.puppet.replace_snapped()
   expect life.can_grow()
+}
+
+test "it finds a string stuck by pulling it, and feels it come free at its next tug" {
+  var puppet = Puppet()
+  stand = Attempt { pulls: slack, sway: no_sway }
+  puppet.toggle_steady(:hand)
+  puppet.toggle_tie(:red)
+  _ = puppet.tug(stand)
+  expect stuck_cords(puppet) == [Cord.red]
+  for attempt in [raise_arm, stand] { _ = puppet.tug(attempt) }
+  expect stuck_cords(puppet) == [Cord.red, Cord.violet]
+  puppet.let_go()
+  expect stuck_cords(puppet) == [Cord.red, Cord.violet]
+  _ = puppet.tug(stand)
+  expect stuck_cords(puppet).is_empty()
+}
+
+test "a tug that was saved before it felt stuck strings is still read" {
+  saved = `{"pulls":[0,0,0,0,0,0,80,0],"seen":[{"x":1,"y":2},{},{},{}]}`
+  expect json.try_decode<Tug>(saved)?.stuck == [false; 8]
 }

@@ -17,7 +17,7 @@ const near_enough = 1.5 * touch_radius
 pub data Step { gesture: Gesture, beat: Int, goal: Goal, pulls: Pulls? = none }
 
 // What's left of a routine. `has_slipped` is about the gesture that's under way.
-pub type Routine { steps: List<Step>, has_slipped: Bool = false }
+pub type Routine { steps: List<Step>, has_slipped: Bool = false, needs_warm_up: Bool = false }
 
 // Repeats the very pulls of a photo, whatever has happened to the strings since.
 pub fn Routine.encore(photo: Photo, size: F64) -> Routine {
@@ -32,7 +32,7 @@ pub fn Routine.encore(photo: Photo, size: F64) -> Routine {
 }
 
 // Every gesture in turn, ending with the bow.
-pub fn Routine.show(size: F64) -> Routine {
+pub fn Routine.show(size: F64, needs_warm_up: Bool) -> Routine {
   var steps = List<Step>()
   for gesture in [Gesture.wave, Gesture.reach, Gesture.kick, Gesture.jig, Gesture.bow] {
     goals = gesture.goals(usual_place(gesture) * size, size)
@@ -41,8 +41,11 @@ pub fn Routine.show(size: F64) -> Routine {
     }
   }
 
-  Routine { steps }
+  Routine { steps, needs_warm_up }
 }
+
+// Says, just once, that it has to limber up before its first step.
+pub fn Routine.take_warm_up(edit self) -> Bool { replace(edit @needs_warm_up, false) }
 
 // Whether an encore would go wrong today, even with no limb held and no string tied off.
 pub fn Routine.would_slip(photo: Photo, puppet: Puppet) -> Bool {

@@ -1,6 +1,6 @@
 // What the puppet remembers: its latest tugs, and how far it has come to doubt each.
 import json { Json }
-import ../senses { Cord, Part, Tug, part_count }
+import ../senses { Cord, Part, Stuck, Tug, all_free, part_count }
 
 pub const capacity = 500
 
@@ -45,6 +45,9 @@ pub fn Memories.doubt_back_from(edit self, index: Int, part: Part, amount: Doubt
     doubt = min(Int(doubt) + amount, greatest_doubt)
   }
 }
+
+// The strings that wouldn't budge in its latest tug, whatever has happened to them since.
+pub fn Memories.stuck(self) -> Stuck { @all.last()?.tug.stuck else all_free }
 
 pub fn Memories.has_tugged(self, cord: Cord) -> Bool {
   @all.any(memory => memory.tug.pulls[Int(cord)] > 0)

@@ -1,4 +1,4 @@
-// Planning a reach. All that a plan has to go on is memories, and which strings won't budge.
+// Planning a reach. All that a plan has to go on is memories, and what's worked out from them.
 import ../point { Point }
 import ../senses { Part, Pulls, Stuck, cord_count, slack }
 import ./hunches { Hunches }
