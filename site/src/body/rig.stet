@@ -1,6 +1,6 @@
 // The strings as they really are: where each is tied, and what the caretaker has done to it.
 import json { Json }
-import ../senses { Cord, Part, Pulls, Stuck, all_free, cord_count, effort, part_count, slack }
+import ../senses { Cord, Part, Pull, Pulls, Stuck, all_free, cord_count, effort, part_count, slack }
 import ./skeleton { Hook, Pose, at_rest, hook_count }
 
 // A push on each joint, from -1 to 1, in the order of Hook.
@@ -49,6 +49,7 @@ pub fn Rig.let_go(edit self) {
 // Moves a string to another hook. The string that was there takes the hook that this one leaves.
 pub fn Rig.rehook(edit self, cord: Cord, hook: Hook) {
   claim @hook(cord) == hook
+  claim @snapped == old @snapped and @tied == old @tied and @steadied == old @steadied
   claim every other: Cord {
     if other != cord {
       @hook(other) == if old @hook(other) == hook { old @hook(cord) } else { old @hook(other) }
@@ -112,21 +113,91 @@ pub fn Rig.allow(self, wanted: Pulls) -> Pulls {
   pulls
 }
 
-// The pose that the body settles in. The more strings are hauled at once, the more it sways, and
-// each limb that's held calms all the others.
+// The more strings are hauled at once, the more it sways, and each limb that's held calms the
+// others.
+fn Rig.shake(self, pulls: Pulls, clumsiness: F64) -> F64 {
+  clumsiness * min(F64(effort(pulls)) / 200.0, 1.5) / F64(1 + @steadied.count(held => held))
+}
+
+// How far a joint bends, from the pull on its string and a push from swaying.
+fn bend(pull: Pull, push: F64) -> F64 {
+  claim if push.abs() <= 1.0 { (result - F64(pull) / 100.0).abs() <= push.abs() + 1e-9 }
+
+  (F64(pull) / 100.0 + push).clamp(0.0, 1.0)
+}
+
+// The pose that the body settles in.
 pub fn Rig.pose(self, wanted: Pulls, sway: Sway, clumsiness: F64) -> Pose {
   claim every hook: Hook {
     if @is_steadied(hook.part) { result[Int(hook)] == 0.0 }
   }
 
+  claim every i in 0..cord_count {
+    obeys_its_string(self, i, result, @allow(wanted), sway, @shake(@allow(wanted), clumsiness))
+  }
+
   pulls = @allow(wanted)
-  shake = clumsiness * min(F64(effort(pulls)) / 200.0, 1.5) / F64(1 + @steadied.count(held => held))
+  shake = @shake(pulls, clumsiness)
   var pose = at_rest
   for i, hook in @hooks {
+    invariant every j in 0..i { obeys_its_string(self, j, pose, pulls, sway, shake) }
+    invariant every j in i..cord_count { identical(pose[Int(@hooks[j])], 0.0) }
+
     if @is_steadied(hook.part) { continue }
-    lift = if @snapped[i] { 0.0 } else { F64(pulls[i]) / 100.0 }
-    pose[Int(hook)] = (lift + shake * sway[Int(hook)]).clamp(0.0, 1.0)
+    pose[Int(hook)] = bend(if @snapped[i] { 0 } else { pulls[i] }, shake * sway[Int(hook)])
   }
 
   pose
+}
+
+// Apart from swaying, a hook is lifted by the string that's on it, and by no other.
+spec fn obeys_its_string(
+  rig: Rig,
+  cord: Int,
+  pose: Pose,
+  pulls: Pulls,
+  sway: Sway,
+  shake: F64,
+) -> Bool {
+  hook = rig.hooks[cord]
+  lifted = bend(if rig.snapped[cord] { 0 } else { pulls[cord] }, shake * sway[Int(hook)])
+  identical(pose[Int(hook)], if rig.is_steadied(hook.part) { 0.0 } else { lifted })
+}
+
+// A tug tells it nothing about the strings that it leaves alone. If two of them changed places, the
+// pulls, the feel and the pose would all be just the same.
+pub fn hides_idle_strings(
+  rig: Rig,
+  a: Cord,
+  b: Cord,
+  wanted: Pulls,
+  strain: Stuck,
+  sway: Sway,
+  clumsiness: F64,
+) -> ProofOnly<Bool> {
+  claim result
+
+  if wanted[Int(a)] > 0 or wanted[Int(b)] > 0 or strain[Int(a)] or strain[Int(b)] {
+    return proof_only(true)
+  }
+
+  var swapped = copy rig
+  swapped.rehook(a, rig.hook(b))
+  (pose, swapped_pose) =
+    (rig.pose(wanted, sway, clumsiness), swapped.pose(wanted, sway, clumsiness))
+  prove rig.allow(wanted) == swapped.allow(wanted)
+  prove rig.felt(wanted, strain) == swapped.felt(wanted, strain)
+  prove identical(
+    rig.shake(rig.allow(wanted), clumsiness),
+    swapped.shake(swapped.allow(wanted), clumsiness),
+  )
+  prove identical(pose[Int(rig.hook(a))], swapped_pose[Int(rig.hook(a))])
+  prove identical(pose[Int(rig.hook(b))], swapped_pose[Int(rig.hook(b))])
+  proof_only(
+    rig.allow(wanted) == swapped.allow(wanted)
+      and rig.felt(wanted, strain) == swapped.felt(wanted, strain)
+      and every cord: Cord {
+        identical(pose[Int(rig.hook(cord))], swapped_pose[Int(rig.hook(cord))])
+      }
+  )
 }

@@ -1,12 +1,16 @@
-// Making up its mind what to try next.
+// Making up its mind what to try next. These functions get its memories and its age, and never the
+// whole puppet, so they can't look at the strings.
 import random { Rng }
+import ../body/age { Age }
 import ../body/rig { Sway, no_sway }
 import ../mind/curiosity { Patch }
 import ../mind/experiment
+import ../mind/hunches { Hunches }
+import ../mind/memory { Memories }
 import ../mind/plan { Goal, plan_reach }
 import ../senses { Cord, slack }
 import ./gesture { Gesture }
-import ./puppet { Attempt, Manner, Puppet, Reach }
+import ./puppet { Attempt, Manner, Reach }
 
 pub type Purpose =
   | look
@@ -32,8 +36,8 @@ pub fn random_sway(edit rng: Rng) -> Sway {
 }
 
 // A try for a goal, or none if it has nothing to go on.
-pub fn reach_for(puppet: Puppet, goal: Goal, manner: Manner, edit rng: Rng) -> Attempt? {
-  claim (result is none) == puppet.memories.all.is_empty()
+pub fn reach_for(memories: Memories, goal: Goal, manner: Manner, edit rng: Rng) -> Attempt? {
+  claim (result is none) == memories.all.is_empty()
   claim if result is some(attempt) {
     attempt.reach is some(reach)
       and reach.manner == manner
@@ -41,12 +45,12 @@ pub fn reach_for(puppet: Puppet, goal: Goal, manner: Manner, edit rng: Rng) -> A
       and (manner != :exact or attempt.pulls == reach.plan.pulls)
       and identical(
         some(reach.plan),
-        plan_reach(puppet.memories.all, goal, puppet.hunches(), puppet.memories.stuck()),
+        plan_reach(memories.all, goal, Hunches(memories.all), memories.stuck()),
       )
   }
 
-  (hunches, stuck) = (puppet.hunches(), puppet.memories.stuck())
-  plan = try plan_reach(puppet.memories.all, goal, hunches, stuck)
+  (hunches, stuck) = (Hunches(memories.all), memories.stuck())
+  plan = try plan_reach(memories.all, goal, hunches, stuck)
   pulls = match manner {
     :exact => plan.pulls
     :varied => experiment.vary(plan, goal, hunches, stuck, edit rng)
@@ -57,39 +61,39 @@ pub fn reach_for(puppet: Puppet, goal: Goal, manner: Manner, edit rng: Rng) -> A
 }
 
 // How to go for a goal that it isn't searching for. A newborn doesn't mind how it looks.
-pub fn polished(puppet: Puppet, goal: Goal) -> Manner {
-  if puppet.age == :newborn { return :exact }
-  hunches = puppet.hunches()
-  plan = plan_reach(puppet.memories.all, goal, hunches, puppet.memories.stuck()) else return :exact
+pub fn polished(memories: Memories, age: Age, goal: Goal) -> Manner {
+  if age == :newborn { return :exact }
+  hunches = Hunches(memories.all)
+  plan = plan_reach(memories.all, goal, hunches, memories.stuck()) else return :exact
   if experiment.is_worth_tidying(plan, goal, hunches) { :tidied } else { :exact }
 }
 
 // Left to itself, it looks at itself, tries each string once, and then practices.
-pub fn free_play(puppet: Puppet, edit rng: Rng) -> Intent {
+pub fn free_play(memories: Memories, age: Age, edit rng: Rng) -> Intent {
   claim if result.purpose is :practice(patch) {
-    is_most_improved(patch, puppet)
+    is_most_improved(patch, memories, age)
       and result.attempt.reach is some(reach)
       and reach.goal.part == patch.part
   }
 
-  if puppet.memories.all.is_empty() { return stand_still(:look) }
+  if memories.all.is_empty() { return stand_still(:look) }
 
-  untried = experiment.untried_cords(puppet.memories, puppet.memories.stuck())
+  untried = experiment.untried_cords(memories, memories.stuck())
   if rng.choice(untried) is some(cord) {
     attempt = Attempt { pulls: experiment.babble(cord, edit rng), sway: random_sway(edit rng) }
     return Intent { purpose: :babble(cord), attempt }
   }
 
-  stock = curiosity.take_stock(puppet.memories.all, puppet.size())
+  stock = curiosity.take_stock(memories.all, age.size)
   patch = curiosity.most_improved(stock, curiosity.whim(stock, edit rng)).patch
-  goal = Goal { part: patch.part, place: patch.marks(puppet.size())[rng.below(3)] }
-  manner = if rng.chance(0.7) { Manner.varied } else { polished(puppet, goal) }
-  attempt = reach_for(puppet, goal, manner, edit rng) else panic("it has memories by now")
+  goal = Goal { part: patch.part, place: patch.marks(age.size)[rng.below(3)] }
+  manner = if rng.chance(0.7) { Manner.varied } else { polished(memories, age, goal) }
+  attempt = reach_for(memories, goal, manner, edit rng) else panic("it has memories by now")
   Intent { purpose: :practice(patch), attempt }
 }
 
-pub spec fn is_most_improved(patch: Patch, puppet: Puppet) -> Bool {
-  stock = curiosity.take_stock(puppet.memories.all, puppet.size())
+pub spec fn is_most_improved(patch: Patch, memories: Memories, age: Age) -> Bool {
+  stock = curiosity.take_stock(memories.all, age.size)
   any chosen in stock {
     chosen.patch == patch and every other in stock { chosen.gain >= other.gain }
   }

@@ -2,10 +2,13 @@ import random
 import ../mind/plan { Plan }
 import ../senses { Part }
 import ./gesture { usual_place }
+import ./puppet { Puppet }
 
 fn play(edit puppet: Puppet, tugs: Int, seed: Int) {
   var rng = random.new(seed)
-  for _ in 0..tugs { _ = puppet.tug(free_play(puppet, edit rng).attempt) }
+  for _ in 0..tugs {
+    _ = puppet.tug(free_play(puppet.memories, puppet.age, edit rng).attempt)
+  }
 }
 
 fn skill(puppet: Puppet, part: Part) -> Int {
@@ -21,10 +24,10 @@ fn right_hunches(puppet: Puppet) -> Int {
 test "a newborn looks at itself, and tries each free string once, before it practices" {
   var puppet = Puppet(), rng = random.new(1), tried = List<Cord>()
   puppet.toggle_tie(:green)
-  expect free_play(puppet, edit rng).purpose == :look
+  expect free_play(puppet.memories, puppet.age, edit rng).purpose == :look
   play(edit puppet, 1, 1)
   loop {
-    intent = free_play(puppet, edit rng)
+    intent = free_play(puppet.memories, puppet.age, edit rng)
     :babble(cord) = intent.purpose else break
     tried.push(cord)
     _ = puppet.tug(intent.attempt)
@@ -72,7 +75,7 @@ test "after one tug of each string, it has no false ideas" {
 fn plan_for_star(puppet: Puppet) -> Plan? {
   var rng = random.new(1)
   goal = Goal { part: :hand, place: usual_place(:reach) * puppet.size() }
-  reach_for(puppet, goal, :exact, edit rng)?.reach?.plan
+  reach_for(puppet.memories, goal, :exact, edit rng)?.reach?.plan
 }
 
 test "moving a string to a held limb changes no plan, until it has tugged that string" {

@@ -1,5 +1,7 @@
 // A lesson with a toy: the puppet tries for it, experiments after a miss, and tries again.
 import random { Rng }
+import ../body/age { Age }
+import ../mind/memory { Memories }
 import ../mind/plan { Goal }
 import ../point { Point }
 import ./album { Frame, Photo }
@@ -46,21 +48,22 @@ pub fn Lesson.move_toy(edit self, place: Point) {
   self = Lesson { gesture: @gesture, place, beat: @beat, experiments_left: @experiments_left }
 }
 
-pub fn Lesson.next(edit self, puppet: Puppet, edit rng: Rng) -> Intent {
+pub fn Lesson.next(edit self, memories: Memories, age: Age, edit rng: Rng) -> Intent {
   if @break_left > 0 {
     @break_left -= 1
-    return free_play(puppet, edit rng)
+    return free_play(memories, age, edit rng)
   }
 
-  goal = @goal(puppet.size())
-  var manner = if @experiments_left > 0 { Manner.varied } else { polished(puppet, goal) }
+  goal = @goal(age.size)
+  var manner = if @experiments_left > 0 { Manner.varied } else { polished(memories, age, goal) }
 
   // A plan may only look untidy, so it doesn't keep on trying to tidy one.
   if manner == :tidied {
     if @tidyings_left == 0 { manner = :exact } else { @tidyings_left -= 1 }
   }
 
-  attempt = reach_for(puppet, goal, manner, edit rng) else return free_play(puppet, edit rng)
+  attempt =
+    reach_for(memories, goal, manner, edit rng) else return free_play(memories, age, edit rng)
   Intent { purpose: :toy(@gesture), attempt }
 }
 

@@ -11,7 +11,7 @@ import ./puppet { Reach }
 fn tugs_to_learn(edit puppet: Puppet, gesture: Gesture, seed: Int) -> Int {
   var rng = random.new(seed), lesson = Lesson(gesture, usual_place(gesture) * puppet.size())
   for count in 1..=400 {
-    intent = lesson.next(puppet, edit rng)
+    intent = lesson.next(puppet.memories, puppet.age, edit rng)
     outcome = puppet.tug(intent.attempt)
     if intent.purpose is not :toy(_) { continue }
     if lesson.judge(puppet, intent.attempt, outcome) is :done(_) { return count }

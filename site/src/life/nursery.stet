@@ -62,17 +62,44 @@ pub fn Nursery.begin_turn(edit self, edit rng: Rng) {
 
   if @routine?.step() is some(step) {
     follows_on = step.beat > 0 and step.gesture.has_rhythm()
-    @turn = Turn { intent: step.intent(puppet, edit rng), follows_on }
+    @turn = Turn { intent: step.intent(puppet.memories, puppet.age, edit rng), follows_on }
     return
   }
 
   @routine = none
   if edit @lesson is some(lesson) {
     follows_on = not lesson.streak.is_empty() and lesson.gesture.has_rhythm()
-    @turn = Turn { intent: lesson.next(puppet, edit rng), follows_on }
+    @turn = Turn { intent: lesson.next(puppet.memories, puppet.age, edit rng), follows_on }
   } else {
-    @turn = Turn { intent: free_play(puppet, edit rng) }
+    @turn = Turn { intent: free_play(puppet.memories, puppet.age, edit rng) }
   }
+}
+
+// Two puppets with the same past and the same luck choose the very same tug, experiments and all,
+// however their strings are wired, snapped, tied off or held. Nothing calls this, and it's proved.
+pub fn chooses_blind_to_the_rig(
+  edit one: Nursery,
+  edit other: Nursery,
+  luck: Rng,
+) -> ProofOnly<Bool> {
+  claim result
+
+  spec is_same_past = identical(one.life.puppet.memories, other.life.puppet.memories)
+    and one.life.puppet.age == other.life.puppet.age
+    and identical(one.lesson, other.lesson)
+    and identical(one.routine, other.routine)
+
+  var first_luck = copy luck, second_luck = copy luck
+  one.begin_turn(edit first_luck)
+  other.begin_turn(edit second_luck)
+  proof_only(
+    if is_same_past {
+      identical(one.turn, other.turn)
+        and identical(one.lesson, other.lesson)
+        and identical(one.routine, other.routine)
+        and identical(first_luck, second_luck)
+    }
+  )
 }
 
 // The tug is made with the strings as they are now, which may have changed since it was chosen.

@@ -1,7 +1,9 @@
 // Gestures that are performed with no toy, and no second tries.
 import random { Rng }
+import ../body/age { Age }
 import ../body/rig { no_sway }
 import ../body/skeleton { Skeleton }
+import ../mind/memory { Memories }
 import ../mind/plan { Goal }
 import ../point { Point }
 import ../senses { Pulls }
@@ -64,12 +66,13 @@ fn Step.is_slip(self, tip: Point, size: F64) -> Bool {
 pub fn Routine.step(self) -> Step? { @steps.first() }
 
 // It knows an encore by heart, so that doesn't sway.
-pub fn Step.intent(self, puppet: Puppet, edit rng: Rng) -> Intent {
+pub fn Step.intent(self, memories: Memories, age: Age, edit rng: Rng) -> Intent {
   if @pulls is some(pulls) {
     return Intent { purpose: :encore(@gesture), attempt: Attempt { pulls, sway: no_sway } }
   }
 
-  attempt = reach_for(puppet, @goal, :exact, edit rng) else return free_play(puppet, edit rng)
+  attempt =
+    reach_for(memories, @goal, :exact, edit rng) else return free_play(memories, age, edit rng)
   Intent { purpose: :show(@gesture), attempt }
 }
 
