@@ -44,11 +44,24 @@ pub fn plan_reach(memories: [Memory], goal: Goal, hunches: Hunches, stuck: Stuck
     }
   }
 
+  // It expects the part to go to the average of where it saw that part go, in those same tugs.
+  claim if result is some(plan) {
+    identical(plan.expected, total_seen(memories, plan.sources, goal.part) / F64(plan.sources.size))
+  }
+
   if memories.is_empty() { return none }
   sources = choose_sources(memories, goal, hunches, stuck)
   var pulls = slack
   for cord in 0..cord_count { pulls[cord] = average_pull(memories, sources, cord) }
   Plan { sources, pulls, expected: average_place(memories, sources, goal.part) }
+}
+
+// The sum of the places where a part was seen, in some remembered tugs.
+spec fn total_seen(memories: [Memory], sources: [Int], part: Part) -> Point {
+  require every source in sources { 0 <= source < memories.size }
+
+  last = sources.last() else return Point { x: 0.0, y: 0.0 }
+  total_seen(memories, sources[..sources.size - 1], part) + memories[last].tug.seen[Int(part)]
 }
 
 fn average_pull(memories: [Memory], sources: [Int], cord: Int) -> Int {
@@ -57,7 +70,13 @@ fn average_pull(memories: [Memory], sources: [Int], cord: Int) -> Int {
 
 fn average_place(memories: [Memory], sources: [Int], part: Part) -> Point {
   var total = Point {}
-  for source in sources { total += memories[source].tug.place(part) }
+  for done, source in sources {
+    invariant every earlier in sources[..done] { 0 <= earlier < memories.size }
+    invariant identical(total, total_seen(memories, sources[..done], part))
+
+    total += memories[source].tug.place(part)
+  }
+
   total / F64(sources.size)
 }
 

@@ -1,5 +1,5 @@
 import ../point { at }
-import ../senses { Cord }
+import ../senses { Cord, Tug }
 import ./helpers { hand_tug, pulling, remembering }
 import ./memory { Memories }
 
@@ -46,4 +46,28 @@ test "it passes over a memory that it doubts, or that needs a string that's stuc
 
   memories.doubt_back_from(1, :hand, 50)
   expect plan_for(memories, 200.0).pulls == pulling(:blue, 100)
+}
+
+type Place = Int where -500 <= it <= 500
+data Recalled { pulls: Pulls, places: [(Place, Place); 4] }
+
+test "it never expects a part beyond where it has seen that part" (
+  first: Recalled,
+  rest: [Recalled],
+  x: Place,
+  y: Place,
+  part: Part,
+) {
+  tugs = ([first] + rest).map(recalled => {
+    var tug = Tug { pulls: recalled.pulls, seen: [Point {}; 4] }
+    for i, (across, down) in recalled.places { tug.seen[i] = at(F64(across), F64(down)) }
+    tug
+  })
+
+  memories = remembering(tugs)
+  goal = Goal { part, place: at(F64(x), F64(y)) }
+  plan = plan_reach(memories.all, goal, Hunches(memories.all), free) else panic("it has memories")
+  seen = plan.sources.map(source => memories.all[source].tug.seen[Int(part)])
+  expect seen.any(it => it.x <= plan.expected.x) and seen.any(it => it.x >= plan.expected.x)
+  expect seen.any(it => it.y <= plan.expected.y) and seen.any(it => it.y >= plan.expected.y)
 }
