@@ -70,11 +70,11 @@ pub fn polished(memories: Memories, age: Age, goal: Goal) -> Manner {
 
 // Left to itself, it looks at itself, tries each string once, and then practices.
 pub fn free_play(memories: Memories, age: Age, edit rng: Rng) -> Intent {
-  claim if result.purpose is :practice(patch) {
-    is_most_improved(patch, memories, age)
-      and result.attempt.reach is some(reach)
-      and reach.goal.part == patch.part
-  }
+  claim is_well_practiced(result, memories, age)
+  claim result.purpose is :look | :babble(_) | :practice(_)
+  claim (result.purpose is :practice(_))
+    == (not memories.all.is_empty()
+      and every cord: Cord { memories.has_tugged(cord) or memories.stuck()[Int(cord)] })
 
   if memories.all.is_empty() { return stand_still(:look) }
 
@@ -92,7 +92,16 @@ pub fn free_play(memories: Memories, age: Age, edit rng: Rng) -> Intent {
   Intent { purpose: :practice(patch), attempt }
 }
 
-pub spec fn is_most_improved(patch: Patch, memories: Memories, age: Age) -> Bool {
+// If it says that it's practicing, that's where it has improved most, and it really aims there.
+pub spec fn is_well_practiced(intent: Intent, memories: Memories, age: Age) -> Bool {
+  :practice(patch) = intent.purpose else return true
+  is_most_improved(patch, memories, age)
+    and intent.attempt.reach is some(reach)
+    and reach.goal.part == patch.part
+    and any mark in patch.marks(age.size) { identical(reach.goal.place, mark) }
+}
+
+spec fn is_most_improved(patch: Patch, memories: Memories, age: Age) -> Bool {
   stock = curiosity.take_stock(memories.all, age.size)
   any chosen in stock {
     chosen.patch == patch and every other in stock { chosen.gain >= other.gain }

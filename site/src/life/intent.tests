@@ -1,5 +1,6 @@
 import random
 import ../mind/plan { Plan }
+import ../point { at }
 import ../senses { Part }
 import ./gesture { usual_place }
 import ./puppet { Puppet }
@@ -34,6 +35,15 @@ test "a newborn looks at itself, and tries each free string once, before it prac
   }
 
   expect tried.sorted_by(cord => Int(cord)) == Cord.all.filter(cord => cord != :green)
+}
+
+test "at every age, what it aims at is inside the ring that's drawn for the place that it names" {
+  (age, patch) = (each(Age.all), each(Patch.all))
+  center = at(patch.x * age.size, patch.y * age.size)
+  expect patch.center(age.size) == center
+  expect patch.marks(age.size).map(mark => (mark.distance(center) / age.size).round())
+    == [18.0, 18.0, 18.0]
+  expect 18.0 < curiosity.patch_radius
 }
 
 test "a newborn with every string tied off comes to no harm" {

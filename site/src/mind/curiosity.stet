@@ -54,6 +54,11 @@ pub data Progress { key patch: Patch, skill: Int, gain: Int }
 pub fn take_stock(memories: [Memory], size: F64) -> List<Progress> {
   claim result.size == Patch.all.size
   claim every i, progress in result { progress.patch == Patch.all[i] }
+  claim every progress in result {
+    before = skill_in(memories[..max(memories.size - lately, 0)], progress.patch, size)
+    progress.skill == skill_in(memories, progress.patch, size)
+      and progress.gain == progress.skill - before
+  }
 
   earlier = memories[..max(memories.size - lately, 0)]
   Patch.all.map(patch => {
