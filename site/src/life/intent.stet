@@ -7,7 +7,7 @@ import ../mind/curiosity { Patch }
 import ../mind/experiment
 import ../mind/hunches { Hunches }
 import ../mind/memory { Memories }
-import ../mind/plan { Goal, plan_reach }
+import ../mind/plan { Goal, Plan, plan_reach }
 import ../senses { Cord, slack }
 import ./gesture { Gesture }
 import ./puppet { Attempt, Manner, Reach }
@@ -24,6 +24,32 @@ pub type Purpose =
 // An attempt, and what it's for.
 pub data Intent { purpose: Purpose, attempt: Attempt }
 
+// Whatever it's for, an intent comes from memory. Any aim has a plan behind it, a show has no
+// experiments, and a tug with no plan is slack, a try of one string, or an encore.
+pub spec fn is_honest(intent: Intent, memories: Memories, age: Age) -> Bool {
+  attempt = intent.attempt
+  match intent.purpose {
+    :look | :limber_up => attempt.reach is none and attempt.pulls == slack
+    :babble(tried) => attempt.reach is none
+      and every cord: Cord { (attempt.pulls[Int(cord)] > 0) == (cord == tried) }
+    :practice(_) => follows_plan(attempt, memories) and is_well_practiced(intent, memories, age)
+    :toy(_) => follows_plan(attempt, memories)
+    :show(_) => follows_plan(attempt, memories) and attempt.reach?.manner == Manner.exact
+    :encore(_) => attempt.reach is none
+  }
+}
+
+// Its plan is the one that these memories give, and unless it's an experiment, it pulls just that.
+spec fn follows_plan(attempt: Attempt, memories: Memories) -> Bool {
+  attempt.reach is some(reach)
+    and identical(some(reach.plan), plan_from(memories, reach.goal))
+    and (reach.manner != :exact or attempt.pulls == reach.plan.pulls)
+}
+
+pub spec fn plan_from(memories: Memories, goal: Goal) -> Plan? {
+  plan_reach(memories.all, goal, Hunches(memories.all), memories.stuck())
+}
+
 // A tug that pulls nothing in, but still shows it where it rests, and which strings have come free.
 pub fn stand_still(purpose: Purpose) -> Intent {
   Intent { purpose, attempt: Attempt { pulls: slack, sway: no_sway } }
@@ -39,14 +65,10 @@ pub fn random_sway(edit rng: Rng) -> Sway {
 pub fn reach_for(memories: Memories, goal: Goal, manner: Manner, edit rng: Rng) -> Attempt? {
   claim (result is none) == memories.all.is_empty()
   claim if result is some(attempt) {
-    attempt.reach is some(reach)
+    follows_plan(attempt, memories)
+      and attempt.reach is some(reach)
       and reach.manner == manner
       and identical(reach.goal, goal)
-      and (manner != :exact or attempt.pulls == reach.plan.pulls)
-      and identical(
-        some(reach.plan),
-        plan_reach(memories.all, goal, Hunches(memories.all), memories.stuck()),
-      )
   }
 
   (hunches, stuck) = (Hunches(memories.all), memories.stuck())
@@ -70,11 +92,9 @@ pub fn polished(memories: Memories, age: Age, goal: Goal) -> Manner {
 
 // Left to itself, it looks at itself, tries each string once, and then practices.
 pub fn free_play(memories: Memories, age: Age, edit rng: Rng) -> Intent {
-  claim is_well_practiced(result, memories, age)
+  claim is_honest(result, memories, age)
   claim result.purpose is :look | :babble(_) | :practice(_)
-  claim (result.purpose is :practice(_))
-    == (not memories.all.is_empty()
-      and every cord: Cord { memories.has_tugged(cord) or memories.stuck()[Int(cord)] })
+  claim (result.purpose is :practice(_)) == has_tried_its_strings(memories)
 
   if memories.all.is_empty() { return stand_still(:look) }
 
@@ -92,8 +112,13 @@ pub fn free_play(memories: Memories, age: Age, edit rng: Rng) -> Intent {
   Intent { purpose: :practice(patch), attempt }
 }
 
+pub spec fn has_tried_its_strings(memories: Memories) -> Bool {
+  not memories.all.is_empty()
+    and every cord: Cord { memories.has_tugged(cord) or memories.stuck()[Int(cord)] }
+}
+
 // If it says that it's practicing, that's where it has improved most, and it really aims there.
-pub spec fn is_well_practiced(intent: Intent, memories: Memories, age: Age) -> Bool {
+spec fn is_well_practiced(intent: Intent, memories: Memories, age: Age) -> Bool {
   :practice(patch) = intent.purpose else return true
   is_most_improved(patch, memories, age)
     and intent.attempt.reach is some(reach)

@@ -6,7 +6,7 @@ import ../mind/plan { Goal }
 import ../point { Point }
 import ./album { Frame, Photo }
 import ./gesture { Gesture, is_touching }
-import ./intent { Intent, free_play, polished, reach_for }
+import ./intent { Intent, free_play, is_honest, polished, reach_for }
 import ./puppet { Attempt, Manner, Outcome, Puppet }
 
 // After a miss, it experiments this many times before it tries in earnest again.
@@ -49,6 +49,16 @@ pub fn Lesson.move_toy(edit self, place: Point) {
 }
 
 pub fn Lesson.next(edit self, memories: Memories, age: Age, edit rng: Rng) -> Intent {
+  claim is_honest(result, memories, age)
+
+  // Between breaks it goes for the toy, as soon as it has any memory to go on.
+  claim if old @break_left == 0 and not memories.all.is_empty() {
+    result.purpose == :toy(@gesture)
+      and identical(result.attempt.reach?.goal, some(@goal(age.size)))
+  } else {
+    result.purpose is :look | :babble(_) | :practice(_)
+  }
+
   if @break_left > 0 {
     @break_left -= 1
     return free_play(memories, age, edit rng)

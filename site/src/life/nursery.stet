@@ -4,10 +4,10 @@ import ../body/skeleton { Hook, Pose, at_rest }
 import ../point { Point }
 import ../senses { Cord, Part, Pulls, slack }
 import ./gesture { Gesture, usual_place }
-import ./intent { Intent, free_play, stand_still }
+import ./intent { Intent, free_play, has_tried_its_strings, is_honest, plan_from, stand_still }
 import ./lesson { Lesson }
 import ./life { Life }
-import ./puppet { Outcome }
+import ./puppet { Attempt, Outcome, Puppet }
 import ./routine { Routine }
 
 // How a tug went. The cases that name a gesture are for the tug that completes it.
@@ -32,6 +32,11 @@ pub fn Landing.is_startling(self) -> Bool {
 // beats of a wave do, and doesn't start from rest.
 pub data Turn { intent: Intent, follows_on: Bool = false, landing: Landing? = none }
 
+// What it has chosen to do, and hasn't yet done.
+spec fn pending(turn: Turn?) -> Intent? {
+  if turn is some(present) and present.landing is none { present.intent } else { none }
+}
+
 pub type Nursery {
   pub readonly life: Life,
   pub readonly lesson: Lesson? = none,
@@ -41,6 +46,14 @@ pub type Nursery {
   // What went wrong in the latest show.
   pub readonly fluffed: List<Gesture> = [],
 }
+  // Until it lands, the tug that's under way is one that the puppet's memories account for.
+  claim if pending(@turn) is some(intent) {
+    is_honest(intent, @life.puppet.memories, @life.puppet.age)
+  }
+  // Once it's chosen, it can be dropped, but never altered.
+  claim every method except [begin_turn] {
+    @turn is none or identical(@turn?.intent, old @turn?.intent)
+  }
   // Nothing that the caretaker does changes a memory. Only landing a tug can.
   claim every method except [land_turn] {
     identical(@life.puppet.memories, old @life.puppet.memories)
@@ -54,6 +67,15 @@ pub type Nursery {
 pub fn Nursery.new(life: Life) -> Nursery { Nursery { life } }
 
 pub fn Nursery.begin_turn(edit self, edit rng: Rng) {
+  claim pending(@turn) is not none and identical(@life, old @life)
+
+  // With nothing to tempt it and nothing to perform, it practices, once it has tried its strings.
+  claim if old @routine is none
+      and old @lesson is none
+      and has_tried_its_strings(@life.puppet.memories) {
+    @turn?.intent.purpose is some(:practice(_))
+  }
+
   puppet = @life.puppet
   if edit @routine is some(routine) and routine.take_warm_up() {
     @turn = Turn { intent: stand_still(:limber_up) }
@@ -104,8 +126,27 @@ pub fn chooses_blind_to_the_rig(
 
 // The tug is made with the strings as they are now, which may have changed since it was chosen.
 pub fn Nursery.land_turn(edit self) {
+  claim if pending(old @turn) is none { identical(self, old self) }
+
+  // The puppet makes the one tug that it chose, and nothing else happens to it.
+  claim if pending(old @turn) is some(intent) {
+    @turn?.landing is some(landing)
+      and identical((@life.puppet, landing.outcome), after_tug(old @life.puppet, intent.attempt))
+  }
+
+  // So a reach that's no experiment pulls just what its memories planned, on each string that
+  // budges.
+  claim if pending(old @turn)?.attempt.reach is some(reach) and reach.manner == :exact {
+    plan_from(old @life.puppet.memories, reach.goal) is some(plan)
+      and @turn?.landing is some(landing)
+      and landing.outcome.tug.pulls == @life.puppet.rig.allow(plan.pulls)
+  }
+
   turn = @turn else return
   if turn.landing is not none { return }
+
+  // The tug is about to change the memories that account for it, so it's no longer pending.
+  @turn = none
   outcome = @life.puppet.tug(turn.intent.attempt)
   result = match turn.intent.purpose {
     :toy(_) => judge_toy(edit @life, edit @lesson, turn.intent, outcome)
@@ -115,6 +156,12 @@ pub fn Nursery.land_turn(edit self) {
   }
 
   @turn = Turn { ..turn, landing: Landing { outcome, result } }
+}
+
+// This is for claims, which can't make a call that edits.
+fn after_tug(take puppet: Puppet, attempt: Attempt) -> (Puppet, Outcome) {
+  outcome = puppet.tug(attempt)
+  (puppet, outcome)
 }
 
 fn judge_toy(edit life: Life, edit lesson: Lesson?, intent: Intent, outcome: Outcome) -> Result {
@@ -152,6 +199,11 @@ pub fn Nursery.is_showtime(self) -> Bool {
 
 // The pose and the pulls that the present tug leads to.
 pub fn Nursery.heading(self) -> (Pose, Pulls) {
+  claim if @turn is some(turn) {
+    attempt = turn.intent.attempt
+    identical(result, (@life.puppet.pose_for(attempt), @life.puppet.rig.allow(attempt.pulls)))
+  }
+
   attempt = (@turn else return (at_rest, slack)).intent.attempt
   (@life.puppet.pose_for(attempt), @life.puppet.rig.allow(attempt.pulls))
 }

@@ -9,7 +9,7 @@ import ../point { Point }
 import ../senses { Pulls }
 import ./album { Photo }
 import ./gesture { Gesture, touch_radius, usual_place }
-import ./intent { Intent, free_play, reach_for }
+import ./intent { Intent, free_play, is_honest, reach_for }
 import ./puppet { Attempt, Outcome, Puppet }
 
 // With no toy to touch, a gesture looks right if it comes this near.
@@ -67,6 +67,13 @@ pub fn Routine.step(self) -> Step? { @steps.first() }
 
 // It knows an encore by heart, so that doesn't sway.
 pub fn Step.intent(self, memories: Memories, age: Age, edit rng: Rng) -> Intent {
+  claim is_honest(result, memories, age)
+  claim if @pulls is some(pulls) {
+    result.purpose == :encore(@gesture) and result.attempt.pulls == pulls
+  } else if not memories.all.is_empty() {
+    result.purpose == :show(@gesture) and identical(result.attempt.reach?.goal, some(@goal))
+  }
+
   if @pulls is some(pulls) {
     return Intent { purpose: :encore(@gesture), attempt: Attempt { pulls, sway: no_sway } }
   }
