@@ -33,10 +33,19 @@ pub type Lesson {
   tugs_since_break: Size = 0,
   break_left: Size = 0,
 }
+  claim @streak.size < @gesture.touches
+  // Only a touch adds to the row, and only moving the toy or a try at it ends the row.
+  claim every pub method except [judge, move_toy] {
+    identical(@streak, old @streak) and @beat == old @beat and identical(@place, old @place)
+  }
 
 pub type Verdict = missed | fluke | touched | done(Photo)
 
-pub fn Lesson.new(gesture: Gesture, place: Point) -> Lesson { Lesson { gesture, place } }
+pub fn Lesson.new(gesture: Gesture, place: Point) -> Lesson {
+  claim result.streak.is_empty()
+
+  Lesson { gesture, place }
+}
 
 pub fn Lesson.goal(self, size: F64) -> Goal {
   goals = @gesture.goals(@place, size)
@@ -45,6 +54,8 @@ pub fn Lesson.goal(self, size: F64) -> Goal {
 
 // A toy that moves catches its eye again. Touches in the old place no longer count.
 pub fn Lesson.move_toy(edit self, place: Point) {
+  claim @streak.is_empty() and identical(@place, place) and @gesture == old @gesture
+
   self = Lesson { gesture: @gesture, place, beat: @beat, experiments_left: @experiments_left }
 }
 
@@ -77,6 +88,36 @@ pub fn Lesson.next(edit self, memories: Memories, age: Age, edit rng: Rng) -> In
   Intent { purpose: :toy(@gesture), attempt }
 }
 
+// It aimed at the toy where that hangs now, followed its plan exactly, and touched it.
+spec fn is_on_purpose(lesson: Lesson, size: F64, attempt: Attempt, outcome: Outcome) -> Bool {
+  goal = lesson.goal(size)
+  attempt.reach is some(reach)
+    and reach.manner == :exact
+    and reach.goal == goal
+    and is_touching(outcome.tug.seen[Int(goal.part)], goal.place, size)
+}
+
+// This tug is the last touch that the gesture needs, and the toy hangs where that looks right.
+pub spec fn is_success(lesson: Lesson, size: F64, attempt: Attempt, outcome: Outcome) -> Bool {
+  is_on_purpose(lesson, size, attempt, outcome)
+    and lesson.streak.size + 1 == lesson.gesture.touches
+    and lesson.gesture.suits(lesson.place, size)
+}
+
+spec fn frame_of(lesson: Lesson, size: F64, outcome: Outcome) -> Frame {
+  Frame { part: lesson.goal(size).part, pulls: outcome.tug.pulls, pose: outcome.pose }
+}
+
+// The photo shows the lesson's row of touches, ending with this one, and the puppet as it is today.
+pub spec fn is_photo_of(photo: Photo, lesson: Lesson, puppet: Puppet, outcome: Outcome) -> Bool {
+  photo.gesture == lesson.gesture
+    and identical(photo.toy_place, lesson.place)
+    and identical(photo.frames, lesson.streak + [frame_of(lesson, puppet.size(), outcome)])
+    and photo.age == puppet.age
+    and identical(photo.rig, puppet.rig)
+    and photo.tug_number == puppet.tug_count
+}
+
 // Judges a tug at the toy, which the puppet has just made.
 pub fn Lesson.judge(edit self, puppet: Puppet, attempt: Attempt, outcome: Outcome) -> Verdict {
   // A lucky experiment never goes in the album, and nor does a miss.
@@ -89,6 +130,21 @@ pub fn Lesson.judge(edit self, puppet: Puppet, attempt: Attempt, outcome: Outcom
         puppet.size(),
       )
   }
+
+  // A success is never passed over, and its photo is of those very touches.
+  claim (result is :done(_)) == is_success(old self, puppet.size(), attempt, outcome)
+  claim if result is :done(photo) { is_photo_of(photo, old self, puppet, outcome) }
+
+  // Each touch on purpose adds to the row and moves to the next beat. Anything else ends the row.
+  spec is_touch_on_purpose = is_on_purpose(old self, puppet.size(), attempt, outcome)
+  claim @beat == old @beat + if is_touch_on_purpose { 1 } else { 0 }
+  claim if is_touch_on_purpose and old @streak.size + 1 < @gesture.touches {
+    identical(@streak, old @streak + [frame_of(old self, puppet.size(), outcome)])
+  } else {
+    @streak.is_empty()
+  }
+
+  claim @gesture == old @gesture and identical(@place, old @place)
 
   goal = @goal(puppet.size())
   is_touch = is_touching(outcome.tug.place(goal.part), goal.place, puppet.size())

@@ -5,7 +5,7 @@ import ../point { Point }
 import ../senses { Cord, Part, Pulls, slack }
 import ./gesture { Gesture, usual_place }
 import ./intent { Intent, free_play, has_tried_its_strings, is_honest, plan_from, stand_still }
-import ./lesson { Lesson }
+import ./lesson { Lesson, is_photo_of, is_success }
 import ./life { Life }
 import ./puppet { Attempt, Outcome, Puppet }
 import ./routine { Routine }
@@ -58,6 +58,7 @@ pub type Nursery {
   claim every method except [land_turn] {
     identical(@life.puppet.memories, old @life.puppet.memories)
   }
+  claim every method except [land_turn] { identical(@life.album, old @life.album) }
   // A photo is never changed, moved or taken out.
   claim every method {
     @life.album.photos.size >= old @life.album.photos.size
@@ -140,6 +141,21 @@ pub fn Nursery.land_turn(edit self) {
     plan_from(old @life.puppet.memories, reach.goal) is some(plan)
       and @turn?.landing is some(landing)
       and landing.outcome.tug.pulls == @life.puppet.rig.allow(plan.pulls)
+  }
+
+  // A gesture's first success goes in the album, and nothing else does.
+  spec photos = old @life.album.photos
+  claim if pending(old @turn) is some(intent)
+      and intent.purpose is :toy(_)
+      and old @lesson is some(lesson)
+      and @turn?.landing is some(landing)
+      and is_success(lesson, @life.puppet.size(), intent.attempt, landing.outcome)
+      and every photo in photos { photo.gesture != lesson.gesture } {
+    @life.album.photos.size == photos.size + 1
+      and is_photo_of(@life.album.photos[photos.size], lesson, @life.puppet, landing.outcome)
+      and landing.result == :first(lesson.gesture)
+  } else {
+    identical(@life.album.photos, photos)
   }
 
   turn = @turn else return

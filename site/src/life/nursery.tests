@@ -1,4 +1,6 @@
+import json
 import random
+import ../point { at }
 import ./helpers { raise, take_turn, teach }
 
 fn encore_of(edit nursery: Nursery, gesture: Gesture, edit rng: Rng) -> Result {
@@ -96,4 +98,80 @@ test "a toy ends a show at once, with no ovation, and the next show starts from 
   nursery.start_show()
   nursery.begin_turn(edit rng)
   expect nursery.turn?.intent.purpose == some(:show(:wave)) and nursery.lesson is none
+}
+
+type Interruption =
+  | nothing
+  | new_toy(Gesture)
+  | nudge
+  | tie(Cord)
+  | steady(Part)
+  | restring(Cord, Hook)
+  | release
+  | repeat(Gesture)
+
+type Interruptions = List<Interruption> where it.size <= 12
+
+// The model counts touches from what an onlooker sees, and calls none of the lesson's judging.
+test "however it's interrupted, the album gets just the first full row of touches of each toy" (
+  first_toy: Gesture,
+  interruptions: Interruptions,
+  seed: Int,
+) {
+  set_time_limit(120s)
+  var nursery = Nursery(Life {}), rng = random.new(seed)
+
+  // After some play, successes come often.
+  for _ in 0..80 { _ = take_turn(edit nursery, edit rng) }
+  size = nursery.life.puppet.size()
+  var row = List<Pulls>(), firsts = List<(Gesture, Int, List<Pulls>)>()
+  nursery.dangle(first_toy)
+  for interruption in interruptions {
+    for turn_number in 0..4 {
+      nursery.begin_turn(edit rng)
+      if turn_number == 1 {
+        interrupt(edit nursery, interruption)
+        if interruption is :new_toy(_) | :nudge { row.clear() }
+      }
+
+      lesson = copy nursery.lesson
+      nursery.land_turn()
+      some(Turn { intent, landing: some(landing), .. }) = nursery.turn else continue
+      :toy(gesture) = intent.purpose else continue
+      reach = intent.attempt.reach else panic("it aims at a toy")
+      toy = lesson else panic("the toy is out")
+      is_hit = landing.outcome.tug.place(reach.goal.part).distance(reach.goal.place) <= 24.0 * size
+      if is_hit and reach.manner == :exact and gesture.goals(toy.place, size).has(reach.goal) {
+        row.push(landing.outcome.tug.pulls)
+      } else {
+        row.clear()
+      }
+
+      if row.size < if gesture is :wave | :jig { 4 } else { 2 } { continue }
+      touches = replace(edit row, [])
+      if not firsts.any(first => first.0 == gesture) {
+        firsts.push((gesture, nursery.life.puppet.tug_count, touches))
+      }
+    }
+
+    expect firsts == nursery.life.album.photos.map(photo => {
+      (photo.gesture, Int(photo.tug_number), photo.frames.map(frame => frame.pulls))
+    })
+  }
+
+  expect json.try_decode<Life>(json.encode(nursery.life)) == nursery.life
+}
+
+// Twelve nudges leave each toy where its gesture still looks right.
+fn interrupt(edit nursery: Nursery, interruption: Interruption) {
+  match interruption {
+    :nothing => {}
+    :new_toy(gesture) => nursery.dangle(gesture)
+    :nudge => if nursery.lesson?.place is some(place) { nursery.move_toy(place - at(1.0, 0.0)) }
+    :tie(cord) => nursery.toggle_tie(cord)
+    :steady(part) => nursery.toggle_steady(part)
+    :restring(cord, hook) => nursery.rehook(cord, hook)
+    :release => nursery.let_go()
+    :repeat(gesture) => nursery.encore(gesture)
+  }
 }
