@@ -5,7 +5,7 @@ import ../body/rig { Rig, Sway }
 import ../body/skeleton { Hook, Pose, Skeleton }
 import ../mind/experiment
 import ../mind/hunches { Hunches }
-import ../mind/memory { Memories, capacity }
+import ../mind/memory { Memories, capacity, is_doubted_by }
 import ../mind/plan { Goal, Plan }
 import ../senses { Cord, Part, Pulls, Tug }
 
@@ -59,7 +59,29 @@ pub fn Puppet.tug(edit self, attempt: Attempt) -> Outcome {
     identical(@memories.all[i].tug, old @memories.all[i + forgotten].tug)
   }
 
-  claim identical(@rig, old @rig) and @age == old @age
+  // Its doubts come only from what it expected and what it saw, and never from the strings. They
+  // fall on the part that it aimed, in the plan's oldest memory and those before it.
+  claim result.surprise
+    == if attempt.reach is some(reach) {
+      seen = result.tug.place(reach.goal.part)
+      experiment.surprise(reach.plan, reach.goal.part, result.tug.pulls, seen, old @hunches())
+    } else {
+      0
+    }
+
+  claim every i in 0..@memories.all.size - 1 {
+    (before, after) = (old @memories.all[i + forgotten], @memories.all[i])
+    if attempt.reach is some(reach)
+        and reach.plan.sources.min() is some(oldest)
+        and i + forgotten <= oldest {
+      is_doubted_by(before, after, reach.goal.part, result.surprise)
+    } else {
+      after.doubts == before.doubts
+    }
+  }
+
+  claim every doubt in @memories.all[@memories.all.size - 1].doubts { doubt == 0 }
+  claim identical(@rig, old @rig) and @age == old @age and @tug_count == old @tug_count + 1
 
   pose = @pose_for(attempt)
   tug = Tug {

@@ -31,15 +31,29 @@ pub fn Memories.remember(edit self, tug: Tug) {
   @all.push(Memory { tug })
 }
 
+// One part's doubt has grown by this much, up to the limit, and the others are as they were.
+pub spec fn is_doubted_by(before: Memory, after: Memory, part: Part, amount: Int) -> Bool {
+  every i in 0..part_count {
+    after.doubts[i]
+      == min(before.doubts[i] + if i == Int(part) { amount } else { 0 }, greatest_doubt)
+  }
+}
+
 // A memory has proved wrong about a part, so the body must have changed since it was made. That
 // puts everything that's as old as it in doubt.
 pub fn Memories.doubt_back_from(edit self, index: Int, part: Part, amount: Doubt) {
   claim @all.size == old @all.size
   claim every i, memory in @all { identical(memory.tug, old @all[i].tug) }
+  claim every i, memory in @all {
+    is_doubted_by(old @all[i], memory, part, if i <= index { amount } else { 0 })
+  }
 
   for i in 0..min(index + 1, @all.size) {
     invariant @all.size == old @all.size
     invariant every j, memory in @all { identical(memory.tug, old @all[j].tug) }
+    invariant every j, memory in @all {
+      is_doubted_by(old @all[j], memory, part, if j < i { amount } else { 0 })
+    }
 
     edit doubt = @all[i].doubts[Int(part)]
     doubt = min(Int(doubt) + amount, greatest_doubt)
