@@ -1,5 +1,7 @@
 import widgets/dialog
 import widgets/toasts
+import ./life/nursery { Nursery }
+import ./mind/memory { Memories }
 import ./music
 import ./state { Pace }
 import ./views/album { AlbumPages }
@@ -9,6 +11,18 @@ import ./views/shelf { Shelf }
 import ./views/stage { Stage }
 import ./views/strings { Steadying }
 import ./words
+
+// These cover every handler on the page, so no control can change a memory. Memories change only as
+// a tug lands, a tug lands only as time passes, and only the stage's animation makes time pass.
+claim never uses Memories.remember except [Nursery.land_turn]
+claim never uses Memories.doubt_back_from except [Nursery.land_turn]
+claim never uses Nursery.land_turn except [state.pass_time]
+claim never uses state.pass_time except [stage.animate]
+
+// The only new puppets that can take the stage are the saved one and a newborn, and there's just
+// one way to save.
+claim never uses Nursery.new except [state.restore, state.start_over]
+claim never uses Storage.set except [state.save]
 
 view Page() {
   live puppet = state.nursery.life.puppet

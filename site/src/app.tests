@@ -61,6 +61,46 @@ test "a birthday snaps strings, new ones spoil the wave, and no memory changes m
   expect becomes_true(8s, () => text_of(tab, ".thought") == "Er. That was meant to be a wave.")
 }
 
+test "while it's paused in the middle of a tug, no control changes a memory or the album" {
+  life = taught([:bow, :wave])
+  tab = open_with(life)
+  tab.click("Gentle")
+  wait(600ms)
+  tab.click("Pause")
+  expect text_of(tab, ".thought") != "Now, let me see."
+  vitals = "{life.puppet.tug_count} tugs"
+  controls = [
+    "Tie off the red string",
+    "Steady the back leg",
+    "Let go and untie all",
+    "Star",
+    "Have a birthday",
+    "Replace the strings",
+  ]
+
+  for i, control in controls {
+    tab.type("Where the violet string is tied", if i % 2 == 0 { "Heel" } else { "Elbow" })
+    tab.click(control)
+    wait(2s)
+    expect text_of(tab, ".vitals").ends_with(" {vitals}")
+    expect saved_life(tab).puppet.memories == life.puppet.memories
+    expect saved_life(tab).album == life.album
+  }
+}
+
+test "restringing in a time-lapse keeps the tugs that weren't yet saved" {
+  tab = open_nursery()
+  tab.click("Time-lapse")
+  wait(3s)
+  expect text_of(tab, ".vitals") == "Pip · Newborn · 12 tugs"
+  earlier = saved_life(tab).puppet.memories.all
+  expect earlier.size == 10
+  tab.type("Where the violet string is tied", "Heel")
+  expect text_of(tab, ".vitals") == "Pip · Newborn · 12 tugs"
+  later = saved_life(tab).puppet.memories.all
+  expect later.size == 12 and later[..10].map(it => it.tug) == earlier.map(it => it.tug)
+}
+
 test "a grown puppet puts on a show, and the album keeps the ticket" {
   set_time_limit(120s)
   var nursery = Nursery(Life {}), rng = random.new(1)

@@ -28,7 +28,7 @@ pub table Pace | label: Str   | speed: F64 {
 
 live saved = storage.slot("marionette", Life {}, on.outside_change: follow_other_tab())
 
-pub var nursery = Nursery(@saved.value)
+pub var nursery = restore()
 pub var motion = Motion(@nursery.life.puppet.size())
 pub var pace = Pace.gentle
 pub var shows_thoughts = true
@@ -71,11 +71,12 @@ fn tend(change: pure fn(edit Nursery)) {
   save()
 }
 
+fn restore() -> Nursery { Nursery(@saved.value) }
 fn save() { @saved.set(@nursery.life) }
 
 // Two tabs that both played would keep saving over each other, so this one gives way.
 fn follow_other_tab() {
-  @nursery = Nursery(@saved.value)
+  @nursery = restore()
   if @pace != :paused {
     toasts.show("Pip is playing in another tab, so it's paused here.")
   }
@@ -128,6 +129,8 @@ fn celebrate(seconds: F64) {
 }
 
 pub fn pass_time(seconds: F64) {
+  claim if old @pace == :paused { Nursery.land_turn never called }
+
   // A performance is there to be watched, so it's never hurried.
   speed = if @nursery.routine is none { @pace.speed } else { min(@pace.speed, 1.0) }
   time = seconds * speed / seconds_per_tug

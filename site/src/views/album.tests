@@ -1,7 +1,7 @@
 import test_tabs { becomes_true, css }
 import ../body/rig { Rig }
 import ../body/skeleton { at_rest }
-import ../helpers { open_nursery, open_with, text_of }
+import ../helpers { open_nursery, open_with, saved_life, text_of }
 import ../life/album { Frame }
 import ../life/life { Life }
 import ../point { at }
@@ -16,6 +16,9 @@ test "a first bow goes in the album with its tug, and can be asked for again" {
   tab.click("Flower")
   tab.click("Time-lapse")
   expect becomes_true(60s, () => text_of(tab, ".thought") == "My very first bow!")
+
+  // A time-lapse puts off saving most tugs, but not this one.
+  expect saved_life(tab).album.has(:bow)
   tab.click("Pause")
   (_, tugs) = text_of(tab, ".vitals").cut_text("Newborn · ")
   expect "{text_of(tab, ".snapshot p")} tugs" == "Newborn, tug {tugs else ""}"
