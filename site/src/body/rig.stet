@@ -87,6 +87,9 @@ pub fn Rig.felt(self, wanted: Pulls, strain: Stuck) -> Stuck {
     result[Int(cord)] == if is_tried { @is_stuck(cord) } else { @is_tied(cord) }
   }
 
+  // With no limb held, the feel of the bar says nothing about the wiring.
+  claim if not @steadied.has(true) { result == @tied }
+
   var stuck = all_free
   for i, cord in Cord.all {
     stuck[i] = if wanted[i] > 0 or strain[i] { @is_stuck(cord) } else { @is_tied(cord) }
@@ -104,6 +107,8 @@ pub fn Rig.allow(self, wanted: Pulls) -> Pulls {
   claim every cord: Cord {
     result[Int(cord)] == if @is_stuck(cord) { 0 } else { wanted[Int(cord)] }
   }
+
+  claim if not @is_helped() { result == wanted }
 
   var pulls = slack
   for i, cord in Cord.all {

@@ -97,6 +97,8 @@ pub fn Skeleton.tip(self, part: Part) -> Point {
 }
 
 pub fn Skeleton.sight(self) -> Sight {
+  claim every part: Part { identical(result[Int(part)], @tip(part).rounded()) }
+
   [
     @tip(:hand).rounded(),
     @tip(:nose).rounded(),

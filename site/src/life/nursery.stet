@@ -58,6 +58,23 @@ pub type Nursery {
   claim every method except [land_turn] {
     identical(@life.puppet.memories, old @life.puppet.memories)
   }
+  // Strings stay where they are, and help goes on, until the caretaker sees to them.
+  claim every method except [rehook, replace_snapped] {
+    every cord: Cord {
+      @life.puppet.rig.hook(cord) == old @life.puppet.rig.hook(cord)
+    }
+  }
+  claim every method except [toggle_tie, let_go, start_show, grow] {
+    every cord: Cord {
+      @life.puppet.rig.is_tied(cord) == old @life.puppet.rig.is_tied(cord)
+    }
+  }
+  claim every method except [toggle_steady, let_go, start_show, grow] {
+    every part: Part {
+      @life.puppet.rig.is_steadied(part) == old @life.puppet.rig.is_steadied(part)
+    }
+  }
+  // Only landing a tug adds a photo.
   claim every method except [land_turn] { identical(@life.album, old @life.album) }
   // A photo is never changed, moved or taken out.
   claim every method {
@@ -254,9 +271,29 @@ pub fn Nursery.move_toy(edit self, place: Point) {
   }
 }
 
-pub fn Nursery.toggle_tie(edit self, cord: Cord) { @life.puppet.toggle_tie(cord) }
-pub fn Nursery.toggle_steady(edit self, part: Part) { @life.puppet.toggle_steady(part) }
-pub fn Nursery.rehook(edit self, cord: Cord, hook: Hook) { @life.puppet.rehook(cord, hook) }
+pub fn Nursery.toggle_tie(edit self, cord: Cord) {
+  claim every other: Cord {
+    (@life.puppet.rig.is_tied(other) != old @life.puppet.rig.is_tied(other)) == (other == cord)
+  }
+
+  @life.puppet.toggle_tie(cord)
+}
+
+pub fn Nursery.toggle_steady(edit self, part: Part) {
+  claim every other: Part {
+    (@life.puppet.rig.is_steadied(other) != old @life.puppet.rig.is_steadied(other))
+      == (other == part)
+  }
+
+  @life.puppet.toggle_steady(part)
+}
+
+pub fn Nursery.rehook(edit self, cord: Cord, hook: Hook) {
+  claim @life.puppet.rig.hook(cord) == hook
+
+  @life.puppet.rehook(cord, hook)
+}
+
 pub fn Nursery.let_go(edit self) { @life.puppet.let_go() }
 pub fn Nursery.replace_snapped(edit self) { @life.puppet.replace_snapped() }
 
