@@ -39,3 +39,16 @@ test "a nose that's low enough for a bow belongs to a bent back" (pulls: Pulls) 
   body = Skeleton(Rig().pose(pulls, no_sway, 0.0), 1.0)
   if Gesture.bow.suits(body.tip(:nose) + at(0.0, touch_radius), 1.0) { expect body.lean > 18.0 }
 }
+
+test "each gesture looks right up to its line, and not a step past it" {
+  (gesture, on_the_line, past_it) = each(
+    (Gesture.reach, at(155.0, -300.0), at(154.0, -300.0)),
+    (Gesture.wave, at(120.0, -345.0), at(120.0, -344.0)),
+    (Gesture.bow, at(180.0, -255.0), at(180.0, -256.0)),
+    (Gesture.kick, at(150.0, -80.0), at(150.0, -79.0)),
+    (Gesture.jig, at(120.0, -55.0), at(120.0, -54.0)),
+  )
+
+  size = each(0.5, 1.0)
+  expect gesture.suits(on_the_line * size, size) and not gesture.suits(past_it * size, size)
+}

@@ -48,6 +48,25 @@ test "a jig changes feet with each touch" {
   expect lesson.goal(1.0).part == :back_foot
 }
 
+test "a wave goes from one side of the butterfly to the other, and back" {
+  var lesson = Lesson(:wave, at(100.0, -300.0))
+  for place in [at(83.0, -311.0), at(117.0, -289.0), at(83.0, -311.0), at(117.0, -289.0)] {
+    expect lesson.goal(0.5) == Goal { part: :hand, place }
+    _ = judge_try(edit lesson, true)
+  }
+}
+
+test "it takes a break of three tugs after fourteen misses, and then comes back to the toy" {
+  var puppet = Puppet(), rng = random.new(1), lesson = Lesson(each(Gesture.all), at(0.0, -900.0))
+  _ = puppet.tug(Attempt { pulls: slack, sway: no_sway })
+  for count in 0..40 {
+    intent = lesson.next(puppet.memories, puppet.age, edit rng)
+    expect (intent.purpose is :toy(_)) == (count % 17 < 14)
+    outcome = puppet.tug(intent.attempt)
+    if intent.purpose is :toy(_) { _ = lesson.judge(puppet, intent.attempt, outcome) }
+  }
+}
+
 test "moving the toy starts the count again, and sniffing a high flower is no bow" {
   var lesson = usual_lesson(:bow)
   expect judge_try(edit lesson, true) == :touched
