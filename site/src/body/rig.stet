@@ -145,6 +145,7 @@ pub fn Rig.pose(self, wanted: Pulls, sway: Sway, clumsiness: F64) -> Pose {
   shake = @shake(pulls, clumsiness)
   var pose = at_rest
   for i, hook in @hooks {
+    // The hooks that are done follow their strings, and since none is shared, the rest are at rest.
     invariant every j in 0..i { obeys_its_string(self, j, pose, pulls, sway, shake) }
     invariant every j in i..cord_count { identical(pose[Int(@hooks[j])], 0.0) }
 

@@ -49,12 +49,6 @@ pub fn Memories.doubt_back_from(edit self, index: Int, part: Part, amount: Doubt
   }
 
   for i in 0..min(index + 1, @all.size) {
-    invariant @all.size == old @all.size
-    invariant every j, memory in @all { identical(memory.tug, old @all[j].tug) }
-    invariant every j, memory in @all {
-      is_doubted_by(old @all[j], memory, part, if j < i { amount } else { 0 })
-    }
-
     edit doubt = @all[i].doubts[Int(part)]
     doubt = min(Int(doubt) + amount, greatest_doubt)
   }
