@@ -26,11 +26,18 @@ Pip is saved in the browser. If it's playing in another tab, this one pauses.
 
 ## How Pip learns
 
-A memory is the pull on each of eight strings, and where the hand, nose and feet were then seen. Pip
-keeps its latest 500. To reach for something, it averages a few memories that landed nearby. After a
-miss, it *experiments* by changing that plan at random, and once it's past infancy it also tries
-leaving out strings that don't seem to help. If a part lands far from where it expected, it doubts
-the plan's oldest memory and all that came before it. Nothing else tells it that its body has changed.
+A memory is the pull on each of eight strings, where the hand, nose and feet were then seen, and
+which strings wouldn't budge. Pip keeps its latest 500. To reach for something, it averages a few
+memories that landed nearby. After a miss, it *experiments* by changing that plan at random, and
+once it's past infancy it also tries leaving out strings that don't seem to help. If a part lands
+far from where it expected, it doubts the plan's oldest memory and all that came before it. Nothing
+else tells it that its strings have been crossed.
+
+Help reaches it only through a tug, too. At its next tug it notices a string that's tied off, since
+the knot is on its own bar. It finds that a string leads to a held limb only by pulling that string,
+and then keeps a strain on it, so that it feels it come free at the first tug after you let go. Until
+then it plans by what it last felt. A show lets go of everything and has no second tries, so if Pip
+still thinks that a string is stuck, it first limbers up with one slack tug.
 
 Its skill in each of nine places is how near its trusted memories have come. Its improvement there
 is how much of that skill it owes to its last ten tugs. A toy overrides its choice of where to
@@ -38,19 +45,71 @@ practice, though it takes short breaks from one.
 
 ## The rules, and how they're checked
 
-| Rule | Proved | Only tested |
-|-|-|-|
-| It plans a reach only from tugs that it has tried. | A plan's pulls are the average of some remembered tugs, and no pull is harder than one that it remembers. With no memories there's no plan. A reach that isn't an experiment pulls just what was planned. | That it picks good memories to blend, and so learns. |
-| It remembers what it observed. | A tug adds one memory, of the pulls that the strings allowed and where the parts went. No earlier tug is rewritten, and only the oldest is forgotten, to make room. | How the body moves, and when a memory is doubted. |
-| It practices where it has lately improved most. | Whenever it chooses a place to practice, no other place has a greater improvement. | How improvement is measured, and that a tie can go to any place. |
-| Each string attaches to exactly one point. | Each string is on one hook, and no two share a hook, however they're moved or replaced. A saved puppet is checked for this as it's read. | That a pull lifts the hook that its string is on, and no other. |
-| Restringing never secretly updates its memories. | Moving, replacing or tying off a string, steadying a limb and growing all leave every memory and doubt as it was. Only landing a tug changes them. | That its hunches stay wrong until its own tugs correct them. |
-| Help holds. | A string that's tied off isn't drawn in, and a steadied limb's joints stay at rest. | That either kind of help shortens a lesson. |
-| The album keeps firsts. | It has at most one photo of each gesture, and no photo is changed or removed. The touch that earns a photo was a hit, and not an experiment. | The count of touches in a row, and that the toy hung where the gesture looks right. |
+**It plans a reach only from tugs that it has tried, and their observed results.**
+- *Proved:* A plan's pulls are the average of some remembered tugs, so none is harder than one that it
+  remembers. It expects the part at the average of where it saw that part in those same tugs. With no
+  memories there's no plan.
+- *Proved:* Every reach, in free play, a lesson or a show, has the plan that its memories give. If it
+  isn't an experiment, the tug that's made pulls just what was planned, apart from strings that won't
+  budge. A show's reaches are never experiments.
+- *Proved:* Two puppets with the same memories, age, luck and place in a lesson or show choose the same
+  tug, however their strings are wired, snapped, tied off or held. A tug's pulls, pose and feel don't
+  change if two strings that it neither pulls nor strains change places.
+- *Only tested:* That it picks good memories to blend, and so learns. How an experiment changes a plan,
+  when a lesson experiments or takes a break, and where each toy and each step of a show has it aim.
 
-The proofs are about one puppet's life. "Carve a new puppet" replaces the puppet and its album, and
-so does a save from another tab. The controls, the saving and a few pixels of the stage are tested in
-a browser. The rest of the drawing has only been looked at, and nobody has listened to the sound.
+**It remembers what it observed.**
+- *Proved:* Landing a tug adds one memory, of the pulls that the strings allowed, where the parts went
+  and which strings it found stuck. No earlier tug is rewritten, and only the oldest is forgotten, to
+  make room. Doubts grow only by that tug's surprise, for the part that it aimed, in the plan's oldest
+  memory and those before it.
+- *Only tested:* How the joints place the parts, and how large a surprise is.
+
+**It practices where it has lately improved most.**
+- *Proved:* With no toy and nothing to perform, it practices, once it has tried each string that it
+  thinks is free. Whenever it practices, no other place has a greater improvement, and it aims the right
+  part at one of the marks of the place that it names, for its present size. Improvement is its skill,
+  less the skill that it would have without its latest tugs.
+- *Only tested:* How skill is measured, that "latest" means ten, that a tie can go to any place, and
+  that the marks lie inside their place, which is tried for every place and age.
+
+**Each string attaches to exactly one point.**
+- *Proved:* Each string is on one hook, and no two share a hook, however they're moved or replaced.
+  Nothing else moves one. Apart from swaying, a hook is lifted by its own string and no other.
+- *Checked at run time:* A saved puppet is checked for a shared hook as it's read.
+
+**Restringing never secretly updates its memories.**
+- *Proved:* Moving, replacing or tying off a string, steadying a limb and growing all leave every memory
+  and doubt as it was. Only landing a tug changes them. On the page, no control can land a tug. Only the
+  stage's clock does, and never while it's paused.
+- *Only tested:* That no control puts an earlier copy of Pip, such as the saved one, in its place. That
+  its hunches stay wrong until its own tugs correct them.
+
+**Help holds.**
+- *Proved:* A string that's tied off isn't drawn in, and a steadied limb's joints stay at rest. With no
+  help, every pull goes through. Help lasts until you end it, or a birthday or a show does.
+- *Only tested:* That either kind of help shortens a lesson.
+
+**The album keeps firsts.**
+- *Proved:* When a tug completes a gesture that has no photo, a photo of that row of touches goes in,
+  with that day's age, strings and tug number. Nothing else adds one. A touch counts only if it's an
+  exact plan for where the toy hangs now, and a miss, a fluke or moving the toy starts the row again.
+  The album has at most one photo of each gesture, and no photo is changed or removed.
+- *Only tested:* How near a touch is, where a toy has to hang for its gesture to look right, that the
+  nursery carries a row from one tug to the next, and that a photo is saved at once.
+- *Checked at run time:* A saved album is checked for two photos of one gesture as it's read.
+
+### Where the proofs stop
+
+- They're about one puppet's life. "Carve a new puppet" replaces the puppet and its album, and so does
+  a save from another tab. A time-lapse saves every tenth tug, so a reload or another tab's save can lose
+  up to nine ordinary ones. A save that's well formed is believed.
+- Most are about `Nursery`'s methods, and what those call. The claims in app.stet and on `pass_time`
+  carry the rule about memories out to the page, and rest on Stet's experimental model of one. That each
+  control calls the right method, and that the right puppet is saved, are tested in a browser.
+- They cover calls that return. That nothing panics is only tested, partly by clicking at random.
+- A few pixels of the stage are tested. The rest of the drawing has only been looked at, and nobody has
+  listened to the sound.
 
 ## The code
 
@@ -58,7 +117,7 @@ Everything is in site/src.
 
 | | |
 |-|-|
-| senses.stet | All that passes between mind and body: pulls and sights |
+| senses.stet | All that passes between mind and body: pulls, sights and stuck strings |
 | mind/ | Memories, hunches, plans and curiosity. It imports nothing from body/ |
 | body/ | The skeleton, and the strings as they really are |
 | life/ | The whole puppet, its lessons, its album and its shows |

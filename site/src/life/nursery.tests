@@ -18,6 +18,14 @@ test "the album keeps the first bow, and not the second" {
     == [(Gesture.bow, first_tug)]
 }
 
+test "a saved album with two photos of one gesture is refused" {
+  var nursery = Nursery(Life {}), rng = random.new(1)
+  for gesture in [Gesture.bow, Gesture.kick] { teach(edit nursery, gesture, edit rng) }
+  saved = json.encode(nursery.life)
+  expect json.try_decode<Life>(saved) == nursery.life
+  expect json.try_decode<Life>(saved.replace(`"gesture":"kick"`, `"gesture":"bow"`)) is none
+}
+
 test "an encore goes wrong once the strings are crossed, and right when they're put back" {
   var nursery = Nursery(Life {}), rng = random.new(1)
 
