@@ -101,6 +101,27 @@ test "restringing in a time-lapse keeps the tugs that weren't yet saved" {
   expect later.size == 12 and later[..10].map(it => it.tug) == earlier.map(it => it.tug)
 }
 
+test "a reload in the middle of a time-lapse loses no tug" {
+  tab = open_nursery()
+  tab.click("Time-lapse")
+  wait(2s)
+  expect text_of(tab, ".vitals") == "Pip · Newborn · 8 tugs"
+  tab.reload()
+  expect text_of(tab, ".vitals") == "Pip · Newborn · 8 tugs"
+}
+
+test "restringing in another tab takes no memory from a time-lapse" {
+  (playing, idle) = (open_nursery(), open_nursery())
+  idle.click("Pause")
+  playing.click("Time-lapse")
+  wait(2s)
+  expect text_of(playing, ".vitals") == "Pip · Newborn · 8 tugs"
+  idle.type("Where the violet string is tied", "Heel")
+  expect playing.value("Where the violet string is tied") == "heel"
+  expect text_of(playing, ".vitals") == "Pip · Newborn · 8 tugs"
+  expect saved_life(playing).puppet.memories.all.size == 8
+}
+
 test "a grown puppet puts on a show, and the album keeps the ticket" {
   set_time_limit(120s)
   var nursery = Nursery(Life {}), rng = random.new(1)
