@@ -33,6 +33,9 @@ pub var motion = Motion(@nursery.life.puppet.size())
 pub var pace = Pace.gentle
 pub var shows_thoughts = true
 
+// After every event and frame, what's saved is the puppet that's on the stage.
+tested claim @saved.value == @nursery.life
+
 pub live rig = @nursery.life.puppet.rig
 pub live hunches = @nursery.life.puppet.hunches()
 pub live stock = take_stock(@nursery.life.puppet.memories.all, @nursery.life.puppet.size())
@@ -130,6 +133,7 @@ fn celebrate(seconds: F64) {
 
 pub fn pass_time(seconds: F64) {
   claim if old @pace == :paused { Nursery.land_turn never called }
+  claim after Nursery.land_turn(_) returned _ { save called }
 
   // A performance is there to be watched, so it's never hurried.
   speed = if @nursery.routine is none { @pace.speed } else { min(@pace.speed, 1.0) }
