@@ -22,7 +22,7 @@ The page is written in Stet, whose pages are experimental. It has been tried onl
   very tugs on today's strings.
 - **Put on a show,** when it's grown and can do all five gestures.
 
-Pip is saved in the browser. If it's playing in another tab, this one pauses.
+Pip is saved in the browser after every tug. If it's playing in another tab, this one pauses.
 
 ## How Pip learns
 
@@ -102,8 +102,7 @@ practice, though it takes short breaks from one.
 ### Where the proofs stop
 
 - They're about one puppet's life. "Carve a new puppet" replaces the puppet and its album, and so does
-  a save from another tab. A time-lapse saves every tenth tug, so a reload or another tab's save can lose
-  up to nine ordinary ones. A save that's well formed is believed.
+  a save from another tab. A save that's well formed is believed.
 - Most are about `Nursery`'s methods, and what those call. The claims in app.stet and on `pass_time`
   carry the rule about memories out to the page, and rest on Stet's experimental model of one. That each
   control calls the right method, and that the right puppet is saved, are tested in a browser.

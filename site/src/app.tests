@@ -88,17 +88,16 @@ test "while it's paused in the middle of a tug, no control changes a memory or t
   }
 }
 
-test "restringing in a time-lapse keeps the tugs that weren't yet saved" {
+test "restringing in a time-lapse keeps every tug" {
   tab = open_nursery()
   tab.click("Time-lapse")
   wait(3s)
   expect text_of(tab, ".vitals") == "Pip · Newborn · 12 tugs"
   earlier = saved_life(tab).puppet.memories.all
-  expect earlier.size == 10
+  expect earlier.size == 12
   tab.type("Where the violet string is tied", "Heel")
   expect text_of(tab, ".vitals") == "Pip · Newborn · 12 tugs"
-  later = saved_life(tab).puppet.memories.all
-  expect later.size == 12 and later[..10].map(it => it.tug) == earlier.map(it => it.tug)
+  expect saved_life(tab).puppet.memories.all == earlier
 }
 
 test "a reload in the middle of a time-lapse loses no tug" {

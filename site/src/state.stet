@@ -48,11 +48,7 @@ var phase = 0.0
 // How many more seconds it holds a pose that deserves a look.
 var linger = 0.0
 
-pub fn set_pace(chosen: Pace) {
-  if @pace == :racing { save() }
-  @pace = chosen
-}
-
+pub fn set_pace(chosen: Pace) { @pace = chosen }
 pub fn show_thoughts(is_on: Bool) { @shows_thoughts = is_on }
 
 // Choosing the toy that's already out puts it away.
@@ -161,14 +157,12 @@ fn advance_turn(time: F64) {
   if before < pull_begins <= @phase and @pace != :racing { music.strum(@nursery.heading().1) }
   if before < landing <= @phase {
     @nursery.land_turn()
+    save()
     if @nursery.turn?.landing is some(landed) { react_to(landed.result) }
   }
 }
 
 fn react_to(result: Result) {
-  // A time-lapse makes too many tugs to save each, so it saves every tenth and all that matter.
-  can_wait = @pace == :racing and result is :played | :missed | :fluke | :touched
-  if not can_wait or @nursery.life.puppet.tug_count % 10 == 0 { save() }
   match result {
     :first(gesture) => {
       celebrate(2.2)

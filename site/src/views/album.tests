@@ -16,8 +16,6 @@ test "a first bow goes in the album with its tug, and can be asked for again" {
   tab.click("Flower")
   tab.click("Time-lapse")
   expect becomes_true(60s, () => text_of(tab, ".thought") == "My very first bow!")
-
-  // A time-lapse puts off saving most tugs, but not this one.
   expect saved_life(tab).album.has(:bow)
   tab.click("Pause")
   (_, tugs) = text_of(tab, ".vitals").cut_text("Newborn · ")
