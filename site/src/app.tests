@@ -2,18 +2,11 @@ import json
 import random
 import test_tabs { becomes_true, css, open_blank_tab, open_tab, role, wait }
 import ./helpers { open_nursery, open_with, saved_life, text_of }
-import ./life/gesture { Gesture }
-import ./life/helpers as lessons
+import ./life/helpers as lessons { taught }
 import ./life/life { Life }
 import ./life/nursery { Nursery }
 
 with test_tabs
-
-fn taught(gestures: [Gesture]) -> Life {
-  var nursery = Nursery(Life {}), rng = random.new(1)
-  for gesture in gestures { lessons.teach(edit nursery, gesture, edit rng) }
-  nursery.life
-}
 
 test "it tugs by itself, about once in 1.3 seconds, until it's paused" {
   tab = open_tab("/")

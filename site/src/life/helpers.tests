@@ -1,5 +1,6 @@
 import random { Rng }
 import ./gesture { Gesture }
+import ./life { Life }
 import ./nursery { Nursery, Result }
 
 pub fn take_turn(edit nursery: Nursery, edit rng: Rng) -> Result {
@@ -16,6 +17,13 @@ pub fn teach(edit nursery: Nursery, gesture: Gesture, edit rng: Rng) {
   }
 
   panic("it never learned to {gesture.name}")
+}
+
+// A newborn that has been taught these gestures.
+pub fn taught(gestures: [Gesture]) -> Life {
+  var nursery = Nursery(Life {}), rng = random.new(1)
+  for gesture in gestures { teach(edit nursery, gesture, edit rng) }
+  nursery.life
 }
 
 // Teaches all that each age asks for, until the puppet is grown and ready for a show.
