@@ -1,5 +1,5 @@
 import json
-import test_tabs { css }
+import test_tabs { css, wait }
 import ./helpers { open_with, saved_life, text_of }
 import ./life/helpers as lessons { taught }
 
@@ -11,4 +11,56 @@ test "a tab that slept through another's saves doesn't erase its photo" {
   tab.store(:local, "marionette", json.encode(newer), is_heard: false)
   tab.click("Tie off the red string")
   expect saved_life(tab).album.has(:bow) and text_of(tab, ".snapshot h3") == "First bow"
+}
+
+test "whatever a tab that's behind does next, it catches up, says so, and saves over nothing" {
+  set_time_limit(120s)
+  tab = open_with(taught([:bow, :wave]))
+  newer = taught([:bow, :wave, :kick])
+  tab.store(:local, "marionette", json.encode(newer), is_heard: false)
+  match each("Gentle", "Steady the arm", "Have a birthday", "Encore the bow", "restring", "carve") {
+    "restring" => tab.type("Where the violet string is tied", "Heel")
+    "carve" => for control in ["Carve a new puppet", "Start over"] { tab.click(control) }
+    control => tab.click(control)
+  }
+
+  wait(2s)
+  expect saved_life(tab) == newer
+  expect text_of(tab, ".vitals") == "Pip · Newborn · {newer.puppet.tug_count} tugs"
+  expect tab.attribute("Pause", "aria-pressed") == "true"
+  expect tab.has_text(css("body"), "in another tab")
+
+  // It's no longer behind, so it can save again.
+  tab.click("Tie off the red string")
+  expect saved_life(tab).puppet.rig.is_tied(:red) and saved_life(tab).album == newer.album
+}
+
+test "a tab that couldn't save for a while doesn't then erase what another tab saved" {
+  tab = open_with(Life {})
+  tab.set_storage_full(true)
+  tab.click("Gentle")
+  wait(2s)
+  newer = taught([:bow])
+  tab.store(:local, "marionette", json.encode(newer))
+  tab.set_storage_full(false)
+  wait(3s)
+  expect saved_life(tab) == newer
+}
+
+test "with no other tab, what couldn't be saved is saved once there's room" {
+  tab = open_with(Life {})
+  tab.set_storage_full(true)
+  tab.click("Tie off the red string")
+  expect tab.has_text(css("body"), "Your changes couldn't be saved on this device.")
+  tab.set_storage_full(false)
+  tab.click("Tie off the blue string")
+  expect Cord.all.filter(cord => saved_life(tab).puppet.rig.is_tied(cord)) == [Cord.red, Cord.blue]
+}
+
+test "a save that's damaged while it's open doesn't cost the puppet on the stage" {
+  tab = open_with(taught([:bow]))
+  tab.store(:local, "marionette", "damaged", is_heard: each(true, false))
+  tab.click("Tie off the red string")
+  expect saved_life(tab).album.has(:bow) and saved_life(tab).puppet.rig.is_tied(:red)
+  expect tab.stored(:local, "marionette.unread") == "damaged"
 }
