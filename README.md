@@ -22,7 +22,8 @@ The page is written in Stet, whose pages are experimental. It has been tried onl
   very tugs on today's strings.
 - **Put on a show,** when it's grown and can do all five gestures.
 
-Pip is saved in the browser after every tug. If it's playing in another tab, this one pauses.
+Pip is saved in the browser after every tug. If it's playing in another tab, this one pauses. A tab
+that has slept through another's saves catches up at its next tug or change, and drops that one.
 
 ## How Pip learns
 

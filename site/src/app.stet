@@ -16,7 +16,8 @@ import ./words
 // a tug lands, a tug lands only as time passes, and only the stage's animation makes time pass.
 claim never uses Memories.remember except [Nursery.land_turn]
 claim never uses Memories.doubt_back_from except [Nursery.land_turn]
-claim never uses Nursery.land_turn except [state.pass_time]
+claim never uses Nursery.land_turn except [state.advance_turn]
+claim never uses state.advance_turn except [state.pass_time]
 claim never uses state.pass_time except [stage.animate]
 
 // The only new puppets that can take the stage are the saved one and a newborn, and there's just

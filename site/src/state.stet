@@ -64,14 +64,29 @@ pub fn let_go() { tend((edit it) => it.let_go()) }
 pub fn rehook(cord: Cord, hook: Hook) { tend((edit it) => it.rehook(cord, hook)) }
 pub fn replace_snapped() { tend((edit it) => it.replace_snapped()) }
 
-// Makes a change that should outlast a reload.
-fn tend(change: pure fn(edit Nursery)) {
+// Makes a change that should outlast a reload, and says whether it stands.
+fn tend(change: pure fn(edit Nursery)) -> ignorable Bool {
   change(edit @nursery)
-  save()
+  is_kept = save()
+  if not is_kept {
+    toasts.show("Pip had moved on in another tab, so that change wasn't made.")
+  }
+
+  is_kept
 }
 
 fn restore() -> Nursery { Nursery(@saved.value) }
-fn save() { @saved.set(@nursery.life) }
+
+// A tab that's asleep doesn't hear of another's saves. If this finds one, it leaves that alone and
+// returns false, and the slot calls `follow_other_tab`.
+fn save() -> ignorable Bool {
+  (known, life) = (@saved.value, @nursery.life)
+  @saved.change(stored => {
+    is_up_to_date = stored == known
+    if is_up_to_date { stored = copy life }
+    is_up_to_date
+  })
+}
 
 // Two tabs that both played would keep saving over each other, so this one gives way.
 fn follow_other_tab() {
@@ -93,14 +108,12 @@ pub action start_over() {
     accept: "Start over",
     is_destructive: true,
   ) {
-    @nursery = Nursery(Life {})
-    @pace = :gentle
-    save()
+    if tend((edit it) => it = Nursery(Life {})) { @pace = :gentle }
   }
 }
 
 pub fn grow() {
-  tend((edit it) => it.grow())
+  if not tend((edit it) => it.grow()) { return }
   celebrate(3.0)
   music.twang()
 }
@@ -111,8 +124,7 @@ pub fn encore(gesture: Gesture) {
 }
 
 pub fn start_show() {
-  tend((edit it) => it.start_show())
-  get_going()
+  if tend((edit it) => it.start_show()) { get_going() }
 }
 
 fn get_going() {
@@ -128,14 +140,14 @@ fn celebrate(seconds: F64) {
 }
 
 pub fn pass_time(seconds: F64) {
-  claim if old @pace == :paused { Nursery.land_turn never called }
-  claim after Nursery.land_turn(_) returned _ { save called }
-
   // A performance is there to be watched, so it's never hurried.
   speed = if @nursery.routine is none { @pace.speed } else { min(@pace.speed, 1.0) }
   time = seconds * speed / seconds_per_tug
   @linger = max(@linger - seconds, 0.0)
-  if @pace != :paused and @linger == 0.0 { advance_turn(time) }
+  if advance_turn(time) {
+    save()
+    if @nursery.turn?.landing is some(landed) { react_to(landed.result) }
+  }
 
   // While it's paused, the limbs still swing to a stop.
   is_letting_out = @phase < pull_begins and @nursery.turn?.follows_on != true
@@ -146,7 +158,12 @@ pub fn pass_time(seconds: F64) {
   @motion.age(@nursery.life.puppet.size(), seconds)
 }
 
-fn advance_turn(time: F64) {
+// Says whether a tug has landed.
+fn advance_turn(time: F64) -> Bool {
+  claim if old @pace == :paused { Nursery.land_turn never called }
+  claim result == Nursery.land_turn called
+
+  if @pace == :paused or @linger > 0.0 { return false }
   if @nursery.turn is none or @phase >= 1.0 {
     @nursery.begin_turn(edit @rng)
     @phase = 0.0
@@ -155,11 +172,9 @@ fn advance_turn(time: F64) {
   before = @phase
   @phase += time
   if before < pull_begins <= @phase and @pace != :racing { music.strum(@nursery.heading().1) }
-  if before < landing <= @phase {
-    @nursery.land_turn()
-    save()
-    if @nursery.turn?.landing is some(landed) { react_to(landed.result) }
-  }
+  has_landed = before < landing <= @phase
+  if has_landed { @nursery.land_turn() }
+  has_landed
 }
 
 fn react_to(result: Result) {
