@@ -40,6 +40,18 @@ test "an encore goes wrong once the strings are crossed, and right when they're 
   expect encore_of(edit nursery, :wave, edit rng) == :nailed(:wave)
 }
 
+test "a jig that was taught by steadying the idle leg goes right in an encore" {
+  var nursery = Nursery(Life {}), rng = random.new(1)
+  nursery.dangle(:jig)
+  while not nursery.life.album.has(:jig) and nursery.lesson?.goal(1.0).part is some(foot) {
+    nursery.toggle_steady(if foot == :front_foot { :back_foot } else { :front_foot })
+    _ = take_turn(edit nursery, edit rng)
+    nursery.let_go()
+  }
+
+  expect encore_of(edit nursery, :jig, edit rng) == :nailed(:jig)
+}
+
 test "a tug lands once, with the strings as they are by then" {
   var nursery = Nursery(Life {}), rng = random.new(1)
   _ = take_turn(edit nursery, edit rng)
