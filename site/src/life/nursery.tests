@@ -1,7 +1,10 @@
 import json
 import random
+import ../body/rig { no_sway }
+import ../body/skeleton { Skeleton }
 import ../point { at }
 import ./helpers { raise, take_turn, teach }
+import ./routine { Step }
 
 fn encore_of(edit nursery: Nursery, gesture: Gesture, edit rng: Rng) -> Result {
   nursery.encore(gesture)
@@ -180,6 +183,43 @@ test "however it's interrupted, the album gets just the first full row of touche
   }
 
   expect json.try_decode<Life>(json.encode(nursery.life)) == nursery.life
+}
+
+// The nursery and its luck, just before the touch that completes a first gesture.
+fn one_touch_short(gesture: Gesture) -> (Nursery, Rng) {
+  var nursery = Nursery(Life {}), rng = random.new(1)
+  nursery.dangle(gesture)
+  loop {
+    before = (copy nursery, copy rng)
+    if take_turn(edit nursery, edit rng) is :first(_) { return before }
+  }
+}
+
+test "whatever is changed during a row, an encore expects each tug to do what it did then" {
+  gesture = each(Gesture.all)
+  (nearly, luck) = one_touch_short(gesture)
+  changes = Cord.all.map(cord => Interruption.tie(cord))
+    + Part.all.map(part => Interruption.steady(part))
+    + Cord.all.flat_map(cord => Hook.all.map(hook => Interruption.restring(cord, hook)))
+
+  var photos = 0
+  for change in changes {
+    var nursery = copy nearly, rng = copy luck
+    interrupt(edit nursery, change)
+    if take_turn(edit nursery, edit rng) is not :first(_) { continue }
+    photos += 1
+    rigs = List.filled(gesture.touches - 1, nearly.life.puppet.rig) + [nursery.life.puppet.rig]
+    nursery.encore(gesture)
+    for rig in rigs {
+      some(Step { goal, pulls: some(pulls), .. }) = nursery.routine?.step() else panic("no step")
+      then = Skeleton(rig.pose(pulls, no_sway, 0.0), nursery.life.puppet.size())
+      expect goal.place == then.tip(goal.part)
+      _ = take_turn(edit nursery, edit rng)
+    }
+  }
+
+  // Most changes are to limbs that the last touch doesn't need.
+  expect photos > changes.size / 3
 }
 
 // Twelve nudges leave each toy where its gesture still looks right.
