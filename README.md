@@ -97,7 +97,8 @@ practice, though it takes short breaks from one.
   exact plan for where the toy hangs now, and a miss, a fluke or moving the toy starts the row again.
   The album has at most one photo of each gesture, and no photo is changed or removed.
 - *Only tested:* How near a touch is, where a toy has to hang for its gesture to look right, that the
-  nursery carries a row from one tug to the next, and that a photo is saved at once.
+  nursery carries a row from one tug to the next, that a photo is saved at once, and that an encore is
+  judged by what each of its tugs did on the strings that it was made on.
 - *Checked at run time:* A saved album is checked for two photos of one gesture as it's read.
 
 ### Where the proofs stop

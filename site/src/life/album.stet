@@ -7,8 +7,9 @@ import ../point { Point }
 import ../senses { Part, Pulls }
 import ./gesture { Gesture }
 
-// One touch of the toy.
-pub data Frame { part: Part, pulls: Pulls, pose: Pose }
+// One touch of the toy. It has its own rig, since the caretaker may see to the strings during a
+// row.
+pub data Frame { part: Part, pulls: Pulls, pose: Pose, rig: Rig? = none }
 pub Frame is Json
 
 pub type Frames = List<Frame> where it.size >= 1
@@ -24,6 +25,15 @@ pub data Photo {
 }
 
 pub Photo is Json
+
+// The strings that a touch was made on. An older save has only those of the last touch, whose help
+// mustn't hold back the others.
+pub fn Photo.rig_in(self, frame: Frame) -> Rig {
+  if frame.rig is some(rig) { return rig }
+  var unhelped = copy @rig
+  unhelped.let_go()
+  unhelped
+}
 
 pub type Album { pub readonly photos: List<Photo> }
   // allow(slow-guard): there are only five gestures.

@@ -104,15 +104,16 @@ pub spec fn is_success(lesson: Lesson, size: F64, attempt: Attempt, outcome: Out
     and lesson.gesture.suits(lesson.place, size)
 }
 
-spec fn frame_of(lesson: Lesson, size: F64, outcome: Outcome) -> Frame {
-  Frame { part: lesson.goal(size).part, pulls: outcome.tug.pulls, pose: outcome.pose }
+spec fn frame_of(lesson: Lesson, puppet: Puppet, outcome: Outcome) -> Frame {
+  part = lesson.goal(puppet.size()).part
+  Frame { part, pulls: outcome.tug.pulls, pose: outcome.pose, rig: puppet.rig }
 }
 
 // The photo shows the lesson's row of touches, ending with this one, and the puppet as it is today.
 pub spec fn is_photo_of(photo: Photo, lesson: Lesson, puppet: Puppet, outcome: Outcome) -> Bool {
   photo.gesture == lesson.gesture
     and identical(photo.toy_place, lesson.place)
-    and identical(photo.frames, lesson.streak + [frame_of(lesson, puppet.size(), outcome)])
+    and identical(photo.frames, lesson.streak + [frame_of(lesson, puppet, outcome)])
     and photo.age == puppet.age
     and identical(photo.rig, puppet.rig)
     and photo.tug_number == puppet.tug_count
@@ -139,7 +140,7 @@ pub fn Lesson.judge(edit self, puppet: Puppet, attempt: Attempt, outcome: Outcom
   spec is_touch_on_purpose = is_on_purpose(old self, puppet.size(), attempt, outcome)
   claim @beat == old @beat + if is_touch_on_purpose { 1 } else { 0 }
   claim if is_touch_on_purpose and old @streak.size + 1 < @gesture.touches {
-    identical(@streak, old @streak + [frame_of(old self, puppet.size(), outcome)])
+    identical(@streak, old @streak + [frame_of(old self, puppet, outcome)])
   } else {
     @streak.is_empty()
   }
@@ -169,7 +170,7 @@ pub fn Lesson.judge(edit self, puppet: Puppet, attempt: Attempt, outcome: Outcom
 
 fn Lesson.add_touch(edit self, puppet: Puppet, outcome: Outcome) -> Verdict {
   part = @goal(puppet.size()).part
-  @streak.push(Frame { part, pulls: outcome.tug.pulls, pose: outcome.pose })
+  @streak.push(Frame { part, pulls: outcome.tug.pulls, pose: outcome.pose, rig: puppet.rig })
   @beat += 1
   if @streak.size < @gesture.touches { return :touched }
 

@@ -3,6 +3,7 @@ import random
 import ../body/rig { no_sway }
 import ../body/skeleton { Skeleton }
 import ../point { at }
+import ./album { Frame }
 import ./helpers { raise, take_turn, teach }
 import ./routine { Step }
 
@@ -52,6 +53,13 @@ test "a jig that was taught by steadying the idle leg goes right in an encore" {
     nursery.let_go()
   }
 
+  expect encore_of(edit nursery, :jig, edit rng) == :nailed(:jig)
+
+  // So does one that was saved before each touch kept its strings.
+  var photo = copy nursery.life.album.photos[0], older = Life { puppet: nursery.life.puppet }
+  photo.frames = photo.frames.map(frame => Frame { ..frame, rig: none })
+  _ = older.record(photo)
+  nursery = Nursery(older)
   expect encore_of(edit nursery, :jig, edit rng) == :nailed(:jig)
 }
 

@@ -25,7 +25,7 @@ pub type Routine { steps: List<Step>, has_slipped: Bool = false, needs_warm_up: 
 pub fn Routine.encore(photo: Photo, size: F64) -> Routine {
   var steps = List<Step>()
   for beat, frame in photo.frames {
-    then = Skeleton(photo.rig.pose(frame.pulls, no_sway, 0.0), size)
+    then = Skeleton(photo.rig_in(frame).pose(frame.pulls, no_sway, 0.0), size)
     goal = Goal { part: frame.part, place: then.tip(frame.part) }
     steps.push(Step { gesture: photo.gesture, beat, goal, pulls: frame.pulls })
   }

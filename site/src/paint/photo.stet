@@ -38,7 +38,8 @@ fn paint_frame(pen: Pen, photo: Photo, frame: Frame) {
   body = Skeleton(frame.pose, photo.age.size)
   var reels = [0.0; cord_count]
   for i, pull in frame.pulls { reels[i] = F64(pull) / 100.0 }
-  paint_strings(pen, body, photo.rig, reels, 0.0)
+  rig = frame.rig else photo.rig
+  paint_strings(pen, body, rig, reels, 0.0)
   paint_figure(pen, body, photo.age, Face { mood: :glad })
-  paint_knots(pen, body, photo.rig)
+  paint_knots(pen, body, rig)
 }
