@@ -1,5 +1,9 @@
 import test_tabs { BrowserTab, becomes_true, css, open_blank_tab, wait }
-import ../helpers { color_on_stage, open_nursery, point_at_stage, text_of }
+import ../body/rig { no_sway }
+import ../helpers { color_on_stage, open_nursery, open_with, point_at_stage, text_of }
+import ../life/life { Life }
+import ../life/puppet { Attempt }
+import ../mind/helpers as minds { pulling }
 
 with test_tabs
 
@@ -10,6 +14,18 @@ fn click_stage(tab: BrowserTab, x: F64, y: F64) {
   tab.pointer_down()
   tab.pointer_up()
   wait(300ms)
+}
+
+// A newborn that has stood still, and then pulled each string by itself.
+fn knowing_its_strings() -> Life {
+  var life = Life {}
+  for cord in Cord.all {
+    for pull in [0, 70] {
+      _ = life.puppet.tug(Attempt { pulls: pulling(cord, pull), sway: no_sway })
+    }
+  }
+
+  life
 }
 
 test "it finds out about just the strings that it's left free to pull" {
@@ -34,6 +50,12 @@ test "moving a string swaps it with another, and the puppet goes on believing wh
   expect tab.value("Where the violet string is tied") == "heel"
   expect tab.value("Where the red string is tied") == "elbow"
   expect text_of(tab, ".hunch.wrong") == "back foot (wrong) | hand (wrong)"
+}
+
+test "it isn't called wrong for thinking that the spine's string moves its hand" {
+  tab = open_with(knowing_its_strings())
+  tab.type("Where the violet string is tied", "Spine")
+  expect tab.texts(css(".hunch"))[Int(Cord.violet)] == "hand"
 }
 
 test "a click on a limb steadies it with a glove, and a click on a reel ties it off" {
