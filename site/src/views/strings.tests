@@ -1,5 +1,6 @@
 import test_tabs { BrowserTab, becomes_true, css, open_blank_tab, wait }
 import ../body/rig { no_sway }
+import ../body/skeleton { Skeleton, at_rest }
 import ../helpers { color_on_stage, open_nursery, open_with, point_at_stage, text_of }
 import ../life/life { Life }
 import ../life/puppet { Attempt }
@@ -56,6 +57,28 @@ test "it isn't called wrong for thinking that the spine's string moves its hand"
   tab = open_with(knowing_its_strings())
   tab.type("Where the violet string is tied", "Spine")
   expect tab.texts(css(".hunch"))[Int(Cord.violet)] == "hand"
+}
+
+test "on any hook, a hunch is marked wrong just if lifting that hook leaves the part still" {
+  set_time_limit(120s)
+  tab = open_with(knowing_its_strings())
+  beliefs = [
+    (Cord.violet, Part.hand),
+    (Cord.green, Part.nose),
+    (Cord.teal, Part.front_foot),
+    (Cord.red, Part.back_foot),
+  ]
+
+  for (cord, part) in beliefs {
+    for hook in Hook.all {
+      tab.type("Where the {cord.name} string is tied", hook.label)
+      var pose = at_rest
+      pose[Int(hook)] = 1.0
+      is_still = Skeleton(pose, 1.0).tip(part) == Skeleton(at_rest, 1.0).tip(part)
+      expect tab.texts(css(".hunch"))[Int(cord)]
+        == if is_still { "{part.label} (wrong)" } else { "{part.label}" }
+    }
+  }
 }
 
 test "a click on a limb steadies it with a glove, and a click on a reel ties it off" {
