@@ -19,6 +19,9 @@ pub table Hook | label: Str   | part: Part {
 
 pub Hook is Json
 
+// The arm hangs from the shoulder, so bending the spine moves the hand too.
+pub fn Hook.moves(self, part: Part) -> Bool { @part == part or (self == :spine and part == :hand) }
+
 // How far each hook is lifted, from 0 at rest to 1, in the order of Hook.
 pub type Pose = [F64; hook_count]
 

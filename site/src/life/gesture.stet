@@ -84,7 +84,7 @@ pub fn find_snag(puppet: Puppet, gesture: Gesture, place: Point) -> Snag? {
 // Tries a grid of poses, in which only the given hooks are lifted.
 fn can_touch(goal: Goal, hooks: [Hook], size: F64) -> Bool {
   notches = 13
-  useful = hooks.filter(hook => moves(hook, goal.part))
+  useful = hooks.filter(hook => hook.moves(goal.part))
   for code in 0..notches.pow(useful.size) {
     var pose = at_rest, rest = code
     for hook in useful {
@@ -97,5 +97,3 @@ fn can_touch(goal: Goal, hooks: [Hook], size: F64) -> Bool {
 
   false
 }
-
-fn moves(hook: Hook, part: Part) -> Bool { hook.part == part or (hook == :spine and part == :hand) }

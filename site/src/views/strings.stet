@@ -38,7 +38,7 @@ view StringRow(cord: Cord) {
   live hook = state.rig.hook(cord)
   live hunch = state.hunches.part_moved_by(cord)
   live is_snapped = state.rig.is_snapped(cord)
-  live is_wrong = @hunch is some(part) and (part != @hook.part or @is_snapped)
+  live is_wrong = @hunch is some(part) and (not @hook.moves(part) or @is_snapped)
 
   <li class="string" class.snapped={@is_snapped}>
     <span class="name">
