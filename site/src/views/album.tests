@@ -1,3 +1,4 @@
+import json
 import test_tabs { becomes_true, css }
 import ../body/rig { Rig }
 import ../body/skeleton { at_rest }
@@ -31,20 +32,28 @@ test "a first bow goes in the album with its tug, and can be asked for again" {
   expect becomes_true(5s, () => text_of(tab, ".thought") == "Er. That was meant to be a bow.")
 }
 
-test "a photo shows the pose and the clothes of its own day" {
-  var life = Life {}, bowed = at_rest
+fn deep_bow() -> Photo {
+  var bowed = at_rest
   bowed[2] = 1.0
   frames: List<Frame> = [Frame { part: :nose, pulls: slack, pose: bowed }]
-  _ = life.record(Photo {
+  Photo {
     gesture: :bow,
     age: :trouper,
     rig: Rig(),
     tug_number: 9,
     toy_place: at(182.0, -226.0),
     frames,
-  })
+  }
+}
 
-  tab = open_with(life)
+fn life_with(photo: Photo) -> Life {
+  var life = Life {}
+  _ = life.record(photo)
+  life
+}
+
+test "a photo shows the pose and the clothes of its own day" {
+  tab = open_with(life_with(deep_bow()))
   photo = css(".snapshot canvas")
   scale = tab.bounding_box(photo).width / 440.0
 
@@ -55,4 +64,14 @@ test "a photo shows the pose and the clothes of its own day" {
   )
   expect (ahead.r, ahead.g, ahead.b) == (214, 69, 61)
   expect (above.r, above.g, above.b) != (214, 69, 61)
+}
+
+test "another puppet's photo is drawn afresh, even if it was taken at the same tug" {
+  tab = open_with(life_with(Photo { ..deep_bow(), age: :newborn }))
+  tab.store(:local, "marionette", json.encode(life_with(deep_bow())))
+  expect text_of(tab, ".snapshot p") == "Trouper, tug 9"
+  photo = css(".snapshot canvas")
+  scale = tab.bounding_box(photo).width / 440.0
+  shirt = tab.color_at(photo, 245.0 * scale, 275.0 * scale)
+  expect (shirt.r, shirt.g, shirt.b) == (214, 69, 61)
 }
