@@ -1,5 +1,5 @@
 import json
-import test_tabs { becomes_true, css }
+import test_tabs { BrowserTab, TestColor, becomes_true, css }
 import ../body/rig { Rig }
 import ../body/skeleton { at_rest }
 import ../helpers { open_nursery, open_with, saved_life, text_of }
@@ -74,4 +74,29 @@ test "another puppet's photo is drawn afresh, even if it was taken at the same t
   scale = tab.bounding_box(photo).width / 440.0
   shirt = tab.color_at(photo, 245.0 * scale, 275.0 * scale)
   expect (shirt.r, shirt.g, shirt.b) == (214, 69, 61)
+}
+
+// A row of pixels across the photo, through the puppet's chest and its toy.
+fn stripe(tab: BrowserTab) -> List<TestColor> {
+  photo = css(".snapshot canvas")
+  scale = tab.bounding_box(photo).width / 440.0
+  List.filled_by(30, i => tab.color_at(photo, (130.0 + 8.0 * F64(i)) * scale, 265.0 * scale))
+}
+
+test "however another tab's photo differs, it looks just as it would after a reload" {
+  set_time_limit(120s)
+  upright: List<Frame> = [Frame { part: :nose, pulls: slack, pose: at_rest }]
+  other = each(
+    Photo { ..deep_bow(), age: :toddler },
+    Photo { ..deep_bow(), frames: upright },
+    Photo { ..deep_bow(), toy_place: at(182.0, -120.0) },
+  )
+
+  tab = open_with(life_with(deep_bow()))
+  before = stripe(tab)
+  tab.store(:local, "marionette", json.encode(life_with(other)))
+  after = stripe(tab)
+  tab.reload()
+  expect stripe(tab) != before
+  expect stripe(tab) == after
 }
