@@ -1,5 +1,6 @@
 // The album, with a place for the first of each gesture.
 import browser
+import json
 import ../life/album { Photo }
 import ../life/gesture { Gesture }
 import ../paint/photo { paint_photo, photo_height, photo_width }
@@ -14,7 +15,8 @@ pub view AlbumPages() {
     <ul>
       for gesture in Gesture.all {
         if state.nursery.life.album.photo_of(gesture) is some(photo) {
-          <Snapshot key={photo.tug_number} photo={photo}/>
+          // It's painted just once, so a photo that differs in any way needs a new key.
+          <Snapshot key={json.encode(photo)} photo={photo}/>
         } else {
           <li class="blank">
             <h3>"First {gesture.name}"</h3>
