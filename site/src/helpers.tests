@@ -1,8 +1,11 @@
 import json
 import test_tabs { BrowserTab, TestColor, css, open_blank_tab, open_tab }
+import ./body/rig { no_sway }
 import ./life/life { Life }
+import ./life/puppet { Attempt }
 import ./paint/theater { origin, width }
 import ./point { Point, at }
+import ./senses { Part }
 
 // Opens the page with few frames, so that time passes quickly.
 pub fn open_nursery() -> BrowserTab {
@@ -19,6 +22,16 @@ pub fn open_with(life: Life) -> BrowserTab {
   tab.visit("/")
   tab.click("Pause")
   tab
+}
+
+// A newborn that has already found that only its arm's strings budge while its other limbs are
+// held. If they're held again, it goes straight to those two strings, whatever its luck.
+pub fn expecting_only_its_arm() -> Life {
+  var life = Life {}
+  for part in [Part.nose, Part.front_foot, Part.back_foot] { life.puppet.toggle_steady(part) }
+  _ = life.puppet.tug(Attempt { pulls: [50, 50, 50, 50, 50, 50, 0, 0], sway: no_sway })
+  life.puppet.let_go()
+  life
 }
 
 pub fn saved_life(tab: BrowserTab) -> Life {

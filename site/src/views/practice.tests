@@ -1,6 +1,6 @@
 import test_tabs { BrowserTab, becomes_true, css, wait }
 import ../body/rig { no_sway }
-import ../helpers { color_on_stage, open_nursery, open_with, text_of }
+import ../helpers { color_on_stage, expecting_only_its_arm, open_nursery, open_with, text_of }
 import ../life/life { Life }
 import ../life/puppet { Attempt }
 import ../senses { slack }
@@ -29,10 +29,11 @@ test "the place that it goes to practice is one that showed the greatest gain" {
 }
 
 test "a dot marks where it saw its hand, unless memories are hidden" {
-  tab = open_nursery()
+  tab = open_with(expecting_only_its_arm())
 
-  // Its first tug is a look at itself, so the dot shows once the hand has left its place of rest.
+  // It has seen its hand at rest, so the dot shows once the hand has left that place.
   for limb in ["body", "front leg", "back leg"] { tab.click("Steady the {limb}") }
+  tab.click("Gentle")
   expect becomes_true(6s, () => text_of(tab, ".thought").contains("violet"))
   wait(750ms)
   tab.click("Pause")

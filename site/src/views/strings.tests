@@ -1,7 +1,9 @@
 import test_tabs { BrowserTab, becomes_true, css, open_blank_tab, wait }
 import ../body/rig { no_sway }
 import ../body/skeleton { Skeleton, at_rest }
-import ../helpers { color_on_stage, open_nursery, open_with, point_at_stage, text_of }
+import ../helpers {
+  color_on_stage, expecting_only_its_arm, open_nursery, open_with, point_at_stage, text_of,
+}
 import ../life/life { Life }
 import ../life/puppet { Attempt }
 import ../mind/helpers as minds { pulling }
@@ -30,10 +32,11 @@ fn knowing_its_strings() -> Life {
 }
 
 test "it finds out about just the strings that it's left free to pull" {
-  tab = open_nursery()
+  tab = open_with(expecting_only_its_arm())
   expect tab.texts(css(".hunch")) == List<Text>.filled(8, "no idea")
   for limb in ["body", "front leg", "back leg"] { tab.click("Steady the {limb}") }
   tab.click("Tie off the pink string")
+  tab.click("Gentle")
   expect becomes_true(4s, () => text_of(tab, ".thought") == "What does the violet string do?")
   expect becomes_true(2s, () => text_of(tab, ".thought") == "Oh! The violet string moves my hand.")
   wait(5s)
