@@ -17,6 +17,7 @@ import ./words
 claim never uses Memories.remember except [Nursery.land_turn]
 claim never uses Memories.doubt_back_from except [Nursery.land_turn]
 claim never uses Nursery.land_turn except [state.advance_turn]
+claim never uses Nursery.begin_turn except [state.advance_turn]
 claim never uses state.advance_turn except [state.pass_time]
 claim never uses state.pass_time except [stage.animate]
 

@@ -160,7 +160,10 @@ pub fn pass_time(seconds: F64) {
 
 // Says whether a tug has landed.
 fn advance_turn(time: F64) -> Bool {
-  claim if old @pace == :paused { Nursery.land_turn never called }
+  claim if old @pace == :paused {
+    Nursery.begin_turn never called and Nursery.land_turn never called
+  }
+
   claim result == Nursery.land_turn called
 
   if @pace == :paused or @linger > 0.0 { return false }

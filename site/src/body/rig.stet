@@ -67,6 +67,7 @@ pub fn Rig.snap(edit self, hook: Hook) {
 // The loose ends are in a tangle, so each new string goes on the hook of another that snapped.
 pub fn Rig.replace_snapped(edit self) {
   claim every cord: Cord { not @is_snapped(cord) }
+  claim every cord: Cord { old @is_snapped(cord) or @hook(cord) == old @hook(cord) }
 
   cords = @snapped_cords()
   for i in 1..cords.size { @rehook(cords[i - 1], @hook(cords[i])) }

@@ -82,7 +82,12 @@ pub type Nursery {
       and every i, photo in old @life.album.photos { identical(@life.album.photos[i], photo) }
   }
 
-pub fn Nursery.new(life: Life) -> Nursery { Nursery { life } }
+pub fn Nursery.new(life: Life) -> Nursery {
+  // Taking up a saved puppet changes nothing about it.
+  claim identical(result.life, life)
+
+  Nursery { life }
+}
 
 pub fn Nursery.begin_turn(edit self, edit rng: Rng) {
   claim pending(@turn) is not none and identical(@life, old @life)
@@ -92,6 +97,13 @@ pub fn Nursery.begin_turn(edit self, edit rng: Rng) {
       and old @lesson is none
       and has_tried_its_strings(@life.puppet.memories) {
     @turn?.intent.purpose is some(:practice(_))
+  }
+
+  // An encore's step is tugged just as it's written.
+  claim if old @routine is some(routine)
+      and not routine.needs_warm_up
+      and routine.step()?.pulls is some(pulls) {
+    @turn?.intent.attempt.pulls == pulls
   }
 
   puppet = @life.puppet
@@ -249,6 +261,11 @@ pub fn Nursery.dangle(edit self, toy: Gesture?) {
 }
 
 pub fn Nursery.encore(edit self, gesture: Gesture) {
+  // Its steps are the photo's tugs, and aren't adjusted for today's strings.
+  claim if @life.album.photo_of(gesture) is some(photo) {
+    @routine is some(routine) and routine.repeats(photo)
+  }
+
   photo = @life.album.photo_of(gesture) else return
   @dangle(none)
   @routine = Routine.encore(photo, @life.puppet.size())
@@ -290,12 +307,25 @@ pub fn Nursery.toggle_steady(edit self, part: Part) {
 
 pub fn Nursery.rehook(edit self, cord: Cord, hook: Hook) {
   claim @life.puppet.rig.hook(cord) == hook
+  claim every other: Cord {
+    was_on = old @life.puppet.rig.hook(other)
+    other == cord or was_on == hook or @life.puppet.rig.hook(other) == was_on
+  }
 
   @life.puppet.rehook(cord, hook)
 }
 
 pub fn Nursery.let_go(edit self) { @life.puppet.let_go() }
-pub fn Nursery.replace_snapped(edit self) { @life.puppet.replace_snapped() }
+
+pub fn Nursery.replace_snapped(edit self) {
+  claim every cord: Cord {
+    not @life.puppet.rig.is_snapped(cord)
+      and (old @life.puppet.rig.is_snapped(cord)
+        or @life.puppet.rig.hook(cord) == old @life.puppet.rig.hook(cord))
+  }
+
+  @life.puppet.replace_snapped()
+}
 
 pub fn Nursery.grow(edit self) {
   if not @life.can_grow() { return }

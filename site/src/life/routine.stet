@@ -19,10 +19,23 @@ const near_enough = 1.5 * touch_radius
 pub data Step { gesture: Gesture, beat: Int, goal: Goal, pulls: Pulls? = none }
 
 // What's left of a routine. `has_slipped` is about the gesture that's under way.
-pub type Routine { steps: List<Step>, has_slipped: Bool = false, needs_warm_up: Bool = false }
+pub type Routine {
+  steps: List<Step>,
+  has_slipped: Bool = false,
+  pub readonly needs_warm_up: Bool = false,
+}
+
+// Its steps are the photo's tugs, in order, with nothing before or after them.
+pub spec fn Routine.repeats(self, photo: Photo) -> Bool {
+  not @needs_warm_up
+    and @steps.size == photo.frames.size
+    and every i, step in @steps { step.pulls == photo.frames[i].pulls }
+}
 
 // Repeats the very pulls of a photo, whatever has happened to the strings since.
 pub fn Routine.encore(photo: Photo, size: F64) -> Routine {
+  claim result.repeats(photo)
+
   var steps = List<Step>()
   for beat, frame in photo.frames {
     then = Skeleton(photo.rig_in(frame).pose(frame.pulls, no_sway, 0.0), size)
