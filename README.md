@@ -9,6 +9,21 @@ The page is written in Stet, whose pages are experimental. It has been tried onl
     stet test           # the page's tests need Chromium
     stet prove
 
+## Questions for the owner
+
+The spec leaves these open.
+
+- **Should Pip ever forget?** It keeps its latest 500 tugs, about 11 minutes at the gentle pace, so
+  holding a limb for that long erases all that it knew of it. It could keep its best tugs for good.
+- **Should a lesson outlast a reload?** Pip, its strings, its help and its album do. The toy, where it
+  hangs, and a row or a show that's under way don't, though they could be saved too.
+- **Should a damaged save be announced?** It's copied to the key `marionette.unread`, and a newborn takes
+  the stage with no word. The page could say so, and wait before it saves.
+- **Should a save that was edited by hand be checked further?** One that's well formed is believed, and
+  a tug count of 2^56 stops the stage. Play can't make such a save.
+- **Should moving a string need confirming?** Each arrow key on a closed list of hooks is a swap, so
+  passing three hooks moves four strings. Opening the list first makes just one swap, as a mouse does.
+
 ## How to play
 
 - **Dangle a toy** from the shelf, to teach a reach, a wave, a bow, a kick or a jig. Drag it about,
@@ -35,14 +50,15 @@ far from where it expected, it doubts the plan's oldest memory and all that came
 else tells it that its strings have been crossed.
 
 Help reaches it only through a tug, too. At its next tug it notices a string that's tied off, since
-the knot is on its own bar. It finds that a string leads to a held limb only by pulling that string,
-and then keeps a strain on it, so that it feels it come free at the first tug after you let go. Until
-then it plans by what it last felt. A show lets go of everything and has no second tries, so if Pip
-still thinks that a string is stuck, it first limbers up with one slack tug.
+the knot is on its own bar. It finds that a string leads to a held limb only by pulling or
+straining on that string. It keeps a strain on any that it has found stuck, tied ones too, so that it
+feels it come free at the first tug after you let go. Until then it plans by what it last felt. A show
+lets go of everything and has no second tries, so if Pip still thinks that a string is stuck, it first
+limbers up with one slack tug.
 
-Its skill in each of nine places is how near its trusted memories have come. Its improvement there
-is how much of that skill it owes to its last ten tugs. A toy overrides its choice of where to
-practice, though it takes short breaks from one.
+Its skill in each of nine places is how near its trusted memories have come, as a whole percentage.
+Its improvement there is how much of that skill it owes to its last ten tugs. A toy overrides its
+choice of where to practice, though it takes short breaks from one.
 
 ## The rules, and how they're checked
 
@@ -56,6 +72,8 @@ practice, though it takes short breaks from one.
 - *Proved:* Two puppets with the same memories, age, luck and place in a lesson or show choose the same
   tug, however their strings are wired, snapped, tied off or held. A tug's pulls, pose and feel don't
   change if two strings that it neither pulls nor strains change places.
+- *Proved:* An encore's steps are the very pulls of its photo, whatever the wiring is now, and each step
+  that's taken is tugged as it's written.
 - *Only tested:* That it picks good memories to blend, and so learns. How an experiment changes a plan,
   when a lesson experiments or takes a break, and where each toy and each step of a show has it aim.
 
@@ -76,15 +94,16 @@ practice, though it takes short breaks from one.
 
 **Each string attaches to exactly one point.**
 - *Proved:* Each string is on one hook, and no two share a hook, however they're moved or replaced.
-  Nothing else moves one. Apart from swaying, a hook is lifted by its own string and no other.
+  Nothing else moves one. A move disturbs only the string that it displaces, and replacing disturbs only
+  those that snapped. Apart from swaying, a hook is lifted by its own string and no other.
 - *Checked at run time:* A saved puppet is checked for a shared hook as it's read.
 
 **Restringing never secretly updates its memories.**
 - *Proved:* Moving, replacing or tying off a string, steadying a limb and growing all leave every memory
   and doubt as it was. Only landing a tug changes them. On the page, no control can land a tug. Only the
   stage's clock does, and never while it's paused.
-- *Only tested:* That no control puts an earlier copy of Pip, such as the saved one, in its place. That
-  its hunches stay wrong until its own tugs correct them.
+- *Only tested:* That no control puts an earlier copy of Pip in its place, in this tab or from another.
+  That its hunches stay wrong until its own tugs correct them, and which of them are marked wrong.
 
 **Help holds.**
 - *Proved:* A string that's tied off isn't drawn in, and a steadied limb's joints stay at rest. With no
@@ -104,10 +123,13 @@ practice, though it takes short breaks from one.
 ### Where the proofs stop
 
 - They're about one puppet's life. "Carve a new puppet" replaces the puppet and its album, and so does
-  a save from another tab. A save that's well formed is believed.
-- Most are about `Nursery`'s methods, and what those call. The claims in app.stet and on `pass_time`
+  a save from another tab.
+- Saving is only tested. Every page test checks, after each event and frame, that the puppet on the stage
+  has been handed over to be saved. Others check that a tab that's behind saves over nothing. Browsers
+  have no lock on their storage, so if two tabs save within a few milliseconds, one change can be lost.
+- Most are about `Nursery`'s methods, and what those call. The claims in app.stet and on `advance_turn`
   carry the rule about memories out to the page, and rest on Stet's experimental model of one. That each
-  control calls the right method, and that the right puppet is saved, are tested in a browser.
+  control calls the right method is tested in a browser.
 - They cover calls that return. That nothing panics is only tested, partly by clicking at random.
 - A few pixels of the stage are tested. The rest of the drawing has only been looked at, and nobody has
   listened to the sound.
