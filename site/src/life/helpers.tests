@@ -1,5 +1,6 @@
 import random { Rng }
-import ./gesture { Gesture }
+import ../senses { Part }
+import ./gesture { Gesture, usual_place }
 import ./life { Life }
 import ./nursery { Nursery, Result }
 
@@ -7,6 +8,10 @@ pub fn take_turn(edit nursery: Nursery, edit rng: Rng) -> Result {
   nursery.begin_turn(edit rng)
   nursery.land_turn()
   nursery.turn?.landing?.result else panic("the turn has landed")
+}
+
+pub fn leave(edit nursery: Nursery, tugs: Int, edit rng: Rng) {
+  for _ in 0..tugs { _ = take_turn(edit nursery, edit rng) }
 }
 
 // Dangles a toy until its gesture is done, and then puts it away.
@@ -26,13 +31,23 @@ pub fn taught(gestures: [Gesture]) -> Life {
   nursery.life
 }
 
-// Teaches all that each age asks for, until the puppet is grown and ready for a show.
-pub fn raise(edit nursery: Nursery, edit rng: Rng) {
-  loop {
-    for gesture in Gesture.all[..nursery.life.puppet.age.lessons] {
-      teach(edit nursery, gesture, edit rng)
+// Teaches all that its age asks for, in the shelf's order. A `steadied` lesson has the idle limbs held.
+pub fn school(edit nursery: Nursery, edit rng: Rng, steadied: Bool) {
+  for gesture in Gesture.all[..nursery.life.puppet.age.lessons] {
+    needed = gesture.goals(usual_place(gesture), 1.0).map(goal => goal.part)
+    for part in Part.all {
+      if steadied and not needed.has(part) { nursery.toggle_steady(part) }
     }
 
+    teach(edit nursery, gesture, edit rng)
+    if steadied { nursery.let_go() }
+  }
+}
+
+// Schools it at each age, until the puppet is grown and ready for a show.
+pub fn raise(edit nursery: Nursery, edit rng: Rng, steadied: Bool = false) {
+  loop {
+    school(edit nursery, edit rng, steadied)
     if not nursery.life.can_grow() { return }
     nursery.grow()
     nursery.replace_snapped()

@@ -53,3 +53,14 @@ test "a tug that was saved before it felt stuck strings is still read" {
   saved = `{"pulls":[0,0,0,0,0,0,80,0],"seen":[{"x":1,"y":2},{},{},{}]}`
   expect json.try_decode<Tug>(saved)?.stuck == [false; 8]
 }
+
+test "a miss for want of a stuck string is no surprise, even if it has no idea what that does" {
+  var puppet = Puppet()
+  raised = puppet.tug(raise_arm).tug.place(:hand)
+  expect puppet.hunches().part_moved_by(:violet) is none
+  if each(true, false) { puppet.toggle_tie(:violet) } else { puppet.toggle_steady(:hand) }
+  plan = Plan { sources: [0], pulls: raise_arm.pulls, expected: raised }
+  reach = Reach { goal: Goal { part: :hand, place: raised }, plan, manner: :exact }
+  expect puppet.tug(Attempt { ..raise_arm, reach }).surprise == 0
+  expect puppet.memories.all[0].doubts == [0, 0, 0, 0]
+}

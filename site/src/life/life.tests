@@ -1,0 +1,123 @@
+// Whole lives. Luck plays a part in each, so most of these count how twenty of them turn out.
+import random { Rng }
+import ../senses { Cord, Part }
+import ./helpers { leave, raise, school, take_turn, teach }
+import ./nursery { Nursery, Result }
+
+const lives = 20
+
+// Plays out the show or the encore that has been asked for, and says how it ended.
+fn finish_routine(edit nursery: Nursery, edit rng: Rng) -> Result {
+  loop {
+    result = take_turn(edit nursery, edit rng)
+    if nursery.routine?.step() is none { return result }
+  }
+}
+
+fn is_show_faultless(edit nursery: Nursery, edit rng: Rng) -> Bool {
+  nursery.start_show()
+  finish_routine(edit nursery, edit rng) == :ovation
+}
+
+fn raised_to_ovation(edit rng: Rng, steadied: Bool) -> Nursery {
+  var nursery = Nursery(Life {})
+  raise(edit nursery, edit rng, steadied: steadied)
+  while not is_show_faultless(edit nursery, edit rng) {
+    for gesture in copy nursery.fluffed { teach(edit nursery, gesture, edit rng) }
+  }
+
+  nursery
+}
+
+// How many lives have a faultless show, once the help has been left on for each number of tugs.
+// It's tried on puppets that were steadied in their lessons, and on ones that weren't.
+fn faultless_shows(spells: [Int], help: fn(edit Nursery)) -> List<Int> {
+  steadied = each(true, false)
+  var counts = List.filled(spells.size, 0)
+  for seed in 1..=lives {
+    var rng = random.new(seed), nursery = raised_to_ovation(edit rng, steadied), tugs = 0
+    help(edit nursery)
+    for i, spell in spells {
+      leave(edit nursery, spell - tugs, edit rng)
+      tugs = spell
+      var on_stage = copy nursery
+      if is_show_faultless(edit on_stage, edit rng) { counts[i] += 1 }
+    }
+  }
+
+  counts
+}
+
+fn steady_all_but_the_arm(edit nursery: Nursery) {
+  for part in [Part.nose, Part.front_foot, Part.back_foot] { nursery.toggle_steady(part) }
+}
+
+test "it can still put on a show after its body and legs are held for 300, 600 or 2,000 tugs" {
+  set_time_limit(10m)
+  counts = faultless_shows([300, 600, 2000], steady_all_but_the_arm)
+  for count in counts { expect count >= 16 }
+}
+
+test "it can still put on a show after its body and legs are held with the star left out" {
+  set_time_limit(10m)
+  counts = faultless_shows([600], (edit nursery) => {
+    steady_all_but_the_arm(edit nursery)
+    nursery.dangle(:reach)
+  })
+
+  expect counts[0] >= 16
+}
+
+test "it can still put on a show after all but its arm's strings are tied off" {
+  set_time_limit(10m)
+  counts = faultless_shows([600], (edit nursery) => {
+    for cord in Cord.all {
+      if nursery.life.puppet.rig.hook(cord).part != :hand { nursery.toggle_tie(cord) }
+    }
+  })
+
+  expect counts[0] >= 16
+}
+
+test "it can still put on a show after its arm is held" {
+  set_time_limit(10m)
+  expect faultless_shows([600], (edit nursery) => nursery.toggle_steady(:hand))[0] >= 16
+}
+
+// How many tugs the twelve lessons after infancy take, with long free play before each birthday.
+// This is the longer of the two middle lives.
+fn median_schooling(steadied: Bool) -> Int {
+  var totals = List<Int>()
+  for seed in 1..=lives {
+    var nursery = Nursery(Life {}), rng = random.new(seed), total = 0
+    school(edit nursery, edit rng, steadied)
+    while nursery.life.can_grow() {
+      leave(edit nursery, 600, edit rng)
+      nursery.grow()
+      nursery.replace_snapped()
+      if nursery.life.puppet.age == :toddler {
+        var on_stage = copy nursery, luck = copy rng
+        on_stage.encore(:wave)
+        expect finish_routine(edit on_stage, edit luck) == :botched(:wave)
+      }
+
+      before = nursery.life.puppet.tug_count
+      school(edit nursery, edit rng, steadied)
+      total += nursery.life.puppet.tug_count - before
+    }
+
+    totals.push(total)
+  }
+
+  totals.sorted()[lives / 2]
+}
+
+test "with a full memory, a birthday still spoils its wave, and it relearns in 270 tugs" {
+  set_time_limit(10m)
+  expect median_schooling(false) <= 270
+}
+
+test "with a full memory, it relearns in 150 tugs if its idle limbs are steadied" {
+  set_time_limit(10m)
+  expect median_schooling(true) <= 150
+}
