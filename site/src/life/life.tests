@@ -1,8 +1,12 @@
 // Whole lives. Luck plays a part in each, so most of these count how twenty of them turn out.
 import random { Rng }
-import ../senses { Cord, Part }
+import ../body/rig { no_sway }
+import ../mind/curiosity { take_stock }
+import ../mind/plan { Goal, Plan }
+import ../senses { Cord, Part, cord_count, part_count }
 import ./helpers { leave, raise, school, take_turn, teach }
 import ./nursery { Nursery, Result }
+import ./puppet { Attempt, Reach }
 
 const lives = 20
 
@@ -82,6 +86,84 @@ test "it can still put on a show after all but its arm's strings are tied off" {
 test "it can still put on a show after its arm is held" {
   set_time_limit(10m)
   expect faultless_shows([600], (edit nursery) => nursery.toggle_steady(:hand))[0] >= 16
+}
+
+data Help { tied: [Bool; cord_count], steadied: [Bool; part_count] }
+
+fn give(edit nursery: Nursery, help: Help) {
+  nursery.let_go()
+  for i, cord in Cord.all {
+    if help.tied[i] { nursery.toggle_tie(cord) }
+  }
+
+  for i, part in Part.all {
+    if help.steadied[i] { nursery.toggle_steady(part) }
+  }
+}
+
+// A grown puppet that has played on today's strings alone, so that all its memories are true.
+fn self_taught(tugs: Int, edit rng: Rng) -> Nursery {
+  var life = Life {}
+  while life.puppet.age != :trouper {
+    life.grow()
+    life.puppet.replace_snapped()
+  }
+
+  var nursery = Nursery(life)
+  leave(edit nursery, tugs, edit rng)
+  nursery
+}
+
+fn skills(nursery: Nursery) -> List<Int> {
+  take_stock(nursery.life.puppet.memories.all, 1.0).map(progress => progress.skill)
+}
+
+// The strings that it has a hunch about, even if that's a wrong one.
+fn known_cords(nursery: Nursery) -> List<Cord> {
+  hunches = nursery.life.puppet.hunches()
+  Cord.all.filter(cord => hunches.part_moved_by(cord) is not none)
+}
+
+test "no help, with any toy or none, wears away a skill or a hunch" (
+  first: Help,
+  second: Help,
+  toy: Gesture?,
+  seed: Int,
+) {
+  set_time_limit(2m)
+  var rng = random.new(seed), nursery = self_taught(200, edit rng)
+  nursery.dangle(toy)
+  for help in [first, second] {
+    give(edit nursery, help)
+    before = skills(nursery)
+    held = known_cords(nursery).filter(cord => nursery.life.puppet.rig.is_stuck(cord))
+
+    // By the end, it has made more tugs than it can keep.
+    leave(edit nursery, 350, edit rng)
+
+    // A newer tug may take the place of one that came a little nearer.
+    for i, skill in skills(nursery) { expect skill >= before[i] - 10 }
+    for cord in held { expect known_cords(nursery).has(cord) }
+  }
+}
+
+test "a true plan casts no doubt for being held back, however little Pip knows" (
+  help: Help,
+  tugs: u8,
+  seed: Int,
+) {
+  set_time_limit(2m)
+  var rng = random.new(seed), nursery = self_taught(1 + Int(tugs) % 60, edit rng)
+  give(edit nursery, help)
+  for source, memory in nursery.life.puppet.memories.all {
+    for part in Part.all {
+      place = memory.tug.place(part)
+      plan = Plan { sources: [source], pulls: memory.tug.pulls, expected: place }
+      reach = Reach { goal: Goal { part, place }, plan, manner: :exact }
+      var held = copy nursery.life.puppet
+      expect held.tug(Attempt { pulls: plan.pulls, sway: no_sway, reach }).surprise == 0
+    }
+  }
 }
 
 // How many tugs the twelve lessons after infancy take, with long free play before each birthday.
