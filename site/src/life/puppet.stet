@@ -59,12 +59,11 @@ pub fn Puppet.tug(edit self, attempt: Attempt) -> Outcome {
     identical(@memories.all[i].tug, old @memories.all[i + forgotten].tug)
   }
 
-  // Its doubts come only from what it expected and what it saw, and never from the strings. They
+  // Its doubts come only from what it expected, saw and felt, and never from the strings. They
   // fall on the part that it aimed, in the plan's oldest memory and those before it.
   claim result.surprise
     == if attempt.reach is some(reach) {
-      seen = result.tug.place(reach.goal.part)
-      experiment.surprise(reach.plan, reach.goal.part, result.tug.pulls, seen, old @hunches())
+      experiment.surprise(reach.plan, reach.goal.part, result.tug, old @hunches())
     } else {
       0
     }
@@ -93,7 +92,7 @@ pub fn Puppet.tug(edit self, attempt: Attempt) -> Outcome {
   var surprise = 0
   if attempt.reach is some(reach) {
     part = reach.goal.part
-    amount = experiment.surprise(reach.plan, part, tug.pulls, tug.place(part), @hunches())
+    amount = experiment.surprise(reach.plan, part, tug, @hunches())
 
     // It can't tell which of the plan's memories was wrong, but the oldest surely is out of date.
     if reach.plan.sources.min() is some(oldest) { @memories.doubt_back_from(oldest, part, amount) }

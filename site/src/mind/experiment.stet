@@ -1,7 +1,6 @@
 // Trying something new, and being surprised by the result.
 import random { Rng }
-import ../point { Point }
-import ../senses { Cord, Part, Pulls, Stuck, effort, slack }
+import ../senses { Cord, Part, Pulls, Stuck, Tug, effort, slack }
 import ./hunches { Hunches }
 import ./memory { Doubt, Memories, greatest_doubt }
 import ./plan { Goal, Plan }
@@ -13,6 +12,9 @@ const leap_chance = 0.2
 
 // Swaying and blending explain a miss of this much, so it's no surprise.
 const everyday_miss = 24.0
+
+// No string moves a part faster than by this much for a full pull.
+const greatest_effect = 350.0
 
 // The strings that it's free to pull, and doesn't remember ever pulling.
 pub fn untried_cords(memories: Memories, stuck: Stuck) -> List<Cord> {
@@ -76,8 +78,21 @@ pub fn is_worth_tidying(plan: Plan, goal: Goal, hunches: Hunches) -> Bool {
   waste >= 50 and plan.expected.distance(goal.place) <= everyday_miss
 }
 
-// How much farther a part ended up from where it was expected than the pulls can account for.
-pub fn surprise(plan: Plan, part: Part, pulled: Pulls, seen: Point, hunches: Hunches) -> Doubt {
-  allowance = everyday_miss + 1.5 * hunches.shift(part, plan.pulls, pulled)
-  (seen.distance(plan.expected) - allowance).to_int_clamped(0, greatest_doubt)
+// How much farther a part ended up from where it was expected than the tug can account for.
+pub fn surprise(plan: Plan, part: Part, tug: Tug, hunches: Hunches) -> Doubt {
+  var allowance = everyday_miss + 1.5 * hunches.shift(part, plan.pulls, tug.pulls)
+
+  // It can't test its hunch about a string that won't budge, so it allows for the worst.
+  for i, cord in Cord.all {
+    if tug.stuck[i] and not is_no_use_to(part, cord, hunches) {
+      allowance += greatest_effect * F64(plan.pulls[i]) / 100.0
+    }
+  }
+
+  (tug.place(part).distance(plan.expected) - allowance).to_int_clamped(0, greatest_doubt)
+}
+
+// Having no idea what a string does isn't enough. It has to be known for moving another part.
+fn is_no_use_to(part: Part, cord: Cord, hunches: Hunches) -> Bool {
+  hunches.part_moved_by(cord) is not none and hunches.effect(cord, part) < open_mind
 }

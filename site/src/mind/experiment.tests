@@ -1,3 +1,4 @@
+import ../body/skeleton { Hook, Skeleton, at_rest }
 import ../point { at }
 import ./helpers { hand_tug, pulling, remembering }
 
@@ -22,9 +23,29 @@ test "experiments go to the strings that are free, even one that seems useless" 
 
 test "a miss is a surprise only if the pulls don't explain it" {
   hunches = red_moves_the_hand()
-  expect surprise(halfway, :hand, halfway.pulls, at(120.0, 0.0), hunches) == 0
-  expect surprise(halfway, :hand, halfway.pulls, at(0.0, 0.0), hunches) == 76
-  expect surprise(halfway, :hand, slack, at(0.0, 0.0), hunches) == 0
+  expect surprise(halfway, :hand, hand_tug(:red, 50, 120.0), hunches) == 0
+  expect surprise(halfway, :hand, hand_tug(:red, 50, 0.0), hunches) == 76
+  expect surprise(halfway, :hand, hand_tug(:red, 0, 0.0), hunches) == 0
+}
+
+test "a stuck string excuses a miss, unless it's known to be for another part" {
+  plan = Plan { ..halfway, pulls: [50, 0, 0, 0, 0, 40, 0, 0] }
+  var missed = hand_tug(:red, 50, 0.0)
+  missed.stuck[Int(Cord.blue)] = true
+  expect surprise(plan, :hand, missed, red_moves_the_hand()) == 0
+
+  var nod = hand_tug(:blue, 100, 0.0)
+  nod.seen[Int(Part.nose)] = at(150.0, 0.0)
+  knowing = remembering(List.filled_by(11, i => hand_tug(:red, 10 * i, F64(20 * i))) + [nod])
+  expect surprise(plan, :hand, missed, Hunches(knowing.all)) > 60
+}
+
+test "no string moves a part farther than it allows for" (pulls: Pulls, hook: Hook, part: Part) {
+  var pose = at_rest
+  for i, pull in pulls { pose[i] = F64(pull) / 100.0 }
+  (lift, pulled) = (pose[Int(hook)], Skeleton(pose, 1.0).tip(part))
+  pose[Int(hook)] = 0.0
+  expect Skeleton(pose, 1.0).tip(part).distance(pulled) <= greatest_effect * lift
 }
 
 test "tidying drops the strings that do nothing for the part, if the plan is any good" {
