@@ -50,12 +50,19 @@ const term_count = cord_count + 1
 
 data Sample { terms: [F64; term_count], place: Point, weight: F64 }
 
+// Later tugs have nothing to say about a string that was stuck in them. So each string has a
+// freshness that fades only while it's free, and a memory is as fresh as any string that it pulled.
 fn samples_of(memories: [Memory], part: Part) -> List<Sample> {
-  var samples = List<Sample>(), freshness = 1.0
+  var samples = List<Sample>(), freshness = 1.0, cord_freshness = [1.0; cord_count]
   for memory in reverse memories {
-    var terms = [1.0; term_count]
-    for i, pull in memory.tug.pulls { terms[i] = F64(pull) / 100.0 }
-    weight = freshness / (1.0 + memory.doubt(part) / 25.0).powi(3)
+    var terms = [1.0; term_count], freshest = freshness
+    for i, pull in memory.tug.pulls {
+      terms[i] = F64(pull) / 100.0
+      if pull > 0 { freshest = max(freshest, cord_freshness[i]) }
+      if not memory.tug.stuck[i] { cord_freshness[i] *= fading }
+    }
+
+    weight = freshest / (1.0 + memory.doubt(part) / 25.0).powi(3)
     samples.push(Sample { terms, place: memory.tug.place(part), weight })
     freshness *= fading
   }

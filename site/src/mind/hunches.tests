@@ -29,3 +29,14 @@ test "memories that disagree leave it unsure, until the old ones are doubted" {
   expect Hunches(memories.all).part_moved_by(:blue) is none
   expect Hunches(memories.all).part_moved_by(:red) == Part.hand
 }
+
+test "a hunch fades while its string is left idle, but not while it's stuck" {
+  var idle = hand_tug(:red, 0, 0.0)
+  expect Hunches(remembering(lessons(:blue, :red) + List.filled(480, idle)).all)
+      .effect(:blue, :hand)
+    < 20.0
+
+  idle.stuck[Int(Cord.blue)] = true
+  hunches = Hunches(remembering(lessons(:blue, :red) + List.filled(480, idle)).all)
+  expect hunches.effect(:blue, :hand).is_near(200.0, 10.0)
+}
