@@ -13,8 +13,6 @@ The page is written in Stet, whose pages are experimental. It has been tried onl
 
 The spec leaves these open.
 
-- **Should Pip ever forget?** It keeps its latest 500 tugs, about 11 minutes at the gentle pace, so
-  holding a limb for that long erases all that it knew of it. It could keep its best tugs for good.
 - **Should a lesson outlast a reload?** Pip, its strings, its help and its album do. The toy, where it
   hangs, and a row or a show that's under way don't, though they could be saved too.
 - **Should a damaged save be announced?** It's copied to the key `marionette.unread`, and a newborn takes
@@ -43,11 +41,18 @@ that has slept through another's saves catches up at its next tug or change, and
 ## How Pip learns
 
 A memory is the pull on each of eight strings, where the hand, nose and feet were then seen, and
-which strings wouldn't budge. Pip keeps its latest 500. To reach for something, it averages a few
-memories that landed nearby. After a miss, it *experiments* by changing that plan at random, and
-once it's past infancy it also tries leaving out strings that don't seem to help. If a part lands
-far from where it expected, it doubts the plan's oldest memory and all that came before it. Nothing
-else tells it that its strings have been crossed.
+which strings wouldn't budge. To reach for something, Pip averages a few memories that landed nearby.
+After a miss, it *experiments* by changing that plan at random, and once it's past infancy it also
+tries leaving out strings that don't seem to help. If a part lands far from where it expected, it
+doubts the plan's oldest memory and all that came before it. Nothing else tells it that its strings
+have been crossed. A miss that a stuck string could explain casts no doubt, unless Pip knows that
+string to be for another part. Its hunch about a string doesn't fade while the string is stuck.
+
+It keeps 500 tugs at most, and always its latest 100. When it's full, each new tug makes it forget
+one that it can spare. That's the oldest for which four later tugs have put each part in the same
+small square of the stage, leaving out any part that it has wholly come to doubt. If there's no such
+tug, it makes do with three later ones, and so on. A held limb stays in one square, so what Pip knew
+of it is kept.
 
 Help reaches it only through a tug, too. At its next tug it notices a string that's tied off, since
 the knot is on its own bar. It finds that a string leads to a held limb only by pulling or
@@ -79,10 +84,18 @@ choice of where to practice, though it takes short breaks from one.
 
 **It remembers what it observed.**
 - *Proved:* Landing a tug adds one memory, of the pulls that the strings allowed, where the parts went
-  and which strings it found stuck. No earlier tug is rewritten, and only the oldest is forgotten, to
-  make room. Doubts grow only by that tug's surprise, for the part that it aimed, in the plan's oldest
-  memory and those before it.
-- *Only tested:* How the joints place the parts, and how large a surprise is.
+  and which strings it found stuck. No earlier tug is rewritten or reordered. Just one is forgotten, only
+  when there are 500, and never one of the latest 100. Doubts grow only by that tug's surprise, for the
+  part that it aimed, in the plan's oldest memory and those before it.
+- *Proved:* Two puppets with the same memories, who make the same attempt and see and feel the same,
+  forget and doubt the same things, however they're really strung or helped.
+- *Only tested:* How the joints place the parts, how large a surprise is, and which tug it can spare.
+
+**Leaving help on doesn't wear away its skills.**
+- *Only tested:* Under ties and holds that are drawn at random, no skill falls by more than ten points,
+  no hunch about a stuck string fades away, and a true plan that's held back casts no doubt. After
+  as many as 2,000 tugs of help, at least 16 puppets of 20 put on a faultless show. The odd one that
+  doesn't has usually blended in a memory from before a birthday, which it couldn't try while it was held.
 
 **It practices where it has lately improved most.**
 - *Proved:* With no toy and nothing to perform, it practices, once it has tried each string that it

@@ -31,7 +31,8 @@ pub fn taught(gestures: [Gesture]) -> Life {
   nursery.life
 }
 
-// Teaches all that its age asks for, in the shelf's order. A `steadied` lesson has the idle limbs held.
+// Teaches all that its age asks for, in the shelf's order. A `steadied` lesson has the idle limbs
+// held.
 pub fn school(edit nursery: Nursery, edit rng: Rng, steadied: Bool) {
   for gesture in Gesture.all[..nursery.life.puppet.age.lessons] {
     needed = gesture.goals(usual_place(gesture), 1.0).map(goal => goal.part)

@@ -3,7 +3,7 @@ import random { Rng }
 import ../body/rig { no_sway }
 import ../mind/curiosity { take_stock }
 import ../mind/plan { Goal, Plan }
-import ../senses { Cord, Part, cord_count, part_count }
+import ../senses { Cord, Part, cord_count, part_count, slack }
 import ./helpers { leave, raise, school, take_turn, teach }
 import ./nursery { Nursery, Result }
 import ./puppet { Attempt, Reach }
@@ -118,10 +118,10 @@ fn skills(nursery: Nursery) -> List<Int> {
   take_stock(nursery.life.puppet.memories.all, 1.0).map(progress => progress.skill)
 }
 
-// The strings that it has a hunch about, even if that's a wrong one.
-fn known_cords(nursery: Nursery) -> List<Cord> {
-  hunches = nursery.life.puppet.hunches()
-  Cord.all.filter(cord => hunches.part_moved_by(cord) is not none)
+// How far it thinks that each string moves the part that it's really on.
+fn hunch_sizes(nursery: Nursery) -> List<F64> {
+  puppet = nursery.life.puppet
+  Cord.all.map(cord => puppet.hunches().effect(cord, puppet.rig.hook(cord).part))
 }
 
 test "no help, with any toy or none, wears away a skill or a hunch" (
@@ -135,15 +135,21 @@ test "no help, with any toy or none, wears away a skill or a hunch" (
   nursery.dangle(toy)
   for help in [first, second] {
     give(edit nursery, help)
-    before = skills(nursery)
-    held = known_cords(nursery).filter(cord => nursery.life.puppet.rig.is_stuck(cord))
+    (skills_before, sizes_before) = (skills(nursery), hunch_sizes(nursery))
 
     // By the end, it has made more tugs than it can keep.
     leave(edit nursery, 350, edit rng)
 
     // A newer tug may take the place of one that came a little nearer.
-    for i, skill in skills(nursery) { expect skill >= before[i] - 10 }
-    for cord in held { expect known_cords(nursery).has(cord) }
+    for i, skill in skills(nursery) { expect skill >= skills_before[i] - 10 }
+
+    // A straight line fits a bending arm only roughly, so the size drifts with where it has been
+    // playing. Below 28, a string would seem to do nothing.
+    for i, size in hunch_sizes(nursery) {
+      if nursery.life.puppet.rig.is_stuck(Cord.all[i]) {
+        expect size >= min(sizes_before[i] / 2.0, 28.0)
+      }
+    }
   }
 }
 
@@ -164,6 +170,25 @@ test "a true plan casts no doubt for being held back, however little Pip knows" 
       expect held.tug(Attempt { pulls: plan.pulls, sway: no_sway, reach }).surprise == 0
     }
   }
+}
+
+test "two puppets with the same 500 memories forget the same older one, however they're strung" {
+  var rng = random.new(each(1..=3)), nursery = self_taught(200, edit rng)
+  steady_all_but_the_arm(edit nursery)
+  leave(edit nursery, 400, edit rng)
+  nursery.let_go()
+  earlier = nursery.life.puppet.memories.all
+  var one = copy nursery.life.puppet, other = copy nursery.life.puppet
+  one.rehook(:red, :wrist)
+  other.rehook(:green, :heel)
+  expect one.rig != other.rig
+  _ = one.tug(Attempt { pulls: slack, sway: no_sway })
+  _ = other.tug(Attempt { pulls: slack, sway: no_sway })
+
+  kept = one.memories.all
+  expect other.memories.all == kept and earlier.size == 500 and kept.size == 500
+  forgotten = List.filled_by(499, i => kept[i] == earlier[i]).find(false) else 499
+  expect 0 < forgotten < 400 and kept[forgotten..499] == earlier[forgotten + 1..]
 }
 
 // How many tugs the twelve lessons after infancy take, with long free play before each birthday.

@@ -5,7 +5,7 @@ import ../body/rig { Rig, Sway }
 import ../body/skeleton { Hook, Pose, Skeleton }
 import ../mind/experiment
 import ../mind/hunches { Hunches }
-import ../mind/memory { Memories, capacity, is_doubted_by }
+import ../mind/memory { Memories, Memory, always_kept, capacity, is_doubted_by }
 import ../mind/plan { Goal, Plan }
 import ../senses { Cord, Part, Pulls, Tug }
 
@@ -52,32 +52,26 @@ pub fn Puppet.tug(edit self, attempt: Attempt) -> Outcome {
   claim identical(result.tug.seen, Skeleton(result.pose, old @size()).sight())
   claim @memories.all.size > 0 and identical(@memories.all[@memories.all.size - 1].tug, result.tug)
 
-  // It never rewrites an earlier tug, and forgets one only to make room.
-  spec forgotten = if old @memories.all.size == capacity { 1 } else { 0 }
-  claim @memories.all.size == old @memories.all.size - forgotten + 1
-  claim every i in 0..@memories.all.size - 1 {
-    identical(@memories.all[i].tug, old @memories.all[i + forgotten].tug)
+  // It never rewrites or reorders earlier tugs. It forgets one only to make room, and never one of
+  // its latest. If it has room, the `gap` is past the end, so that none is left out.
+  spec earlier = old @memories.all
+  spec is_full = earlier.size == capacity
+  claim @memories.all.size == min(earlier.size + 1, capacity)
+  claim any gap in 0..=earlier.size {
+    is_allowed = if is_full { gap < capacity - always_kept } else { gap == earlier.size }
+    is_allowed and every i in 0..@memories.all.size - 1 {
+      was_at = if i < gap { i } else { i + 1 }
+      is_carried_over(earlier[was_at], @memories.all[i], was_at, attempt, result.surprise)
+    }
   }
 
-  // Its doubts come only from what it expected, saw and felt, and never from the strings. They
-  // fall on the part that it aimed, in the plan's oldest memory and those before it.
+  // Its doubts come only from what it expected, saw and felt, and never from the strings.
   claim result.surprise
     == if attempt.reach is some(reach) {
       experiment.surprise(reach.plan, reach.goal.part, result.tug, old @hunches())
     } else {
       0
     }
-
-  claim every i in 0..@memories.all.size - 1 {
-    (before, after) = (old @memories.all[i + forgotten], @memories.all[i])
-    if attempt.reach is some(reach)
-        and reach.plan.sources.min() is some(oldest)
-        and i + forgotten <= oldest {
-      is_doubted_by(before, after, reach.goal.part, result.surprise)
-    } else {
-      after.doubts == before.doubts
-    }
-  }
 
   claim every doubt in @memories.all[@memories.all.size - 1].doubts { doubt == 0 }
   claim identical(@rig, old @rig) and @age == old @age and @tug_count == old @tug_count + 1
@@ -102,6 +96,42 @@ pub fn Puppet.tug(edit self, attempt: Attempt) -> Outcome {
   @memories.remember(tug)
   @tug_count += 1
   Outcome { tug, pose, surprise }
+}
+
+// A memory keeps its tug. A surprise adds to its doubt about the part that was aimed, if it's the
+// plan's oldest memory or came before that.
+spec fn is_carried_over(
+  before: Memory,
+  after: Memory,
+  index: Int,
+  attempt: Attempt,
+  surprise: Int,
+) -> Bool {
+  identical(after.tug, before.tug)
+    and if attempt.reach is some(reach)
+        and reach.plan.sources.min() is some(oldest)
+        and index <= oldest {
+          is_doubted_by(before, after, reach.goal.part, surprise)
+        } else {
+          after.doubts == before.doubts
+        }
+}
+
+// Two puppets with the same memories, whose tugs look and feel the same, forget and doubt the very
+// same things, whatever their strings, help or age. Nothing calls this, and it's proved.
+pub fn remembers_blind_to_the_rig(
+  edit one: Puppet,
+  edit other: Puppet,
+  attempt: Attempt,
+) -> ProofOnly<Bool> {
+  claim result
+
+  spec is_same_past = identical(one.memories, other.memories)
+  first = one.tug(attempt)
+  second = other.tug(attempt)
+  proof_only(
+    if is_same_past and identical(first.tug, second.tug) { identical(one.memories, other.memories) }
+  )
 }
 
 pub fn Puppet.toggle_tie(edit self, cord: Cord) { @rig.toggle_tie(cord) }

@@ -2,15 +2,12 @@
 import random { Rng }
 import ../point { Point, at }
 import ../senses { Part }
-import ./memory { Memory }
+import ./memory { Memory, hopeless }
 
 // "Lately" means in this many tugs.
 pub const lately = 10
 
 pub const patch_radius = 30.0
-
-// A part that has only ever come this near a place has no skill there at all.
-const hopeless = 120.0
 
 // The places around it where it can practice. `x` and `y` are a grown-up's.
 pub table Patch | label: Str        | part: Part  | x: F64 | y: F64 {

@@ -51,7 +51,7 @@ pub fn paint_plan(pen: Pen, puppet: Puppet, turn: Turn) {
       pen.set_line_dash(List<F64>())
     }
   } else {
-    // Landing can push the oldest memory out, after which these positions would be off by one.
+    // Landing can push a memory out, after which these positions might be off by one.
     for source in plan.sources {
       place = puppet.memories.all[source].tug.place(goal.part)
       line(pen, place, plan.expected, 1.0, "#ffffffaa")
