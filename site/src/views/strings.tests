@@ -2,7 +2,8 @@ import test_tabs { BrowserTab, becomes_true, css, open_blank_tab, wait }
 import ../body/rig { no_sway }
 import ../body/skeleton { Skeleton, at_rest }
 import ../helpers {
-  color_on_stage, expecting_only_its_arm, open_nursery, open_with, point_at_stage, text_of,
+  color_on_stage, expecting_only_its_arm, open_nursery, open_with, point_at_stage, saved_life,
+  text_of,
 }
 import ../life/life { Life }
 import ../life/puppet { Attempt }
@@ -54,6 +55,37 @@ test "moving a string swaps it with another, and the puppet goes on believing wh
   expect tab.value("Where the violet string is tied") == "heel"
   expect tab.value("Where the red string is tied") == "elbow"
   expect text_of(tab, ".hunch.wrong") == "back foot (wrong) | hand (wrong)"
+}
+
+const red_list = "Where the red string is tied"
+
+// What the eight lists say, from red to pink.
+fn shown_hooks(tab: BrowserTab) -> Text {
+  Cord.all.map(cord => tab.value("Where the {cord.name} string is tied")).join(" ")
+}
+
+const at_birth = "heel back_knee spine brow front_knee toe elbow wrist"
+
+fn press_all(tab: BrowserTab, keys: Str) {
+  for key in keys.split(' ') { tab.press(key) }
+}
+
+test "going down three hooks by keyboard swaps just two strings, and changes no memory" {
+  life = knowing_its_strings()
+  tab = open_with(life)
+  tab.focus(red_list)
+  press_all(tab, "down down down enter")
+  swapped = "brow back_knee spine heel front_knee toe elbow wrist"
+  expect shown_hooks(tab) == swapped and saved_life(tab).puppet.memories == life.puppet.memories
+  tab.reload()
+  expect shown_hooks(tab) == swapped
+}
+
+test "going down three hooks and back, and leaving the list, moves nothing" {
+  tab = open_with(Life {})
+  tab.focus(red_list)
+  press_all(tab, "down down down up up up tab")
+  expect shown_hooks(tab) == at_birth and saved_life(tab) == Life {}
 }
 
 test "it isn't called wrong for thinking that the spine's string moves its hand" {
