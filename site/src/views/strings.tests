@@ -88,6 +88,47 @@ test "going down three hooks and back, and leaving the list, moves nothing" {
   expect shown_hooks(tab) == at_birth and saved_life(tab) == Life {}
 }
 
+type Opening = left_closed | opened_by_key | opened_by_mouse
+type Ending = enter | escape | tab | click_away
+type BrowsingKey = down | up | left | right | home | end | b | e | s | t
+type BrowsingKeys = List<BrowsingKey> where it.size <= 6
+
+test "no key moves a string but Enter, which makes just the one swap that a mouse would" (
+  cord: Cord,
+  opening: Opening,
+  keys: BrowsingKeys,
+  ending: Ending,
+) {
+  set_time_limit(120s)
+  (tab, list) = (open_with(Life {}), "Where the {cord.name} string is tied")
+  match opening {
+    :left_closed => tab.focus(list)
+    :opened_by_key => tab.press_in(list, "space")
+    :opened_by_mouse => tab.click(list)
+  }
+
+  for key in keys {
+    tab.press(key.name)
+    expect saved_life(tab) == Life {}
+  }
+
+  if ending == :click_away { tab.click("Pause") } else { tab.press(ending.name) }
+  var expected = Life {}
+  if ending == :enter and Hook.from_name(tab.value(list)) is some(hook) {
+    expected.puppet.rehook(cord, hook)
+  }
+
+  expect saved_life(tab) == expected
+  expect shown_hooks(tab) == Cord.all.map(each => expected.puppet.rig.hook(each).name).join(" ")
+}
+
+test "Escape drops a choice, even in a list that's open" {
+  tab = open_with(Life {})
+  if each(true, false) { tab.click(red_list) } else { tab.press_in(red_list, "space") }
+  press_all(tab, "down down escape")
+  expect shown_hooks(tab) == at_birth and saved_life(tab) == Life {}
+}
+
 test "it isn't called wrong for thinking that the spine's string moves its hand" {
   tab = open_with(knowing_its_strings())
   tab.type("Where the violet string is tied", "Spine")
