@@ -19,8 +19,6 @@ The spec leaves these open.
   the stage with no word. The page could say so, and wait before it saves.
 - **Should a save that was edited by hand be checked further?** One that's well formed is believed, and
   a tug count of 2^56 stops the stage. Play can't make such a save.
-- **Should moving a string need confirming?** Each arrow key on a closed list of hooks is a swap, so
-  passing three hooks moves four strings. Opening the list first makes just one swap, as a mouse does.
 
 ## How to play
 
@@ -31,6 +29,9 @@ The spec leaves these open.
 - **Or leave Pip alone,** and watch the Practice tab to see why it goes where it does.
 - **Have a birthday,** once it has done enough gestures at its age. Some strings snap, the new ones
   go on crossed, and its wave becomes a kick. Teach it again, or move the strings back yourself.
+- **Move a string** by picking a hook from its list, which swaps it with the string that's there. By
+  keyboard, go to the hook with the arrows or by typing, and press Enter. Escape, or leaving the list,
+  drops the choice.
 - **Look through the album,** which keeps the first of each gesture. An encore repeats that photo's
   very tugs on today's strings.
 - **Put on a show,** when it's grown and can do all five gestures.
@@ -109,6 +110,7 @@ choice of where to practice, though it takes short breaks from one.
 - *Proved:* Each string is on one hook, and no two share a hook, however they're moved or replaced.
   Nothing else moves one. A move disturbs only the string that it displaces, and replacing disturbs only
   those that snapped. Apart from swaying, a hook is lifted by its own string and no other.
+- *Only tested:* That the keyboard moves a string only at Enter, and then just as the mouse would.
 - *Checked at run time:* A saved puppet is checked for a shared hook as it's read.
 
 **Restringing never secretly updates its memories.**
@@ -162,4 +164,5 @@ Everything is in site/src.
 
 The page uses Stet's look, tabs, dialog, toasts and icons. It leaves out extra/data_table, since the
 strings and the places to practice are short lists in a fixed order, with nothing to sort or filter.
-It also leaves out widgets/shortcuts, since its only keys are the arrows on the stage.
+It also leaves out widgets/shortcuts, since its keys all belong to the stage or to a list, and the
+Select of widgets/menus, since a plain `<select>` steps while it's closed and gets a phone's own picker.

@@ -125,10 +125,23 @@ aside h2 { font-size: 1.1rem; color: var(--cream) }
 .string.headings { color: var(--muted-foreground); font-size: 0.75rem }
 .string.headings :last-child { grid-column: span 2 }
 .string select { min-height: 0; height: 1.9rem; padding-block: 0; font-size: 0.85rem }
+.string select.unconfirmed { border-style: dashed; border-color: var(--gold); color: var(--gold) }
+.strings + .hint { margin: 0.3rem 0 0 }
+.strings:has(.unconfirmed) + .hint { color: var(--gold) }
 .string .name, .hunch { display: flex; align-items: center; gap: 0.35rem }
 .swatch { flex: none; width: 0.75rem; height: 0.75rem; border-radius: 50% }
 .snapped .name { text-decoration: line-through }
 .hunch.wrong { color: #ff8d7e }
+
+/* Chromium's own popup takes Escape, or a click outside, as a pick. A list that's drawn in the page
+   doesn't. A phone keeps its own picker. */
+
+@media not (pointer: coarse) {
+  .string select { appearance: base-select; align-items: center; white-space: nowrap }
+  .string select::picker-icon { display: none }
+  .string select::picker(select) { appearance: base-select; padding: 0.25rem; border: 1px solid var(--edge); border-radius: 6px }
+  .string option { border-radius: 4px; outline-offset: -2px }
+}
 
 /* The notebook, and its page on practice */
 

@@ -1,6 +1,6 @@
 // The caretaker's controls for the limbs and the strings.
 import icons { Icon }
-import ../body/skeleton { Hook }
+import ../body/skeleton { Hook, hook_count }
 import ../senses { Cord, Part }
 import ../state
 
@@ -32,6 +32,9 @@ pub view Strings() {
   <ul class="strings">
     for cord in Cord.all { <StringRow cord={cord}/> }
   </ul>
+  <p id="hook-keys" class="hint">
+    "By keyboard, choose a hook and press Enter to move the string, or Escape to cancel."
+  </p>
 }
 
 view StringRow(cord: Cord) {
@@ -44,13 +47,7 @@ view StringRow(cord: Cord) {
     <span class="name">
       <span class="swatch" style.background-color={cord.color}></span>{cord.label}
     </span>
-    <select
-      aria-label="Where the {cord.name} string is tied"
-      value={@hook}
-      on.change={state.rehook(cord, value)}
-    >
-      for choice in Hook.all { <option value={choice.name}>{choice.label}</option> }
-    </select>
+    <HookList cord={cord}/>
     <span class="hunch" class.wrong={@is_wrong} class.muted={@hunch is none}>
       if @hunch is some(part) { {part.label} } else { "no idea" }
       if @is_wrong {
@@ -66,4 +63,62 @@ view StringRow(cord: Cord) {
       "Tie off"
     </button>
   </li>
+}
+
+// How many hooks a key goes along a list that's closed.
+table stride(key: Str) -> Int? {
+  "ArrowDown" or "ArrowRight" => 1
+  "ArrowUp" or "ArrowLeft"    => -1
+  "End" or "PageDown"         => hook_count
+  "Home" or "PageUp"          => -hook_count
+  else                        => none
+}
+
+// Every move is a swap, so the hooks that the keyboard passes on its way mustn't count as moves.
+// While the list is closed, keys only change `shown`, until Enter confirms that.
+view HookList(cord: Cord) {
+  var choice: Hook? = none
+  var is_typing = false
+  live shown = @choice else state.rig.hook(cord)
+  live is_unconfirmed = @shown != state.rig.hook(cord)
+
+  fn drop_choice() {
+    @choice = none
+    @is_typing = false
+  }
+
+  fn move_to(hook: Hook) {
+    drop_choice()
+    state.rehook(cord, hook)
+  }
+
+  fn press(event: KeyEvent) {
+    // An open list's keys go to its options, and change nothing until one is picked.
+    if not event.target_is_self { return }
+    if stride(event.key) is some(hooks) and not event.alt {
+      event.prevent_default()
+      @choice = Hook.all[(Int(@shown) + hooks).clamp(0, hook_count - 1)]
+    } else if event.key == "Enter" and @is_unconfirmed {
+      event.prevent_default()
+      move_to(@shown)
+    } else if event.key == "Escape" {
+      drop_choice()
+    } else {
+      @is_typing = true
+    }
+  }
+
+  <select
+    aria-label="Where the {cord.name} string is tied"
+    aria-describedby="hook-keys"
+    class.unconfirmed={@is_unconfirmed}
+    value={@shown}
+    on.keydown={press(event)}
+    on.keyup={@is_typing = false}
+    on.pointerdown={drop_choice()}
+    on.blur={drop_choice()}
+    on.change={if @is_typing { @choice = value } else { move_to(value) }}
+  >
+    for hook in Hook.all { <option value={hook.name}>{hook.label}</option> }
+  </select>
 }

@@ -129,6 +129,47 @@ test "Escape drops a choice, even in a list that's open" {
   expect shown_hooks(tab) == at_birth and saved_life(tab) == Life {}
 }
 
+test "a hook that's been typed shows as a choice, and the page says how to confirm or drop it" {
+  tab = open_with(Life {})
+  tab.focus(red_list)
+  press_all(tab, "b r")
+  expect tab.value(red_list) == "brow" and tab.count(css("select.unconfirmed")) == 1
+  expect text_of(tab, "#hook-keys").contains("press Enter to move the string, or Escape to cancel")
+  (key, hook) = each(("enter", Hook.brow), ("escape", Hook.heel), ("tab", Hook.heel))
+  tab.press(key)
+  expect tab.value(red_list) == hook.name and saved_life(tab).puppet.rig.hook(:red) == hook
+  expect tab.count(css("select.unconfirmed")) == 0
+}
+
+test "in a list that's open, one Enter picks a hook" {
+  tab = open_with(Life {})
+  tab.press_in(red_list, each("space", "enter", "alt+down"))
+  press_all(tab, "down down down enter")
+  expect saved_life(tab).puppet.rig.hook(:red) == :brow
+}
+
+test "a name with a space in it can be typed" {
+  tab = open_with(Life {})
+  tab.focus(red_list)
+  press_all(tab, "f r o n t space k enter")
+  expect shown_hooks(tab) == "front_knee back_knee spine brow heel toe elbow wrist"
+  expect saved_life(tab).puppet.rig.hook(:red) == :front_knee
+}
+
+test "a click or a tap on a hook moves the string at once, whatever the keyboard had chosen" {
+  tab = open_with(Life {})
+  tab.focus(red_list)
+  press_all(tab, each("down", "down down down", "b"))
+  brow = css(".string:first-child option", text: "Brow")
+  is_touch = each(false, true)
+  for target in [red_list, brow] {
+    if is_touch { tab.tap(target) } else { tab.click(target) }
+  }
+
+  expect shown_hooks(tab) == "brow back_knee spine heel front_knee toe elbow wrist"
+  expect saved_life(tab).puppet.rig.hook(:red) == :brow
+}
+
 test "it isn't called wrong for thinking that the spine's string moves its hand" {
   tab = open_with(knowing_its_strings())
   tab.type("Where the violet string is tied", "Spine")
