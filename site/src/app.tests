@@ -1,7 +1,7 @@
 import json
 import random
 import test_tabs { becomes_true, css, open_blank_tab, open_tab, role, wait }
-import ./helpers { open_nursery, open_with, saved_life, text_of }
+import ./helpers { open_nursery, open_on_text, open_with, saved_life, says_save_is_unread, text_of }
 import ./life/helpers as lessons { taught }
 import ./life/life { Life }
 import ./life/nursery { Nursery }
@@ -154,14 +154,35 @@ test "two tabs that play at once end up with one puppet" {
   expect text_of(first, ".vitals") == text_of(second, ".vitals")
 }
 
-test "a damaged save is set aside, and a newborn takes the stage" {
-  tab = open_blank_tab()
-  tab.store(:local, "marionette", "\{\"puppet\": 7}")
-  tab.set_frame_rate(4)
-  tab.visit("/")
+test "a damaged save is announced and left alone, until a new puppet is accepted" {
+  damaged = `{"puppet": 7}`
+  tab = open_on_text(damaged)
+  for _ in 0..2 {
+    wait(10s)
+    expect says_save_is_unread(tab) and not tab.screen().contains("newly carved")
+    expect text_of(tab, ".vitals") == "Pip · Newborn · 0 tugs"
+    expect tab.stored(:local, "marionette") == damaged
+    tab.reload()
+  }
+
+  tab.click("Carve a new puppet")
+  wait(2s)
+  expect text_of(tab, ".vitals") == "Pip · Newborn · 1 tug" and not says_save_is_unread(tab)
+  expect saved_life(tab).puppet.tug_count == 1
+  expect tab.stored(:local, "marionette.unread") == damaged
+  tab.reload()
+  expect text_of(tab, ".vitals") == "Pip · Newborn · 1 tug" and not says_save_is_unread(tab)
+}
+
+test "a save with two strings on one hook can't be read" {
+  expect says_save_is_unread(open_on_text(json.encode(Life {}).replace(`"brow"`, `"heel"`)))
+}
+
+test "a first visit has no word of a save, and its newborn begins at once" {
+  tab = open_nursery()
+  expect not says_save_is_unread(tab)
   wait(2s)
   expect text_of(tab, ".vitals") == "Pip · Newborn · 1 tug"
-  expect tab.stored(:local, "marionette.unread") == "\{\"puppet\": 7}"
 }
 
 test "it fits a phone, with photos in the album" {

@@ -14,12 +14,17 @@ pub fn open_nursery() -> BrowserTab {
   tab
 }
 
-// Opens the page on a puppet that was saved earlier, and pauses it.
-pub fn open_with(life: Life) -> BrowserTab {
+pub fn open_on_text(saved: Str) -> BrowserTab {
   tab = open_blank_tab()
-  tab.store(:local, "marionette", json.encode(life))
+  tab.store(:local, "marionette", saved)
   tab.set_frame_rate(4)
   tab.visit("/")
+  tab
+}
+
+// Opens the page on a puppet that was saved earlier, and pauses it.
+pub fn open_with(life: Life) -> BrowserTab {
+  tab = open_on_text(json.encode(life))
   tab.click("Pause")
   tab
 }
@@ -36,6 +41,10 @@ pub fn expecting_only_its_arm() -> Life {
 
 pub fn saved_life(tab: BrowserTab) -> Life {
   json.try_decode<Life>(tab.stored(:local, "marionette") else "") else panic("nothing is saved")
+}
+
+pub fn says_save_is_unread(tab: BrowserTab) -> Bool {
+  tab.screen().contains("couldn't read the saved puppet")
 }
 
 pub fn text_of(tab: BrowserTab, selector: Str) -> Text { tab.texts(css(selector)).join(" | ") }
