@@ -1,6 +1,6 @@
 import json
 import test_tabs { css, wait }
-import ./helpers { open_with, saved_life, text_of }
+import ./helpers { open_on_text, open_with, saved_life, says_save_is_unread, text_of }
 import ./life/helpers as lessons { taught }
 
 with test_tabs
@@ -63,4 +63,29 @@ test "a save that's damaged while it's open doesn't cost the puppet on the stage
   tab.click("Tie off the red string")
   expect saved_life(tab).album.has(:bow) and saved_life(tab).puppet.rig.is_tied(:red)
   expect tab.stored(:local, "marionette.unread") == "damaged"
+}
+
+test "however a save is damaged, no other control, key or wait replaces it" {
+  set_time_limit(120s)
+  good = json.encode(taught([:bow, :kick]))
+  damaged = each(
+    "",
+    "null",
+    "not a puppet",
+    good[..good.size / 2],
+    good.replace(`"newborn"`, `"elder"`),
+    good.replace(`"gesture":"kick"`, `"gesture":"bow"`),
+  )
+
+  tab = open_on_text(damaged)
+
+  // Tab goes round every control that's offered, and Space works each one.
+  for _ in 0..12 {
+    tab.press("tab")
+    if not tab.is_focused("Carve a new puppet") { tab.press("space") }
+    tab.press("escape")
+    wait(1s)
+    expect tab.stored(:local, "marionette") == damaged
+    expect says_save_is_unread(tab) and text_of(tab, ".vitals") == "Pip · Newborn · 0 tugs"
+  }
 }
