@@ -9,17 +9,6 @@ The page is written in Stet, whose pages are experimental. It has been tried onl
     stet test           # the page's tests need Chromium
     stet prove
 
-## Questions for the owner
-
-The spec leaves these open.
-
-- **Should a lesson outlast a reload?** Pip, its strings, its help and its album do. The toy, where it
-  hangs, and a row or a show that's under way don't, though they could be saved too.
-- **Should a damaged save be announced?** It's copied to the key `marionette.unread`, and a newborn takes
-  the stage with no word. The page could say so, and wait before it saves.
-- **Should a save that was edited by hand be checked further?** One that's well formed is believed, and
-  a tug count of 2^56 stops the stage. Play can't make such a save.
-
 ## How to play
 
 - **Dangle a toy** from the shelf, to teach a reach, a wave, a bow, a kick or a jig. Drag it about,
@@ -38,6 +27,17 @@ The spec leaves these open.
 
 Pip is saved in the browser after every tug. If it's playing in another tab, this one pauses. A tab
 that has slept through another's saves catches up at its next tug or change, and drops that one.
+
+If the save can't be read when the page opens, the page says so in place of the stage, and waits. Once
+you accept a new puppet, its first save copies the damaged text to the key `marionette.unread`, and
+replaces it. If another tab saves a puppet meanwhile, this one takes that up. A tab that's already
+playing when its save is damaged keeps its puppet, and makes the same copy at its next save.
+
+## Limits
+
+- A toy, a row of touches and a show end at a reload. Pip, its strings, its help and its album last.
+- A save that's well formed is believed, even if it was edited by hand. A tug count of 2^56 stops the
+  stage, though play can't make such a save.
 
 ## How Pip learns
 
@@ -135,11 +135,16 @@ choice of where to practice, though it takes short breaks from one.
   judged by what each of its tugs did on the strings that it was made on.
 - *Checked at run time:* A saved album is checked for two photos of one gesture as it's read.
 
+**A save that couldn't be read on opening is never replaced without the caretaker's say.**
+- *Proved:* While the page is waiting for that, it writes no save, and no tug begins or lands.
+- *Only tested:* That it waits just when the save can't be read, says so, and stops waiting only when you
+  accept a new puppet or another tab replaces the save.
+
 ### Where the proofs stop
 
 - They're about one puppet's life. "Carve a new puppet" replaces the puppet and its album, and so does
   a save from another tab.
-- Saving is only tested. Every page test checks, after each event and frame, that the puppet on the stage
+- The rest of saving is only tested. Every page test checks, after each event and frame, that the puppet on the stage
   has been handed over to be saved. Others check that a tab that's behind saves over nothing. Browsers
   have no lock on their storage, so if two tabs save within a few milliseconds, one change can be lost.
 - Most are about `Nursery`'s methods, and what those call. The claims in app.stet and on `advance_turn`

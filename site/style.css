@@ -234,6 +234,21 @@ aside h2 { font-size: 1.1rem; color: var(--cream) }
 
 .page > footer p { max-width: 48rem; color: var(--muted-foreground); font-size: 0.85rem }
 
+/* This stands in for the stage and its controls, if the saved puppet can't be read. */
+
+main.unread {
+  display: block;
+  max-width: 34rem;
+  margin: 12vh auto 0;
+  padding: 1.5rem;
+  border: 1px solid #7a5a2c;
+  border-radius: 10px;
+  background: linear-gradient(#3a2420, var(--panel));
+}
+
+.unread h2 { margin: 0; color: var(--gold) }
+.unread p { margin: 0.75rem 0 1.25rem; color: var(--cream) }
+
 /* The stage stays short enough to see all at once, and goes above the controls on a small screen. */
 
 @media (min-width: 60.01rem) {

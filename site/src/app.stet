@@ -23,8 +23,8 @@ claim never uses state.pass_time except [stage.animate]
 
 // The only new puppets that can take the stage are the saved one and a newborn, and there's just
 // one way to save.
-claim never uses Nursery.new except [state.restore, state.start_over]
-claim never uses Storage.set except [state.save]
+claim never uses Nursery.new except [state.restore, state.carve]
+claim never uses Storage.set except [state.write_save]
 
 view Page() {
   live puppet = state.nursery.life.puppet
@@ -63,28 +63,45 @@ view Page() {
         }
       </div>
     </header>
-    <main>
-      <section class="playhouse" aria-label="Stage">
-        <Stage/>
-        <p class="thought">{words.thought(state.nursery)}</p>
-      </section>
-      <aside>
-        <Guide/>
-        <Shelf/>
-        <Steadying/>
-        <Notebook/>
-      </aside>
-      <AlbumPages/>
-    </main>
-    <footer>
-      <p>
-        "Each dot on the stage is somewhere that Pip has seen its hand, nose or foot, and turns gray "
-        "once Pip doubts it. The cross is where Pip expects its blend of tugs to take it. "
-        "Click a limb to steady it, or a reel to tie off its string."
-      </p>
-      <button class="small ghost" on.click={state.start_over()}>"Carve a new puppet"</button>
-    </footer>
+    if state.is_save_unread { <UnreadSave/> } else { <Playroom/> }
     <dialog.ConfirmDialog/>
     <toasts.ToastList/>
   </div>
+}
+
+view Playroom() {
+  <main>
+    <section class="playhouse" aria-label="Stage">
+      <Stage/>
+      <p class="thought">{words.thought(state.nursery)}</p>
+    </section>
+    <aside>
+      <Guide/>
+      <Shelf/>
+      <Steadying/>
+      <Notebook/>
+    </aside>
+    <AlbumPages/>
+  </main>
+  <footer>
+    <p>
+      "Each dot on the stage is somewhere that Pip has seen its hand, nose or foot, and turns gray "
+      "once Pip doubts it. The cross is where Pip expects its blend of tugs to take it. "
+      "Click a limb to steady it, or a reel to tie off its string."
+    </p>
+    <button class="small ghost" on.click={state.start_over()}>"Carve a new puppet"</button>
+  </footer>
+}
+
+view UnreadSave() {
+  <main class="unread">
+    <div role="alert">
+      <h2>"This page couldn't read the saved puppet"</h2>
+      <p>
+        "The save may be damaged, and it has been left as it is. A new puppet would take its place, "
+        "with no memories and an empty album."
+      </p>
+    </div>
+    <button class="primary" on.click={state.replace_unread_save()}>"Carve a new puppet"</button>
+  </main>
 }

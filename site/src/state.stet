@@ -28,6 +28,10 @@ pub table Pace | label: Str   | speed: F64 {
 
 live saved = storage.slot("marionette", Life {}, on.outside_change: follow_other_tab())
 
+// The page opened on a save that it couldn't read, and is waiting for leave to replace it. A save
+// that's damaged later doesn't count, since the puppet on the stage is a good copy.
+pub var is_save_unread = @saved.is_unreadable
+
 pub var nursery = restore()
 pub var motion = Motion(@nursery.life.puppet.size())
 pub var pace = Pace.gentle
@@ -77,9 +81,14 @@ fn tend(change: pure fn(edit Nursery)) -> ignorable Bool {
 
 fn restore() -> Nursery { Nursery(@saved.value) }
 
+// Says whether the puppet on the stage stands.
+fn save() -> ignorable Bool { not @is_save_unread and write_save() }
+
 // A tab that's asleep doesn't hear of another's saves. If this finds one, it leaves that alone and
 // returns false, and the slot calls `follow_other_tab`.
-fn save() -> ignorable Bool {
+fn write_save() -> Bool {
+  proved require not @is_save_unread
+
   (known, life) = (@saved.value, @nursery.life)
   @saved.change(stored => {
     is_up_to_date = stored == known
@@ -91,6 +100,7 @@ fn save() -> ignorable Bool {
 // Two tabs that both played would keep saving over each other, so this one gives way.
 fn follow_other_tab() {
   @nursery = restore()
+  if not @saved.is_unreadable { @is_save_unread = false }
   if @pace != :paused {
     toasts.show("Pip is playing in another tab, so it's paused here.")
   }
@@ -108,8 +118,18 @@ pub action start_over() {
     accept: "Start over",
     is_destructive: true,
   ) {
-    if tend((edit it) => it = Nursery(Life {})) { @pace = :gentle }
+    carve()
   }
+}
+
+// As on a first visit, there's nothing to write until the newborn has tugged or been tended.
+pub fn replace_unread_save() {
+  @is_save_unread = false
+  carve()
+}
+
+fn carve() {
+  if tend((edit it) => it = Nursery(Life {})) { @pace = :gentle }
 }
 
 pub fn grow() {
@@ -160,13 +180,13 @@ pub fn pass_time(seconds: F64) {
 
 // Says whether a tug has landed.
 fn advance_turn(time: F64) -> Bool {
-  claim if old @pace == :paused {
+  claim if old @pace == :paused or old @is_save_unread {
     Nursery.begin_turn never called and Nursery.land_turn never called
   }
 
   claim result == Nursery.land_turn called
 
-  if @pace == :paused or @linger > 0.0 { return false }
+  if @pace == :paused or @is_save_unread or @linger > 0.0 { return false }
   if @nursery.turn is none or @phase >= 1.0 {
     @nursery.begin_turn(edit @rng)
     @phase = 0.0

@@ -1,6 +1,6 @@
 import json
 import test_tabs { css, wait }
-import ./helpers { open_on_text, open_with, saved_life, says_save_is_unread, text_of }
+import ./helpers { open_nursery, open_on_text, open_with, saved_life, says_save_is_unread, text_of }
 import ./life/helpers as lessons { taught }
 
 with test_tabs
@@ -88,4 +88,39 @@ test "however a save is damaged, no other control, key or wait replaces it" {
     expect tab.stored(:local, "marionette") == damaged
     expect says_save_is_unread(tab) and text_of(tab, ".vitals") == "Pip · Newborn · 0 tugs"
   }
+}
+
+test "once a new puppet is accepted, later damage doesn't stop it" {
+  tab = open_on_text("damaged")
+  tab.click("Carve a new puppet")
+  wait(2s)
+  expect saved_life(tab).puppet.tug_count == 1
+  tab.store(:local, "marionette", "damaged again", is_heard: each(true, false))
+  wait(1s)
+  expect not says_save_is_unread(tab) and saved_life(tab).puppet.tug_count == 2
+}
+
+test "a tab that's waiting takes up a puppet that another has saved, and saves over nothing" {
+  tab = open_on_text("damaged")
+  (newer, is_heard) = (each(Life {}, taught([:bow])), each(true, false))
+  tab.store(:local, "marionette", json.encode(newer), is_heard: is_heard)
+  if not is_heard { tab.click("Carve a new puppet") }
+  expect not says_save_is_unread(tab) and saved_life(tab) == newer
+  expect text_of(tab, ".vitals") == "Pip · Newborn · {newer.puppet.tug_count} tugs"
+}
+
+test "a tab that's waiting goes on waiting if the save is damaged in another way" {
+  tab = open_on_text("damaged")
+  tab.store(:local, "marionette", "damaged again")
+  wait(2s)
+  expect says_save_is_unread(tab) and tab.stored(:local, "marionette") == "damaged again"
+}
+
+test "of two tabs that are waiting, one accepts, and both end up with that puppet" {
+  (first, second) = (open_on_text("damaged"), open_nursery())
+  expect says_save_is_unread(first) and says_save_is_unread(second)
+  first.click("Carve a new puppet")
+  wait(3s)
+  expect not says_save_is_unread(second) and second.attribute("Pause", "aria-pressed") == "true"
+  expect [first, second].all(tab => text_of(tab, ".vitals") == "Pip · Newborn · 2 tugs")
 }
