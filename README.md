@@ -38,6 +38,8 @@ playing when its save is damaged keeps its puppet, and makes the same copy at it
 - A toy, a row of touches and a show end at a reload. Pip, its strings, its help and its album last.
 - A save that's well formed is believed, even if it was edited by hand. A tug count of 2^56 stops the
   stage, though play can't make such a save.
+- On a phone, or in a browser that can't draw a `<select>`'s list in the page, an open list of hooks is
+  the browser's own. There it's up to the browser whether Escape counts as a pick.
 
 ## How Pip learns
 
@@ -110,7 +112,7 @@ choice of where to practice, though it takes short breaks from one.
 - *Proved:* Each string is on one hook, and no two share a hook, however they're moved or replaced.
   Nothing else moves one. A move disturbs only the string that it displaces, and replacing disturbs only
   those that snapped. Apart from swaying, a hook is lifted by its own string and no other.
-- *Only tested:* That the keyboard moves a string only at Enter, and then just as the mouse would.
+- *Only tested:* That arrows and typing move no string, and that Enter moves one just as the mouse would.
 - *Checked at run time:* A saved puppet is checked for a shared hook as it's read.
 
 **Restringing never secretly updates its memories.**
