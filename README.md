@@ -24,6 +24,8 @@ The page is written in Stet, whose pages are experimental. It has been tried onl
 - **Look through the album,** which keeps the first of each gesture. An encore repeats that photo's
   very tugs on today's strings.
 - **Put on a show,** when it's grown and can do all five gestures.
+- **Invent a trick,** at any age, and pick it from the shelf to teach it.
+- **Put on a matinee** of the acts that you choose, from the notebook's Matinee tab.
 
 Pip is saved in the browser after every tug. If it's playing in another tab, this one pauses. A tab
 that has slept through another's saves catches up at its next tug or change, and drops that one.
@@ -33,9 +35,42 @@ you accept a new puppet, its first save copies the damaged text to the key `mari
 replaces it. If another tab saves a puppet meanwhile, this one takes that up. A tab that's already
 playing when its save is damaged keeps its puppet, and makes the same copy at its next save.
 
+## Tricks
+
+A trick is a name and two to six beats. A beat is a part, and a numbered mark for that part to touch.
+Marks grow with Pip.
+
+- **Inventing.** Choose a beat, and the stage shades all that its part could touch. Press on the stage
+  or drag to place its mark, or use the arrow keys, with Shift for small steps. Pip carries on meanwhile,
+  but the stage's toy, limbs and reels can't be pressed until you keep the trick or cancel.
+- **Keeping is refused,** with the reason and the draft intact, if the name, less its outer spaces, isn't
+  1 to 20 characters, or is a gesture's or a shelved trick's, ignoring case. An emoji or an accented
+  letter is one character. It's also refused with fewer than two beats, with a mark that its part could
+  never touch even with no help and no snapped string, or with six tricks on the shelf.
+- **Teaching.** Picking a trick hangs its marks in place of any toy, and they can't be moved. Pip earns
+  the tick by touching them all in order, from the first, on purpose, in one row. A row starts from rest,
+  and each later beat goes straight on from the last. After a miss or a fluke, Pip works on that mark
+  until it touches it on purpose, and then goes back to the first. A birthday clears the tick. Tricks
+  never count toward a birthday or opening night, and add no places to practice.
+- **The album** keeps a trick's first success, after the five gestures, with an encore.
+- **Retiring** a trick, once you confirm, takes it off the shelf and the bill. That ends its lesson, and
+  a matinee that began with it on the bill. Its photo and encore stay. A later trick is a different
+  one, even with the same name and marks.
+
+## Matinees
+
+The bill has up to eight acts. An act is a gesture or a shelved trick that has a photo, ticked or not,
+and may be repeated. A matinee can go on at any age, if the bill has an act and no string is snapped.
+
+It goes as a show does, and performs the bill as that was when it began. Each act is named on the stage,
+and has its own verdict. A fluffed act loses its tick, and a matinee never earns a tick, a photo or the
+ovation. Picking a toy or a trick, an encore, or another performance cuts it short. The verdicts stay
+under the stage until the next matinee or show.
+
 ## Limits
 
-- A toy, a row of touches and a show end at a reload. Pip, its strings, its help and its album last.
+- A toy, a row of touches, a draft, a show, and a matinee and its verdicts end at a reload. Pip, its
+  strings, its help, its album, its tricks, their ticks and the bill last until you carve a new puppet.
 - A save that's well formed is believed, even if it was edited by hand. A tug count of 2^56 stops the
   stage, though play can't make such a save.
 - On a phone, or in a browser that can't draw a `<select>`'s list in the page, an open list of hooks is
