@@ -1,8 +1,10 @@
 import random { Rng }
 import ../senses { Part }
+import ./draft { Draft }
 import ./gesture { Gesture, usual_place }
 import ./life { Life }
 import ./nursery { Nursery, Result }
+import ./trick { Beat, Trick }
 
 pub fn take_turn(edit nursery: Nursery, edit rng: Rng) -> Result {
   nursery.begin_turn(edit rng)
@@ -53,4 +55,21 @@ pub fn raise(edit nursery: Nursery, edit rng: Rng, steadied: Bool = false) {
     nursery.grow()
     nursery.replace_snapped()
   }
+}
+
+// The hand at the star, the back foot high, the front foot at the ball, and the nose at the flower.
+pub fn flourish(name: Str = "Flourish") -> Draft {
+  beats: List<Beat> = [
+    Beat { part: :hand, x: 174, y: -312 },
+    Beat { part: :back_foot, x: -148, y: -165 },
+    Beat { part: :front_foot, x: 150, y: -118 },
+    Beat { part: :nose, x: 182, y: -226 },
+  ]
+
+  Draft { name, beats }
+}
+
+pub fn shelve(edit nursery: Nursery, draft: Draft) -> ignorable Trick {
+  if nursery.invent(draft) is not none { panic("{draft.name} was refused") }
+  nursery.life.tricks[nursery.life.tricks.size - 1]
 }

@@ -1,8 +1,12 @@
 // All that lasts from one visit to the next.
 import json { Json }
 import ./album { Album, Photo }
+import ./draft { Draft, Refusal, most_tricks }
 import ./gesture { Gesture }
 import ./puppet { Puppet }
+import ./trick { Trick }
+
+pub type Tricks = List<Trick> where it.size <= most_tricks
 
 // `mastered` has the gestures that it has done since it last grew, and hasn't fluffed in a show.
 // `ovation` is the number of the tug that ended its first faultless show.
@@ -11,6 +15,7 @@ pub data Life {
   album: Album = Album(),
   mastered: List<Gesture> = [],
   ovation: Size? = none,
+  tricks: Tricks = [],
 }
 
 pub Life is Json
@@ -34,4 +39,17 @@ pub fn Life.can_perform(self) -> Bool { @is_ready() and @puppet.age == :trouper 
 pub fn Life.grow(edit self) {
   @puppet.grow()
   @mastered.clear()
+}
+
+// Puts a draft on the shelf, or says why it can't.
+pub fn Life.invent(edit self, draft: Draft) -> Refusal? {
+  if draft.refusal(@tricks) is some(refusal) { return refusal }
+  @tricks.push(Trick { id: @unused_id(), name: draft.trimmed_name(), beats: draft.beats })
+  none
+}
+
+fn Life.unused_id(self) -> Size {
+  var id: Size = 0
+  for trick in @tricks { id = max(id, trick.id + 1) }
+  id
 }

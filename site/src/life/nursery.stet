@@ -3,6 +3,7 @@ import random { Rng }
 import ../body/skeleton { Hook, Pose, at_rest }
 import ../point { Point }
 import ../senses { Cord, Part, Pulls, slack }
+import ./draft { Draft, Refusal }
 import ./gesture { Gesture, usual_place }
 import ./intent { Intent, free_play, has_tried_its_strings, is_honest, plan_from, stand_still }
 import ./lesson { Lesson, is_photo_of, is_success }
@@ -333,3 +334,5 @@ pub fn Nursery.grow(edit self) {
   @life.puppet.let_go()
   @life.grow()
 }
+
+pub fn Nursery.invent(edit self, draft: Draft) -> Refusal? { @life.invent(draft) }

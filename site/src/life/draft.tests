@@ -1,0 +1,66 @@
+import json
+import ./helpers { flourish, shelve, taught }
+import ./life { Life }
+import ./nursery { Nursery }
+
+fn with_flourish() -> Nursery {
+  var nursery = Nursery(taught([:bow]))
+  shelve(edit nursery, flourish())
+  nursery
+}
+
+test "a kept trick joins the shelf, and nothing else changes" {
+  life = taught([:bow])
+  var nursery = Nursery(life)
+  trick = shelve(edit nursery, flourish(name: "  Flourish "))
+  expect trick.name == "Flourish" and trick.beats == flourish().beats
+  expect nursery.life == Life { ..life, tricks: [trick] }
+  expect json.try_decode<Life>(json.encode(nursery.life)) == nursery.life
+}
+
+test "a draft that's refused has its reason, and changes nothing" {
+  beats = flourish().beats
+  nose_on_the_floor = Beat { part: :nose, x: 100, y: 0 }
+  (draft, reason) = each(
+    (flourish(name: "  flourish "), Refusal.name_taken),
+    (flourish(name: "WAVE"), Refusal.name_taken),
+    (flourish(name: "\u{a0}jig\u{3000}"), Refusal.name_taken),
+    (flourish(name: ""), Refusal.name_length),
+    (flourish(name: "   "), Refusal.name_length),
+    (flourish(name: "a".repeat(21)), Refusal.name_length),
+    (Draft { name: "Solo", beats: beats[..1] }, Refusal.beat_count),
+    (Draft { name: "Epic", beats: beats + beats[..3] }, Refusal.beat_count),
+    (Draft { name: "Sniff", beats: beats + [nose_on_the_floor] }, Refusal.out_of_reach(4)),
+  )
+
+  var nursery = with_flourish()
+  expect nursery.invent(draft) == reason and nursery.life == with_flourish().life
+}
+
+test "a name is measured in characters, and its case is ignored in any alphabet" {
+  var nursery = with_flourish()
+  letter = each("a", "é", "e\u{301}", "Ж", "👍🏽")
+  expect nursery.invent(flourish(name: letter.repeat(21))) == Refusal.name_length
+  expect shelve(edit nursery, flourish(name: " {letter.repeat(20)} ")).name == letter.repeat(20)
+  expect nursery.invent(flourish(name: unicode.upper(letter).repeat(20))) == Refusal.name_taken
+}
+
+test "the shelf takes six tricks of two to six beats, and no seventh" {
+  var nursery = with_flourish()
+  beats = flourish().beats + flourish().beats
+  for count in 2..=6 {
+    shelve(edit nursery, Draft { name: "{count}", beats: beats[..count] })
+  }
+
+  expect nursery.invent(flourish(name: "Seventh")) == Refusal.shelf_full
+  expect nursery.life.tricks.map(trick => trick.beats.size) == [4, 2, 3, 4, 5, 6]
+}
+
+test "help and snapped strings don't stop a trick from being kept" {
+  var nursery = Nursery(taught([:bow, :kick]))
+  nursery.grow()
+  nursery.toggle_steady(:hand)
+  nursery.toggle_tie(:yellow)
+  expect not nursery.life.puppet.rig.snapped_cords().is_empty()
+  expect nursery.invent(flourish()) is none
+}

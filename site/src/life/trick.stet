@@ -1,0 +1,55 @@
+// The tricks that the caretaker makes up.
+import json { Json }
+import ../body/skeleton { Hook, Pose, Skeleton, at_rest }
+import ../mind/plan { Goal }
+import ../point { Point, at }
+import ../senses { Part }
+import ./gesture { touch_radius }
+
+pub const fewest_beats = 2
+pub const most_beats = 6
+
+// A part, and the mark that it has to touch. `x` and `y` are a grown-up's.
+pub data Beat { part: Part, x: Int, y: Int }
+pub Beat is Json
+
+pub type Beats = List<Beat> where fewest_beats <= it.size <= most_beats
+
+// The `id` tells it from a retired trick that had the same name and marks.
+pub data Trick { key id: Size, name: Text, beats: Beats }
+pub Trick is Json
+
+pub fn Beat.place(self, size: F64) -> Point { at(F64(@x), F64(@y)) * size }
+pub fn Beat.goal(self, size: F64) -> Goal { Goal { part: @part, place: @place(size) } }
+
+// No hook moves a part faster than by this much for a full lift.
+const fastest_swing = 350.0
+
+// A mark that's this little beyond a part's reach gets the benefit of the doubt.
+const hair = 0.5
+
+// Whether any pose touches the mark, if only these hooks are lifted. A toy that's out of reach only
+// gets advice, so a grid of poses will do for that. A trick is refused, so this leaves none out.
+pub fn Beat.can_be_touched(self, hooks: [Hook]) -> Bool {
+  useful = hooks.filter(hook => hook.moves(@part))
+  var middle = at_rest
+  for hook in useful { middle[Int(hook)] = 0.5 }
+
+  // Each entry stands for all the poses whose useful hooks are within some leeway of its own.
+  var to_search: List<(Pose, F64)> = [(middle, 0.5)]
+  while to_search.pop() is some((pose, leeway)) {
+    gap = Skeleton(pose, 1.0).tip(@part).distance(@place(1.0)) - touch_radius
+    if gap <= hair { return true }
+    if gap > fastest_swing * leeway * F64(useful.size) { continue }
+    for corner in 0..1 << useful.size {
+      var nearby = pose
+      for i, hook in useful {
+        nearby[Int(hook)] += leeway * if (corner >> i) & 1 == 1 { 0.5 } else { -0.5 }
+      }
+
+      to_search.push((nearby, leeway / 2.0))
+    }
+  }
+
+  false
+}
