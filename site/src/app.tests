@@ -1,7 +1,10 @@
 import json
 import random
 import test_tabs { becomes_true, css, open_blank_tab, open_tab, role, wait }
-import ./helpers { open_nursery, open_on_text, open_with, saved_life, says_save_is_unread, text_of }
+import ./helpers {
+  open_nursery, open_on_text, open_with, saved_life, save_before_tricks, says_save_is_unread,
+  text_of,
+}
 import ./life/helpers as lessons { taught }
 import ./life/life { Life }
 import ./life/nursery { Nursery }
@@ -176,6 +179,25 @@ test "a damaged save is announced and left alone, until a new puppet is accepted
 
 test "a save with two strings on one hook can't be read" {
   expect says_save_is_unread(open_on_text(json.encode(Life {}).replace(`"brow"`, `"heel"`)))
+}
+
+test "a save from before there were tricks opens as it was, and outlasts being saved again" {
+  tab = open_on_text(save_before_tricks())
+  tab.click("Pause")
+  for _ in 0..2 {
+    expect text_of(tab, ".vitals") == "Pip · Toddler · 40 tugs"
+    expect text_of(tab, ".learned small") == "Bow" and text_of(tab, ".ticket").ends_with("tug 31")
+    expect text_of(tab, ".snapshot :is(h3, p)") == "First bow | Newborn, tug 17"
+    expect tab.value("Where the teal string is tied") == "elbow"
+    tab.click("Tie off the blue string")
+    tab.reload()
+    tab.click("Pause")
+  }
+
+  life = saved_life(tab)
+  expect life.puppet.memories.all.map(it => (it.tug.pulls[2], it.doubts[1])) == [(90, 34)]
+  expect life.album.photos.map(it => (it.toy_place.x, it.frames.size)) == [(138.0, 2)]
+  expect life.tricks.is_empty()
 }
 
 test "a first visit has no word of a save, and its newborn begins at once" {

@@ -64,3 +64,24 @@ pub fn color_on_stage(tab: BrowserTab, x: F64, y: F64) -> (Int, Int, Int) {
   TestColor { r, g, b, .. } = tab.color_at(css("#scene"), place.x, place.y)
   (r, g, b)
 }
+
+// A save from before there were tricks: a toddler that has made one tug, and has a photo of a bow.
+pub fn save_before_tricks() -> Text {
+  rig = `{"hooks":["heel","back_knee","spine","brow","elbow","toe","front_knee","wrist"],`
+    + `"snapped":[false,false,false,false,false,false,false,false],`
+    + `"tied":[true,false,false,false,false,false,false,false],"steadied":[false,false,false,false]}`
+  memory = `{"tug":{"pulls":[0,0,90,0,0,0,0,0],`
+    + `"seen":[{"x":48,"y":-105},{"x":138,"y":-172},{"x":13,"y":-9},{"x":-13,"y":-9}],`
+    + `"stuck":[false,false,false,false,false,false,false,false]},"doubts":[0,34,0,0]}`
+  frame = `{"part":"nose","pulls":[0,0,90,0,0,0,0,0],"pose":[0,0,0.9,0,0,0,0,0],"rig":?}`
+  photo = `{"gesture":"bow","age":"newborn","rig":?,"tug_number":17,"toy_place":{"x":138,"y":-172},`
+    + `"frames":[`
+    + "{frame},{frame}"
+    + `]}`
+  save = `{"puppet":{"age":"toddler","rig":?,"memories":{"all":[`
+    + memory
+    + `]},"tug_count":40},"album":{"photos":[`
+    + photo
+    + `]},"mastered":["bow"],"ovation":31}`
+  save.replace("?", rig)
+}

@@ -4,7 +4,7 @@ import storage
 import widgets/dialog
 import widgets/toasts
 import ./body/skeleton { Hook, at_rest }
-import ./life/gesture { Gesture }
+import ./life/act { Act }
 import ./life/life { Life }
 import ./life/nursery { Nursery, Result }
 import ./mind/curiosity { take_stock }
@@ -55,9 +55,9 @@ var linger = 0.0
 pub fn set_pace(chosen: Pace) { @pace = chosen }
 pub fn show_thoughts(is_on: Bool) { @shows_thoughts = is_on }
 
-// Choosing the toy that's already out puts it away.
-pub fn toggle_toy(gesture: Gesture) {
-  @nursery.dangle(if @nursery.lesson?.gesture == gesture { none } else { gesture })
+// Choosing the toy or the trick that's already out puts it away.
+pub fn toggle_lesson(act: Act) {
+  if @nursery.lesson?.act == act { @nursery.dangle(none) } else { @nursery.dangle(act) }
   @linger = 0.0
 }
 
@@ -138,8 +138,8 @@ pub fn grow() {
   music.twang()
 }
 
-pub fn encore(gesture: Gesture) {
-  @nursery.encore(gesture)
+pub fn encore(act: Act) {
+  @nursery.encore(act)
   get_going()
 }
 
@@ -202,9 +202,9 @@ fn advance_turn(time: F64) -> Bool {
 
 fn react_to(result: Result) {
   match result {
-    :first(gesture) => {
+    :first(act) => {
       celebrate(2.2)
-      toasts.show("Pip's first {gesture.name} is in the album.", kind: :success)
+      toasts.show("Pip's first {act.name()} is in the album.", kind: :success)
     }
     :nailed(_) => {
       @linger = 1.2

@@ -10,7 +10,7 @@ test "a tab that slept through another's saves doesn't erase its photo" {
   newer = taught([:bow])
   tab.store(:local, "marionette", json.encode(newer), is_heard: false)
   tab.click("Tie off the red string")
-  expect saved_life(tab).album.has(:bow) and text_of(tab, ".snapshot h3") == "First bow"
+  expect saved_life(tab).album.has(:gesture(:bow)) and text_of(tab, ".snapshot h3") == "First bow"
 }
 
 test "whatever a tab that's behind does next, it catches up, says so, and saves over nothing" {
@@ -61,7 +61,7 @@ test "a save that's damaged while it's open doesn't cost the puppet on the stage
   tab = open_with(taught([:bow]))
   tab.store(:local, "marionette", "damaged", is_heard: each(true, false))
   tab.click("Tie off the red string")
-  expect saved_life(tab).album.has(:bow) and saved_life(tab).puppet.rig.is_tied(:red)
+  expect saved_life(tab).album.has(:gesture(:bow)) and saved_life(tab).puppet.rig.is_tied(:red)
   expect tab.stored(:local, "marionette.unread") == "damaged"
 }
 

@@ -1,5 +1,5 @@
 // What the puppet is thinking, in its own words.
-import ./life/gesture { Gesture }
+import ./life/act { Act }
 import ./life/nursery { Landing, Nursery, Turn }
 import ./life/puppet { Attempt }
 import ./mind/curiosity { Patch }
@@ -17,28 +17,28 @@ pub fn thought(nursery: Nursery) -> Text {
     :limber_up => "One moment. Are all my strings free?"
     :babble(cord) => "What does the {cord.name} string do?"
     :practice(patch) => practicing(nursery, patch)
-    :toy(gesture) => reaching(gesture, turn.intent.attempt)
-    :encore(gesture) => "My famous {gesture.name}! I know this one by heart."
-    :show(gesture) => "And now, dear friends: the {gesture.name}."
+    :toy(act) => reaching(act, turn.intent.attempt)
+    :encore(act) => "My famous {act.name()}! I know this one by heart."
+    :show(act) => "And now, dear friends: {called("the", act)}."
   }
 }
 
 fn idle_thought(nursery: Nursery) -> Text {
-  if nursery.lesson is some(lesson) { return "Ooh, the {lesson.gesture.toy.lower_ascii()}!" }
+  if nursery.lesson is some(lesson) { return "Ooh, the {lure(lesson.act)}!" }
   if nursery.life.puppet.rig.snapped_cords().is_empty() { return "Now, let me see." }
   "I feel taller! But what was that twang?"
 }
 
 fn practicing(nursery: Nursery, patch: Patch) -> Text {
   if nursery.lesson is some(lesson) {
-    "{patch.label}, for a change. The {lesson.gesture.toy.lower_ascii()} can wait."
+    "{patch.label}, for a change. The {lure(lesson.act)} can wait."
   } else {
     "Practicing: {patch.label.lower_ascii()}."
   }
 }
 
-fn reaching(gesture: Gesture, attempt: Attempt) -> Text {
-  toy = gesture.toy.lower_ascii()
+fn reaching(act: Act, attempt: Attempt) -> Text {
+  toy = lure(act)
   reach = attempt.reach else return "Ooh, the {toy}!"
   if reach.manner == :varied { return "What if I tug a little differently?" }
   if reach.manner == :tidied { return "Could I do that with less flailing?" }
@@ -60,10 +60,19 @@ fn afterthought(turn: Turn, landing: Landing) -> Text? {
     :played | :missed => none
     :fluke => "Oh! Can I do that on purpose?"
     :touched => "Got it!"
-    :first(gesture) => "My very first {gesture.name}!"
-    :again(gesture) => "Another {gesture.name}. I'm good at this."
-    :nailed(gesture) => "Ta-da! A {gesture.name}."
-    :botched(gesture) => "Er. That was meant to be a {gesture.name}."
+    :first(act) => "My very first {act.name()}!"
+    :again(act) => "Another {act.name()}. I'm good at this."
+    :nailed(act) => "Ta-da! {called("A", act)}."
+    :botched(act) => "Er. That was meant to be {called("a", act)}."
     :ovation => "Thank you! Thank you! I pulled a few strings."
   }
+}
+
+fn lure(act: Act) -> Text {
+  if act is :gesture(gesture) { gesture.toy.lower_ascii() } else { "next mark" }
+}
+
+// A trick's name is a title, so it takes no article.
+pub fn called(article: Str, act: Act) -> Text {
+  if act is :gesture(_) { "{article} {act.name()}" } else { act.name() }
 }

@@ -1,5 +1,6 @@
 // What the caretaker might do next.
 import ../senses { Cord }
+import ./act { Act }
 import ./gesture { Gesture, Snag, find_snag }
 import ./nursery { Nursery }
 import ./routine { Routine }
@@ -7,7 +8,7 @@ import ./routine { Routine }
 pub type Advice =
   | welcome
   | pick_toy
-  | coach(Gesture)
+  | coach(Act)
   | snag(Gesture, Snag)
   | birthday
   | restring(List<Cord>)
@@ -23,8 +24,9 @@ pub fn advise(nursery: Nursery) -> Advice {
   snapped = life.puppet.rig.snapped_cords()
   if not snapped.is_empty() { return :restring(snapped) }
   if nursery.lesson is some(lesson)
-      and find_snag(life.puppet, lesson.gesture, lesson.place) is some(snag) {
-    return :snag(lesson.gesture, snag)
+      and lesson.act is :gesture(gesture)
+      and find_snag(life.puppet, gesture, lesson.place) is some(snag) {
+    return :snag(gesture, snag)
   }
 
   if life.can_grow() { return :birthday }
@@ -33,17 +35,19 @@ pub fn advise(nursery: Nursery) -> Advice {
   }
 
   if nursery.lesson is some(lesson) {
-    return if life.mastered.has(lesson.gesture) { :pick_toy } else { :coach(lesson.gesture) }
+    return if life.mastered.has(lesson.act) { :pick_toy } else { :coach(lesson.act) }
   }
 
   if life.album.photos.is_empty() { return :welcome }
-  if nursery.fluffed.first_where(gesture => not life.mastered.has(gesture)) is some(gesture) {
+  if nursery.fluffed.first_where(gesture => not life.mastered.has(:gesture(gesture)))
+      is some(gesture) {
     return :rehearse(gesture)
   }
 
   for photo in life.album.photos {
-    if life.mastered.has(photo.gesture) { continue }
-    if Routine.would_slip(photo, life.puppet) { return :rusty(photo.gesture) }
+    :gesture(gesture) = photo.act else continue
+    if life.mastered.has(photo.act) { continue }
+    if Routine.would_slip(photo, life.puppet) { return :rusty(gesture) }
   }
 
   :pick_toy

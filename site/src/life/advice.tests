@@ -6,8 +6,8 @@ import ./life { Life }
 test "the advice leads from birth, through a birthday, to new strings and a rusty wave" {
   var nursery = Nursery(Life {}), rng = random.new(1)
   expect advise(nursery) == :welcome
-  nursery.dangle(:bow)
-  expect advise(nursery) == :coach(:bow)
+  nursery.dangle(:gesture(:bow))
+  expect advise(nursery) == :coach(:gesture(:bow))
   nursery.move_toy(at(-200.0, -400.0))
   expect advise(nursery) == :snag(:bow, :out_of_reach)
 

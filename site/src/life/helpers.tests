@@ -18,7 +18,7 @@ pub fn leave(edit nursery: Nursery, tugs: Int, edit rng: Rng) {
 
 // Dangles a toy until its gesture is done, and then puts it away.
 pub fn teach(edit nursery: Nursery, gesture: Gesture, edit rng: Rng) {
-  nursery.dangle(gesture)
+  nursery.dangle(:gesture(gesture))
   for _ in 0..1000 {
     if take_turn(edit nursery, edit rng) is :first(_) | :again(_) { return nursery.dangle(none) }
   }

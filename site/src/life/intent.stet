@@ -9,7 +9,7 @@ import ../mind/hunches { Hunches }
 import ../mind/memory { Memories }
 import ../mind/plan { Goal, Plan, plan_reach }
 import ../senses { Cord, slack }
-import ./gesture { Gesture }
+import ./act { Act }
 import ./puppet { Attempt, Manner, Reach }
 
 pub type Purpose =
@@ -17,9 +17,9 @@ pub type Purpose =
   | limber_up
   | babble(Cord)
   | practice(Patch)
-  | toy(Gesture)
-  | encore(Gesture)
-  | show(Gesture)
+  | toy(Act)
+  | encore(Act)
+  | show(Act)
 
 // An attempt, and what it's for.
 pub data Intent { purpose: Purpose, attempt: Attempt }

@@ -4,8 +4,9 @@ import ../body/age { Age }
 import ../mind/memory { Memories }
 import ../mind/plan { Goal }
 import ../point { Point }
+import ./act { Act }
 import ./album { Frame, Photo }
-import ./gesture { Gesture, is_touching }
+import ./gesture { is_touching }
 import ./intent { Intent, free_play, is_honest, polished, reach_for }
 import ./puppet { Attempt, Manner, Outcome, Puppet }
 
@@ -20,7 +21,7 @@ const attention_span = 14
 const break_length = 3
 
 pub type Lesson {
-  pub readonly gesture: Gesture,
+  pub readonly act: Act,
   pub readonly place: Point,
 
   // Which of the toy's goals it's going for.
@@ -33,7 +34,7 @@ pub type Lesson {
   tugs_since_break: Size = 0,
   break_left: Size = 0,
 }
-  claim @streak.size < @gesture.touches
+  claim @streak.size < @act.touches()
   // Only a touch adds to the row, and only moving the toy or a try at it ends the row.
   claim every pub method except [judge, move_toy] {
     identical(@streak, old @streak) and @beat == old @beat and identical(@place, old @place)
@@ -41,22 +42,19 @@ pub type Lesson {
 
 pub type Verdict = missed | fluke | touched | done(Photo)
 
-pub fn Lesson.new(gesture: Gesture, place: Point) -> Lesson {
+pub fn Lesson.new(act: Act, place: Point) -> Lesson {
   claim result.streak.is_empty()
 
-  Lesson { gesture, place }
+  Lesson { act, place }
 }
 
-pub fn Lesson.goal(self, size: F64) -> Goal {
-  goals = @gesture.goals(@place, size)
-  goals[@beat % goals.size]
-}
+pub fn Lesson.goal(self, size: F64) -> Goal { @act.goal(@beat, @place, size) }
 
 // A toy that moves catches its eye again. Touches in the old place no longer count.
 pub fn Lesson.move_toy(edit self, place: Point) {
-  claim @streak.is_empty() and identical(@place, place) and @gesture == old @gesture
+  claim @streak.is_empty() and identical(@place, place) and @act == old @act
 
-  self = Lesson { gesture: @gesture, place, beat: @beat, experiments_left: @experiments_left }
+  self = Lesson { act: @act, place, beat: @beat, experiments_left: @experiments_left }
 }
 
 pub fn Lesson.next(edit self, memories: Memories, age: Age, edit rng: Rng) -> Intent {
@@ -64,8 +62,7 @@ pub fn Lesson.next(edit self, memories: Memories, age: Age, edit rng: Rng) -> In
 
   // Between breaks it goes for the toy, as soon as it has any memory to go on.
   claim if old @break_left == 0 and not memories.all.is_empty() {
-    result.purpose == :toy(@gesture)
-      and identical(result.attempt.reach?.goal, some(@goal(age.size)))
+    result.purpose == :toy(@act) and identical(result.attempt.reach?.goal, some(@goal(age.size)))
   } else {
     result.purpose is :look | :babble(_) | :practice(_)
   }
@@ -85,7 +82,7 @@ pub fn Lesson.next(edit self, memories: Memories, age: Age, edit rng: Rng) -> In
 
   attempt =
     reach_for(memories, goal, manner, edit rng) else return free_play(memories, age, edit rng)
-  Intent { purpose: :toy(@gesture), attempt }
+  Intent { purpose: :toy(@act), attempt }
 }
 
 // It aimed at the toy where that hangs now, followed its plan exactly, and touched it.
@@ -97,11 +94,11 @@ spec fn is_on_purpose(lesson: Lesson, size: F64, attempt: Attempt, outcome: Outc
     and is_touching(outcome.tug.seen[Int(goal.part)], goal.place, size)
 }
 
-// This tug is the last touch that the gesture needs, and the toy hangs where that looks right.
+// This tug is the last touch that the act needs, and the toy hangs where that looks right.
 pub spec fn is_success(lesson: Lesson, size: F64, attempt: Attempt, outcome: Outcome) -> Bool {
   is_on_purpose(lesson, size, attempt, outcome)
-    and lesson.streak.size + 1 == lesson.gesture.touches
-    and lesson.gesture.suits(lesson.place, size)
+    and lesson.streak.size + 1 == lesson.act.touches()
+    and lesson.act.suits(lesson.place, size)
 }
 
 spec fn frame_of(lesson: Lesson, puppet: Puppet, outcome: Outcome) -> Frame {
@@ -111,7 +108,7 @@ spec fn frame_of(lesson: Lesson, puppet: Puppet, outcome: Outcome) -> Frame {
 
 // The photo shows the lesson's row of touches, ending with this one, and the puppet as it is today.
 pub spec fn is_photo_of(photo: Photo, lesson: Lesson, puppet: Puppet, outcome: Outcome) -> Bool {
-  photo.gesture == lesson.gesture
+  photo.act == lesson.act
     and identical(photo.toy_place, lesson.place)
     and identical(photo.frames, lesson.streak + [frame_of(lesson, puppet, outcome)])
     and photo.age == puppet.age
@@ -139,13 +136,13 @@ pub fn Lesson.judge(edit self, puppet: Puppet, attempt: Attempt, outcome: Outcom
   // Each touch on purpose adds to the row and moves to the next beat. Anything else ends the row.
   spec is_touch_on_purpose = is_on_purpose(old self, puppet.size(), attempt, outcome)
   claim @beat == old @beat + if is_touch_on_purpose { 1 } else { 0 }
-  claim if is_touch_on_purpose and old @streak.size + 1 < @gesture.touches {
+  claim if is_touch_on_purpose and old @streak.size + 1 < @act.touches() {
     identical(@streak, old @streak + [frame_of(old self, puppet, outcome)])
   } else {
     @streak.is_empty()
   }
 
-  claim @gesture == old @gesture and identical(@place, old @place)
+  claim @act == old @act and identical(@place, old @place)
 
   goal = @goal(puppet.size())
   is_touch = is_touching(outcome.tug.place(goal.part), goal.place, puppet.size())
@@ -172,13 +169,13 @@ fn Lesson.add_touch(edit self, puppet: Puppet, outcome: Outcome) -> Verdict {
   part = @goal(puppet.size()).part
   @streak.push(Frame { part, pulls: outcome.tug.pulls, pose: outcome.pose, rig: puppet.rig })
   @beat += 1
-  if @streak.size < @gesture.touches { return :touched }
+  if @streak.size < @act.touches() { return :touched }
 
   frames = replace(edit @streak, [])
   @take_break()
-  if not @gesture.suits(@place, puppet.size()) { return :touched }
+  if not @act.suits(@place, puppet.size()) { return :touched }
   :done(Photo {
-    gesture: @gesture,
+    act: @act,
     age: puppet.age,
     rig: puppet.rig,
     tug_number: puppet.tug_count,

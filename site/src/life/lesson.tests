@@ -4,12 +4,13 @@ import ../body/skeleton { at_rest }
 import ../mind/plan { Plan }
 import ../point { at }
 import ../senses { Cord, Part, Tug, slack }
-import ./gesture { usual_place }
+import ./gesture { Gesture, usual_place }
 import ./puppet { Reach }
 
 // Dangles a toy until its gesture is done, and returns how many tugs that took.
 fn tugs_to_learn(edit puppet: Puppet, gesture: Gesture, seed: Int) -> Int {
-  var rng = random.new(seed), lesson = Lesson(gesture, usual_place(gesture) * puppet.size())
+  var rng = random.new(seed)
+  var lesson = Lesson(:gesture(gesture), usual_place(gesture) * puppet.size())
   for count in 1..=400 {
     intent = lesson.next(puppet.memories, puppet.age, edit rng)
     outcome = puppet.tug(intent.attempt)
@@ -29,7 +30,9 @@ fn judge_try(edit lesson: Lesson, is_hit: Bool, manner: Manner = :exact) -> Verd
   lesson.judge(Puppet(), attempt, Outcome { tug, pose: at_rest, surprise: 0 })
 }
 
-fn usual_lesson(gesture: Gesture) -> Lesson { Lesson(gesture, usual_place(gesture) * 0.76) }
+fn usual_lesson(gesture: Gesture) -> Lesson {
+  Lesson(:gesture(gesture), usual_place(gesture) * 0.76)
+}
 
 test "a wave is four planned touches in a row, and a miss or a fluke starts the count again" {
   var lesson = usual_lesson(:wave)
@@ -49,7 +52,7 @@ test "a jig changes feet with each touch" {
 }
 
 test "a wave goes from one side of the butterfly to the other, and back" {
-  var lesson = Lesson(:wave, at(100.0, -300.0))
+  var lesson = Lesson(:gesture(:wave), at(100.0, -300.0))
   for place in [at(83.0, -311.0), at(117.0, -289.0), at(83.0, -311.0), at(117.0, -289.0)] {
     expect lesson.goal(0.5) == Goal { part: :hand, place }
     _ = judge_try(edit lesson, true)
@@ -57,7 +60,9 @@ test "a wave goes from one side of the butterfly to the other, and back" {
 }
 
 test "it takes a break of three tugs after fourteen misses, and then comes back to the toy" {
-  var puppet = Puppet(), rng = random.new(1), lesson = Lesson(each(Gesture.all), at(0.0, -900.0))
+  var puppet = Puppet()
+  var rng = random.new(1)
+  var lesson = Lesson(:gesture(each(Gesture.all)), at(0.0, -900.0))
   _ = puppet.tug(Attempt { pulls: slack, sway: no_sway })
   for count in 0..40 {
     intent = lesson.next(puppet.memories, puppet.age, edit rng)

@@ -1,5 +1,6 @@
 // All that lasts from one visit to the next.
 import json { Json }
+import ./act { Act }
 import ./album { Album, Photo }
 import ./draft { Draft, Refusal, most_tricks }
 import ./gesture { Gesture }
@@ -8,23 +9,43 @@ import ./trick { Trick }
 
 pub type Tricks = List<Trick> where it.size <= most_tricks
 
-// `mastered` has the gestures that it has done since it last grew, and hasn't fluffed in a show.
+// `mastered` has the acts that it has done since it last grew, and hasn't fluffed in a show.
 // `ovation` is the number of the tug that ended its first faultless show.
 pub data Life {
   puppet: Puppet = Puppet(),
   album: Album = Album(),
-  mastered: List<Gesture> = [],
+  mastered: List<Act> = [],
   ovation: Size? = none,
   tricks: Tricks = [],
 }
 
-pub Life is Json
+pub Life is Json {
+  is_saved = true
+  version = 2
 
-pub fn Life.mastered_count(self) -> Int { Gesture.all.count(gesture => @mastered.has(gesture)) }
+  fn upgrade(take old: LifeV1) -> Life {
+    mastered = old.mastered.map(gesture => Act.gesture(gesture))
+    Life { puppet: old.puppet, album: old.album, mastered, ovation: old.ovation }
+  }
+}
+
+// A life as it was saved before there were tricks.
+data LifeV1 {
+  puppet: Puppet = Puppet(),
+  album: Album = Album(),
+  mastered: List<Gesture> = [],
+  ovation: Size? = none,
+}
+
+pub LifeV1 is Json
+
+pub fn Life.mastered_count(self) -> Int {
+  Gesture.all.count(gesture => @mastered.has(:gesture(gesture)))
+}
 
 // Says whether this was the first time.
 pub fn Life.record(edit self, photo: Photo) -> Bool {
-  if not @mastered.has(photo.gesture) { @mastered.push(photo.gesture) }
+  if not @mastered.has(photo.act) { @mastered.push(photo.act) }
   @album.keep(photo)
 }
 

@@ -4,6 +4,7 @@ import ../body/rig { no_sway }
 import ../mind/curiosity { take_stock }
 import ../mind/plan { Goal, Plan }
 import ../senses { Cord, Part, cord_count, part_count, slack }
+import ./act { Act }
 import ./helpers { leave, raise, school, take_turn, teach }
 import ./nursery { Nursery, Result }
 import ./puppet { Attempt, Reach }
@@ -66,7 +67,7 @@ test "it can still put on a show after its body and legs are held with the star 
   set_time_limit(10m)
   counts = faultless_shows([600], (edit nursery) => {
     steady_all_but_the_arm(edit nursery)
-    nursery.dangle(:reach)
+    nursery.dangle(:gesture(:reach))
   })
 
   expect counts[0] >= 16
@@ -132,7 +133,7 @@ test "no help, with any toy or none, wears away a skill or a hunch" (
 ) {
   set_time_limit(2m)
   var rng = random.new(seed), nursery = self_taught(200, edit rng)
-  nursery.dangle(toy)
+  nursery.dangle(toy.map(gesture => Act.gesture(gesture)))
   for help in [first, second] {
     give(edit nursery, help)
     (skills_before, sizes_before) = (skills(nursery), hunch_sizes(nursery))
@@ -204,8 +205,8 @@ fn median_schooling(steadied: Bool) -> Int {
       nursery.replace_snapped()
       if nursery.life.puppet.age == :toddler {
         var on_stage = copy nursery, luck = copy rng
-        on_stage.encore(:wave)
-        expect finish_routine(edit on_stage, edit luck) == :botched(:wave)
+        on_stage.encore(:gesture(:wave))
+        expect finish_routine(edit on_stage, edit luck) == :botched(:gesture(:wave))
       }
 
       before = nursery.life.puppet.tug_count

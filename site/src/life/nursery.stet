@@ -3,24 +3,25 @@ import random { Rng }
 import ../body/skeleton { Hook, Pose, at_rest }
 import ../point { Point }
 import ../senses { Cord, Part, Pulls, slack }
+import ./act { Act }
 import ./draft { Draft, Refusal }
-import ./gesture { Gesture, usual_place }
+import ./gesture { Gesture }
 import ./intent { Intent, free_play, has_tried_its_strings, is_honest, plan_from, stand_still }
 import ./lesson { Lesson, is_photo_of, is_success }
 import ./life { Life }
 import ./puppet { Attempt, Outcome, Puppet }
 import ./routine { Routine }
 
-// How a tug went. The cases that name a gesture are for the tug that completes it.
+// How a tug went. The cases that name an act are for the tug that completes it.
 pub type Result =
   | played
   | missed
   | fluke
   | touched
-  | first(Gesture)
-  | again(Gesture)
-  | nailed(Gesture)
-  | botched(Gesture)
+  | first(Act)
+  | again(Act)
+  | nailed(Act)
+  | botched(Act)
   | ovation
 
 pub data Landing { outcome: Outcome, result: Result }
@@ -114,14 +115,14 @@ pub fn Nursery.begin_turn(edit self, edit rng: Rng) {
   }
 
   if @routine?.step() is some(step) {
-    follows_on = step.beat > 0 and step.gesture.has_rhythm()
+    follows_on = step.beat > 0 and step.act.has_rhythm()
     @turn = Turn { intent: step.intent(puppet.memories, puppet.age, edit rng), follows_on }
     return
   }
 
   @routine = none
   if edit @lesson is some(lesson) {
-    follows_on = not lesson.streak.is_empty() and lesson.gesture.has_rhythm()
+    follows_on = not lesson.streak.is_empty() and lesson.act.has_rhythm()
     @turn = Turn { intent: lesson.next(puppet.memories, puppet.age, edit rng), follows_on }
   } else {
     @turn = Turn { intent: free_play(puppet.memories, puppet.age, edit rng) }
@@ -173,17 +174,17 @@ pub fn Nursery.land_turn(edit self) {
       and landing.outcome.tug.pulls == @life.puppet.rig.allow(plan.pulls)
   }
 
-  // A gesture's first success goes in the album, and nothing else does.
+  // An act's first success goes in the album, and nothing else does.
   spec photos = old @life.album.photos
   claim if pending(old @turn) is some(intent)
       and intent.purpose is :toy(_)
       and old @lesson is some(lesson)
       and @turn?.landing is some(landing)
       and is_success(lesson, @life.puppet.size(), intent.attempt, landing.outcome)
-      and every photo in photos { photo.gesture != lesson.gesture } {
+      and every photo in photos { photo.act != lesson.act } {
     @life.album.photos.size == photos.size + 1
       and is_photo_of(@life.album.photos[photos.size], lesson, @life.puppet, landing.outcome)
-      and landing.result == :first(lesson.gesture)
+      and landing.result == :first(lesson.act)
   } else {
     identical(@life.album.photos, photos)
   }
@@ -196,8 +197,8 @@ pub fn Nursery.land_turn(edit self) {
   outcome = @life.puppet.tug(turn.intent.attempt)
   result = match turn.intent.purpose {
     :toy(_) => judge_toy(edit @life, edit @lesson, turn.intent, outcome)
-    :encore(gesture) => judge_step(edit @routine, gesture, outcome, @life.puppet.size())
-    :show(gesture) => @judge_show(gesture, outcome)
+    :encore(act) => judge_step(edit @routine, act, outcome, @life.puppet.size())
+    :show(act) => @judge_show(act, outcome)
     :look | :limber_up | :babble(_) | :practice(_) => :played
   }
 
@@ -216,22 +217,22 @@ fn judge_toy(edit life: Life, edit lesson: Lesson?, intent: Intent, outcome: Out
     :missed => :missed
     :fluke => :fluke
     :touched => :touched
-    :done(photo) => if life.record(photo) { :first(photo.gesture) } else { :again(photo.gesture) }
+    :done(photo) => if life.record(photo) { :first(photo.act) } else { :again(photo.act) }
   }
 }
 
-fn judge_step(edit routine: Routine?, gesture: Gesture, outcome: Outcome, size: F64) -> Result {
+fn judge_step(edit routine: Routine?, act: Act, outcome: Outcome, size: F64) -> Result {
   edit present = routine else return :played
   went_right = present.judge(outcome, size) else return :played
-  if went_right { :nailed(gesture) } else { :botched(gesture) }
+  if went_right { :nailed(act) } else { :botched(act) }
 }
 
 // A gesture that's fluffed has to be taught again before the next show.
-fn Nursery.judge_show(edit self, gesture: Gesture, outcome: Outcome) -> Result {
-  result = judge_step(edit @routine, gesture, outcome, @life.puppet.size())
+fn Nursery.judge_show(edit self, act: Act, outcome: Outcome) -> Result {
+  result = judge_step(edit @routine, act, outcome, @life.puppet.size())
   if result is :botched(_) {
-    @fluffed.push(gesture)
-    @life.mastered.retain(other => other != gesture)
+    if act is :gesture(gesture) { @fluffed.push(gesture) }
+    @life.mastered.retain(other => other != act)
   }
 
   if @routine?.step() is not none or not @fluffed.is_empty() { return result }
@@ -255,19 +256,19 @@ pub fn Nursery.heading(self) -> (Pose, Pulls) {
 }
 
 // Hangs a toy in its usual place, or takes the toy away. The puppet drops what it was doing.
-pub fn Nursery.dangle(edit self, toy: Gesture?) {
-  @lesson = toy.map(gesture => Lesson(gesture, usual_place(gesture) * @life.puppet.size()))
+pub fn Nursery.dangle(edit self, act: Act?) {
+  @lesson = act.map(it => Lesson(it, it.usual_place(@life.puppet.size())))
   @routine = none
   @turn = none
 }
 
-pub fn Nursery.encore(edit self, gesture: Gesture) {
+pub fn Nursery.encore(edit self, act: Act) {
   // Its steps are the photo's tugs, and aren't adjusted for today's strings.
-  claim if @life.album.photo_of(gesture) is some(photo) {
+  claim if @life.album.photo_of(act) is some(photo) {
     @routine is some(routine) and routine.repeats(photo)
   }
 
-  photo = @life.album.photo_of(gesture) else return
+  photo = @life.album.photo_of(act) else return
   @dangle(none)
   @routine = Routine.encore(photo, @life.puppet.size())
 }

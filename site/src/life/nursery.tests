@@ -8,7 +8,7 @@ import ./helpers { raise, take_turn, teach }
 import ./routine { Step }
 
 fn encore_of(edit nursery: Nursery, gesture: Gesture, edit rng: Rng) -> Result {
-  nursery.encore(gesture)
+  nursery.encore(:gesture(gesture))
   for _ in 1..gesture.touches { _ = take_turn(edit nursery, edit rng) }
   take_turn(edit nursery, edit rng)
 }
@@ -18,8 +18,8 @@ test "the album keeps the first bow, and not the second" {
   teach(edit nursery, :bow, edit rng)
   first_tug = nursery.life.puppet.tug_count
   teach(edit nursery, :bow, edit rng)
-  expect nursery.life.album.photos.map(photo => (photo.gesture, photo.tug_number))
-    == [(Gesture.bow, first_tug)]
+  expect nursery.life.album.photos.map(photo => (photo.act, photo.tug_number))
+    == [(Act.gesture(:bow), first_tug)]
 }
 
 test "a saved album with two photos of one gesture is refused" {
@@ -37,30 +37,31 @@ test "an encore goes wrong once the strings are crossed, and right when they're 
   nursery.toggle_steady(:front_foot)
   teach(edit nursery, :wave, edit rng)
   nursery.let_go()
-  expect encore_of(edit nursery, :wave, edit rng) == :nailed(:wave)
+  expect encore_of(edit nursery, :wave, edit rng) == :nailed(:gesture(:wave))
   nursery.rehook(:violet, :front_knee)
-  expect encore_of(edit nursery, :wave, edit rng) == :botched(:wave)
+  expect encore_of(edit nursery, :wave, edit rng) == :botched(:gesture(:wave))
   nursery.rehook(:violet, :elbow)
-  expect encore_of(edit nursery, :wave, edit rng) == :nailed(:wave)
+  expect encore_of(edit nursery, :wave, edit rng) == :nailed(:gesture(:wave))
 }
 
 test "a jig that was taught by steadying the idle leg goes right in an encore" {
   var nursery = Nursery(Life {}), rng = random.new(1)
-  nursery.dangle(:jig)
-  while not nursery.life.album.has(:jig) and nursery.lesson?.goal(1.0).part is some(foot) {
+  nursery.dangle(:gesture(:jig))
+  while not nursery.life.album.has(:gesture(:jig))
+      and nursery.lesson?.goal(1.0).part is some(foot) {
     nursery.toggle_steady(if foot == :front_foot { :back_foot } else { :front_foot })
     _ = take_turn(edit nursery, edit rng)
     nursery.let_go()
   }
 
-  expect encore_of(edit nursery, :jig, edit rng) == :nailed(:jig)
+  expect encore_of(edit nursery, :jig, edit rng) == :nailed(:gesture(:jig))
 
   // So does one that was saved before each touch kept its strings.
   var photo = copy nursery.life.album.photos[0], older = Life { puppet: nursery.life.puppet }
   photo.frames = photo.frames.map(frame => Frame { ..frame, rig: none })
   _ = older.record(photo)
   nursery = Nursery(older)
-  expect encore_of(edit nursery, :jig, edit rng) == :nailed(:jig)
+  expect encore_of(edit nursery, :jig, edit rng) == :nailed(:gesture(:jig))
 }
 
 test "a tug lands once, with the strings as they are by then" {
@@ -96,7 +97,7 @@ test "if it was held or tied just before a show, it limbers up first, and that s
   raise(edit nursery, edit rng)
   nursery.toggle_steady(:hand)
   nursery.toggle_tie(:red)
-  nursery.dangle(:wave)
+  nursery.dangle(:gesture(:wave))
   _ = take_turn(edit nursery, edit rng)
   nursery.start_show()
   expect take_turn(edit nursery, edit rng) == :played
@@ -113,7 +114,7 @@ test "a show with crossed strings gets no ovation, and what's fluffed has to be 
     :heel,
   )
   expect perform(edit nursery, edit rng) != :ovation and nursery.life.ovation is none
-  expect nursery.fluffed.has(:wave) and not nursery.life.mastered.has(:wave)
+  expect nursery.fluffed.has(:wave) and not nursery.life.mastered.has(:gesture(:wave))
   expect not nursery.life.can_perform()
 }
 
@@ -123,12 +124,12 @@ test "a toy ends a show at once, with no ovation, and the next show starts from 
   nursery.start_show()
   for _ in 0..13 { _ = take_turn(edit nursery, edit rng) }
   nursery.begin_turn(edit rng)
-  nursery.dangle(:bow)
+  nursery.dangle(:gesture(:bow))
   nursery.land_turn()
   expect not nursery.is_showtime() and nursery.life.ovation is none
   nursery.start_show()
   nursery.begin_turn(edit rng)
-  expect nursery.turn?.intent.purpose == some(:show(:wave)) and nursery.lesson is none
+  expect nursery.turn?.intent.purpose == some(:show(:gesture(:wave))) and nursery.lesson is none
 }
 
 type Interruption =
@@ -155,8 +156,8 @@ test "however it's interrupted, the album gets just the first full row of touche
   // After some play, successes come often.
   for _ in 0..80 { _ = take_turn(edit nursery, edit rng) }
   size = nursery.life.puppet.size()
-  var row = List<Pulls>(), firsts = List<(Gesture, Int, List<Pulls>)>()
-  nursery.dangle(first_toy)
+  var row = List<Pulls>(), firsts = List<(Act, Int, List<Pulls>)>()
+  nursery.dangle(:gesture(first_toy))
   for interruption in interruptions {
     for turn_number in 0..4 {
       nursery.begin_turn(edit rng)
@@ -168,7 +169,7 @@ test "however it's interrupted, the album gets just the first full row of touche
       lesson = copy nursery.lesson
       nursery.land_turn()
       some(Turn { intent, landing: some(landing), .. }) = nursery.turn else continue
-      :toy(gesture) = intent.purpose else continue
+      :toy(:gesture(gesture)) = intent.purpose else continue
       reach = intent.attempt.reach else panic("it aims at a toy")
       toy = lesson else panic("the toy is out")
       is_hit = landing.outcome.tug.place(reach.goal.part).distance(reach.goal.place) <= 24.0 * size
@@ -180,13 +181,13 @@ test "however it's interrupted, the album gets just the first full row of touche
 
       if row.size < if gesture is :wave | :jig { 4 } else { 2 } { continue }
       touches = replace(edit row, [])
-      if not firsts.any(first => first.0 == gesture) {
-        firsts.push((gesture, nursery.life.puppet.tug_count, touches))
+      if not firsts.any(first => first.0 == :gesture(gesture)) {
+        firsts.push((:gesture(gesture), nursery.life.puppet.tug_count, touches))
       }
     }
 
     expect firsts == nursery.life.album.photos.map(photo => {
-      (photo.gesture, Int(photo.tug_number), photo.frames.map(frame => frame.pulls))
+      (photo.act, Int(photo.tug_number), photo.frames.map(frame => frame.pulls))
     })
   }
 
@@ -196,7 +197,7 @@ test "however it's interrupted, the album gets just the first full row of touche
 // The nursery and its luck, just before the touch that completes a first gesture.
 fn one_touch_short(gesture: Gesture) -> (Nursery, Rng) {
   var nursery = Nursery(Life {}), rng = random.new(1)
-  nursery.dangle(gesture)
+  nursery.dangle(:gesture(gesture))
   loop {
     before = (copy nursery, copy rng)
     if take_turn(edit nursery, edit rng) is :first(_) { return before }
@@ -217,7 +218,7 @@ test "whatever is changed during a row, an encore expects each tug to do what it
     if take_turn(edit nursery, edit rng) is not :first(_) { continue }
     photos += 1
     rigs = List.filled(gesture.touches - 1, nearly.life.puppet.rig) + [nursery.life.puppet.rig]
-    nursery.encore(gesture)
+    nursery.encore(:gesture(gesture))
     for rig in rigs {
       some(Step { goal, pulls: some(pulls), .. }) = nursery.routine?.step() else panic("no step")
       then = Skeleton(rig.pose(pulls, no_sway, 0.0), nursery.life.puppet.size())
@@ -234,12 +235,12 @@ test "whatever is changed during a row, an encore expects each tug to do what it
 fn interrupt(edit nursery: Nursery, interruption: Interruption) {
   match interruption {
     :nothing => {}
-    :new_toy(gesture) => nursery.dangle(gesture)
+    :new_toy(gesture) => nursery.dangle(:gesture(gesture))
     :nudge => if nursery.lesson?.place is some(place) { nursery.move_toy(place - at(1.0, 0.0)) }
     :tie(cord) => nursery.toggle_tie(cord)
     :steady(part) => nursery.toggle_steady(part)
     :restring(cord, hook) => nursery.rehook(cord, hook)
     :release => nursery.let_go()
-    :repeat(gesture) => nursery.encore(gesture)
+    :repeat(gesture) => nursery.encore(:gesture(gesture))
   }
 }

@@ -28,7 +28,7 @@ test "a surprise casts doubt on the plan's oldest memory and those before it, fo
 test "it can't grow again until its snapped strings are replaced" {
   var life = Life {}
   life.grow()
-  life.mastered = [:reach, :bow, :jig]
+  life.mastered = [:gesture(:reach), :gesture(:bow), :gesture(:jig)]
   expect not life.can_grow()
   life.puppet.replace_snapped()
   expect life.can_grow()

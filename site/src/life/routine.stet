@@ -1,4 +1,4 @@
-// Gestures that are performed with no toy, and no second tries.
+// Acts that are performed with no toy, and no second tries.
 import random { Rng }
 import ../body/age { Age }
 import ../body/rig { no_sway }
@@ -7,8 +7,9 @@ import ../mind/memory { Memories }
 import ../mind/plan { Goal }
 import ../point { Point }
 import ../senses { Pulls }
+import ./act { Act }
 import ./album { Photo }
-import ./gesture { Gesture, touch_radius, usual_place }
+import ./gesture { Gesture, touch_radius }
 import ./intent { Intent, free_play, is_honest, reach_for }
 import ./puppet { Attempt, Outcome, Puppet }
 
@@ -16,9 +17,9 @@ import ./puppet { Attempt, Outcome, Puppet }
 const near_enough = 1.5 * touch_radius
 
 // An encore's step has its pulls already. In a show, each step is planned when it comes.
-pub data Step { gesture: Gesture, beat: Int, goal: Goal, pulls: Pulls? = none }
+pub data Step { act: Act, beat: Int, goal: Goal, pulls: Pulls? = none }
 
-// What's left of a routine. `has_slipped` is about the gesture that's under way.
+// What's left of a routine. `has_slipped` is about the act that's under way.
 pub type Routine {
   steps: List<Step>,
   has_slipped: Bool = false,
@@ -40,7 +41,7 @@ pub fn Routine.encore(photo: Photo, size: F64) -> Routine {
   for beat, frame in photo.frames {
     then = Skeleton(photo.rig_in(frame).pose(frame.pulls, no_sway, 0.0), size)
     goal = Goal { part: frame.part, place: then.tip(frame.part) }
-    steps.push(Step { gesture: photo.gesture, beat, goal, pulls: frame.pulls })
+    steps.push(Step { act: photo.act, beat, goal, pulls: frame.pulls })
   }
 
   Routine { steps }
@@ -50,13 +51,18 @@ pub fn Routine.encore(photo: Photo, size: F64) -> Routine {
 pub fn Routine.show(size: F64, needs_warm_up: Bool) -> Routine {
   var steps = List<Step>()
   for gesture in [Gesture.wave, Gesture.reach, Gesture.kick, Gesture.jig, Gesture.bow] {
-    goals = gesture.goals(usual_place(gesture) * size, size)
-    for beat in 0..gesture.touches {
-      steps.push(Step { gesture, beat, goal: goals[beat % goals.size] })
-    }
+    steps.append(steps_of(:gesture(gesture), size))
   }
 
   Routine { steps, needs_warm_up }
+}
+
+fn steps_of(act: Act, size: F64) -> List<Step> {
+  List.filled_by(act.touches(), beat => Step {
+    act,
+    beat,
+    goal: act.goal(beat, act.usual_place(size), size),
+  })
 }
 
 // Says, just once, that it has to limber up before its first step.
@@ -82,26 +88,26 @@ pub fn Routine.step(self) -> Step? { @steps.first() }
 pub fn Step.intent(self, memories: Memories, age: Age, edit rng: Rng) -> Intent {
   claim is_honest(result, memories, age)
   claim if @pulls is some(pulls) {
-    result.purpose == :encore(@gesture) and result.attempt.pulls == pulls
+    result.purpose == :encore(@act) and result.attempt.pulls == pulls
   } else if not memories.all.is_empty() {
-    result.purpose == :show(@gesture) and identical(result.attempt.reach?.goal, some(@goal))
+    result.purpose == :show(@act) and identical(result.attempt.reach?.goal, some(@goal))
   }
 
   if @pulls is some(pulls) {
-    return Intent { purpose: :encore(@gesture), attempt: Attempt { pulls, sway: no_sway } }
+    return Intent { purpose: :encore(@act), attempt: Attempt { pulls, sway: no_sway } }
   }
 
   attempt =
     reach_for(memories, @goal, :exact, edit rng) else return free_play(memories, age, edit rng)
-  Intent { purpose: :show(@gesture), attempt }
+  Intent { purpose: :show(@act), attempt }
 }
 
-// Moves on from a step. If that ends a gesture, this says whether the gesture went right.
+// Moves on from a step. If that ends an act, this says whether the act went right.
 pub fn Routine.judge(edit self, outcome: Outcome, size: F64) -> Bool? {
   if @steps.is_empty() { return none }
   step = @steps.remove(0)
   if step.is_slip(outcome.tug.place(step.goal.part), size) { @has_slipped = true }
 
-  if @step()?.gesture == step.gesture { return none }
+  if @step()?.act == step.act { return none }
   not replace(edit @has_slipped, false)
 }

@@ -2,15 +2,18 @@ import ../point { at }
 import ../senses { Part }
 
 test "a show has every beat of every gesture, each where its toy usually hangs" {
-  wave = [(Gesture.wave, Part.hand, at(44.0, -197.0)), (Gesture.wave, Part.hand, at(78.0, -175.0))]
-  reach = (Gesture.reach, Part.hand, at(87.0, -156.0))
-  kick = (Gesture.kick, Part.front_foot, at(75.0, -59.0))
-  jig = [
-    (Gesture.jig, Part.front_foot, at(61.0, -39.0)),
-    (Gesture.jig, Part.back_foot, at(-61.0, -39.0)),
+  wave = [
+    (Act.gesture(:wave), Part.hand, at(44.0, -197.0)),
+    (Act.gesture(:wave), Part.hand, at(78.0, -175.0)),
   ]
-  bow = (Gesture.bow, Part.nose, at(91.0, -113.0))
-  expect Routine.show(0.5, false).steps.map(step => (step.gesture, step.goal.part, step.goal.place))
+  reach = (Act.gesture(:reach), Part.hand, at(87.0, -156.0))
+  kick = (Act.gesture(:kick), Part.front_foot, at(75.0, -59.0))
+  jig = [
+    (Act.gesture(:jig), Part.front_foot, at(61.0, -39.0)),
+    (Act.gesture(:jig), Part.back_foot, at(-61.0, -39.0)),
+  ]
+  bow = (Act.gesture(:bow), Part.nose, at(91.0, -113.0))
+  expect Routine.show(0.5, false).steps.map(step => (step.act, step.goal.part, step.goal.place))
     == [
       wave[0],
       wave[1],

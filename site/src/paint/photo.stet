@@ -19,17 +19,18 @@ pub fn paint_photo(pen: Pen, photo: Photo) {
   pen.fill_style = "#7b4d2c"
   pen.fill_rect(0, photo_height - 50.0, photo_width, 50)
   glow(pen, at(220.0, 260.0), 280.0, "#ffd9a0", 0.35)
-  left = if photo.gesture == :jig { 205.0 } else { 185.0 }
+  left = if photo.act is :gesture(:jig) { 205.0 } else { 185.0 }
   placed(pen, at(left, photo_height - 24.0), 0.0, 0.85 / photo.age.size.sqrt(), () => {
     // A gesture that goes to and fro leaves a blur of its other pose.
-    if photo.gesture.has_rhythm() {
+    if photo.act.has_rhythm() {
       faded(pen, 0.22, () => paint_frame(pen, photo, photo.frames[0]))
     }
 
     paint_frame(pen, photo, photo.frames[photo.frames.size - 1])
-    for goal in photo.gesture.goals(photo.toy_place, photo.age.size) {
-      if photo.gesture == :wave and goal.place.x < photo.toy_place.x { continue }
-      hang_toy(pen, photo.gesture, goal.place + at(goal.place.x.sign() * 16.0, 0.0), 8.0, 0.0)
+    :gesture(gesture) = photo.act else return
+    for goal in gesture.goals(photo.toy_place, photo.age.size) {
+      if gesture == :wave and goal.place.x < photo.toy_place.x { continue }
+      hang_toy(pen, gesture, goal.place + at(goal.place.x.sign() * 16.0, 0.0), 8.0, 0.0)
     }
   })
 }

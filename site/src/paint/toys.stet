@@ -7,24 +7,25 @@ import ../point { Point, at }
 import ./brush { Pen, disc, glow, ink, line, outline, oval, placed, ring, shape }
 
 pub fn paint_lesson(pen: Pen, lesson: Lesson, body: Skeleton, flit: F64, seconds: F64) {
-  goals = lesson.gesture.goals(lesson.place, body.size)
+  :gesture(gesture) = lesson.act else return
+  goals = gesture.goals(lesson.place, body.size)
   for goal in goals {
     is_touched = is_touching(body.tip(goal.part), goal.place, body.size)
     if is_touched { glow(pen, goal.place, 52.0, "#fff0b0", 0.45) }
     wobble = if is_touched { 16.0 * (22.0 * seconds).sin() } else { 5.0 * (2.0 * seconds).sin() }
-    if lesson.gesture == :wave {
+    if gesture == :wave {
       ring(pen, goal.place, 5.0, 2.0, "#8fd3ff99")
     } else {
-      hang_toy(pen, lesson.gesture, goal.place, wobble, seconds)
+      hang_toy(pen, gesture, goal.place, wobble, seconds)
     }
   }
 
-  if lesson.gesture == :wave {
+  if gesture == :wave {
     place = goals[0].place.toward(goals[1].place, flit) - at(0.0, 80.0 * flit * (1.0 - flit))
     hang_toy(pen, :wave, place, 8.0 * (3.0 * seconds).sin(), seconds)
   }
 
-  paint_tally(pen, lesson)
+  paint_tally(pen, lesson, gesture)
 }
 
 pub fn hang_toy(pen: Pen, gesture: Gesture, place: Point, wobble: F64, seconds: F64) {
@@ -33,10 +34,10 @@ pub fn hang_toy(pen: Pen, gesture: Gesture, place: Point, wobble: F64, seconds: 
 }
 
 // A bead for each touch that the gesture needs, which lights up when that touch is made.
-fn paint_tally(pen: Pen, lesson: Lesson) {
-  for i in 0..lesson.gesture.touches {
-    bead = lesson.place + at(13.0 * (F64(i) - F64(lesson.gesture.touches - 1) / 2.0), 0.0)
-    center = bead + if lesson.gesture == :wave { at(30.0, 52.0) } else { at(0.0, 36.0) }
+fn paint_tally(pen: Pen, lesson: Lesson, gesture: Gesture) {
+  for i in 0..gesture.touches {
+    bead = lesson.place + at(13.0 * (F64(i) - F64(gesture.touches - 1) / 2.0), 0.0)
+    center = bead + if gesture == :wave { at(30.0, 52.0) } else { at(0.0, 36.0) }
     disc(pen, center, 4.0, if i < lesson.streak.size { "#ffe066" } else { "#00000055" })
     outline(pen, width: 1.2, color: "#ffe066aa")
   }

@@ -5,6 +5,7 @@ import ../life/album { Photo }
 import ../life/gesture { Gesture }
 import ../paint/photo { paint_photo, photo_height, photo_width }
 import ../state
+import ../words { called }
 
 pub view AlbumPages() {
   <section class="album" aria-labelledby="album-title">
@@ -14,7 +15,7 @@ pub view AlbumPages() {
     </p>
     <ul>
       for gesture in Gesture.all {
-        if state.nursery.life.album.photo_of(gesture) is some(photo) {
+        if state.nursery.life.album.photo_of(:gesture(gesture)) is some(photo) {
           // It's painted just once, so a photo that differs in any way needs a new key.
           <Snapshot key={json.encode(photo)} photo={photo}/>
         } else {
@@ -33,21 +34,21 @@ pub view AlbumPages() {
 
 view Snapshot(photo: Photo) {
   fn encore() {
-    state.encore(photo.gesture)
+    state.encore(photo.act)
     Window.scroll_into_view("scene")
   }
 
   <li class="snapshot">
     <canvas
       role="img"
-      aria-label="Pip's first {photo.gesture.name}"
+      aria-label="Pip's first {photo.act.name()}"
       width={photo_width}
       height={photo_height}
       on.mount={if element.get_context("2d") is some(pen) { paint_photo(pen, photo) }}
     ></canvas>
-    <h3>"First {photo.gesture.name}"</h3>
+    <h3>"First {photo.act.name()}"</h3>
     <p>"{photo.age.label}, tug {photo.tug_number.with_commas()}"</p>
-    <button class="small" aria-label="Encore the {photo.gesture.name}" on.click={encore()}>
+    <button class="small" aria-label="Encore {called("the", photo.act)}" on.click={encore()}>
       "Encore"
     </button>
   </li>

@@ -17,7 +17,7 @@ test "a first bow goes in the album with its tug, and can be asked for again" {
   tab.click("Flower")
   tab.click("Time-lapse")
   expect becomes_true(60s, () => text_of(tab, ".thought") == "My very first bow!")
-  expect saved_life(tab).album.has(:bow)
+  expect saved_life(tab).album.has(:gesture(:bow))
   tab.click("Pause")
   (_, tugs) = text_of(tab, ".vitals").cut_text("Newborn · ")
   expect "{text_of(tab, ".snapshot p")} tugs" == "Newborn, tug {tugs else ""}"
@@ -37,7 +37,7 @@ fn deep_bow() -> Photo {
   bowed[2] = 1.0
   frames: List<Frame> = [Frame { part: :nose, pulls: slack, pose: bowed }]
   Photo {
-    gesture: :bow,
+    act: :gesture(:bow),
     age: :trouper,
     rig: Rig(),
     tug_number: 9,

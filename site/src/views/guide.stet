@@ -23,7 +23,7 @@ pub view Guide() {
         :restring(_) => <button class="primary small" on.click={state.replace_snapped()}>
           "Replace the strings"
         </button>
-        :rusty(gesture) => <button class="primary small" on.click={state.encore(gesture)}>
+        :rusty(gesture) => <button class="primary small" on.click={state.encore(:gesture(gesture))}>
           "Ask for a {gesture.name}"
         </button>
         :opening_night | :famous => <button class="primary small" on.click={state.start_show()}>
@@ -44,9 +44,11 @@ fn explain(advice: Advice) -> Text {
       "Pip is newly carved, and has to find out which string moves what. Pick a toy to tempt it."
     :pick_toy =>
       "Pick a toy that has no tick yet. Or leave Pip to play, and it will practice by itself."
-    :coach(gesture) =>
+    :coach(:gesture(gesture)) =>
       "Pip has to touch the {toy(gesture)} {times(gesture.touches)} in a row, on purpose. "
         + "To make that simpler, steady the limbs that it doesn't need, or tie off their strings."
+    :coach(:trick(trick)) => "Pip has to touch the {trick.beats.size} marks of {trick.name} in order, on purpose, in one row. "
+      + "After a miss, the next row begins at mark 1."
     :snag(gesture, snag) => explain_snag(gesture, snag)
     :birthday => "Pip is ready to grow. Its strings look a little tight."
     :restring(cords) => "Twang! Pip has outgrown the {list_of(cords)} strings, and they've snapped."

@@ -1,5 +1,6 @@
 // The toy shelf.
 import browser
+import ../life/act { Act }
 import ../life/gesture { Gesture }
 import ../paint/brush { placed }
 import ../paint/toys { paint_toy }
@@ -16,10 +17,10 @@ pub view Shelf() {
     for gesture in Gesture.all {
       <button
         class="plain"
-        class.learned={state.nursery.life.mastered.has(gesture)}
+        class.learned={state.nursery.life.mastered.has(:gesture(gesture))}
         aria-label={gesture.toy}
-        aria-pressed={state.nursery.lesson?.gesture == gesture}
-        on.click={state.toggle_toy(gesture)}
+        aria-pressed={state.nursery.lesson?.act == Act.gesture(gesture)}
+        on.click={state.toggle_lesson(:gesture(gesture))}
       >
         <canvas
           aria-hidden="true"

@@ -29,11 +29,12 @@ pub fn target_at(place: Point, nursery: Nursery, motion: Motion) -> Target {
 }
 
 fn toy_offset(place: Point, lesson: Lesson, size: F64) -> Point? {
-  goals = lesson.gesture.goals(lesson.place, size)
+  :gesture(gesture) = lesson.act else return none
+  goals = gesture.goals(lesson.place, size)
   goal = try goals.first_where(goal => goal.place.distance(place) <= toy_radius)
 
   // Either bell can be picked up, and the other mirrors it.
-  (if lesson.gesture == :jig { goal.place } else { lesson.place }) - place
+  (if gesture == :jig { goal.place } else { lesson.place }) - place
 }
 
 fn distance_to(place: Point, body: Skeleton, part: Part) -> F64 {
