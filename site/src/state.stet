@@ -57,7 +57,7 @@ pub fn show_thoughts(is_on: Bool) { @shows_thoughts = is_on }
 
 // Choosing the toy or the trick that's already out puts it away.
 pub fn toggle_lesson(act: Act) {
-  if @nursery.lesson?.act == act { @nursery.dangle(none) } else { @nursery.dangle(act) }
+  @nursery.dangle(if @nursery.lesson?.act == act { none } else { copy act })
   @linger = 0.0
 }
 

@@ -79,6 +79,11 @@ pub fn Rig.is_stuck(self, cord: Cord) -> Bool {
   @is_tied(cord) or (@is_steadied(@hook(cord).part) and not @is_snapped(cord))
 }
 
+// The hooks that a pull can lift just now.
+pub fn Rig.working_hooks(self) -> List<Hook> {
+  Cord.all.filter(cord => not @is_stuck(cord) and not @is_snapped(cord)).map(cord => @hook(cord))
+}
+
 // The strings that a tug shows to be stuck. A knot on the bar is plain to see, but a string that
 // leads to a held limb has to be pulled. Once it has been, the puppet keeps a `strain` on it, and
 // so feels it come free.

@@ -10,6 +10,7 @@ pub type Advice =
   | pick_toy
   | coach(Act)
   | snag(Gesture, Snag)
+  | held_back(beat: Size)
   | birthday
   | restring(List<Cord>)
   | rusty(Gesture)
@@ -27,6 +28,16 @@ pub fn advise(nursery: Nursery) -> Advice {
       and lesson.act is :gesture(gesture)
       and find_snag(life.puppet, gesture, lesson.place) is some(snag) {
     return :snag(gesture, snag)
+  }
+
+  if nursery.lesson?.act is some(:trick(trick)) {
+    working = life.puppet.rig.working_hooks()
+    if trick.beats.find_where(beat => not beat.can_be_touched(working)) is some(beat) {
+      return :held_back(beat)
+    }
+
+    // A trick is no step toward anything, so it's coached even when Pip is ready to move on.
+    if not life.mastered.has(:trick(trick)) { return :coach(:trick(trick)) }
   }
 
   if life.can_grow() { return :birthday }

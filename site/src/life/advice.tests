@@ -1,6 +1,6 @@
 import random
 import ../point { at }
-import ./helpers { teach }
+import ./helpers { flourish, shelve, taught, teach, teach_act }
 import ./life { Life }
 
 test "the advice leads from birth, through a birthday, to new strings and a rusty wave" {
@@ -28,4 +28,19 @@ test "the advice leads from birth, through a birthday, to new strings and a rust
   expect advise(nursery) == :rusty(:wave)
   teach(edit nursery, :wave, edit rng)
   expect advise(nursery) == :pick_toy
+}
+
+test "a trick is coached until it has its tick, and help that holds it back is pointed out" {
+  var nursery = Nursery(taught([:reach, :wave])), rng = random.new(1)
+  act = Act.trick(shelve(edit nursery, flourish()))
+  nursery.dangle(act)
+  expect advise(nursery) == :coach(act)
+  nursery.toggle_tie(:yellow)
+  expect advise(nursery) == :held_back(3)
+  nursery.toggle_steady(:hand)
+  expect advise(nursery) == :held_back(0)
+  nursery.let_go()
+  teach_act(edit nursery, act, edit rng)
+  nursery.dangle(act)
+  expect advise(nursery) == :birthday
 }

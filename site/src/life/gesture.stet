@@ -3,7 +3,7 @@ import json { Json }
 import ../body/skeleton { Hook, Skeleton, at_rest }
 import ../mind/plan { Goal }
 import ../point { Point, at }
-import ../senses { Cord, Part }
+import ../senses { Part }
 import ./puppet { Puppet }
 
 // A gesture is done when the toy is touched `touches` times in a row, on purpose.
@@ -70,13 +70,11 @@ pub fn is_touching(tip: Point, place: Point, size: F64) -> Bool {
 pub type Snag = out_of_reach | held_back | too_easy
 
 pub fn find_snag(puppet: Puppet, gesture: Gesture, place: Point) -> Snag? {
-  (size, rig) = (puppet.size(), puppet.rig)
+  size = puppet.size()
   goals = gesture.goals(place, size)
   if not goals.all(goal => can_touch(goal, Hook.all, size)) { return :out_of_reach }
-  working = Cord.all.filter(cord => not rig.is_stuck(cord) and not rig.is_snapped(cord))
-  if not goals.all(goal => can_touch(goal, working.map(cord => rig.hook(cord)), size)) {
-    return :held_back
-  }
+  working = puppet.rig.working_hooks()
+  if not goals.all(goal => can_touch(goal, working, size)) { return :held_back }
 
   if gesture.suits(place, size) { none } else { :too_easy }
 }

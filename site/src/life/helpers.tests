@@ -1,5 +1,6 @@
 import random { Rng }
 import ../senses { Part }
+import ./act { Act }
 import ./draft { Draft }
 import ./gesture { Gesture, usual_place }
 import ./life { Life }
@@ -18,12 +19,31 @@ pub fn leave(edit nursery: Nursery, tugs: Int, edit rng: Rng) {
 
 // Dangles a toy until its gesture is done, and then puts it away.
 pub fn teach(edit nursery: Nursery, gesture: Gesture, edit rng: Rng) {
-  nursery.dangle(:gesture(gesture))
+  teach_act(edit nursery, :gesture(gesture), edit rng)
+}
+
+pub fn teach_act(edit nursery: Nursery, act: Act, edit rng: Rng) {
+  nursery.dangle(act)
   for _ in 0..1000 {
     if take_turn(edit nursery, edit rng) is :first(_) | :again(_) { return nursery.dangle(none) }
   }
 
-  panic("it never learned to {gesture.name}")
+  panic("it never learned to {act.name()}")
+}
+
+// Shelves a trick and teaches it.
+pub fn teach_trick(edit nursery: Nursery, draft: Draft, edit rng: Rng) -> ignorable Act {
+  act = Act.trick(shelve(edit nursery, draft))
+  teach_act(edit nursery, act, edit rng)
+  act
+}
+
+// Plays out the show or the encore that has been asked for, and says how it ended.
+pub fn finish_routine(edit nursery: Nursery, edit rng: Rng) -> Result {
+  loop {
+    result = take_turn(edit nursery, edit rng)
+    if nursery.routine?.step() is none { return result }
+  }
 }
 
 // A newborn that has been taught these gestures.

@@ -1,4 +1,5 @@
-// A lesson with a toy: the puppet tries for it, experiments after a miss, and tries again.
+// A lesson with a toy, or with a trick's marks: the puppet tries for it, experiments after a miss,
+// and tries again.
 import random { Rng }
 import ../body/age { Age }
 import ../mind/memory { Memories }
@@ -24,7 +25,7 @@ pub type Lesson {
   pub readonly act: Act,
   pub readonly place: Point,
 
-  // Which of the toy's goals it's going for.
+  // Which of the act's goals it's going for.
   pub readonly beat: Size = 0,
 
   // The touches that it has made in a row, each by following a plan exactly.
@@ -49,6 +50,10 @@ pub fn Lesson.new(act: Act, place: Point) -> Lesson {
 }
 
 pub fn Lesson.goal(self, size: F64) -> Goal { @act.goal(@beat, @place, size) }
+
+// A gesture's row can begin at any beat, but a trick's only at its first. So after a miss at a
+// later mark, it's only working on that mark.
+fn Lesson.is_in_row(self) -> Bool { @act is :gesture(_) or @beat == @streak.size }
 
 // A toy that moves catches its eye again. Touches in the old place no longer count.
 pub fn Lesson.move_toy(edit self, place: Point) {
@@ -97,6 +102,7 @@ spec fn is_on_purpose(lesson: Lesson, size: F64, attempt: Attempt, outcome: Outc
 // This tug is the last touch that the act needs, and the toy hangs where that looks right.
 pub spec fn is_success(lesson: Lesson, size: F64, attempt: Attempt, outcome: Outcome) -> Bool {
   is_on_purpose(lesson, size, attempt, outcome)
+    and lesson.is_in_row()
     and lesson.streak.size + 1 == lesson.act.touches()
     and lesson.act.suits(lesson.place, size)
 }
@@ -134,9 +140,20 @@ pub fn Lesson.judge(edit self, puppet: Puppet, attempt: Attempt, outcome: Outcom
   claim if result is :done(photo) { is_photo_of(photo, old self, puppet, outcome) }
 
   // Each touch on purpose adds to the row and moves to the next beat. Anything else ends the row.
+  // A trick goes back to its first mark after its last, or after one that it was only working on.
   spec is_touch_on_purpose = is_on_purpose(old self, puppet.size(), attempt, outcome)
-  claim @beat == old @beat + if is_touch_on_purpose { 1 } else { 0 }
-  claim if is_touch_on_purpose and old @streak.size + 1 < @act.touches() {
+  spec row_goes_on =
+    is_touch_on_purpose and old @is_in_row() and old @streak.size + 1 < old @act.touches()
+  claim @beat
+    == if not is_touch_on_purpose {
+      old @beat
+    } else if @act is :gesture(_) or row_goes_on {
+      old @beat + 1
+    } else {
+      0
+    }
+
+  claim if row_goes_on {
     identical(@streak, old @streak + [frame_of(old self, puppet, outcome)])
   } else {
     @streak.is_empty()
@@ -166,12 +183,18 @@ pub fn Lesson.judge(edit self, puppet: Puppet, attempt: Attempt, outcome: Outcom
 }
 
 fn Lesson.add_touch(edit self, puppet: Puppet, outcome: Outcome) -> Verdict {
+  if not @is_in_row() {
+    @beat = 0
+    return :touched
+  }
+
   part = @goal(puppet.size()).part
   @streak.push(Frame { part, pulls: outcome.tug.pulls, pose: outcome.pose, rig: puppet.rig })
   @beat += 1
   if @streak.size < @act.touches() { return :touched }
 
   frames = replace(edit @streak, [])
+  if @act is :trick(_) { @beat = 0 }
   @take_break()
   if not @act.suits(@place, puppet.size()) { return :touched }
   :done(Photo {

@@ -5,7 +5,9 @@ import ../mind/plan { Plan }
 import ../point { at }
 import ../senses { Cord, Part, Tug, slack }
 import ./gesture { Gesture, usual_place }
+import ./helpers { flourish }
 import ./puppet { Reach }
+import ./trick { Trick }
 
 // Dangles a toy until its gesture is done, and returns how many tugs that took.
 fn tugs_to_learn(edit puppet: Puppet, gesture: Gesture, seed: Int) -> Int {
@@ -112,4 +114,40 @@ test "a toy that's moved into the way of a reach is touched only by a fluke" {
   }
 
   expect lesson.judge(Puppet(), Attempt { pulls: slack, sway: no_sway, reach }, outcome) == :fluke
+}
+
+fn flourish_lesson() -> Lesson {
+  Lesson(:trick(Trick { id: 0, name: "Flourish", beats: flourish().beats }), Point {})
+}
+
+test "after a miss or a fluke at a trick's third mark, touching that earns nothing" {
+  var lesson = flourish_lesson()
+  for _ in 0..2 { expect judge_try(edit lesson, true) == :touched }
+  (is_hit, manner) = each((false, Manner.exact), (true, Manner.varied), (true, Manner.tidied))
+  _ = judge_try(edit lesson, is_hit, manner: manner)
+  for part in [Part.front_foot, Part.hand, Part.back_foot, Part.front_foot] {
+    expect lesson.goal(1.0).part == part
+    expect judge_try(edit lesson, true) == :touched
+  }
+
+  :done(photo) = judge_try(edit lesson, true) else panic("that was the fourth in a row")
+  expect photo.frames.map(frame => frame.part) == [Part.hand, :back_foot, :front_foot, :nose]
+  expect lesson.goal(1.0).part == :hand
+}
+
+type Try = touch | miss | fluke
+
+test "a trick is done just when the latest tries touched marks 1, 2, 3 and 4 on purpose" (
+  runs: List<(u8, Try)>,
+) {
+  var lesson = flourish_lesson(), touched = List<Goal?>()
+  marks = flourish().beats.map(beat => some(beat.goal(0.76)))
+  for (touches, last) in runs {
+    for attempt in List.filled(Int(touches) % 7, Try.touch) + [last] {
+      touched.push(if attempt == :touch { lesson.goal(0.76) } else { none })
+      manner = if attempt == :fluke { Manner.varied } else { Manner.exact }
+      verdict = judge_try(edit lesson, attempt != :miss, manner: manner)
+      expect (verdict is :done(_)) == (touched[max(touched.size - 4, 0)..] == marks)
+    }
+  }
 }

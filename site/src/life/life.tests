@@ -5,19 +5,11 @@ import ../mind/curiosity { take_stock }
 import ../mind/plan { Goal, Plan }
 import ../senses { Cord, Part, cord_count, part_count, slack }
 import ./act { Act }
-import ./helpers { leave, raise, school, take_turn, teach }
-import ./nursery { Nursery, Result }
+import ./helpers { finish_routine, leave, raise, school, teach }
+import ./nursery { Nursery }
 import ./puppet { Attempt, Reach }
 
 const lives = 20
-
-// Plays out the show or the encore that has been asked for, and says how it ended.
-fn finish_routine(edit nursery: Nursery, edit rng: Rng) -> Result {
-  loop {
-    result = take_turn(edit nursery, edit rng)
-    if nursery.routine?.step() is none { return result }
-  }
-}
 
 fn is_show_faultless(edit nursery: Nursery, edit rng: Rng) -> Bool {
   nursery.start_show()

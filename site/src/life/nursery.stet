@@ -255,7 +255,8 @@ pub fn Nursery.heading(self) -> (Pose, Pulls) {
   (@life.puppet.pose_for(attempt), @life.puppet.rig.allow(attempt.pulls))
 }
 
-// Hangs a toy in its usual place, or takes the toy away. The puppet drops what it was doing.
+// Hangs a toy in its usual place, or a trick's marks, or takes them away. The puppet drops what it
+// was doing.
 pub fn Nursery.dangle(edit self, act: Act?) {
   @lesson = act.map(it => Lesson(it, it.usual_place(@life.puppet.size())))
   @routine = none
@@ -283,9 +284,9 @@ pub fn Nursery.start_show(edit self) {
   @routine = Routine.show(@life.puppet.size(), @life.puppet.memories.stuck().has(true))
 }
 
-// The toy stays between the curtains, and off the floor.
+// The toy stays between the curtains, and off the floor. A trick's marks stay where they are.
 pub fn Nursery.move_toy(edit self, place: Point) {
-  if edit @lesson is some(lesson) {
+  if edit @lesson is some(lesson) and lesson.act is :gesture(_) {
     lesson.move_toy(Point { x: place.x.clamp(-270.0, 290.0), y: place.y.clamp(-490.0, -20.0) })
   }
 }

@@ -9,14 +9,21 @@ pub view Guide() {
   live age = state.nursery.life.puppet.age
   live done = min(state.nursery.life.mastered_count(), @age.lessons)
 
+  // A trick's lesson has the guide's words, but leaves the button for a birthday or a show.
+  live next_step = match @advice {
+    :coach(_) | :held_back(_) if state.nursery.life.can_grow() => Advice.birthday
+    :coach(_) | :held_back(_) if state.nursery.life.can_perform() => Advice.opening_night
+    else => @advice
+  }
+
   <section class="guide" aria-label="What to do next" tabindex="-1">
-    <p role="status" class.warning={@advice is :snag(_, _)}>{explain(@advice)}</p>
+    <p role="status" class.warning={@advice is :snag(_, _) | :held_back(_)}>{explain(@advice)}</p>
     <div class="next">
       <span class="beads" aria-hidden="true">
         for i in 0..@age.lessons { <span class.lit={i < @done}></span> }
       </span>
       <span class="tally">"{@done} of {@age.lessons} gestures"</span>
-      match @advice {
+      match @next_step {
         :birthday => <button class="primary small" on.click={state.grow()}>
           "Have a birthday"
         </button>
@@ -50,6 +57,8 @@ fn explain(advice: Advice) -> Text {
     :coach(:trick(trick)) => "Pip has to touch the {trick.beats.size} marks of {trick.name} in order, on purpose, in one row. "
       + "After a miss, the next row begins at mark 1."
     :snag(gesture, snag) => explain_snag(gesture, snag)
+    :held_back(beat) =>
+      "Pip is held back. It can't get to mark {beat + 1}, since a string that it needs is tied off or held."
     :birthday => "Pip is ready to grow. Its strings look a little tight."
     :restring(cords) => "Twang! Pip has outgrown the {list_of(cords)} strings, and they've snapped."
     :rusty(gesture) => "The strings are crossed now, and nobody has told Pip. "
