@@ -53,6 +53,7 @@ aside { display: grid; gap: 0.75rem; min-width: 0 }
   color: var(--cream);
   font: italic 1.25rem/1.2 var(--font-heading);
   text-align: center;
+  overflow-wrap: anywhere;
 }
 
 /* The guide. Its height is fixed, so that the toys don't move when its words change. */
@@ -80,7 +81,7 @@ aside { display: grid; gap: 0.75rem; min-width: 0 }
 
 .shelf { display: grid; grid-template-columns: repeat(5, minmax(0, 1fr)); gap: 0.4rem }
 
-.shelf button {
+.shelf button, .trick {
   display: grid;
   justify-items: center;
   gap: 0;
@@ -93,12 +94,19 @@ aside { display: grid; gap: 0.75rem; min-width: 0 }
   cursor: pointer;
 }
 
-.shelf button:hover { border-color: var(--gold) }
-.shelf button[aria-pressed="true"] { border-color: var(--gold); background: #55361f; box-shadow: 0 0 0 1px var(--gold) }
+:is(.shelf button, .trick):hover { border-color: var(--gold) }
+:is(.shelf button, .trick)[aria-pressed="true"] { border-color: var(--gold); background: #55361f; box-shadow: 0 0 0 1px var(--gold) }
 .shelf canvas { width: 2.6rem; height: 2.6rem }
-.shelf small { color: var(--muted-foreground) }
-.shelf .learned small { color: #8fdc8a }
-.shelf .learned small::before { content: "✓ " }
+:is(.shelf, .tricks) small { color: var(--muted-foreground) }
+:is(.shelf, .tricks) .learned small { color: #8fdc8a }
+:is(.shelf, .tricks) .learned small::before { content: "✓ " }
+
+/* Tricks */
+
+.tricks { display: grid; grid-template-columns: 1fr auto; gap: 0.3rem 0.4rem; align-items: center; outline: none }
+.tricks ul { grid-column: 1 / -1; display: grid; grid-template-columns: repeat(2, minmax(0, 1fr)); gap: 0.4rem; padding: 0; list-style: none }
+.tricks li { display: grid; grid-template-columns: minmax(0, 1fr) auto; align-items: center; margin: 0 }
+.trick { justify-items: start; align-content: center; height: 100%; padding: 0.3rem 0.6rem; text-align: start; overflow-wrap: anywhere }
 
 /* Limbs and strings */
 
@@ -181,7 +189,7 @@ aside h2 { font-size: 1.1rem; color: var(--cream) }
 }
 
 .album li { margin: 0; border-radius: 4px }
-.album h3 { font: italic 700 1.1rem var(--font-heading) }
+.album h3 { font: italic 700 1.1rem var(--font-heading); overflow-wrap: anywhere }
 .album li p { font-size: 0.8rem }
 
 .blank {

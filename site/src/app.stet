@@ -10,6 +10,7 @@ import ./views/notebook { Notebook }
 import ./views/shelf { Shelf }
 import ./views/stage { Stage }
 import ./views/strings { Steadying }
+import ./views/tricks { Tricks }
 import ./words
 
 // These cover every handler on the page, so no control can change a memory. Memories change only as
@@ -78,6 +79,7 @@ view Playroom() {
     <aside>
       <Guide/>
       <Shelf/>
+      <Tricks/>
       <Steadying/>
       <Notebook/>
     </aside>

@@ -41,6 +41,7 @@ pub var shows_thoughts = true
 tested claim @saved.value == @nursery.life
 
 pub live rig = @nursery.life.puppet.rig
+pub live toy_place = if @nursery.lesson is some(lesson) and lesson.act is :gesture(_) { lesson.place } else { none }
 pub live hunches = @nursery.life.puppet.hunches()
 pub live stock = take_stock(@nursery.life.puppet.memories.all, @nursery.life.puppet.size())
 

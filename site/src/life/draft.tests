@@ -1,13 +1,7 @@
 import json
-import ./helpers { flourish, shelve, taught }
+import ./helpers { flourish, shelve, taught, with_flourish }
 import ./life { Life }
 import ./nursery { Nursery }
-
-fn with_flourish() -> Nursery {
-  var nursery = Nursery(taught([:bow]))
-  shelve(edit nursery, flourish())
-  nursery
-}
 
 test "a kept trick joins the shelf, and nothing else changes" {
   life = taught([:bow])
@@ -33,12 +27,12 @@ test "a draft that's refused has its reason, and changes nothing" {
     (Draft { name: "Sniff", beats: beats + [nose_on_the_floor] }, Refusal.out_of_reach(4)),
   )
 
-  var nursery = with_flourish()
-  expect nursery.invent(draft) == reason and nursery.life == with_flourish().life
+  var nursery = Nursery(with_flourish([:bow]))
+  expect nursery.invent(draft) == reason and nursery.life == with_flourish([:bow])
 }
 
 test "a name is measured in characters, and its case is ignored in any alphabet" {
-  var nursery = with_flourish()
+  var nursery = Nursery(with_flourish([:bow]))
   letter = each("a", "é", "e\u{301}", "Ж", "👍🏽")
   expect nursery.invent(flourish(name: letter.repeat(21))) == Refusal.name_length
   expect shelve(edit nursery, flourish(name: " {letter.repeat(20)} ")).name == letter.repeat(20)
@@ -46,7 +40,7 @@ test "a name is measured in characters, and its case is ignored in any alphabet"
 }
 
 test "the shelf takes six tricks of two to six beats, and no seventh" {
-  var nursery = with_flourish()
+  var nursery = Nursery(with_flourish([:bow]))
   beats = flourish().beats + flourish().beats
   for count in 2..=6 {
     shelve(edit nursery, Draft { name: "{count}", beats: beats[..count] })

@@ -93,3 +93,11 @@ pub fn shelve(edit nursery: Nursery, draft: Draft) -> ignorable Trick {
   if nursery.invent(draft) is not none { panic("{draft.name} was refused") }
   nursery.life.tricks[nursery.life.tricks.size - 1]
 }
+
+// A newborn that has been taught these gestures, and has Flourish on its shelf.
+pub fn with_flourish(gestures: [Gesture], is_learned: Bool = false) -> Life {
+  var nursery = Nursery(taught(gestures)), rng = random.new(1)
+  act = Act.trick(shelve(edit nursery, flourish()))
+  if is_learned { teach_act(edit nursery, act, edit rng) }
+  nursery.life
+}

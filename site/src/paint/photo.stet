@@ -7,6 +7,7 @@ import ../senses { cord_count }
 import ./brush { Pen, faded, glow, placed }
 import ./face { Face }
 import ./figure { paint_figure }
+import ./marks { paint_mark }
 import ./strings { paint_knots, paint_strings }
 import ./toys { hang_toy }
 
@@ -21,12 +22,15 @@ pub fn paint_photo(pen: Pen, photo: Photo) {
   glow(pen, at(220.0, 260.0), 280.0, "#ffd9a0", 0.35)
   left = if photo.act is :gesture(:jig) { 205.0 } else { 185.0 }
   placed(pen, at(left, photo_height - 24.0), 0.0, 0.85 / photo.age.size.sqrt(), () => {
-    // A gesture that goes to and fro leaves a blur of its other pose.
-    if photo.act.has_rhythm() {
-      faded(pen, 0.22, () => paint_frame(pen, photo, photo.frames[0]))
+    // A gesture that goes to and fro leaves a blur of its other pose, and a trick of all its others.
+    last = photo.frames.size - 1
+    blurred = if photo.act is :trick(_) { last } else if photo.act.has_rhythm() { 1 } else { 0 }
+    for frame in photo.frames[..blurred] { faded(pen, 0.22, () => paint_frame(pen, photo, frame)) }
+    paint_frame(pen, photo, photo.frames[last])
+    if photo.act is :trick(trick) {
+      for i, beat in reverse trick.beats { paint_mark(pen, beat, i, photo.age.size) }
     }
 
-    paint_frame(pen, photo, photo.frames[photo.frames.size - 1])
     :gesture(gesture) = photo.act else return
     for goal in gesture.goals(photo.toy_place, photo.age.size) {
       if gesture == :wave and goal.place.x < photo.toy_place.x { continue }

@@ -5,9 +5,16 @@ import ../life/gesture { Gesture, is_touching }
 import ../life/lesson { Lesson }
 import ../point { Point, at }
 import ./brush { Pen, disc, glow, ink, line, outline, oval, placed, ring, shape }
+import ./marks { paint_marks }
 
 pub fn paint_lesson(pen: Pen, lesson: Lesson, body: Skeleton, flit: F64, seconds: F64) {
-  :gesture(gesture) = lesson.act else return
+  match lesson.act {
+    :gesture(gesture) => paint_toys(pen, lesson, gesture, body, flit, seconds)
+    :trick(trick) => paint_marks(pen, trick.beats, body, lesson.beat, made: lesson.streak.size)
+  }
+}
+
+fn paint_toys(pen: Pen, lesson: Lesson, gesture: Gesture, body: Skeleton, flit: F64, seconds: F64) {
   goals = gesture.goals(lesson.place, body.size)
   for goal in goals {
     is_touched = is_touching(body.tip(goal.part), goal.place, body.size)

@@ -1,4 +1,4 @@
-// The album, with a place for the first of each gesture.
+// The album, with a place for the first of each gesture, and then the first of each trick.
 import browser
 import json
 import ../life/album { Photo }
@@ -24,6 +24,9 @@ pub view AlbumPages() {
             <p>"Dangle the {gesture.toy.lower_ascii()}"</p>
           </li>
         }
+      }
+      for photo in state.nursery.life.album.photos key photo.act {
+        if photo.act is :trick(_) { <Snapshot key={json.encode(photo)} photo={photo}/> }
       }
     </ul>
     if state.nursery.life.ovation is some(tug) {

@@ -33,10 +33,10 @@ table nudge(key: Str) -> Point? {
 }
 
 fn nudge_toy(event: KeyEvent) {
-  lesson = state.nursery.lesson else return
+  place = state.toy_place else return
   step = nudge(event.key) else return
   event.prevent_default()
-  state.move_toy(lesson.place + step)
+  state.move_toy(place + step)
 }
 
 // A pointer that's down, and what it came down on.
@@ -54,7 +54,7 @@ pub view Stage() {
     if event.button != 0 or @press is not none { return }
     target = target_of(event)
     @press = Press { pointer: event.id, target }
-    if target == :nothing and state.nursery.lesson is not none {
+    if target == :nothing and state.toy_place is not none {
       @press = Press { pointer: event.id, target: :toy(Point {}) }
       state.move_toy(on_stage(event))
     }
@@ -93,7 +93,7 @@ pub view Stage() {
       width={width * sharpness}
       height={height * sharpness}
       tabindex="0"
-      class.has-toy={state.nursery.lesson is not none}
+      class.has-toy={state.toy_place is not none}
       class.over-toy={@hovered is :toy(_)}
       class.over-puppet={@hovered is :reel(_) | :limb(_)}
       on.mount={await animate(element)}

@@ -1,0 +1,30 @@
+// The numbered marks of a trick.
+import browser
+import ../body/skeleton { Skeleton }
+import ../life/gesture { is_touching, touch_radius }
+import ../life/trick { Beat }
+import ../point { at }
+import ./brush { Pen, disc, glow, ink, outline, ring, write }
+
+const mark_radius = 14.0
+
+// The first `made` of them have been touched in this row. The `next` is on top, since they may
+// overlap.
+pub fn paint_marks(pen: Pen, beats: [Beat], body: Skeleton, next: Size, made: Size = 0) {
+  for i, beat in reverse beats { paint_mark(pen, beat, i, body.size, is_made: i < made) }
+  beat = beats.get(next) else return
+  place = beat.place(body.size)
+  is_touched = is_touching(body.tip(beat.part), place, body.size)
+  glow(pen, place, 52.0, "#fff0b0", if is_touched { 0.7 } else { 0.35 })
+  ring(pen, place, touch_radius * body.size + 2.0, 3.0, "#ffffff")
+  paint_mark(pen, beat, next, body.size)
+}
+
+// It has its part's color, and is dark once it's been made.
+pub fn paint_mark(pen: Pen, beat: Beat, index: Size, size: F64, is_made: Bool = false) {
+  place = beat.place(size)
+  (face, figure) = if is_made { (ink, beat.part.color) } else { (beat.part.color, ink) }
+  disc(pen, place, mark_radius, face)
+  outline(pen, color: figure)
+  write(pen, "{index + 1}", place + at(-1.0, 1.0), 19, figure)
+}

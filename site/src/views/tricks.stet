@@ -1,0 +1,45 @@
+// The part of the shelf that has the caretaker's own tricks.
+import ../life/act { Act }
+import ../life/trick { Trick }
+import ../state
+
+pub view Tricks() {
+  <section class="tricks" aria-labelledby="tricks-title" tabindex="-1">
+    <h2 id="tricks-title">"Tricks"</h2>
+    if not state.nursery.life.tricks.is_empty() {
+      <ul>
+        for trick in state.nursery.life.tricks { <ShelvedTrick trick={trick}/> }
+      </ul>
+    }
+  </section>
+}
+
+view ShelvedTrick(trick: Trick) {
+  live act = Act.trick(trick)
+  live is_learned = state.nursery.life.mastered.has(@act)
+  live next = if state.nursery.lesson is some(lesson) and lesson.act == @act {
+    lesson.beat
+  } else {
+    none
+  }
+
+  <li>
+    <button
+      class="plain trick"
+      class.learned={@is_learned}
+      aria-label="Teach {trick.name}"
+      aria-describedby="trick-{trick.id}"
+      aria-pressed={@next is not none}
+      on.click={state.toggle_lesson(@act)}
+    >
+      <span class="name">{trick.name}</span>
+      <small id="trick-{trick.id}">
+        if @next is some(beat) {
+          "Next: {beat + 1}, {trick.beats[beat].part.label}"
+        } else {
+          "{trick.beats.size} beats"
+        }
+      </small>
+    </button>
+  </li>
+}

@@ -1,0 +1,89 @@
+import test_tabs { BrowserTab, becomes_true, css, wait }
+import ../helpers { color_on_stage, open_with, point_at_stage, saved_life, text_of }
+import ../life/helpers as lessons { flourish, with_flourish }
+
+with test_tabs
+
+// The marks of Flourish that show on the stage in their parts' colors, for a puppet of this size.
+fn marks_shown(tab: BrowserTab, size: F64) -> List<Int> {
+  wait(300ms)
+  colors = [(255, 212, 121), (157, 188, 255), (134, 227, 195), (255, 159, 178)]
+  var shown = List<Int>()
+  for i, beat in flourish().beats {
+    place = beat.place(size)
+    if color_on_stage(tab, place.x + 9.0, place.y) == colors[i] { shown.push(i + 1) }
+  }
+
+  shown
+}
+
+fn is_ringed(tab: BrowserTab, index: Int) -> Bool {
+  place = flourish().beats[index].place(0.76)
+  color_on_stage(tab, place.x, place.y - 20.0) == (255, 255, 255)
+}
+
+test "picking a trick hangs its marks in place of a toy, and they can't be moved" {
+  tab = open_with(with_flourish([]))
+  tab.click("Ball")
+  expect marks_shown(tab, 0.76).is_empty()
+  tab.click("Teach Flourish")
+  expect tab.attribute("Ball", "aria-pressed") == "false"
+  expect text_of(tab, ".guide p").starts_with("Pip has to touch the 4 marks of Flourish in order")
+  point_at_stage(tab, 132.0, -237.0)
+  tab.pointer_down()
+  point_at_stage(tab, 220.0, -300.0)
+  tab.pointer_up()
+  for _ in 0..4 { tab.press_in(css("#scene"), "up") }
+  expect marks_shown(tab, 0.76) == [1, 2, 3, 4]
+  tab.click("Teach Flourish")
+  expect marks_shown(tab, 0.76).is_empty()
+}
+
+test "the stage and the shelf show which mark is next" {
+  tab = open_with(with_flourish([], is_learned: true))
+  tab.click("Teach Flourish")
+  expect marks_shown(tab, 0.76) == [1, 2, 3, 4] and is_ringed(tab, 0) and not is_ringed(tab, 1)
+  expect text_of(tab, ".trick small") == "Next: 1, hand"
+  tab.click("Gentle")
+  expect becomes_true(30s, () => text_of(tab, ".trick small") == "Next: 2, back foot")
+  tab.click("Pause")
+  expect marks_shown(tab, 0.76) == [2, 3, 4] and is_ringed(tab, 1) and not is_ringed(tab, 0)
+}
+
+test "the guide says when help holds a trick back" {
+  tab = open_with(with_flourish([:reach, :wave]))
+  tab.click("Steady the arm")
+  tab.click("Teach Flourish")
+  expect text_of(tab, ".guide .warning").starts_with("Pip is held back. It can't get to mark 1,")
+  expect tab.is_visible("Have a birthday")
+  tab.click("Let go and untie all")
+  expect tab.count(css(".guide .warning")) == 0 and tab.is_visible("Have a birthday")
+}
+
+test "a trick earns a tick and a photo after the gestures' places, and is no gesture" {
+  set_time_limit(120s)
+  tab = open_with(with_flourish([:reach]))
+  expect text_of(tab, ".learned .name") == ""
+  tab.click("Teach Flourish")
+  tab.click("Time-lapse")
+  expect becomes_true(90s, () => text_of(tab, ".thought") == "My very first Flourish!")
+  tab.reload()
+  expect text_of(tab, ".learned .name") == "Flourish"
+    and text_of(tab, ".tally") == "1 of 2 gestures"
+  expect text_of(tab, ".album h3")
+    == "First reach | First wave | First bow | First kick | First jig | First Flourish"
+  tab.click("Encore Flourish")
+  expect becomes_true(8s, () => text_of(tab, ".thought") == "Ta-da! Flourish.")
+}
+
+test "at a birthday a trick loses its tick, its marks grow, and its encore is botched" {
+  tab = open_with(with_flourish([:reach, :wave], is_learned: true))
+  tab.click("Have a birthday")
+  expect text_of(tab, ".learned .name") == ""
+  tab.click("Replace the strings")
+  tab.click("Teach Flourish")
+  wait(2s)
+  expect marks_shown(tab, 0.84) == [1, 2, 3, 4]
+  tab.click("Encore Flourish")
+  expect becomes_true(8s, () => text_of(tab, ".thought") == "Er. That was meant to be Flourish.")
+}
