@@ -33,7 +33,8 @@ h1 { font-size: 1.65rem; font-style: italic; color: var(--gold) }
 
 .stage { position: relative }
 .stage canvas { display: block; width: 100%; height: auto }
-#scene { position: absolute; inset: 0 }
+#scene, .range { position: absolute; inset: 0 }
+.range { opacity: 0.25; pointer-events: none }
 #scene.has-toy { touch-action: none; cursor: crosshair }
 #scene.over-toy { cursor: grab }
 #scene.over-puppet { cursor: pointer }
@@ -107,6 +108,19 @@ aside { display: grid; gap: 0.75rem; min-width: 0 }
 .tricks ul { grid-column: 1 / -1; display: grid; grid-template-columns: repeat(2, minmax(0, 1fr)); gap: 0.4rem; padding: 0; list-style: none }
 .tricks li { display: grid; grid-template-columns: minmax(0, 1fr) auto; align-items: center; margin: 0 }
 .trick { justify-items: start; align-content: center; height: 100%; padding: 0.3rem 0.6rem; text-align: start; overflow-wrap: anywhere }
+
+.inventor { display: grid; gap: 0.4rem; padding: 0.7rem 0.9rem; border: 1px solid var(--gold); border-radius: 10px; background: var(--panel) }
+.inventor label { display: flex; gap: 0.6rem; align-items: center }
+.inventor input { flex: 1; min-width: 0 }
+.inventor ol { display: grid; gap: 0.25rem; padding: 0; list-style: none }
+.inventor li { display: grid; grid-template-columns: auto 6.6rem minmax(0, 1fr) auto; gap: 0.4rem; align-items: center; margin: 0 }
+.inventor select { min-height: 0; height: 1.9rem; padding-block: 0; font-size: 0.85rem }
+.inventor .swatch { box-shadow: 0 0 0 1px var(--panel) }
+.inventor [role="alert"] { color: #ffb48a; font-size: 0.875rem }
+.inventor footer { display: flex; flex-wrap: wrap; gap: 0.4rem }
+.inventor footer :first-child { margin-right: auto }
+.whereabouts { color: var(--muted-foreground); font-size: 0.75rem; line-height: 1.2 }
+.whereabouts.wrong { color: #ff8d7e }
 
 /* Limbs and strings */
 

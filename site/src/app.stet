@@ -6,6 +6,7 @@ import ./music
 import ./state { Pace }
 import ./views/album { AlbumPages }
 import ./views/guide { Guide }
+import ./views/inventor { Inventor }
 import ./views/notebook { Notebook }
 import ./views/shelf { Shelf }
 import ./views/stage { Stage }
@@ -77,6 +78,7 @@ view Playroom() {
       <p class="thought">{words.thought(state.nursery)}</p>
     </section>
     <aside>
+      if state.draft is some(draft) { <Inventor draft={draft}/> }
       <Guide/>
       <Shelf/>
       <Tricks/>

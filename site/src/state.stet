@@ -5,6 +5,7 @@ import widgets/dialog
 import widgets/toasts
 import ./body/skeleton { Hook, at_rest }
 import ./life/act { Act }
+import ./life/draft { Draft }
 import ./life/life { Life }
 import ./life/nursery { Nursery, Result }
 import ./mind/curiosity { take_stock }
@@ -36,6 +37,7 @@ pub var nursery = restore()
 pub var motion = Motion(@nursery.life.puppet.size())
 pub var pace = Pace.gentle
 pub var shows_thoughts = true
+pub var draft: Draft? = none
 
 // After every event and frame, what's saved is the puppet that's on the stage.
 tested claim @saved.value == @nursery.life
@@ -68,6 +70,28 @@ pub fn toggle_steady(part: Part) { tend((edit it) => it.toggle_steady(part)) }
 pub fn let_go() { tend((edit it) => it.let_go()) }
 pub fn rehook(cord: Cord, hook: Hook) { tend((edit it) => it.rehook(cord, hook)) }
 pub fn replace_snapped() { tend((edit it) => it.replace_snapped()) }
+
+pub fn begin_draft() { @draft = Draft() }
+pub fn drop_draft() { @draft = none }
+pub fn rename_draft(name: Str) { redraft((edit it) => it.name = copy name) }
+pub fn add_beat() { redraft((edit it) => it.add_beat()) }
+pub fn remove_beat(index: Size) { redraft((edit it) => it.remove_beat(index)) }
+pub fn choose_beat(index: Size) { redraft((edit it) => it.chosen = index) }
+pub fn set_part(index: Size, part: Part) { redraft((edit it) => it.beats[index].part = part) }
+pub fn move_mark(place: Point) { redraft((edit it) => it.move_mark(place)) }
+
+fn redraft(change: pure fn(edit Draft)) {
+  if edit @draft is some(present) { change(edit present) }
+}
+
+// Says whether the trick is on the shelf. If it isn't, the draft stays.
+pub fn keep_draft() -> Bool {
+  present = @draft else return false
+  if present.refusal(@nursery.life.tricks) is not none { return false }
+  if not tend((edit it) => _ = it.invent(present)) { return false }
+  drop_draft()
+  true
+}
 
 // Makes a change that should outlast a reload, and says whether it stands.
 fn tend(change: pure fn(edit Nursery)) -> ignorable Bool {
@@ -130,7 +154,9 @@ pub fn replace_unread_save() {
 }
 
 fn carve() {
-  if tend((edit it) => it = Nursery(Life {})) { @pace = :gentle }
+  if not tend((edit it) => it = Nursery(Life {})) { return }
+  @pace = :gentle
+  drop_draft()
 }
 
 pub fn grow() {

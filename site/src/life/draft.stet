@@ -1,15 +1,49 @@
 // A trick that's being invented, and what would stop it from being kept.
 import unicode
 import ../body/skeleton { Hook }
+import ../point { Point }
 import ./gesture { Gesture }
 import ./trick { Beat, Trick, fewest_beats, most_beats }
 
 pub const longest_name = 20
 pub const most_tricks = 6
 
-pub data Draft { name: Text, beats: List<Beat> }
+// `chosen` is the beat whose mark is being placed.
+pub data Draft { name: Text, beats: List<Beat>, chosen: Size = 0 }
 
 pub type Refusal = name_length | name_taken | beat_count | out_of_reach(beat: Size) | shelf_full
+
+// A new beat starts at one of these, so that it's in reach and doesn't hide another.
+const fresh_beats: List<Beat> = [
+  Beat { part: :hand, x: 150, y: -360 },
+  Beat { part: :front_foot, x: 120, y: -84 },
+  Beat { part: :back_foot, x: -120, y: -84 },
+  Beat { part: :nose, x: 156, y: -276 },
+  Beat { part: :hand, x: 120, y: -180 },
+  Beat { part: :back_foot, x: -156, y: -144 },
+]
+
+pub fn Draft.new() -> Draft { Draft { name: "", beats: fresh_beats[..fewest_beats] } }
+
+pub fn Draft.add_beat(edit self) {
+  if @beats.size >= most_beats { return }
+  @chosen = @beats.size
+  @beats.push(fresh_beats.first_where(beat => not @beats.has(beat)) else panic("there are six"))
+}
+
+// There's always a beat to choose.
+pub fn Draft.remove_beat(edit self, index: Size) {
+  if @beats.size == 1 { return }
+  _ = @beats.remove(index)
+  @chosen = min(index, @beats.size - 1)
+}
+
+// The place is a grown-up's. The mark stays between the curtains, however large Pip grows.
+pub fn Draft.move_mark(edit self, place: Point) {
+  edit beat = @beats[@chosen]
+  beat.x = place.x.round().to_int_clamped(-270, 290)
+  beat.y = place.y.round().to_int_clamped(-490, 20)
+}
 
 pub fn Draft.trimmed_name(self) -> Text { unicode.trim(@name) }
 

@@ -58,3 +58,11 @@ test "help and snapped strings don't stop a trick from being kept" {
   expect not nursery.life.puppet.rig.snapped_cords().is_empty()
   expect nursery.invent(flourish()) is none
 }
+
+test "a fresh draft can be kept once it's named, and grows to six different beats and no more" {
+  var draft = Draft { ..Draft(), name: "Fresh" }
+  expect draft.refusal([]) is none
+  draft.remove_beat(0)
+  for _ in 0..7 { draft.add_beat() }
+  expect Set.of(draft.beats).size == 6 and draft.beats.size == 6 and draft.refusal([]) is none
+}

@@ -1,10 +1,12 @@
 // The numbered marks of a trick.
 import browser
-import ../body/skeleton { Skeleton }
+import ../body/skeleton { Hook, Skeleton, at_rest }
 import ../life/gesture { is_touching, touch_radius }
 import ../life/trick { Beat }
 import ../point { at }
+import ../senses { Part }
 import ./brush { Pen, disc, glow, ink, outline, ring, write }
+import ./theater { origin }
 
 const mark_radius = 14.0
 
@@ -27,4 +29,19 @@ pub fn paint_mark(pen: Pen, beat: Beat, index: Size, size: F64, is_made: Bool = 
   disc(pen, place, mark_radius, face)
   outline(pen, color: figure)
   write(pen, "{index + 1}", place + at(-1.0, 1.0), 19, figure)
+}
+
+// Fills all that a part could touch, from a grid of poses that's fine enough to leave no gaps.
+pub fn paint_range(pen: Pen, part: Part, size: F64) {
+  notches = 21
+  hooks = Hook.all.filter(hook => hook.moves(part))
+  for code in 0..notches.pow(hooks.size) {
+    var pose = at_rest, rest = code
+    for hook in hooks {
+      pose[Int(hook)] = F64(rest % notches) / F64(notches - 1)
+      rest /= notches
+    }
+
+    disc(pen, origin + Skeleton(pose, size).tip(part), touch_radius * size, part.color)
+  }
 }

@@ -1,21 +1,23 @@
 // Everything on the stage that moves, painted afresh for each frame.
 import browser
 import ../body/skeleton { Skeleton }
+import ../life/draft { Draft }
 import ../life/nursery { Nursery, Turn }
 import ../point { Point, at }
 import ./audience { paint_audience, paint_roses }
-import ./brush { Pen, oval }
+import ./brush { Pen, faded, oval }
 import ./confetti { paint_confetti }
 import ./face { Face, Mood }
 import ./figure { paint_figure }
 import ./gloves { paint_gloves }
+import ./marks { paint_marks }
 import ./motion { Motion }
 import ./strings { paint_knots, paint_strings }
 import ./theater { height, origin, sharpness, width }
 import ./thoughts { paint_memories, paint_patch, paint_plan }
 import ./toys { paint_lesson }
 
-pub fn paint_scene(pen: Pen, nursery: Nursery, motion: Motion, seconds: F64, shows_thoughts: Bool) {
+pub fn paint_scene(pen: Pen, nursery: Nursery, draft: Draft?, motion: Motion, seconds: F64, shows_thoughts: Bool) {
   puppet = nursery.life.puppet
   body = Skeleton(motion.pose, motion.size)
   pen.set_transform(sharpness, 0, 0, sharpness, 0, 0)
@@ -29,12 +31,18 @@ pub fn paint_scene(pen: Pen, nursery: Nursery, motion: Motion, seconds: F64, sho
   paint_figure(pen, body, puppet.age, face_for(nursery, body, seconds))
   paint_knots(pen, body, puppet.rig)
   paint_gloves(pen, body, puppet.rig)
-  if nursery.lesson is some(lesson) { paint_lesson(pen, lesson, body, motion.flit, seconds) }
+  if nursery.lesson is some(lesson) {
+    // A lesson's marks mustn't be taken for a draft's.
+    opacity = if draft is none { 1.0 } else { 0.25 }
+    faded(pen, opacity, () => paint_lesson(pen, lesson, body, motion.flit, seconds))
+  }
+
   if shows_thoughts and nursery.turn is some(turn) { paint_plan(pen, puppet, turn) }
   if nursery.is_showtime() {
     paint_audience(pen, seconds, nursery.turn?.landing?.result is some(:nailed(_) | :ovation))
   }
 
+  if draft is some(it) { paint_marks(pen, it.beats, body, it.chosen) }
   if motion.since_cheer is some(age) { paint_confetti(pen, age) }
 }
 

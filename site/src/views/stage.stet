@@ -1,10 +1,12 @@
-// The stage, which is two canvases: the theater behind, and all that moves in front.
+// The stage, which is two canvases: the theater behind, and all that moves in front. While a trick
+// is drafted, a third over them shades where the chosen part could get to.
 import browser
+import ../paint/marks { paint_range }
 import ../paint/scene { paint_scene }
 import ../paint/theater { height, origin, paint_theater, sharpness, width }
 import ../point { Point, at }
 import ../state
-import ./targets { Target, target_at }
+import ./targets { Target, mark_at, target_at }
 
 // A hidden tab gets no frames, so a long gap counts as a short one.
 const longest_frame_ms = 250.0
@@ -17,7 +19,7 @@ fn animate(canvas: HTMLCanvasElement) {
     state.pass_time(min(now - last_frame, longest_frame_ms) / 1000.0)
     last_frame = now
     shows_thoughts = state.shows_thoughts and not state.nursery.is_showtime()
-    paint_scene(pen, state.nursery, state.motion, now / 1000.0, shows_thoughts)
+    paint_scene(pen, state.nursery, state.draft, state.motion, now / 1000.0, shows_thoughts)
   }
 }
 
@@ -39,14 +41,27 @@ fn nudge_toy(event: KeyEvent) {
   state.move_toy(place + step)
 }
 
+pub fn nudge_mark(event: KeyEvent) {
+  draft = state.draft else return
+  step = nudge(event.key) else return
+  event.prevent_default()
+  state.move_mark(
+    draft.beats[draft.chosen].place(1.0) + if event.shift { step / step.length() } else { step }
+  )
+}
+
 // A pointer that's down, and what it came down on.
 data Press { pointer: Int, target: Target }
 
 pub view Stage() {
   var press: Press? = none
   var hovered = Target.nothing
+  live age = state.nursery.life.puppet.age
+  live chosen_part = state.draft.map(draft => draft.beats[draft.chosen].part)
+  live is_draggable = state.draft is not none or state.toy_place is not none
 
   fn target_of(event: PointerEvent) -> Target {
+    if state.draft is some(draft) { return mark_at(on_stage(event), draft, state.motion.size) }
     target_at(on_stage(event), state.nursery, state.motion)
   }
 
@@ -54,7 +69,12 @@ pub view Stage() {
     if event.button != 0 or @press is not none { return }
     target = target_of(event)
     @press = Press { pointer: event.id, target }
-    if target == :nothing and state.toy_place is not none {
+    if target is :mark(beat, _) {
+      state.choose_beat(beat)
+    } else if target == :nothing and state.draft is some(draft) {
+      @press = Press { pointer: event.id, target: :mark(draft.chosen, Point {}) }
+      state.move_mark(on_stage(event) / state.motion.size)
+    } else if target == :nothing and state.toy_place is not none {
       @press = Press { pointer: event.id, target: :toy(Point {}) }
       state.move_toy(on_stage(event))
     }
@@ -62,8 +82,11 @@ pub view Stage() {
 
   fn slide(event: PointerEvent) {
     if @press is none { @hovered = target_of(event) }
-    if @press is some(Press { pointer, target: :toy(offset) }) and pointer == event.id {
-      state.move_toy(on_stage(event) + offset)
+    if @press?.pointer != event.id { return }
+    match @press?.target {
+      some(:toy(offset)) => state.move_toy(on_stage(event) + offset)
+      some(:mark(_, offset)) => state.move_mark((on_stage(event) + offset) / state.motion.size)
+      else => {}
     }
   }
 
@@ -75,7 +98,7 @@ pub view Stage() {
     match ended.target {
       :reel(cord) => state.toggle_tie(cord)
       :limb(part) => state.toggle_steady(part)
-      :nothing | :toy(_) => {}
+      :nothing | :toy(_) | :mark(_, _) => {}
     }
   }
 
@@ -89,19 +112,29 @@ pub view Stage() {
     <canvas
       id="scene"
       role="img"
-      aria-label="Pip, a wooden marionette, holding up its own control bar on a stage. The arrow keys move its toy."
+      aria-label="Pip, a wooden marionette, holding up its own control bar on a stage. The arrow keys move its toy, or the chosen mark of a new trick."
       width={width * sharpness}
       height={height * sharpness}
       tabindex="0"
-      class.has-toy={state.toy_place is not none}
-      class.over-toy={@hovered is :toy(_)}
+      class.has-toy={@is_draggable}
+      class.over-toy={@hovered is :toy(_) | :mark(_, _)}
       class.over-puppet={@hovered is :reel(_) | :limb(_)}
       on.mount={await animate(element)}
-      on.keydown={nudge_toy(event)}
+      on.keydown={if state.draft is none { nudge_toy(event) } else { nudge_mark(event) }}
       on.pointerdown={put_down(event)}
       on.pointermove={slide(event)}
       on.pointerup={lift(event)}
       on.pointercancel={if @press?.pointer == event.id { @press = none }}
     ></canvas>
+    if @chosen_part is some(part) {
+      <canvas
+        key={(part, @age)}
+        class="range"
+        aria-hidden="true"
+        width={width}
+        height={height}
+        on.mount={if element.get_context("2d") is some(pen) { paint_range(pen, part, @age.size) }}
+      ></canvas>
+    }
   </div>
 }

@@ -1,5 +1,6 @@
 // What's under the pointer on the stage.
 import ../body/skeleton { Limb, Skeleton }
+import ../life/draft { Draft }
 import ../life/lesson { Lesson }
 import ../life/nursery { Nursery }
 import ../paint/motion { Motion }
@@ -7,8 +8,8 @@ import ../paint/strings { Bar }
 import ../point { Point }
 import ../senses { Cord, Part }
 
-// A toy's `offset` leads from the pointer to its place, so it doesn't jump when it's picked up.
-pub type Target = nothing | toy(offset: Point) | reel(Cord) | limb(Part)
+// An `offset` leads from the pointer to a thing's place, so it doesn't jump when it's picked up.
+pub type Target = nothing | toy(offset: Point) | mark(beat: Size, offset: Point) | reel(Cord) | limb(Part)
 
 const toy_radius = 34.0
 
@@ -26,6 +27,17 @@ pub fn target_at(place: Point, nursery: Nursery, motion: Motion) -> Target {
 
   part = Part.all.min_by(part => distance_to(place, body, part)) else return :nothing
   if distance_to(place, body, part) <= 20.0 { :limb(part) } else { :nothing }
+}
+
+// While there's a draft, its marks are all that can be pressed. The chosen one is on top.
+pub fn mark_at(place: Point, draft: Draft, size: F64) -> Target {
+  offsets = draft.beats.map(beat => beat.place(size) - place)
+  var nearest = draft.chosen
+  for i, offset in offsets {
+    if offset.length() < offsets[nearest].length() { nearest = i }
+  }
+
+  if offsets[nearest].length() <= toy_radius { :mark(nearest, offsets[nearest]) } else { :nothing }
 }
 
 fn toy_offset(place: Point, lesson: Lesson, size: F64) -> Point? {

@@ -6,6 +6,9 @@ import ../state
 pub view Tricks() {
   <section class="tricks" aria-labelledby="tricks-title" tabindex="-1">
     <h2 id="tricks-title">"Tricks"</h2>
+    <button id="invent" class="small" disabled={state.draft is not none} on.click={state.begin_draft()}>
+      "Invent a trick"
+    </button>
     if not state.nursery.life.tricks.is_empty() {
       <ul>
         for trick in state.nursery.life.tricks { <ShelvedTrick trick={trick}/> }

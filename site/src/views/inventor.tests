@@ -1,0 +1,206 @@
+import json
+import test_tabs { BrowserTab, css, open_blank_tab, role, wait }
+import ../helpers { color_on_stage, open_with, point_at_stage, saved_life, text_of }
+import ../life/helpers as lessons { flourish, shelve, taught, with_flourish }
+import ../life/life { Life }
+import ../life/nursery { Nursery }
+import ../paint/theater { origin, width }
+import ../point { at }
+
+with test_tabs
+
+fn tab_to(tab: BrowserTab, control: Str) {
+  for _ in 0..40 {
+    if tab.is_focused(control) { return }
+    tab.press("tab")
+  }
+
+  panic("Tab never gets to {control}")
+}
+
+fn press_along(tab: BrowserTab, distance: Int, back: Str, forth: Str) {
+  key = if distance < 0 { back } else { forth }
+  for _ in 0..distance.abs() / 12 { tab.press(key) }
+  for _ in 0..distance.abs() % 12 { tab.press("shift+{key}") }
+}
+
+test "Flourish can be invented by keyboard alone, changes nothing else, and outlasts a reload" {
+  set_time_limit(120s)
+  life = taught([:bow])
+  tab = open_with(life)
+  tab_to(tab, "Invent a trick")
+  tab.press("enter")
+  expect tab.is_focused("Name")
+  tab.type("Name", "Flourish")
+  tab.press("enter")
+  expect tab.is_focused("Mark 1")
+
+  // Each beat has where its mark starts, and the keys that change its part.
+  starts = [(150, -360, "home"), (120, -84, "down"), (150, -360, "f"), (150, -360, "n")]
+  for i, beat in flourish().beats {
+    if i >= 2 {
+      tab_to(tab, "Add a beat")
+      tab.press("enter")
+    }
+
+    tab_to(tab, "Mark {i + 1}")
+    press_along(tab, beat.x - starts[i].0, "left", "right")
+    press_along(tab, beat.y - starts[i].1, "up", "down")
+    tab.press("tab")
+    tab.press(starts[i].2)
+  }
+
+  expect tab.texts(css(".whereabouts"))
+    == ["174 ahead, 312 up", "148 behind, 165 up", "150 ahead, 118 up", "182 ahead, 226 up"]
+  tab_to(tab, "Keep the trick")
+  tab.press("enter")
+  expect tab.is_focused("Invent a trick") and tab.count(css(".inventor")) == 0
+  tab.reload()
+  expect text_of(tab, ".trick:not(.learned) .name") == "Flourish"
+  expect saved_life(tab) == with_flourish([:bow])
+}
+
+fn drafting(life: Life) -> BrowserTab {
+  tab = open_with(life)
+  tab.click("Invent a trick")
+  tab
+}
+
+fn drag(tab: BrowserTab, from: (F64, F64), to: (F64, F64)) {
+  point_at_stage(tab, from.0 * 0.76, from.1 * 0.76)
+  tab.pointer_down()
+  point_at_stage(tab, to.0 * 0.76, to.1 * 0.76)
+  tab.pointer_up()
+}
+
+// The pointer is on a whole pixel, so a mark may be a step from where it was meant to go.
+fn has_marks_near(tab: BrowserTab, places: [(F64, F64)]) -> Bool {
+  beats = saved_life(tab).tricks[0].beats
+  beats.size == places.size
+    and List
+      .filled_by(places.size, i => { beats[i].place(1.0).distance(at(places[i].0, places[i].1)) })
+      .all(gap => gap <= 3.0)
+}
+
+test "a press places the chosen mark, a drag adjusts any mark, and neither steadies a limb" {
+  tab = drafting(Life {})
+  tab.click("Star")
+  drag(tab, (60.0, -150.0), (60.0, -150.0))
+
+  // It's picked up by its edge, and keeps that distance from the pointer.
+  drag(tab, (135.0, -84.0), (165.0, -120.0))
+  expect text_of(tab, ".inventor [aria-pressed=true]") == "Mark 2"
+  tab.press_in(css("#scene"), "down")
+  wait(300ms)
+  expect color_on_stage(tab, 150.0 * 0.76 + 9.0, -108.0 * 0.76) == (134, 227, 195)
+  tab.type("Name", "Prod")
+  tab.click("Keep the trick")
+  expect has_marks_near(tab, [(60.0, -150.0), (150.0, -108.0)])
+  expect not saved_life(tab).puppet.rig.is_helped()
+  wait(300ms)
+  expect color_on_stage(tab, 132.0, -246.0) == (255, 216, 77)
+}
+
+test "a finger can drag a mark on a phone, where the longest draft fits" {
+  tab = open_blank_tab()
+  tab.add_touch_screen()
+  tab.resize(360, 740)
+  tab.visit("/")
+  tab.click("Pause")
+  tab.tap("Invent a trick")
+  scale = tab.bounding_box(css("#scene")).width / width
+  (from, to) =
+    ((origin + at(120.0, -84.0) * 0.76) * scale, (origin + at(150.0, -150.0) * 0.76) * scale)
+  tab.finger_down(css("#scene"), from.x, from.y)
+  tab.finger_move(css("#scene"), to.x, to.y)
+  tab.finger_up()
+  for _ in 0..4 { tab.tap("Add a beat") }
+  expect tab.is_disabled("Add a beat") and not tab.overflows_horizontally(css("html"))
+  for _ in 0..4 { tab.tap("Remove mark 3") }
+  tab.type("Name", "W".repeat(20))
+  tab.tap("Keep the trick")
+  expect has_marks_near(tab, [(150.0, -360.0), (150.0, -150.0)])
+  expect text_of(tab, ".trick .name") == "W".repeat(20)
+    and not tab.overflows_horizontally(css("html"))
+}
+
+test "the stage shades just where the chosen part could get to" {
+  set_time_limit(120s)
+  (tab, part) = (drafting(Life {}), each(Part.all))
+  tab.type("Part for mark 1", part.label)
+  scale = tab.bounding_box(css(".range")).width / width
+  var shaded = 0
+  for x in -200..300 by 45 {
+    for y in -450..20 by 45 {
+      pixel = (origin + at(F64(x), F64(y)) * 0.76) * scale
+      is_shaded = tab.color_at(css(".range"), pixel.x, pixel.y).r > 0
+      if is_shaded { shaded += 1 }
+
+      // At the very edge, either will do.
+      around = [(0, 0), (4, 0), (-4, 0), (0, 4), (0, -4)]
+      expect around.any(
+        ((dx, dy)) => Beat { part, x: x + dx, y: y + dy }.can_be_touched(Hook.all) == is_shaded
+      )
+    }
+  }
+
+  expect shaded >= 3
+}
+
+fn is_refused(tab: BrowserTab, name: Str, reason: Str) -> Bool {
+  tab.type("Name", name)
+  marks = text_of(tab, ".whereabouts")
+  tab.click("Keep the trick")
+  text_of(tab, ".inventor [role=alert]").contains(reason)
+    and (tab.value("Name"), text_of(tab, ".whereabouts")) == (name, marks)
+    and saved_life(tab) == with_flourish([])
+}
+
+test "a refusal gives its reason, and leaves the draft as it was" {
+  tab = drafting(with_flourish([]))
+  for name in ["  flourish ", "WAVE"] { expect is_refused(tab, name, "already has that name") }
+  for name in ["   ", "a".repeat(21)] { expect is_refused(tab, name, "1 to 20 characters") }
+  tab.type("Part for mark 2", "nose")
+  drag(tab, (120.0, -84.0), (120.0, 0.0))
+  expect is_refused(tab, "Sniff", "never touch mark 2")
+    and tab.count(css(".whereabouts.wrong")) == 1
+  tab.click("Remove mark 2")
+  expect is_refused(tab, "Solo", "2 to 6 beats")
+}
+
+test "a name shows as it was typed, and a seventh trick is refused" {
+  var nursery = Nursery(Life {})
+  for i in 1..=5 { shelve(edit nursery, flourish(name: "{i}")) }
+  tab = drafting(nursery.life)
+  tab.click("Steady the arm")
+  tab.type("Name", "<b>Hi</b>")
+  tab.click("Keep the trick")
+  tab.click("Invent a trick")
+  tab.type("Name", "Seventh")
+  tab.click("Keep the trick")
+  expect text_of(tab, ".inventor [role=alert]").starts_with("The shelf already has 6 tricks.")
+  expect text_of(tab, ".trick .name") == "1 | 2 | 3 | 4 | 5 | <b>Hi</b>"
+}
+
+test "a draft ends if it's canceled, at a reload, or with its puppet" {
+  tab = drafting(Life {})
+  tab.type("Name", "Gone")
+  match each("Cancel", "reload", "carve") {
+    "reload" => tab.reload()
+    "carve" => for control in ["Carve a new puppet", "Start over"] { tab.click(control) }
+    control => tab.click(control)
+  }
+
+  tab.click("Invent a trick")
+  expect tab.value("Name") == "" and tab.count(css(".trick")) == 0
+}
+
+test "a draft isn't lost, or saved over anything, if another tab has moved on" {
+  tab = drafting(Life {})
+  tab.type("Name", "Prod")
+  tab.store(:local, "marionette", json.encode(with_flourish([])), is_heard: false)
+  tab.click("Keep the trick")
+  expect saved_life(tab) == with_flourish([]) and tab.value("Name") == "Prod"
+  tab.click("Keep the trick")
+  expect text_of(tab, ".trick .name") == "Flourish | Prod"
+}
