@@ -188,6 +188,15 @@ aside h2 { font-size: 1.1rem; color: var(--cream) }
 .skill, .gain { text-align: right; font-variant-numeric: tabular-nums }
 .gain { color: #8fdc8a; font-weight: 600 }
 
+/* The bill */
+
+.bill { display: grid; gap: 0.5rem; outline: none }
+.repertoire { display: flex; flex-wrap: wrap; gap: 0.3rem }
+.bill ul { display: grid; gap: 0.25rem; padding: 0; counter-reset: act }
+.bill li { margin: 0; padding-block: 0.1rem; font-size: 0.875rem; counter-increment: act }
+.bill .name { flex: 1; min-width: 0; overflow-wrap: anywhere }
+.bill .name::before { content: counter(act) ". "; color: var(--muted-foreground) }
+
 /* The album */
 
 .album { grid-column: 1 / -1; margin-top: 0.5rem }

@@ -197,7 +197,7 @@ test "a save from before there were tricks opens as it was, and outlasts being s
   life = saved_life(tab)
   expect life.puppet.memories.all.map(it => (it.tug.pulls[2], it.doubts[1])) == [(90, 34)]
   expect life.album.photos.map(it => (it.toy_place.x, it.frames.size)) == [(138.0, 2)]
-  expect life.tricks.is_empty()
+  expect life.tricks.is_empty() and life.bill.acts().is_empty()
 }
 
 test "a first visit has no word of a save, and its newborn begins at once" {

@@ -70,6 +70,9 @@ pub fn toggle_steady(part: Part) { tend((edit it) => it.toggle_steady(part)) }
 pub fn let_go() { tend((edit it) => it.let_go()) }
 pub fn rehook(cord: Cord, hook: Hook) { tend((edit it) => it.rehook(cord, hook)) }
 pub fn replace_snapped() { tend((edit it) => it.replace_snapped()) }
+pub fn add_act(act: Act) { tend((edit it) => it.add_act(act)) }
+pub fn move_act(from: Size, to: Size) { tend((edit it) => it.move_act(from, to)) }
+pub fn remove_act(index: Size) { tend((edit it) => it.remove_act(index)) }
 
 pub fn begin_draft() { @draft = Draft() }
 pub fn drop_draft() { @draft = none }

@@ -16,6 +16,11 @@ pub fn Act.name(self) -> Text {
   }
 }
 
+// What it's called in a list.
+pub fn Act.label(self) -> Text {
+  if self is :gesture(gesture) { gesture.label } else { @name() }
+}
+
 // How many touches in a row it takes.
 pub fn Act.touches(self) -> Int {
   match self {

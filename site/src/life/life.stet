@@ -2,6 +2,7 @@
 import json { Json }
 import ./act { Act }
 import ./album { Album, Photo }
+import ./bill { Bill }
 import ./draft { Draft, Refusal, most_tricks }
 import ./gesture { Gesture }
 import ./puppet { Puppet }
@@ -17,6 +18,7 @@ pub data Life {
   mastered: List<Act> = [],
   ovation: Size? = none,
   tricks: Tricks = [],
+  bill: Bill = Bill(),
 }
 
 pub Life is Json {
@@ -73,4 +75,10 @@ fn Life.unused_id(self) -> Size {
   var id: Size = 0
   for trick in @tricks { id = max(id, trick.id + 1) }
   id
+}
+
+// The acts that can go on the bill, in the shelf's order.
+pub fn Life.repertoire(self) -> List<Act> {
+  shelf = Gesture.all.map(gesture => Act.gesture(gesture)) + @tricks.map(trick => Act.trick(trick))
+  shelf.filter(act => @album.has(act))
 }

@@ -338,3 +338,10 @@ pub fn Nursery.grow(edit self) {
 }
 
 pub fn Nursery.invent(edit self, draft: Draft) -> Refusal? { @life.invent(draft) }
+
+pub fn Nursery.add_act(edit self, act: Act) {
+  if @life.repertoire().has(act) { @life.bill.add(act) }
+}
+
+pub fn Nursery.move_act(edit self, from: Size, to: Size) { @life.bill.move(from, to) }
+pub fn Nursery.remove_act(edit self, index: Size) { @life.bill.remove(index) }

@@ -1,11 +1,13 @@
-// The caretaker's notebook, which has a page for the strings and one for practice.
+// The caretaker's notebook, which has pages for the strings, for practice and for a matinee.
 import widgets/tabs
+import ./bill { BillPage }
 import ./practice { Practice }
 import ./strings { Strings }
 
 table Topic | label: Str {
   strings   | "Strings"
   practice  | "Practice"
+  matinee   | "Matinee"
 }
 
 pub view Notebook() {
@@ -25,6 +27,7 @@ pub view Notebook() {
       match @topic {
         :strings => <Strings/>
         :practice => <Practice/>
+        :matinee => <BillPage/>
       }
     </tabs.Panel>
   </div>

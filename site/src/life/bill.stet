@@ -1,0 +1,34 @@
+// The acts for the next matinee, in order.
+import json { Json }
+import ./act { Act }
+
+pub const most_acts = 8
+
+// An act may be repeated, so the `id` tells its places on the bill apart.
+pub data Billing { key id: Size, act: Act }
+pub Billing is Json
+
+pub type Bill { pub readonly billings: List<Billing> }
+  claim @billings.size <= most_acts
+
+pub Bill is Json
+
+pub fn Bill.new() -> Bill { Bill { billings: [] } }
+
+pub fn Bill.acts(self) -> List<Act> { @billings.map(billing => billing.act) }
+pub fn Bill.is_full(self) -> Bool { @billings.size == most_acts }
+
+pub fn Bill.add(edit self, act: Act) {
+  if @is_full() { return }
+  var id: Size = 0
+  for billing in @billings { id = max(id, billing.id + 1) }
+  @billings.push(Billing { id, act })
+}
+
+pub fn Bill.remove(edit self, index: Size) { _ = @billings.remove(index) }
+
+// Afterward, `to` other acts come before it.
+pub fn Bill.move(edit self, from: Size, to: Size) {
+  billing = @billings.remove(from)
+  @billings.insert(to, billing)
+}
