@@ -101,3 +101,10 @@ pub fn with_flourish(gestures: [Gesture], is_learned: Bool = false) -> Life {
   if is_learned { teach_act(edit nursery, act, edit rng) }
   nursery.life
 }
+
+// Puts on a matinee, and plays it out.
+pub fn play_matinee(edit nursery: Nursery, edit rng: Rng) -> List<Bool> {
+  nursery.start_matinee()
+  _ = finish_routine(edit nursery, edit rng)
+  nursery.matinee?.verdicts else panic("no matinee was put on")
+}

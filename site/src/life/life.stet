@@ -10,7 +10,7 @@ import ./trick { Trick }
 
 pub type Tricks = List<Trick> where it.size <= most_tricks
 
-// `mastered` has the acts that it has done since it last grew, and hasn't fluffed in a show.
+// `mastered` has the acts that it has done since it last grew, and hasn't fluffed on stage.
 // `ovation` is the number of the tug that ended its first faultless show.
 pub data Life {
   puppet: Puppet = Puppet(),
@@ -58,6 +58,14 @@ pub fn Life.is_ready(self) -> Bool {
 
 pub fn Life.can_grow(self) -> Bool { @is_ready() and @puppet.age != :trouper }
 pub fn Life.can_perform(self) -> Bool { @is_ready() and @puppet.age == :trouper }
+
+// What stops a matinee from going on.
+pub type Hitch = empty_bill | snapped_string
+
+pub fn Life.hitch(self) -> Hitch? {
+  if @bill.billings.is_empty() { return :empty_bill }
+  if @puppet.rig.snapped_cords().is_empty() { none } else { :snapped_string }
+}
 
 pub fn Life.grow(edit self) {
   @puppet.grow()

@@ -9,6 +9,7 @@ import ./gesture { Gesture }
 import ./intent { Intent, free_play, has_tried_its_strings, is_honest, plan_from, stand_still }
 import ./lesson { Lesson, is_photo_of, is_success }
 import ./life { Life }
+import ./matinee { Matinee }
 import ./puppet { Attempt, Outcome, Puppet }
 import ./routine { Routine }
 
@@ -47,6 +48,9 @@ pub type Nursery {
 
   // What went wrong in the latest show.
   pub readonly fluffed: List<Gesture> = [],
+
+  // The latest performance, if it was a matinee. It may be under way, over, or cut short.
+  pub readonly matinee: Matinee? = none,
 }
   // Until it lands, the tug that's under way is one that the puppet's memories account for.
   claim if pending(@turn) is some(intent) {
@@ -66,12 +70,12 @@ pub type Nursery {
       @life.puppet.rig.hook(cord) == old @life.puppet.rig.hook(cord)
     }
   }
-  claim every method except [toggle_tie, let_go, start_show, grow] {
+  claim every method except [toggle_tie, let_go, start_show, start_matinee, grow] {
     every cord: Cord {
       @life.puppet.rig.is_tied(cord) == old @life.puppet.rig.is_tied(cord)
     }
   }
-  claim every method except [toggle_steady, let_go, start_show, grow] {
+  claim every method except [toggle_steady, let_go, start_show, start_matinee, grow] {
     every part: Part {
       @life.puppet.rig.is_steadied(part) == old @life.puppet.rig.is_steadied(part)
     }
@@ -227,14 +231,18 @@ fn judge_step(edit routine: Routine?, act: Act, outcome: Outcome, size: F64) -> 
   if went_right { :nailed(act) } else { :botched(act) }
 }
 
-// A gesture that's fluffed has to be taught again before the next show.
+// An act that's fluffed loses its tick, so a gesture has to be taught again before the next show.
 fn Nursery.judge_show(edit self, act: Act, outcome: Outcome) -> Result {
   result = judge_step(edit @routine, act, outcome, @life.puppet.size())
-  if result is :botched(_) {
-    if act is :gesture(gesture) { @fluffed.push(gesture) }
-    @life.mastered.retain(other => other != act)
+  if result is :botched(_) { @life.mastered.retain(other => other != act) }
+  if edit @matinee is some(matinee) {
+    if result == :played { return result }
+    matinee.record(result is :nailed(_))
+    if matinee.act_due() is some(next) { @routine = Routine.single(next, @life.puppet.size()) }
+    return result
   }
 
+  if result is :botched(:gesture(gesture)) { @fluffed.push(gesture) }
   if @routine?.step() is not none or not @fluffed.is_empty() { return result }
   @life.ovation = @life.ovation else @life.puppet.tug_count
   :ovation
@@ -279,10 +287,21 @@ pub fn Nursery.start_show(edit self) {
   @dangle(none)
   @life.puppet.let_go()
   @fluffed.clear()
-
-  // It has no second tries, so it has to find out beforehand that it's been let go.
-  @routine = Routine.show(@life.puppet.size(), @life.puppet.memories.stuck().has(true))
+  @matinee = none
+  @routine = Routine.show(@life.puppet.size(), @must_limber_up())
 }
+
+pub fn Nursery.start_matinee(edit self) {
+  if @life.hitch() is not none { return }
+  @dangle(none)
+  @life.puppet.let_go()
+  acts = @life.bill.acts()
+  @routine = Routine.single(acts[0], @life.puppet.size(), needs_warm_up: @must_limber_up())
+  @matinee = Matinee(acts)
+}
+
+// It has no second tries, so it has to find out beforehand that it's been let go.
+fn Nursery.must_limber_up(self) -> Bool { @life.puppet.memories.stuck().has(true) }
 
 // The toy stays between the curtains, and off the floor. A trick's marks stay where they are.
 pub fn Nursery.move_toy(edit self, place: Point) {

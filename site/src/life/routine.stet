@@ -57,6 +57,11 @@ pub fn Routine.show(size: F64, needs_warm_up: Bool) -> Routine {
   Routine { steps, needs_warm_up }
 }
 
+// A matinee has a routine for each of its acts, so one that's repeated is judged each time.
+pub fn Routine.single(act: Act, size: F64, needs_warm_up: Bool = false) -> Routine {
+  Routine { steps: steps_of(act, size), needs_warm_up }
+}
+
 fn steps_of(act: Act, size: F64) -> List<Step> {
   List.filled_by(act.touches(), beat => Step {
     act,

@@ -1,0 +1,132 @@
+import random { Rng }
+import ../body/skeleton { Hook }
+import ../point { at }
+import ../senses { Cord, Part }
+import ./helpers {
+  finish_routine, flourish, play_matinee, raise, take_turn, taught, teach_trick, with_flourish,
+}
+import ./life { Hitch, Life }
+import ./nursery { Nursery, Result }
+
+const bow = Act.gesture(:bow)
+const wave = Act.gesture(:wave)
+
+// A grown puppet that has learned Flourish, and hasn't had its opening night.
+fn grown_with_flourish(edit rng: Rng) -> (Nursery, Act) {
+  var nursery = Nursery(Life {})
+  raise(edit nursery, edit rng)
+  trick = teach_trick(edit nursery, flourish(), edit rng)
+  (nursery, trick)
+}
+
+fn swap_strings(edit nursery: Nursery, one: Hook, other: Hook) {
+  cord = Cord.all.first_where(cord => nursery.life.puppet.rig.hook(cord) == one)
+  nursery.rehook(cord else panic("each hook has a string"), other)
+}
+
+test "a matinee lets go, and performs the bill that it began with, with a verdict for each act" {
+  var rng = random.new(1)
+  (grown, trick) = grown_with_flourish(edit rng)
+  var nursery = copy grown
+  for act in [bow, bow, trick, wave] { nursery.add_act(act) }
+  nursery.toggle_steady(:hand)
+  has_felt_it = each(false, true)
+  if has_felt_it {
+    nursery.dangle(wave)
+    _ = take_turn(edit nursery, edit rng)
+  }
+
+  nursery.start_matinee()
+  expect not nursery.life.puppet.rig.is_helped()
+  if has_felt_it {
+    expect take_turn(edit nursery, edit rng) == :played
+    expect nursery.turn?.intent.purpose == some(:limber_up) and nursery.is_showtime()
+  }
+
+  var aims = List<(Part, F64)>(), verdicts = List<(Int, Result)>()
+  for tug in 1..=12 {
+    result = take_turn(edit nursery, edit rng)
+    if tug == 1 { nursery.move_act(3, 0) }
+    reach = nursery.turn?.intent.attempt.reach else panic("each step is a reach")
+    expect nursery.is_showtime() and reach.manner == :exact
+    aims.push((reach.goal.part, reach.goal.place.x))
+    if result != :played { verdicts.push((tug, result)) }
+  }
+
+  expect aims
+    == List.filled(4, (Part.nose, 182.0))
+      + [(Part.hand, 174.0), (Part.back_foot, -148.0), (Part.front_foot, 150.0), (Part.nose, 182.0)]
+      + [(Part.hand, 88.0), (Part.hand, 156.0), (Part.hand, 88.0), (Part.hand, 156.0)]
+  expect verdicts
+    == [(2, Result.nailed(bow)), (4, :nailed(bow)), (8, :nailed(trick)), (12, :nailed(wave))]
+  expect nursery.matinee?.verdicts == [true, true, true, true]
+  _ = take_turn(edit nursery, edit rng)
+  expect not nursery.is_showtime()
+  nursery.start_matinee()
+  expect nursery.matinee?.acts == [wave, bow, bow, trick]
+}
+
+test "16 of 20 grown puppets get a matinee's four acts right, and none has its ovation" {
+  set_time_limit(2m)
+  var faultless = 0
+  for seed in 1..=20 {
+    var rng = random.new(seed)
+    (grown, trick) = grown_with_flourish(edit rng)
+    var nursery = copy grown
+    for act in [bow, bow, trick, wave] { nursery.add_act(act) }
+    nursery.toggle_steady(:hand)
+    nursery.dangle(wave)
+    _ = take_turn(edit nursery, edit rng)
+    if play_matinee(edit nursery, edit rng) == [true, true, true, true] { faultless += 1 }
+    expect nursery.life.ovation is none and nursery.life.album == grown.life.album
+  }
+
+  expect faultless >= 16
+}
+
+test "a fluffed act loses its tick and stays on the bill, and the next act is judged by itself" {
+  var rng = random.new(each(1..=3))
+  (grown, trick) = grown_with_flourish(edit rng)
+  var nursery = copy grown
+  act = each(wave, trick)
+  nursery.add_act(act)
+  swap_strings(edit nursery, :elbow, :front_knee)
+  expect play_matinee(edit nursery, edit rng) == [false]
+  expect nursery.life.mastered == grown.life.mastered.filter(other => other != act)
+  nursery.add_act(bow)
+  expect play_matinee(edit nursery, edit rng) == [false, true]
+}
+
+test "a matinee needs an act and whole strings, and an act that goes right earns no tick" {
+  var nursery = Nursery(taught([:bow, :kick])), rng = random.new(1)
+  nursery.dangle(wave)
+  nursery.start_matinee()
+  expect nursery.life.hitch() == Hitch.empty_bill and nursery.lesson is not none
+  nursery.add_act(bow)
+  nursery.grow()
+  nursery.start_matinee()
+  expect nursery.life.hitch() == Hitch.snapped_string and not nursery.is_showtime()
+  nursery.replace_snapped()
+  expect play_matinee(edit nursery, edit rng) == [true] and nursery.life.mastered.is_empty()
+}
+
+test "opening night is the same after a matinee, or in the middle of one" {
+  var rng = random.new(1), nursery = grown_with_flourish(edit rng).0
+  nursery.add_act(wave)
+  nursery.start_matinee()
+  for _ in 0..each(1, 4) { _ = take_turn(edit nursery, edit rng) }
+  before = nursery.life.puppet.tug_count
+  nursery.start_show()
+  expect finish_routine(edit nursery, edit rng) == :ovation and nursery.life.ovation == before + 14
+}
+
+test "a toy or an encore cuts a matinee short, and adds no verdict to it" {
+  var nursery = Nursery(taught([:bow])), rng = random.new(1)
+  for _ in 0..2 { nursery.add_act(bow) }
+  nursery.start_matinee()
+  for _ in 0..3 { _ = take_turn(edit nursery, edit rng) }
+  nursery.begin_turn(edit rng)
+  if each(true, false) { nursery.dangle(bow) } else { nursery.encore(bow) }
+  for _ in 0..4 { _ = take_turn(edit nursery, edit rng) }
+  expect not nursery.is_showtime() and nursery.matinee?.verdicts.size == 1
+}
