@@ -43,7 +43,7 @@ h1 { font-size: 1.65rem; font-style: italic; color: var(--gold) }
 main { display: grid; grid-template-columns: minmax(0, 1fr) 25rem; gap: 1.25rem; align-items: start }
 aside { display: grid; gap: 0.75rem; min-width: 0 }
 
-.playhouse { overflow: clip; border-radius: 12px; box-shadow: 0 0 0 1px var(--edge), 0 1.5rem 3rem #0008 }
+.playhouse { position: relative; overflow: clip; border-radius: 12px; box-shadow: 0 0 0 1px var(--edge), 0 1.5rem 3rem #0008 }
 
 .thought {
   display: grid;
@@ -188,7 +188,7 @@ aside h2 { font-size: 1.1rem; color: var(--cream) }
 .skill, .gain { text-align: right; font-variant-numeric: tabular-nums }
 .gain { color: #8fdc8a; font-weight: 600 }
 
-/* The bill */
+/* The bill, and a matinee */
 
 .bill { display: grid; gap: 0.5rem; outline: none }
 .repertoire { display: flex; flex-wrap: wrap; gap: 0.3rem }
@@ -196,6 +196,35 @@ aside h2 { font-size: 1.1rem; color: var(--cream) }
 .bill li { margin: 0; padding-block: 0.1rem; font-size: 0.875rem; counter-increment: act }
 .bill .name { flex: 1; min-width: 0; overflow-wrap: anywhere }
 .bill .name::before { content: counter(act) ". "; color: var(--muted-foreground) }
+.bill footer { display: flex; align-items: center; gap: 0.6rem }
+.bill footer .hint { margin: 0 }
+
+.placard {
+  position: absolute;
+  inset: 0.3rem 0 auto;
+  width: fit-content;
+  max-width: 94%;
+  margin-inline: auto;
+  padding: 0.1rem 1rem;
+  border: 2px solid #8c1b2c;
+  border-radius: 4px;
+  background: var(--cream);
+  color: #4a0f18;
+  font: italic 700 clamp(0.85rem, 2.5vw, 1.25rem) var(--font-heading);
+  text-align: center;
+  overflow-wrap: anywhere;
+  pointer-events: none;
+}
+
+.verdicts, .verdicts ol { display: flex; flex-wrap: wrap; justify-content: center; align-items: center; gap: 0.3rem 0.6rem }
+.verdicts { padding: 0 1rem 0.6rem; background: #24120d; color: var(--cream); font-size: 0.85rem }
+.verdicts ol { column-gap: 0.3rem; padding: 0; list-style: none }
+.verdicts li { margin: 0; padding: 0 0.6rem; border: 1px solid var(--edge); border-radius: 1rem; color: var(--muted-foreground); overflow-wrap: anywhere }
+.verdicts [aria-current="true"] { border-color: var(--gold); color: var(--cream) }
+.verdicts .nailed { color: #8fdc8a }
+.verdicts .nailed::before { content: "✓ " / "" }
+.verdicts .fluffed { color: #ff8d7e }
+.verdicts .fluffed::before { content: "✗ " / "" }
 
 /* The album */
 

@@ -7,6 +7,7 @@ import ./state { Pace }
 import ./views/album { AlbumPages }
 import ./views/guide { Guide }
 import ./views/inventor { Inventor }
+import ./views/matinee { Placard, Verdicts }
 import ./views/notebook { Notebook }
 import ./views/shelf { Shelf }
 import ./views/stage { Stage }
@@ -73,9 +74,13 @@ view Page() {
 
 view Playroom() {
   <main>
-    <section class="playhouse" aria-label="Stage">
+    <section id="playhouse" class="playhouse" aria-label="Stage">
       <Stage/>
       <p class="thought">{words.thought(state.nursery)}</p>
+      if state.nursery.matinee is some(matinee) {
+        <Placard matinee={matinee}/>
+        <Verdicts matinee={matinee}/>
+      }
     </section>
     <aside>
       if state.draft is some(draft) { <Inventor draft={draft}/> }

@@ -128,6 +128,7 @@ test "a grown puppet puts on a show, and the album keeps the ticket" {
   expect becomes_true(40s, () => tab.count(css(".ticket")) == 1)
   last_tug = nursery.life.puppet.tug_count + 14
   expect text_of(tab, ".ticket") == "Opening night: a standing ovation, at tug {last_tug}"
+  expect becomes_true(10s, () => text_of(tab, ".guide p").contains("Invent some tricks"))
 }
 
 test "starting over asks first" {

@@ -29,6 +29,14 @@ pub fn open_with(life: Life) -> BrowserTab {
   tab
 }
 
+// Opens the page, paused, and puts these acts on the bill.
+pub fn open_bill(life: Life, acts: [Str]) -> BrowserTab {
+  tab = open_with(life)
+  tab.click("Matinee")
+  for act in acts { tab.click("Add {act} to the bill") }
+  tab
+}
+
 // A newborn that has already found that only its arm's strings budge while its other limbs are
 // held. If they're held again, it goes straight to those two strings, whatever its luck.
 pub fn expecting_only_its_arm() -> Life {

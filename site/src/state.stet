@@ -177,6 +177,10 @@ pub fn start_show() {
   if tend((edit it) => it.start_show()) { get_going() }
 }
 
+pub fn start_matinee() {
+  if tend((edit it) => it.start_matinee()) { get_going() }
+}
+
 fn get_going() {
   @linger = 0.0
   if @pace == :paused { @pace = :gentle }

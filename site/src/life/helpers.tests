@@ -108,3 +108,11 @@ pub fn play_matinee(edit nursery: Nursery, edit rng: Rng) -> List<Bool> {
   _ = finish_routine(edit nursery, edit rng)
   nursery.matinee?.verdicts else panic("no matinee was put on")
 }
+
+// A grown puppet that has learned Flourish, and hasn't had its opening night.
+pub fn grown_with_flourish(edit rng: Rng) -> (Nursery, Act) {
+  var nursery = Nursery(Life {})
+  raise(edit nursery, edit rng)
+  trick = teach_trick(edit nursery, flourish(), edit rng)
+  (nursery, trick)
+}

@@ -1,23 +1,12 @@
 import random { Rng }
 import ../body/skeleton { Hook }
-import ../point { at }
 import ../senses { Cord, Part }
-import ./helpers {
-  finish_routine, flourish, play_matinee, raise, take_turn, taught, teach_trick, with_flourish,
-}
+import ./helpers { finish_routine, grown_with_flourish, play_matinee, take_turn, taught }
 import ./life { Hitch, Life }
 import ./nursery { Nursery, Result }
 
 const bow = Act.gesture(:bow)
 const wave = Act.gesture(:wave)
-
-// A grown puppet that has learned Flourish, and hasn't had its opening night.
-fn grown_with_flourish(edit rng: Rng) -> (Nursery, Act) {
-  var nursery = Nursery(Life {})
-  raise(edit nursery, edit rng)
-  trick = teach_trick(edit nursery, flourish(), edit rng)
-  (nursery, trick)
-}
 
 fn swap_strings(edit nursery: Nursery, one: Hook, other: Hook) {
   cord = Cord.all.first_where(cord => nursery.life.puppet.rig.hook(cord) == one)

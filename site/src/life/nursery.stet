@@ -252,6 +252,13 @@ pub fn Nursery.is_showtime(self) -> Bool {
   @turn?.intent.purpose is some(:show(_)) or (@routine?.step() is some(step) and step.pulls is none)
 }
 
+// Which of a matinee's acts is being performed. One that's been judged stays on until the next tug.
+pub fn Nursery.act_on_stage(self) -> Size? {
+  if not @is_showtime() { return none }
+  judged = try @matinee?.verdicts.size
+  if @turn?.landing?.result is some(:nailed(_) | :botched(_)) { judged - 1 } else { judged }
+}
+
 // The pose and the pulls that the present tug leads to.
 pub fn Nursery.heading(self) -> (Pose, Pulls) {
   claim if @turn is some(turn) {

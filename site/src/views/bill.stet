@@ -8,6 +8,12 @@ pub view BillPage() {
   live billings = state.nursery.life.bill.billings
   live is_full = state.nursery.life.bill.is_full()
   live repertoire = state.nursery.life.repertoire()
+  live hitch = state.nursery.life.hitch()
+
+  fn put_on() {
+    state.start_matinee()
+    Window.scroll_into_view("playhouse")
+  }
 
   <section class="bill" aria-label="The bill" tabindex="-1">
     <p class="hint">
@@ -53,5 +59,22 @@ pub view BillPage() {
         </button>
       }
     </Sortable>
+    <footer>
+      <button
+        class="small primary"
+        disabled={@hitch is not none}
+        aria-describedby="hitch"
+        on.click={put_on()}
+      >
+        "Put on a matinee"
+      </button>
+      <span id="hitch" class="hint">
+        match @hitch {
+          some(:empty_bill) => "There's no act on the bill."
+          some(:snapped_string) => "The snapped strings have to be replaced first."
+          none => if state.nursery.act_on_stage() is not none { "Changes wait for the next one." }
+        }
+      </span>
+    </footer>
   </section>
 }

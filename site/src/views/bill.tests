@@ -1,16 +1,9 @@
-import test_tabs { BrowserTab, css }
-import ../helpers { open_with, saved_life, text_of }
+import test_tabs { css }
+import ../helpers { open_bill, saved_life, text_of }
 import ../life/helpers as lessons { with_flourish }
 import ../life/life { Life }
 
 with test_tabs
-
-fn open_bill(life: Life, acts: [Str]) -> BrowserTab {
-  tab = open_with(life)
-  tab.click("Matinee")
-  for act in acts { tab.click("Add {act} to the bill") }
-  tab
-}
 
 fn handle(act: Int) -> Text { css(".bill li:nth-child({act}) button:first-child") }
 

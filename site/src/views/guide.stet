@@ -69,7 +69,8 @@ fn explain(advice: Advice) -> Text {
     :rehearse(gesture) =>
       "Pip fluffed its {gesture.name}. Rehearse that with the {toy(gesture)}, and try again."
     :famous =>
-      "Pip has found its feet. Put on another show, or cross a few strings and see what happens."
+      "Pip has found its feet. Invent some tricks for it, and put on a matinee. "
+        + "Or cross a few strings, and see what happens."
   }
 }
 
