@@ -8,6 +8,7 @@ import ./life/act { Act }
 import ./life/draft { Draft }
 import ./life/life { Life }
 import ./life/nursery { Nursery, Result }
+import ./life/trick { Trick }
 import ./mind/curiosity { take_stock }
 import ./music
 import ./paint/motion { Motion }
@@ -94,6 +95,15 @@ pub fn keep_draft() -> Bool {
   if not tend((edit it) => _ = it.invent(present)) { return false }
   drop_draft()
   true
+}
+
+pub action retire(trick: Trick) {
+  skip if running
+
+  detail = "It will leave the shelf and the bill for good. If it has a photo, that stays in the album."
+  if await dialog.confirm("Retire {trick.name}?", detail: detail, accept: "Retire", is_destructive: true) {
+    tend((edit it) => it.retire(trick))
+  }
 }
 
 // Makes a change that should outlast a reload, and says whether it stands.

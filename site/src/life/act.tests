@@ -5,6 +5,7 @@ import ../senses { Part, Pulls }
 import ./helpers {
   finish_routine, flourish, raise, shelve, take_turn, taught, teach, teach_act, teach_trick,
 }
+import ./draft { Draft }
 import ./life { Life }
 import ./nursery { Nursery }
 
@@ -90,4 +91,39 @@ test "a birthday clears a trick's tick and spoils its encore, and it's taught ag
   expect nursery.life.mastered.has(act)
   expect nursery.life.album.photos.filter(it => it.act == act).map(it => it.age.label)
     == ["Newborn"]
+}
+
+test "a later trick of the same name is a different one, and each encore repeats its own tugs" {
+  var nursery = Nursery(Life {}), rng = random.new(1)
+  first = teach_trick(edit nursery, flourish(), edit rng)
+  nursery.add_act(first)
+  before = copy nursery.life
+  nursery.retire(nursery.life.tricks[0])
+  expect nursery.life == Life { puppet: before.puppet, album: before.album }
+  nursery.add_act(first)
+
+  beats = each(flourish().beats, flourish().beats.reversed())
+  second = Act.trick(shelve(edit nursery, Draft { name: "Flourish", beats }))
+  nursery.add_act(second)
+  expect nursery.life.mastered.is_empty() and nursery.life.bill.acts().is_empty()
+  teach_act(edit nursery, second, edit rng)
+  expect nursery.life.album.photos.map(photo => photo.act) == [first, second]
+  for photo in copy nursery.life.album.photos {
+    nursery.encore(photo.act)
+    for frame in photo.frames {
+      _ = take_turn(edit nursery, edit rng)
+      expect nursery.turn?.landing?.outcome.tug.pulls == frame.pulls
+    }
+  }
+}
+
+test "retiring a trick ends its own lesson in the middle of a tug, and no other" {
+  var nursery = Nursery(taught([:bow])), rng = random.new(1)
+  (one, other) = (shelve(edit nursery, flourish()), shelve(edit nursery, flourish(name: "Other")))
+  nursery.dangle(:trick(one))
+  nursery.begin_turn(edit rng)
+  nursery.retire(other)
+  expect nursery.lesson is not none and nursery.turn is not none
+  nursery.retire(one)
+  expect nursery.lesson is none and nursery.turn is none
 }

@@ -26,6 +26,7 @@ pub fn Bill.add(edit self, act: Act) {
 }
 
 pub fn Bill.remove(edit self, index: Size) { _ = @billings.remove(index) }
+pub fn Bill.strike(edit self, act: Act) { @billings.retain(billing => billing.act != act) }
 
 // Afterward, `to` other acts come before it.
 pub fn Bill.move(edit self, from: Size, to: Size) {

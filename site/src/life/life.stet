@@ -79,10 +79,22 @@ pub fn Life.invent(edit self, draft: Draft) -> Refusal? {
   none
 }
 
+// A retired trick's id is still in use if it has a photo.
 fn Life.unused_id(self) -> Size {
   var id: Size = 0
   for trick in @tricks { id = max(id, trick.id + 1) }
+  for photo in @album.photos {
+    if photo.act is :trick(trick) { id = max(id, trick.id + 1) }
+  }
+
   id
+}
+
+pub fn Life.retire(edit self, trick: Trick) {
+  act = Act.trick(trick)
+  @bill.strike(act)
+  @mastered.retain(other => other != act)
+  @tricks.retain(other => other != trick)
 }
 
 // The acts that can go on the bill, in the shelf's order.

@@ -1,7 +1,9 @@
 import random { Rng }
 import ../body/skeleton { Hook }
 import ../senses { Cord, Part }
-import ./helpers { finish_routine, grown_with_flourish, play_matinee, take_turn, taught }
+import ./helpers {
+  finish_routine, grown_with_flourish, play_matinee, take_turn, taught, with_flourish,
+}
 import ./life { Hitch, Life }
 import ./nursery { Nursery, Result }
 
@@ -118,4 +120,16 @@ test "a toy or an encore cuts a matinee short, and adds no verdict to it" {
   if each(true, false) { nursery.dangle(bow) } else { nursery.encore(bow) }
   for _ in 0..4 { _ = take_turn(edit nursery, edit rng) }
   expect not nursery.is_showtime() and nursery.matinee?.verdicts.size == 1
+}
+
+test "retiring a trick ends a matinee just if that began with it, whatever the bill is by now" {
+  var nursery = Nursery(with_flourish([:bow], is_learned: true)), rng = random.new(1)
+  (trick, began_with_it) = (nursery.life.tricks[0], each(true, false))
+  nursery.add_act(bow)
+  if began_with_it { nursery.add_act(:trick(trick)) }
+  nursery.start_matinee()
+  _ = take_turn(edit nursery, edit rng)
+  if began_with_it { nursery.remove_act(1) } else { nursery.add_act(:trick(trick)) }
+  nursery.retire(trick)
+  expect nursery.is_showtime() == not began_with_it and nursery.life.bill.acts() == [bow]
 }

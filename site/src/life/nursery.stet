@@ -12,6 +12,7 @@ import ./life { Life }
 import ./matinee { Matinee }
 import ./puppet { Attempt, Outcome, Puppet }
 import ./routine { Routine }
+import ./trick { Trick }
 
 // How a tug went. The cases that name an act are for the tug that completes it.
 pub type Result =
@@ -364,6 +365,14 @@ pub fn Nursery.grow(edit self) {
 }
 
 pub fn Nursery.invent(edit self, draft: Draft) -> Refusal? { @life.invent(draft) }
+
+// The trick's photo stays in the album, and an encore of it carries on.
+pub fn Nursery.retire(edit self, trick: Trick) {
+  act = Act.trick(trick)
+  is_playing = @is_showtime() and @matinee is some(matinee) and matinee.acts.has(act)
+  if is_playing or @lesson?.act == act { @dangle(none) }
+  @life.retire(trick)
+}
 
 pub fn Nursery.add_act(edit self, act: Act) {
   if @life.repertoire().has(act) { @life.bill.add(act) }

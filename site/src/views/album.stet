@@ -36,6 +36,11 @@ pub view AlbumPages() {
 }
 
 view Snapshot(photo: Photo) {
+  live is_retired = photo.act is :trick(trick) and not state.nursery.life.tricks.has(trick)
+
+  // Several retired tricks may have had one name.
+  live which = if @is_retired { " from tug {photo.tug_number}" } else { "" }
+
   fn encore() {
     state.encore(photo.act)
     Window.scroll_into_view("scene")
@@ -50,8 +55,14 @@ view Snapshot(photo: Photo) {
       on.mount={if element.get_context("2d") is some(pen) { paint_photo(pen, photo) }}
     ></canvas>
     <h3>"First {photo.act.name()}"</h3>
-    <p>"{photo.age.label}, tug {photo.tug_number.with_commas()}"</p>
-    <button class="small" aria-label="Encore {called("the", photo.act)}" on.click={encore()}>
+    <p>
+      "{photo.age.label}, tug {photo.tug_number.with_commas()}" if @is_retired { " (retired)" }
+    </p>
+    <button
+      class="small"
+      aria-label="Encore {called("the", photo.act)}{@which}"
+      on.click={encore()}
+    >
       "Encore"
     </button>
   </li>

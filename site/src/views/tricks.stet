@@ -1,4 +1,5 @@
 // The part of the shelf that has the caretaker's own tricks.
+import icons { Icon }
 import ../life/act { Act }
 import ../life/trick { Trick }
 import ../state
@@ -6,7 +7,12 @@ import ../state
 pub view Tricks() {
   <section class="tricks" aria-labelledby="tricks-title" tabindex="-1">
     <h2 id="tricks-title">"Tricks"</h2>
-    <button id="invent" class="small" disabled={state.draft is not none} on.click={state.begin_draft()}>
+    <button
+      id="invent"
+      class="small"
+      disabled={state.draft is not none}
+      on.click={state.begin_draft()}
+    >
       "Invent a trick"
     </button>
     if not state.nursery.life.tricks.is_empty() {
@@ -43,6 +49,14 @@ view ShelvedTrick(trick: Trick) {
           "{trick.beats.size} beats"
         }
       </small>
+    </button>
+    <button
+      class="small ghost icon"
+      aria-label="Retire {trick.name}"
+      title="Retire"
+      on.click={state.retire(trick)}
+    >
+      <Icon name={icons.x}/>
     </button>
   </li>
 }

@@ -1,6 +1,7 @@
 import test_tabs { BrowserTab, becomes_true, css, wait }
-import ../helpers { color_on_stage, open_with, point_at_stage, saved_life, text_of }
+import ../helpers { color_on_stage, open_bill, open_with, point_at_stage, saved_life, text_of }
 import ../life/helpers as lessons { flourish, with_flourish }
+import ../life/life { Life }
 
 with test_tabs
 
@@ -86,4 +87,39 @@ test "at a birthday a trick loses its tick, its marks grow, and its encore is bo
   expect marks_shown(tab, 0.84) == [1, 2, 3, 4]
   tab.click("Encore Flourish")
   expect becomes_true(8s, () => text_of(tab, ".thought") == "Er. That was meant to be Flourish.")
+}
+
+test "retiring asks first, ends the matinee, and leaves the photo beside a later namesake's" {
+  set_time_limit(120s)
+  life = with_flourish([:bow], is_learned: true)
+  tab = open_bill(life, ["Flourish", "Bow", "Flourish"])
+  tab.click("Put on a matinee")
+  expect becomes_true(12s, () => text_of(tab, ".placard") == "Act 2 of 3: Bow")
+  tab.click("Retire Flourish")
+  tab.press("escape")
+  expect tab.count(css(".placard")) == 1 and text_of(tab, ".trick .name") == "Flourish"
+  tab.click("Retire Flourish")
+  tab.click("Retire")
+  expect tab.count(css(".placard, .trick")) == 0 and tab.is_focused(css(".tricks"))
+  expect text_of(tab, ".verdicts p") == "The matinee was cut short."
+  expect text_of(tab, ".bill .name") == "Bow" and saved_life(tab).album == life.album
+  tab.click("Encore Flourish from tug {life.puppet.tug_count}")
+  expect becomes_true(8s, () => text_of(tab, ".thought") == "Ta-da! Flourish.")
+
+  tab.click("Invent a trick")
+  tab.type("Name", "Flourish")
+  tab.click("Keep the trick")
+  expect text_of(tab, ".learned .name") == "" and text_of(tab, ".repertoire button") == "Bow"
+  tab.click("Teach Flourish")
+  tab.click("Time-lapse")
+  expect becomes_true(60s, () => text_of(tab, ".learned .name") == "Flourish")
+  expect text_of(tab, ".snapshot h3") == "First bow | First Flourish | First Flourish"
+  expect tab.texts(css(".snapshot p")).map(it => it.ends_with("(retired)")) == [false, true, false]
+}
+
+test "carving a new puppet clears its tricks, their ticks and the bill" {
+  tab = open_bill(with_flourish([:bow], is_learned: true), ["Flourish", "Bow"])
+  tab.click("Put on a matinee")
+  for control in ["Carve a new puppet", "Start over"] { tab.click(control) }
+  expect tab.count(css(".trick, .bill li .name, .verdicts")) == 0 and saved_life(tab) == Life {}
 }
