@@ -107,7 +107,7 @@ aside { display: grid; gap: 0.75rem; min-width: 0 }
 .tricks { display: grid; grid-template-columns: 1fr auto; gap: 0.3rem 0.4rem; align-items: center; outline: none }
 .tricks ul { grid-column: 1 / -1; display: grid; grid-template-columns: repeat(2, minmax(0, 1fr)); gap: 0.4rem; padding: 0; list-style: none }
 .tricks li { display: grid; grid-template-columns: minmax(0, 1fr) auto; align-items: center; margin: 0 }
-.trick { justify-items: start; align-content: center; height: 100%; padding: 0.3rem 0.6rem; text-align: start; overflow-wrap: anywhere }
+.trick { place-content: center start; justify-items: start; height: 100%; padding: 0.3rem 0.6rem; text-align: start; overflow-wrap: anywhere }
 
 .inventor { display: grid; gap: 0.4rem; padding: 0.7rem 0.9rem; border: 1px solid var(--gold); border-radius: 10px; background: var(--panel) }
 .inventor label { display: flex; gap: 0.6rem; align-items: center }
@@ -192,6 +192,7 @@ aside h2 { font-size: 1.1rem; color: var(--cream) }
 
 .bill { display: grid; gap: 0.5rem; outline: none }
 .repertoire { display: flex; flex-wrap: wrap; gap: 0.3rem }
+.repertoire button { max-width: 100%; white-space: normal; overflow-wrap: anywhere }
 .bill ul { display: grid; gap: 0.25rem; padding: 0; counter-reset: act }
 .bill li { margin: 0; padding-block: 0.1rem; font-size: 0.875rem; counter-increment: act }
 .bill .name { flex: 1; min-width: 0; overflow-wrap: anywhere }
