@@ -44,7 +44,13 @@ pub var draft: Draft? = none
 tested claim @saved.value == @nursery.life
 
 pub live rig = @nursery.life.puppet.rig
-pub live toy_place = if @nursery.lesson is some(lesson) and lesson.act is :gesture(_) { lesson.place } else { none }
+
+pub live toy_place = if @nursery.lesson is some(lesson) and lesson.act is :gesture(_) {
+  lesson.place
+} else {
+  none
+}
+
 pub live hunches = @nursery.life.puppet.hunches()
 pub live stock = take_stock(@nursery.life.puppet.memories.all, @nursery.life.puppet.size())
 
@@ -100,8 +106,14 @@ pub fn keep_draft() -> Bool {
 pub action retire(trick: Trick) {
   skip if running
 
-  detail = "It will leave the shelf and the bill for good. If it has a photo, that stays in the album."
-  if await dialog.confirm("Retire {trick.name}?", detail: detail, accept: "Retire", is_destructive: true) {
+  detail =
+    "It will leave the shelf and the bill for good. If it has a photo, that stays in the album."
+  if await dialog.confirm(
+    "Retire {trick.name}?",
+    detail: detail,
+    accept: "Retire",
+    is_destructive: true,
+  ) {
     tend((edit it) => it.retire(trick))
   }
 }

@@ -10,6 +10,7 @@ import ./album { Frame, Photo }
 import ./gesture { is_touching }
 import ./intent { Intent, free_play, is_honest, polished, reach_for }
 import ./puppet { Attempt, Manner, Outcome, Puppet }
+import ./trick { Trick }
 
 // After a miss, it experiments this many times before it tries in earnest again.
 const experiments_after_miss = 3
@@ -33,9 +34,16 @@ pub type Lesson {
   experiments_left: Size = 0,
   tidyings_left: Size = tidyings_per_spell,
   tugs_since_break: Size = 0,
-  break_left: Size = 0,
+  pub readonly break_left: Size = 0,
 }
   claim @streak.size < @act.touches()
+  // A trick's row begins at its first mark, and has the parts of the marks that came before this
+  // one.
+  claim if @act is :trick(trick) {
+    @beat < trick.beats.size
+      and (@streak.is_empty() or @beat == @streak.size)
+      and every i, frame in @streak { frame.part == trick.beats[i].part }
+  }
   // Only a touch adds to the row, and only moving the toy or a try at it ends the row.
   claim every pub method except [judge, move_toy] {
     identical(@streak, old @streak) and @beat == old @beat and identical(@place, old @place)
@@ -90,6 +98,28 @@ pub fn Lesson.next(edit self, memories: Memories, age: Age, edit rng: Rng) -> In
   Intent { purpose: :toy(@act), attempt }
 }
 
+// Whatever two lessons are for, a puppet that has the same goal in each makes the same attempt. So
+// a trick tells it only where to aim. Nothing calls this, and it's proved.
+pub fn tells_only_where_to_aim(
+  edit one: Lesson,
+  edit other: Lesson,
+  memories: Memories,
+  age: Age,
+  luck: Rng,
+) -> ProofOnly<Bool> {
+  claim result
+
+  spec is_same_aim = identical(one.goal(age.size), other.goal(age.size))
+    and one.experiments_left == other.experiments_left
+    and one.tidyings_left == other.tidyings_left
+    and one.break_left == other.break_left
+
+  var first_luck = copy luck, second_luck = copy luck
+  first = one.next(memories, age, edit first_luck)
+  second = other.next(memories, age, edit second_luck)
+  proof_only(if is_same_aim { identical(first.attempt, second.attempt) })
+}
+
 // It aimed at the toy where that hangs now, followed its plan exactly, and touched it.
 spec fn is_on_purpose(lesson: Lesson, size: F64, attempt: Attempt, outcome: Outcome) -> Bool {
   goal = lesson.goal(size)
@@ -97,6 +127,23 @@ spec fn is_on_purpose(lesson: Lesson, size: F64, attempt: Attempt, outcome: Outc
     and reach.manner == :exact
     and reach.goal == goal
     and is_touching(outcome.tug.seen[Int(goal.part)], goal.place, size)
+}
+
+// The tug was an exact plan for this mark of the trick, and the mark's own part touched it.
+pub spec fn touches_mark(
+  trick: Trick,
+  index: Int,
+  size: F64,
+  attempt: Attempt,
+  outcome: Outcome,
+) -> Bool {
+  opaque
+  beat = trick.beats.get(index) else return false
+  place = Point { x: F64(beat.x), y: F64(beat.y) } * size
+  attempt.reach is some(reach)
+    and reach.manner == :exact
+    and reach.goal == Goal { part: beat.part, place }
+    and is_touching(outcome.tug.seen[Int(beat.part)], place, size)
 }
 
 // This tug is the last touch that the act needs, and the toy hangs where that looks right.
@@ -157,6 +204,14 @@ pub fn Lesson.judge(edit self, puppet: Puppet, attempt: Attempt, outcome: Outcom
     identical(@streak, old @streak + [frame_of(old self, puppet, outcome)])
   } else {
     @streak.is_empty()
+  }
+
+  // So a trick's row only ever grows by its next mark, and it's done at the last.
+  claim if @act is :trick(trick) {
+    is_next = old @beat == old @streak.size
+      and touches_mark(trick, old @streak.size, puppet.size(), attempt, outcome)
+    (result is :done(_)) == (is_next and old @streak.size == trick.beats.size - 1)
+      and (@streak.is_empty() or (is_next and @streak.size == old @streak.size + 1))
   }
 
   claim @act == old @act and identical(@place, old @place)

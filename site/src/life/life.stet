@@ -47,6 +47,9 @@ pub fn Life.mastered_count(self) -> Int {
 
 // Says whether this was the first time.
 pub fn Life.record(edit self, photo: Photo) -> Bool {
+  claim @mastered.has(photo.act) and @album.has(photo.act)
+  claim every act in @mastered { old @mastered.has(act) or act == photo.act }
+
   if not @mastered.has(photo.act) { @mastered.push(photo.act) }
   @album.keep(photo)
 }
@@ -74,6 +77,20 @@ pub fn Life.grow(edit self) {
 
 // Puts a draft on the shelf, or says why it can't.
 pub fn Life.invent(edit self, draft: Draft) -> Refusal? {
+  claim result == draft.refusal(old @tricks)
+  claim if result is not none { identical(self, old self) }
+
+  // It's a different trick from any that's on the shelf or in the album, and nothing else changes.
+  claim if result is none {
+    trick = @tricks[@tricks.size - 1]
+    identical(self, Life { ..old self, tricks: @tricks })
+      and @tricks == old @tricks + [trick]
+      and trick.name == draft.trimmed_name()
+      and trick.beats == draft.beats
+      and not old @tricks.has(trick)
+      and not @album.has(:trick(trick))
+  }
+
   if draft.refusal(@tricks) is some(refusal) { return refusal }
   @tricks.push(Trick { id: @unused_id(), name: draft.trimmed_name(), beats: draft.beats })
   none
@@ -81,6 +98,11 @@ pub fn Life.invent(edit self, draft: Draft) -> Refusal? {
 
 // A retired trick's id is still in use if it has a photo.
 fn Life.unused_id(self) -> Size {
+  claim every trick in @tricks { trick.id < result }
+  claim every photo in @album.photos {
+    if photo.act is :trick(trick) { trick.id < result }
+  }
+
   var id: Size = 0
   for trick in @tricks { id = max(id, trick.id + 1) }
   for photo in @album.photos {

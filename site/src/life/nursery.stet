@@ -7,7 +7,7 @@ import ./act { Act }
 import ./draft { Draft, Refusal }
 import ./gesture { Gesture }
 import ./intent { Intent, free_play, has_tried_its_strings, is_honest, plan_from, stand_still }
-import ./lesson { Lesson, is_photo_of, is_success }
+import ./lesson { Lesson, is_photo_of, is_success, touches_mark }
 import ./life { Life }
 import ./matinee { Matinee }
 import ./puppet { Attempt, Outcome, Puppet }
@@ -40,6 +40,9 @@ pub data Turn { intent: Intent, follows_on: Bool = false, landing: Landing? = no
 spec fn pending(turn: Turn?) -> Intent? {
   if turn is some(present) and present.landing is none { present.intent } else { none }
 }
+
+// How many touches there are in the row that's under way.
+spec fn row_size(lesson: Lesson?) -> Int { lesson?.streak.size else 0 }
 
 pub type Nursery {
   pub readonly life: Life,
@@ -80,6 +83,22 @@ pub type Nursery {
     every part: Part {
       @life.puppet.rig.is_steadied(part) == old @life.puppet.rig.is_steadied(part)
     }
+  }
+  // Nothing comes between the tugs of a row.
+  claim @lesson is none or @routine is none
+  claim if row_size(@lesson) > 0 {
+    @lesson?.break_left == 0
+      and not @life.puppet.memories.all.is_empty()
+      and if pending(@turn) is some(intent) { intent.purpose is :toy(_) }
+  }
+  claim if pending(@turn)?.purpose is some(:toy(_)) { @lesson?.break_left == 0 }
+  // Only landing a tug adds to a row, or earns a tick.
+  claim every pub method except [land_turn] {
+    row_size(@lesson) == 0
+      or (identical(@lesson?.streak, old @lesson?.streak) and @lesson?.act == old @lesson?.act)
+  }
+  claim every method except [land_turn] {
+    every act in @life.mastered { old @life.mastered.has(act) }
   }
   // Only landing a tug adds a photo.
   claim every method except [land_turn] { identical(@life.album, old @life.album) }
@@ -194,6 +213,30 @@ pub fn Nursery.land_turn(edit self) {
     identical(@life.album.photos, photos)
   }
 
+  // In a trick's lesson, a tug at a mark keeps to the rule for rows. No other tug is made during a
+  // row, or begins one.
+  claim if pending(old @turn) is some(intent) and old @lesson is some(lesson) {
+    if intent.purpose is :toy(_) {
+      @turn?.landing is some(landing)
+        and keeps_to_the_marks(
+          lesson,
+          row_size(@lesson),
+          old @life,
+          @life,
+          intent.attempt,
+          landing.outcome,
+        )
+    } else {
+      lesson.streak.is_empty() and row_size(@lesson) == 0
+    }
+  }
+
+  // Only a tug in an act's own lesson earns its tick.
+  claim every act in @life.mastered {
+    old @life.mastered.has(act)
+      or (old @lesson?.act == act and pending(old @turn)?.purpose is some(:toy(_)))
+  }
+
   turn = @turn else return
   if turn.landing is not none { return }
 
@@ -216,7 +259,34 @@ fn after_tug(take puppet: Puppet, attempt: Attempt) -> (Puppet, Outcome) {
   (puppet, outcome)
 }
 
+// A trick's row grows only by a touch of its next mark, on purpose, and anything else ends it. The
+// trick gets its tick and its photo just when the row takes in its last mark.
+spec fn keeps_to_the_marks(
+  lesson: Lesson,
+  row_after: Int,
+  before: Life,
+  after: Life,
+  attempt: Attempt,
+  outcome: Outcome,
+) -> Bool {
+  opaque
+  :trick(trick) = lesson.act else return true
+  made = lesson.streak.size
+  is_next = touches_mark(trick, made, after.puppet.size(), attempt, outcome)
+  is_done = is_next and made == trick.beats.size - 1
+  (row_after == 0 or (is_next and row_after == made + 1))
+    and after.mastered.has(lesson.act) == (is_done or before.mastered.has(lesson.act))
+    and after.album.has(lesson.act) == (is_done or before.album.has(lesson.act))
+}
+
 fn judge_toy(edit life: Life, edit lesson: Lesson?, intent: Intent, outcome: Outcome) -> Result {
+  claim identical(life.puppet, old life.puppet)
+  claim if old lesson is some(before) {
+    keeps_to_the_marks(before, row_size(lesson), old life, life, intent.attempt, outcome)
+  }
+
+  claim every act in life.mastered { old life.mastered.has(act) or old lesson?.act == act }
+
   edit present = lesson else return :played
   match present.judge(life.puppet, intent.attempt, outcome) {
     :missed => :missed
@@ -368,6 +438,12 @@ pub fn Nursery.invent(edit self, draft: Draft) -> Refusal? { @life.invent(draft)
 
 // The trick's photo stays in the album, and an encore of it carries on.
 pub fn Nursery.retire(edit self, trick: Trick) {
+  claim @life.tricks == old @life.tricks.filter(other => other != trick)
+  claim @life.bill.billings
+    == old @life.bill.billings.filter(billing => billing.act != :trick(trick))
+  claim @lesson?.act != Act.trick(trick)
+  claim not (@is_showtime() and @matinee is some(matinee) and matinee.acts.has(:trick(trick)))
+
   act = Act.trick(trick)
   is_playing = @is_showtime() and @matinee is some(matinee) and matinee.acts.has(act)
   if is_playing or @lesson?.act == act { @dangle(none) }

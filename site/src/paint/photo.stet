@@ -22,7 +22,8 @@ pub fn paint_photo(pen: Pen, photo: Photo) {
   glow(pen, at(220.0, 260.0), 280.0, "#ffd9a0", 0.35)
   left = if photo.act is :gesture(:jig) { 205.0 } else { 185.0 }
   placed(pen, at(left, photo_height - 24.0), 0.0, 0.85 / photo.age.size.sqrt(), () => {
-    // A gesture that goes to and fro leaves a blur of its other pose, and a trick of all its others.
+    // A gesture that goes to and fro leaves a blur of its other pose, and a trick of all its
+    // others.
     last = photo.frames.size - 1
     blurred = if photo.act is :trick(_) { last } else if photo.act.has_rhythm() { 1 } else { 0 }
     for frame in photo.frames[..blurred] { faded(pen, 0.22, () => paint_frame(pen, photo, frame)) }

@@ -17,7 +17,14 @@ import ./theater { height, origin, sharpness, width }
 import ./thoughts { paint_memories, paint_patch, paint_plan }
 import ./toys { paint_lesson }
 
-pub fn paint_scene(pen: Pen, nursery: Nursery, draft: Draft?, motion: Motion, seconds: F64, shows_thoughts: Bool) {
+pub fn paint_scene(
+  pen: Pen,
+  nursery: Nursery,
+  draft: Draft?,
+  motion: Motion,
+  seconds: F64,
+  shows_thoughts: Bool,
+) {
   puppet = nursery.life.puppet
   body = Skeleton(motion.pose, motion.size)
   pen.set_transform(sharpness, 0, 0, sharpness, 0, 0)

@@ -57,8 +57,7 @@ fn explain(advice: Advice) -> Text {
     :coach(:trick(trick)) => "Pip has to touch the {trick.beats.size} marks of {trick.name} in order, on purpose, in one row. "
       + "After a miss, the next row begins at mark 1."
     :snag(gesture, snag) => explain_snag(gesture, snag)
-    :held_back(beat) =>
-      "Pip is held back. It can't get to mark {beat + 1}, since a string that it needs is tied off or held."
+    :held_back(beat) => "Pip is held back. It can't get to mark {beat + 1}, since a string that it needs is tied off or held."
     :birthday => "Pip is ready to grow. Its strings look a little tight."
     :restring(cords) => "Twang! Pip has outgrown the {list_of(cords)} strings, and they've snapped."
     :rusty(gesture) => "The strings are crossed now, and nobody has told Pip. "
@@ -68,9 +67,8 @@ fn explain(advice: Advice) -> Text {
     :hush => "Hush. The house is full, and Pip is on."
     :rehearse(gesture) =>
       "Pip fluffed its {gesture.name}. Rehearse that with the {toy(gesture)}, and try again."
-    :famous =>
-      "Pip has found its feet. Invent some tricks for it, and put on a matinee. "
-        + "Or cross a few strings, and see what happens."
+    :famous => "Pip has found its feet. Invent some tricks for it, and put on a matinee. "
+      + "Or cross a few strings, and see what happens."
   }
 }
 

@@ -9,7 +9,12 @@ import ../point { Point }
 import ../senses { Cord, Part }
 
 // An `offset` leads from the pointer to a thing's place, so it doesn't jump when it's picked up.
-pub type Target = nothing | toy(offset: Point) | mark(beat: Size, offset: Point) | reel(Cord) | limb(Part)
+pub type Target =
+  | nothing
+  | toy(offset: Point)
+  | mark(beat: Size, offset: Point)
+  | reel(Cord)
+  | limb(Part)
 
 const toy_radius = 34.0
 
