@@ -2,10 +2,10 @@ import json
 import random
 import test_tabs { becomes_true, css, open_blank_tab, open_tab, role, wait }
 import ./helpers {
-  open_nursery, open_on_text, open_with, saved_life, save_before_tricks, says_save_is_unread,
-  text_of,
+  open_bill, open_nursery, open_on_text, open_with, saved_life, save_before_tricks,
+  says_save_is_unread, text_of,
 }
-import ./life/helpers as lessons { taught }
+import ./life/helpers as lessons { taught, with_flourish }
 import ./life/life { Life }
 import ./life/nursery { Nursery }
 
@@ -225,4 +225,11 @@ test "it's silent until it's asked, and plays on with the sound on" {
 test "nothing that's clicked or typed at random breaks it" {
   set_time_limit(120s)
   open_with(taught([:bow, :wave])).run_random_steps(40)
+}
+
+test "nor does anything at random break it during a matinee, with a draft open" {
+  set_time_limit(120s)
+  tab = open_bill(with_flourish([:bow], is_learned: true), ["Flourish", "Bow", "Flourish"])
+  for control in ["Put on a matinee", "Invent a trick"] { tab.click(control) }
+  tab.run_random_steps(40)
 }

@@ -1,11 +1,12 @@
+import json
 import random { Rng }
 import ../body/skeleton { Hook }
 import ../senses { Cord, Part }
 import ./helpers {
-  finish_routine, grown_with_flourish, play_matinee, take_turn, taught, with_flourish,
+  finish_routine, flourish, grown_with_flourish, play_matinee, take_turn, taught, with_flourish,
 }
 import ./life { Hitch, Life }
-import ./nursery { Nursery, Result }
+import ./nursery { Nursery, Result, Turn }
 
 const bow = Act.gesture(:bow)
 const wave = Act.gesture(:wave)
@@ -132,4 +133,82 @@ test "retiring a trick ends a matinee just if that began with it, whatever the b
   if began_with_it { nursery.remove_act(1) } else { nursery.add_act(:trick(trick)) }
   nursery.retire(trick)
   expect nursery.is_showtime() == not began_with_it and nursery.life.bill.acts() == [bow]
+}
+
+// A number picks one of the tricks, the photos or the places on the bill that there are by then.
+type Meddling =
+  | wait
+  | invent
+  | teach(u8)
+  | retire(u8)
+  | add(u8)
+  | move(u8, u8)
+  | remove(u8)
+  | put_on
+  | encore(u8)
+  | steady(Part)
+  | restring(Cord, Hook)
+
+type Meddlings = List<Meddling> where it.size <= 14
+
+fn pick<T: Owned + Copy>(items: [T], number: u8) -> T? {
+  items.get(Int(number) % max(items.size, 1))
+}
+
+fn meddle(edit nursery: Nursery, meddling: Meddling) {
+  life = copy nursery.life
+  places = List<Size>.filled_by(life.bill.billings.size, i => i)
+  match meddling {
+    :wait => {}
+    :invent => _ = nursery.invent(flourish(name: "Trick {life.tricks.size}"))
+    :teach(n) => nursery.dangle(:trick(pick(life.tricks, n) else return))
+    :retire(n) => nursery.retire(pick(life.tricks, n) else return)
+    :add(n) => nursery.add_act((pick(life.album.photos, n) else return).act)
+    :move(a, b) => nursery.move_act(pick(places, a) else return, pick(places, b) else return)
+    :remove(n) => nursery.remove_act(pick(places, n) else return)
+    :put_on => nursery.start_matinee()
+    :encore(n) => nursery.encore((pick(life.album.photos, n) else return).act)
+    :steady(part) => nursery.toggle_steady(part)
+    :restring(cord, hook) => nursery.rehook(cord, hook)
+  }
+}
+
+test "however it's meddled with, an onlooker sees the bill that a matinee began with" (
+  meddlings: Meddlings,
+) {
+  set_time_limit(2m)
+  var nursery = Nursery(with_flourish([:bow], is_learned: true)), rng = random.new(1)
+  for act in [bow, bow, Act.trick(nursery.life.tricks[0])] { nursery.add_act(act) }
+  var began_with = List<Act>(), judged = List<(Act, Bool)>(), tugs = 0
+  for meddling in [Meddling.put_on] + meddlings {
+    before = copy nursery.life
+    meddle(edit nursery, meddling)
+    expect nursery.life.puppet.memories == before.puppet.memories
+      and nursery.life.album == before.album
+    if meddling == :put_on and before.hitch() is none {
+      (began_with, judged, tugs) = (before.bill.acts(), [], 0)
+    }
+
+    for _ in 0..3 {
+      if nursery.turn is none { nursery.begin_turn(edit rng) }
+      nursery.land_turn()
+      placard = nursery.act_on_stage()
+      some(Turn { intent, landing: some(landing), .. }) =
+        (copy nursery.turn) else panic("it has landed")
+
+      // So the next meddling comes in the middle of a tug.
+      nursery.begin_turn(edit rng)
+      :show(act) = intent.purpose else continue
+      expect act == began_with[judged.size] and placard == judged.size
+      tugs += 1
+      is_over = tugs == began_with[..=judged.size].sum(it => it.touches())
+      expect (landing.result != :played) == is_over
+      if is_over { judged.push((act, landing.result == :nailed(act))) }
+    }
+
+    expect nursery.matinee?.verdicts == judged.map(it => it.1)
+    expect nursery.life.bill.acts().all(act => nursery.life.repertoire().has(act))
+  }
+
+  expect json.try_decode<Life>(json.encode(nursery.life)) == nursery.life
 }

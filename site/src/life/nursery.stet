@@ -11,7 +11,7 @@ import ./lesson { Lesson, is_photo_of, is_success, touches_mark }
 import ./life { Life }
 import ./matinee { Matinee }
 import ./puppet { Attempt, Outcome, Puppet }
-import ./routine { Routine }
+import ./routine { Routine, step_of }
 import ./trick { Trick }
 
 // How a tug went. The cases that name an act are for the tug that completes it.
@@ -43,6 +43,13 @@ spec fn pending(turn: Turn?) -> Intent? {
 
 // How many touches there are in the row that's under way.
 spec fn row_size(lesson: Lesson?) -> Int { lesson?.streak.size else 0 }
+
+// The intent is to take the routine's next step.
+spec fn is_next_step(intent: Intent, routine: Routine?) -> Bool {
+  step = routine?.step() else return false
+  if step.pulls is not none { return intent.purpose == :encore(step.act) }
+  intent.purpose == :show(step.act) and identical(intent.attempt.reach?.goal, some(step.goal))
+}
 
 pub type Nursery {
   pub readonly life: Life,
@@ -100,6 +107,26 @@ pub type Nursery {
   claim every method except [land_turn] {
     every act in @life.mastered { old @life.mastered.has(act) }
   }
+  // A routine's tug is for its next step, and a matinee's steps are those of the act that's due.
+  claim if pending(@turn) is some(intent) and intent.purpose is :show(_) | :encore(_) {
+    is_next_step(intent, @routine)
+  }
+  claim if @matinee is some(matinee) and @routine is some(routine) and not routine.is_by_heart() {
+    matinee.act_due() is some(act) and routine.is_rest_of(act, @life.puppet.size())
+  }
+  // Nothing else, such as arranging the bill, touches a matinee or its place in its act.
+  claim every pub method except [start_matinee, start_show, land_turn] {
+    identical(@matinee, old @matinee)
+  }
+  claim every pub method except [
+    start_matinee,
+    start_show,
+    land_turn,
+    dangle,
+    encore,
+    grow,
+    retire,
+  ] { identical(@routine?.step(), old @routine?.step()) }
   // Only landing a tug adds a photo.
   claim every method except [land_turn] { identical(@life.album, old @life.album) }
   // A photo is never changed, moved or taken out.
@@ -130,6 +157,14 @@ pub fn Nursery.begin_turn(edit self, edit rng: Rng) {
       and not routine.needs_warm_up
       and routine.step()?.pulls is some(pulls) {
     @turn?.intent.attempt.pulls == pulls
+  }
+
+  // Once it has limbered up, a performance leaves no tug for anything else.
+  claim if old @routine is some(routine)
+      and not routine.needs_warm_up
+      and routine.step() is not none
+      and not @life.puppet.memories.all.is_empty() {
+    @turn is some(turn) and is_next_step(turn.intent, @routine)
   }
 
   puppet = @life.puppet
@@ -237,6 +272,16 @@ pub fn Nursery.land_turn(edit self) {
       or (old @lesson?.act == act and pending(old @turn)?.purpose is some(:toy(_)))
   }
 
+  // A matinee's tug takes it on by one step, and never earns the ovation. No other tug moves it.
+  claim if pending(old @turn)?.purpose is some(:show(_)) and old @matinee is some(before) {
+    @turn?.landing is some(landing)
+      and @matinee is some(after)
+      and moves_on(before, old @routine, after, @routine, landing.result, @life.puppet.size())
+      and @life.ovation == old @life.ovation
+  } else {
+    identical(@matinee, old @matinee)
+  }
+
   turn = @turn else return
   if turn.landing is not none { return }
 
@@ -302,8 +347,49 @@ fn judge_step(edit routine: Routine?, act: Act, outcome: Outcome, size: F64) -> 
   if went_right { :nailed(act) } else { :botched(act) }
 }
 
+// The step was one of the act that was due. Next comes that act's next beat, or else the act gets
+// its one verdict, and the first beat of the next act follows, if there is one.
+spec fn moves_on(
+  before: Matinee,
+  routine_before: Routine?,
+  after: Matinee,
+  routine_after: Routine?,
+  result: Result,
+  size: F64,
+) -> Bool {
+  opaque
+  act = before.act_due() else return false
+  step = routine_before?.step() else return false
+  next = routine_after?.step()
+  after.acts == before.acts
+    and identical(step, step_of(act, step.beat, size))
+    and if step.beat + 1 < act.touches() {
+      after.verdicts == before.verdicts and identical(next, some(step_of(act, step.beat + 1, size)))
+    } else {
+      (result == :nailed(act) or result == :botched(act))
+        and after.verdicts == before.verdicts + [result == :nailed(act)]
+        and if after.act_due() is some(due) {
+          identical(next, some(step_of(due, 0, size)))
+        } else {
+          next is none
+        }
+    }
+}
+
 // An act that's fluffed loses its tick, so a gesture has to be taught again before the next show.
 fn Nursery.judge_show(edit self, act: Act, outcome: Outcome) -> Result {
+  proved require @turn is none
+  proved require @routine?.step() is some(step) and step.act == act and step.pulls is none
+
+  claim identical(@life.puppet, old @life.puppet) and @turn is none and @lesson is none
+  claim if old @matinee is some(before) {
+    @matinee is some(after)
+      and moves_on(before, old @routine, after, @routine, result, @life.puppet.size())
+      and @life.ovation == old @life.ovation
+  } else {
+    @matinee is none
+  }
+
   result = judge_step(edit @routine, act, outcome, @life.puppet.size())
   if result is :botched(_) { @life.mastered.retain(other => other != act) }
   if edit @matinee is some(matinee) {
@@ -370,6 +456,18 @@ pub fn Nursery.start_show(edit self) {
 }
 
 pub fn Nursery.start_matinee(edit self) {
+  // It goes on just if the bill has an act and no string is snapped, with no help, from the top.
+  spec acts = old @life.bill.acts()
+  claim if acts.is_empty() or any cord: Cord { old @life.puppet.rig.is_snapped(cord) } {
+    identical(self, old self)
+  } else {
+    @matinee is some(matinee)
+      and matinee.acts == acts
+      and matinee.verdicts.is_empty()
+      and identical(@routine?.step(), some(step_of(acts[0], 0, @life.puppet.size())))
+      and not @life.puppet.rig.is_helped()
+  }
+
   if @life.hitch() is not none { return }
   @dangle(none)
   @life.puppet.let_go()
@@ -451,6 +549,11 @@ pub fn Nursery.retire(edit self, trick: Trick) {
 }
 
 pub fn Nursery.add_act(edit self, act: Act) {
+  spec is_shelved = act is not :trick(trick) or old @life.tricks.has(trick)
+  spec is_allowed = is_shelved and old @life.album.has(act) and old @life.bill.billings.size < 8
+  claim @life.bill.acts()
+    == if is_allowed { old @life.bill.acts() + [act] } else { old @life.bill.acts() }
+
   if @life.repertoire().has(act) { @life.bill.add(act) }
 }
 

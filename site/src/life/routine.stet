@@ -59,15 +59,29 @@ pub fn Routine.show(size: F64, needs_warm_up: Bool) -> Routine {
 
 // A matinee has a routine for each of its acts, so one that's repeated is judged each time.
 pub fn Routine.single(act: Act, size: F64, needs_warm_up: Bool = false) -> Routine {
+  claim result.is_rest_of(act, size) and identical(result.step(), some(step_of(act, 0, size)))
+
   Routine { steps: steps_of(act, size), needs_warm_up }
 }
 
 fn steps_of(act: Act, size: F64) -> List<Step> {
-  List.filled_by(act.touches(), beat => Step {
-    act,
-    beat,
-    goal: act.goal(beat, act.usual_place(size), size),
-  })
+  List.filled_by(act.touches(), beat => step_of(act, beat, size))
+}
+
+pub fn step_of(act: Act, beat: Size, size: F64) -> Step {
+  Step { act, beat, goal: act.goal(beat, act.usual_place(size), size) }
+}
+
+// None of its steps is planned, as in an encore or a routine that's over.
+pub spec fn Routine.is_by_heart(self) -> Bool {
+  every step in @steps { step.pulls is not none }
+}
+
+// Its steps are one act's, from some beat to the last.
+pub spec fn Routine.is_rest_of(self, act: Act, size: F64) -> Bool {
+  0 < @steps.size <= act.touches() and every i, step in @steps {
+    identical(step, step_of(act, act.touches() - @steps.size + i, size))
+  }
 }
 
 // Says, just once, that it has to limber up before its first step.
