@@ -47,6 +47,8 @@ Marks grow with Pip.
   1 to 20 characters, or is a gesture's or a shelved trick's, ignoring case. An emoji or an accented
   letter is one character. It's also refused with fewer than two beats, with a mark that its part could
   never touch even with no help and no snapped string, or with six tricks on the shelf.
+- **A mark at the very edge of the shade** can be kept, but only the most exact of tugs touches it, and
+  Pip may not manage that in hundreds of tries.
 - **Teaching.** Picking a trick hangs its marks in place of any toy, and they can't be moved. Pip earns
   the tick by touching them all in order, from the first, on purpose, in one row. A row starts from rest,
   and each later beat goes straight on from the last. After a miss or a fluke, Pip works on that mark
@@ -71,6 +73,7 @@ under the stage until the next matinee or show.
 
 - A toy, a row of touches, a draft, a show, and a matinee and its verdicts end at a reload. Pip, its
   strings, its help, its album, its tricks, their ticks and the bill last until you carve a new puppet.
+- Saves from before there were tricks still open. The page from before then can't read today's saves.
 - A save that's well formed is believed, even if it was edited by hand. A tug count of 2^56 stops the
   stage, though play can't make such a save.
 - On a phone, or in a browser that can't draw a `<select>`'s list in the page, an open list of hooks is
@@ -109,9 +112,9 @@ choice of where to practice, though it takes short breaks from one.
 - *Proved:* A plan's pulls are the average of some remembered tugs, so none is harder than one that it
   remembers. It expects the part at the average of where it saw that part in those same tugs. With no
   memories there's no plan.
-- *Proved:* Every reach, in free play, a lesson or a show, has the plan that its memories give. If it
-  isn't an experiment, the tug that's made pulls just what was planned, apart from strings that won't
-  budge. A show's reaches are never experiments.
+- *Proved:* Every reach, in free play, a lesson, a show or a matinee, has the plan that its memories
+  give. If it isn't an experiment, the tug that's made pulls just what was planned, apart from strings
+  that won't budge. The reaches of a show or a matinee are never experiments.
 - *Proved:* Two puppets with the same memories, age, luck and place in a lesson or show choose the same
   tug, however their strings are wired, snapped, tied off or held. A tug's pulls, pose and feel don't
   change if two strings that it neither pulls nor strains change places.
@@ -159,18 +162,46 @@ choice of where to practice, though it takes short breaks from one.
 
 **Help holds.**
 - *Proved:* A string that's tied off isn't drawn in, and a steadied limb's joints stay at rest. With no
-  help, every pull goes through. Help lasts until you end it, or a birthday or a show does.
+  help, every pull goes through. Help lasts until you end it, or a birthday, a show or a matinee does.
 - *Only tested:* That either kind of help shortens a lesson.
 
 **The album keeps firsts.**
-- *Proved:* When a tug completes a gesture that has no photo, a photo of that row of touches goes in,
-  with that day's age, strings and tug number. Nothing else adds one. A touch counts only if it's an
-  exact plan for where the toy hangs now, and a miss, a fluke or moving the toy starts the row again.
-  The album has at most one photo of each gesture, and no photo is changed or removed.
+- *Proved:* When a tug completes a gesture or a trick that has no photo, a photo of that row of touches
+  goes in, with that day's age, strings and tug number. Nothing else adds one. A touch counts only if it's
+  an exact plan for where the toy or mark hangs now, and a miss, a fluke or moving the toy starts the row
+  again. The album has at most one photo of each gesture or trick, and no photo is changed or removed.
 - *Only tested:* How near a touch is, where a toy has to hang for its gesture to look right, that the
   nursery carries a row from one tug to the next, that a photo is saved at once, and that an encore is
   judged by what each of its tugs did on the strings that it was made on.
-- *Checked at run time:* A saved album is checked for two photos of one gesture as it's read.
+- *Checked at run time:* A saved album is checked for two photos of one gesture or trick as it's read.
+
+**A trick earns its tick and its photo only by one row of all its marks, in order, on purpose.**
+- *Proved:* A row grows only by a tug that's an exact plan for the row's next mark, counting from the
+  first, and that touches it with that mark's part. Any other tug ends the row, and no break comes in the
+  middle of one. The trick gets its tick and its photo just when a row takes in its last mark. Nothing
+  but a tug in a gesture's or a trick's own lesson earns it a tick.
+- *Only tested:* That Pip gets there. With no help, at least 18 newborns of 20 that can reach and wave
+  learn a trick of four beats within 200 tugs, and 18 grown puppets within 80. That a birthday clears the
+  tick, that a trick doesn't count toward one, and when the guide says that Pip is held back.
+
+**A matinee that isn't interrupted performs just the bill that it began with, in order, with one verdict
+for each act.**
+- *Proved:* It goes on just if the bill has an act and no string is snapped. It then has no help, and
+  starts at the first beat of the bill's first act. Each of its reaches is for the beat that's due. An act's
+  last beat adds one verdict and leads to the next act's first, or to the end. Arranging the bill changes
+  neither its acts nor its place in them. It earns no tick, photo or ovation.
+- *Only tested:* How many beats an act has and where each aims, whether a verdict is right, that a
+  fluffed act loses its tick, that it limbers up when it needs to, and what the page shows of it.
+
+**Inventing, retiring and arranging change no memory and no photo. A trick tells Pip only where to aim.**
+- *Proved:* None of them changes a memory or the album. In two lessons with the same goal, Pip makes the
+  same attempt, given the same memories, age, luck and turn to experiment, tidy or take a break.
+- *Proved:* A refused draft changes nothing. A kept one adds one trick, with the draft's beats, that's
+  different from every trick on the shelf or in the album. Retiring takes just that trick off the shelf
+  and the bill, and leaves no lesson or matinee going that uses it. An act is added to the bill just if it
+  has a photo, isn't retired, and there are fewer than eight.
+- *Only tested:* Which drafts are refused, the search for a pose that touches a mark, the shading on the
+  stage, and moving and removing acts. The search lets off a mark that's half a small step out of reach.
 
 **A save that couldn't be read on opening is never replaced without the caretaker's say.**
 - *Proved:* While the page is waiting for that, it writes no save, and no tug begins or lands.
@@ -200,11 +231,12 @@ Everything is in site/src.
 | senses.stet | All that passes between mind and body: pulls, sights and stuck strings |
 | mind/ | Memories, hunches, plans and curiosity. It imports nothing from body/ |
 | body/ | The skeleton, and the strings as they really are |
-| life/ | The whole puppet, its lessons, its album and its shows |
+| life/ | The whole puppet, its lessons, its tricks, its album, and its shows and matinees |
 | paint/ | Drawing on the canvas |
 | state.stet, views/, words.stet, music.stet | The page |
 
-The page uses Stet's look, tabs, dialog, toasts and icons. It leaves out extra/data_table, since the
+The page uses Stet's look, tabs, dialog, toasts and icons, and extra/sortable for the bill. A draft is a
+card and not a dialog, since the stage has to stay in use. The page leaves out extra/data_table, since the
 strings and the places to practice are short lists in a fixed order, with nothing to sort or filter.
 It also leaves out widgets/shortcuts, since its keys all belong to the stage or to a list, and the
 Select of widgets/menus, since a plain `<select>` steps while it's closed and gets a phone's own picker.
