@@ -161,6 +161,7 @@ spec fn frame_of(lesson: Lesson, puppet: Puppet, outcome: Outcome) -> Frame {
 
 // The photo shows the lesson's row of touches, ending with this one, and the puppet as it is today.
 pub spec fn is_photo_of(photo: Photo, lesson: Lesson, puppet: Puppet, outcome: Outcome) -> Bool {
+  opaque
   photo.act == lesson.act
     and identical(photo.toy_place, lesson.place)
     and identical(photo.frames, lesson.streak + [frame_of(lesson, puppet, outcome)])

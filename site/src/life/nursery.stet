@@ -332,6 +332,17 @@ fn judge_toy(edit life: Life, edit lesson: Lesson?, intent: Intent, outcome: Out
 
   claim every act in life.mastered { old life.mastered.has(act) or old lesson?.act == act }
 
+  spec photos = old life.album.photos
+  claim if old lesson is some(before)
+      and is_success(before, life.puppet.size(), intent.attempt, outcome)
+      and every photo in photos { photo.act != before.act } {
+    life.album.photos.size == photos.size + 1
+      and is_photo_of(life.album.photos[photos.size], before, life.puppet, outcome)
+      and result == :first(before.act)
+  } else {
+    identical(life.album.photos, photos)
+  }
+
   edit present = lesson else return :played
   match present.judge(life.puppet, intent.attempt, outcome) {
     :missed => :missed
