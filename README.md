@@ -24,7 +24,8 @@ The page is written in Stet, whose pages are experimental. It has been tried onl
 - **Look through the album,** which keeps the first of each gesture. An encore repeats that photo's
   very tugs on today's strings.
 - **Put on a show,** when it's grown and can do all five gestures.
-- **Invent a trick,** at any age, and pick it from the shelf to teach it.
+- **Invent a trick,** at any age, and pick it from the shelf to teach it. If a mark turns out to be
+  badly placed, move it during the lesson.
 - **Put on a matinee** of the acts that you choose, from the notebook's Matinee tab.
 
 Pip is saved in the browser after every tug. If it's playing in another tab, this one pauses. A tab
@@ -49,11 +50,23 @@ Marks grow with Pip.
   never touch even with no help and no snapped string, or with six tricks on the shelf.
 - **A mark at the very edge of the shade** can be kept, but only the most exact of tugs touches it, and
   Pip may not manage that in hundreds of tries.
-- **Teaching.** Picking a trick hangs its marks in place of any toy, and they can't be moved. Pip earns
+- **Teaching.** Picking a trick hangs its marks in place of any toy. Pip earns
   the tick by touching them all in order, from the first, on purpose, in one row. A row starts from rest,
   and each later beat goes straight on from the last. After a miss or a fluke, Pip works on that mark
   until it touches it on purpose, and then goes back to the first. A birthday clears the tick. Tricks
   never count toward a birthday or opening night, and add no places to practice.
+- **Moving a mark.** During a trick's lesson, paused or not, drag any of its marks. Or go to its button
+  under the shelf, and use the keys as in a draft. The chosen mark has arrows round it, and its part's
+  reach is shaded, until you press Escape or press elsewhere on the stage. A press picks up the nearest
+  mark, and not the limb or reel behind it. Of marks that are equally near, it picks up the one on top:
+  the chosen one, then Pip's next, then the lowest number. While a draft is open, only its marks move.
+- **A mark moves when it's dropped.** Until then it hangs where the drag began, and Pip aims there. It
+  stays there if the drag is interrupted, or if its part could never touch the new place, by the test for
+  keeping a draft. A key that would take it to such a place does nothing. The page says why.
+- **After a move,** the lesson goes on. As with a toy, a break ends, and a row that's under way starts
+  again. The new place is saved, and is the one that a matinee aims at. It's still the same trick, so it
+  keeps its tick and its places on the shelf and the bill. Its one photo, and that photo's encore, keep
+  the marks of their own day.
 - **The album** keeps a trick's first success, after the five gestures, with an encore.
 - **Retiring** a trick, once you confirm, takes it off the shelf and the bill. That ends its lesson, and
   a matinee that began with it on the bill. Its photo and encore stay. A later trick is a different
