@@ -114,7 +114,8 @@ pub action retire(trick: Trick) {
     accept: "Retire",
     is_destructive: true,
   ) {
-    tend((edit it) => it.retire(trick))
+    // Another tab may have moved one of its marks meanwhile.
+    if @nursery.life.shelved(trick) is some(latest) { tend((edit it) => it.retire(latest)) }
   }
 }
 

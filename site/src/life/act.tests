@@ -4,6 +4,7 @@ import ../point { at }
 import ../senses { Part, Pulls }
 import ./helpers {
   finish_routine, flourish, raise, shelve, take_turn, taught, teach, teach_act, teach_trick,
+  with_flourish,
 }
 import ./draft { Draft }
 import ./life { Life }
@@ -126,4 +127,14 @@ test "retiring a trick ends its own lesson in the middle of a tug, and no other"
   expect nursery.lesson is not none and nursery.turn is not none
   nursery.retire(one)
   expect nursery.lesson is none and nursery.turn is none
+}
+
+test "the album knows a trick wherever its marks hang, and takes no second photo of it" {
+  life = with_flourish([], is_learned: true)
+  var moved = copy life.tricks[0], album = copy life.album, photo = copy life.album.photos[0]
+  moved.beats[0].x -= 12
+  photo.act = :trick(moved)
+  expect album.photo_of(:trick(moved)) == life.album.photos[0]
+  expect not album.keep(photo) and album == life.album
+  expect not album.has(:trick(Trick { ..life.tricks[0], id: 1 }))
 }

@@ -51,20 +51,22 @@ pub fn Photo.rig_in(self, frame: Frame) -> Rig {
 pub type Album { pub readonly photos: List<Photo> }
   // allow(slow-guard): each photo takes a whole lesson to earn.
   claim every later in 0..@photos.size {
-    every earlier in 0..later { @photos[earlier].act != @photos[later].act }
+    every earlier in 0..later { not @photos[earlier].act.is_same_as(@photos[later].act) }
   }
 
 pub Album is Json
 
 pub fn Album.new() -> Album { Album { photos: [] } }
 
-pub fn Album.has(self, act: Act) -> Bool { @photos.any(photo => photo.act == act) }
+pub fn Album.has(self, act: Act) -> Bool { @photos.any(photo => photo.act.is_same_as(act)) }
 
-pub fn Album.photo_of(self, act: Act) -> Photo? { @photos.first_where(photo => photo.act == act) }
+pub fn Album.photo_of(self, act: Act) -> Photo? {
+  @photos.first_where(photo => photo.act.is_same_as(act))
+}
 
 // Keeps a photo if it's the first of its act, and says whether it was.
 pub fn Album.keep(edit self, photo: Photo) -> Bool {
-  claim result == every kept in old @photos { kept.act != photo.act }
+  claim result == every kept in old @photos { not kept.act.is_same_as(photo.act) }
   claim identical(@photos, if result { old @photos + [photo] } else { old @photos })
 
   if @has(photo.act) { return false }

@@ -96,6 +96,11 @@ pub fn Life.invent(edit self, draft: Draft) -> Refusal? {
   none
 }
 
+// The trick with its marks where they hang today, or none if it has been retired.
+pub fn Life.shelved(self, trick: Trick) -> Trick? {
+  @tricks.first_where(other => other.is_same_as(trick))
+}
+
 // A retired trick's id is still in use if it has a photo.
 fn Life.unused_id(self) -> Size {
   claim every trick in @tricks { trick.id < result }

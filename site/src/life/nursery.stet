@@ -240,7 +240,7 @@ pub fn Nursery.land_turn(edit self) {
       and old @lesson is some(lesson)
       and @turn?.landing is some(landing)
       and is_success(lesson, @life.puppet.size(), intent.attempt, landing.outcome)
-      and every photo in photos { photo.act != lesson.act } {
+      and every photo in photos { not photo.act.is_same_as(lesson.act) } {
     @life.album.photos.size == photos.size + 1
       and is_photo_of(@life.album.photos[photos.size], lesson, @life.puppet, landing.outcome)
       and landing.result == :first(lesson.act)
@@ -335,7 +335,7 @@ fn judge_toy(edit life: Life, edit lesson: Lesson?, intent: Intent, outcome: Out
   spec photos = old life.album.photos
   claim if old lesson is some(before)
       and is_success(before, life.puppet.size(), intent.attempt, outcome)
-      and every photo in photos { photo.act != before.act } {
+      and every photo in photos { not photo.act.is_same_as(before.act) } {
     life.album.photos.size == photos.size + 1
       and is_photo_of(life.album.photos[photos.size], before, life.puppet, outcome)
       and result == :first(before.act)

@@ -19,6 +19,9 @@ pub type Beats = List<Beat> where fewest_beats <= it.size <= most_beats
 pub data Trick { key id: Size, name: Text, beats: Beats }
 pub Trick is Json
 
+// It's the same trick wherever its marks hang, and a photo has them where they hung that day.
+pub fn Trick.is_same_as(self, other: Trick) -> Bool { @id == other.id and @name == other.name }
+
 pub fn Beat.place(self, size: F64) -> Point { at(F64(@x), F64(@y)) * size }
 pub fn Beat.goal(self, size: F64) -> Goal { Goal { part: @part, place: @place(size) } }
 

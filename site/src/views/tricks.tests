@@ -1,3 +1,4 @@
+import json
 import test_tabs { BrowserTab, becomes_true, css, wait }
 import ../helpers { color_on_stage, open_bill, open_with, point_at_stage, saved_life, text_of }
 import ../life/helpers as lessons { flourish, with_flourish }
@@ -115,6 +116,17 @@ test "retiring asks first, ends the matinee, and leaves the photo beside a later
   expect becomes_true(60s, () => text_of(tab, ".learned .name") == "Flourish")
   expect text_of(tab, ".snapshot h3") == "First bow | First Flourish | First Flourish"
   expect tab.texts(css(".snapshot p")).map(it => it.ends_with("(retired)")) == [false, true, false]
+}
+
+test "a trick whose mark moves in another tab keeps its photo, and is still the one to retire" {
+  var life = with_flourish([], is_learned: true)
+  tab = open_with(life)
+  tab.click("Retire Flourish")
+  life.tricks[0].beats[0].x -= 12
+  tab.store(:local, "marionette", json.encode(life))
+  expect not text_of(tab, ".snapshot p").ends_with("(retired)")
+  tab.click("Retire")
+  expect saved_life(tab).tricks.is_empty() and text_of(tab, ".snapshot p").ends_with("(retired)")
 }
 
 test "carving a new puppet clears its tricks, their ticks and the bill" {
