@@ -58,7 +58,7 @@ test "a trick's photo is of its four tugs, which go straight on, and a second su
   expect nursery.life.album == album
 }
 
-test "a trick's marks can't be moved, and trying to doesn't end its row" {
+test "a trick has no toy to move, and trying to doesn't end its row" {
   var nursery = Nursery(Life {}), rng = random.new(1)
   nursery.dangle(:trick(shelve(edit nursery, flourish())))
   while nursery.lesson?.streak.size != 2 { _ = take_turn(edit nursery, edit rng) }

@@ -31,7 +31,7 @@ pub fn advise(nursery: Nursery) -> Advice {
   }
 
   if nursery.lesson?.act is some(:trick(trick)) {
-    // Its marks were all in reach when it was kept, and searching for one at the very edge is slow.
+    // With no help its marks are all in reach, and searching for one at the very edge is slow.
     working = life.puppet.rig.working_hooks()
     if life.puppet.rig.is_helped()
         and trick.beats.find_where(beat => not beat.can_be_touched(working)) is some(beat) {

@@ -28,6 +28,12 @@ pub fn Bill.add(edit self, act: Act) {
 pub fn Bill.remove(edit self, index: Size) { _ = @billings.remove(index) }
 pub fn Bill.strike(edit self, act: Act) { @billings.retain(billing => billing.act != act) }
 
+pub fn Bill.substitute(edit self, act: Act, by: Act) {
+  for edit billing in @billings {
+    if billing.act == act { billing.act = copy by }
+  }
+}
+
 // Afterward, `to` other acts come before it.
 pub fn Bill.move(edit self, from: Size, to: Size) {
   billing = @billings.remove(from)

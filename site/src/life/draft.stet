@@ -38,11 +38,8 @@ pub fn Draft.remove_beat(edit self, index: Size) {
   @chosen = min(index, @beats.size - 1)
 }
 
-// The place is a grown-up's. The mark stays between the curtains, however large Pip grows.
 pub fn Draft.move_mark(edit self, place: Point) {
-  edit beat = @beats[@chosen]
-  beat.x = place.x.round().to_int_clamped(-270, 290)
-  beat.y = place.y.round().to_int_clamped(-490, 20)
+  @beats[@chosen] = @beats[@chosen].moved_to(place)
 }
 
 pub fn Draft.trimmed_name(self) -> Text { unicode.trim(@name) }

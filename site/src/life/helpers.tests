@@ -89,6 +89,16 @@ pub fn flourish(name: Str = "Flourish") -> Draft {
   Draft { name, beats }
 }
 
+// The hand at the very edge of its reach, and the front foot at the ball.
+pub fn stretch(name: Str = "Stretch") -> Draft {
+  beats: List<Beat> = [
+    Beat { part: :hand, x: 246, y: -312 },
+    Beat { part: :front_foot, x: 150, y: -118 },
+  ]
+
+  Draft { name, beats }
+}
+
 pub fn shelve(edit nursery: Nursery, draft: Draft) -> ignorable Trick {
   if nursery.invent(draft) is not none { panic("{draft.name} was refused") }
   nursery.life.tricks[nursery.life.tricks.size - 1]

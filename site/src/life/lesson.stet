@@ -44,8 +44,8 @@ pub type Lesson {
       and (@streak.is_empty() or @beat == @streak.size)
       and every i, frame in @streak { frame.part == trick.beats[i].part }
   }
-  // Only a touch adds to the row, and only moving the toy or a try at it ends the row.
-  claim every pub method except [judge, move_toy] {
+  // Only a touch adds to the row, and only moving the toy or a mark, or a try at it, ends the row.
+  claim every pub method except [judge, move_toy, move_marks] {
     identical(@streak, old @streak) and @beat == old @beat and identical(@place, old @place)
   }
 
@@ -68,6 +68,15 @@ pub fn Lesson.move_toy(edit self, place: Point) {
   claim @streak.is_empty() and identical(@place, place) and @act == old @act
 
   self = Lesson { act: @act, place, beat: @beat, experiments_left: @experiments_left }
+}
+
+// So does a mark that moves. A row that's under way starts again, and otherwise it keeps working on
+// the same mark.
+pub fn Lesson.move_marks(edit self, moved: Trick) {
+  require @beat < moved.beats.size
+
+  beat = if @streak.is_empty() { @beat } else { 0 }
+  self = Lesson { act: :trick(moved), place: @place, beat, experiments_left: @experiments_left }
 }
 
 pub fn Lesson.next(edit self, memories: Memories, age: Age, edit rng: Rng) -> Intent {

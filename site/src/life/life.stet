@@ -117,6 +117,14 @@ fn Life.unused_id(self) -> Size {
   id
 }
 
+// The shelf, the ticks and the bill each have a copy of the trick. So may the album, but a photo
+// never changes.
+pub fn Life.revise(edit self, trick: Trick, revised: Trick) {
+  @tricks = @tricks.map(other => if other == trick { revised } else { other })
+  @mastered = @mastered.map(act => if act == :trick(trick) { Act.trick(revised) } else { act })
+  @bill.substitute(:trick(trick), :trick(revised))
+}
+
 pub fn Life.retire(edit self, trick: Trick) {
   act = Act.trick(trick)
   @bill.strike(act)

@@ -497,6 +497,16 @@ pub fn Nursery.move_toy(edit self, place: Point) {
   }
 }
 
+// Moves a mark of the trick that's being taught to a grown-up's place, if its part could touch that.
+pub fn Nursery.move_mark(edit self, index: Size, place: Point) {
+  edit lesson = @lesson else return
+  :trick(trick) = lesson.act else return
+  moved = trick.with_mark_at(index, place)
+  if moved == trick or not moved.beats[index].can_be_touched(Hook.all) { return }
+  @life.revise(trick, moved)
+  lesson.move_marks(moved)
+}
+
 pub fn Nursery.toggle_tie(edit self, cord: Cord) {
   claim every other: Cord {
     (@life.puppet.rig.is_tied(other) != old @life.puppet.rig.is_tied(other)) == (other == cord)

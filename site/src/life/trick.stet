@@ -22,6 +22,21 @@ pub Trick is Json
 // It's the same trick wherever its marks hang, and a photo has them where they hung that day.
 pub fn Trick.is_same_as(self, other: Trick) -> Bool { @id == other.id and @name == other.name }
 
+pub fn Trick.with_mark_at(self, index: Size, place: Point) -> Trick {
+  var moved = copy self
+  moved.beats[index] = @beats[index].moved_to(place)
+  moved
+}
+
+// The place is a grown-up's. The mark stays between the curtains, however large Pip grows.
+pub fn Beat.moved_to(self, place: Point) -> Beat {
+  Beat {
+    part: @part,
+    x: place.x.round().to_int_clamped(-270, 290),
+    y: place.y.round().to_int_clamped(-490, 20),
+  }
+}
+
 pub fn Beat.place(self, size: F64) -> Point { at(F64(@x), F64(@y)) * size }
 pub fn Beat.goal(self, size: F64) -> Goal { Goal { part: @part, place: @place(size) } }
 
