@@ -109,16 +109,18 @@ aside { display: grid; gap: 0.75rem; min-width: 0 }
 .tricks li { display: grid; grid-template-columns: minmax(0, 1fr) auto; align-items: center; margin: 0 }
 .trick { place-content: center start; justify-items: start; height: 100%; padding: 0.3rem 0.6rem; text-align: start; overflow-wrap: anywhere }
 
-.inventor { display: grid; gap: 0.4rem; padding: 0.7rem 0.9rem; border: 1px solid var(--gold); border-radius: 10px; background: var(--panel) }
+.inventor, .hung-marks { display: grid; gap: 0.4rem; padding: 0.7rem 0.9rem; border: 1px solid var(--gold); border-radius: 10px; background: var(--panel) }
 .inventor label { display: flex; gap: 0.6rem; align-items: center }
 .inventor input { flex: 1; min-width: 0 }
-.inventor ol { display: grid; gap: 0.25rem; padding: 0; list-style: none }
+:is(.inventor, .hung-marks) ol { display: grid; gap: 0.25rem; padding: 0; list-style: none }
 .inventor li { display: grid; grid-template-columns: auto 6.6rem minmax(0, 1fr) auto; gap: 0.4rem; align-items: center; margin: 0 }
 .inventor select { min-height: 0; height: 1.9rem; padding-block: 0; font-size: 0.85rem }
-.inventor .swatch { box-shadow: 0 0 0 1px var(--panel) }
+:is(.inventor, .hung-marks) .swatch { box-shadow: 0 0 0 1px var(--panel) }
 .inventor [role="alert"] { color: #ffb48a; font-size: 0.875rem }
 .inventor footer { display: flex; flex-wrap: wrap; gap: 0.4rem }
 .inventor footer :first-child { margin-right: auto }
+.hung-marks { border-color: var(--edge) }
+.hung-marks li { display: grid; grid-template-columns: auto 5rem minmax(0, 1fr); gap: 0.6rem; align-items: center; margin: 0; font-size: 0.85rem }
 .whereabouts { color: var(--muted-foreground); font-size: 0.75rem; line-height: 1.2 }
 .whereabouts.wrong { color: #ff8d7e }
 

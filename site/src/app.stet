@@ -7,6 +7,7 @@ import ./state { Pace }
 import ./views/album { AlbumPages }
 import ./views/guide { Guide }
 import ./views/inventor { Inventor }
+import ./views/marks { HungMarks }
 import ./views/matinee { Placard, Verdicts }
 import ./views/notebook { Notebook }
 import ./views/shelf { Shelf }
@@ -87,6 +88,7 @@ view Playroom() {
       <Guide/>
       <Shelf/>
       <Tricks/>
+      if state.hung_trick is some(trick) { <HungMarks trick={trick}/> }
       <Steadying/>
       <Notebook/>
     </aside>

@@ -57,7 +57,16 @@ pub fn says_save_is_unread(tab: BrowserTab) -> Bool {
 
 pub fn text_of(tab: BrowserTab, selector: Str) -> Text { tab.texts(css(selector)).join(" | ") }
 
-fn pixel(tab: BrowserTab, x: F64, y: F64) -> Point {
+pub fn tab_to(tab: BrowserTab, control: Str) {
+  for _ in 0..40 {
+    if tab.is_focused(control) { return }
+    tab.press("tab")
+  }
+
+  panic("Tab never gets to {control}")
+}
+
+pub fn pixel(tab: BrowserTab, x: F64, y: F64) -> Point {
   (at(x, y) + origin) * (tab.bounding_box(css("#scene")).width / width)
 }
 

@@ -11,6 +11,7 @@ import ./life/nursery { Nursery, Result }
 import ./life/trick { Trick }
 import ./mind/curiosity { take_stock }
 import ./music
+import ./paint/marks { Grip }
 import ./paint/motion { Motion }
 import ./point { Point }
 import ./senses { Cord, Part, slack }
@@ -51,6 +52,17 @@ pub live toy_place = if @nursery.lesson is some(lesson) and lesson.act is :gestu
   none
 }
 
+// The trick whose marks can be moved. While there's a draft, only its own can be.
+pub live hung_trick = if @draft is none and @nursery.lesson?.act is some(:trick(trick)) {
+  trick
+} else {
+  none
+}
+
+// A lesson can end in many ways, so a grip is cleared when the next lesson or a draft begins.
+var latest_grip: Grip? = none
+pub live grip = if @hung_trick is none { none } else { @latest_grip }
+
 pub live hunches = @nursery.life.puppet.hunches()
 pub live stock = take_stock(@nursery.life.puppet.memories.all, @nursery.life.puppet.size())
 
@@ -69,6 +81,7 @@ pub fn show_thoughts(is_on: Bool) { @shows_thoughts = is_on }
 pub fn toggle_lesson(act: Act) {
   @nursery.dangle(if @nursery.lesson?.act == act { none } else { copy act })
   @linger = 0.0
+  release_mark()
 }
 
 pub fn move_toy(place: Point) { @nursery.move_toy(place) }
@@ -81,7 +94,24 @@ pub fn add_act(act: Act) { tend((edit it) => it.add_act(act)) }
 pub fn move_act(from: Size, to: Size) { tend((edit it) => it.move_act(from, to)) }
 pub fn remove_act(index: Size) { tend((edit it) => it.remove_act(index)) }
 
-pub fn begin_draft() { @draft = Draft() }
+pub fn grip_mark(index: Size) { @latest_grip = Grip { index } }
+pub fn release_mark() { @latest_grip = none }
+
+// Hangs one of the lesson's marks at a grown-up's place, or else shows the reason why not.
+pub fn rehang_mark(index: Size, place: Point, reason: Str) {
+  trick = @hung_trick else return
+  if trick.beats[index].moved_to(place).can_be_touched(Hook.all) {
+    tend((edit it) => it.move_mark(index, place))
+  } else {
+    toasts.show(reason, kind: :warning)
+  }
+}
+
+pub fn begin_draft() {
+  @draft = Draft()
+  release_mark()
+}
+
 pub fn drop_draft() { @draft = none }
 pub fn rename_draft(name: Str) { redraft((edit it) => it.name = copy name) }
 pub fn add_beat() { redraft((edit it) => it.add_beat()) }

@@ -112,6 +112,13 @@ pub fn with_flourish(gestures: [Gesture], is_learned: Bool = false) -> Life {
   nursery.life
 }
 
+// A newborn that has been taught these gestures, and has Stretch on its shelf.
+pub fn with_stretch(gestures: [Gesture]) -> Life {
+  var nursery = Nursery(taught(gestures))
+  shelve(edit nursery, stretch())
+  nursery.life
+}
+
 // Puts on a matinee, and plays it out.
 pub fn play_matinee(edit nursery: Nursery, edit rng: Rng) -> List<Bool> {
   nursery.start_matinee()

@@ -5,10 +5,13 @@ import ../life/gesture { is_touching, touch_radius }
 import ../life/trick { Beat }
 import ../point { at }
 import ../senses { Part }
-import ./brush { Pen, disc, glow, ink, outline, ring, write }
+import ./brush { Pen, disc, glow, ink, outline, placed, ring, shape, write }
 import ./theater { origin }
 
 const mark_radius = 14.0
+
+// The mark that the caretaker has chosen to move, in a trick's lesson.
+pub data Grip { index: Size }
 
 // The first `made` of them have been touched in this row. The `next` is on top, since they may
 // overlap.
@@ -20,6 +23,19 @@ pub fn paint_marks(pen: Pen, beats: [Beat], body: Skeleton, next: Size, made: Si
   glow(pen, place, 52.0, "#fff0b0", if is_touched { 0.7 } else { 0.35 })
   ring(pen, place, touch_radius * body.size + 2.0, 3.0, "#ffffff")
   paint_mark(pen, beat, next, body.size)
+}
+
+// A mark that's gripped has arrows round it, and is on top of even the next.
+pub fn paint_hung_marks(pen: Pen, beats: [Beat], body: Skeleton, next: Size, made: Size, grip: Grip?) {
+  paint_marks(pen, beats, body, next, made: made)
+  Grip { index } = grip else return
+  for degrees in [0.0, 90.0, 180.0, 270.0] {
+    placed(pen, beats[index].place(body.size), degrees, 1.0, () => {
+      shape(pen, "M30 -8L42 0L30 8z", "#fffaf0", edge: 1.5)
+    })
+  }
+
+  paint_mark(pen, beats[index], index, body.size, is_made: index < made)
 }
 
 // It has its part's color, and is dark once it's been made.

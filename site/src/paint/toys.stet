@@ -5,12 +5,12 @@ import ../life/gesture { Gesture, is_touching }
 import ../life/lesson { Lesson }
 import ../point { Point, at }
 import ./brush { Pen, disc, glow, ink, line, outline, oval, placed, ring, shape }
-import ./marks { paint_marks }
+import ./marks { Grip, paint_hung_marks }
 
-pub fn paint_lesson(pen: Pen, lesson: Lesson, body: Skeleton, flit: F64, seconds: F64) {
+pub fn paint_lesson(pen: Pen, lesson: Lesson, grip: Grip?, body: Skeleton, flit: F64, seconds: F64) {
   match lesson.act {
     :gesture(gesture) => paint_toys(pen, lesson, gesture, body, flit, seconds)
-    :trick(trick) => paint_marks(pen, trick.beats, body, lesson.beat, made: lesson.streak.size)
+    :trick(trick) => paint_hung_marks(pen, trick.beats, body, lesson.beat, lesson.streak.size, grip)
   }
 }
 

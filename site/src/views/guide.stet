@@ -17,7 +17,10 @@ pub view Guide() {
   }
 
   <section class="guide" aria-label="What to do next" tabindex="-1">
-    <p role="status" class.warning={@advice is :snag(_, _) | :held_back(_)}>{explain(@advice)}</p>
+    <p role="status" class.warning={@advice is :snag(_, _) | :held_back(_)}>
+      {explain(@advice)}
+      if state.hung_trick is not none { " You can move the trick's marks." }
+    </p>
     <div class="next">
       <span class="beads" aria-hidden="true">
         for i in 0..@age.lessons { <span class.lit={i < @done}></span> }

@@ -104,7 +104,7 @@ fn focus_chosen_mark() {
   if state.draft is some(draft) { Window.focus("mark-{draft.chosen}") }
 }
 
-fn whereabouts(beat: Beat) -> Text {
+pub fn whereabouts(beat: Beat) -> Text {
   across = if beat.x < 0 { "behind" } else { "ahead" }
   "{beat.x.abs()} {across}, {beat.y.abs()} {if beat.y > 0 { "down" } else { "up" }}"
 }

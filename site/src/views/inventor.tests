@@ -1,6 +1,6 @@
 import json
 import test_tabs { BrowserTab, css, open_blank_tab, role, wait }
-import ../helpers { color_on_stage, open_with, point_at_stage, saved_life, text_of }
+import ../helpers { color_on_stage, open_with, point_at_stage, saved_life, tab_to, text_of }
 import ../life/helpers as lessons { flourish, shelve, taught, with_flourish }
 import ../life/life { Life }
 import ../life/nursery { Nursery }
@@ -8,15 +8,6 @@ import ../paint/theater { origin, width }
 import ../point { at }
 
 with test_tabs
-
-fn tab_to(tab: BrowserTab, control: Str) {
-  for _ in 0..40 {
-    if tab.is_focused(control) { return }
-    tab.press("tab")
-  }
-
-  panic("Tab never gets to {control}")
-}
 
 fn press_along(tab: BrowserTab, distance: Int, back: Str, forth: Str) {
   key = if distance < 0 { back } else { forth }

@@ -1,6 +1,7 @@
-// The stage, which is two canvases: the theater behind, and all that moves in front. While a trick
-// is drafted, a third over them shades where the chosen part could get to.
+// The stage, which is two canvases: the theater behind, and all that moves in front. While a mark
+// is chosen, a third over them shades where its part could get to.
 import browser
+import ../life/trick { Beat }
 import ../paint/marks { paint_range }
 import ../paint/scene { paint_scene }
 import ../paint/theater { height, origin, paint_theater, sharpness, width }
@@ -19,7 +20,15 @@ fn animate(canvas: HTMLCanvasElement) {
     state.pass_time(min(now - last_frame, longest_frame_ms) / 1000.0)
     last_frame = now
     shows_thoughts = state.shows_thoughts and not state.nursery.is_showtime()
-    paint_scene(pen, state.nursery, state.draft, state.motion, now / 1000.0, shows_thoughts)
+    paint_scene(
+      pen,
+      state.nursery,
+      state.draft,
+      state.grip,
+      state.motion,
+      now / 1000.0,
+      shows_thoughts,
+    )
   }
 }
 
@@ -41,13 +50,37 @@ fn nudge_toy(event: KeyEvent) {
   state.move_toy(place + step)
 }
 
+fn mark_step(event: KeyEvent) -> Point? {
+  step = try nudge(event.key)
+  if event.shift { step / step.length() } else { step }
+}
+
 pub fn nudge_mark(event: KeyEvent) {
   draft = state.draft else return
-  step = nudge(event.key) else return
+  step = mark_step(event) else return
   event.prevent_default()
-  state.move_mark(
-    draft.beats[draft.chosen].place(1.0) + if event.shift { step / step.length() } else { step }
-  )
+  state.move_mark(draft.beats[draft.chosen].place(1.0) + step)
+}
+
+pub fn nudge_hung_mark(event: KeyEvent, index: Size) {
+  if event.key == "Escape" { return state.release_mark() }
+  beat = state.hung_trick?.beats.get(index) else return
+  step = mark_step(event) else return
+  event.prevent_default()
+  state.grip_mark(index)
+  reason = "Pip's {beat.part.label} could never touch mark {index + 1} any {way(beat, step)}."
+  state.rehang_mark(index, beat.place(1.0) + step, reason)
+}
+
+fn way(beat: Beat, step: Point) -> Str {
+  if step.y < 0.0 { return "higher" }
+  if step.y > 0.0 { return "lower" }
+  if step.x * F64(beat.x) < 0.0 { "further in" } else { "further out" }
+}
+
+fn press_key(event: KeyEvent) {
+  if state.draft is not none { return nudge_mark(event) }
+  if state.grip is some(grip) { nudge_hung_mark(event, grip.index) } else { nudge_toy(event) }
 }
 
 // A pointer that's down, and what it came down on.
@@ -57,7 +90,12 @@ pub view Stage() {
   var press: Press? = none
   var hovered = Target.nothing
   live age = state.nursery.life.puppet.age
-  live chosen_part = state.draft.map(draft => draft.beats[draft.chosen].part)
+  live chosen_part = if state.grip is some(grip) and state.hung_trick is some(trick) {
+    trick.beats[grip.index].part
+  } else {
+    state.draft.map(draft => draft.beats[draft.chosen].part)
+  }
+
   live is_draggable = state.draft is not none or state.toy_place is not none
 
   fn target_of(event: PointerEvent) -> Target {
@@ -112,7 +150,7 @@ pub view Stage() {
     <canvas
       id="scene"
       role="img"
-      aria-label="Pip, a wooden marionette, holding up its own control bar on a stage. The arrow keys move its toy, or the chosen mark of a new trick."
+      aria-label="Pip, a wooden marionette, holding up its own control bar on a stage. The arrow keys move its toy, or the chosen mark of a trick."
       width={width * sharpness}
       height={height * sharpness}
       tabindex="0"
@@ -120,7 +158,7 @@ pub view Stage() {
       class.over-toy={@hovered is :toy(_) | :mark(_, _)}
       class.over-puppet={@hovered is :reel(_) | :limb(_)}
       on.mount={await animate(element)}
-      on.keydown={if state.draft is none { nudge_toy(event) } else { nudge_mark(event) }}
+      on.keydown={press_key(event)}
       on.pointerdown={put_down(event)}
       on.pointermove={slide(event)}
       on.pointerup={lift(event)}

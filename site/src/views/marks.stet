@@ -1,0 +1,31 @@
+// The marks of the trick that's being taught, each with a button for moving it by keyboard.
+import ../life/trick { Trick }
+import ../state
+import ./inventor { whereabouts }
+import ./stage { nudge_hung_mark }
+
+pub view HungMarks(trick: Trick) {
+  <section class="hung-marks" aria-label="The marks of {trick.name}">
+    <ol>
+      for i, beat in trick.beats key i {
+        <li>
+          <button
+            class="small toggle"
+            aria-pressed={state.grip?.index == i}
+            aria-describedby="hung-mark-{i} hung-mark-keys"
+            on.focus={state.grip_mark(i)}
+            on.click={state.grip_mark(i)}
+            on.keydown={nudge_hung_mark(event, i)}
+          >
+            <span class="swatch" style.background-color={beat.part.color}></span>"Mark {i + 1}"
+          </button>
+          <span id="hung-mark-{i}">{beat.part.label}</span>
+          <span class="whereabouts" aria-live="polite">{whereabouts(beat)}</span>
+        </li>
+      }
+    </ol>
+    <p id="hung-mark-keys" class="hint">
+      "Choose a mark and move it with the arrow keys, and Shift for small steps. Escape lets go of it."
+    </p>
+  </section>
+}
