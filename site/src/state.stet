@@ -97,6 +97,15 @@ pub fn remove_act(index: Size) { tend((edit it) => it.remove_act(index)) }
 pub fn grip_mark(index: Size) { @latest_grip = Grip { index } }
 pub fn release_mark() { @latest_grip = none }
 
+// Begins a drag. The trick doesn't change until the mark is dropped.
+pub fn pick_up_mark(index: Size) {
+  @latest_grip = Grip { index, carried: @hung_trick?.beats.get(index) }
+}
+
+pub fn carry_mark(place: Point) {
+  if edit @latest_grip is some(held) { held.carried = held.carried.map(it => it.moved_to(place)) }
+}
+
 // Hangs one of the lesson's marks at a grown-up's place, or else shows the reason why not.
 pub fn rehang_mark(index: Size, place: Point, reason: Str) {
   trick = @hung_trick else return

@@ -5,13 +5,14 @@ import ../life/gesture { is_touching, touch_radius }
 import ../life/trick { Beat }
 import ../point { at }
 import ../senses { Part }
-import ./brush { Pen, disc, glow, ink, outline, placed, ring, shape, write }
+import ./brush { Pen, disc, faded, glow, ink, outline, placed, ring, shape, write }
 import ./theater { origin }
 
 const mark_radius = 14.0
 
-// The mark that the caretaker has chosen to move, in a trick's lesson.
-pub data Grip { index: Size }
+// The mark that the caretaker has chosen to move, in a trick's lesson. During a drag, `carried` is
+// where it has been taken so far.
+pub data Grip { index: Size, carried: Beat? = none }
 
 // The first `made` of them have been touched in this row. The `next` is on top, since they may
 // overlap.
@@ -25,17 +26,21 @@ pub fn paint_marks(pen: Pen, beats: [Beat], body: Skeleton, next: Size, made: Si
   paint_mark(pen, beat, next, body.size)
 }
 
-// A mark that's gripped has arrows round it, and is on top of even the next.
+// A mark that's gripped has arrows round it, and is on top of even the next. One that's dragged
+// leaves a ghost where it still hangs.
 pub fn paint_hung_marks(pen: Pen, beats: [Beat], body: Skeleton, next: Size, made: Size, grip: Grip?) {
-  paint_marks(pen, beats, body, next, made: made)
-  Grip { index } = grip else return
+  Grip { index, carried } = grip else return paint_marks(pen, beats, body, next, made: made)
+  faded(pen, 0.35, () => paint_mark(pen, beats[index], index, body.size))
+  var shown: List<Beat> = copy beats
+  shown[index] = carried else beats[index]
+  paint_marks(pen, shown, body, next, made: made)
   for degrees in [0.0, 90.0, 180.0, 270.0] {
-    placed(pen, beats[index].place(body.size), degrees, 1.0, () => {
+    placed(pen, shown[index].place(body.size), degrees, 1.0, () => {
       shape(pen, "M30 -8L42 0L30 8z", "#fffaf0", edge: 1.5)
     })
   }
 
-  paint_mark(pen, beats[index], index, body.size, is_made: index < made)
+  paint_mark(pen, shown[index], index, body.size, is_made: index < made)
 }
 
 // It has its part's color, and is dark once it's been made.

@@ -20,12 +20,15 @@ pub view HungMarks(trick: Trick) {
             <span class="swatch" style.background-color={beat.part.color}></span>"Mark {i + 1}"
           </button>
           <span id="hung-mark-{i}">{beat.part.label}</span>
-          <span class="whereabouts" aria-live="polite">{whereabouts(beat)}</span>
+          <span class="whereabouts" aria-live="polite">
+            {whereabouts(if state.grip?.index == i { state.grip?.carried else beat } else { beat })}
+          </span>
         </li>
       }
     </ol>
     <p id="hung-mark-keys" class="hint">
-      "Choose a mark and move it with the arrow keys, and Shift for small steps. Escape lets go of it."
+      "Drag a mark on the stage, or choose it and use the arrow keys, with Shift for small steps. "
+      "Escape lets go of it."
     </p>
   </section>
 }

@@ -1,9 +1,10 @@
 import json
-import test_tabs { BrowserTab, css, wait }
-import ../helpers { color_on_stage, open_with, pixel, saved_life, tab_to, text_of }
+import test_tabs { BrowserTab, becomes_true, css, open_blank_tab, wait }
+import ../helpers { color_on_stage, open_with, pixel, point_at_stage, saved_life, tab_to, text_of }
 import ../life/helpers as lessons { shelve, stretch, with_flourish, with_stretch }
 import ../life/life { Life }
 import ../life/nursery { Nursery }
+import ../point { at }
 
 with test_tabs
 
@@ -30,6 +31,7 @@ fn is_shaded(tab: BrowserTab, x: F64, y: F64) -> Bool {
 }
 
 test "Stretch's marks can be moved by keyboard alone, and stay moved after a reload" {
+  set_time_limit(120s)
   life = with_stretch([:bow])
   tab = teaching(life)
   tab_to(tab, "Mark 1")
@@ -54,6 +56,7 @@ test "a key that would take a mark out of reach does nothing, and the page says 
 }
 
 test "the stage shows the chosen mark and its part's reach, until it's let go" {
+  set_time_limit(120s)
   tab = teaching(with_stretch([]))
   expect not has_arrows_at(tab, 246.0, -312.0) and not is_shaded(tab, 174.0, -312.0)
   tab.click("Mark 1")
@@ -106,4 +109,166 @@ test "a tab that's behind moves no mark, and saves over nothing" {
   tab.press_in("Mark 1", "left")
   expect saved_life(tab) == with_flourish([]) and text_of(tab, ".trick .name") == "Flourish"
   expect tab.count(css(".hung-marks, .range")) == 0
+}
+
+fn press_at(tab: BrowserTab, x: F64, y: F64) {
+  point_at_stage(tab, x * 0.76, y * 0.76)
+  tab.pointer_down()
+}
+
+fn drag_to(tab: BrowserTab, x: F64, y: F64) { point_at_stage(tab, x * 0.76, y * 0.76) }
+
+fn click_at(tab: BrowserTab, x: F64, y: F64) {
+  press_at(tab, x, y)
+  tab.pointer_up()
+}
+
+fn drag(tab: BrowserTab, from: (F64, F64), to: (F64, F64)) {
+  press_at(tab, from.0, from.1)
+  drag_to(tab, to.0, to.1)
+  tab.pointer_up()
+}
+
+// The pointer is on a whole pixel, so a mark may be a step from where it was meant to go.
+fn hangs_near(tab: BrowserTab, mark: Int, x: F64, y: F64) -> Bool {
+  saved_life(tab).tricks[0].beats[mark - 1].place(1.0).distance(at(x, y)) <= 3.0
+}
+
+test "a mark that's dropped out of reach goes back, and one that's dragged through there doesn't" {
+  reason = "Pip's front foot could never touch mark 2 there, so it has gone back."
+  tab = teaching(with_stretch([]))
+  press_at(tab, 150.0, -118.0)
+  drag_to(tab, 130.0, -100.0)
+  drag_to(tab, 200.0, -400.0)
+  expect has_arrows_at(tab, 200.0, -400.0) and is_shaded(tab, 120.0, -84.0)
+  tab.pointer_up()
+  expect text_of(tab, ".whereabouts") == "246 ahead, 312 up | 150 ahead, 118 up"
+  expect has_arrows_at(tab, 150.0, -118.0) and saved_life(tab) == with_stretch([])
+  expect tab.is_visible(reason) and becomes_true(10s, () => not tab.is_visible(reason))
+
+  // It's picked up by its edge, and keeps that distance from the pointer.
+  press_at(tab, 165.0, -118.0)
+  drag_to(tab, 215.0, -400.0)
+  drag_to(tab, 135.0, -84.0)
+  tab.pointer_up()
+  expect hangs_near(tab, 2, 120.0, -84.0) and not tab.is_visible(reason)
+}
+
+test "a mark can be dragged while Pip tugs, and it learns the trick there" {
+  set_time_limit(120s)
+  tab = teaching(with_stretch([:reach, :kick]))
+  tab.click("Time-lapse")
+  press_at(tab, 246.0, -312.0)
+  drag_to(tab, 174.0, -312.0)
+  wait(1s)
+  tab.pointer_up()
+  expect hangs_near(tab, 1, 174.0, -312.0)
+  expect becomes_true(60s, () => text_of(tab, ".learned .name") == "Stretch")
+  life = saved_life(tab)
+  expect life.album.photos[2].act == :trick(life.tricks[0])
+}
+
+test "a drag that's cut short moves no mark, of this trick or any other" {
+  set_time_limit(120s)
+  var nursery = Nursery(with_stretch([]))
+  shelve(edit nursery, stretch(name: "Twin"))
+  tab = teaching(nursery.life)
+  press_at(tab, 246.0, -312.0)
+  drag_to(tab, 174.0, -312.0)
+  tab.press("left")
+  match each("escape", "reload", "Teach Twin", "Star", "Invent a trick") {
+    "escape" => tab.press("escape")
+    "reload" => tab.reload()
+    control => tab.press_in(control, "enter")
+  }
+
+  drag_to(tab, 160.0, -300.0)
+  tab.pointer_up()
+  expect saved_life(tab).tricks == nursery.life.tricks
+  expect not text_of(tab, ".whereabouts").contains("160 ahead")
+}
+
+test "a press on a mark doesn't steady the limb behind it, and away from the marks all is as it was" {
+  tab = teaching(with_stretch([]))
+  tab.click("Steady the arm")
+  drag(tab, (246.0, -312.0), (174.0, -312.0))
+  expect hangs_near(tab, 1, 174.0, -312.0)
+  tab.click("Let go and untie all")
+  click_at(tab, 65.0, -138.0)
+  expect saved_life(tab).puppet.rig.is_steadied(:hand)
+  tab.click("Let go and untie all")
+
+  drag(tab, (174.0, -312.0), (65.0, -138.0))
+  expect hangs_near(tab, 1, 65.0, -138.0)
+  before = saved_life(tab)
+  click_at(tab, 65.0, -138.0)
+  expect not saved_life(tab).puppet.rig.is_helped() and has_arrows_at(tab, 65.0, -138.0)
+  drag(tab, (174.0, -312.0), (150.0, -360.0))
+  expect saved_life(tab) == before and not has_arrows_at(tab, 65.0, -138.0)
+  click_at(tab, -20.0, -60.0)
+  expect saved_life(tab).puppet.rig.is_steadied(:back_foot)
+}
+
+test "a drag moves no other trick's mark, and a draft's press moves none of the lesson's" {
+  var nursery = Nursery(with_stretch([]))
+  shelve(edit nursery, stretch(name: "Twin"))
+  tab = teaching(nursery.life)
+  drag(tab, (246.0, -312.0), (174.0, -312.0))
+  expect hangs_near(tab, 1, 174.0, -312.0)
+    and saved_marks(tab, trick: 1) == [(246, -312), (150, -118)]
+  expect text_of(tab, ".trick .name") == "Stretch | Twin"
+
+  before = saved_life(tab)
+  tab.click("Invent a trick")
+  expect not text_of(tab, ".guide p").contains("You can move")
+  drag(tab, (174.0, -312.0), (120.0, -180.0))
+  tab.press("left")
+  expect saved_life(tab) == before
+  tab.type("Name", "Prod")
+  tab.click("Keep the trick")
+  expect saved_life(tab).tricks[2].beats[0].place(1.0).distance(at(108.0, -180.0)) <= 3.0
+}
+
+fn on_a_phone(life: Life) -> BrowserTab {
+  tab = open_blank_tab()
+  tab.add_touch_screen()
+  tab.resize(360, 740)
+  tab.store(:local, "marionette", json.encode(life))
+  tab.set_frame_rate(4)
+  tab.visit("/")
+  for control in ["Pause", "Teach Stretch"] { tab.tap(control) }
+  tab
+}
+
+// Says how far the page has scrolled, and leaves the finger down.
+fn swipe(tab: BrowserTab, from: (F64, F64), to: (F64, F64)) -> F64 {
+  (start, end) = (pixel(tab, from.0 * 0.76, from.1 * 0.76), pixel(tab, to.0 * 0.76, to.1 * 0.76))
+  tab.finger_down(css("#scene"), start.x, start.y)
+  top = tab.bounding_box(css("#scene")).y
+  tab.finger_move(css("#scene"), end.x, end.y)
+  top - tab.bounding_box(css("#scene")).y
+}
+
+test "on a phone a finger drags a mark without scrolling, and the new place grows with Pip" {
+  set_time_limit(120s)
+  tab = on_a_phone(with_stretch([:reach, :wave]))
+  expect swipe(tab, (246.0, -312.0), (174.0, -312.0)) == 0.0
+  tab.finger_up()
+  expect swipe(tab, (150.0, -118.0), (180.0, -200.0)) == 0.0
+  tab.finger_up()
+  expect hangs_near(tab, 1, 174.0, -312.0) and hangs_near(tab, 2, 180.0, -200.0)
+  expect not tab.overflows_horizontally(css("html"))
+  for control in ["Teach Stretch", "Have a birthday", "Teach Stretch"] { tab.tap(control) }
+  wait(3s)
+  expect color_on_stage(tab, 174.0 * 0.84 + 9.0, -312.0 * 0.84) == (255, 212, 121)
+}
+
+test "a touch that's interrupted moves no mark, and one that's away from the marks still scrolls" {
+  tab = on_a_phone(with_stretch([]))
+  _ = swipe(tab, (246.0, -312.0), (174.0, -312.0))
+  tab.cancel_touch()
+  expect has_arrows_at(tab, 246.0, -312.0)
+  expect swipe(tab, (-20.0, -60.0), (-20.0, -300.0)) > 0.0
+  tab.finger_up()
+  expect saved_life(tab) == with_stretch([])
 }

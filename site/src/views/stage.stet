@@ -2,7 +2,7 @@
 // is chosen, a third over them shades where its part could get to.
 import browser
 import ../life/trick { Beat }
-import ../paint/marks { paint_range }
+import ../paint/marks { Grip, paint_range }
 import ../paint/scene { paint_scene }
 import ../paint/theater { height, origin, paint_theater, sharpness, width }
 import ../point { Point, at }
@@ -67,6 +67,7 @@ pub fn nudge_hung_mark(event: KeyEvent, index: Size) {
   beat = state.hung_trick?.beats.get(index) else return
   step = mark_step(event) else return
   event.prevent_default()
+  if state.grip?.carried is not none { return }
   state.grip_mark(index)
   reason = "Pip's {beat.part.label} could never touch mark {index + 1} any {way(beat, step)}."
   state.rehang_mark(index, beat.place(1.0) + step, reason)
@@ -81,6 +82,14 @@ fn way(beat: Beat, step: Point) -> Str {
 fn press_key(event: KeyEvent) {
   if state.draft is not none { return nudge_mark(event) }
   if state.grip is some(grip) { nudge_hung_mark(event, grip.index) } else { nudge_toy(event) }
+}
+
+// Ends a drag. The mark stays chosen, and is back where it hung unless it's dropped within reach.
+fn end_drag(is_dropped: Bool) {
+  some(Grip { index, carried: some(beat) }) = state.grip else return
+  state.grip_mark(index)
+  reason = "Pip's {beat.part.label} could never touch mark {index + 1} there, so it has gone back."
+  if is_dropped { state.rehang_mark(index, beat.place(1.0), reason) }
 }
 
 // A pointer that's down, and what it came down on.
@@ -100,13 +109,15 @@ pub view Stage() {
 
   fn target_of(event: PointerEvent) -> Target {
     if state.draft is some(draft) { return mark_at(on_stage(event), draft, state.motion.size) }
-    target_at(on_stage(event), state.nursery, state.motion)
+    target_at(on_stage(event), state.nursery, state.motion, state.grip?.index)
   }
 
   fn put_down(event: PointerEvent) {
     if event.button != 0 or @press is not none { return }
     target = target_of(event)
     @press = Press { pointer: event.id, target }
+    if target is :hung_mark(beat, _) { return state.pick_up_mark(beat) }
+    state.release_mark()
     if target is :mark(beat, _) {
       state.choose_beat(beat)
     } else if target == :nothing and state.draft is some(draft) {
@@ -124,6 +135,8 @@ pub view Stage() {
     match @press?.target {
       some(:toy(offset)) => state.move_toy(on_stage(event) + offset)
       some(:mark(_, offset)) => state.move_mark((on_stage(event) + offset) / state.motion.size)
+      some(:hung_mark(_, offset)) =>
+        state.carry_mark((on_stage(event) + offset) / state.motion.size)
       else => {}
     }
   }
@@ -136,8 +149,15 @@ pub view Stage() {
     match ended.target {
       :reel(cord) => state.toggle_tie(cord)
       :limb(part) => state.toggle_steady(part)
+      :hung_mark(_, _) => end_drag(true)
       :nothing | :toy(_) | :mark(_, _) => {}
     }
+  }
+
+  fn interrupt(event: PointerEvent) {
+    if @press?.pointer != event.id { return }
+    @press = none
+    end_drag(false)
   }
 
   <div class="stage">
@@ -155,14 +175,17 @@ pub view Stage() {
       height={height * sharpness}
       tabindex="0"
       class.has-toy={@is_draggable}
-      class.over-toy={@hovered is :toy(_) | :mark(_, _)}
+      class.over-toy={@hovered is :toy(_) | :mark(_, _) | :hung_mark(_, _)}
       class.over-puppet={@hovered is :reel(_) | :limb(_)}
       on.mount={await animate(element)}
       on.keydown={press_key(event)}
       on.pointerdown={put_down(event)}
       on.pointermove={slide(event)}
       on.pointerup={lift(event)}
-      on.pointercancel={if @press?.pointer == event.id { @press = none }}
+      on.pointercancel={interrupt(event)}
+      // Only a finger on a lesson's mark is kept from scrolling, since the bare stage has no use
+      // for it.
+      on.touchstart={if @press?.target is some(:hung_mark(_, _)) { event.prevent_default() }}
     ></canvas>
     if @chosen_part is some(part) {
       <canvas

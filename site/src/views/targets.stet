@@ -3,25 +3,35 @@ import ../body/skeleton { Limb, Skeleton }
 import ../life/draft { Draft }
 import ../life/lesson { Lesson }
 import ../life/nursery { Nursery }
+import ../life/trick { Beat }
 import ../paint/motion { Motion }
 import ../paint/strings { Bar }
 import ../point { Point }
 import ../senses { Cord, Part }
 
 // An `offset` leads from the pointer to a thing's place, so it doesn't jump when it's picked up.
+// A `mark` is a draft's, and a `hung_mark` is a lesson's.
 pub type Target =
   | nothing
   | toy(offset: Point)
   | mark(beat: Size, offset: Point)
+  | hung_mark(beat: Size, offset: Point)
   | reel(Cord)
   | limb(Part)
 
 const toy_radius = 34.0
 
-pub fn target_at(place: Point, nursery: Nursery, motion: Motion) -> Target {
+pub fn target_at(place: Point, nursery: Nursery, motion: Motion, gripped: Size?) -> Target {
   body = Skeleton(motion.pose, motion.size)
   if nursery.lesson is some(lesson) and toy_offset(place, lesson, body.size) is some(offset) {
     return :toy(offset)
+  }
+
+  if nursery.lesson is some(lesson) and lesson.act is :trick(trick) {
+    on_top = [gripped else lesson.beat, lesson.beat]
+    if nearest_mark(place, trick.beats, on_top, body.size) is some((beat, offset)) {
+      return :hung_mark(beat, offset)
+    }
   }
 
   bar = Bar(body, motion.reels)
@@ -36,13 +46,20 @@ pub fn target_at(place: Point, nursery: Nursery, motion: Motion) -> Target {
 
 // While there's a draft, its marks are all that can be pressed. The chosen one is on top.
 pub fn mark_at(place: Point, draft: Draft, size: F64) -> Target {
-  offsets = draft.beats.map(beat => beat.place(size) - place)
-  var nearest = draft.chosen
-  for i, offset in offsets {
-    if offset.length() < offsets[nearest].length() { nearest = i }
+  (beat, offset) = nearest_mark(place, draft.beats, [draft.chosen], size) else return :nothing
+  :mark(beat, offset)
+}
+
+// A tie goes to the mark that's painted on top. From the top down, that's those `on_top`, and then
+// the rest by number.
+fn nearest_mark(place: Point, beats: [Beat], on_top: [Size], size: F64) -> (Size, Point)? {
+  offsets = beats.map(beat => beat.place(size) - place)
+  var nearest = on_top[0]
+  for i in on_top + List<Size>.filled_by(beats.size, number => number) {
+    if offsets[i].length() < offsets[nearest].length() { nearest = i }
   }
 
-  if offsets[nearest].length() <= toy_radius { :mark(nearest, offsets[nearest]) } else { :nothing }
+  if offsets[nearest].length() <= toy_radius { (nearest, offsets[nearest]) } else { none }
 }
 
 fn toy_offset(place: Point, lesson: Lesson, size: F64) -> Point? {

@@ -1,6 +1,6 @@
 import json
 import test_tabs { BrowserTab, becomes_true, css, wait }
-import ../helpers { color_on_stage, open_bill, open_with, point_at_stage, saved_life, text_of }
+import ../helpers { color_on_stage, open_bill, open_with, saved_life, text_of }
 import ../life/helpers as lessons { flourish, with_flourish }
 import ../life/life { Life }
 
@@ -24,17 +24,15 @@ fn is_ringed(tab: BrowserTab, index: Int) -> Bool {
   color_on_stage(tab, place.x, place.y - 20.0) == (255, 255, 255)
 }
 
-test "picking a trick hangs its marks in place of a toy, and they can't be moved" {
+test "picking a trick hangs its marks in place of a toy" {
   tab = open_with(with_flourish([]))
   tab.click("Ball")
   expect marks_shown(tab, 0.76).is_empty()
   tab.click("Teach Flourish")
   expect tab.attribute("Ball", "aria-pressed") == "false"
   expect text_of(tab, ".guide p").starts_with("Pip has to touch the 4 marks of Flourish in order")
-  point_at_stage(tab, 132.0, -237.0)
-  tab.pointer_down()
-  point_at_stage(tab, 220.0, -300.0)
-  tab.pointer_up()
+
+  // No mark has been chosen, so the keys move none.
   for _ in 0..4 { tab.press_in(css("#scene"), "up") }
   expect marks_shown(tab, 0.76) == [1, 2, 3, 4]
   tab.click("Teach Flourish")
