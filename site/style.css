@@ -116,13 +116,17 @@ aside { display: grid; gap: 0.75rem; min-width: 0 }
 .inventor li { display: grid; grid-template-columns: auto 6.6rem minmax(0, 1fr) auto; gap: 0.4rem; align-items: center; margin: 0 }
 .inventor select { min-height: 0; height: 1.9rem; padding-block: 0; font-size: 0.85rem }
 :is(.inventor, .hung-marks) .swatch { box-shadow: 0 0 0 1px var(--panel) }
-.inventor [role="alert"] { color: #ffb48a; font-size: 0.875rem }
+:is(.inventor, .hung-marks) [role="alert"] { color: #ffb48a; font-size: 0.875rem }
 .inventor footer { display: flex; flex-wrap: wrap; gap: 0.4rem }
 .inventor footer :first-child { margin-right: auto }
 .hung-marks { border-color: var(--edge) }
 .hung-marks li { display: grid; grid-template-columns: auto 5rem minmax(0, 1fr); gap: 0.6rem; align-items: center; margin: 0; font-size: 0.85rem }
 .whereabouts { color: var(--muted-foreground); font-size: 0.75rem; line-height: 1.2 }
 .whereabouts.wrong { color: #ff8d7e }
+
+/* On a small screen the marks' card is out of sight, so the stage repeats why a move was refused. */
+
+.refusal { display: none; position: absolute; inset: 0 0 auto; padding: 0.3rem 0.75rem; background: #24120d; color: #ffb48a; font-size: 0.85rem; line-height: 1.3; text-align: center; pointer-events: none }
 
 /* Limbs and strings */
 
@@ -321,6 +325,7 @@ main.unread {
 @media (max-width: 60rem) {
   .page { max-width: 44rem; padding-inline: 0.75rem }
   main { grid-template-columns: minmax(0, 1fr); gap: 0.9rem }
+  .refusal { display: block }
 }
 
 @media (max-width: 30rem) {

@@ -78,6 +78,7 @@ view Playroom() {
     <section id="playhouse" class="playhouse" aria-label="Stage">
       <Stage/>
       <p class="thought">{words.thought(state.nursery)}</p>
+      if state.grip?.refusal is some(reason) { <p class="refusal" aria-hidden="true">{reason}</p> }
       if state.nursery.matinee is some(matinee) {
         <Placard matinee={matinee}/>
         <Verdicts matinee={matinee}/>

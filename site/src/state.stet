@@ -112,7 +112,7 @@ pub fn rehang_mark(index: Size, place: Point, reason: Str) {
   if trick.beats[index].moved_to(place).can_be_touched(Hook.all) {
     tend((edit it) => it.move_mark(index, place))
   } else {
-    toasts.show(reason, kind: :warning)
+    @latest_grip = Grip { index, refusal: reason }
   }
 }
 

@@ -11,8 +11,8 @@ import ./theater { origin }
 const mark_radius = 14.0
 
 // The mark that the caretaker has chosen to move, in a trick's lesson. During a drag, `carried` is
-// where it has been taken so far.
-pub data Grip { index: Size, carried: Beat? = none }
+// where it has been taken so far. `refusal` says why its latest move wasn't made.
+pub data Grip { index: Size, carried: Beat? = none, refusal: Text? = none }
 
 // The first `made` of them have been touched in this row. The `next` is on top, since they may
 // overlap.
@@ -29,7 +29,7 @@ pub fn paint_marks(pen: Pen, beats: [Beat], body: Skeleton, next: Size, made: Si
 // A mark that's gripped has arrows round it, and is on top of even the next. One that's dragged
 // leaves a ghost where it still hangs.
 pub fn paint_hung_marks(pen: Pen, beats: [Beat], body: Skeleton, next: Size, made: Size, grip: Grip?) {
-  Grip { index, carried } = grip else return paint_marks(pen, beats, body, next, made: made)
+  Grip { index, carried, .. } = grip else return paint_marks(pen, beats, body, next, made: made)
   faded(pen, 0.35, () => paint_mark(pen, beats[index], index, body.size))
   var shown: List<Beat> = copy beats
   shown[index] = carried else beats[index]

@@ -30,5 +30,6 @@ pub view HungMarks(trick: Trick) {
       "Drag a mark on the stage, or choose it and use the arrow keys, with Shift for small steps. "
       "Escape lets go of it."
     </p>
+    <p role="alert">{state.grip?.refusal else ""}</p>
   </section>
 }

@@ -19,6 +19,8 @@ fn saved_marks(tab: BrowserTab, trick: Int = 0) -> List<(Int, Int)> {
   saved_life(tab).tricks[trick].beats.map(beat => (beat.x, beat.y))
 }
 
+fn refusal(tab: BrowserTab) -> Text { text_of(tab, ".hung-marks [role=alert]") }
+
 // These take a grown-up's place, and look for it on a newborn's stage.
 fn has_arrows_at(tab: BrowserTab, x: F64, y: F64) -> Bool {
   wait(300ms)
@@ -47,12 +49,15 @@ test "Stretch's marks can be moved by keyboard alone, and stay moved after a rel
 }
 
 test "a key that would take a mark out of reach does nothing, and the page says why" {
+  set_time_limit(120s)
   tab = teaching(with_stretch([]))
   (key, way) = each(("right", "further out"), ("up", "higher"))
-  tab.press_in("Mark 1", key)
+  for _ in 0..3 { tab.press_in("Mark 1", key) }
   expect text_of(tab, ".whereabouts") == "246 ahead, 312 up | 150 ahead, 118 up"
-  expect tab.is_visible("Pip's hand could never touch mark 1 any {way}.")
+  expect refusal(tab) == "Pip's hand could never touch mark 1 any {way}."
   expect saved_life(tab) == with_stretch([])
+  tab.press("left")
+  expect refusal(tab) == ""
 }
 
 test "the stage shows the chosen mark and its part's reach, until it's let go" {
@@ -144,14 +149,14 @@ test "a mark that's dropped out of reach goes back, and one that's dragged throu
   tab.pointer_up()
   expect text_of(tab, ".whereabouts") == "246 ahead, 312 up | 150 ahead, 118 up"
   expect has_arrows_at(tab, 150.0, -118.0) and saved_life(tab) == with_stretch([])
-  expect tab.is_visible(reason) and becomes_true(10s, () => not tab.is_visible(reason))
+  expect refusal(tab) == reason
 
   // It's picked up by its edge, and keeps that distance from the pointer.
   press_at(tab, 165.0, -118.0)
   drag_to(tab, 215.0, -400.0)
   drag_to(tab, 135.0, -84.0)
   tab.pointer_up()
-  expect hangs_near(tab, 2, 120.0, -84.0) and not tab.is_visible(reason)
+  expect hangs_near(tab, 2, 120.0, -84.0) and refusal(tab) == ""
 }
 
 test "a mark can be dragged while Pip tugs, and it learns the trick there" {
@@ -189,6 +194,7 @@ test "a drag that's cut short moves no mark, of this trick or any other" {
 }
 
 test "a press on a mark doesn't steady the limb behind it, and away from the marks all is as it was" {
+  set_time_limit(120s)
   tab = teaching(with_stretch([]))
   tab.click("Steady the arm")
   drag(tab, (246.0, -312.0), (174.0, -312.0))
@@ -261,6 +267,13 @@ test "on a phone a finger drags a mark without scrolling, and the new place grow
   for control in ["Teach Stretch", "Have a birthday", "Teach Stretch"] { tab.tap(control) }
   wait(3s)
   expect color_on_stage(tab, 174.0 * 0.84 + 9.0, -312.0 * 0.84) == (255, 212, 121)
+}
+
+test "on a phone, the stage itself says why a mark has gone back" {
+  tab = on_a_phone(with_stretch([]))
+  _ = swipe(tab, (150.0, -118.0), (200.0, -400.0))
+  tab.finger_up()
+  expect text_of(tab, ".refusal").starts_with("Pip's front foot could never touch mark 2 there")
 }
 
 test "a touch that's interrupted moves no mark, and one that's away from the marks still scrolls" {

@@ -86,7 +86,7 @@ fn press_key(event: KeyEvent) {
 
 // Ends a drag. The mark stays chosen, and is back where it hung unless it's dropped within reach.
 fn end_drag(is_dropped: Bool) {
-  some(Grip { index, carried: some(beat) }) = state.grip else return
+  some(Grip { index, carried: some(beat), .. }) = state.grip else return
   state.grip_mark(index)
   reason = "Pip's {beat.part.label} could never touch mark {index + 1} there, so it has gone back."
   if is_dropped { state.rehang_mark(index, beat.place(1.0), reason) }
