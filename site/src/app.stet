@@ -1,5 +1,7 @@
 import widgets/dialog
 import widgets/toasts
+import ./life/lesson { Lesson }
+import ./life/life { Life }
 import ./life/nursery { Nursery }
 import ./mind/memory { Memories }
 import ./music
@@ -24,6 +26,10 @@ claim never uses Nursery.land_turn except [state.advance_turn]
 claim never uses Nursery.begin_turn except [state.advance_turn]
 claim never uses state.advance_turn except [state.pass_time]
 claim never uses state.pass_time except [stage.animate]
+
+// A kept trick's marks move only by the method that checks their reach.
+claim never uses Life.revise except [Nursery.move_mark]
+claim never uses Lesson.move_marks except [Nursery.move_mark]
 
 // The only new puppets that can take the stage are the saved one and a newborn, and there's just
 // one way to save.

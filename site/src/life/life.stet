@@ -120,9 +120,10 @@ fn Life.unused_id(self) -> Size {
 // The shelf, the ticks and the bill each have a copy of the trick. So may the album, but a photo
 // never changes.
 pub fn Life.revise(edit self, trick: Trick, revised: Trick) {
+  (was, now) = (Act.trick(trick), Act.trick(revised))
   @tricks = @tricks.map(other => if other == trick { revised } else { other })
-  @mastered = @mastered.map(act => if act == :trick(trick) { Act.trick(revised) } else { act })
-  @bill.substitute(:trick(trick), :trick(revised))
+  @mastered = @mastered.map(act => if act == was { now } else { act })
+  @bill.substitute(was, now)
 }
 
 pub fn Life.retire(edit self, trick: Trick) {
@@ -131,6 +132,8 @@ pub fn Life.retire(edit self, trick: Trick) {
   @mastered.retain(other => other != act)
   @tricks.retain(other => other != trick)
 }
+
+pub spec fn Life.shelf(self) -> [Act] { @tricks.map(trick => Act.trick(trick)) }
 
 // The acts that can go on the bill, in the shelf's order.
 pub fn Life.repertoire(self) -> List<Act> {

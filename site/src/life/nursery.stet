@@ -104,8 +104,12 @@ pub type Nursery {
     row_size(@lesson) == 0
       or (identical(@lesson?.streak, old @lesson?.streak) and @lesson?.act == old @lesson?.act)
   }
-  claim every method except [land_turn] {
+  claim every method except [land_turn, move_mark] {
     every act in @life.mastered { old @life.mastered.has(act) }
+  }
+  // A trick's marks stay where they are, until the caretaker moves one.
+  claim every pub method except [invent, retire, move_mark] {
+    identical(@life.tricks, old @life.tricks)
   }
   // A routine's tug is for its next step, and a matinee's steps are those of the act that's due.
   claim if pending(@turn) is some(intent) and intent.purpose is :show(_) | :encore(_) {
@@ -497,14 +501,62 @@ pub fn Nursery.move_toy(edit self, place: Point) {
   }
 }
 
-// Moves a mark of the trick that's being taught to a grown-up's place, if its part could touch that.
+// Moves a mark of the trick that's being taught to a grown-up's place, if its part could touch
+// that.
 pub fn Nursery.move_mark(edit self, index: Size, place: Point) {
+  claim identical(@life.puppet, old @life.puppet)
+
+  // Wherever a trick is kept, it stays in its place, and no mark of it is put out of reach.
+  claim are_still_themselves(old @life.shelf(), @life.shelf())
+  claim are_still_themselves(old @life.mastered, @life.mastered)
+  claim are_still_themselves(old @life.bill.acts(), @life.bill.acts())
+
+  // The lesson goes on with the mark in its new place and no row, or else nothing changes.
+  claim if old @lesson?.act is some(:trick(before))
+      and before.beats.get(index)?.moved_to(place) is some(beat)
+      and beat != before.beats[index]
+      and beat.can_be_touched(Hook.all) {
+    @lesson?.act is some(:trick(after))
+      and is_still_itself(:trick(before), :trick(after))
+      and (every i, it in after.beats {
+        it == if i == index { beat } else { before.beats[i] }
+      })
+      and row_size(@lesson) == 0
+      and is_replaced(:trick(before), :trick(after), old @life.shelf(), @life.shelf())
+      and is_replaced(:trick(before), :trick(after), old @life.mastered, @life.mastered)
+      and is_replaced(:trick(before), :trick(after), old @life.bill.acts(), @life.bill.acts())
+  } else {
+    identical(self, old self)
+  }
+
   edit lesson = @lesson else return
   :trick(trick) = lesson.act else return
   moved = trick.with_mark_at(index, place)
   if moved == trick or not moved.beats[index].can_be_touched(Hook.all) { return }
   @life.revise(trick, moved)
   lesson.move_marks(moved)
+}
+
+// A trick has the same name and parts, and any mark of it that has moved is one that can be
+// touched.
+spec fn is_still_itself(before: Act, after: Act) -> Bool {
+  (:trick(was), :trick(now)) = (before, after) else return before == after
+  now.id == was.id
+    and now.name == was.name
+    and now.beats.size == was.beats.size
+    and every i, beat in now.beats {
+      beat.part == was.beats[i].part and (beat == was.beats[i] or beat.can_be_touched(Hook.all))
+    }
+}
+
+spec fn are_still_themselves(before: [Act], after: [Act]) -> Bool {
+  after.size == before.size and every i, act in after { is_still_itself(before[i], act) }
+}
+
+spec fn is_replaced(was: Act, now: Act, before: [Act], after: [Act]) -> Bool {
+  every i, act in before {
+    after.get(i) == if act == was { now } else { act }
+  }
 }
 
 pub fn Nursery.toggle_tie(edit self, cord: Cord) {
