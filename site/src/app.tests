@@ -227,6 +227,14 @@ test "nothing that's clicked or typed at random breaks it" {
   open_with(taught([:bow, :wave])).run_random_steps(40)
 }
 
+test "nor does anything at random break it in a trick's lesson, with a mark chosen" {
+  set_time_limit(120s)
+  tab = open_bill(with_flourish([:bow], is_learned: true), ["Flourish", "Bow"])
+  for control in ["Teach Flourish", "Mark 4"] { tab.click(control) }
+  tab.press("left")
+  tab.run_random_steps(40)
+}
+
 test "nor does anything at random break it during a matinee, with a draft open" {
   set_time_limit(120s)
   tab = open_bill(with_flourish([:bow], is_learned: true), ["Flourish", "Bow", "Flourish"])

@@ -28,7 +28,14 @@ pub fn paint_marks(pen: Pen, beats: [Beat], body: Skeleton, next: Size, made: Si
 
 // A mark that's gripped has arrows round it, and is on top of even the next. One that's dragged
 // leaves a ghost where it still hangs.
-pub fn paint_hung_marks(pen: Pen, beats: [Beat], body: Skeleton, next: Size, made: Size, grip: Grip?) {
+pub fn paint_hung_marks(
+  pen: Pen,
+  beats: [Beat],
+  body: Skeleton,
+  next: Size,
+  made: Size,
+  grip: Grip?,
+) {
   Grip { index, carried, .. } = grip else return paint_marks(pen, beats, body, next, made: made)
   faded(pen, 0.35, () => paint_mark(pen, beats[index], index, body.size))
   var shown: List<Beat> = copy beats

@@ -7,7 +7,14 @@ import ../point { Point, at }
 import ./brush { Pen, disc, glow, ink, line, outline, oval, placed, ring, shape }
 import ./marks { Grip, paint_hung_marks }
 
-pub fn paint_lesson(pen: Pen, lesson: Lesson, grip: Grip?, body: Skeleton, flit: F64, seconds: F64) {
+pub fn paint_lesson(
+  pen: Pen,
+  lesson: Lesson,
+  grip: Grip?,
+  body: Skeleton,
+  flit: F64,
+  seconds: F64,
+) {
   match lesson.act {
     :gesture(gesture) => paint_toys(pen, lesson, gesture, body, flit, seconds)
     :trick(trick) => paint_hung_marks(pen, trick.beats, body, lesson.beat, lesson.streak.size, grip)

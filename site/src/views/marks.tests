@@ -60,6 +60,15 @@ test "a key that would take a mark out of reach does nothing, and the page says 
   expect refusal(tab) == ""
 }
 
+test "a held key takes a mark to the edge, and leaves it there with the reason" {
+  tab = teaching(with_stretch([]))
+  for _ in 0..2 { tab.press_in("Mark 1", "left") }
+  tab.key_down("right")
+  for _ in 0..5 { tab.key_repeat("right") }
+  tab.key_up("right")
+  expect saved_marks(tab)[0] == (246, -312) and refusal(tab).ends_with("any further out.")
+}
+
 test "the stage shows the chosen mark and its part's reach, until it's let go" {
   set_time_limit(120s)
   tab = teaching(with_stretch([]))

@@ -68,6 +68,9 @@ pub fn nudge_hung_mark(event: KeyEvent, index: Size) {
   step = mark_step(event) else return
   event.prevent_default()
   if state.grip?.carried is not none { return }
+
+  // A held key would only be refused again, and the search is slow at the very edge.
+  if event.repeat and state.grip?.refusal is not none { return }
   state.grip_mark(index)
   reason = "Pip's {beat.part.label} could never touch mark {index + 1} any {way(beat, step)}."
   state.rehang_mark(index, beat.place(1.0) + step, reason)
