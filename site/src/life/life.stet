@@ -87,7 +87,7 @@ pub fn Life.invent(edit self, draft: Draft) -> Refusal? {
       and @tricks == old @tricks + [trick]
       and trick.name == draft.trimmed_name()
       and trick.beats == draft.beats
-      and not old @tricks.has(trick)
+      and not old @tricks.any(other => other.is_same_as(trick))
       and not @album.has(:trick(trick))
   }
 

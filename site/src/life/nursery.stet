@@ -504,7 +504,7 @@ pub fn Nursery.move_toy(edit self, place: Point) {
 // Moves a mark of the trick that's being taught to a grown-up's place, if its part could touch
 // that.
 pub fn Nursery.move_mark(edit self, index: Size, place: Point) {
-  claim identical(@life.puppet, old @life.puppet)
+  claim identical(@life.puppet, old @life.puppet) and identical(@turn, old @turn)
 
   // Wherever a trick is kept, it stays in its place, and no mark of it is put out of reach.
   claim are_still_themselves(old @life.shelf(), @life.shelf())
