@@ -49,12 +49,12 @@ Marks grow with Pip.
   letter is one character. It's also refused with fewer than two beats, with a mark that its part could
   never touch even with no help and no snapped string, or with six tricks on the shelf.
 - **A mark at the very edge of the shade** can be kept, but only the most exact of tugs touches it, and
-  Pip may not manage that in hundreds of tries.
-- **Teaching.** Picking a trick hangs its marks in place of any toy. Pip earns
-  the tick by touching them all in order, from the first, on purpose, in one row. A row starts from rest,
-  and each later beat goes straight on from the last. After a miss or a fluke, Pip works on that mark
-  until it touches it on purpose, and then goes back to the first. A birthday clears the tick. Tricks
-  never count toward a birthday or opening night, and add no places to practice.
+  Pip may not manage that in hundreds of tries. Move it further in during the lesson.
+- **Teaching.** Picking a trick hangs its marks in place of any toy. Pip earns the tick by touching them
+  all in order, from the first, on purpose, in one row. A row starts from rest, and each later beat goes
+  straight on from the last. After a miss or a fluke, Pip works on that mark until it touches it on
+  purpose, and then goes back to the first. A birthday clears the tick. Tricks never count toward a
+  birthday or opening night, and add no places to practice.
 - **Moving a mark.** During a trick's lesson, paused or not, drag any of its marks. Or go to its button
   under the shelf, and use the keys as in a draft. The chosen mark has arrows round it, and its part's
   reach is shaded, until you press Escape or press elsewhere on the stage. A press picks up the nearest
@@ -64,9 +64,9 @@ Marks grow with Pip.
   stays there if the drag is interrupted, or if its part could never touch the new place, by the test for
   keeping a draft. A key that would take it to such a place does nothing. The page says why.
 - **After a move,** the lesson goes on. As with a toy, a break ends, and a row that's under way starts
-  again. The new place is saved, and is the one that a matinee aims at. It's still the same trick, so it
-  keeps its tick and its places on the shelf and the bill. Its one photo, and that photo's encore, keep
-  the marks of their own day.
+  again. A tug that was already aimed at the old place doesn't count. The new place is saved, and is the
+  one that a matinee aims at. It's still the same trick, so it keeps its tick and its places on the
+  shelf and the bill. Its one photo, and that photo's encore, keep the marks of their own day.
 - **The album** keeps a trick's first success, after the five gestures, with an encore.
 - **Retiring** a trick, once you confirm, takes it off the shelf and the bill. That ends its lesson, and
   a matinee that began with it on the bill. Its photo and encore stay. A later trick is a different
@@ -181,8 +181,9 @@ choice of where to practice, though it takes short breaks from one.
 **The album keeps firsts.**
 - *Proved:* When a tug completes a gesture or a trick that has no photo, a photo of that row of touches
   goes in, with that day's age, strings and tug number. Nothing else adds one. A touch counts only if it's
-  an exact plan for where the toy or mark hangs now, and a miss, a fluke or moving the toy starts the row
-  again. The album has at most one photo of each gesture or trick, and no photo is changed or removed.
+  an exact plan for where the toy or mark hangs now, and a miss, a fluke or moving either starts the row
+  again. The album has at most one photo of each gesture or trick, wherever its marks are moved, and no
+  photo is changed or removed.
 - *Only tested:* How near a touch is, where a toy has to hang for its gesture to look right, that the
   nursery carries a row from one tug to the next, that a photo is saved at once, and that an encore is
   judged by what each of its tugs did on the strings that it was made on.
@@ -215,6 +216,21 @@ for each act.**
   has a photo, isn't retired, and there are fewer than eight.
 - *Only tested:* Which drafts are refused, the search for a pose that touches a mark, the shading on the
   stage, and moving and removing acts. The search lets off a mark that's half a small step out of reach.
+
+**Moving a mark never leaves it where its part could never touch it.**
+- *Proved:* A mark moves just if its new place passes the test for keeping a draft. If it doesn't,
+  nothing changes. No other mark moves. The shelf, the ticks and the bill keep their order, and wherever
+  they had the trick they have it with the same name and parts, and the new mark. Nothing else alters a
+  shelved trick.
+- *Only tested:* That test itself, which is the search above. Which mark a press picks up, where a drag or
+  a key takes it, that it goes back, and what the page shows and says.
+
+**Moving a mark changes no memory, and tells Pip only where to aim.**
+- *Proved:* It changes nothing about the puppet, its memories or the album, nor the tug that's under way.
+  The lesson goes on with the new mark and no row, so a row never spans a move. Its attempts depend on
+  the mark only as their goal, as above.
+- *Only tested:* Which mark Pip goes for next. That 18 grown puppets of 20 learn a trick of two beats
+  within 40 tugs, once its mark has been moved in from the edge.
 
 **A save that couldn't be read on opening is never replaced without the caretaker's say.**
 - *Proved:* While the page is waiting for that, it writes no save, and no tug begins or lands.
@@ -249,7 +265,8 @@ Everything is in site/src.
 | state.stet, views/, words.stet, music.stet | The page |
 
 The page uses Stet's look, tabs, dialog, toasts and icons, and extra/sortable for the bill. A draft is a
-card and not a dialog, since the stage has to stay in use. The page leaves out extra/data_table, since the
+card and not a dialog, since the stage has to stay in use. Why a mark didn't move is a line of text and
+not a toast, since a held key would pile those up. The page leaves out extra/data_table, since the
 strings and the places to practice are short lists in a fixed order, with nothing to sort or filter.
 It also leaves out widgets/shortcuts, since its keys all belong to the stage or to a list, and the
 Select of widgets/menus, since a plain `<select>` steps while it's closed and gets a phone's own picker.
