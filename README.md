@@ -48,8 +48,8 @@ Marks grow with Pip.
   1 to 20 characters, or is a gesture's or a shelved trick's, ignoring case. An emoji or an accented
   letter is one character. It's also refused with fewer than two beats, with a mark that its part could
   never touch even with no help and no snapped string, or with six tricks on the shelf.
-- **A mark at the very edge of the shade** can be kept, but only the most exact of tugs touches it, and
-  Pip may not manage that in hundreds of tries. Move it further in during the lesson.
+- **A mark at the very edge of the shade** can be kept, but Pip may not touch it in thousands of tries,
+  and there are some that it never can. Move it further in during the lesson.
 - **Teaching.** Picking a trick hangs its marks in place of any toy. Pip earns the tick by touching them
   all in order, from the first, on purpose, in one row. A row starts from rest, and each later beat goes
   straight on from the last. After a miss or a fluke, Pip works on that mark until it touches it on
@@ -131,8 +131,8 @@ choice of where to practice, though it takes short breaks from one.
 - *Proved:* Two puppets with the same memories, age, luck and place in a lesson or show choose the same
   tug, however their strings are wired, snapped, tied off or held. A tug's pulls, pose and feel don't
   change if two strings that it neither pulls nor strains change places.
-- *Proved:* An encore's steps are the very pulls of its photo, whatever the wiring is now, and each step
-  that's taken is tugged as it's written.
+- *Proved:* An encore's steps are the very pulls of its photo, whatever the wiring is now, and Pip tries
+  each step just as it's written.
 - *Only tested:* That it picks good memories to blend, and so learns. How an experiment changes a plan,
   when a lesson experiments or takes a break, and where each toy and each step of a show has it aim.
 
@@ -152,12 +152,12 @@ choice of where to practice, though it takes short breaks from one.
   doesn't has usually blended in a memory from before a birthday, which it couldn't try while it was held.
 
 **It practices where it has lately improved most.**
-- *Proved:* With no toy and nothing to perform, it practices, once it has tried each string that it
+- *Proved:* With no lesson and nothing to perform, it practices, once it has tried each string that it
   thinks is free. Whenever it practices, no other place has a greater improvement, and it aims the right
-  part at one of the marks of the place that it names, for its present size. Improvement is its skill,
-  less the skill that it would have without its latest tugs.
+  part at one of that place's three spots, for its present size. Improvement is its skill, less the
+  skill that it would have without its latest tugs.
 - *Only tested:* How skill is measured, that "latest" means ten, that a tie can go to any place, and
-  that the marks lie inside their place, which is tried for every place and age.
+  that the spots lie inside their place, which is tried for every place and age.
 
 **Each string attaches to exactly one point.**
 - *Proved:* Each string is on one hook, and no two share a hook, however they're moved or replaced.
@@ -181,54 +181,57 @@ choice of where to practice, though it takes short breaks from one.
 **The album keeps firsts.**
 - *Proved:* When a tug completes a gesture or a trick that has no photo, a photo of that row of touches
   goes in, with that day's age, strings and tug number. Nothing else adds one. A touch counts only if it's
-  an exact plan for where the toy or mark hangs now, and a miss, a fluke or moving either starts the row
-  again. The album has at most one photo of each gesture or trick, wherever its marks are moved, and no
-  photo is changed or removed.
-- *Only tested:* How near a touch is, where a toy has to hang for its gesture to look right, that the
-  nursery carries a row from one tug to the next, that a photo is saved at once, and that an encore is
-  judged by what each of its tugs did on the strings that it was made on.
+  on purpose: Pip aimed where the toy or mark hangs now, and wasn't experimenting. Any other touch is a
+  fluke. The row starts again after a miss or a fluke, or when the toy or a mark is moved. The album has
+  at most one photo of each gesture or trick, wherever its marks are moved, and no photo is changed or
+  removed.
+- *Only tested:* How near counts as a touch, for a toy or a mark. Where a toy has to hang for its gesture
+  to look right, that a row lasts from one tug to the next, that a photo is saved at once, and that an
+  encore is judged by what each of its tugs did on the strings that it was made on.
 - *Checked at run time:* A saved album is checked for two photos of one gesture or trick as it's read.
 
 **A trick earns its tick and its photo only by one row of all its marks, in order, on purpose.**
-- *Proved:* A row grows only by a tug that's an exact plan for the row's next mark, counting from the
-  first, and that touches it with that mark's part. Any other tug ends the row, and no break comes in the
-  middle of one. The trick gets its tick and its photo just when a row takes in its last mark. Nothing
-  but a tug in a gesture's or a trick's own lesson earns it a tick.
+- *Proved:* A row starts at the first mark, and grows only when the right part touches the next mark on
+  purpose. Any other tug ends the row, and no break comes in the middle of one. The trick gets its tick
+  and its photo just when a row takes in its last mark. Nothing but a tug in a gesture's or a trick's own
+  lesson earns it a tick. A tick stays when a mark is moved, so it doesn't show that Pip can touch the
+  marks where they hang now.
 - *Only tested:* That Pip gets there. With no help, at least 18 newborns of 20 that can reach and wave
   learn a trick of four beats within 200 tugs, and 18 grown puppets within 80. That a birthday clears the
   tick, that a trick doesn't count toward one, and when the guide says that Pip is held back.
 
 **A matinee that isn't interrupted performs just the bill that it began with, in order, with one verdict
 for each act.**
-- *Proved:* It goes on just if the bill has an act and no string is snapped. It then has no help, and
-  starts at the first beat of the bill's first act. Each of its reaches is for the beat that's due. An act's
-  last beat adds one verdict and leads to the next act's first, or to the end. Arranging the bill changes
-  neither its acts nor its place in them. It earns no tick, photo or ovation.
+- *Proved:* It starts just if the bill has an act and no string is snapped. It starts with no help, at the
+  first beat of the bill's first act. Each of its reaches is for the beat that's due. An act's last beat
+  adds one verdict and leads to the next act's first, or to the end. Arranging the bill doesn't affect a
+  matinee that's under way. It earns no tick, photo or ovation.
 - *Only tested:* How many beats an act has and where each aims, whether a verdict is right, that a
   fluffed act loses its tick, that it limbers up when it needs to, and what the page shows of it.
 
 **Inventing, retiring and arranging change no memory and no photo. A trick tells Pip only where to aim.**
-- *Proved:* None of them changes a memory or the album. In two lessons with the same goal, Pip makes the
-  same attempt, given the same memories, age, luck and turn to experiment, tidy or take a break.
+- *Proved:* None of them changes a memory or the album. In two lessons that aim the same part at the
+  same place, Pip tries the same tug, if it has the same memories, age and luck, and is equally due to
+  experiment, tidy or take a break.
 - *Proved:* A refused draft changes nothing. A kept one adds one trick, with the draft's beats, that's
   different from every trick on the shelf or in the album. Retiring takes just that trick off the shelf
   and the bill, and leaves no lesson or matinee going that uses it. An act is added to the bill just if it
   has a photo, isn't retired, and there are fewer than eight.
-- *Only tested:* Which drafts are refused, the search for a pose that touches a mark, the shading on the
-  stage, and moving and removing acts. The search lets off a mark that's half a small step out of reach.
+- *Only tested:* Which drafts are refused, the shading on the stage, and moving and removing acts.
 
 **Moving a mark never leaves it where its part could never touch it.**
-- *Proved:* A mark moves just if its new place passes the test for keeping a draft. If it doesn't,
-  nothing changes. No other mark moves. The shelf, the ticks and the bill keep their order, and wherever
-  they had the trick they have it with the same name and parts, and the new mark. Nothing else alters a
-  shelved trick.
-- *Only tested:* That test itself, which is the search above. Which mark a press picks up, where a drag or
-  a key takes it, that it goes back, and what the page shows and says.
+- *Not always true:* The check for reach passes a mark that's up to half a small step too far out, in a
+  lesson or a draft. Pip can never touch some of those. REVIEWS.md has an example.
+- *Proved:* A mark moves just if its new place passes that check. If it doesn't, nothing changes. No other
+  mark moves. The trick keeps its name, its parts, its tick and its places on the shelf and the bill, and
+  has the new mark in each. Nothing else alters a shelved trick.
+- *Only tested:* The check itself, which searches for a pose that touches the mark. Which mark a press
+  picks up, where a drag or a key takes it, that it goes back, and what the page shows and says.
 
 **Moving a mark changes no memory, and tells Pip only where to aim.**
 - *Proved:* It changes nothing about the puppet, its memories or the album, nor the tug that's under way.
-  The lesson goes on with the new mark and no row, so a row never spans a move. Its attempts depend on
-  the mark only as their goal, as above.
+  The lesson goes on with the new mark, and touches from before the move no longer count. Like any mark,
+  it tells Pip only where to aim.
 - *Only tested:* Which mark Pip goes for next. That 18 grown puppets of 20 learn a trick of two beats
   within 40 tugs, once its mark has been moved in from the edge.
 
@@ -244,9 +247,9 @@ for each act.**
 - The rest of saving is only tested. Every page test checks, after each event and frame, that the puppet on the stage
   has been handed over to be saved. Others check that a tab that's behind saves over nothing. Browsers
   have no lock on their storage, so if two tabs save within a few milliseconds, one change can be lost.
-- Most are about `Nursery`'s methods, and what those call. The claims in app.stet and on `advance_turn`
-  carry the rule about memories out to the page, and rest on Stet's experimental model of one. That each
-  control calls the right method is tested in a browser.
+- Most are about the rules behind the page, which are `Nursery`'s methods and what those call. That each
+  control asks for the right change, to the right string, trick or mark, is only tested, in a browser.
+  What's proved of the page itself rests on Stet's experimental model of one.
 - They cover calls that return. That nothing panics is only tested, partly by clicking at random.
 - A few pixels of the stage are tested. The rest of the drawing has only been looked at, and nobody has
   listened to the sound.
