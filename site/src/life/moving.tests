@@ -67,7 +67,7 @@ test "if it's working on a mark that it missed, it follows that mark" {
     == Goal { part: :front_foot, place: at(120.0, -84.0) * 0.76 }
 }
 
-test "a moved trick keeps its tick, its photo and its places, and a matinee aims at the new mark" {
+test "a moved trick keeps its photo and places but not its tick, and a matinee aims at the new mark" {
   var nursery = Nursery(with_flourish([:bow], is_learned: true)), rng = random.new(1)
   twin = shelve(edit nursery, flourish(name: "Twin"))
   (first, bow) = (Act.trick(nursery.life.tricks[0]), Act.gesture(:bow))
@@ -79,12 +79,12 @@ test "a moved trick keeps its tick, its photo and its places, and a matinee aims
   var trick = copy before.tricks[0]
   trick.beats[0] = Beat { part: :hand, x: 120, y: -180 }
   moved = Act.trick(trick)
-  expect nursery.life.tricks == [trick, twin] and nursery.life.mastered == [bow, moved]
+  expect nursery.life.tricks == [trick, twin] and nursery.life.mastered == [bow]
   expect nursery.life.bill.acts() == [moved, bow, moved] and nursery.life.puppet == before.puppet
   expect nursery.life.repertoire() == [bow, moved]
 
   teach_act(edit nursery, moved, edit rng)
-  expect nursery.life.album == before.album
+  expect nursery.life.album == before.album and nursery.life.mastered == [bow, moved]
   nursery.encore(first)
   expect finish_routine(edit nursery, edit rng) == :nailed(first)
   nursery.start_matinee()

@@ -104,17 +104,32 @@ test "in a trick's lesson the guide says that its marks can be moved, and they c
   expect not text_of(tab, ".guide p").contains(sentence) and tab.count(css(".hung-marks")) == 0
 }
 
-test "a learned trick's marks can be moved, and its tick, its photo and the bill stay" {
+test "a move costs a trick its tick until a new row earns it, and its photo and the bill stay" {
+  set_time_limit(120s)
   var nursery = Nursery(with_flourish([:bow], is_learned: true))
   for act in nursery.life.repertoire().reversed() { nursery.add_act(act) }
   tab = open_with(nursery.life)
   for control in ["Matinee", "Teach Flourish"] { tab.click(control) }
   expect text_of(tab, ".guide p").ends_with("You can move the trick's marks.")
+  expect text_of(tab, ".learned .name") == "Flourish"
   tab.press_in("Mark 1", "left")
-  expect saved_marks(tab)[0] == (162, -312) and saved_life(tab).album == nursery.life.album
-  expect text_of(tab, ".learned .name") == "Flourish" and not tab.screen().contains("(retired)")
-  expect text_of(tab, ".bill .name") == "Flourish | Bow"
-  expect text_of(tab, ".repertoire button") == "Bow | Flourish"
+  for _ in 0..2 {
+    expect saved_marks(tab)[0] == (162, -312) and saved_life(tab).album == nursery.life.album
+    expect saved_life(tab).puppet == nursery.life.puppet
+    expect text_of(tab, ".learned .name") == "" and text_of(tab, ".shelf .learned small") == "Bow"
+    expect text_of(tab, ".guide p").starts_with("Pip has to touch the 4 marks of Flourish")
+    expect text_of(tab, ".bill .name") == "Flourish | Bow"
+      and not tab.screen().contains("(retired)")
+    expect text_of(tab, ".repertoire button") == "Bow | Flourish"
+    tab.reload()
+    for control in ["Pause", "Matinee", "Teach Flourish"] { tab.click(control) }
+  }
+
+  tab.press_in("Mark 1", "right")
+  expect saved_marks(tab)[0] == (174, -312) and text_of(tab, ".learned .name") == ""
+  tab.click("Time-lapse")
+  expect becomes_true(60s, () => text_of(tab, ".learned .name") == "Flourish")
+  expect saved_life(tab).album == nursery.life.album
 }
 
 test "a tab that's behind moves no mark, and saves over nothing" {
@@ -244,14 +259,14 @@ test "a drag moves no other trick's mark, and a draft's press moves none of the 
   expect saved_life(tab).tricks[2].beats[0].place(1.0).distance(at(108.0, -180.0)) <= 3.0
 }
 
-fn on_a_phone(life: Life) -> BrowserTab {
+fn on_a_phone(life: Life, trick: Str = "Stretch") -> BrowserTab {
   tab = open_blank_tab()
   tab.add_touch_screen()
   tab.resize(360, 740)
   tab.store(:local, "marionette", json.encode(life))
   tab.set_frame_rate(4)
   tab.visit("/")
-  for control in ["Pause", "Teach Stretch"] { tab.tap(control) }
+  for control in ["Pause", "Teach {trick}"] { tab.tap(control) }
   tab
 }
 
@@ -293,4 +308,18 @@ test "a touch that's interrupted moves no mark, and one that's away from the mar
   expect swipe(tab, (-20.0, -60.0), (-20.0, -300.0)) > 0.0
   tab.finger_up()
   expect saved_life(tab) == with_stretch([])
+}
+
+test "a mark that ends up where it began costs no tick" {
+  set_time_limit(120s)
+  life = with_flourish([], is_learned: true)
+  tab = on_a_phone(life, trick: "Flourish")
+  click_at(tab, 174.0, -312.0)
+  expect has_arrows_at(tab, 174.0, -312.0)
+  drag(tab, (150.0, -118.0), (200.0, -400.0))
+  expect refusal(tab).ends_with("so it has gone back.")
+  _ = swipe(tab, (-148.0, -165.0), (-120.0, -140.0))
+  expect has_arrows_at(tab, -120.0, -140.0)
+  tab.cancel_touch()
+  expect text_of(tab, ".learned .name") == "Flourish" and saved_life(tab) == life
 }
