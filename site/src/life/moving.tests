@@ -102,7 +102,7 @@ data Move { mark: u8, across: i8, down: i8, tugs_after: u8 }
 type Moves = List<Move> where it.size <= 8
 
 // The model keeps its own marks, and the aims of the latest tugs that touched them on purpose.
-test "however its marks are moved, a trick's one photo is of a row of the marks as they hung" (
+test "however its marks are moved, a trick's photo and tick are for a row of them as they hung" (
   moves: Moves,
 ) {
   set_time_limit(2m)
@@ -110,6 +110,7 @@ test "however its marks are moved, a trick's one photo is of a row of the marks 
   nursery.retire(nursery.life.tricks[0])
   nursery.dangle(:trick(shelve(edit nursery, flourish())))
   var marks = flourish().beats, row = List<Goal>(), pictured: List<Beat>? = none
+  var is_earned = false
   for Move { mark, across, down, tugs_after } in moves {
     // So the move comes in the middle of a tug.
     nursery.begin_turn(edit rng)
@@ -119,8 +120,10 @@ test "however its marks are moved, a trick's one photo is of a row of the marks 
     if wanted != marks[index] and wanted.can_be_touched(Hook.all) {
       marks[index] = wanted
       row.clear()
+      is_earned = false
     }
 
+    expect nursery.life.mastered.has(:trick(nursery.life.tricks[0])) == is_earned
     expect nursery.life.tricks.map(trick => trick.beats) == [marks]
       and nursery.life.puppet == puppet
     for tug in 0..=Int(tugs_after) % 8 {
@@ -138,10 +141,11 @@ test "however its marks are moved, a trick's one photo is of a row of the marks 
       is_done = row[max(row.size - 4, 0)..] == marks.map(beat => beat.goal(0.76))
       expect (landing.result is :first(_) | :again(_)) == is_done
       if is_done and pictured is none { pictured = copy marks }
+      if is_done { is_earned = true }
     }
 
     photos = nursery.life.album.photos[1..]
-    expect photos.size <= 1 and nursery.life.mastered.size == photos.size
+    expect photos.size <= 1 and nursery.life.mastered.size == if is_earned { 1 } else { 0 }
     expect pictured == if photos.first()?.act is some(:trick(trick)) { trick.beats } else { none }
   }
 

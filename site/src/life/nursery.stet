@@ -104,7 +104,8 @@ pub type Nursery {
     row_size(@lesson) == 0
       or (identical(@lesson?.streak, old @lesson?.streak) and @lesson?.act == old @lesson?.act)
   }
-  claim every method except [land_turn, move_mark] {
+  // A tick names its trick's marks, so none can pass to marks that hang somewhere else.
+  claim every method except [land_turn] {
     every act in @life.mastered { old @life.mastered.has(act) }
   }
   // A trick's marks stay where they are, until the caretaker moves one.
