@@ -65,8 +65,10 @@ Marks grow with Pip.
   keeping a draft. A key that would take it to such a place does nothing. The page says why.
 - **After a move,** the lesson goes on. As with a toy, a break ends, and a row that's under way starts
   again. A tug that was already aimed at the old place doesn't count. The new place is saved, and is the
-  one that a matinee aims at. It's still the same trick, so it keeps its tick and its places on the
-  shelf and the bill. Its one photo, and that photo's encore, keep the marks of their own day.
+  one that a matinee aims at. The trick loses its tick until a new row earns it, even if the mark is
+  moved back. A move that's refused or interrupted, or that ends where it began, clears nothing. It's
+  still the same trick, so it keeps its places on the shelf and the bill. Its one photo, and that photo's
+  encore, keep the marks of their own day.
 - **The album** keeps a trick's first success, after the five gestures, with an encore.
 - **Retiring** a trick, once you confirm, takes it off the shelf and the bill. That ends its lesson, and
   a matinee that began with it on the bill. Its photo and encore stay. A later trick is a different
@@ -87,6 +89,8 @@ under the stage until the next matinee or show.
 - A toy, a row of touches, a draft, a show, and a matinee and its verdicts end at a reload. Pip, its
   strings, its help, its album, its tricks, their ticks and the bill last until you carve a new puppet.
 - Saves from before there were tricks still open. The page from before then can't read today's saves.
+- A save from when a move left the tick alone keeps its ticks, since it doesn't say which were earned
+  after the move. Such a tick goes at the next move, fluff or birthday.
 - A save that's well formed is believed, even if it was edited by hand. A tug count of 2^56 stops the
   stage, though play can't make such a save.
 - On a phone, or in a browser that can't draw a `<select>`'s list in the page, an open list of hooks is
@@ -194,8 +198,8 @@ choice of where to practice, though it takes short breaks from one.
 - *Proved:* A row starts at the first mark, and grows only when the right part touches the next mark on
   purpose. Any other tug ends the row, and no break comes in the middle of one. The trick gets its tick
   and its photo just when a row takes in its last mark. Nothing but a tug in a gesture's or a trick's own
-  lesson earns it a tick. A tick stays when a mark is moved, so it doesn't show that Pip can touch the
-  marks where they hang now.
+  lesson earns it a tick, and moving a mark clears its trick's. So a tick is for the marks where they
+  hang now.
 - *Only tested:* That Pip gets there. With no help, at least 18 newborns of 20 that can reach and wave
   learn a trick of four beats within 200 tugs, and 18 grown puppets within 80. That a birthday clears the
   tick, that a trick doesn't count toward one, and when the guide says that Pip is held back.
@@ -223,8 +227,8 @@ for each act.**
 - *Not always true:* The check for reach passes a mark that's up to half a small step too far out, in a
   lesson or a draft. Pip can never touch some of those. REVIEWS.md has an example.
 - *Proved:* A mark moves just if its new place passes that check. If it doesn't, nothing changes. No other
-  mark moves. The trick keeps its name, its parts, its tick and its places on the shelf and the bill, and
-  has the new mark in each. Nothing else alters a shelved trick.
+  mark moves. The trick keeps its name, its parts and its places on the shelf and the bill, and has the
+  new mark in each. It loses its tick, and no other act does. Nothing else alters a shelved trick.
 - *Only tested:* The check itself, which searches for a pose that touches the mark. Which mark a press
   picks up, where a drag or a key takes it, that it goes back, and what the page shows and says.
 

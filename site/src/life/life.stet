@@ -10,7 +10,8 @@ import ./trick { Trick }
 
 pub type Tricks = List<Trick> where it.size <= most_tricks
 
-// `mastered` has the acts that it has done since it last grew, and hasn't fluffed on stage.
+// `mastered` has the acts that it has done since it last grew or their marks last moved, and hasn't
+// fluffed on stage.
 // `ovation` is the number of the tug that ended its first faultless show.
 pub data Life {
   puppet: Puppet = Puppet(),
@@ -117,12 +118,12 @@ fn Life.unused_id(self) -> Size {
   id
 }
 
-// The shelf, the ticks and the bill each have a copy of the trick. So may the album, but a photo
-// never changes.
+// The shelf and the bill each have a copy of the trick. So may the album, but a photo never changes.
+// A tick was for the old marks, so it goes.
 pub fn Life.revise(edit self, trick: Trick, revised: Trick) {
   (was, now) = (Act.trick(trick), Act.trick(revised))
   @tricks = @tricks.map(other => if other == trick { revised } else { other })
-  @mastered = @mastered.map(act => if act == was { now } else { act })
+  @mastered.retain(act => not act.is_same_as(was))
   @bill.substitute(was, now)
 }
 

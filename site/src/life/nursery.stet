@@ -507,12 +507,11 @@ pub fn Nursery.move_toy(edit self, place: Point) {
 pub fn Nursery.move_mark(edit self, index: Size, place: Point) {
   claim identical(@life.puppet, old @life.puppet) and identical(@turn, old @turn)
 
-  // Wherever a trick is kept, it stays in its place, and no mark of it is put out of reach.
+  // On the shelf and the bill, a trick stays in its place, and no mark of it is put out of reach.
   claim are_still_themselves(old @life.shelf(), @life.shelf())
-  claim are_still_themselves(old @life.mastered, @life.mastered)
   claim are_still_themselves(old @life.bill.acts(), @life.bill.acts())
 
-  // The lesson goes on with the mark in its new place and no row, or else nothing changes.
+  // The lesson goes on with the mark in its new place, and no row or tick, or else nothing changes.
   claim if old @lesson?.act is some(:trick(before))
       and before.beats.get(index)?.moved_to(place) is some(beat)
       and beat != before.beats[index]
@@ -524,7 +523,8 @@ pub fn Nursery.move_mark(edit self, index: Size, place: Point) {
       })
       and row_size(@lesson) == 0
       and is_replaced(:trick(before), :trick(after), old @life.shelf(), @life.shelf())
-      and is_replaced(:trick(before), :trick(after), old @life.mastered, @life.mastered)
+      and @life.mastered == old @life.mastered.filter(act => not act.is_same_as(:trick(before)))
+      and not @life.mastered.has(:trick(after))
       and is_replaced(:trick(before), :trick(after), old @life.bill.acts(), @life.bill.acts())
   } else {
     identical(self, old self)
