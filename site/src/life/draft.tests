@@ -1,5 +1,5 @@
 import json
-import ./helpers { flourish, shelve, taught, with_flourish }
+import ./helpers { flourish, shelve, stretch, taught, with_flourish }
 import ./life { Life }
 import ./nursery { Nursery }
 
@@ -29,6 +29,21 @@ test "a draft that's refused has its reason, and changes nothing" {
 
   var nursery = Nursery(with_flourish([:bow]))
   expect nursery.invent(draft) == reason and nursery.life == with_flourish([:bow])
+}
+
+// The foot comes within 23.8 of the third, but it's seen to the nearest whole step, and so is never
+// seen to touch it.
+test "a mark that's only just out of reach is refused, and one that's just in reach is kept" {
+  (x, y, refusal) = each(
+    (150, -166, some(Refusal.out_of_reach(1))),
+    (200, -216, some(Refusal.out_of_reach(1))),
+    (186, -227, some(Refusal.out_of_reach(1))),
+    (198, -214, none),
+  )
+
+  var draft = stretch(), nursery = Nursery(Life {})
+  draft.beats[1] = Beat { part: :front_foot, x, y }
+  expect nursery.invent(draft) == refusal
 }
 
 test "a name is measured in characters, and its case is ignored in any alphabet" {

@@ -60,6 +60,25 @@ test "a key that would take a mark out of reach does nothing, and the page says 
   expect refusal(tab) == ""
 }
 
+test "Stretch's second mark stops at the last step that the foot can touch" {
+  tab = teaching(with_stretch([]))
+  for _ in 0..4 { tab.press_in("Mark 2", "up") }
+  expect saved_marks(tab) == [(246, -312), (150, -154)]
+  expect refusal(tab) == "Pip's front foot could never touch mark 2 any higher."
+}
+
+test "a save with a mark that's out of reach opens, no help is blamed, and the mark can come in" {
+  var life = with_stretch([:bow])
+  life.tricks[0].beats[1].y = -166
+  tab = teaching(life)
+  expect text_of(tab, ".whereabouts") == "246 ahead, 312 up | 150 ahead, 166 up"
+  expect text_of(tab, ".snapshot h3") == "First bow"
+  tab.click("Steady the back leg")
+  expect text_of(tab, ".guide p").starts_with("Pip has to touch the 2 marks of Stretch")
+  tab.press_in("Mark 2", "down")
+  expect saved_marks(tab) == [(246, -312), (150, -154)] and saved_life(tab).album == life.album
+}
+
 test "a held key takes a mark to the edge, and leaves it there with the reason" {
   tab = teaching(with_stretch([]))
   for _ in 0..2 { tab.press_in("Mark 1", "left") }
