@@ -1,5 +1,6 @@
 // All that lasts from one visit to the next.
 import json { Json }
+import ../body/skeleton { Hook }
 import ./act { Act }
 import ./album { Album, Photo }
 import ./bill { Bill }
@@ -88,6 +89,7 @@ pub fn Life.invent(edit self, draft: Draft) -> Refusal? {
       and @tricks == old @tricks + [trick]
       and trick.name == draft.trimmed_name()
       and trick.beats == draft.beats
+      and (every beat in trick.beats { beat.can_be_touched(Hook.all) })
       and not old @tricks.any(other => other.is_same_as(trick))
       and not @album.has(:trick(trick))
   }

@@ -4,7 +4,7 @@ import ../body/skeleton { Hook, Pose, Skeleton, at_rest }
 import ../mind/plan { Goal }
 import ../point { Point, at }
 import ../senses { Part }
-import ./gesture { touch_radius }
+import ./gesture { is_touching, touch_radius }
 
 pub const fewest_beats = 2
 pub const most_beats = 6
@@ -49,6 +49,10 @@ const hair = 0.5
 // Whether any pose touches the mark, if only these hooks are lifted. A toy that's out of reach only
 // gets advice, so a grid of poses will do for that. A trick is refused, so this leaves none out.
 pub fn Beat.can_be_touched(self, hooks: [Hook]) -> Bool {
+  claim if result {
+    any pose: Pose { is_touch(self, pose) }
+  }
+
   useful = hooks.filter(hook => hook.moves(@part))
   var middle = at_rest
   for hook in useful { middle[Int(hook)] = 0.5 }
@@ -70,4 +74,12 @@ pub fn Beat.can_be_touched(self, hooks: [Hook]) -> Bool {
   }
 
   false
+}
+
+// A grown-up can take this pose. Its part then touches the mark, and is seen to, as a lesson asks.
+spec fn is_touch(beat: Beat, pose: Pose) -> Bool {
+  body = Skeleton(pose, 1.0)
+  (every hook: Hook { 0.0 <= pose[Int(hook)] <= 1.0 })
+    and is_touching(body.tip(beat.part), beat.place(1.0), 1.0)
+    and is_touching(body.sight()[Int(beat.part)], beat.place(1.0), 1.0)
 }

@@ -1,5 +1,5 @@
 import ../body/rig { Rig, no_sway }
-import ../senses { Pulls }
+import ../senses { Pulls, slack }
 
 fn beat_at(part: Part, place: Point) -> Beat {
   Beat {
@@ -41,4 +41,28 @@ test "a mark that's a step beyond a part's reach can't be touched" {
 
   expect beat_at(part, touched).can_be_touched(hooks)
   expect not beat_at(part, beyond).can_be_touched(hooks)
+}
+
+// Where each tug that there is puts a part, if it doesn't sway.
+fn every_tip(part: Part) -> List<Point> {
+  (rig, hooks) = (Rig(), Hook.all.filter(hook => hook.moves(part)))
+  List.filled_by(101.pow(hooks.size), code => {
+    var pulls = slack
+    for i, hook in hooks { pulls[Int(hook)] = code / 101.pow(i) % 101 }
+    Skeleton(rig.pose(pulls, no_sway, 0.0), 1.0).tip(part)
+  })
+}
+
+test "a mark passes only if some tug touches it, and fails only if none does with a step to spare" {
+  set_time_limit(2m)
+  part = each(Part.all)
+  tips = every_tip(part)
+  for degrees in 0..360 by if part == :hand { 20 } else { 2 } {
+    var place = tips[tips.size / 2]
+    step = at(0.5, 0.0).turned(F64(degrees))
+    while beat_at(part, place + step).can_be_touched(Hook.all) { place += step }
+    (last, next) = (place.rounded(), (place + step).rounded())
+    expect tips.any(tip => tip.distance(last) <= 24.0 and tip.rounded().distance(last) <= 24.0)
+    expect tips.all(tip => tip.distance(next) > 23.0)
+  }
 }
