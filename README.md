@@ -48,8 +48,11 @@ Marks grow with Pip.
   1 to 20 characters, or is a gesture's or a shelved trick's, ignoring case. An emoji or an accented
   letter is one character. It's also refused with fewer than two beats, with a mark that its part could
   never touch even with no help and no snapped string, or with six tricks on the shelf.
-- **A mark at the very edge of the shade** can be kept, but Pip may not touch it in thousands of tries,
-  and there are some that it never can. Move it further in during the lesson.
+- **A mark is in reach** if some tug brings a grown-up's part within 24 small steps of it, and Pip would
+  see that as a touch. It sees to the nearest step, so a mark less than a step inside the limit may be
+  refused.
+- **A mark that's in reach may still be very hard.** At the edge of the shade, Pip may not learn it in
+  thousands of tries, and the guide doesn't warn of that. Move it further in during the lesson.
 - **Teaching.** Picking a trick hangs its marks in place of any toy. Pip earns the tick by touching them
   all in order, from the first, on purpose, in one row. A row starts from rest, and each later beat goes
   straight on from the last. After a miss or a fluke, Pip works on that mark until it touches it on
@@ -91,6 +94,7 @@ under the stage until the next matinee or show.
 - Saves from before there were tricks still open. The page from before then can't read today's saves.
 - A save from when a move left the tick alone keeps its ticks, since it doesn't say which were earned
   after the move. Such a tick goes at the next move, fluff or birthday.
+- An older save may have a mark that's just out of reach. It opens, and the mark can be moved in.
 - A save that's well formed is believed, even if it was edited by hand. A tug count of 2^56 stops the
   stage, though play can't make such a save.
 - On a phone, or in a browser that can't draw a `<select>`'s list in the page, an open list of hooks is
@@ -223,14 +227,15 @@ for each act.**
   has a photo, isn't retired, and there are fewer than eight.
 - *Only tested:* Which drafts are refused, the shading on the stage, and moving and removing acts.
 
-**Moving a mark never leaves it where its part could never touch it.**
-- *Not always true:* The check for reach passes a mark that's up to half a small step too far out, in a
-  lesson or a draft. Pip can never touch some of those. REVIEWS.md has an example.
+**Neither keeping a draft nor moving a mark puts a mark out of its part's reach.**
+- *Proved:* A mark passes the check for reach only if a grown-up has a pose in which that part touches it,
+  and is seen to. Every mark of a draft that's kept has passed.
 - *Proved:* A mark moves just if its new place passes that check. If it doesn't, nothing changes. No other
   mark moves. The trick keeps its name, its parts and its places on the shelf and the bill, and has the
   new mark in each. It loses its tick, and no other act does. Nothing else alters a shelved trick.
-- *Only tested:* The check itself, which searches for a pose that touches the mark. Which mark a press
-  picks up, where a drag or a key takes it, that it goes back, and what the page shows and says.
+- *Only tested:* That the check passes every mark that's a step or more inside the limit, and that a touch
+  is 24 away or less. Which mark a press picks up, where a drag or a key takes it, that it goes back, and
+  what the page shows and says.
 
 **Moving a mark changes no memory, and tells Pip only where to aim.**
 - *Proved:* It changes nothing about the puppet, its memories or the album, nor the tug that's under way.

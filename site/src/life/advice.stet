@@ -1,4 +1,5 @@
 // What the caretaker might do next.
+import ../body/skeleton { Hook }
 import ../senses { Cord }
 import ./act { Act }
 import ./gesture { Gesture, Snag, find_snag }
@@ -31,10 +32,13 @@ pub fn advise(nursery: Nursery) -> Advice {
   }
 
   if nursery.lesson?.act is some(:trick(trick)) {
-    // With no help its marks are all in reach, and searching for one at the very edge is slow.
+    // Searching for a mark at the very edge is slow, so it's left out when there's no help to
+    // blame. Nor is help to blame for an older save's mark that's out of reach anyway.
     working = life.puppet.rig.working_hooks()
     if life.puppet.rig.is_helped()
-        and trick.beats.find_where(beat => not beat.can_be_touched(working)) is some(beat) {
+        and trick.beats.find_where(
+          beat => not beat.can_be_touched(working) and beat.can_be_touched(Hook.all)
+        ) is some(beat) {
       return :held_back(beat)
     }
 

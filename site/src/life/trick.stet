@@ -1,9 +1,9 @@
 // The tricks that the caretaker makes up.
 import json { Json }
-import ../body/skeleton { Hook, Pose, Skeleton, at_rest }
+import ../body/skeleton { Hook, Pose, Skeleton, at_rest, hook_count }
 import ../mind/plan { Goal }
 import ../point { Point, at }
-import ../senses { Part }
+import ../senses { Part, Pull }
 import ./gesture { is_touching, touch_radius }
 
 pub const fewest_beats = 2
@@ -43,41 +43,63 @@ pub fn Beat.goal(self, size: F64) -> Goal { Goal { part: @part, place: @place(si
 // No hook moves a part faster than by this much for a full lift.
 const fastest_swing = 350.0
 
-// A mark that's this little beyond a part's reach gets the benefit of the doubt.
-const hair = 0.5
+// How far each hook is lifted, as a percentage, in the order of Hook.
+type Lifts = [Pull; hook_count]
 
-// Whether any pose touches the mark, if only these hooks are lifted. A toy that's out of reach only
-// gets advice, so a grid of poses will do for that. A trick is refused, so this leaves none out.
+// Whether any tug touches the mark without swaying, if only these hooks are lifted. A toy that's
+// out of reach only gets advice, so a grid of poses will do for that. A trick is refused, so this
+// leaves no tug out.
 pub fn Beat.can_be_touched(self, hooks: [Hook]) -> Bool {
   claim if result {
     any pose: Pose { is_touch(self, pose) }
   }
 
-  useful = hooks.filter(hook => hook.moves(@part))
-  var middle = at_rest
-  for hook in useful { middle[Int(hook)] = 0.5 }
+  var highest: Lifts = [0; hook_count]
+  for hook in hooks {
+    if hook.moves(@part) { highest[Int(hook)] = 100 }
+  }
 
-  // Each entry stands for all the poses whose useful hooks are within some leeway of its own.
-  var to_search: List<(Pose, F64)> = [(middle, 0.5)]
-  while to_search.pop() is some((pose, leeway)) {
-    gap = Skeleton(pose, 1.0).tip(@part).distance(@place(1.0)) - touch_radius
-    if gap <= hair { return true }
-    if gap > fastest_swing * leeway * F64(useful.size) { continue }
-    for corner in 0..1 << useful.size {
-      var nearby = pose
-      for i, hook in useful {
-        nearby[Int(hook)] += leeway * if (corner >> i) & 1 == 1 { 0.5 } else { -0.5 }
-      }
-
-      to_search.push((nearby, leeway / 2.0))
+  // Each entry stands for all the lifts from one set to another.
+  var to_search: List<(Lifts, Lifts)> = [([0; hook_count], highest)]
+  while to_search.pop() is some((low, high)) {
+    var middle = copy low, leeway = 0, widest = 0
+    for i in 0..hook_count {
+      middle[i] = (low[i] + high[i]) / 2
+      leeway += high[i] - middle[i]
+      if high[i] - low[i] > high[widest] - low[widest] { widest = i }
     }
+
+    // A lesson goes by where the part is seen, which is to the nearest whole step.
+    pose = pose_of(middle)
+    (tip, place) = (Skeleton(pose, 1.0).tip(@part), @place(1.0))
+    if is_touching(tip, place, 1.0) and is_touching(tip.rounded(), place, 1.0) {
+      prove is_touch(self, pose)
+      return true
+    }
+
+    gap = tip.distance(place) - touch_radius
+    if leeway == 0 or gap > fastest_swing * F64(leeway) / 100.0 { continue }
+
+    var below = high, above = low
+    below[widest] = middle[widest]
+    above[widest] = middle[widest] + 1
+    to_search.extend([(low, below), (above, high)])
   }
 
   false
 }
 
+fn pose_of(lifts: Lifts) -> Pose {
+  claim every hook: Hook { 0.0 <= result[Int(hook)] <= 1.0 }
+
+  var pose = at_rest
+  for i, lift in lifts { pose[i] = F64(lift) / 100.0 }
+  pose
+}
+
 // A grown-up can take this pose. Its part then touches the mark, and is seen to, as a lesson asks.
 spec fn is_touch(beat: Beat, pose: Pose) -> Bool {
+  opaque
   body = Skeleton(pose, 1.0)
   (every hook: Hook { 0.0 <= pose[Int(hook)] <= 1.0 })
     and is_touching(body.tip(beat.part), beat.place(1.0), 1.0)
