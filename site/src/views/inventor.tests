@@ -1,11 +1,16 @@
 import json
 import test_tabs { BrowserTab, css, open_blank_tab, role, wait }
-import ../helpers { color_on_stage, open_with, point_at_stage, saved_life, tab_to, text_of }
+import ../body/rig { no_sway }
+import ../helpers {
+  color_on_stage, open_nursery, open_with, point_at_stage, saved_life, tab_to, text_of,
+}
 import ../life/helpers as lessons { flourish, shelve, taught, with_flourish }
 import ../life/life { Life }
 import ../life/nursery { Nursery }
+import ../life/puppet { Attempt }
 import ../paint/theater { origin, width }
 import ../point { at }
+import ../senses { slack }
 
 with test_tabs
 
@@ -194,4 +199,47 @@ test "a draft isn't lost, or saved over anything, if another tab has moved on" {
   expect saved_life(tab) == with_flourish([]) and tab.value("Name") == "Prod"
   tab.click("Keep the trick")
   expect text_of(tab, ".trick .name") == "Flourish | Prod"
+}
+
+// The same puppet, as a tab that's playing saves it after its next tug.
+fn tugged(take life: Life) -> Life {
+  _ = life.puppet.tug(Attempt { pulls: slack, sway: no_sway })
+  life
+}
+
+fn notice(tab: BrowserTab) -> Text { text_of(tab, ".inventor .not-kept") }
+
+test "a trick that another tab saves over comes back as its draft, and the page says so" {
+  set_time_limit(120s)
+  life = taught([:bow])
+  tab = drafting(life)
+  tab.click("Add a beat")
+  tab.press("left")
+  tab.type("Name", "Hop ")
+  marks = text_of(tab, ".whereabouts")
+  tab.click("Keep the trick")
+  expect text_of(tab, ".trick .name") == "Hop" and tab.count(css(".inventor")) == 0
+  tab.store(:local, "marionette", json.encode(tugged(life)))
+  expect tab.count(css(".trick")) == 0 and notice(tab).starts_with("Hop wasn't kept")
+  expect tab.value("Name") == "Hop " and text_of(tab, ".whereabouts") == marks
+
+  tab.click("Keep the trick")
+  expect tab.count(css(".inventor")) == 0
+  tab.reload()
+  expect text_of(tab, ".trick .name") == "Hop" and saved_life(tab).puppet == tugged(life).puppet
+}
+
+test "no draft comes back if another tab saw the trick, and then retired it or started over" {
+  set_time_limit(120s)
+  tab = drafting(Life {})
+  other = open_nursery()
+  other.click("Pause")
+  tab.type("Name", "Hop")
+  tab.click("Keep the trick")
+  for control in each(["Retire Hop", "Retire"], ["Carve a new puppet", "Start over"]) {
+    other.click(control)
+  }
+
+  wait(2s)
+  expect tab.count(css(".trick, .inventor")) == 0
 }
