@@ -243,3 +243,55 @@ test "no draft comes back if another tab saw the trick, and then retired it or s
   wait(2s)
   expect tab.count(css(".trick, .inventor")) == 0
 }
+
+type Change = tug | invent | retire_all
+
+// What another tab saves, if this is the latest save that it has seen.
+fn changed(life: Life, change: Change) -> Life {
+  var nursery = Nursery(tugged(life))
+  match change {
+    :tug => {}
+    :invent => _ = shelve(edit nursery, flourish(name: "Rival"))
+    :retire_all => for trick in life.tricks { nursery.retire(trick) }
+  }
+
+  nursery.life
+}
+
+test "whatever another tab saves, just the tricks that it hadn't seen come back, and cost no draft" {
+  set_time_limit(120s)
+  (names, seen, change) = (["Hop", "Skip"], each(0..=2), each(Change.all))
+  (is_heard, is_drafting) = each((true, false), (true, true), (false, false))
+  tab = open_with(Life {})
+  var saves: List<Life> = [Life {}]
+  for name in names {
+    tab.click("Invent a trick")
+    tab.type("Name", name)
+    tab.click("Keep the trick")
+    saves.push(saved_life(tab))
+  }
+
+  if is_drafting {
+    tab.click("Invent a trick")
+    tab.type("Name", "Jump")
+  }
+
+  theirs = changed(saves[seen], change)
+  tab.store(:local, "marionette", json.encode(theirs), is_heard: is_heard)
+  if not is_heard { tab.click("Steady the arm") }
+  expect saved_life(tab) == theirs
+  expect names.filter(name => notice(tab).contains("{name} wasn't kept")) == names[seen..]
+  if is_drafting {
+    expect tab.value("Name") == "Jump"
+    tab.click("Keep the trick")
+  }
+
+  for name in names[seen..] {
+    expect tab.value("Name") == name and notice(tab).starts_with("{name} wasn't kept")
+    tab.click("Cancel")
+  }
+
+  // Nor does one come back twice.
+  tab.store(:local, "marionette", json.encode(tugged(saved_life(tab))))
+  expect tab.count(css(".inventor")) == 0
+}
