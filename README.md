@@ -48,6 +48,10 @@ Marks grow with Pip.
   1 to 20 characters, or is a gesture's or a shelved trick's, ignoring case. An emoji or an accented
   letter is one character. It's also refused with fewer than two beats, with a mark that its part could
   never touch even with no help and no snapped string, or with six tricks on the shelf.
+- **If another tab saves over a trick** that was kept in this one, before it has heard of it, the draft
+  opens again as it was, and says that it wasn't kept. If another draft is open, that one says so, and the
+  lost draft follows it. None comes back if the other tab saw the trick, and then retired it or carved a
+  new puppet.
 - **A mark is in reach** if some tug brings a grown-up's part within 24 small steps of it, and Pip would
   see that as a touch. It sees to the nearest step, so a mark less than a step inside the limit may be
   refused.
@@ -249,13 +253,21 @@ for each act.**
 - *Only tested:* That it waits just when the save can't be read, says so, and stops waiting only when you
   accept a new puppet or another tab replaces the save.
 
+**A trick that has just been kept is never lost without a word.**
+- *Proved:* The save that a trick is kept in shows that Pip has had it, and the one before doesn't. Nothing
+  in that puppet's life, such as retiring the trick, stops a later save from showing it.
+- *Only tested:* That the page goes by that when another tab saves, says so, and gives the draft back. That
+  a new puppet's save still shows it. A tab that's closed or reloaded before it hears of that save can't
+  say anything.
+
 ### Where the proofs stop
 
 - They're about one puppet's life. "Carve a new puppet" replaces the puppet and its album, and so does
   a save from another tab.
 - The rest of saving is only tested. Every page test checks, after each event and frame, that the puppet on the stage
   has been handed over to be saved. Others check that a tab that's behind saves over nothing. Browsers
-  have no lock on their storage, so if two tabs save within a few milliseconds, one change can be lost.
+  have no lock on their storage, so if two tabs save at nearly the same moment, one change can be lost.
+  That's common while one is in Time-lapse, and the page only says so for a trick that was kept.
 - Most are about the rules behind the page, which are `Nursery`'s methods and what those call. That each
   control asks for the right change, to the right string, trick or mark, is only tested, in a browser.
   What's proved of the page itself rests on Stet's experimental model of one.

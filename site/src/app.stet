@@ -91,7 +91,7 @@ view Playroom() {
       }
     </section>
     <aside>
-      if state.draft is some(draft) { <Inventor draft={draft}/> }
+      if state.draft is some(draft) { <Inventor key={state.reopened} draft={draft}/> }
       <Guide/>
       <Shelf/>
       <Tricks/>

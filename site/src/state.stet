@@ -41,6 +41,17 @@ pub var pace = Pace.gentle
 pub var shows_thoughts = true
 pub var draft: Draft? = none
 
+// A trick that was kept in this tab, and the draft that it was made from.
+data Kept { trick: Trick, draft: Draft }
+
+// A browser has no lock on its storage, so another tab can save over a trick before it hears of it.
+var kept_here: List<Kept> = []
+
+// Those that were lost like that. One's draft may be open again, and the rest wait their turn.
+pub var reopened: Trick? = none
+var waiting: List<Kept> = []
+pub live waiting_tricks = @waiting.map(kept => kept.trick)
+
 // After every event and frame, what's saved is the puppet that's on the stage.
 tested claim @saved.value == @nursery.life
 
@@ -121,7 +132,18 @@ pub fn begin_draft() {
   release_mark()
 }
 
-pub fn drop_draft() { @draft = none }
+pub fn drop_draft() {
+  @draft = none
+  reopen_lost_draft()
+}
+
+fn reopen_lost_draft() {
+  if @draft is not none { return }
+  next = if @waiting.is_empty() { none } else { @waiting.remove(0) }
+  @draft = next?.draft
+  @reopened = next?.trick
+}
+
 pub fn rename_draft(name: Str) { redraft((edit it) => it.name = copy name) }
 pub fn add_beat() { redraft((edit it) => it.add_beat()) }
 pub fn remove_beat(index: Size) { redraft((edit it) => it.remove_beat(index)) }
@@ -138,6 +160,8 @@ pub fn keep_draft() -> Bool {
   present = @draft else return false
   if present.refusal(@nursery.life.tricks) is not none { return false }
   if not tend((edit it) => _ = it.invent(present)) { return false }
+  trick = @nursery.life.tricks.last() else panic("it has just been shelved")
+  @kept_here.push(Kept { trick, draft: present })
   drop_draft()
   true
 }
@@ -189,6 +213,7 @@ fn write_save() -> Bool {
 
 // Two tabs that both played would keep saving over each other, so this one gives way.
 fn follow_other_tab() {
+  take_back_lost_tricks()
   @nursery = restore()
   if not @saved.is_unreadable { @is_save_unread = false }
   if @pace != :paused {
@@ -196,6 +221,20 @@ fn follow_other_tab() {
   }
 
   @pace = :paused
+}
+
+// A trick that's on this shelf and not on the other tab's was either retired there, or lost.
+fn take_back_lost_tricks() {
+  (ours, theirs) = (@nursery.life, @saved.value)
+  for kept in replace(edit @kept_here, []) {
+    if theirs.shelved(kept.trick) is not none {
+      @kept_here.push(kept)
+    } else if ours.shelved(kept.trick) is not none and not theirs.has_had(kept.trick) {
+      @waiting.push(kept)
+    }
+  }
+
+  reopen_lost_draft()
 }
 
 pub action start_over() {
@@ -219,8 +258,9 @@ pub fn replace_unread_save() {
 }
 
 fn carve() {
-  if not tend((edit it) => it = Nursery(Life {})) { return }
+  if not tend((edit it) => it = Nursery(Life { next_trick_id: it.life.next_trick_id })) { return }
   @pace = :gentle
+  @waiting.clear()
   drop_draft()
 }
 

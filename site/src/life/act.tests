@@ -100,7 +100,7 @@ test "a later trick of the same name is a different one, and each encore repeats
   nursery.add_act(first)
   before = copy nursery.life
   nursery.retire(nursery.life.tricks[0])
-  expect nursery.life == Life { puppet: before.puppet, album: before.album }
+  expect nursery.life == Life { puppet: before.puppet, album: before.album, next_trick_id: 1 }
   nursery.add_act(first)
 
   beats = each(flourish().beats, flourish().beats.reversed())

@@ -8,8 +8,16 @@ test "a kept trick joins the shelf, and nothing else changes" {
   var nursery = Nursery(life)
   trick = shelve(edit nursery, flourish(name: "  Flourish "))
   expect trick.name == "Flourish" and trick.beats == flourish().beats
-  expect nursery.life == Life { ..life, tricks: [trick] }
+  expect nursery.life == Life { ..life, tricks: [trick], next_trick_id: 1 }
   expect json.try_decode<Life>(json.encode(nursery.life)) == nursery.life
+}
+
+test "a save from before ids were counted opens, and its next trick gets a new one" {
+  life = with_flourish([], is_learned: true)
+  older = json.try_decode<Life>(json.encode(life).replace(`,"next_trick_id":1`, ""))
+  expect older == Life { ..life, next_trick_id: 0 }
+  var nursery = Nursery(older else panic("it opens"))
+  expect shelve(edit nursery, flourish(name: "Twin")).id == 1
 }
 
 test "a draft that's refused has its reason, and changes nothing" {

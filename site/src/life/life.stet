@@ -14,6 +14,7 @@ pub type Tricks = List<Trick> where it.size <= most_tricks
 // `mastered` has the acts that it has done since it last grew or their marks last moved, and hasn't
 // fluffed on stage.
 // `ovation` is the number of the tug that ended its first faultless show.
+// `next_trick_id` outlasts the tricks, and even the puppet, so no trick's id is given out again.
 pub data Life {
   puppet: Puppet = Puppet(),
   album: Album = Album(),
@@ -21,6 +22,7 @@ pub data Life {
   ovation: Size? = none,
   tricks: Tricks = [],
   bill: Bill = Bill(),
+  next_trick_id: Size = 0,
 }
 
 pub Life is Json {
@@ -85,18 +87,28 @@ pub fn Life.invent(edit self, draft: Draft) -> Refusal? {
   // It's a different trick from any that's on the shelf or in the album, and nothing else changes.
   claim if result is none {
     trick = @tricks[@tricks.size - 1]
-    identical(self, Life { ..old self, tricks: @tricks })
+    identical(self, Life { ..old self, tricks: @tricks, next_trick_id: @next_trick_id })
       and @tricks == old @tricks + [trick]
       and trick.name == draft.trimmed_name()
       and trick.beats == draft.beats
       and (every beat in trick.beats { beat.can_be_touched(Hook.all) })
       and not old @tricks.any(other => other.is_same_as(trick))
       and not @album.has(:trick(trick))
+      and not old @has_had(trick)
+      and @has_had(trick)
   }
 
   if draft.refusal(@tricks) is some(refusal) { return refusal }
-  @tricks.push(Trick { id: @unused_id(), name: draft.trimmed_name(), beats: draft.beats })
+  id = @unused_id()
+  @tricks.push(Trick { id, name: draft.trimmed_name(), beats: draft.beats })
+  @next_trick_id = id + 1
   none
+}
+
+// Whether it has shelved this trick, though it may have retired it since. A tab that hadn't heard of
+// the trick has either not given out its id, or given it to another.
+pub fn Life.has_had(self, trick: Trick) -> Bool {
+  trick.id < @next_trick_id and @tricks.all(other => other.id != trick.id or other.is_same_as(trick))
 }
 
 // The trick with its marks where they hang today, or none if it has been retired.
@@ -104,14 +116,15 @@ pub fn Life.shelved(self, trick: Trick) -> Trick? {
   @tricks.first_where(other => other.is_same_as(trick))
 }
 
-// A retired trick's id is still in use if it has a photo.
+// An older save has no `next_trick_id`, but has ids on its shelf and in its album.
 fn Life.unused_id(self) -> Size {
+  claim result >= @next_trick_id
   claim every trick in @tricks { trick.id < result }
   claim every photo in @album.photos {
     if photo.act is :trick(trick) { trick.id < result }
   }
 
-  var id: Size = 0
+  var id = @next_trick_id
   for trick in @tricks { id = max(id, trick.id + 1) }
   for photo in @album.photos {
     if photo.act is :trick(trick) { id = max(id, trick.id + 1) }

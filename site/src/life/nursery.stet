@@ -112,6 +112,10 @@ pub type Nursery {
   claim every pub method except [invent, retire, move_mark] {
     identical(@life.tricks, old @life.tricks)
   }
+  // Whatever becomes of a trick, a later save never passes for one that hadn't heard of it.
+  claim every pub method {
+    every trick: Trick { if old @life.has_had(trick) { @life.has_had(trick) } }
+  }
   // A routine's tug is for its next step, and a matinee's steps are those of the act that's due.
   claim if pending(@turn) is some(intent) and intent.purpose is :show(_) | :encore(_) {
     is_next_step(intent, @routine)

@@ -2,7 +2,7 @@
 import icons { Icon }
 import ../body/skeleton { Hook }
 import ../life/draft { Draft, Refusal, longest_name, most_tricks }
-import ../life/trick { Beat, fewest_beats, most_beats }
+import ../life/trick { Beat, Trick, fewest_beats, most_beats }
 import ../senses { Part }
 import ../state
 import ./stage { nudge_mark }
@@ -24,6 +24,12 @@ pub view Inventor(draft: Draft) {
   // It's no form, since a kept trick can't be changed, and Enter in a field would keep it too soon.
   <section class="inventor" aria-labelledby="inventor-title">
     <h2 id="inventor-title">"A new trick"</h2>
+    if state.reopened is some(trick) {
+      <p class="not-kept" role="alert">"{not_kept(trick)} Here is its draft, to keep again."</p>
+    }
+    for trick in state.waiting_tricks key trick {
+      <p class="not-kept" role="alert">"{not_kept(trick)} Its draft will open after this one."</p>
+    }
     <label>
       "Name"
       <input
@@ -108,6 +114,8 @@ pub fn whereabouts(beat: Beat) -> Text {
   across = if beat.x < 0 { "behind" } else { "ahead" }
   "{beat.x.abs()} {across}, {beat.y.abs()} {if beat.y > 0 { "down" } else { "up" }}"
 }
+
+fn not_kept(trick: Trick) -> Text { "{trick.name} wasn't kept, since another tab saved over it." }
 
 fn explain(refusal: Refusal) -> Text {
   match refusal {

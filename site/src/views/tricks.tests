@@ -131,5 +131,6 @@ test "carving a new puppet clears its tricks, their ticks and the bill" {
   tab = open_bill(with_flourish([:bow], is_learned: true), ["Flourish", "Bow"])
   tab.click("Put on a matinee")
   for control in ["Carve a new puppet", "Start over"] { tab.click(control) }
-  expect tab.count(css(".trick, .bill li .name, .verdicts")) == 0 and saved_life(tab) == Life {}
+  expect tab.count(css(".trick, .bill li .name, .verdicts")) == 0
+    and saved_life(tab) == Life { next_trick_id: 1 }
 }
