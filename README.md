@@ -15,6 +15,9 @@ The page is written in Stet, whose pages are experimental. It has been tried onl
   or use the arrow keys on the stage. Pip has to touch it two or four times in a row, on purpose.
 - **Make the lesson simpler.** Click a limb to hold it at rest, which also calms the others. Click a
   reel on the bar to tie off its string. The panel has buttons for both.
+- **On a touch screen,** tap where you'd click. A swipe that begins on the toy, or on a mark that can be
+  moved, drags that. Any other swipe scrolls the page, and moves, steadies and ties off nothing. A tap on
+  the bare stage places the toy or a draft's mark. A pen counts as a finger.
 - **Or leave Pip alone,** and watch the Practice tab to see why it goes where it does.
 - **Have a birthday,** once it has done enough gestures at its age. Some strings snap, the new ones
   go on crossed, and its wave becomes a kick. Teach it again, or move the strings back yourself.

@@ -35,7 +35,7 @@ h1 { font-size: 1.65rem; font-style: italic; color: var(--gold) }
 .stage canvas { display: block; width: 100%; height: auto }
 #scene, .range { position: absolute; inset: 0 }
 .range { opacity: 0.25; pointer-events: none }
-#scene.has-toy { touch-action: none; cursor: crosshair }
+#scene.has-toy { cursor: crosshair }
 #scene.over-toy { cursor: grab }
 #scene.over-puppet { cursor: pointer }
 #scene:focus-visible { outline-offset: -3px }

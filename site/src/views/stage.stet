@@ -95,8 +95,33 @@ fn end_drag(is_dropped: Bool) {
   if is_dropped { state.rehang_mark(index, beat.place(1.0), reason) }
 }
 
-// A pointer that's down, and what it came down on.
-data Press { pointer: Int, target: Target }
+// A finger or a pen may be about to scroll the page, so it moves nothing until it has tapped, unless
+// it comes down on something to drag.
+fn may_scroll(event: PointerEvent) -> Bool { event.touch or event.pen }
+
+fn in_window(event: PointerEvent) -> Point { at(event.client_x, event.client_y) }
+
+// A finger may wobble by this many pixels as it taps.
+const tap_slop = 10.0
+
+fn is_swiping(event: PointerEvent, start: Point) -> Bool {
+  may_scroll(event) and in_window(event).distance(start) > tap_slop
+}
+
+// Brings the draft's chosen mark, or else the toy, to a press on the bare stage, and says which.
+fn bring_to(event: PointerEvent) -> ignorable Target {
+  if state.draft is some(draft) {
+    state.move_mark(on_stage(event) / state.motion.size)
+    return :mark(draft.chosen, Point {})
+  }
+
+  if state.toy_place is none { return :nothing }
+  state.move_toy(on_stage(event))
+  :toy(Point {})
+}
+
+// A pointer that's down, what it came down on, and where that was in the window.
+data Press { pointer: Int, target: Target, start: Point }
 
 pub view Stage() {
   var press: Press? = none
@@ -117,30 +142,25 @@ pub view Stage() {
 
   fn put_down(event: PointerEvent) {
     if event.button != 0 or @press is not none { return }
-    target = target_of(event)
-    @press = Press { pointer: event.id, target }
+    var target = target_of(event)
+    if target == :nothing and not may_scroll(event) { target = bring_to(event) }
+    @press = Press { pointer: event.id, target, start: in_window(event) }
     if target is :hung_mark(beat, _) { return state.pick_up_mark(beat) }
     state.release_mark()
-    if target is :mark(beat, _) {
-      state.choose_beat(beat)
-    } else if target == :nothing and state.draft is some(draft) {
-      @press = Press { pointer: event.id, target: :mark(draft.chosen, Point {}) }
-      state.move_mark(on_stage(event) / state.motion.size)
-    } else if target == :nothing and state.toy_place is not none {
-      @press = Press { pointer: event.id, target: :toy(Point {}) }
-      state.move_toy(on_stage(event))
-    }
+    if target is :mark(beat, _) { state.choose_beat(beat) }
   }
 
   fn slide(event: PointerEvent) {
     if @press is none { @hovered = target_of(event) }
-    if @press?.pointer != event.id { return }
-    match @press?.target {
-      some(:toy(offset)) => state.move_toy(on_stage(event) + offset)
-      some(:mark(_, offset)) => state.move_mark((on_stage(event) + offset) / state.motion.size)
-      some(:hung_mark(_, offset)) =>
-        state.carry_mark((on_stage(event) + offset) / state.motion.size)
-      else => {}
+    held = @press else return
+    if held.pointer != event.id { return }
+    match held.target {
+      :toy(offset) => state.move_toy(on_stage(event) + offset)
+      :mark(_, offset) => state.move_mark((on_stage(event) + offset) / state.motion.size)
+      :hung_mark(_, offset) => state.carry_mark((on_stage(event) + offset) / state.motion.size)
+
+      // A browser doesn't cancel every swipe, such as one that's short.
+      :nothing | :reel(_) | :limb(_) => if is_swiping(event, held.start) { @press = none }
     }
   }
 
@@ -153,7 +173,8 @@ pub view Stage() {
       :reel(cord) => state.toggle_tie(cord)
       :limb(part) => state.toggle_steady(part)
       :hung_mark(_, _) => end_drag(true)
-      :nothing | :toy(_) | :mark(_, _) => {}
+      :nothing => if may_scroll(event) { bring_to(event) }
+      :toy(_) | :mark(_, _) => {}
     }
   }
 
@@ -178,7 +199,7 @@ pub view Stage() {
       height={height * sharpness}
       tabindex="0"
       class.has-toy={@is_draggable}
-      class.over-toy={@hovered is :toy(_) | :mark(_, _) | :hung_mark(_, _)}
+      class.over-toy={@hovered.can_be_dragged()}
       class.over-puppet={@hovered is :reel(_) | :limb(_)}
       on.mount={await animate(element)}
       on.keydown={press_key(event)}
@@ -186,9 +207,11 @@ pub view Stage() {
       on.pointermove={slide(event)}
       on.pointerup={lift(event)}
       on.pointercancel={interrupt(event)}
-      // Only a finger on a lesson's mark is kept from scrolling, since the bare stage has no use
-      // for it.
-      on.touchstart={if @press?.target is some(:hung_mark(_, _)) { event.prevent_default() }}
+      // The stage can fill a phone's screen, so only a finger that's dragging is kept from
+      // scrolling.
+      on.touchstart={
+        if @press is some(held) and held.target.can_be_dragged() { event.prevent_default() }
+      }
     ></canvas>
     if @chosen_part is some(part) {
       <canvas

@@ -19,6 +19,8 @@ pub type Target =
   | reel(Cord)
   | limb(Part)
 
+pub fn Target.can_be_dragged(self) -> Bool { self is :toy(_) | :mark(_, _) | :hung_mark(_, _) }
+
 const toy_radius = 34.0
 
 pub fn target_at(place: Point, nursery: Nursery, motion: Motion, gripped: Size?) -> Target {

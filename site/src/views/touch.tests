@@ -84,6 +84,8 @@ test "with a toy out, a swipe from a limb or a reel only scrolls, and a tap stea
   set_time_limit(120s)
   tab = on_a_phone(390, 664, "Star")
   for place in [tip(:hand), reel(:green)] {
+    // So that there's room above the reel to swipe.
+    tab.scroll_by(css("#scene"), 0.0, -1000.0)
     expect swipe(tab, place, at(0.0, -150.0)) > 100.0
     expect saved_life(tab) == Life {}
   }
