@@ -95,8 +95,8 @@ fn end_drag(is_dropped: Bool) {
   if is_dropped { state.rehang_mark(index, beat.place(1.0), reason) }
 }
 
-// A finger or a pen may be about to scroll the page, so it moves nothing until it has tapped, unless
-// it comes down on something to drag.
+// A finger or a pen may be about to scroll the page, so it moves nothing until it has tapped,
+// unless it comes down on something to drag.
 fn may_scroll(event: PointerEvent) -> Bool { event.touch or event.pen }
 
 fn in_window(event: PointerEvent) -> Point { at(event.client_x, event.client_y) }

@@ -1,5 +1,9 @@
+import random
 import test_tabs { BrowserTab, becomes_true, css, wait }
-import ../helpers { color_on_stage, open_nursery, point_at_stage, text_of }
+import ../helpers { color_on_stage, open_nursery, open_with, point_at_stage, text_of }
+import ../life/helpers as lessons { taught }
+import ../life/life { Life }
+import ../life/nursery { Nursery }
 
 with test_tabs
 
@@ -61,4 +65,30 @@ test "the guide says what's wrong with where a toy hangs" {
   expect text_of(tab, ".guide p") == "That wouldn't count as a bow. Hang the flower lower."
   point_at_stage(tab, -200.0, -400.0)
   expect text_of(tab, ".guide p").starts_with("Pip could never get to the flower there.")
+}
+
+test "a warning about a toy leaves a birthday that has been earned, and offers no other" {
+  is_ready = each(true, false)
+  tab = open_with(if is_ready { taught([:reach, :wave]) } else { taught([:reach]) })
+  for control in ["Steady the body", "Flower"] { tab.click(control) }
+  expect text_of(tab, ".guide .warning").starts_with("Pip can't get to the flower")
+  expect text_of(tab, ".guide button") == if is_ready { "Have a birthday" } else { "" }
+  if not is_ready { return }
+  tab.click("Have a birthday")
+  expect text_of(tab, ".vitals").contains("Toddler")
+}
+
+test "a warning about a toy leaves a show that has been earned" {
+  set_time_limit(120s)
+  var nursery = Nursery(Life {}), rng = random.new(1)
+  lessons.raise(edit nursery, edit rng)
+  tab = open_with(nursery.life)
+  tab.click("Star")
+  point_at_stage(tab, -200.0, -400.0)
+  tab.pointer_down()
+  tab.pointer_up()
+  expect text_of(tab, ".guide .warning").starts_with("Pip could never get to the star there.")
+  expect text_of(tab, ".guide button") == "Put on a show"
+  tab.click("Put on a show")
+  expect text_of(tab, ".guide p").starts_with("Hush.") and text_of(tab, ".guide button") == ""
 }
