@@ -105,10 +105,11 @@ pub fn Life.invent(edit self, draft: Draft) -> Refusal? {
   none
 }
 
-// Whether it has shelved this trick, though it may have retired it since. A tab that hadn't heard of
-// the trick has either not given out its id, or given it to another.
+// Whether it has shelved this trick, though it may have retired it since. A tab that hadn't heard
+// of the trick has either not given out its id, or given it to another.
 pub fn Life.has_had(self, trick: Trick) -> Bool {
-  trick.id < @next_trick_id and @tricks.all(other => other.id != trick.id or other.is_same_as(trick))
+  trick.id < @next_trick_id
+    and @tricks.all(other => other.id != trick.id or other.is_same_as(trick))
 }
 
 // The trick with its marks where they hang today, or none if it has been retired.
@@ -133,8 +134,8 @@ fn Life.unused_id(self) -> Size {
   id
 }
 
-// The shelf and the bill each have a copy of the trick. So may the album, but a photo never changes.
-// A tick was for the old marks, so it goes.
+// The shelf and the bill each have a copy of the trick. So may the album, but a photo never
+// changes. A tick was for the old marks, so it goes.
 pub fn Life.revise(edit self, trick: Trick, revised: Trick) {
   (was, now) = (Act.trick(trick), Act.trick(revised))
   @tricks = @tricks.map(other => if other == trick { revised } else { other })

@@ -114,7 +114,9 @@ pub type Nursery {
   }
   // Whatever becomes of a trick, a later save never passes for one that hadn't heard of it.
   claim every pub method {
-    every trick: Trick { if old @life.has_had(trick) { @life.has_had(trick) } }
+    every trick: Trick {
+      if old @life.has_had(trick) { @life.has_had(trick) }
+    }
   }
   // A routine's tug is for its next step, and a matinee's steps are those of the act that's due.
   claim if pending(@turn) is some(intent) and intent.purpose is :show(_) | :encore(_) {
