@@ -20,7 +20,27 @@ pub type Advice =
   | rehearse(Gesture)
   | famous
 
-pub fn advise(nursery: Nursery) -> Advice {
+// What the guide says, and the advice whose button it offers.
+pub data Guidance { advice: Advice, next_step: Advice }
+
+pub fn guide(nursery: Nursery) -> Guidance {
+  // Whatever it says, it offers just what has been earned, unless Pip is performing.
+  spec is_offstage = not nursery.is_showtime()
+  claim (result.next_step == :birthday) == (is_offstage and nursery.life.can_grow())
+  claim (result.next_step is :opening_night | :famous)
+    == (is_offstage and nursery.life.can_perform())
+
+  advice = advise(nursery)
+  next_step = match advice {
+    :coach(_) | :held_back(_) if nursery.life.can_grow() => Advice.birthday
+    :coach(_) | :held_back(_) if nursery.life.can_perform() => Advice.opening_night
+    else => advice
+  }
+
+  Guidance { advice, next_step }
+}
+
+fn advise(nursery: Nursery) -> Advice {
   life = nursery.life
   if nursery.is_showtime() { return :hush }
   snapped = life.puppet.rig.snapped_cords()

@@ -1,24 +1,17 @@
 // The card that says what to do next, and how near the puppet is to growing.
-import ../life/advice { Advice, advise }
+import ../life/advice { Advice, guide }
 import ../life/gesture { Gesture, Snag }
 import ../senses { Cord }
 import ../state
 
 pub view Guide() {
-  live advice = advise(state.nursery)
+  live guidance = guide(state.nursery)
   live age = state.nursery.life.puppet.age
   live done = min(state.nursery.life.mastered_count(), @age.lessons)
 
-  // A trick's lesson has the guide's words, but leaves the button for a birthday or a show.
-  live next_step = match @advice {
-    :coach(_) | :held_back(_) if state.nursery.life.can_grow() => Advice.birthday
-    :coach(_) | :held_back(_) if state.nursery.life.can_perform() => Advice.opening_night
-    else => @advice
-  }
-
   <section class="guide" aria-label="What to do next" tabindex="-1">
-    <p role="status" class.warning={@advice is :snag(_, _) | :held_back(_)}>
-      {explain(@advice)}
+    <p role="status" class.warning={@guidance.advice is :snag(_, _) | :held_back(_)}>
+      {explain(@guidance.advice)}
       if state.hung_trick is not none { " You can move the trick's marks." }
     </p>
     <div class="next">
@@ -26,7 +19,7 @@ pub view Guide() {
         for i in 0..@age.lessons { <span class.lit={i < @done}></span> }
       </span>
       <span class="tally">"{@done} of {@age.lessons} gestures"</span>
-      match @next_step {
+      match @guidance.next_step {
         :birthday => <button class="primary small" on.click={state.grow()}>
           "Have a birthday"
         </button>
