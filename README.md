@@ -27,6 +27,7 @@ The page is written in Stet, whose pages are experimental. It has been tried onl
 - **Look through the album,** which keeps the first of each gesture. An encore repeats that photo's
   very tugs on today's strings.
 - **Put on a show,** when it's grown and can do all five gestures.
+  The guide's button for a show or a birthday stays beside any warning about a toy or a trick.
 - **Invent a trick,** at any age, and pick it from the shelf to teach it. If a mark turns out to be
   badly placed, move it during the lesson.
 - **Put on a matinee** of the acts that you choose, from the notebook's Matinee tab.
@@ -250,6 +251,11 @@ for each act.**
   it tells Pip only where to aim.
 - *Only tested:* Which mark Pip goes for next. That 18 grown puppets of 20 learn a trick of two beats
   within 40 tugs, once its mark has been moved in from the edge.
+
+**A birthday or a show that has been earned is on offer.**
+- *Proved:* Whatever the guide says, it offers a birthday just if Pip is ready to grow, and a show just if
+  it's ready for one, except during a show or a matinee.
+- *Only tested:* When Pip is ready, and that the card draws that button.
 
 **A save that couldn't be read on opening is never replaced without the caretaker's say.**
 - *Proved:* While the page is waiting for that, it writes no save, and no tug begins or lands.

@@ -32,8 +32,9 @@ pub fn guide(nursery: Nursery) -> Guidance {
 
   advice = advise(nursery)
   next_step = match advice {
-    :coach(_) | :held_back(_) if nursery.life.can_grow() => Advice.birthday
-    :coach(_) | :held_back(_) if nursery.life.can_perform() => Advice.opening_night
+    :hush => advice
+    _ if nursery.life.can_grow() => Advice.birthday
+    _ if nursery.life.can_perform() => Advice.opening_night
     else => advice
   }
 
