@@ -54,6 +54,28 @@ test "a mark that's only just out of reach is refused, and one that's just in re
   expect nursery.invent(draft) == refusal
 }
 
+test "a name with nothing to see is refused as an empty one is, and any other is kept as typed" {
+  blank = each(
+    "\u{200b}",
+    "\u{200b} \u{2060}",
+    "\u{200c}\u{a0}\u{200d}\u{feff}\u{200e}",
+    "\u{ad}\u{fe0f}\u{3164}\u{e0020}",
+    "\u{1}\u{fff9}",
+  )
+
+  var nursery = Nursery(Life {})
+  expect nursery.invent(flourish(name: blank)) == Refusal.name_length
+  for name in ["Hop", "👩\u{200d}🚀", "{blank}!"] {
+    expect shelve(edit nursery, flourish(name: name)).name == name
+  }
+}
+
+test "a save with a name that can't be seen still opens" {
+  var life = with_flourish([])
+  life.tricks[0].name = "\u{200b}"
+  expect json.try_decode<Life>(json.encode(life)) == life
+}
+
 test "a name is measured in characters, and its case is ignored in any alphabet" {
   var nursery = Nursery(with_flourish([:bow]))
   letter = each("a", "é", "e\u{301}", "Ж", "👍🏽")

@@ -155,7 +155,10 @@ fn is_refused(tab: BrowserTab, name: Str, reason: Str) -> Bool {
 test "a refusal gives its reason, and leaves the draft as it was" {
   tab = drafting(with_flourish([]))
   for name in ["  flourish ", "WAVE"] { expect is_refused(tab, name, "already has that name") }
-  for name in ["   ", "a".repeat(21)] { expect is_refused(tab, name, "1 to 20 characters") }
+  for name in ["   ", "\u{200b}", "\u{200b} \u{2060}", "a".repeat(21)] {
+    expect is_refused(tab, name, "1 to 20 characters")
+  }
+
   tab.type("Part for mark 2", "nose")
   drag(tab, (120.0, -84.0), (120.0, 0.0))
   expect is_refused(tab, "Sniff", "never touch mark 2")
