@@ -50,7 +50,8 @@ Marks grow with Pip.
   but the stage's toy, limbs and reels can't be pressed until you keep the trick or cancel.
 - **Keeping is refused,** with the reason and the draft intact, if the name, less its outer spaces, isn't
   1 to 20 characters, or is a gesture's or a shelved trick's, ignoring case. An emoji or an accented
-  letter is one character. It's also refused with fewer than two beats, with a mark that its part could
+  letter is one character. A name counts as empty if Unicode calls each of its characters white space,
+  zero-width or ignorable. It's also refused with fewer than two beats, with a mark that its part could
   never touch even with no help and no snapped string, or with six tricks on the shelf.
 - **If another tab saves over a trick** that was kept in this one, before it has heard of it, the draft
   opens again as it was, and says that it wasn't kept. If another draft is open, that one says so, and the
@@ -102,7 +103,8 @@ under the stage until the next matinee or show.
 - Saves from before there were tricks still open. The page from before then can't read today's saves.
 - A save from when a move left the tick alone keeps its ticks, since it doesn't say which were earned
   after the move. Such a tick goes at the next move, fluff or birthday.
-- An older save may have a mark that's just out of reach. It opens, and the mark can be moved in.
+- An older save may have a mark that's just out of reach, or a name that can't be seen. It still opens,
+  and the mark can be moved in.
 - A save that's well formed is believed, even if it was edited by hand. A tug count of 2^56 stops the
   stage, though play can't make such a save.
 - On a phone, or in a browser that can't draw a `<select>`'s list in the page, an open list of hooks is

@@ -45,7 +45,10 @@ pub fn Draft.move_mark(edit self, place: Point) {
 pub fn Draft.trimmed_name(self) -> Text { unicode.trim(@name) }
 
 pub fn Draft.refusal(self, shelf: [Trick]) -> Refusal? {
-  if not (1 <= unicode.grapheme_count(@trimmed_name()) <= longest_name) { return :name_length }
+  if not is_visible(@name) or unicode.grapheme_count(@trimmed_name()) > longest_name {
+    return :name_length
+  }
+
   if Gesture.all.any(gesture => is_same_name(gesture.label, @name))
       or shelf.any(trick => is_same_name(trick.name, @name)) {
     return :name_taken
@@ -57,6 +60,12 @@ pub fn Draft.refusal(self, shelf: [Trick]) -> Refusal? {
   }
 
   if shelf.size >= most_tricks { :shelf_full } else { none }
+}
+
+fn is_visible(name: Str) -> Bool {
+  name.chars.any(
+    c => not c.is_space() and unicode.char_width(c) > 0 and not unicode.is_default_ignorable(c)
+  )
 }
 
 fn is_same_name(one: Str, other: Str) -> Bool { unicode.name_key(one) == unicode.name_key(other) }
