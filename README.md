@@ -26,8 +26,8 @@ The page is written in Stet, whose pages are experimental. It has been tried onl
   drops the choice.
 - **Look through the album,** which keeps the first of each gesture. An encore repeats that photo's
   very tugs on today's strings.
-- **Put on a show,** when it's grown and can do all five gestures.
-  The guide's button for a show or a birthday stays beside any warning about a toy or a trick.
+- **Put on a show,** when it's grown and can do all five gestures. That button, like the birthday's,
+  stays beside any warning about a toy or a trick.
 - **Invent a trick,** at any age, and pick it from the shelf to teach it. If a mark turns out to be
   badly placed, move it during the lesson.
 - **Put on a matinee** of the acts that you choose, from the notebook's Matinee tab.
@@ -95,6 +95,9 @@ It goes as a show does, and performs the bill as that was when it began. Each ac
 and has its own verdict. A fluffed act loses its tick, and a matinee never earns a tick, a photo or the
 ovation. Picking a toy or a trick, an encore, or another performance cuts it short. The verdicts stay
 under the stage until the next matinee or show.
+
+A matinee judges a gesture where its toy usually hangs, wherever it was taught. So a gesture that was
+taught somewhere else may be fluffed, though its encore goes right.
 
 ## Limits
 
