@@ -216,7 +216,7 @@ choice of where to practice, though it takes short breaks from one.
   purpose. Any other tug ends the row, and no break comes in the middle of one. The trick gets its tick
   and its photo just when a row takes in its last mark. Nothing but a tug in a gesture's or a trick's own
   lesson earns it a tick, and moving a mark clears its trick's. So a tick is for the marks where they
-  hang now.
+  hang now, unless it came in an older save, as Limits says.
 - *Only tested:* That Pip gets there. With no help, at least 18 newborns of 20 that can reach and wave
   learn a trick of four beats within 200 tugs, and 18 grown puppets within 80. That a birthday clears the
   tick, that a trick doesn't count toward one, and when the guide says that Pip is held back.
@@ -246,7 +246,7 @@ for each act.**
 - *Proved:* A mark moves just if its new place passes that check. If it doesn't, nothing changes. No other
   mark moves. The trick keeps its name, its parts and its places on the shelf and the bill, and has the
   new mark in each. It loses its tick, and no other act does. Nothing else alters a shelved trick.
-- *Only tested:* That the check passes every mark that's a step or more inside the limit, and that a touch
+- *Only tested:* That the check passes a mark that's a step or more inside the limit, and that a touch
   is 24 away or less. Which mark a press picks up, where a drag or a key takes it, that it goes back, and
   what the page shows and says.
 
