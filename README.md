@@ -69,7 +69,7 @@ Marks grow with Pip.
   birthday or opening night, and add no places to practice.
 - **Moving a mark.** During a trick's lesson, paused or not, drag any of its marks. Or go to its button
   under the shelf, and use the keys as in a draft. The chosen mark has arrows round it, and its part's
-  reach is shaded, until you press Escape or press elsewhere on the stage. A press picks up the nearest
+  reach is shaded, until you let go of it with Escape or press elsewhere on the stage. A press picks up the nearest
   mark, and not the limb or reel behind it. Of marks that are equally near, it picks up the one on top:
   the chosen one, then Pip's next, then the lowest number. While a draft is open, only its marks move.
 - **A mark moves when it's dropped.** Until then it hangs where the drag began, and Pip aims there. It
@@ -104,6 +104,12 @@ taught somewhere else may be fluffed, though its encore goes right.
 - A toy, a row of touches, a draft, a show, and a matinee and its verdicts end at a reload. Pip, its
   strings, its help, its album, its tricks, their ticks and the bill last until you carve a new puppet.
 - Saves from before there were tricks still open. The page from before then can't read today's saves.
+- In a short window, the reason for a refused move can be off the screen.
+- Escape lets go of a mark only while the stage or a mark's button has the focus.
+- At the very edge of a part's reach, the guide may say that Pip could never get to a toy that it can touch.
+- With help on, marks at the edge make Time-lapse stutter.
+- A finger that slips by even a pixel as it taps a lesson's mark moves it, which costs the tick until the
+  next full row.
 - A save from when a move left the tick alone keeps its ticks, since it doesn't say which were earned
   after the move. Such a tick goes at the next move, fluff or birthday.
 - An older save may have a mark that's just out of reach, or a name that can't be seen. It still opens,
