@@ -1,10 +1,9 @@
 import json
-import test_tabs { BrowserTab, TestColor, css, open_blank_tab, open_tab }
+import test_tabs { BrowserTab, css, open_blank_tab, open_tab }
 import ./body/rig { no_sway }
 import ./life/life { Life }
 import ./life/puppet { Attempt }
-import ./paint/theater { origin, width }
-import ./point { Point, at }
+import ./point { Point }
 import ./senses { Part }
 
 // Opens the page with few frames, so that time passes quickly.
@@ -14,11 +13,15 @@ pub fn open_nursery() -> BrowserTab {
   tab
 }
 
-pub fn open_on_text(saved: Str) -> BrowserTab {
-  tab = open_blank_tab()
+fn visit_on_text(tab: BrowserTab, saved: Str) {
   tab.store(:local, "marionette", saved)
   tab.set_frame_rate(4)
   tab.visit("/")
+}
+
+pub fn open_on_text(saved: Str) -> BrowserTab {
+  tab = open_blank_tab()
+  visit_on_text(tab, saved)
   tab
 }
 
@@ -26,6 +29,17 @@ pub fn open_on_text(saved: Str) -> BrowserTab {
 pub fn open_with(life: Life) -> BrowserTab {
   tab = open_on_text(json.encode(life))
   tab.click("Pause")
+  tab
+}
+
+// Opens the page on a touch screen, pauses it, and taps these controls.
+pub fn on_a_phone(life: Life, controls: [Str], width: Int = 360, height: Int = 740) -> BrowserTab {
+  tab = open_blank_tab()
+  tab.add_touch_screen()
+  tab.resize(width, height)
+  visit_on_text(tab, json.encode(life))
+  tab.tap("Pause")
+  for control in controls { tab.tap(control) }
   tab
 }
 
@@ -51,6 +65,12 @@ pub fn saved_life(tab: BrowserTab) -> Life {
   json.try_decode<Life>(tab.stored(:local, "marionette") else "") else panic("nothing is saved")
 }
 
+// Whether the first trick on the shelf is saved with this mark at a grown-up's place. The pointer
+// is on a whole pixel, so a mark may be a step from where it was meant to go.
+pub fn has_saved_mark_near(tab: BrowserTab, number: Int, grown_up_place: Point) -> Bool {
+  saved_life(tab).tricks[0].beats[number - 1].place(1.0).distance(grown_up_place) <= 3.0
+}
+
 pub fn says_save_is_unread(tab: BrowserTab) -> Bool {
   tab.screen().contains("couldn't read the saved puppet")
 }
@@ -64,22 +84,6 @@ pub fn tab_to(tab: BrowserTab, control: Str) {
   }
 
   panic("Tab never gets to {control}")
-}
-
-pub fn pixel(tab: BrowserTab, x: F64, y: F64) -> Point {
-  (at(x, y) + origin) * (tab.bounding_box(css("#scene")).width / width)
-}
-
-// These take a place on the stage, where the puppet stands at (0, 0).
-pub fn point_at_stage(tab: BrowserTab, x: F64, y: F64) {
-  place = pixel(tab, x, y)
-  tab.point_at(css("#scene"), place.x, place.y)
-}
-
-pub fn color_on_stage(tab: BrowserTab, x: F64, y: F64) -> (Int, Int, Int) {
-  place = pixel(tab, x, y)
-  TestColor { r, g, b, .. } = tab.color_at(css("#scene"), place.x, place.y)
-  (r, g, b)
 }
 
 // A save from before there were tricks: a toddler that has made one tug, and has a photo of a bow.

@@ -4,7 +4,7 @@ import ../point { at }
 import ../senses { Part, Pulls }
 import ./helpers {
   finish_routine, flourish, raise, shelve, take_turn, taught, teach, teach_act, teach_trick,
-  with_flourish,
+  toddler_size, with_flourish,
 }
 import ./draft { Draft }
 import ./life { Life }
@@ -87,7 +87,7 @@ test "a birthday clears a trick's tick and spoils its encore, and it's taught ag
 
   nursery.dangle(act)
   nursery.begin_turn(edit rng)
-  expect nursery.turn?.intent.attempt.reach?.goal.place == at(174.0, -312.0) * 0.84
+  expect nursery.turn?.intent.attempt.reach?.goal.place == at(174.0, -312.0) * toddler_size
   teach_act(edit nursery, act, edit rng)
   expect nursery.life.mastered.has(act)
   expect nursery.life.album.photos.filter(it => it.act == act).map(it => it.age.label)

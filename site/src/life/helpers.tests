@@ -7,6 +7,10 @@ import ./life { Life }
 import ./nursery { Nursery, Result }
 import ./trick { Beat, Trick }
 
+// These are written out, so that a slip in the table of ages fails a test.
+pub const newborn_size = 0.76
+pub const toddler_size = 0.84
+
 pub fn take_turn(edit nursery: Nursery, edit rng: Rng) -> Result {
   nursery.begin_turn(edit rng)
   nursery.land_turn()

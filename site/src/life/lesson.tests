@@ -5,7 +5,7 @@ import ../mind/plan { Plan }
 import ../point { at }
 import ../senses { Cord, Part, Tug, slack }
 import ./gesture { Gesture, usual_place }
-import ./helpers { flourish }
+import ./helpers { flourish, newborn_size }
 import ./puppet { Reach }
 import ./trick { Trick }
 
@@ -33,7 +33,7 @@ fn judge_try(edit lesson: Lesson, is_hit: Bool, manner: Manner = :exact) -> Verd
 }
 
 fn usual_lesson(gesture: Gesture) -> Lesson {
-  Lesson(:gesture(gesture), usual_place(gesture) * 0.76)
+  Lesson(:gesture(gesture), usual_place(gesture) * newborn_size)
 }
 
 test "a wave is four planned touches in a row, and a miss or a fluke starts the count again" {
@@ -105,7 +105,7 @@ test "steadying the idle limbs, or tying off their strings, at least halves a wa
 test "a toy that's moved into the way of a reach is touched only by a fluke" {
   var lesson = usual_lesson(:reach)
   plan = Plan { sources: [0], pulls: slack, expected: lesson.place }
-  reach = Reach { goal: lesson.goal(0.76), plan, manner: :exact }
+  reach = Reach { goal: lesson.goal(newborn_size), plan, manner: :exact }
   lesson.move_toy(at(130.0, -200.0))
   outcome = Outcome {
     tug: Tug { pulls: slack, seen: [lesson.place; 4] },
@@ -141,10 +141,10 @@ test "a trick is done just when the latest tries touched marks 1, 2, 3 and 4 on 
   runs: List<(u8, Try)>,
 ) {
   var lesson = flourish_lesson(), touched = List<Goal?>()
-  marks = flourish().beats.map(beat => some(beat.goal(0.76)))
+  marks = flourish().beats.map(beat => some(beat.goal(newborn_size)))
   for (touches, last) in runs {
     for attempt in List.filled(Int(touches) % 7, Try.touch) + [last] {
-      touched.push(if attempt == :touch { lesson.goal(0.76) } else { none })
+      touched.push(if attempt == :touch { lesson.goal(newborn_size) } else { none })
       manner = if attempt == :fluke { Manner.varied } else { Manner.exact }
       verdict = judge_try(edit lesson, attempt != :miss, manner: manner)
       expect (verdict is :done(_)) == (touched[max(touched.size - 4, 0)..] == marks)

@@ -6,8 +6,8 @@ import ../mind/plan { Goal }
 import ../point { at }
 import ./act { Act }
 import ./helpers {
-  finish_routine, flourish, play_matinee, raise, shelve, stretch, take_turn, teach_act,
-  with_flourish,
+  finish_routine, flourish, newborn_size, play_matinee, raise, shelve, stretch, take_turn,
+  teach_act, with_flourish,
 }
 import ./life { Life }
 import ./nursery { Nursery, Turn }
@@ -55,7 +55,8 @@ test "a move starts the row again, and a tug that was planned for the old place 
   nursery.move_mark(0, at(173.0, -312.0))
   nursery.land_turn()
   expect nursery.lesson?.streak.size == 0
-  expect next_aim(edit nursery, edit rng) == Goal { part: :hand, place: at(173.0, -312.0) * 0.76 }
+  expect next_aim(edit nursery, edit rng)
+    == Goal { part: :hand, place: at(173.0, -312.0) * newborn_size }
 }
 
 test "if it's working on a mark that it missed, it follows that mark" {
@@ -64,7 +65,7 @@ test "if it's working on a mark that it missed, it follows that mark" {
   expect take_turn(edit nursery, edit rng) == :missed
   nursery.move_mark(2, at(120.0, -84.0))
   expect next_aim(edit nursery, edit rng)
-    == Goal { part: :front_foot, place: at(120.0, -84.0) * 0.76 }
+    == Goal { part: :front_foot, place: at(120.0, -84.0) * newborn_size }
 }
 
 test "a moved trick keeps its photo and places but not its tick, and a matinee aims at the new mark" {
@@ -88,7 +89,8 @@ test "a moved trick keeps its photo and places but not its tick, and a matinee a
   nursery.encore(first)
   expect finish_routine(edit nursery, edit rng) == :nailed(first)
   nursery.start_matinee()
-  expect next_aim(edit nursery, edit rng) == Goal { part: :hand, place: at(120.0, -180.0) * 0.76 }
+  expect next_aim(edit nursery, edit rng)
+    == Goal { part: :hand, place: at(120.0, -180.0) * newborn_size }
 
   // A fluff still costs the tick, and retiring still ends the matinee and clears the bill.
   nursery.rehook(:violet, :heel)
@@ -132,13 +134,14 @@ test "however its marks are moved, a trick's photo and tick are for a row of the
       some(Turn { intent, landing: some(landing), .. }) = nursery.turn else panic("it has landed")
       if intent.attempt.reach is some(reach)
           and reach.manner == :exact
-          and landing.outcome.tug.place(reach.goal.part).distance(reach.goal.place) <= 24.0 * 0.76 {
+          and landing.outcome.tug.place(reach.goal.part).distance(reach.goal.place)
+            <= 24.0 * newborn_size {
         row.push(reach.goal)
       } else {
         row.clear()
       }
 
-      is_done = row[max(row.size - 4, 0)..] == marks.map(beat => beat.goal(0.76))
+      is_done = row[max(row.size - 4, 0)..] == marks.map(beat => beat.goal(newborn_size))
       expect (landing.result is :first(_) | :again(_)) == is_done
       if is_done and pictured is none { pictured = copy marks }
       if is_done { is_earned = true }

@@ -1,16 +1,18 @@
 import json
-import test_tabs { BrowserTab, css, open_blank_tab, role, wait }
+import test_tabs { BrowserTab, css, wait }
 import ../body/rig { no_sway }
 import ../helpers {
-  color_on_stage, open_nursery, open_with, point_at_stage, saved_life, tab_to, text_of,
+  has_saved_mark_near, on_a_phone, open_nursery, open_with, saved_life, tab_to, text_of,
 }
 import ../life/helpers as lessons { flourish, shelve, taught, with_flourish }
 import ../life/life { Life }
 import ../life/nursery { Nursery }
 import ../life/puppet { Attempt }
-import ../paint/theater { origin, width }
 import ../point { at }
 import ../senses { slack }
+import ./helpers as staging {
+  click_stage, drag, for_newborn, is_shaded, shows_mark_at, shows_star_at, swipe,
+}
 
 with test_tabs
 
@@ -62,60 +64,36 @@ fn drafting(life: Life) -> BrowserTab {
   tab
 }
 
-fn drag(tab: BrowserTab, from: (F64, F64), to: (F64, F64)) {
-  point_at_stage(tab, from.0 * 0.76, from.1 * 0.76)
-  tab.pointer_down()
-  point_at_stage(tab, to.0 * 0.76, to.1 * 0.76)
-  tab.pointer_up()
-}
-
-// The pointer is on a whole pixel, so a mark may be a step from where it was meant to go.
-fn has_marks_near(tab: BrowserTab, places: [(F64, F64)]) -> Bool {
-  beats = saved_life(tab).tricks[0].beats
-  beats.size == places.size
-    and List
-      .filled_by(places.size, i => { beats[i].place(1.0).distance(at(places[i].0, places[i].1)) })
-      .all(gap => gap <= 3.0)
-}
-
 test "a press places the chosen mark, a drag adjusts any mark, and neither steadies a limb" {
   tab = drafting(Life {})
   tab.click("Star")
-  drag(tab, (60.0, -150.0), (60.0, -150.0))
+  click_stage(tab, for_newborn(60.0, -150.0))
 
   // It's picked up by its edge, and keeps that distance from the pointer.
-  drag(tab, (135.0, -84.0), (165.0, -120.0))
+  drag(tab, for_newborn(135.0, -84.0), for_newborn(165.0, -120.0))
   expect text_of(tab, ".inventor [aria-pressed=true]") == "Mark 2"
   tab.press_in(css("#scene"), "down")
-  wait(300ms)
-  expect color_on_stage(tab, 150.0 * 0.76 + 9.0, -108.0 * 0.76) == (134, 227, 195)
+  expect shows_mark_at(tab, :front_foot, for_newborn(150.0, -108.0))
   tab.type("Name", "Prod")
   tab.click("Keep the trick")
-  expect has_marks_near(tab, [(60.0, -150.0), (150.0, -108.0)])
+  expect saved_life(tab).tricks[0].beats.size == 2
+  expect has_saved_mark_near(tab, 1, at(60.0, -150.0))
+  expect has_saved_mark_near(tab, 2, at(150.0, -108.0))
   expect not saved_life(tab).puppet.rig.is_helped()
-  wait(300ms)
-  expect color_on_stage(tab, 132.0, -246.0) == (255, 216, 77)
+  expect shows_star_at(tab, at(132.0, -237.0))
 }
 
 test "a finger can drag a mark on a phone, where the longest draft fits" {
-  tab = open_blank_tab()
-  tab.add_touch_screen()
-  tab.resize(360, 740)
-  tab.visit("/")
-  tab.click("Pause")
-  tab.tap("Invent a trick")
-  scale = tab.bounding_box(css("#scene")).width / width
-  (from, to) =
-    ((origin + at(120.0, -84.0) * 0.76) * scale, (origin + at(150.0, -150.0) * 0.76) * scale)
-  tab.finger_down(css("#scene"), from.x, from.y)
-  tab.finger_move(css("#scene"), to.x, to.y)
-  tab.finger_up()
+  tab = on_a_phone(Life {}, ["Invent a trick"])
+  swipe(tab, for_newborn(120.0, -84.0), for_newborn(150.0, -150.0))
   for _ in 0..4 { tab.tap("Add a beat") }
   expect tab.is_disabled("Add a beat") and not tab.overflows_horizontally(css("html"))
   for _ in 0..4 { tab.tap("Remove mark 3") }
   tab.type("Name", "W".repeat(20))
   tab.tap("Keep the trick")
-  expect has_marks_near(tab, [(150.0, -360.0), (150.0, -150.0)])
+  expect saved_life(tab).tricks[0].beats.size == 2
+  expect has_saved_mark_near(tab, 1, at(150.0, -360.0))
+  expect has_saved_mark_near(tab, 2, at(150.0, -150.0))
   expect text_of(tab, ".trick .name") == "W".repeat(20)
     and not tab.overflows_horizontally(css("html"))
 }
@@ -124,18 +102,16 @@ test "the stage shades just where the chosen part could get to" {
   set_time_limit(120s)
   (tab, part) = (drafting(Life {}), each(Part.all))
   tab.type("Part for mark 1", part.label)
-  scale = tab.bounding_box(css(".range")).width / width
   var shaded = 0
   for x in -200..300 by 45 {
     for y in -450..20 by 45 {
-      pixel = (origin + at(F64(x), F64(y)) * 0.76) * scale
-      is_shaded = tab.color_at(css(".range"), pixel.x, pixel.y).r > 0
-      if is_shaded { shaded += 1 }
+      is_in_shade = is_shaded(tab, for_newborn(F64(x), F64(y)))
+      if is_in_shade { shaded += 1 }
 
       // At the very edge, either will do.
       around = [(0, 0), (4, 0), (-4, 0), (0, 4), (0, -4)]
       expect around.any(
-        ((dx, dy)) => Beat { part, x: x + dx, y: y + dy }.can_be_touched(Hook.all) == is_shaded
+        ((dx, dy)) => Beat { part, x: x + dx, y: y + dy }.can_be_touched(Hook.all) == is_in_shade
       )
     }
   }
@@ -160,7 +136,7 @@ test "a refusal gives its reason, and leaves the draft as it was" {
   }
 
   tab.type("Part for mark 2", "nose")
-  drag(tab, (120.0, -84.0), (120.0, 0.0))
+  drag(tab, for_newborn(120.0, -84.0), for_newborn(120.0, 0.0))
   expect is_refused(tab, "Sniff", "never touch mark 2")
     and tab.count(css(".whereabouts.wrong")) == 1
   tab.click("Remove mark 2")

@@ -1,10 +1,14 @@
 import json
-import test_tabs { BrowserTab, becomes_true, css, open_blank_tab, wait }
-import ../helpers { color_on_stage, open_with, pixel, point_at_stage, saved_life, tab_to, text_of }
-import ../life/helpers as lessons { shelve, stretch, with_flourish, with_stretch }
+import test_tabs { BrowserTab, becomes_true, css, wait }
+import ../helpers { has_saved_mark_near, on_a_phone, open_with, saved_life, tab_to, text_of }
+import ../life/helpers as lessons { shelve, stretch, toddler_size, with_flourish, with_stretch }
 import ../life/life { Life }
 import ../life/nursery { Nursery }
-import ../point { at }
+import ../point { Point, at }
+import ./helpers as staging {
+  begin_swipe, click_stage, color_on_stage, drag, for_newborn, is_shaded, point_at_stage,
+  press_stage, shows_mark_at, swipe, wait_for_frame,
+}
 
 with test_tabs
 
@@ -21,15 +25,9 @@ fn saved_marks(tab: BrowserTab, trick: Int = 0) -> List<(Int, Int)> {
 
 fn refusal(tab: BrowserTab) -> Text { text_of(tab, ".hung-marks [role=alert]") }
 
-// These take a grown-up's place, and look for it on a newborn's stage.
-fn has_arrows_at(tab: BrowserTab, x: F64, y: F64) -> Bool {
-  wait(300ms)
-  color_on_stage(tab, x * 0.76, y * 0.76 - 34.0) == (255, 250, 240)
-}
-
-fn is_shaded(tab: BrowserTab, x: F64, y: F64) -> Bool {
-  place = pixel(tab, x * 0.76, y * 0.76)
-  tab.count(css(".range")) == 1 and tab.color_at(css(".range"), place.x, place.y).r > 0
+fn has_arrows_at(tab: BrowserTab, place: Point) -> Bool {
+  wait_for_frame()
+  color_on_stage(tab, place + at(0.0, -34.0)) == (255, 250, 240)
 }
 
 test "Stretch's marks can be moved by keyboard alone, and stay moved after a reload" {
@@ -91,13 +89,16 @@ test "a held key takes a mark to the edge, and leaves it there with the reason" 
 test "the stage shows the chosen mark and its part's reach, until it's let go" {
   set_time_limit(120s)
   tab = teaching(with_stretch([]))
-  expect not has_arrows_at(tab, 246.0, -312.0) and not is_shaded(tab, 174.0, -312.0)
+  expect not has_arrows_at(tab, for_newborn(246.0, -312.0))
+    and not is_shaded(tab, for_newborn(174.0, -312.0))
   tab.click("Mark 1")
-  expect has_arrows_at(tab, 246.0, -312.0) and is_shaded(tab, 174.0, -312.0)
+  expect has_arrows_at(tab, for_newborn(246.0, -312.0))
+    and is_shaded(tab, for_newborn(174.0, -312.0))
   tab.click("Mark 2")
   tab.press_in(css("#scene"), "left")
-  expect has_arrows_at(tab, 138.0, -118.0) and not has_arrows_at(tab, 246.0, -312.0)
-  expect is_shaded(tab, 60.0, -20.0) and not is_shaded(tab, 174.0, -312.0)
+  expect has_arrows_at(tab, for_newborn(138.0, -118.0))
+    and not has_arrows_at(tab, for_newborn(246.0, -312.0))
+  expect is_shaded(tab, for_newborn(60.0, -20.0)) and not is_shaded(tab, for_newborn(174.0, -312.0))
   expect text_of(tab, ".hung-marks [aria-pressed=true]") == "Mark 2"
   match each("escape", "pick again", "draft") {
     "pick again" => for _ in 0..2 { tab.click("Teach Stretch") }
@@ -106,7 +107,8 @@ test "the stage shows the chosen mark and its part's reach, until it's let go" {
   }
 
   tab.press_in(css("#scene"), "left")
-  expect not has_arrows_at(tab, 138.0, -118.0) and not is_shaded(tab, 60.0, -20.0)
+  expect not has_arrows_at(tab, for_newborn(138.0, -118.0))
+    and not is_shaded(tab, for_newborn(60.0, -20.0))
   expect saved_marks(tab) == [(246, -312), (138, -118)]
 }
 
@@ -159,58 +161,36 @@ test "a tab that's behind moves no mark, and saves over nothing" {
   expect tab.count(css(".hung-marks, .range")) == 0
 }
 
-fn press_at(tab: BrowserTab, x: F64, y: F64) {
-  point_at_stage(tab, x * 0.76, y * 0.76)
-  tab.pointer_down()
-}
-
-fn drag_to(tab: BrowserTab, x: F64, y: F64) { point_at_stage(tab, x * 0.76, y * 0.76) }
-
-fn click_at(tab: BrowserTab, x: F64, y: F64) {
-  press_at(tab, x, y)
-  tab.pointer_up()
-}
-
-fn drag(tab: BrowserTab, from: (F64, F64), to: (F64, F64)) {
-  press_at(tab, from.0, from.1)
-  drag_to(tab, to.0, to.1)
-  tab.pointer_up()
-}
-
-// The pointer is on a whole pixel, so a mark may be a step from where it was meant to go.
-fn hangs_near(tab: BrowserTab, mark: Int, x: F64, y: F64) -> Bool {
-  saved_life(tab).tricks[0].beats[mark - 1].place(1.0).distance(at(x, y)) <= 3.0
-}
-
 test "a mark that's dropped out of reach goes back, and one that's dragged through there doesn't" {
   reason = "Pip's front foot could never touch mark 2 there, so it has gone back."
   tab = teaching(with_stretch([]))
-  press_at(tab, 150.0, -118.0)
-  drag_to(tab, 130.0, -100.0)
-  drag_to(tab, 200.0, -400.0)
-  expect has_arrows_at(tab, 200.0, -400.0) and is_shaded(tab, 120.0, -84.0)
+  press_stage(tab, for_newborn(150.0, -118.0))
+  point_at_stage(tab, for_newborn(130.0, -100.0))
+  point_at_stage(tab, for_newborn(200.0, -400.0))
+  expect has_arrows_at(tab, for_newborn(200.0, -400.0))
+    and is_shaded(tab, for_newborn(120.0, -84.0))
   tab.pointer_up()
   expect text_of(tab, ".whereabouts") == "246 ahead, 312 up | 150 ahead, 118 up"
-  expect has_arrows_at(tab, 150.0, -118.0) and saved_life(tab) == with_stretch([])
+  expect has_arrows_at(tab, for_newborn(150.0, -118.0)) and saved_life(tab) == with_stretch([])
   expect refusal(tab) == reason
 
   // It's picked up by its edge, and keeps that distance from the pointer.
-  press_at(tab, 165.0, -118.0)
-  drag_to(tab, 215.0, -400.0)
-  drag_to(tab, 135.0, -84.0)
+  press_stage(tab, for_newborn(165.0, -118.0))
+  point_at_stage(tab, for_newborn(215.0, -400.0))
+  point_at_stage(tab, for_newborn(135.0, -84.0))
   tab.pointer_up()
-  expect hangs_near(tab, 2, 120.0, -84.0) and refusal(tab) == ""
+  expect has_saved_mark_near(tab, 2, at(120.0, -84.0)) and refusal(tab) == ""
 }
 
 test "a mark can be dragged while Pip tugs, and it learns the trick there" {
   set_time_limit(120s)
   tab = teaching(with_stretch([:reach, :kick]))
   tab.click("Time-lapse")
-  press_at(tab, 246.0, -312.0)
-  drag_to(tab, 174.0, -312.0)
+  press_stage(tab, for_newborn(246.0, -312.0))
+  point_at_stage(tab, for_newborn(174.0, -312.0))
   wait(1s)
   tab.pointer_up()
-  expect hangs_near(tab, 1, 174.0, -312.0)
+  expect has_saved_mark_near(tab, 1, at(174.0, -312.0))
   expect becomes_true(60s, () => text_of(tab, ".learned .name") == "Stretch")
   life = saved_life(tab)
   expect life.album.photos[2].act == :trick(life.tricks[0])
@@ -221,8 +201,8 @@ test "a drag that's cut short moves no mark, of this trick or any other" {
   var nursery = Nursery(with_stretch([]))
   shelve(edit nursery, stretch(name: "Twin"))
   tab = teaching(nursery.life)
-  press_at(tab, 246.0, -312.0)
-  drag_to(tab, 174.0, -312.0)
+  press_stage(tab, for_newborn(246.0, -312.0))
+  point_at_stage(tab, for_newborn(174.0, -312.0))
   tab.press("left")
   match each("escape", "reload", "Teach Twin", "Star", "Invent a trick") {
     "escape" => tab.press("escape")
@@ -230,7 +210,7 @@ test "a drag that's cut short moves no mark, of this trick or any other" {
     control => tab.press_in(control, "enter")
   }
 
-  drag_to(tab, 160.0, -300.0)
+  point_at_stage(tab, for_newborn(160.0, -300.0))
   tab.pointer_up()
   expect saved_life(tab).tricks == nursery.life.tricks
   expect not text_of(tab, ".whereabouts").contains("160 ahead")
@@ -240,21 +220,22 @@ test "a press on a mark doesn't steady the limb behind it, and away from the mar
   set_time_limit(120s)
   tab = teaching(with_stretch([]))
   tab.click("Steady the arm")
-  drag(tab, (246.0, -312.0), (174.0, -312.0))
-  expect hangs_near(tab, 1, 174.0, -312.0)
+  drag(tab, for_newborn(246.0, -312.0), for_newborn(174.0, -312.0))
+  expect has_saved_mark_near(tab, 1, at(174.0, -312.0))
   tab.click("Let go and untie all")
-  click_at(tab, 65.0, -138.0)
+  click_stage(tab, for_newborn(65.0, -138.0))
   expect saved_life(tab).puppet.rig.is_steadied(:hand)
   tab.click("Let go and untie all")
 
-  drag(tab, (174.0, -312.0), (65.0, -138.0))
-  expect hangs_near(tab, 1, 65.0, -138.0)
+  drag(tab, for_newborn(174.0, -312.0), for_newborn(65.0, -138.0))
+  expect has_saved_mark_near(tab, 1, at(65.0, -138.0))
   before = saved_life(tab)
-  click_at(tab, 65.0, -138.0)
-  expect not saved_life(tab).puppet.rig.is_helped() and has_arrows_at(tab, 65.0, -138.0)
-  drag(tab, (174.0, -312.0), (150.0, -360.0))
-  expect saved_life(tab) == before and not has_arrows_at(tab, 65.0, -138.0)
-  click_at(tab, -20.0, -60.0)
+  click_stage(tab, for_newborn(65.0, -138.0))
+  expect not saved_life(tab).puppet.rig.is_helped()
+    and has_arrows_at(tab, for_newborn(65.0, -138.0))
+  drag(tab, for_newborn(174.0, -312.0), for_newborn(150.0, -360.0))
+  expect saved_life(tab) == before and not has_arrows_at(tab, for_newborn(65.0, -138.0))
+  click_stage(tab, for_newborn(-20.0, -60.0))
   expect saved_life(tab).puppet.rig.is_steadied(:back_foot)
 }
 
@@ -262,15 +243,15 @@ test "a drag moves no other trick's mark, and a draft's press moves none of the 
   var nursery = Nursery(with_stretch([]))
   shelve(edit nursery, stretch(name: "Twin"))
   tab = teaching(nursery.life)
-  drag(tab, (246.0, -312.0), (174.0, -312.0))
-  expect hangs_near(tab, 1, 174.0, -312.0)
+  drag(tab, for_newborn(246.0, -312.0), for_newborn(174.0, -312.0))
+  expect has_saved_mark_near(tab, 1, at(174.0, -312.0))
     and saved_marks(tab, trick: 1) == [(246, -312), (150, -118)]
   expect text_of(tab, ".trick .name") == "Stretch | Twin"
 
   before = saved_life(tab)
   tab.click("Invent a trick")
   expect not text_of(tab, ".guide p").contains("You can move")
-  drag(tab, (174.0, -312.0), (120.0, -180.0))
+  drag(tab, for_newborn(174.0, -312.0), for_newborn(120.0, -180.0))
   tab.press("left")
   expect saved_life(tab) == before
   tab.type("Name", "Prod")
@@ -278,67 +259,44 @@ test "a drag moves no other trick's mark, and a draft's press moves none of the 
   expect saved_life(tab).tricks[2].beats[0].place(1.0).distance(at(108.0, -180.0)) <= 3.0
 }
 
-fn on_a_phone(life: Life, trick: Str = "Stretch") -> BrowserTab {
-  tab = open_blank_tab()
-  tab.add_touch_screen()
-  tab.resize(360, 740)
-  tab.store(:local, "marionette", json.encode(life))
-  tab.set_frame_rate(4)
-  tab.visit("/")
-  for control in ["Pause", "Teach {trick}"] { tab.tap(control) }
-  tab
-}
-
-// Says how far the page has scrolled, and leaves the finger down.
-fn swipe(tab: BrowserTab, from: (F64, F64), to: (F64, F64)) -> F64 {
-  (start, end) = (pixel(tab, from.0 * 0.76, from.1 * 0.76), pixel(tab, to.0 * 0.76, to.1 * 0.76))
-  tab.finger_down(css("#scene"), start.x, start.y)
-  top = tab.bounding_box(css("#scene")).y
-  tab.finger_move(css("#scene"), end.x, end.y)
-  top - tab.bounding_box(css("#scene")).y
-}
-
 test "on a phone a finger drags a mark without scrolling, and the new place grows with Pip" {
   set_time_limit(120s)
-  tab = on_a_phone(with_stretch([:reach, :wave]))
-  expect swipe(tab, (246.0, -312.0), (174.0, -312.0)) == 0.0
-  tab.finger_up()
-  expect swipe(tab, (150.0, -118.0), (180.0, -200.0)) == 0.0
-  tab.finger_up()
-  expect hangs_near(tab, 1, 174.0, -312.0) and hangs_near(tab, 2, 180.0, -200.0)
+  tab = on_a_phone(with_stretch([:reach, :wave]), ["Teach Stretch"])
+  expect swipe(tab, for_newborn(246.0, -312.0), for_newborn(174.0, -312.0)) == 0.0
+  expect swipe(tab, for_newborn(150.0, -118.0), for_newborn(180.0, -200.0)) == 0.0
+  expect has_saved_mark_near(tab, 1, at(174.0, -312.0))
+    and has_saved_mark_near(tab, 2, at(180.0, -200.0))
   expect not tab.overflows_horizontally(css("html"))
   for control in ["Teach Stretch", "Have a birthday", "Teach Stretch"] { tab.tap(control) }
   wait(3s)
-  expect color_on_stage(tab, 174.0 * 0.84 + 9.0, -312.0 * 0.84) == (255, 212, 121)
+  expect shows_mark_at(tab, :hand, at(174.0, -312.0) * toddler_size)
 }
 
 test "on a phone, the stage itself says why a mark has gone back" {
-  tab = on_a_phone(with_stretch([]))
-  _ = swipe(tab, (150.0, -118.0), (200.0, -400.0))
-  tab.finger_up()
+  tab = on_a_phone(with_stretch([]), ["Teach Stretch"])
+  swipe(tab, for_newborn(150.0, -118.0), for_newborn(200.0, -400.0))
   expect text_of(tab, ".refusal").starts_with("Pip's front foot could never touch mark 2 there")
 }
 
 test "a touch that's interrupted moves no mark, and one that's away from the marks still scrolls" {
-  tab = on_a_phone(with_stretch([]))
-  _ = swipe(tab, (246.0, -312.0), (174.0, -312.0))
+  tab = on_a_phone(with_stretch([]), ["Teach Stretch"])
+  begin_swipe(tab, for_newborn(246.0, -312.0), for_newborn(174.0, -312.0))
   tab.cancel_touch()
-  expect has_arrows_at(tab, 246.0, -312.0)
-  expect swipe(tab, (-20.0, -60.0), (-20.0, -300.0)) > 0.0
-  tab.finger_up()
+  expect has_arrows_at(tab, for_newborn(246.0, -312.0))
+  expect swipe(tab, for_newborn(-20.0, -60.0), for_newborn(-20.0, -300.0)) > 0.0
   expect saved_life(tab) == with_stretch([])
 }
 
 test "a mark that ends up where it began costs no tick" {
   set_time_limit(120s)
   life = with_flourish([], is_learned: true)
-  tab = on_a_phone(life, trick: "Flourish")
-  click_at(tab, 174.0, -312.0)
-  expect has_arrows_at(tab, 174.0, -312.0)
-  drag(tab, (150.0, -118.0), (200.0, -400.0))
+  tab = on_a_phone(life, ["Teach Flourish"])
+  click_stage(tab, for_newborn(174.0, -312.0))
+  expect has_arrows_at(tab, for_newborn(174.0, -312.0))
+  drag(tab, for_newborn(150.0, -118.0), for_newborn(200.0, -400.0))
   expect refusal(tab).ends_with("so it has gone back.")
-  _ = swipe(tab, (-148.0, -165.0), (-120.0, -140.0))
-  expect has_arrows_at(tab, -120.0, -140.0)
+  begin_swipe(tab, for_newborn(-148.0, -165.0), for_newborn(-120.0, -140.0))
+  expect has_arrows_at(tab, for_newborn(-120.0, -140.0))
   tab.cancel_touch()
   expect text_of(tab, ".learned .name") == "Flourish" and saved_life(tab) == life
 }

@@ -1,9 +1,11 @@
 import test_tabs { BrowserTab, becomes_true, css, wait }
 import ../body/rig { no_sway }
-import ../helpers { color_on_stage, expecting_only_its_arm, open_nursery, open_with, text_of }
+import ../helpers { expecting_only_its_arm, open_nursery, open_with, text_of }
 import ../life/life { Life }
 import ../life/puppet { Attempt }
+import ../point { at }
 import ../senses { slack }
+import ./helpers as staging { color_on_stage, wait_for_frame }
 
 with test_tabs
 
@@ -38,11 +40,11 @@ test "a dot marks where it saw its hand, unless memories are hidden" {
   wait(750ms)
   tab.click("Pause")
   wait(1s)
-  (red, green, blue) = color_on_stage(tab, 49.0, -105.0)
+  (red, green, blue) = color_on_stage(tab, at(49.0, -105.0))
   expect red > 245 and 200 < green < 222 and 110 < blue < 132
   tab.click("Memories")
-  wait(300ms)
-  expect color_on_stage(tab, 49.0, -105.0) == (0, 0, 0)
+  wait_for_frame()
+  expect color_on_stage(tab, at(49.0, -105.0)) == (0, 0, 0)
 }
 
 // At rest the back ankle is at (-13, -9), and its knee's string half pulled takes it to (-84, -32).

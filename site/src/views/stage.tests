@@ -1,47 +1,39 @@
 import random
-import test_tabs { BrowserTab, becomes_true, css, wait }
-import ../helpers { color_on_stage, open_nursery, open_with, point_at_stage, text_of }
+import test_tabs { becomes_true, css }
+import ../helpers { open_nursery, open_with, text_of }
 import ../life/helpers as lessons { taught }
 import ../life/life { Life }
 import ../life/nursery { Nursery }
+import ./helpers as staging { click_stage, drag, point_at_stage, press_stage, shows_star_at }
 
 with test_tabs
-
-fn shows_star_at(tab: BrowserTab, x: F64, y: F64) -> Bool {
-  wait(300ms)
-  color_on_stage(tab, x, y - 9.0) == (255, 216, 77)
-}
 
 test "a toy can be hung, dragged, nudged by keys and put away" {
   tab = open_nursery()
   tab.click("Pause")
   tab.click("Star")
-  expect shows_star_at(tab, 132.0, -237.0)
+  expect shows_star_at(tab, at(132.0, -237.0))
 
   // It's picked up by its edge, and keeps that distance from the pointer.
-  point_at_stage(tab, 152.0, -237.0)
-  tab.pointer_down()
-  point_at_stage(tab, 220.0, -300.0)
-  tab.pointer_up()
-  point_at_stage(tab, 240.0, -100.0)
-  expect shows_star_at(tab, 200.0, -300.0) and not shows_star_at(tab, 132.0, -237.0)
+  drag(tab, at(152.0, -237.0), at(220.0, -300.0))
+  point_at_stage(tab, at(240.0, -100.0))
+  expect shows_star_at(tab, at(200.0, -300.0)) and not shows_star_at(tab, at(132.0, -237.0))
 
   for _ in 0..4 { tab.press_in(css("#scene"), "down") }
-  expect shows_star_at(tab, 200.0, -252.0)
+  expect shows_star_at(tab, at(200.0, -252.0))
   tab.click("Star")
-  expect not shows_star_at(tab, 200.0, -252.0)
+  expect not shows_star_at(tab, at(200.0, -252.0))
 }
 
 test "pressing on the empty stage brings the toy there, but it can't be dragged out of sight" {
   tab = open_nursery()
   tab.click("Pause")
   tab.click("Star")
-  point_at_stage(tab, -200.0, -100.0)
-  tab.pointer_down()
-  expect shows_star_at(tab, -200.0, -100.0)
-  point_at_stage(tab, -400.0, -100.0)
+  press_stage(tab, at(-200.0, -100.0))
+  expect shows_star_at(tab, at(-200.0, -100.0))
+  point_at_stage(tab, at(-400.0, -100.0))
   tab.pointer_up()
-  expect shows_star_at(tab, -270.0, -100.0)
+  expect shows_star_at(tab, at(-270.0, -100.0))
 }
 
 test "tempted by the flower, it learns to bow" {
@@ -59,11 +51,10 @@ test "the guide says what's wrong with where a toy hangs" {
   expect text_of(tab, ".guide p").starts_with("Pip has to touch the flower twice in a row")
   tab.click("Steady the body")
   expect text_of(tab, ".guide p").ends_with("since a string that it needs is tied off or held.")
-  point_at_stage(tab, 138.0, -172.0)
-  tab.pointer_down()
-  point_at_stage(tab, 62.0, -244.0)
+  press_stage(tab, at(138.0, -172.0))
+  point_at_stage(tab, at(62.0, -244.0))
   expect text_of(tab, ".guide p") == "That wouldn't count as a bow. Hang the flower lower."
-  point_at_stage(tab, -200.0, -400.0)
+  point_at_stage(tab, at(-200.0, -400.0))
   expect text_of(tab, ".guide p").starts_with("Pip could never get to the flower there.")
 }
 
@@ -84,9 +75,7 @@ test "a warning about a toy leaves a show that has been earned" {
   lessons.raise(edit nursery, edit rng)
   tab = open_with(nursery.life)
   tab.click("Star")
-  point_at_stage(tab, -200.0, -400.0)
-  tab.pointer_down()
-  tab.pointer_up()
+  click_stage(tab, at(-200.0, -400.0))
   expect text_of(tab, ".guide .warning").starts_with("Pip could never get to the star there.")
   expect text_of(tab, ".guide button") == "Put on a show"
   tab.click("Put on a show")

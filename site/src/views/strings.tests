@@ -1,24 +1,18 @@
-import test_tabs { BrowserTab, becomes_true, css, open_blank_tab, wait }
+import test_tabs { BrowserTab, becomes_true, css, wait }
 import ../body/rig { no_sway }
 import ../body/skeleton { Skeleton, at_rest }
 import ../helpers {
-  color_on_stage, expecting_only_its_arm, open_nursery, open_with, point_at_stage, saved_life,
-  text_of,
+  expecting_only_its_arm, on_a_phone, open_nursery, open_with, saved_life, text_of,
 }
 import ../life/life { Life }
 import ../life/puppet { Attempt }
 import ../mind/helpers as minds { pulling }
+import ../point { Point, at }
+import ./helpers as staging { click_stage, color_on_stage, tap_stage, touch_stage, wait_for_frame }
 
 with test_tabs
 
 fn pressed(tab: BrowserTab) -> List<Text> { tab.texts(css(".toggle[aria-pressed=true]")) }
-
-fn click_stage(tab: BrowserTab, x: F64, y: F64) {
-  point_at_stage(tab, x, y)
-  tab.pointer_down()
-  tab.pointer_up()
-  wait(300ms)
-}
 
 // A newborn that has stood still, and then pulled each string by itself.
 fn knowing_its_strings() -> Life {
@@ -201,49 +195,46 @@ test "on any hook, a hunch is marked wrong just if lifting that hook leaves the 
 test "a click on a limb steadies it with a glove, and a click on a reel ties it off" {
   tab = open_nursery()
   tab.click("Pause")
-  click_stage(tab, -13.0, -50.0)
+  click_stage(tab, at(-13.0, -50.0))
+  wait_for_frame()
   expect pressed(tab) == ["back leg"]
-  expect color_on_stage(tab, -31.0, -46.0) == (255, 255, 255)
-  click_stage(tab, -13.0, -50.0)
+  expect color_on_stage(tab, at(-31.0, -46.0)) == (255, 255, 255)
+  click_stage(tab, at(-13.0, -50.0))
+  wait_for_frame()
   expect pressed(tab).is_empty()
-  expect color_on_stage(tab, -31.0, -46.0) != (255, 255, 255)
+  expect color_on_stage(tab, at(-31.0, -46.0)) != (255, 255, 255)
 
-  click_stage(tab, 110.0, -370.0)
+  click_stage(tab, at(110.0, -370.0))
   expect tab.attribute("Tie off the pink string", "aria-pressed") == "true"
 }
 
 test "a touch on a limb that's interrupted does nothing, and the next one works" {
-  tab = open_blank_tab()
-  tab.add_touch_screen()
-  tab.visit("/")
-  tab.click("Pause")
-  box = tab.bounding_box(css("#scene"))
-  tab.finger_down(css("#scene"), box.width * 0.485, box.height * 0.6)
+  (tab, trunk) = (on_a_phone(Life {}, []), at(-3.0, -188.0))
+  touch_stage(tab, trunk)
   tab.cancel_touch()
   expect pressed(tab).is_empty()
-  tab.finger_down(css("#scene"), box.width * 0.485, box.height * 0.6)
-  tab.finger_up()
+  tap_stage(tab, trunk)
   expect pressed(tab) == ["body"]
 }
 
-fn is_pink_at(tab: BrowserTab, x: F64, y: F64) -> Bool {
-  (red, green, blue) = color_on_stage(tab, x, y)
+fn is_pink_at(tab: BrowserTab, place: Point) -> Bool {
+  (red, green, blue) = color_on_stage(tab, place)
   red > 240 and 135 < green < 160 and 195 < blue < 220
 }
 
 test "a string and its knot are drawn to the hook that it's really on" {
   tab = open_nursery()
   tab.click("Pause")
-  wait(300ms)
-  knee = (13.0, -71.0)
+  wait_for_frame()
+  knee = at(13.0, -71.0)
   below_the_bar = List.filled_by(40, i => 50.0 + F64(i))
-  expect not is_pink_at(tab, knee.0, knee.1)
-  expect not below_the_bar.any(x => is_pink_at(tab, x, -300.0))
+  expect not is_pink_at(tab, knee)
+  expect not below_the_bar.any(x => is_pink_at(tab, at(x, -300.0)))
 
   tab.type("Where the pink string is tied", "Brow")
-  wait(300ms)
-  expect below_the_bar.any(x => is_pink_at(tab, x, -300.0))
+  wait_for_frame()
+  expect below_the_bar.any(x => is_pink_at(tab, at(x, -300.0)))
   tab.type("Where the pink string is tied", "Front knee")
-  wait(300ms)
-  expect is_pink_at(tab, knee.0, knee.1)
+  wait_for_frame()
+  expect is_pink_at(tab, knee)
 }

@@ -1,13 +1,15 @@
 // A finger on the stage: what scrolls the page, and what moves something.
-import json
-import test_tabs { BrowserTab, css, open_blank_tab, wait }
+import test_tabs { BrowserTab, css }
 import ../body/skeleton { Skeleton, at_rest }
-import ../helpers { color_on_stage, pixel, saved_life, text_of }
-import ../life/helpers as lessons { with_stretch }
+import ../helpers { on_a_phone, saved_life, text_of }
+import ../life/helpers as lessons { newborn_size, with_stretch }
 import ../life/life { Life }
 import ../paint/strings { Bar }
 import ../point { Point, at }
 import ../senses { Cord, Part }
+import ./helpers as staging {
+  pixels_per_step, shows_mark_at, shows_star_at, stage_top, swipe, tap_stage,
+}
 
 with test_tabs
 
@@ -20,79 +22,49 @@ table Lure | control: Str     | place: Point {
   lesson   | "Teach Stretch"  | at(187.0, -237.0)
 }
 
-fn tip(part: Part) -> Point { Skeleton(at_rest, 0.76).tip(part) }
-fn reel(cord: Cord) -> Point { Bar(Skeleton(at_rest, 0.76), [0.0; 8]).reel(cord) }
+fn tip(part: Part) -> Point { Skeleton(at_rest, newborn_size).tip(part) }
+fn reel(cord: Cord) -> Point { Bar(Skeleton(at_rest, newborn_size), [0.0; 8]).reel(cord) }
 
-// Opens the page, paused, and taps one control.
-fn on_a_phone(width: Int, height: Int, control: Str, life: Life = Life {}) -> BrowserTab {
-  tab = open_blank_tab()
-  tab.add_touch_screen()
-  tab.resize(width, height)
-  tab.store(:local, "marionette", json.encode(life))
-  tab.set_frame_rate(4)
-  tab.visit("/")
-  for it in ["Pause", control] { tab.tap(it) }
-  tab
+// A browser tells a tap from a swipe by pixels, and not by steps on the stage.
+fn swipe_by(tab: BrowserTab, from: Point, pixels: Point) -> ignorable F64 {
+  swipe(tab, from, from + pixels / pixels_per_step(tab))
 }
 
-fn stage_top(tab: BrowserTab) -> F64 { tab.bounding_box(css("#scene")).y }
-
-// Says how far the page has scrolled. The finger goes by this many pixels.
-fn swipe(tab: BrowserTab, from: Point, by: Point) -> F64 {
-  start = pixel(tab, from.x, from.y)
-  tab.finger_down(css("#scene"), start.x, start.y)
-  top = stage_top(tab)
-  if by != Point {} {
-    tab.finger_move(css("#scene"), start.x + by.x, start.y + by.y)
-  }
-
-  scrolled = top - stage_top(tab)
-  tab.finger_up()
-  scrolled
-}
-
-fn tap(tab: BrowserTab, place: Point) { _ = swipe(tab, place, Point {}) }
-
-// Whether the star, or else mark 1, is drawn at this place.
-fn hangs_at(tab: BrowserTab, lure: Lure, place: Point) -> Bool {
-  wait(300ms)
-  if lure == :star {
-    return color_on_stage(tab, place.x, place.y - 9.0) == (255, 216, 77)
-  }
-
-  color_on_stage(tab, place.x + 9.0, place.y) == (255, 212, 121)
+// Mark 1 is the hand's, in both the draft and the lesson.
+fn Lure.shows_at(self, tab: BrowserTab, place: Point) -> Bool {
+  if self == :star { shows_star_at(tab, place) } else { shows_mark_at(tab, :hand, place) }
 }
 
 test "on a phone held sideways, a swipe scrolls, a tap places, and a drag doesn't scroll" {
   set_time_limit(120s)
   lure = each(Lure.star, Lure.draft)
-  tab = on_a_phone(667, 375, lure.control)
+  tab = on_a_phone(Life {}, [lure.control], width: 667, height: 375)
   tab.hover(css("#scene"))
   tab.scroll_by(css("#scene"), 0.0, stage_top(tab))
   expect stage_top(tab).abs() <= 1.0
-  expect swipe(tab, bare, at(0.0, -100.0)) > 50.0
-  expect hangs_at(tab, lure, lure.place)
+  expect swipe_by(tab, bare, at(0.0, -100.0)) > 50.0
+  expect lure.shows_at(tab, lure.place)
 
-  tap(tab, bare)
-  expect hangs_at(tab, lure, bare)
+  tap_stage(tab, bare)
+  expect lure.shows_at(tab, bare)
   lower = bare + at(-60.0, 80.0)
-  expect swipe(tab, bare, pixel(tab, lower.x, lower.y) - pixel(tab, bare.x, bare.y)) == 0.0
-  expect hangs_at(tab, lure, lower) and saved_life(tab) == Life {}
+  expect swipe(tab, bare, lower) == 0.0
+  expect lure.shows_at(tab, lower) and saved_life(tab) == Life {}
 }
 
 test "with a toy out, a swipe from a limb or a reel only scrolls, and a tap steadies or ties" {
   set_time_limit(120s)
-  tab = on_a_phone(390, 664, "Star")
+  tab = on_a_phone(Life {}, ["Star"], width: 390, height: 664)
   for place in [tip(:hand), reel(:green)] {
     // So that there's room above the reel to swipe.
     tab.scroll_by(css("#scene"), 0.0, -1000.0)
-    expect swipe(tab, place, at(0.0, -150.0)) > 100.0
+    expect swipe_by(tab, place, at(0.0, -150.0)) > 100.0
     expect saved_life(tab) == Life {}
   }
 
-  tap(tab, tip(:hand))
+  tap_stage(tab, tip(:hand))
   expect saved_life(tab).puppet.rig.is_steadied(:hand)
-  tap(tab, reel(:green))
+  tap_stage(tab, reel(:green))
   expect saved_life(tab).puppet.rig.is_tied(:green)
 }
 
@@ -101,11 +73,11 @@ test "whatever is out, a swipe from anything else changes nothing, whichever way
   set_time_limit(120s)
   (lure, life) = (each(Lure.all), with_stretch([]))
   by = each(at(0.0, -60.0), at(60.0, 0.0), at(0.0, 13.0))
-  tab = on_a_phone(390, 664, lure.control, life: life)
+  tab = on_a_phone(life, [lure.control], width: 390, height: 664)
   before = tab.screen()
   for place in [bare, reel(:red), reel(:pink)] + Part.all.map(tip) {
-    scrolled = swipe(tab, place, by)
-    expect saved_life(tab) == life and tab.screen() == before and hangs_at(tab, lure, lure.place)
+    scrolled = swipe_by(tab, place, by)
+    expect saved_life(tab) == life and tab.screen() == before and lure.shows_at(tab, lure.place)
     if by.y < 0.0 { expect scrolled > 0.0 }
   }
 }
@@ -113,14 +85,14 @@ test "whatever is out, a swipe from anything else changes nothing, whichever way
 test "whatever is out, a finger that wobbles still taps, and one that drags it doesn't scroll" {
   set_time_limit(120s)
   lure = each(Lure.all)
-  tab = on_a_phone(390, 664, lure.control, life: with_stretch([]))
-  _ = swipe(tab, tip(:hand), at(3.0, 3.0))
+  tab = on_a_phone(with_stretch([]), [lure.control], width: 390, height: 664)
+  swipe_by(tab, tip(:hand), at(3.0, 3.0))
   if lure == :draft {
     expect text_of(tab, ".whereabouts") != "150 ahead, 360 up | 120 ahead, 84 up"
   } else {
     expect saved_life(tab).puppet.rig.is_steadied(:hand)
   }
 
-  expect swipe(tab, if lure == :draft { at(91.0, -64.0) } else { lure.place }, at(0.0, -40.0))
+  expect swipe_by(tab, if lure == :draft { at(91.0, -64.0) } else { lure.place }, at(0.0, -40.0))
     == 0.0
 }

@@ -1,53 +1,54 @@
 import json
 import test_tabs { BrowserTab, becomes_true, css, wait }
-import ../helpers { color_on_stage, open_bill, open_with, saved_life, text_of }
-import ../life/helpers as lessons { flourish, with_flourish }
+import ../helpers { open_bill, open_with, saved_life, text_of }
+import ../life/helpers as lessons { flourish, newborn_size, toddler_size, with_flourish }
 import ../life/life { Life }
+import ../point { at }
+import ./helpers as staging { color_on_stage, shows_mark_at }
 
 with test_tabs
 
 // The marks of Flourish that show on the stage in their parts' colors, for a puppet of this size.
 fn marks_shown(tab: BrowserTab, size: F64) -> List<Int> {
-  wait(300ms)
-  colors = [(255, 212, 121), (157, 188, 255), (134, 227, 195), (255, 159, 178)]
   var shown = List<Int>()
   for i, beat in flourish().beats {
-    place = beat.place(size)
-    if color_on_stage(tab, place.x + 9.0, place.y) == colors[i] { shown.push(i + 1) }
+    if shows_mark_at(tab, beat.part, beat.place(size)) { shown.push(i + 1) }
   }
 
   shown
 }
 
 fn is_ringed(tab: BrowserTab, index: Int) -> Bool {
-  place = flourish().beats[index].place(0.76)
-  color_on_stage(tab, place.x, place.y - 20.0) == (255, 255, 255)
+  place = flourish().beats[index].place(newborn_size)
+  color_on_stage(tab, place + at(0.0, -20.0)) == (255, 255, 255)
 }
 
 test "picking a trick hangs its marks in place of a toy" {
   tab = open_with(with_flourish([]))
   tab.click("Ball")
-  expect marks_shown(tab, 0.76).is_empty()
+  expect marks_shown(tab, newborn_size).is_empty()
   tab.click("Teach Flourish")
   expect tab.attribute("Ball", "aria-pressed") == "false"
   expect text_of(tab, ".guide p").starts_with("Pip has to touch the 4 marks of Flourish in order")
 
   // No mark has been chosen, so the keys move none.
   for _ in 0..4 { tab.press_in(css("#scene"), "up") }
-  expect marks_shown(tab, 0.76) == [1, 2, 3, 4]
+  expect marks_shown(tab, newborn_size) == [1, 2, 3, 4]
   tab.click("Teach Flourish")
-  expect marks_shown(tab, 0.76).is_empty()
+  expect marks_shown(tab, newborn_size).is_empty()
 }
 
 test "the stage and the shelf show which mark is next" {
   tab = open_with(with_flourish([], is_learned: true))
   tab.click("Teach Flourish")
-  expect marks_shown(tab, 0.76) == [1, 2, 3, 4] and is_ringed(tab, 0) and not is_ringed(tab, 1)
+  expect marks_shown(tab, newborn_size) == [1, 2, 3, 4]
+    and is_ringed(tab, 0)
+    and not is_ringed(tab, 1)
   expect text_of(tab, ".trick small") == "Next: 1, hand"
   tab.click("Gentle")
   expect becomes_true(30s, () => text_of(tab, ".trick small") == "Next: 2, back foot")
   tab.click("Pause")
-  expect marks_shown(tab, 0.76) == [2, 3, 4] and is_ringed(tab, 1) and not is_ringed(tab, 0)
+  expect marks_shown(tab, newborn_size) == [2, 3, 4] and is_ringed(tab, 1) and not is_ringed(tab, 0)
 }
 
 test "the guide says when help holds a trick back" {
@@ -83,7 +84,7 @@ test "at a birthday a trick loses its tick, its marks grow, and its encore is bo
   tab.click("Replace the strings")
   tab.click("Teach Flourish")
   wait(2s)
-  expect marks_shown(tab, 0.84) == [1, 2, 3, 4]
+  expect marks_shown(tab, toddler_size) == [1, 2, 3, 4]
   tab.click("Encore Flourish")
   expect becomes_true(8s, () => text_of(tab, ".thought") == "Er. That was meant to be Flourish.")
 }
