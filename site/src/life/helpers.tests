@@ -81,6 +81,13 @@ pub fn raise(edit nursery: Nursery, edit rng: Rng, steadied: Bool = false) {
   }
 }
 
+// A grown puppet that has all five ticks, and hasn't put on a show.
+pub fn raised() -> Life {
+  var nursery = Nursery(Life {}), rng = random.new(1)
+  raise(edit nursery, edit rng)
+  nursery.life
+}
+
 // The hand at the star, the back foot high, the front foot at the ball, and the nose at the flower.
 pub fn flourish(name: Str = "Flourish") -> Draft {
   beats: List<Beat> = [

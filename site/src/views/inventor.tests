@@ -11,7 +11,7 @@ import ../life/puppet { Attempt }
 import ../point { at }
 import ../senses { slack }
 import ./helpers as staging {
-  click_stage, drag, for_newborn, is_shaded, shows_mark_at, shows_star_at, swipe,
+  begin_swipe, click_stage, drag, for_newborn, is_shaded, shows_mark_at, shows_star_at, swipe,
 }
 
 with test_tabs
@@ -96,6 +96,26 @@ test "a finger can drag a mark on a phone, where the longest draft fits" {
   expect has_saved_mark_near(tab, 2, at(150.0, -150.0))
   expect text_of(tab, ".trick .name") == "W".repeat(20)
     and not tab.overflows_horizontally(css("html"))
+}
+
+test "a draft's mark can go out of reach and below the floor, and Escape doesn't let go of it" {
+  tab = drafting(Life {})
+  for _ in 0..10 { tab.press_in("Mark 2", "down") }
+  expect tab.texts(css(".whereabouts"))[1] == "120 ahead, 20 down, out of reach"
+  tab.press("escape")
+  expect text_of(tab, ".inventor [aria-pressed=true]") == "Mark 2"
+  expect is_shaded(tab, for_newborn(120.0, -84.0))
+    and not is_shaded(tab, for_newborn(150.0, -360.0))
+  tab.press("shift+up")
+  expect tab.texts(css(".whereabouts"))[1] == "120 ahead, 19 down, out of reach"
+}
+
+test "a draft's mark stays where it was dragged to, and stays chosen, if the touch is interrupted" {
+  tab = on_a_phone(Life {}, ["Invent a trick"], width: 390, height: 664)
+  begin_swipe(tab, for_newborn(120.0, -84.0), for_newborn(150.0, -150.0))
+  tab.cancel_touch()
+  expect text_of(tab, ".whereabouts") == "150 ahead, 360 up | 150 ahead, 150 up"
+  expect text_of(tab, ".inventor [aria-pressed=true]") == "Mark 2"
 }
 
 test "the stage shades just where the chosen part could get to" {
@@ -186,6 +206,12 @@ fn tugged(take life: Life) -> Life {
   life
 }
 
+fn keep_a_trick(tab: BrowserTab, name: Str) {
+  tab.click("Invent a trick")
+  tab.type("Name", name)
+  tab.click("Keep the trick")
+}
+
 fn notice(tab: BrowserTab) -> Text { text_of(tab, ".inventor .not-kept") }
 
 test "a trick that another tab saves over comes back as its draft, and the page says so" {
@@ -223,6 +249,20 @@ test "no draft comes back if another tab saw the trick, and then retired it or s
   expect tab.count(css(".trick, .inventor")) == 0
 }
 
+test "carving a new puppet drops every draft that has come back" {
+  set_time_limit(120s)
+  tab = open_with(Life {})
+  for name in ["Hop", "Skip"] { keep_a_trick(tab, name) }
+  tab.store(:local, "marionette", json.encode(tugged(Life {})))
+  expect notice(tab).contains("Hop wasn't kept") and notice(tab).contains("Skip wasn't kept")
+  for control in ["Carve a new puppet", "Start over"] { tab.click(control) }
+  expect tab.count(css(".inventor")) == 0
+  tab.click("Invent a trick")
+  expect tab.value("Name") == "" and notice(tab) == ""
+  tab.click("Cancel")
+  expect tab.count(css(".inventor")) == 0
+}
+
 type Change = tug | invent | retire_all
 
 // What another tab saves, if this is the latest save that it has seen.
@@ -244,9 +284,7 @@ test "whatever another tab saves, just the tricks that it hadn't seen come back,
   tab = open_with(Life {})
   var saves: List<Life> = [Life {}]
   for name in names {
-    tab.click("Invent a trick")
-    tab.type("Name", name)
-    tab.click("Keep the trick")
+    keep_a_trick(tab, name)
     saves.push(saved_life(tab))
   }
 

@@ -65,6 +65,13 @@ test "Stretch's second mark stops at the last step that the foot can touch" {
   expect refusal(tab) == "Pip's front foot could never touch mark 2 any higher."
 }
 
+test "Stretch's second mark stops at the lowest step that the foot can touch" {
+  tab = teaching(with_stretch([]))
+  for _ in 0..7 { tab.press_in("Mark 2", "down") }
+  expect text_of(tab, ".whereabouts") == "246 ahead, 312 up | 150 ahead, 46 up"
+  expect refusal(tab) == "Pip's front foot could never touch mark 2 any lower."
+}
+
 test "a save with a mark that's out of reach opens, no help is blamed, and the mark can come in" {
   var life = with_stretch([:bow])
   life.tricks[0].beats[1].y = -166

@@ -1,7 +1,8 @@
 import random
 import test_tabs { BrowserTab, becomes_true, css, wait }
+import ../body/skeleton { Hook }
 import ../helpers { open_bill, saved_life, text_of }
-import ../life/helpers as lessons { grown_with_flourish, taught }
+import ../life/helpers as lessons { grown_with_flourish, raised, taught }
 import ../life/life { Life }
 import ../senses { Cord }
 
@@ -21,6 +22,15 @@ fn watch(tab: BrowserTab) -> List<Text> {
   }
 
   placards
+}
+
+// Goes to the notebook's page for the strings, and comes back to the bill.
+fn move_elbow_string(tab: BrowserTab, to: Hook) {
+  rig = saved_life(tab).puppet.rig
+  cord = Cord.all.first_where(it => rig.hook(it) == :elbow) else panic("no string")
+  tab.click("Strings")
+  tab.type("Where the {cord.name} string is tied", to.label)
+  tab.click("Matinee")
 }
 
 test "a matinee names each act, keeps to its bill, and then shows what went right" {
@@ -50,12 +60,8 @@ test "a matinee names each act, keeps to its bill, and then shows what went righ
 
 test "a fluffed act is shown, loses its tick, and can go on again" {
   set_time_limit(120s)
-  life = grown()
-  tab = open_bill(life, ["Wave", "Bow"])
-  tab.click("Strings")
-  cord = Cord.all.first_where(it => life.puppet.rig.hook(it) == :elbow) else panic("no string")
-  tab.type("Where the {cord.name} string is tied", "Front knee")
-  tab.click("Matinee")
+  tab = open_bill(grown(), ["Wave", "Bow"])
+  move_elbow_string(tab, :front_knee)
   tab.click("Put on a matinee")
   _ = watch(tab)
   expect text_of(tab, ".verdicts :is(p, li)")
@@ -78,4 +84,37 @@ test "the page says why a matinee can't go on" {
   expect text_of(tab, "#hitch") == ""
   tab.click("Put on a matinee")
   expect becomes_true(8s, () => text_of(tab, ".verdicts p") == "1 of 1 act went right.")
+}
+
+test "a show clears a matinee's verdicts, and what it fluffed outlasts a matinee but not a reload" {
+  set_time_limit(120s)
+  rehearse = "Pip fluffed its wave. Rehearse that with the butterfly, and try again."
+  tab = open_bill(raised(), ["Bow"])
+  tab.click("Put on a matinee")
+  _ = watch(tab)
+  expect text_of(tab, ".verdicts p") == "1 of 1 act went right."
+  move_elbow_string(tab, :heel)
+  tab.click("Put on a show")
+  while text_of(tab, ".guide p").starts_with("Hush.") {
+    expect tab.count(css(".placard, .verdicts")) == 0
+    wait(500ms)
+  }
+
+  expect text_of(tab, ".guide p") == rehearse and tab.count(css(".placard, .verdicts")) == 0
+  tab.click("Put on a matinee")
+  expect watch(tab) == ["Act 1 of 1: Bow"] and text_of(tab, ".guide p") == rehearse
+  tab.reload()
+  expect text_of(tab, ".guide p").starts_with("The strings are crossed now")
+}
+
+test "what's fluffed in a matinee isn't put down for a rehearsal" {
+  set_time_limit(120s)
+  tab = open_bill(raised(), ["Wave"])
+  move_elbow_string(tab, :heel)
+  tab.click("Put on a matinee")
+  expect text_of(tab, "#hitch") == "Changes wait for the next one."
+  _ = watch(tab)
+  expect text_of(tab, ".verdicts p") == "0 of 1 act went right." and text_of(tab, "#hitch") == ""
+  expect text_of(tab, ".guide p").starts_with("The strings are crossed now")
+  expect not text_of(tab, ".guide p").contains("Rehearse")
 }

@@ -1,10 +1,9 @@
-import random
 import test_tabs { becomes_true, css }
 import ../helpers { open_nursery, open_with, text_of }
-import ../life/helpers as lessons { taught }
-import ../life/life { Life }
-import ../life/nursery { Nursery }
-import ./helpers as staging { click_stage, drag, point_at_stage, press_stage, shows_star_at }
+import ../life/helpers as lessons { raised, taught }
+import ./helpers as staging {
+  click_stage, color_on_stage, drag, point_at_stage, press_stage, shows_star_at, wait_for_frame,
+}
 
 with test_tabs
 
@@ -34,6 +33,27 @@ test "pressing on the empty stage brings the toy there, but it can't be dragged 
   point_at_stage(tab, at(-400.0, -100.0))
   tab.pointer_up()
   expect shows_star_at(tab, at(-270.0, -100.0))
+}
+
+test "a toy has no small steps, and stays off the floor" {
+  set_time_limit(120s)
+  tab = open_with(raised())
+  tab.click("Star")
+  for _ in 0..2 { tab.press_in(css("#scene"), "shift+left") }
+  expect shows_star_at(tab, at(150.0, -312.0))
+  expect text_of(tab, ".guide p") == "That wouldn't count as a reach. Hang the star farther out."
+  for _ in 0..30 { tab.press("down") }
+  expect shows_star_at(tab, at(150.0, -20.0))
+}
+
+test "the back bell can be dragged, and the other mirrors it" {
+  set_time_limit(120s)
+  tab = open_with(raised())
+  tab.click("Bells")
+  drag(tab, at(-122.0, -78.0), at(-100.0, -40.0))
+  wait_for_frame()
+  for x in [-100.0, 100.0] { expect color_on_stage(tab, at(x, -40.0)) == (240, 194, 75) }
+  expect text_of(tab, ".guide p") == "That wouldn't count as a jig. Hang the bells higher."
 }
 
 test "tempted by the flower, it learns to bow" {
@@ -71,9 +91,7 @@ test "a warning about a toy leaves a birthday that has been earned, and offers n
 
 test "a warning about a toy leaves a show that has been earned" {
   set_time_limit(120s)
-  var nursery = Nursery(Life {}), rng = random.new(1)
-  lessons.raise(edit nursery, edit rng)
-  tab = open_with(nursery.life)
+  tab = open_with(raised())
   tab.click("Star")
   click_stage(tab, at(-200.0, -400.0))
   expect text_of(tab, ".guide .warning").starts_with("Pip could never get to the star there.")
