@@ -17,9 +17,9 @@ pub fn thought(nursery: Nursery) -> Text {
     :limber_up => "One moment. Are all my strings free?"
     :babble(cord) => "What does the {cord.name} string do?"
     :practice(patch) => practicing(nursery, patch)
-    :toy(act) => reaching(act, turn.intent.attempt)
+    :lesson(act) => reaching(act, turn.intent.attempt)
     :encore(act) => "My famous {act.name()}! I know this one by heart."
-    :show(act) => "And now, dear friends: {called("the", act)}."
+    :show(act) | :matinee(act) => "And now, dear friends: {called("the", act)}."
   }
 }
 

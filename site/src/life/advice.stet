@@ -25,7 +25,7 @@ pub data Guidance { advice: Advice, next_step: Advice }
 
 pub fn guide(nursery: Nursery) -> Guidance {
   // Whatever it says, it offers just what has been earned, unless Pip is performing.
-  spec is_offstage = not nursery.is_showtime()
+  spec is_offstage = not nursery.is_performing()
   claim (result.next_step == :birthday) == (is_offstage and nursery.life.can_grow())
   claim (result.next_step is :opening_night | :famous)
     == (is_offstage and nursery.life.can_perform())
@@ -43,7 +43,7 @@ pub fn guide(nursery: Nursery) -> Guidance {
 
 fn advise(nursery: Nursery) -> Advice {
   life = nursery.life
-  if nursery.is_showtime() { return :hush }
+  if nursery.is_performing() { return :hush }
   snapped = life.puppet.rig.snapped_cords()
   if not snapped.is_empty() { return :restring(snapped) }
   if nursery.lesson is some(lesson)
@@ -77,7 +77,7 @@ fn advise(nursery: Nursery) -> Advice {
   }
 
   if life.album.photos.is_empty() { return :welcome }
-  if nursery.fluffed.first_where(gesture => not life.mastered.has(:gesture(gesture)))
+  if nursery.fluffed_in_show().first_where(gesture => not life.mastered.has(:gesture(gesture)))
       is some(gesture) {
     return :rehearse(gesture)
   }

@@ -17,15 +17,16 @@ pub type Purpose =
   | limber_up
   | babble(Cord)
   | practice(Patch)
-  | toy(Act)
+  | lesson(Act)
   | encore(Act)
   | show(Act)
+  | matinee(Act)
 
 // An attempt, and what it's for.
 pub data Intent { purpose: Purpose, attempt: Attempt }
 
-// Whatever it's for, an intent comes from memory. Any aim has a plan behind it, a show has no
-// experiments, and a tug with no plan is slack, a try of one string, or an encore.
+// Whatever it's for, an intent comes from memory. Any aim has a plan behind it, a show or a matinee
+// has no experiments, and a tug with no plan is slack, a try of one string, or an encore.
 pub spec fn is_honest(intent: Intent, memories: Memories, age: Age) -> Bool {
   attempt = intent.attempt
   match intent.purpose {
@@ -33,8 +34,9 @@ pub spec fn is_honest(intent: Intent, memories: Memories, age: Age) -> Bool {
     :babble(tried) => attempt.reach is none
       and every cord: Cord { (attempt.pulls[Int(cord)] > 0) == (cord == tried) }
     :practice(_) => follows_plan(attempt, memories) and is_well_practiced(intent, memories, age)
-    :toy(_) => follows_plan(attempt, memories)
-    :show(_) => follows_plan(attempt, memories) and attempt.reach?.manner == Manner.exact
+    :lesson(_) => follows_plan(attempt, memories)
+    :show(_) | :matinee(_) =>
+      follows_plan(attempt, memories) and attempt.reach?.manner == Manner.exact
     :encore(_) => attempt.reach is none
   }
 }

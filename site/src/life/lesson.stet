@@ -84,7 +84,7 @@ pub fn Lesson.next(edit self, memories: Memories, age: Age, edit rng: Rng) -> In
 
   // Between breaks it goes for the toy, as soon as it has any memory to go on.
   claim if old @break_left == 0 and not memories.all.is_empty() {
-    result.purpose == :toy(@act) and identical(result.attempt.reach?.goal, some(@goal(age.size)))
+    result.purpose == :lesson(@act) and identical(result.attempt.reach?.goal, some(@goal(age.size)))
   } else {
     result.purpose is :look | :babble(_) | :practice(_)
   }
@@ -104,7 +104,7 @@ pub fn Lesson.next(edit self, memories: Memories, age: Age, edit rng: Rng) -> In
 
   attempt =
     reach_for(memories, goal, manner, edit rng) else return free_play(memories, age, edit rng)
-  Intent { purpose: :toy(@act), attempt }
+  Intent { purpose: :lesson(@act), attempt }
 }
 
 // Whatever two lessons are for, a puppet that has the same goal in each makes the same attempt. So

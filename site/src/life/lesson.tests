@@ -16,7 +16,7 @@ fn tugs_to_learn(edit puppet: Puppet, gesture: Gesture, seed: Int) -> Int {
   for count in 1..=400 {
     intent = lesson.next(puppet.memories, puppet.age, edit rng)
     outcome = puppet.tug(intent.attempt)
-    if intent.purpose is not :toy(_) { continue }
+    if intent.purpose is not :lesson(_) { continue }
     if lesson.judge(puppet, intent.attempt, outcome) is :done(_) { return count }
   }
 
@@ -68,9 +68,9 @@ test "it takes a break of three tugs after fourteen misses, and then comes back 
   _ = puppet.tug(Attempt { pulls: slack, sway: no_sway })
   for count in 0..40 {
     intent = lesson.next(puppet.memories, puppet.age, edit rng)
-    expect (intent.purpose is :toy(_)) == (count % 17 < 14)
+    expect (intent.purpose is :lesson(_)) == (count % 17 < 14)
     outcome = puppet.tug(intent.attempt)
-    if intent.purpose is :toy(_) { _ = lesson.judge(puppet, intent.attempt, outcome) }
+    if intent.purpose is :lesson(_) { _ = lesson.judge(puppet, intent.attempt, outcome) }
   }
 }
 

@@ -20,7 +20,7 @@ fn raised_to_ovation(edit rng: Rng, steadied: Bool) -> Nursery {
   var nursery = Nursery(Life {})
   raise(edit nursery, edit rng, steadied: steadied)
   while not is_show_faultless(edit nursery, edit rng) {
-    for gesture in copy nursery.fluffed { teach(edit nursery, gesture, edit rng) }
+    for gesture in nursery.fluffed_in_show() { teach(edit nursery, gesture, edit rng) }
   }
 
   nursery

@@ -97,7 +97,7 @@ test "a moved trick keeps its photo and places but not its tick, and a matinee a
   expect not play_matinee(edit nursery, edit rng)[0] and not nursery.life.mastered.has(moved)
   nursery.start_matinee()
   nursery.retire(trick)
-  expect not nursery.is_showtime() and nursery.life.bill.acts() == [bow]
+  expect not nursery.is_performing() and nursery.life.bill.acts() == [bow]
 }
 
 data Move { mark: u8, across: i8, down: i8, tugs_after: u8 }

@@ -9,9 +9,9 @@ import ./gesture { Gesture }
 import ./intent { Intent, free_play, has_tried_its_strings, is_honest, plan_from, stand_still }
 import ./lesson { Lesson, is_photo_of, is_success, touches_mark }
 import ./life { Life }
-import ./matinee { Matinee }
+import ./performance { Performance, show_acts }
 import ./puppet { Attempt, Outcome, Puppet }
-import ./routine { Routine, step_of }
+import ./routine { Occasion, Routine, step_of }
 import ./trick { Trick }
 
 // How a tug went. The cases that name an act are for the tug that completes it.
@@ -46,9 +46,15 @@ spec fn row_size(lesson: Lesson?) -> Int { lesson?.streak.size else 0 }
 
 // The intent is to take the routine's next step.
 spec fn is_next_step(intent: Intent, routine: Routine?) -> Bool {
-  step = routine?.step() else return false
-  if step.pulls is not none { return intent.purpose == :encore(step.act) }
-  intent.purpose == :show(step.act) and identical(intent.attempt.reach?.goal, some(step.goal))
+  routine?.step() is some(step) and step.is_taken_by(intent)
+}
+
+// The routine is what's left of the act that's due in this performance.
+spec fn is_at_act_due(routine: Routine?, performance: Performance?, size: F64) -> Bool {
+  routine is some(present)
+    and present.step() is some(step)
+    and performance?.act_due() is some(act)
+    and present.is_rest_of(act, step.occasion, size)
 }
 
 pub type Nursery {
@@ -57,11 +63,10 @@ pub type Nursery {
   pub readonly routine: Routine? = none,
   pub readonly turn: Turn? = none,
 
-  // What went wrong in the latest show.
-  pub readonly fluffed: List<Gesture> = [],
-
-  // The latest performance, if it was a matinee. It may be under way, over, or cut short.
-  pub readonly matinee: Matinee? = none,
+  // Each of these may be under way, over, or cut short. A show clears the matinee, whose verdicts
+  // are under the stage. A matinee leaves the show, since what that fluffed is still to rehearse.
+  pub readonly show: Performance? = none,
+  pub readonly matinee: Performance? = none,
 }
   // Until it lands, the tug that's under way is one that the puppet's memories account for.
   claim if pending(@turn) is some(intent) {
@@ -96,9 +101,9 @@ pub type Nursery {
   claim if row_size(@lesson) > 0 {
     @lesson?.break_left == 0
       and not @life.puppet.memories.all.is_empty()
-      and if pending(@turn) is some(intent) { intent.purpose is :toy(_) }
+      and if pending(@turn) is some(intent) { intent.purpose is :lesson(_) }
   }
-  claim if pending(@turn)?.purpose is some(:toy(_)) { @lesson?.break_left == 0 }
+  claim if pending(@turn)?.purpose is some(:lesson(_)) { @lesson?.break_left == 0 }
   // Only landing a tug adds to a row, or earns a tick.
   claim every pub method except [land_turn] {
     row_size(@lesson) == 0
@@ -118,12 +123,18 @@ pub type Nursery {
       if old @life.has_had(trick) { @life.has_had(trick) }
     }
   }
-  // A routine's tug is for its next step, and a matinee's steps are those of the act that's due.
-  claim if pending(@turn) is some(intent) and intent.purpose is :show(_) | :encore(_) {
-    is_next_step(intent, @routine)
-  }
-  claim if @matinee is some(matinee) and @routine is some(routine) and not routine.is_by_heart() {
-    matinee.act_due() is some(act) and routine.is_rest_of(act, @life.puppet.size())
+  // A routine's tug is for its next step, and a performance's steps are those of the act that's
+  // due.
+  claim if pending(@turn) is some(intent)
+      and intent.purpose is :encore(_) | :show(_) | :matinee(_) {
+        is_next_step(intent, @routine)
+      }
+  claim if @routine is some(routine) and routine.step() is some(step) {
+    match step.occasion {
+      :encore(_) => routine.is_by_heart()
+      :show => @matinee is none and is_at_act_due(@routine, @show, @life.puppet.size())
+      :matinee => is_at_act_due(@routine, @matinee, @life.puppet.size())
+    }
   }
   // Nothing else, such as arranging the bill, touches a matinee or its place in its act.
   claim every pub method except [start_matinee, start_show, land_turn] {
@@ -166,7 +177,7 @@ pub fn Nursery.begin_turn(edit self, edit rng: Rng) {
   // An encore's step is tugged just as it's written.
   claim if old @routine is some(routine)
       and not routine.needs_warm_up
-      and routine.step()?.pulls is some(pulls) {
+      and routine.step()?.occasion is some(:encore(pulls)) {
     @turn?.intent.attempt.pulls == pulls
   }
 
@@ -247,7 +258,7 @@ pub fn Nursery.land_turn(edit self) {
   // An act's first success goes in the album, and nothing else does.
   spec photos = old @life.album.photos
   claim if pending(old @turn) is some(intent)
-      and intent.purpose is :toy(_)
+      and intent.purpose is :lesson(_)
       and old @lesson is some(lesson)
       and @turn?.landing is some(landing)
       and is_success(lesson, @life.puppet.size(), intent.attempt, landing.outcome)
@@ -262,7 +273,7 @@ pub fn Nursery.land_turn(edit self) {
   // In a trick's lesson, a tug at a mark keeps to the rule for rows. No other tug is made during a
   // row, or begins one.
   claim if pending(old @turn) is some(intent) and old @lesson is some(lesson) {
-    if intent.purpose is :toy(_) {
+    if intent.purpose is :lesson(_) {
       @turn?.landing is some(landing)
         and keeps_to_the_marks(
           lesson,
@@ -280,12 +291,13 @@ pub fn Nursery.land_turn(edit self) {
   // Only a tug in an act's own lesson earns its tick.
   claim every act in @life.mastered {
     old @life.mastered.has(act)
-      or (old @lesson?.act == act and pending(old @turn)?.purpose is some(:toy(_)))
+      or (old @lesson?.act == act and pending(old @turn)?.purpose is some(:lesson(_)))
   }
 
   // A matinee's tug takes it on by one step, and never earns the ovation. No other tug moves it.
-  claim if pending(old @turn)?.purpose is some(:show(_)) and old @matinee is some(before) {
+  claim if pending(old @turn)?.purpose is some(:matinee(_)) {
     @turn?.landing is some(landing)
+      and old @matinee is some(before)
       and @matinee is some(after)
       and moves_on(before, old @routine, after, @routine, landing.result, @life.puppet.size())
       and @life.ovation == old @life.ovation
@@ -300,9 +312,10 @@ pub fn Nursery.land_turn(edit self) {
   @turn = none
   outcome = @life.puppet.tug(turn.intent.attempt)
   result = match turn.intent.purpose {
-    :toy(_) => judge_toy(edit @life, edit @lesson, turn.intent, outcome)
+    :lesson(_) => judge_lesson(edit @life, edit @lesson, turn.intent, outcome)
     :encore(act) => judge_step(edit @routine, act, outcome, @life.puppet.size())
-    :show(act) => @judge_show(act, outcome)
+    :show(act) => judge_show(edit @life, edit @show, edit @routine, act, outcome)
+    :matinee(act) => judge_performance(edit @life, edit @matinee, edit @routine, act, outcome)
     :look | :limber_up | :babble(_) | :practice(_) => :played
   }
 
@@ -335,7 +348,7 @@ spec fn keeps_to_the_marks(
     and after.album.has(lesson.act) == (is_done or before.album.has(lesson.act))
 }
 
-fn judge_toy(edit life: Life, edit lesson: Lesson?, intent: Intent, outcome: Outcome) -> Result {
+fn judge_lesson(edit life: Life, edit lesson: Lesson?, intent: Intent, outcome: Outcome) -> Result {
   claim identical(life.puppet, old life.puppet)
   claim if old lesson is some(before) {
     keeps_to_the_marks(before, row_size(lesson), old life, life, intent.attempt, outcome)
@@ -372,9 +385,9 @@ fn judge_step(edit routine: Routine?, act: Act, outcome: Outcome, size: F64) -> 
 // The step was one of the act that was due. Next comes that act's next beat, or else the act gets
 // its one verdict, and the first beat of the next act follows, if there is one.
 spec fn moves_on(
-  before: Matinee,
+  before: Performance,
   routine_before: Routine?,
-  after: Matinee,
+  after: Performance,
   routine_after: Routine?,
   result: Result,
   size: F64,
@@ -384,14 +397,15 @@ spec fn moves_on(
   step = routine_before?.step() else return false
   next = routine_after?.step()
   after.acts == before.acts
-    and identical(step, step_of(act, step.beat, size))
+    and identical(step, step_of(act, step.beat, step.occasion, size))
     and if step.beat + 1 < act.touches() {
-      after.verdicts == before.verdicts and identical(next, some(step_of(act, step.beat + 1, size)))
+      after.verdicts == before.verdicts
+        and identical(next, some(step_of(act, step.beat + 1, step.occasion, size)))
     } else {
       (result == :nailed(act) or result == :botched(act))
         and after.verdicts == before.verdicts + [result == :nailed(act)]
         and if after.act_due() is some(due) {
-          identical(next, some(step_of(due, 0, size)))
+          identical(next, some(step_of(due, 0, step.occasion, size)))
         } else {
           next is none
         }
@@ -399,41 +413,62 @@ spec fn moves_on(
 }
 
 // An act that's fluffed loses its tick, so a gesture has to be taught again before the next show.
-fn Nursery.judge_show(edit self, act: Act, outcome: Outcome) -> Result {
-  proved require @turn is none
-  proved require @routine?.step() is some(step) and step.act == act and step.pulls is none
+fn judge_performance(
+  edit life: Life,
+  edit performance: Performance?,
+  edit routine: Routine?,
+  act: Act,
+  outcome: Outcome,
+) -> Result {
+  proved require is_at_act_due(routine, performance, life.puppet.size())
+  proved require routine?.step()?.act == act
 
-  claim identical(@life.puppet, old @life.puppet) and @turn is none and @lesson is none
-  claim if old @matinee is some(before) {
-    @matinee is some(after)
-      and moves_on(before, old @routine, after, @routine, result, @life.puppet.size())
-      and @life.ovation == old @life.ovation
-  } else {
-    @matinee is none
+  claim identical(life, Life { ..old life, mastered: life.mastered })
+  claim old performance is some(before)
+    and performance is some(after)
+    and moves_on(before, old routine, after, routine, result, life.puppet.size())
+
+  occasion = routine?.step()?.occasion else panic("a step is under way")
+  edit present = performance else panic("an act is due")
+  result = judge_step(edit routine, act, outcome, life.puppet.size())
+  if result == :played { return result }
+  if result is :botched(_) { life.mastered.retain(other => other != act) }
+  present.record(result is :nailed(_))
+  if present.act_due() is some(next) {
+    routine = Routine.planned(next, occasion, life.puppet.size())
   }
 
-  result = judge_step(edit @routine, act, outcome, @life.puppet.size())
-  if result is :botched(_) { @life.mastered.retain(other => other != act) }
-  if edit @matinee is some(matinee) {
-    if result == :played { return result }
-    matinee.record(result is :nailed(_))
-    if matinee.act_due() is some(next) { @routine = Routine.single(next, @life.puppet.size()) }
-    return result
-  }
+  result
+}
 
-  if result is :botched(:gesture(gesture)) { @fluffed.push(gesture) }
-  if @routine?.step() is not none or not @fluffed.is_empty() { return result }
-  @life.ovation = @life.ovation else @life.puppet.tug_count
+// A show is judged as a matinee is, and can also earn the ovation.
+fn judge_show(
+  edit life: Life,
+  edit show: Performance?,
+  edit routine: Routine?,
+  act: Act,
+  outcome: Outcome,
+) -> Result {
+  proved require is_at_act_due(routine, show, life.puppet.size())
+  proved require routine?.step()?.act == act
+
+  result = judge_performance(edit life, edit show, edit routine, act, outcome)
+  if show?.was_faultless() != true { return result }
+  life.ovation = life.ovation else life.puppet.tug_count
   :ovation
 }
 
-pub fn Nursery.is_showtime(self) -> Bool {
-  @turn?.intent.purpose is some(:show(_)) or (@routine?.step() is some(step) and step.pulls is none)
+// Whether a show or a matinee is on. Its last tug stays on until the next begins.
+pub fn Nursery.is_performing(self) -> Bool {
+  @turn?.intent.purpose is some(:show(_) | :matinee(_))
+    or @routine?.step()?.occasion is some(:show | :matinee)
 }
+
+pub fn Nursery.fluffed_in_show(self) -> List<Gesture> { @show?.fluffed_gestures() else [] }
 
 // Which of a matinee's acts is being performed. One that's been judged stays on until the next tug.
 pub fn Nursery.act_on_stage(self) -> Size? {
-  if not @is_showtime() { return none }
+  if not @is_performing() { return none }
   judged = try @matinee?.verdicts.size
   if @turn?.landing?.result is some(:nailed(_) | :botched(_)) { judged - 1 } else { judged }
 }
@@ -472,9 +507,10 @@ pub fn Nursery.start_show(edit self) {
   if not @life.can_perform() { return }
   @dangle(none)
   @life.puppet.let_go()
-  @fluffed.clear()
+  acts = show_acts()
+  @routine = @opening(acts[0], :show)
+  @show = Performance(acts)
   @matinee = none
-  @routine = Routine.show(@life.puppet.size(), @must_limber_up())
 }
 
 pub fn Nursery.start_matinee(edit self) {
@@ -486,7 +522,7 @@ pub fn Nursery.start_matinee(edit self) {
     @matinee is some(matinee)
       and matinee.acts == acts
       and matinee.verdicts.is_empty()
-      and identical(@routine?.step(), some(step_of(acts[0], 0, @life.puppet.size())))
+      and identical(@routine?.step(), some(step_of(acts[0], 0, :matinee, @life.puppet.size())))
       and not @life.puppet.rig.is_helped()
   }
 
@@ -494,12 +530,15 @@ pub fn Nursery.start_matinee(edit self) {
   @dangle(none)
   @life.puppet.let_go()
   acts = @life.bill.acts()
-  @routine = Routine.single(acts[0], @life.puppet.size(), needs_warm_up: @must_limber_up())
-  @matinee = Matinee(acts)
+  @routine = @opening(acts[0], :matinee)
+  @matinee = Performance(acts)
 }
 
 // It has no second tries, so it has to find out beforehand that it's been let go.
-fn Nursery.must_limber_up(self) -> Bool { @life.puppet.memories.stuck().has(true) }
+fn Nursery.opening(self, act: Act, occasion: Occasion) -> Routine {
+  needs_warm_up = @life.puppet.memories.stuck().has(true)
+  Routine.planned(act, occasion, @life.puppet.size(), needs_warm_up: needs_warm_up)
+}
 
 // The toy stays between the curtains, and off the floor. A trick's marks stay where they are.
 pub fn Nursery.move_toy(edit self, place: Point) {
@@ -620,10 +659,10 @@ pub fn Nursery.retire(edit self, trick: Trick) {
   claim @life.bill.billings
     == old @life.bill.billings.filter(billing => billing.act != :trick(trick))
   claim @lesson?.act != Act.trick(trick)
-  claim not (@is_showtime() and @matinee is some(matinee) and matinee.acts.has(:trick(trick)))
+  claim not (@is_performing() and @matinee is some(matinee) and matinee.acts.has(:trick(trick)))
 
   act = Act.trick(trick)
-  is_playing = @is_showtime() and @matinee is some(matinee) and matinee.acts.has(act)
+  is_playing = @is_performing() and @matinee is some(matinee) and matinee.acts.has(act)
   if is_playing or @lesson?.act == act { @dangle(none) }
   @life.retire(trick)
 }

@@ -86,7 +86,7 @@ test "a puppet can be raised from birth to a standing ovation, within three show
   raise(edit nursery, edit rng)
   for _ in 0..3 {
     if perform(edit nursery, edit rng) == :ovation { break }
-    for gesture in copy nursery.fluffed { teach(edit nursery, gesture, edit rng) }
+    for gesture in nursery.fluffed_in_show() { teach(edit nursery, gesture, edit rng) }
   }
 
   expect nursery.life.ovation == nursery.life.puppet.tug_count
@@ -101,7 +101,7 @@ test "if it was held or tied just before a show, it limbers up first, and that s
   _ = take_turn(edit nursery, edit rng)
   nursery.start_show()
   expect take_turn(edit nursery, edit rng) == :played
-  expect nursery.turn?.intent.purpose == some(:limber_up) and nursery.is_showtime()
+  expect nursery.turn?.intent.purpose == some(:limber_up) and nursery.is_performing()
   for _ in 1..14 { _ = take_turn(edit nursery, edit rng) }
   expect take_turn(edit nursery, edit rng) == :ovation
 }
@@ -114,7 +114,7 @@ test "a show with crossed strings gets no ovation, and what's fluffed has to be 
     :heel,
   )
   expect perform(edit nursery, edit rng) != :ovation and nursery.life.ovation is none
-  expect nursery.fluffed.has(:wave) and not nursery.life.mastered.has(:gesture(:wave))
+  expect nursery.fluffed_in_show().has(:wave) and not nursery.life.mastered.has(:gesture(:wave))
   expect not nursery.life.can_perform()
 }
 
@@ -126,7 +126,7 @@ test "a toy ends a show at once, with no ovation, and the next show starts from 
   nursery.begin_turn(edit rng)
   nursery.dangle(:gesture(:bow))
   nursery.land_turn()
-  expect not nursery.is_showtime() and nursery.life.ovation is none
+  expect not nursery.is_performing() and nursery.life.ovation is none
   nursery.start_show()
   nursery.begin_turn(edit rng)
   expect nursery.turn?.intent.purpose == some(:show(:gesture(:wave))) and nursery.lesson is none
@@ -169,7 +169,7 @@ test "however it's interrupted, the album gets just the first full row of touche
       lesson = copy nursery.lesson
       nursery.land_turn()
       some(Turn { intent, landing: some(landing), .. }) = nursery.turn else continue
-      :toy(:gesture(gesture)) = intent.purpose else continue
+      :lesson(:gesture(gesture)) = intent.purpose else continue
       reach = intent.attempt.reach else panic("it aims at a toy")
       toy = lesson else panic("the toy is out")
       is_hit = landing.outcome.tug.place(reach.goal.part).distance(reach.goal.place) <= 24.0 * size
@@ -220,7 +220,8 @@ test "whatever is changed during a row, an encore expects each tug to do what it
     rigs = List.filled(gesture.touches - 1, nearly.life.puppet.rig) + [nursery.life.puppet.rig]
     nursery.encore(:gesture(gesture))
     for rig in rigs {
-      some(Step { goal, pulls: some(pulls), .. }) = nursery.routine?.step() else panic("no step")
+      some(Step { goal, occasion: :encore(pulls), .. }) =
+        nursery.routine?.step() else panic("no step")
       then = Skeleton(rig.pose(pulls, no_sway, 0.0), nursery.life.puppet.size())
       expect goal.place == then.tip(goal.part)
       _ = take_turn(edit nursery, edit rng)

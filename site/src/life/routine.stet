@@ -1,4 +1,4 @@
-// Acts that are performed with no toy, and no second tries.
+// One act of an encore, a show or a matinee, which is done with no toy and no second tries.
 import random { Rng }
 import ../body/age { Age }
 import ../body/rig { no_sway }
@@ -9,17 +9,20 @@ import ../point { Point }
 import ../senses { Pulls }
 import ./act { Act }
 import ./album { Photo }
-import ./gesture { Gesture, touch_radius }
-import ./intent { Intent, free_play, is_honest, reach_for }
+import ./gesture { touch_radius }
+import ./intent { Intent, Purpose, free_play, is_honest, reach_for }
 import ./puppet { Attempt, Outcome, Puppet }
 
 // With no toy to touch, a gesture looks right if it comes this near.
 const near_enough = 1.5 * touch_radius
 
-// An encore's step has its pulls already. In a show, each step is planned when it comes.
-pub data Step { act: Act, beat: Int, goal: Goal, pulls: Pulls? = none }
+// What a step is taken for. An encore's has its pulls already, and any other is planned when it
+// comes.
+pub type Occasion = encore(Pulls) | show | matinee
 
-// What's left of a routine. `has_slipped` is about the act that's under way.
+pub data Step { act: Act, beat: Int, goal: Goal, occasion: Occasion }
+
+// What's left of the act, and whether any step so far has gone wrong.
 pub type Routine {
   steps: List<Step>,
   has_slipped: Bool = false,
@@ -30,7 +33,7 @@ pub type Routine {
 pub spec fn Routine.repeats(self, photo: Photo) -> Bool {
   not @needs_warm_up
     and @steps.size == photo.frames.size
-    and every i, step in @steps { step.pulls == photo.frames[i].pulls }
+    and every i, step in @steps { step.occasion == :encore(photo.frames[i].pulls) }
 }
 
 // Repeats the very pulls of a photo, whatever has happened to the strings since.
@@ -41,46 +44,39 @@ pub fn Routine.encore(photo: Photo, size: F64) -> Routine {
   for beat, frame in photo.frames {
     then = Skeleton(photo.rig_in(frame).pose(frame.pulls, no_sway, 0.0), size)
     goal = Goal { part: frame.part, place: then.tip(frame.part) }
-    steps.push(Step { act: photo.act, beat, goal, pulls: frame.pulls })
+    steps.push(Step { act: photo.act, beat, goal, occasion: :encore(frame.pulls) })
   }
 
   Routine { steps }
 }
 
-// Every gesture in turn, ending with the bow.
-pub fn Routine.show(size: F64, needs_warm_up: Bool) -> Routine {
-  var steps = List<Step>()
-  for gesture in [Gesture.wave, Gesture.reach, Gesture.kick, Gesture.jig, Gesture.bow] {
-    steps.append(steps_of(:gesture(gesture), size))
-  }
+// An act of a show or a matinee.
+pub fn Routine.planned(
+  act: Act,
+  occasion: Occasion,
+  size: F64,
+  needs_warm_up: Bool = false,
+) -> Routine {
+  claim result.is_rest_of(act, occasion, size)
+  claim identical(result.step(), some(step_of(act, 0, occasion, size)))
 
+  steps = List.filled_by(act.touches(), beat => step_of(act, beat, occasion, size))
   Routine { steps, needs_warm_up }
 }
 
-// A matinee has a routine for each of its acts, so one that's repeated is judged each time.
-pub fn Routine.single(act: Act, size: F64, needs_warm_up: Bool = false) -> Routine {
-  claim result.is_rest_of(act, size) and identical(result.step(), some(step_of(act, 0, size)))
-
-  Routine { steps: steps_of(act, size), needs_warm_up }
-}
-
-fn steps_of(act: Act, size: F64) -> List<Step> {
-  List.filled_by(act.touches(), beat => step_of(act, beat, size))
-}
-
-pub fn step_of(act: Act, beat: Size, size: F64) -> Step {
-  Step { act, beat, goal: act.goal(beat, act.usual_place(size), size) }
+pub fn step_of(act: Act, beat: Size, occasion: Occasion, size: F64) -> Step {
+  Step { act, beat, goal: act.goal(beat, act.usual_place(size), size), occasion }
 }
 
 // None of its steps is planned, as in an encore or a routine that's over.
 pub spec fn Routine.is_by_heart(self) -> Bool {
-  every step in @steps { step.pulls is not none }
+  every step in @steps { step.occasion is :encore(_) }
 }
 
 // Its steps are one act's, from some beat to the last.
-pub spec fn Routine.is_rest_of(self, act: Act, size: F64) -> Bool {
+pub spec fn Routine.is_rest_of(self, act: Act, occasion: Occasion, size: F64) -> Bool {
   0 < @steps.size <= act.touches() and every i, step in @steps {
-    identical(step, step_of(act, act.touches() - @steps.size + i, size))
+    identical(step, step_of(act, act.touches() - @steps.size + i, occasion, size))
   }
 }
 
@@ -103,30 +99,42 @@ fn Step.is_slip(self, tip: Point, size: F64) -> Bool {
 
 pub fn Routine.step(self) -> Step? { @steps.first() }
 
+fn Step.purpose(self) -> Purpose {
+  match @occasion {
+    :encore(_) => :encore(@act)
+    :show => :show(@act)
+    :matinee => :matinee(@act)
+  }
+}
+
+// The intent is to take this step: with its very pulls in an encore, and else at its goal.
+pub spec fn Step.is_taken_by(self, intent: Intent) -> Bool {
+  is_aimed = identical(intent.attempt.reach?.goal, some(@goal))
+  match @occasion {
+    :encore(pulls) => intent.purpose == :encore(@act) and intent.attempt.pulls == pulls
+    :show => intent.purpose == :show(@act) and is_aimed
+    :matinee => intent.purpose == :matinee(@act) and is_aimed
+  }
+}
+
 // It knows an encore by heart, so that doesn't sway.
 pub fn Step.intent(self, memories: Memories, age: Age, edit rng: Rng) -> Intent {
   claim is_honest(result, memories, age)
-  claim if @pulls is some(pulls) {
-    result.purpose == :encore(@act) and result.attempt.pulls == pulls
-  } else if not memories.all.is_empty() {
-    result.purpose == :show(@act) and identical(result.attempt.reach?.goal, some(@goal))
-  }
+  claim if @occasion is :encore(_) or not memories.all.is_empty() { @is_taken_by(result) }
 
-  if @pulls is some(pulls) {
-    return Intent { purpose: :encore(@act), attempt: Attempt { pulls, sway: no_sway } }
+  if @occasion is :encore(pulls) {
+    return Intent { purpose: @purpose(), attempt: Attempt { pulls, sway: no_sway } }
   }
 
   attempt =
     reach_for(memories, @goal, :exact, edit rng) else return free_play(memories, age, edit rng)
-  Intent { purpose: :show(@act), attempt }
+  Intent { purpose: @purpose(), attempt }
 }
 
-// Moves on from a step. If that ends an act, this says whether the act went right.
+// Moves on from a step. If that ends the act, this says whether it went right.
 pub fn Routine.judge(edit self, outcome: Outcome, size: F64) -> Bool? {
   if @steps.is_empty() { return none }
   step = @steps.remove(0)
   if step.is_slip(outcome.tug.place(step.goal.part), size) { @has_slipped = true }
-
-  if @step()?.act == step.act { return none }
-  not replace(edit @has_slipped, false)
+  if @steps.is_empty() { not @has_slipped } else { none }
 }

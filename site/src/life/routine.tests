@@ -1,5 +1,6 @@
 import ../point { at }
 import ../senses { Part }
+import ./performance { show_acts }
 
 test "a show has every beat of every gesture, each where its toy usually hangs" {
   wave = [
@@ -13,21 +14,21 @@ test "a show has every beat of every gesture, each where its toy usually hangs" 
     (Act.gesture(:jig), Part.back_foot, at(-61.0, -39.0)),
   ]
   bow = (Act.gesture(:bow), Part.nose, at(91.0, -113.0))
-  expect Routine.show(0.5, false).steps.map(step => (step.act, step.goal.part, step.goal.place))
-    == [
-      wave[0],
-      wave[1],
-      wave[0],
-      wave[1],
-      reach,
-      reach,
-      kick,
-      kick,
-      jig[0],
-      jig[1],
-      jig[0],
-      jig[1],
-      bow,
-      bow,
-    ]
+  steps = show_acts().flat_map(act => Routine.planned(act, :show, 0.5).steps)
+  expect steps.map(step => (step.act, step.goal.part, step.goal.place)) == [
+    wave[0],
+    wave[1],
+    wave[0],
+    wave[1],
+    reach,
+    reach,
+    kick,
+    kick,
+    jig[0],
+    jig[1],
+    jig[0],
+    jig[1],
+    bow,
+    bow,
+  ]
 }

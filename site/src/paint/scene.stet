@@ -46,7 +46,7 @@ pub fn paint_scene(
   }
 
   if shows_thoughts and nursery.turn is some(turn) { paint_plan(pen, puppet, turn) }
-  if nursery.is_showtime() {
+  if nursery.is_performing() {
     paint_audience(pen, seconds, nursery.turn?.landing?.result is some(:nailed(_) | :ovation))
   }
 
@@ -63,7 +63,8 @@ fn face_for(nursery: Nursery, body: Skeleton, seconds: F64) -> Face {
 }
 
 fn mood_in(turn: Turn) -> Mood {
-  landing = turn.landing else return if turn.intent.purpose is :toy(_) { :intent } else { :curious }
+  landing = turn.landing
+    else return if turn.intent.purpose is :lesson(_) { :intent } else { :curious }
   if landing.is_startling() { return :startled }
   match landing.result {
     :played => if turn.intent.purpose is :babble(_) { :startled } else { :curious }

@@ -1,14 +1,14 @@
 // What the audience sees of a matinee: the act that's on, and how each has gone.
-import ../life/matinee { Matinee }
+import ../life/performance { Performance }
 import ../state
 
-pub view Placard(matinee: Matinee) {
+pub view Placard(matinee: Performance) {
   if state.nursery.act_on_stage() is some(index) {
     <p class="placard">"Act {index + 1} of {matinee.acts.size}: {matinee.acts[index].label()}"</p>
   }
 }
 
-pub view Verdicts(matinee: Matinee) {
+pub view Verdicts(matinee: Performance) {
   <section class="verdicts" aria-label="Verdicts">
     <p role="status">{summary(matinee, state.nursery.act_on_stage())}</p>
     <ol>
@@ -31,7 +31,7 @@ pub view Verdicts(matinee: Matinee) {
   </section>
 }
 
-fn summary(matinee: Matinee, act_on_stage: Size?) -> Text {
+fn summary(matinee: Performance, act_on_stage: Size?) -> Text {
   (right, all) = (matinee.verdicts.count(went_right => went_right), matinee.acts.size)
   if matinee.act_due() is none {
     return "{right} of {all.with_noun("act", "acts")} went right."

@@ -19,7 +19,7 @@ fn animate(canvas: HTMLCanvasElement) {
     now = await Window.next_frame()
     state.pass_time(min(now - last_frame, longest_frame_ms) / 1000.0)
     last_frame = now
-    shows_thoughts = state.shows_thoughts and not state.nursery.is_showtime()
+    shows_thoughts = state.shows_thoughts and not state.nursery.is_performing()
     paint_scene(
       pen,
       state.nursery,

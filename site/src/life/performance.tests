@@ -32,7 +32,7 @@ test "a matinee lets go, and performs the bill that it began with, with a verdic
   expect not nursery.life.puppet.rig.is_helped()
   if has_felt_it {
     expect take_turn(edit nursery, edit rng) == :played
-    expect nursery.turn?.intent.purpose == some(:limber_up) and nursery.is_showtime()
+    expect nursery.turn?.intent.purpose == some(:limber_up) and nursery.is_performing()
   }
 
   var aims = List<(Part, F64)>(), verdicts = List<(Int, Result)>()
@@ -40,7 +40,7 @@ test "a matinee lets go, and performs the bill that it began with, with a verdic
     result = take_turn(edit nursery, edit rng)
     if tug == 1 { nursery.move_act(3, 0) }
     reach = nursery.turn?.intent.attempt.reach else panic("each step is a reach")
-    expect nursery.is_showtime() and reach.manner == :exact
+    expect nursery.is_performing() and reach.manner == :exact
     aims.push((reach.goal.part, reach.goal.place.x))
     if result != :played { verdicts.push((tug, result)) }
   }
@@ -53,7 +53,7 @@ test "a matinee lets go, and performs the bill that it began with, with a verdic
     == [(2, Result.nailed(bow)), (4, :nailed(bow)), (8, :nailed(trick)), (12, :nailed(wave))]
   expect nursery.matinee?.verdicts == [true, true, true, true]
   _ = take_turn(edit nursery, edit rng)
-  expect not nursery.is_showtime()
+  expect not nursery.is_performing()
   nursery.start_matinee()
   expect nursery.matinee?.acts == [wave, bow, bow, trick]
 }
@@ -97,7 +97,7 @@ test "a matinee needs an act and whole strings, and an act that goes right earns
   nursery.add_act(bow)
   nursery.grow()
   nursery.start_matinee()
-  expect nursery.life.hitch() == Hitch.snapped_string and not nursery.is_showtime()
+  expect nursery.life.hitch() == Hitch.snapped_string and not nursery.is_performing()
   nursery.replace_snapped()
   expect play_matinee(edit nursery, edit rng) == [true] and nursery.life.mastered.is_empty()
 }
@@ -120,7 +120,7 @@ test "a toy or an encore cuts a matinee short, and adds no verdict to it" {
   nursery.begin_turn(edit rng)
   if each(true, false) { nursery.dangle(bow) } else { nursery.encore(bow) }
   for _ in 0..4 { _ = take_turn(edit nursery, edit rng) }
-  expect not nursery.is_showtime() and nursery.matinee?.verdicts.size == 1
+  expect not nursery.is_performing() and nursery.matinee?.verdicts.size == 1
 }
 
 test "retiring a trick ends a matinee just if that began with it, whatever the bill is by now" {
@@ -132,7 +132,7 @@ test "retiring a trick ends a matinee just if that began with it, whatever the b
   _ = take_turn(edit nursery, edit rng)
   if began_with_it { nursery.remove_act(1) } else { nursery.add_act(:trick(trick)) }
   nursery.retire(trick)
-  expect nursery.is_showtime() == not began_with_it and nursery.life.bill.acts() == [bow]
+  expect nursery.is_performing() == not began_with_it and nursery.life.bill.acts() == [bow]
 }
 
 // A number picks one of the tricks, the photos or the places on the bill that there are by then.
@@ -198,7 +198,7 @@ test "however it's meddled with, an onlooker sees the bill that a matinee began 
 
       // So the next meddling comes in the middle of a tug.
       nursery.begin_turn(edit rng)
-      :show(act) = intent.purpose else continue
+      :matinee(act) = intent.purpose else continue
       expect act == began_with[judged.size] and placard == judged.size
       tugs += 1
       is_over = tugs == began_with[..=judged.size].sum(it => it.touches())
