@@ -7,8 +7,9 @@ import ./body/skeleton { Hook, at_rest }
 import ./life/act { Act }
 import ./life/draft { Draft }
 import ./life/life { Life }
-import ./life/nursery { Nursery, Result }
+import ./life/nursery { Nursery }
 import ./life/trick { Trick }
+import ./life/turn { Result }
 import ./mind/curiosity { take_stock }
 import ./music
 import ./paint/marks { Grip }

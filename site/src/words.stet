@@ -1,7 +1,8 @@
 // What the puppet is thinking, in its own words.
 import ./life/act { Act }
-import ./life/nursery { Landing, Nursery, Turn }
+import ./life/nursery { Nursery }
 import ./life/puppet { Attempt }
+import ./life/turn { Landing, Turn }
 import ./mind/curiosity { Patch }
 
 pub fn thought(nursery: Nursery) -> Text {

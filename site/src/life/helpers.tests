@@ -4,8 +4,9 @@ import ./act { Act }
 import ./draft { Draft }
 import ./gesture { Gesture, usual_place }
 import ./life { Life }
-import ./nursery { Nursery, Result }
+import ./nursery { Nursery }
 import ./trick { Beat, Trick }
+import ./turn { Result }
 
 // These are written out, so that a slip in the table of ages fails a test.
 pub const newborn_size = 0.76

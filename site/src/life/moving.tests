@@ -10,8 +10,9 @@ import ./helpers {
   teach_act, with_flourish,
 }
 import ./life { Life }
-import ./nursery { Nursery, Turn }
+import ./nursery { Nursery }
 import ./trick { Beat }
+import ./turn { Turn }
 
 fn next_aim(edit nursery: Nursery, edit rng: Rng) -> Goal? {
   _ = take_turn(edit nursery, edit rng)

@@ -6,6 +6,7 @@ import ../point { at }
 import ./album { Frame }
 import ./helpers { raise, take_turn, teach }
 import ./routine { Step }
+import ./turn { Result }
 
 fn encore_of(edit nursery: Nursery, gesture: Gesture, edit rng: Rng) -> Result {
   nursery.encore(:gesture(gesture))

@@ -6,7 +6,8 @@ import ./helpers {
   finish_routine, flourish, grown_with_flourish, play_matinee, take_turn, taught, with_flourish,
 }
 import ./life { Hitch, Life }
-import ./nursery { Nursery, Result, Turn }
+import ./nursery { Nursery }
+import ./turn { Result, Turn }
 
 const bow = Act.gesture(:bow)
 const wave = Act.gesture(:wave)

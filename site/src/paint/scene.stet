@@ -2,7 +2,8 @@
 import browser
 import ../body/skeleton { Skeleton }
 import ../life/draft { Draft }
-import ../life/nursery { Nursery, Turn }
+import ../life/nursery { Nursery }
+import ../life/turn { Turn }
 import ../point { Point, at }
 import ./audience { paint_audience, paint_roses }
 import ./brush { Pen, faded, oval }

@@ -1,7 +1,7 @@
 // The inside of the puppet's head, drawn in the air around it.
 import browser
-import ../life/nursery { Turn }
 import ../life/puppet { Puppet, Reach }
+import ../life/turn { Turn }
 import ../mind/curiosity { Patch, patch_radius }
 import ../mind/memory { Memory }
 import ../point { at }
