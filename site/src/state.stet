@@ -58,14 +58,10 @@ tested claim @saved.value == @nursery.life
 
 pub live rig = @nursery.life.puppet.rig
 
-pub live toy_place = if @nursery.lesson is some(lesson) and lesson.act is :gesture(_) {
-  lesson.place
-} else {
-  none
-}
+pub live toy_place = @nursery.lesson?.lure.toy_place()
 
 // The trick whose marks can be moved. While there's a draft, only its own can be.
-pub live hung_trick = if @draft is none and @nursery.lesson?.act is some(:trick(trick)) {
+pub live hung_trick = if @draft is none and @nursery.lesson?.lure is some(:marks(trick)) {
   trick
 } else {
   none
@@ -91,7 +87,7 @@ pub fn show_thoughts(is_on: Bool) { @shows_thoughts = is_on }
 
 // Choosing the toy or the trick that's already out puts it away.
 pub fn toggle_lesson(act: Act) {
-  @nursery.dangle(if @nursery.lesson?.act == act { none } else { copy act })
+  @nursery.dangle(if @nursery.lesson?.act() == act { none } else { copy act })
   @linger = 0.0
   release_mark()
 }

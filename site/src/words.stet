@@ -25,21 +25,21 @@ pub fn thought(nursery: Nursery) -> Text {
 }
 
 fn idle_thought(nursery: Nursery) -> Text {
-  if nursery.lesson is some(lesson) { return "Ooh, the {lure(lesson.act)}!" }
+  if nursery.lesson is some(lesson) { return "Ooh, the {lure_name(lesson.act())}!" }
   if nursery.life.puppet.rig.snapped_cords().is_empty() { return "Now, let me see." }
   "I feel taller! But what was that twang?"
 }
 
 fn practicing(nursery: Nursery, patch: Patch) -> Text {
   if nursery.lesson is some(lesson) {
-    "{patch.label}, for a change. The {lure(lesson.act)} can wait."
+    "{patch.label}, for a change. The {lure_name(lesson.act())} can wait."
   } else {
     "Practicing: {patch.label.lower_ascii()}."
   }
 }
 
 fn reaching(act: Act, attempt: Attempt) -> Text {
-  toy = lure(act)
+  toy = lure_name(act)
   reach = attempt.reach else return "Ooh, the {toy}!"
   if reach.manner == :varied { return "What if I tug a little differently?" }
   if reach.manner == :tidied { return "Could I do that with less flailing?" }
@@ -69,7 +69,7 @@ fn afterthought(turn: Turn, landing: Landing) -> Text? {
   }
 }
 
-fn lure(act: Act) -> Text {
+fn lure_name(act: Act) -> Text {
   if act is :gesture(gesture) { gesture.toy.lower_ascii() } else { "next mark" }
 }
 

@@ -46,13 +46,12 @@ fn advise(nursery: Nursery) -> Advice {
   if nursery.is_performing() { return :hush }
   snapped = life.puppet.rig.snapped_cords()
   if not snapped.is_empty() { return :restring(snapped) }
-  if nursery.lesson is some(lesson)
-      and lesson.act is :gesture(gesture)
-      and find_snag(life.puppet, gesture, lesson.place) is some(snag) {
+  if nursery.lesson?.lure is some(:toy(gesture, place))
+      and find_snag(life.puppet, gesture, place) is some(snag) {
     return :snag(gesture, snag)
   }
 
-  if nursery.lesson?.act is some(:trick(trick)) {
+  if nursery.lesson?.lure is some(:marks(trick)) {
     // Searching for a mark at the very edge is slow, so it's left out when there's no help to
     // blame. Nor is help to blame for an older save's mark that's out of reach anyway.
     working = life.puppet.rig.working_hooks()
@@ -73,7 +72,7 @@ fn advise(nursery: Nursery) -> Advice {
   }
 
   if nursery.lesson is some(lesson) {
-    return if life.mastered.has(lesson.act) { :pick_toy } else { :coach(lesson.act) }
+    return if life.mastered.has(lesson.act()) { :pick_toy } else { :coach(lesson.act()) }
   }
 
   if life.album.photos.is_empty() { return :welcome }

@@ -16,6 +16,7 @@ pub Frame is Json
 pub type Frames = List<Frame> where it.size >= 1
 
 // A photo keeps the body and strings of its day, so it looks the same however the puppet changes.
+// Every saved photo has a `toy_place`, but a trick's is (0, 0), and is never read.
 pub data Photo { act: Act, age: Age, rig: Rig, tug_number: Size, toy_place: Point, frames: Frames }
 
 pub Photo is Json {

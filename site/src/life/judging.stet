@@ -22,13 +22,13 @@ pub spec fn keeps_to_the_marks(
   outcome: Outcome,
 ) -> Bool {
   opaque
-  :trick(trick) = lesson.act else return true
+  :marks(trick) = lesson.lure else return true
   made = lesson.streak.size
   is_next = touches_mark(trick, made, after.puppet.size(), attempt, outcome)
   is_done = is_next and made == trick.beats.size - 1
   (row_after == 0 or (is_next and row_after == made + 1))
-    and after.mastered.has(lesson.act) == (is_done or before.mastered.has(lesson.act))
-    and after.album.has(lesson.act) == (is_done or before.album.has(lesson.act))
+    and after.mastered.has(lesson.act()) == (is_done or before.mastered.has(lesson.act()))
+    and after.album.has(lesson.act()) == (is_done or before.album.has(lesson.act()))
 }
 
 pub fn judge_lesson(
@@ -42,15 +42,15 @@ pub fn judge_lesson(
     keeps_to_the_marks(before, row_size(lesson), old life, life, intent.attempt, outcome)
   }
 
-  claim every act in life.mastered { old life.mastered.has(act) or old lesson?.act == act }
+  claim every act in life.mastered { old life.mastered.has(act) or old lesson?.act() == act }
 
   spec photos = old life.album.photos
   claim if old lesson is some(before)
       and is_success(before, life.puppet.size(), intent.attempt, outcome)
-      and every photo in photos { not photo.act.is_same_as(before.act) } {
+      and every photo in photos { not photo.act.is_same_as(before.act()) } {
     life.album.photos.size == photos.size + 1
       and is_photo_of(life.album.photos[photos.size], before, life.puppet, outcome)
-      and result == :first(before.act)
+      and result == :first(before.act())
   } else {
     identical(life.album.photos, photos)
   }

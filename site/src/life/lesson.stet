@@ -9,6 +9,7 @@ import ./act { Act }
 import ./album { Frame, Photo }
 import ./gesture { is_touching }
 import ./intent { Intent, free_play, is_honest, polished, reach_for }
+import ./lure { Lure }
 import ./puppet { Attempt, Manner, Outcome, Puppet }
 import ./trick { Trick }
 
@@ -23,8 +24,7 @@ const attention_span = 14
 const break_length = 3
 
 pub type Lesson {
-  pub readonly act: Act,
-  pub readonly place: Point,
+  pub readonly lure: Lure,
 
   // Which of the act's goals it's going for.
   pub readonly beat: Size = 0,
@@ -36,38 +36,44 @@ pub type Lesson {
   tugs_since_break: Size = 0,
   pub readonly break_left: Size = 0,
 }
-  claim @streak.size < @act.touches()
+  claim @streak.size < @lure.act().touches()
   // A trick's row begins at its first mark, and has the parts of the marks that came before this
   // one.
-  claim if @act is :trick(trick) {
+  claim if @lure is :marks(trick) {
     @beat < trick.beats.size
       and (@streak.is_empty() or @beat == @streak.size)
       and every i, frame in @streak { frame.part == trick.beats[i].part }
   }
   // Only a touch adds to the row, and only moving the toy or a mark, or a try at it, ends the row.
   claim every pub method except [judge, move_toy, move_marks] {
-    identical(@streak, old @streak) and @beat == old @beat and identical(@place, old @place)
+    identical(@streak, old @streak) and @beat == old @beat and identical(@lure, old @lure)
   }
 
 pub type Verdict = missed | fluke | touched | done(Photo)
 
-pub fn Lesson.new(act: Act, place: Point) -> Lesson {
+pub fn Lesson.new(lure: Lure) -> Lesson {
   claim result.streak.is_empty()
 
-  Lesson { act, place }
+  Lesson { lure }
 }
 
-pub fn Lesson.goal(self, size: F64) -> Goal { @act.goal(@beat, @place, size) }
+pub fn Lesson.act(self) -> Act { @lure.act() }
+pub fn Lesson.goal(self, size: F64) -> Goal { @lure.goal(@beat, size) }
 
 // A gesture's row can begin at any beat, but a trick's only at its first. So after a miss at a
 // later mark, it's only working on that mark.
-fn Lesson.is_in_row(self) -> Bool { @act is :gesture(_) or @beat == @streak.size }
+fn Lesson.is_in_row(self) -> Bool { @lure is :toy(_, _) or @beat == @streak.size }
 
 // A toy that moves catches its eye again. Touches in the old place no longer count.
 pub fn Lesson.move_toy(edit self, place: Point) {
-  claim @streak.is_empty() and identical(@place, place) and @act == old @act
+  claim if old @lure is :toy(gesture, _) {
+    @streak.is_empty() and identical(@lure, :toy(gesture, place))
+  } else {
+    identical(self, old self)
+  }
 
-  self = Lesson { act: @act, place, beat: @beat, experiments_left: @experiments_left }
+  :toy(gesture, _) = @lure else return
+  self = Lesson { lure: :toy(gesture, place), beat: @beat, experiments_left: @experiments_left }
 }
 
 // So does a mark that moves. A row that's under way starts again, and otherwise it keeps working on
@@ -76,7 +82,7 @@ pub fn Lesson.move_marks(edit self, moved: Trick) {
   require @beat < moved.beats.size
 
   beat = if @streak.is_empty() { @beat } else { 0 }
-  self = Lesson { act: :trick(moved), place: @place, beat, experiments_left: @experiments_left }
+  self = Lesson { lure: :marks(moved), beat, experiments_left: @experiments_left }
 }
 
 pub fn Lesson.next(edit self, memories: Memories, age: Age, edit rng: Rng) -> Intent {
@@ -84,7 +90,8 @@ pub fn Lesson.next(edit self, memories: Memories, age: Age, edit rng: Rng) -> In
 
   // Between breaks it goes for the toy, as soon as it has any memory to go on.
   claim if old @break_left == 0 and not memories.all.is_empty() {
-    result.purpose == :lesson(@act) and identical(result.attempt.reach?.goal, some(@goal(age.size)))
+    result.purpose == :lesson(@act())
+      and identical(result.attempt.reach?.goal, some(@goal(age.size)))
   } else {
     result.purpose is :look | :babble(_) | :practice(_)
   }
@@ -104,7 +111,7 @@ pub fn Lesson.next(edit self, memories: Memories, age: Age, edit rng: Rng) -> In
 
   attempt =
     reach_for(memories, goal, manner, edit rng) else return free_play(memories, age, edit rng)
-  Intent { purpose: :lesson(@act), attempt }
+  Intent { purpose: :lesson(@act()), attempt }
 }
 
 // Whatever two lessons are for, a puppet that has the same goal in each makes the same attempt. So
@@ -159,8 +166,8 @@ pub spec fn touches_mark(
 pub spec fn is_success(lesson: Lesson, size: F64, attempt: Attempt, outcome: Outcome) -> Bool {
   is_on_purpose(lesson, size, attempt, outcome)
     and lesson.is_in_row()
-    and lesson.streak.size + 1 == lesson.act.touches()
-    and lesson.act.suits(lesson.place, size)
+    and lesson.streak.size + 1 == lesson.act().touches()
+    and lesson.lure.looks_right(size)
 }
 
 spec fn frame_of(lesson: Lesson, puppet: Puppet, outcome: Outcome) -> Frame {
@@ -171,8 +178,8 @@ spec fn frame_of(lesson: Lesson, puppet: Puppet, outcome: Outcome) -> Frame {
 // The photo shows the lesson's row of touches, ending with this one, and the puppet as it is today.
 pub spec fn is_photo_of(photo: Photo, lesson: Lesson, puppet: Puppet, outcome: Outcome) -> Bool {
   opaque
-  photo.act == lesson.act
-    and identical(photo.toy_place, lesson.place)
+  photo.act == lesson.act()
+    and identical(photo.toy_place, lesson.lure.toy_place() else Point {})
     and identical(photo.frames, lesson.streak + [frame_of(lesson, puppet, outcome)])
     and photo.age == puppet.age
     and identical(photo.rig, puppet.rig)
@@ -200,11 +207,11 @@ pub fn Lesson.judge(edit self, puppet: Puppet, attempt: Attempt, outcome: Outcom
   // A trick goes back to its first mark after its last, or after one that it was only working on.
   spec is_touch_on_purpose = is_on_purpose(old self, puppet.size(), attempt, outcome)
   spec row_goes_on =
-    is_touch_on_purpose and old @is_in_row() and old @streak.size + 1 < old @act.touches()
+    is_touch_on_purpose and old @is_in_row() and old @streak.size + 1 < old @act().touches()
   claim @beat
     == if not is_touch_on_purpose {
       old @beat
-    } else if @act is :gesture(_) or row_goes_on {
+    } else if @lure is :toy(_, _) or row_goes_on {
       old @beat + 1
     } else {
       0
@@ -217,14 +224,14 @@ pub fn Lesson.judge(edit self, puppet: Puppet, attempt: Attempt, outcome: Outcom
   }
 
   // So a trick's row only ever grows by its next mark, and it's done at the last.
-  claim if @act is :trick(trick) {
+  claim if @lure is :marks(trick) {
     is_next = old @beat == old @streak.size
       and touches_mark(trick, old @streak.size, puppet.size(), attempt, outcome)
     (result is :done(_)) == (is_next and old @streak.size == trick.beats.size - 1)
       and (@streak.is_empty() or (is_next and @streak.size == old @streak.size + 1))
   }
 
-  claim @act == old @act and identical(@place, old @place)
+  claim identical(@lure, old @lure)
 
   goal = @goal(puppet.size())
   is_touch = is_touching(outcome.tug.place(goal.part), goal.place, puppet.size())
@@ -256,18 +263,18 @@ fn Lesson.add_touch(edit self, puppet: Puppet, outcome: Outcome) -> Verdict {
   part = @goal(puppet.size()).part
   @streak.push(Frame { part, pulls: outcome.tug.pulls, pose: outcome.pose, rig: puppet.rig })
   @beat += 1
-  if @streak.size < @act.touches() { return :touched }
+  if @streak.size < @act().touches() { return :touched }
 
   frames = replace(edit @streak, [])
-  if @act is :trick(_) { @beat = 0 }
+  if @lure is :marks(_) { @beat = 0 }
   @take_break()
-  if not @act.suits(@place, puppet.size()) { return :touched }
+  if not @lure.looks_right(puppet.size()) { return :touched }
   :done(Photo {
-    act: @act,
+    act: @act(),
     age: puppet.age,
     rig: puppet.rig,
     tug_number: puppet.tug_count,
-    toy_place: @place,
+    toy_place: @lure.toy_place() else Point {},
     frames,
   })
 }

@@ -12,7 +12,7 @@ import ./trick { Trick }
 // Dangles a toy until its gesture is done, and returns how many tugs that took.
 fn tugs_to_learn(edit puppet: Puppet, gesture: Gesture, seed: Int) -> Int {
   var rng = random.new(seed)
-  var lesson = Lesson(:gesture(gesture), usual_place(gesture) * puppet.size())
+  var lesson = Lesson(:toy(gesture, usual_place(gesture) * puppet.size()))
   for count in 1..=400 {
     intent = lesson.next(puppet.memories, puppet.age, edit rng)
     outcome = puppet.tug(intent.attempt)
@@ -33,7 +33,7 @@ fn judge_try(edit lesson: Lesson, is_hit: Bool, manner: Manner = :exact) -> Verd
 }
 
 fn usual_lesson(gesture: Gesture) -> Lesson {
-  Lesson(:gesture(gesture), usual_place(gesture) * newborn_size)
+  Lesson(:toy(gesture, usual_place(gesture) * newborn_size))
 }
 
 test "a wave is four planned touches in a row, and a miss or a fluke starts the count again" {
@@ -54,7 +54,7 @@ test "a jig changes feet with each touch" {
 }
 
 test "a wave goes from one side of the butterfly to the other, and back" {
-  var lesson = Lesson(:gesture(:wave), at(100.0, -300.0))
+  var lesson = Lesson(:toy(:wave, at(100.0, -300.0)))
   for place in [at(83.0, -311.0), at(117.0, -289.0), at(83.0, -311.0), at(117.0, -289.0)] {
     expect lesson.goal(0.5) == Goal { part: :hand, place }
     _ = judge_try(edit lesson, true)
@@ -64,7 +64,7 @@ test "a wave goes from one side of the butterfly to the other, and back" {
 test "it takes a break of three tugs after fourteen misses, and then comes back to the toy" {
   var puppet = Puppet()
   var rng = random.new(1)
-  var lesson = Lesson(:gesture(each(Gesture.all)), at(0.0, -900.0))
+  var lesson = Lesson(:toy(each(Gesture.all), at(0.0, -900.0)))
   _ = puppet.tug(Attempt { pulls: slack, sway: no_sway })
   for count in 0..40 {
     intent = lesson.next(puppet.memories, puppet.age, edit rng)
@@ -104,11 +104,11 @@ test "steadying the idle limbs, or tying off their strings, at least halves a wa
 
 test "a toy that's moved into the way of a reach is touched only by a fluke" {
   var lesson = usual_lesson(:reach)
-  plan = Plan { sources: [0], pulls: slack, expected: lesson.place }
+  plan = Plan { sources: [0], pulls: slack, expected: lesson.goal(newborn_size).place }
   reach = Reach { goal: lesson.goal(newborn_size), plan, manner: :exact }
   lesson.move_toy(at(130.0, -200.0))
   outcome = Outcome {
-    tug: Tug { pulls: slack, seen: [lesson.place; 4] },
+    tug: Tug { pulls: slack, seen: [at(130.0, -200.0); 4] },
     pose: at_rest,
     surprise: 0,
   }
@@ -117,7 +117,7 @@ test "a toy that's moved into the way of a reach is touched only by a fluke" {
 }
 
 fn flourish_lesson() -> Lesson {
-  Lesson(:trick(Trick { id: 0, name: "Flourish", beats: flourish().beats }), Point {})
+  Lesson(:marks(Trick { id: 0, name: "Flourish", beats: flourish().beats }))
 }
 
 test "after a miss or a fluke at a trick's third mark, touching that earns nothing" {

@@ -14,6 +14,7 @@ import ./judging {
 }
 import ./lesson { Lesson, is_photo_of, is_success }
 import ./life { Life }
+import ./lure { usual_lure }
 import ./performance { Performance, show_acts }
 import ./puppet { Attempt, Outcome, Puppet }
 import ./routine { Occasion, Routine, step_of }
@@ -79,7 +80,7 @@ pub type Nursery {
   // Only landing a tug adds to a row.
   claim every pub method except [land_turn] {
     row_size(@lesson) == 0
-      or (identical(@lesson?.streak, old @lesson?.streak) and @lesson?.act == old @lesson?.act)
+      or (identical(@lesson?.streak, old @lesson?.streak) and @lesson?.act() == old @lesson?.act())
   }
 
   // --- Ticks and tricks ---
@@ -145,14 +146,14 @@ pub fn Nursery.new(life: Life) -> Nursery {
 // Hangs a toy in its usual place, or a trick's marks, or takes them away. The puppet drops what it
 // was doing.
 pub fn Nursery.dangle(edit self, act: Act?) {
-  @lesson = act.map(it => Lesson(it, it.usual_place(@life.puppet.size())))
+  @lesson = act.map(it => Lesson(usual_lure(it, @life.puppet.size())))
   @routine = none
   @turn = none
 }
 
 // The toy stays between the curtains, and off the floor. A trick's marks stay where they are.
 pub fn Nursery.move_toy(edit self, place: Point) {
-  if edit @lesson is some(lesson) and lesson.act is :gesture(_) {
+  if edit @lesson is some(lesson) {
     lesson.move_toy(Point { x: place.x.clamp(-270.0, 290.0), y: place.y.clamp(-490.0, -20.0) })
   }
 }

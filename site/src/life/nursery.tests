@@ -172,9 +172,9 @@ test "however it's interrupted, the album gets just the first full row of touche
       some(Turn { intent, landing: some(landing), .. }) = nursery.turn else continue
       :lesson(:gesture(gesture)) = intent.purpose else continue
       reach = intent.attempt.reach else panic("it aims at a toy")
-      toy = lesson else panic("the toy is out")
+      toy_place = lesson?.lure.toy_place() else panic("the toy is out")
       is_hit = landing.outcome.tug.place(reach.goal.part).distance(reach.goal.place) <= 24.0 * size
-      if is_hit and reach.manner == :exact and gesture.goals(toy.place, size).has(reach.goal) {
+      if is_hit and reach.manner == :exact and gesture.goals(toy_place, size).has(reach.goal) {
         row.push(landing.outcome.tug.pulls)
       } else {
         row.clear()
@@ -238,7 +238,9 @@ fn interrupt(edit nursery: Nursery, interruption: Interruption) {
   match interruption {
     :nothing => {}
     :new_toy(gesture) => nursery.dangle(:gesture(gesture))
-    :nudge => if nursery.lesson?.place is some(place) { nursery.move_toy(place - at(1.0, 0.0)) }
+    :nudge => if nursery.lesson?.lure.toy_place() is some(place) {
+      nursery.move_toy(place - at(1.0, 0.0))
+    }
     :tie(cord) => nursery.toggle_tie(cord)
     :steady(part) => nursery.toggle_steady(part)
     :restring(cord, hook) => nursery.rehook(cord, hook)

@@ -11,6 +11,7 @@ import ./act { Act }
 import ./album { Photo }
 import ./gesture { touch_radius }
 import ./intent { Intent, Purpose, free_play, is_honest, reach_for }
+import ./lure { usual_lure }
 import ./puppet { Attempt, Outcome, Puppet }
 
 // With no toy to touch, a gesture looks right if it comes this near.
@@ -65,7 +66,7 @@ pub fn Routine.planned(
 }
 
 pub fn step_of(act: Act, beat: Size, occasion: Occasion, size: F64) -> Step {
-  Step { act, beat, goal: act.goal(beat, act.usual_place(size), size), occasion }
+  Step { act, beat, goal: usual_lure(act, size).goal(beat, size), occasion }
 }
 
 // None of its steps is planned, as in an encore or a routine that's over.

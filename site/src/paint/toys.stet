@@ -15,14 +15,17 @@ pub fn paint_lesson(
   flit: F64,
   seconds: F64,
 ) {
-  match lesson.act {
-    :gesture(gesture) => paint_toys(pen, lesson, gesture, body, flit, seconds)
-    :trick(trick) => paint_hung_marks(pen, trick.beats, body, lesson.beat, lesson.streak.size, grip)
+  match lesson.lure {
+    :toy(gesture, place) => {
+      paint_toys(pen, gesture, place, body, flit, seconds)
+      paint_tally(pen, gesture, place, lesson.streak.size)
+    }
+    :marks(trick) => paint_hung_marks(pen, trick.beats, body, lesson.beat, lesson.streak.size, grip)
   }
 }
 
-fn paint_toys(pen: Pen, lesson: Lesson, gesture: Gesture, body: Skeleton, flit: F64, seconds: F64) {
-  goals = gesture.goals(lesson.place, body.size)
+fn paint_toys(pen: Pen, gesture: Gesture, place: Point, body: Skeleton, flit: F64, seconds: F64) {
+  goals = gesture.goals(place, body.size)
   for goal in goals {
     is_touched = is_touching(body.tip(goal.part), goal.place, body.size)
     if is_touched { glow(pen, goal.place, 52.0, "#fff0b0", 0.45) }
@@ -35,11 +38,9 @@ fn paint_toys(pen: Pen, lesson: Lesson, gesture: Gesture, body: Skeleton, flit: 
   }
 
   if gesture == :wave {
-    place = goals[0].place.toward(goals[1].place, flit) - at(0.0, 80.0 * flit * (1.0 - flit))
-    hang_toy(pen, :wave, place, 8.0 * (3.0 * seconds).sin(), seconds)
+    flying = goals[0].place.toward(goals[1].place, flit) - at(0.0, 80.0 * flit * (1.0 - flit))
+    hang_toy(pen, :wave, flying, 8.0 * (3.0 * seconds).sin(), seconds)
   }
-
-  paint_tally(pen, lesson, gesture)
 }
 
 pub fn hang_toy(pen: Pen, gesture: Gesture, place: Point, wobble: F64, seconds: F64) {
@@ -48,11 +49,11 @@ pub fn hang_toy(pen: Pen, gesture: Gesture, place: Point, wobble: F64, seconds: 
 }
 
 // A bead for each touch that the gesture needs, which lights up when that touch is made.
-fn paint_tally(pen: Pen, lesson: Lesson, gesture: Gesture) {
+fn paint_tally(pen: Pen, gesture: Gesture, place: Point, made: Size) {
   for i in 0..gesture.touches {
-    bead = lesson.place + at(13.0 * (F64(i) - F64(gesture.touches - 1) / 2.0), 0.0)
+    bead = place + at(13.0 * (F64(i) - F64(gesture.touches - 1) / 2.0), 0.0)
     center = bead + if gesture == :wave { at(30.0, 52.0) } else { at(0.0, 36.0) }
-    disc(pen, center, 4.0, if i < lesson.streak.size { "#ffe066" } else { "#00000055" })
+    disc(pen, center, 4.0, if i < made { "#ffe066" } else { "#00000055" })
     outline(pen, width: 1.2, color: "#ffe066aa")
   }
 }

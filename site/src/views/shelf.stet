@@ -19,7 +19,7 @@ pub view Shelf() {
         class="plain"
         class.learned={state.nursery.life.mastered.has(:gesture(gesture))}
         aria-label={gesture.toy}
-        aria-pressed={state.nursery.lesson?.act == Act.gesture(gesture)}
+        aria-pressed={state.nursery.lesson?.act() == Act.gesture(gesture)}
         on.click={state.toggle_lesson(:gesture(gesture))}
       >
         <canvas

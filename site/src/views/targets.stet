@@ -1,7 +1,7 @@
 // What's under the pointer on the stage.
 import ../body/skeleton { Limb, Skeleton }
 import ../life/draft { Draft }
-import ../life/lesson { Lesson }
+import ../life/gesture { Gesture }
 import ../life/nursery { Nursery }
 import ../life/trick { Beat }
 import ../paint/motion { Motion }
@@ -25,11 +25,12 @@ const toy_radius = 34.0
 
 pub fn target_at(place: Point, nursery: Nursery, motion: Motion, gripped: Size?) -> Target {
   body = Skeleton(motion.pose, motion.size)
-  if nursery.lesson is some(lesson) and toy_offset(place, lesson, body.size) is some(offset) {
+  if nursery.lesson?.lure is some(:toy(gesture, toy_place))
+      and toy_offset(place, gesture, toy_place, body.size) is some(offset) {
     return :toy(offset)
   }
 
-  if nursery.lesson is some(lesson) and lesson.act is :trick(trick) {
+  if nursery.lesson is some(lesson) and lesson.lure is :marks(trick) {
     on_top = [gripped else lesson.beat, lesson.beat]
     if nearest_mark(place, trick.beats, on_top, body.size) is some((beat, offset)) {
       return :hung_mark(beat, offset)
@@ -64,13 +65,12 @@ fn nearest_mark(place: Point, beats: [Beat], on_top: [Size], size: F64) -> (Size
   if offsets[nearest].length() <= toy_radius { (nearest, offsets[nearest]) } else { none }
 }
 
-fn toy_offset(place: Point, lesson: Lesson, size: F64) -> Point? {
-  :gesture(gesture) = lesson.act else return none
-  goals = gesture.goals(lesson.place, size)
+fn toy_offset(place: Point, gesture: Gesture, toy_place: Point, size: F64) -> Point? {
+  goals = gesture.goals(toy_place, size)
   goal = try goals.first_where(goal => goal.place.distance(place) <= toy_radius)
 
   // Either bell can be picked up, and the other mirrors it.
-  (if gesture == :jig { goal.place } else { lesson.place }) - place
+  (if gesture == :jig { goal.place } else { toy_place }) - place
 }
 
 fn distance_to(place: Point, body: Skeleton, part: Part) -> F64 {

@@ -26,7 +26,7 @@ pub view Tricks() {
 view ShelvedTrick(trick: Trick) {
   live act = Act.trick(trick)
   live is_learned = state.nursery.life.mastered.has(@act)
-  live next = if state.nursery.lesson is some(lesson) and lesson.act == @act {
+  live next = if state.nursery.lesson is some(lesson) and lesson.act() == @act {
     lesson.beat
   } else {
     none

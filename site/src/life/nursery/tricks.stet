@@ -8,12 +8,12 @@ pub fn Nursery.retire(edit self, trick: Trick) {
   claim @life.tricks == old @life.tricks.filter(other => other != trick)
   claim @life.bill.billings
     == old @life.bill.billings.filter(billing => billing.act != :trick(trick))
-  claim @lesson?.act != Act.trick(trick)
+  claim @lesson?.act() != Act.trick(trick)
   claim not (@is_performing() and @matinee is some(matinee) and matinee.acts.has(:trick(trick)))
 
   act = Act.trick(trick)
   is_playing = @is_performing() and @matinee is some(matinee) and matinee.acts.has(act)
-  if is_playing or @lesson?.act == act { @dangle(none) }
+  if is_playing or @lesson?.act() == act { @dangle(none) }
   @life.retire(trick)
 }
 
@@ -27,11 +27,11 @@ pub fn Nursery.move_mark(edit self, index: Size, place: Point) {
   claim are_still_themselves(old @life.bill.acts(), @life.bill.acts())
 
   // The lesson goes on with the mark in its new place, and no row or tick, or else nothing changes.
-  claim if old @lesson?.act is some(:trick(before))
+  claim if old @lesson?.lure is some(:marks(before))
       and before.beats.get(index)?.moved_to(place) is some(beat)
       and beat != before.beats[index]
       and beat.can_be_touched(Hook.all) {
-    @lesson?.act is some(:trick(after))
+    @lesson?.lure is some(:marks(after))
       and is_still_itself(:trick(before), :trick(after))
       and (every i, it in after.beats {
         it == if i == index { beat } else { before.beats[i] }
@@ -46,7 +46,7 @@ pub fn Nursery.move_mark(edit self, index: Size, place: Point) {
   }
 
   edit lesson = @lesson else return
-  :trick(trick) = lesson.act else return
+  :marks(trick) = lesson.lure else return
   moved = trick.with_mark_at(index, place)
   if moved == trick or not moved.beats[index].can_be_touched(Hook.all) { return }
   @life.revise(trick, moved)

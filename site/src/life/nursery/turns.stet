@@ -45,7 +45,7 @@ pub fn Nursery.begin_turn(edit self, edit rng: Rng) {
 
   @routine = none
   if edit @lesson is some(lesson) {
-    follows_on = not lesson.streak.is_empty() and lesson.act.has_rhythm()
+    follows_on = not lesson.streak.is_empty() and lesson.act().has_rhythm()
     @turn = Turn { intent: lesson.next(puppet.memories, puppet.age, edit rng), follows_on }
   } else {
     @turn = Turn { intent: free_play(puppet.memories, puppet.age, edit rng) }
@@ -104,10 +104,10 @@ pub fn Nursery.land_turn(edit self) {
       and old @lesson is some(lesson)
       and @turn?.landing is some(landing)
       and is_success(lesson, @life.puppet.size(), intent.attempt, landing.outcome)
-      and every photo in photos { not photo.act.is_same_as(lesson.act) } {
+      and every photo in photos { not photo.act.is_same_as(lesson.act()) } {
     @life.album.photos.size == photos.size + 1
       and is_photo_of(@life.album.photos[photos.size], lesson, @life.puppet, landing.outcome)
-      and landing.result == :first(lesson.act)
+      and landing.result == :first(lesson.act())
   } else {
     identical(@life.album.photos, photos)
   }
@@ -133,7 +133,7 @@ pub fn Nursery.land_turn(edit self) {
   // Only a tug in an act's own lesson earns its tick.
   claim every act in @life.mastered {
     old @life.mastered.has(act)
-      or (old @lesson?.act == act and pending(old @turn)?.purpose is some(:lesson(_)))
+      or (old @lesson?.act() == act and pending(old @turn)?.purpose is some(:lesson(_)))
   }
 
   // A matinee's tug takes it on by one step, and never earns the ovation. No other tug moves it.
