@@ -87,7 +87,7 @@ pub fn show_thoughts(is_on: Bool) { @shows_thoughts = is_on }
 
 // Choosing the toy or the trick that's already out puts it away.
 pub fn toggle_lesson(act: Act) {
-  @nursery.dangle(if @nursery.lesson?.act() == act { none } else { copy act })
+  @nursery.dangle(if @nursery.is_teaching(act) { none } else { copy act })
   @linger = 0.0
   release_mark()
 }
@@ -174,8 +174,8 @@ pub action retire(trick: Trick) {
     accept: "Retire",
     is_destructive: true,
   ) {
-    // Another tab may have moved one of its marks meanwhile.
-    if @nursery.life.shelved(trick) is some(latest) { tend((edit it) => it.retire(latest)) }
+    // Another tab may have retired it meanwhile, and then there's nothing to save.
+    if @nursery.life.is_shelved(trick) { tend((edit it) => it.retire(trick)) }
   }
 }
 
@@ -224,9 +224,9 @@ fn follow_other_tab() {
 fn take_back_lost_tricks() {
   (ours, theirs) = (@nursery.life, @saved.value)
   for kept in replace(edit @kept_here, []) {
-    if theirs.shelved(kept.trick) is not none {
+    if theirs.is_shelved(kept.trick) {
       @kept_here.push(kept)
-    } else if ours.shelved(kept.trick) is not none and not theirs.has_had(kept.trick) {
+    } else if ours.is_shelved(kept.trick) and not theirs.has_had(kept.trick) {
       @waiting.push(kept)
     }
   }

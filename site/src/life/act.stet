@@ -6,7 +6,7 @@ import ./trick { Trick }
 pub type Act = gesture(Gesture) | trick(Trick)
 pub Act is Json
 
-// Unlike `==`, this takes no notice of where a trick's marks hang.
+// Unlike `==`, this takes no notice of where a trick's marks hang. See `Trick.is_same_as`.
 pub fn Act.is_same_as(self, other: Act) -> Bool {
   if self is :trick(one) and other is :trick(another) { return one.is_same_as(another) }
   self == other

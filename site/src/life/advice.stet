@@ -63,7 +63,7 @@ fn advise(nursery: Nursery) -> Advice {
     }
 
     // A trick is no step toward anything, so it's coached even when Pip is ready to move on.
-    if not life.mastered.has(:trick(trick)) { return :coach(:trick(trick)) }
+    if not life.has_tick(:trick(trick)) { return :coach(:trick(trick)) }
   }
 
   if life.can_grow() { return :birthday }
@@ -72,18 +72,18 @@ fn advise(nursery: Nursery) -> Advice {
   }
 
   if nursery.lesson is some(lesson) {
-    return if life.mastered.has(lesson.act()) { :pick_toy } else { :coach(lesson.act()) }
+    return if life.has_tick(lesson.act()) { :pick_toy } else { :coach(lesson.act()) }
   }
 
   if life.album.photos.is_empty() { return :welcome }
-  if nursery.fluffed_in_show().first_where(gesture => not life.mastered.has(:gesture(gesture)))
+  if nursery.fluffed_in_show().first_where(gesture => not life.has_tick(:gesture(gesture)))
       is some(gesture) {
     return :rehearse(gesture)
   }
 
   for photo in life.album.photos {
     :gesture(gesture) = photo.act else continue
-    if life.mastered.has(photo.act) { continue }
+    if life.has_tick(photo.act) { continue }
     if Routine.would_slip(photo, life.puppet) { return :rusty(gesture) }
   }
 

@@ -26,7 +26,10 @@ pub fn Bill.add(edit self, act: Act) {
 }
 
 pub fn Bill.remove(edit self, index: Size) { _ = @billings.remove(index) }
-pub fn Bill.strike(edit self, act: Act) { @billings.retain(billing => billing.act != act) }
+
+pub fn Bill.strike(edit self, act: Act) {
+  @billings.retain(billing => not billing.act.is_same_as(act))
+}
 
 pub fn Bill.substitute(edit self, act: Act, by: Act) {
   for edit billing in @billings {

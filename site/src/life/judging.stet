@@ -129,7 +129,7 @@ pub fn judge_performance(
   edit present = performance else panic("an act is due")
   result = judge_step(edit routine, act, outcome, life.puppet.size())
   if result == :played { return result }
-  if result is :botched(_) { life.mastered.retain(other => other != act) }
+  if result is :botched(_) { life.clear_tick(act) }
   present.record(result is :nailed(_))
   if present.act_due() is some(next) {
     routine = Routine.planned(next, occasion, life.puppet.size())

@@ -45,8 +45,13 @@ data LifeV1 {
 
 pub LifeV1 is Json
 
+// A trick's tick is for its marks just where they hung when it was earned.
+pub fn Life.has_tick(self, act: Act) -> Bool { @mastered.has(act) }
+
+pub fn Life.clear_tick(edit self, act: Act) { @mastered.retain(other => not other.is_same_as(act)) }
+
 pub fn Life.mastered_count(self) -> Int {
-  Gesture.all.count(gesture => @mastered.has(:gesture(gesture)))
+  Gesture.all.count(gesture => @has_tick(:gesture(gesture)))
 }
 
 // Says whether this was the first time.
@@ -54,7 +59,7 @@ pub fn Life.record(edit self, photo: Photo) -> Bool {
   claim @mastered.has(photo.act) and @album.has(photo.act)
   claim every act in @mastered { old @mastered.has(act) or act == photo.act }
 
-  if not @mastered.has(photo.act) { @mastered.push(photo.act) }
+  if not @has_tick(photo.act) { @mastered.push(photo.act) }
   @album.keep(photo)
 }
 
@@ -112,10 +117,7 @@ pub fn Life.has_had(self, trick: Trick) -> Bool {
     and @tricks.all(other => other.id != trick.id or other.is_same_as(trick))
 }
 
-// The trick with its marks where they hang today, or none if it has been retired.
-pub fn Life.shelved(self, trick: Trick) -> Trick? {
-  @tricks.first_where(other => other.is_same_as(trick))
-}
+pub fn Life.is_shelved(self, trick: Trick) -> Bool { @tricks.any(other => other.is_same_as(trick)) }
 
 // An older save has no `next_trick_id`, but has ids on its shelf and in its album.
 fn Life.unused_id(self) -> Size {
@@ -135,19 +137,16 @@ fn Life.unused_id(self) -> Size {
 }
 
 // The shelf and the bill each have a copy of the trick. So may the album, but a photo never
-// changes. A tick was for the old marks, so it goes.
+// changes.
 pub fn Life.revise(edit self, trick: Trick, revised: Trick) {
-  (was, now) = (Act.trick(trick), Act.trick(revised))
   @tricks = @tricks.map(other => if other == trick { revised } else { other })
-  @mastered.retain(act => not act.is_same_as(was))
-  @bill.substitute(was, now)
+  @bill.substitute(:trick(trick), :trick(revised))
 }
 
 pub fn Life.retire(edit self, trick: Trick) {
-  act = Act.trick(trick)
-  @bill.strike(act)
-  @mastered.retain(other => other != act)
-  @tricks.retain(other => other != trick)
+  @bill.strike(:trick(trick))
+  @clear_tick(:trick(trick))
+  @tricks.retain(other => not other.is_same_as(trick))
 }
 
 pub spec fn Life.shelf(self) -> [Act] { @tricks.map(trick => Act.trick(trick)) }

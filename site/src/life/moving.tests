@@ -101,6 +101,24 @@ test "a moved trick keeps its photo and places but not its tick, and a matinee a
   expect not nursery.is_performing() and nursery.life.bill.acts() == [bow]
 }
 
+test "a copy from before a move retires the trick from the shelf, the ticks, the bill and the stage" {
+  var nursery = Nursery(with_flourish([:bow], is_learned: true)), rng = random.new(1)
+  (earlier, bow) = (copy nursery.life.tricks[0], Act.gesture(:bow))
+  for act in [Act.trick(earlier), bow] { nursery.add_act(act) }
+  nursery.dangle(:trick(earlier))
+  nursery.move_mark(0, at(162.0, -312.0))
+  moved = Act.trick(nursery.life.tricks[0])
+  teach_act(edit nursery, moved, edit rng)
+  expect moved != :trick(earlier) and nursery.life.mastered == [bow, moved]
+  if each(true, false) { nursery.dangle(moved) } else { nursery.start_matinee() }
+
+  nursery.retire(earlier)
+  expect nursery.life.tricks.is_empty() and nursery.life.mastered == [bow]
+  expect nursery.life.bill.acts() == [bow]
+    and nursery.lesson is none
+    and not nursery.is_performing()
+}
+
 data Move { mark: u8, across: i8, down: i8, tugs_after: u8 }
 type Moves = List<Move> where it.size <= 8
 

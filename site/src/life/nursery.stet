@@ -151,6 +151,10 @@ pub fn Nursery.dangle(edit self, act: Act?) {
   @turn = none
 }
 
+pub fn Nursery.is_teaching(self, act: Act) -> Bool {
+  @lesson is some(lesson) and lesson.act().is_same_as(act)
+}
+
 // The toy stays between the curtains, and off the floor. A trick's marks stay where they are.
 pub fn Nursery.move_toy(edit self, place: Point) {
   if edit @lesson is some(lesson) {

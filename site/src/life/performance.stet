@@ -13,6 +13,8 @@ pub fn show_acts() -> List<Act> {
   [:gesture(:wave), :gesture(:reach), :gesture(:kick), :gesture(:jig), :gesture(:bow)]
 }
 
+pub fn Performance.has(self, act: Act) -> Bool { @acts.any(other => other.is_same_as(act)) }
+
 // The first act that has no verdict.
 pub fn Performance.act_due(self) -> Act? { @acts.get(@verdicts.size) }
 

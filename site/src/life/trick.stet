@@ -19,7 +19,12 @@ pub type Beats = List<Beat> where fewest_beats <= it.size <= most_beats
 pub data Trick { key id: Size, name: Text, beats: Beats }
 pub Trick is Json
 
-// It's the same trick wherever its marks hang, and a photo has them where they hung that day.
+// A trick is copied wherever it's used, and there are two ways to compare copies.
+// - This one says whether they're the same trick, wherever their marks hang. It's safe with any
+//   copy, even one from before a mark was moved, as a photo, a dialog or another tab may have.
+// - `==` also compares the marks. It's only safe among the shelf, the ticks, the bill and the
+//   lesson, which a move keeps in step. So it's kept for where the marks matter: asking about a
+//   tick, adding an act to the bill, and moving a mark.
 pub fn Trick.is_same_as(self, other: Trick) -> Bool { @id == other.id and @name == other.name }
 
 pub fn Trick.with_mark_at(self, index: Size, place: Point) -> Trick {

@@ -36,7 +36,7 @@ pub view AlbumPages() {
 }
 
 view Snapshot(photo: Photo) {
-  live is_retired = photo.act is :trick(trick) and state.nursery.life.shelved(trick) is none
+  live is_retired = photo.act is :trick(trick) and not state.nursery.life.is_shelved(trick)
 
   // Several retired tricks may have had one name.
   live which = if @is_retired { " from tug {photo.tug_number}" } else { "" }

@@ -1,6 +1,5 @@
 // The toy shelf.
 import browser
-import ../life/act { Act }
 import ../life/gesture { Gesture }
 import ../paint/brush { placed }
 import ../paint/toys { paint_toy }
@@ -17,9 +16,9 @@ pub view Shelf() {
     for gesture in Gesture.all {
       <button
         class="plain"
-        class.learned={state.nursery.life.mastered.has(:gesture(gesture))}
+        class.learned={state.nursery.life.has_tick(:gesture(gesture))}
         aria-label={gesture.toy}
-        aria-pressed={state.nursery.lesson?.act() == Act.gesture(gesture)}
+        aria-pressed={state.nursery.is_teaching(:gesture(gesture))}
         on.click={state.toggle_lesson(:gesture(gesture))}
       >
         <canvas

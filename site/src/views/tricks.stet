@@ -25,12 +25,8 @@ pub view Tricks() {
 
 view ShelvedTrick(trick: Trick) {
   live act = Act.trick(trick)
-  live is_learned = state.nursery.life.mastered.has(@act)
-  live next = if state.nursery.lesson is some(lesson) and lesson.act() == @act {
-    lesson.beat
-  } else {
-    none
-  }
+  live is_learned = state.nursery.life.has_tick(@act)
+  live next = if state.nursery.is_teaching(@act) { state.nursery.lesson?.beat } else { none }
 
   <li>
     <button

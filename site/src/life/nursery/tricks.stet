@@ -3,17 +3,20 @@ part of nursery
 
 pub fn Nursery.invent(edit self, draft: Draft) -> Refusal? { @life.invent(draft) }
 
-// The trick's photo stays in the album, and an encore of it carries on.
+// Any copy of the trick will do, even if a mark has moved since it was made. The trick's photo
+// stays in the album, and an encore of it carries on.
 pub fn Nursery.retire(edit self, trick: Trick) {
-  claim @life.tricks == old @life.tricks.filter(other => other != trick)
+  claim @life.tricks == old @life.tricks.filter(other => not other.is_same_as(trick))
   claim @life.bill.billings
-    == old @life.bill.billings.filter(billing => billing.act != :trick(trick))
-  claim @lesson?.act() != Act.trick(trick)
-  claim not (@is_performing() and @matinee is some(matinee) and matinee.acts.has(:trick(trick)))
+    == old @life.bill.billings.filter(billing => not billing.act.is_same_as(:trick(trick)))
+  claim if @lesson?.lure is some(:marks(taught)) { not taught.is_same_as(trick) }
+  claim if @is_performing() and @matinee is some(matinee) {
+    every other in matinee.acts { not other.is_same_as(:trick(trick)) }
+  }
 
   act = Act.trick(trick)
-  is_playing = @is_performing() and @matinee is some(matinee) and matinee.acts.has(act)
-  if is_playing or @lesson?.act() == act { @dangle(none) }
+  is_playing = @is_performing() and @matinee is some(matinee) and matinee.has(act)
+  if is_playing or @is_teaching(act) { @dangle(none) }
   @life.retire(trick)
 }
 
@@ -49,6 +52,7 @@ pub fn Nursery.move_mark(edit self, index: Size, place: Point) {
   :marks(trick) = lesson.lure else return
   moved = trick.with_mark_at(index, place)
   if moved == trick or not moved.beats[index].can_be_touched(Hook.all) { return }
+  @life.clear_tick(:trick(trick))
   @life.revise(trick, moved)
   lesson.move_marks(moved)
 }
