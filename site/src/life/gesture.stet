@@ -1,9 +1,9 @@
 // The gestures that can be taught, and the toy that tempts the puppet into each.
 import json { Json }
-import ../body/skeleton { Hook, Skeleton, at_rest }
+import ../body/pose_grid { PoseGrid }
+import ../body/skeleton { Hook }
 import ../mind/plan { Goal }
 import ../point { Point, at }
-import ../senses { Part }
 import ./puppet { Puppet }
 
 // A gesture is done when the toy is touched `touches` times in a row, on purpose.
@@ -72,26 +72,16 @@ pub type Snag = out_of_reach | held_back | too_easy
 pub fn find_snag(puppet: Puppet, gesture: Gesture, place: Point) -> Snag? {
   size = puppet.size()
   goals = gesture.goals(place, size)
-  if not goals.all(goal => can_touch(goal, Hook.all, size)) { return :out_of_reach }
+  if not goals.all(goal => seems_in_reach(goal, Hook.all, size)) { return :out_of_reach }
   working = puppet.rig.working_hooks()
-  if not goals.all(goal => can_touch(goal, working, size)) { return :held_back }
+  if not goals.all(goal => seems_in_reach(goal, working, size)) { return :held_back }
 
   if gesture.suits(place, size) { none } else { :too_easy }
 }
 
-// Tries a grid of poses, in which only the given hooks are lifted.
-fn can_touch(goal: Goal, hooks: [Hook], size: F64) -> Bool {
+// A toy only gets advice, so a grid of poses will do, though it can miss a touch at the very edge.
+// A mark gets the exact `Beat.can_be_touched`.
+fn seems_in_reach(goal: Goal, hooks: [Hook], size: F64) -> Bool {
   notches = 13
-  useful = hooks.filter(hook => hook.moves(goal.part))
-  for code in 0..notches.pow(useful.size) {
-    var pose = at_rest, rest = code
-    for hook in useful {
-      pose[Int(hook)] = F64(rest % notches) / F64(notches - 1)
-      rest /= notches
-    }
-
-    if is_touching(Skeleton(pose, size).tip(goal.part), goal.place, size) { return true }
-  }
-
-  false
+  PoseGrid(goal.part, hooks, notches, size).any(tip => is_touching(tip, goal.place, size))
 }

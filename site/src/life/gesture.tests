@@ -1,5 +1,6 @@
 import ../senses { Pulls }
 import ../body/rig { Rig, no_sway }
+import ../body/skeleton { Skeleton, at_rest }
 
 fn snag_at(puppet: Puppet, gesture: Gesture, x: F64, y: F64) -> Snag? {
   find_snag(puppet, gesture, at(x, y) * puppet.size())

@@ -5,6 +5,7 @@ import ../body/skeleton { Hook, Pose, at_rest }
 import ../point { Point }
 import ../senses { Cord, Part, Pulls, slack }
 import ./act { Act }
+import ./curtains
 import ./draft { Draft, Refusal }
 import ./gesture { Gesture }
 import ./intent { Intent, free_play, has_tried_its_strings, is_honest, plan_from, stand_still }
@@ -22,6 +23,8 @@ import ./trick { Trick }
 import ./turn { Landing, Turn, pending }
 
 part nursery/turns, nursery/performing, nursery/tricks
+
+const lowest_toy = -20.0
 
 pub type Nursery {
   pub readonly life: Life,
@@ -157,9 +160,9 @@ pub fn Nursery.is_teaching(self, act: Act) -> Bool {
 
 // The toy stays between the curtains, and off the floor. A trick's marks stay where they are.
 pub fn Nursery.move_toy(edit self, place: Point) {
-  if edit @lesson is some(lesson) {
-    lesson.move_toy(Point { x: place.x.clamp(-270.0, 290.0), y: place.y.clamp(-490.0, -20.0) })
-  }
+  x = place.x.clamp(F64(curtains.left), F64(curtains.right))
+  y = place.y.clamp(F64(curtains.top), lowest_toy)
+  if edit @lesson is some(lesson) { lesson.move_toy(Point { x, y }) }
 }
 
 pub fn Nursery.toggle_tie(edit self, cord: Cord) {

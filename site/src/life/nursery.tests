@@ -75,6 +75,19 @@ test "a tug lands once, with the strings as they are by then" {
   expect nursery.life.puppet.memories.all.map(memory => memory.tug.pulls) == [slack, slack]
 }
 
+test "a toy and a mark stop at the same curtains, but only a mark goes below the floor" {
+  var nursery = Nursery(Life {})
+  nursery.dangle(:gesture(:reach))
+  (far, toy, mark) = each(
+    (at(-999.0, -999.0), at(-270.0, -490.0), at(-270.0, -490.0)),
+    (at(999.0, 999.0), at(290.0, -20.0), at(290.0, 20.0)),
+  )
+
+  nursery.move_toy(far)
+  expect nursery.lesson?.lure.toy_place() == toy
+  expect Draft().beats[0].moved_to(far).place(1.0) == mark
+}
+
 // A show is 14 tugs.
 fn perform(edit nursery: Nursery, edit rng: Rng) -> Result {
   nursery.start_show()

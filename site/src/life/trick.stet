@@ -4,10 +4,14 @@ import ../body/skeleton { Hook, Pose, Skeleton, at_rest, hook_count }
 import ../mind/plan { Goal }
 import ../point { Point, at }
 import ../senses { Part, Pull }
+import ./curtains
 import ./gesture { is_touching, touch_radius }
 
 pub const fewest_beats = 2
 pub const most_beats = 6
+
+// A foot can touch a mark that's a little below the floor.
+const lowest_mark = 20
 
 // A part, and the mark that it has to touch. `x` and `y` are a grown-up's.
 pub data Beat { part: Part, x: Int, y: Int }
@@ -37,8 +41,8 @@ pub fn Trick.with_mark_at(self, index: Size, place: Point) -> Trick {
 pub fn Beat.moved_to(self, place: Point) -> Beat {
   Beat {
     part: @part,
-    x: place.x.round().to_int_clamped(-270, 290),
-    y: place.y.round().to_int_clamped(-490, 20),
+    x: place.x.round().to_int_clamped(curtains.left, curtains.right),
+    y: place.y.round().to_int_clamped(curtains.top, lowest_mark),
   }
 }
 
@@ -51,9 +55,8 @@ const fastest_swing = 350.0
 // How far each hook is lifted, as a percentage, in the order of Hook.
 type Lifts = [Pull; hook_count]
 
-// Whether any tug touches the mark without swaying, if only these hooks are lifted. A toy that's
-// out of reach only gets advice, so a grid of poses will do for that. A trick is refused, so this
-// leaves no tug out.
+// Whether any tug touches the mark without swaying, if only these hooks are lifted. A mark that
+// fails is refused, so this is exact, and leaves no tug out as a grid of poses would.
 pub fn Beat.can_be_touched(self, hooks: [Hook]) -> Bool {
   claim if result {
     any pose: Pose { is_touch(self, pose) }

@@ -1,6 +1,7 @@
 // The numbered marks of a trick.
 import browser
-import ../body/skeleton { Hook, Skeleton, at_rest }
+import ../body/pose_grid { PoseGrid }
+import ../body/skeleton { Hook, Skeleton }
 import ../life/gesture { is_touching, touch_radius }
 import ../life/trick { Beat }
 import ../point { at }
@@ -62,14 +63,7 @@ pub fn paint_mark(pen: Pen, beat: Beat, index: Size, size: F64, is_made: Bool = 
 // Fills all that a part could touch, from a grid of poses that's fine enough to leave no gaps.
 pub fn paint_range(pen: Pen, part: Part, size: F64) {
   notches = 21
-  hooks = Hook.all.filter(hook => hook.moves(part))
-  for code in 0..notches.pow(hooks.size) {
-    var pose = at_rest, rest = code
-    for hook in hooks {
-      pose[Int(hook)] = F64(rest % notches) / F64(notches - 1)
-      rest /= notches
-    }
-
-    disc(pen, origin + Skeleton(pose, size).tip(part), touch_radius * size, part.color)
+  for tip in PoseGrid(part, Hook.all, notches, size) {
+    disc(pen, origin + tip, touch_radius * size, part.color)
   }
 }
