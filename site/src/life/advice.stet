@@ -20,25 +20,28 @@ pub type Advice =
   | rehearse(Gesture)
   | famous
 
-// What the guide says, and the advice whose button it offers.
-pub data Guidance { advice: Advice, next_step: Advice }
+// What's beside the tally: a button, or a word on what the gestures are needed for.
+pub type Offer = birthday | new_strings | encore(Gesture) | show | not_yet | nothing
+
+pub data Guidance { advice: Advice, offer: Offer }
 
 pub fn guide(nursery: Nursery) -> Guidance {
   // Whatever it says, it offers just what has been earned, unless Pip is performing.
   spec is_offstage = not nursery.is_performing()
-  claim (result.next_step == :birthday) == (is_offstage and nursery.life.can_grow())
-  claim (result.next_step is :opening_night | :famous)
-    == (is_offstage and nursery.life.can_perform())
+  claim (result.offer == :birthday) == (is_offstage and nursery.life.can_grow())
+  claim (result.offer == :show) == (is_offstage and nursery.life.can_perform())
 
   advice = advise(nursery)
-  next_step = match advice {
-    :hush => advice
-    _ if nursery.life.can_grow() => Advice.birthday
-    _ if nursery.life.can_perform() => Advice.opening_night
-    else => advice
+  offer: Offer = match advice {
+    :hush => :nothing
+    _ if nursery.life.can_grow() => :birthday
+    _ if nursery.life.can_perform() => :show
+    :restring(_) => :new_strings
+    :rusty(gesture) => :encore(gesture)
+    else => :not_yet
   }
 
-  Guidance { advice, next_step }
+  Guidance { advice, offer }
 }
 
 fn advise(nursery: Nursery) -> Advice {

@@ -11,7 +11,13 @@ pub const most_tricks = 6
 // `chosen` is the beat whose mark is being placed.
 pub data Draft { name: Text, beats: List<Beat>, chosen: Size = 0 }
 
-pub type Refusal = name_length | name_taken | beat_count | out_of_reach(beat: Size) | shelf_full
+pub type Refusal =
+  | name_blank
+  | name_too_long
+  | name_taken
+  | beat_count
+  | out_of_reach(beat: Size)
+  | shelf_full
 
 // A new beat starts at one of these, so that it's in reach and doesn't hide another.
 const fresh_beats: List<Beat> = [
@@ -45,10 +51,8 @@ pub fn Draft.move_mark(edit self, place: Point) {
 pub fn Draft.trimmed_name(self) -> Text { unicode.trim(@name) }
 
 pub fn Draft.refusal(self, shelf: [Trick]) -> Refusal? {
-  if not is_visible(@name) or unicode.grapheme_count(@trimmed_name()) > longest_name {
-    return :name_length
-  }
-
+  if not is_visible(@name) { return :name_blank }
+  if unicode.grapheme_count(@trimmed_name()) > longest_name { return :name_too_long }
   if Gesture.all.any(gesture => is_same_name(gesture.label, @name))
       or shelf.any(trick => is_same_name(trick.name, @name)) {
     return :name_taken

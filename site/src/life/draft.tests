@@ -27,9 +27,9 @@ test "a draft that's refused has its reason, and changes nothing" {
     (flourish(name: "  flourish "), Refusal.name_taken),
     (flourish(name: "WAVE"), Refusal.name_taken),
     (flourish(name: "\u{a0}jig\u{3000}"), Refusal.name_taken),
-    (flourish(name: ""), Refusal.name_length),
-    (flourish(name: "   "), Refusal.name_length),
-    (flourish(name: "a".repeat(21)), Refusal.name_length),
+    (flourish(name: ""), Refusal.name_blank),
+    (flourish(name: "   "), Refusal.name_blank),
+    (flourish(name: "a".repeat(21)), Refusal.name_too_long),
     (Draft { name: "Solo", beats: beats[..1] }, Refusal.beat_count),
     (Draft { name: "Epic", beats: beats + beats[..3] }, Refusal.beat_count),
     (Draft { name: "Sniff", beats: beats + [nose_on_the_floor] }, Refusal.out_of_reach(4)),
@@ -64,7 +64,7 @@ test "a name with nothing to see is refused as an empty one is, and any other is
   )
 
   var nursery = Nursery(Life {})
-  expect nursery.invent(flourish(name: blank)) == Refusal.name_length
+  expect nursery.invent(flourish(name: blank)) == Refusal.name_blank
   for name in ["Hop", "👩\u{200d}🚀", "{blank}!"] {
     expect shelve(edit nursery, flourish(name: name)).name == name
   }
@@ -79,7 +79,7 @@ test "a save with a name that can't be seen still opens" {
 test "a name is measured in characters, and its case is ignored in any alphabet" {
   var nursery = Nursery(with_flourish([:bow]))
   letter = each("a", "é", "e\u{301}", "Ж", "👍🏽")
-  expect nursery.invent(flourish(name: letter.repeat(21))) == Refusal.name_length
+  expect nursery.invent(flourish(name: letter.repeat(21))) == Refusal.name_too_long
   expect shelve(edit nursery, flourish(name: " {letter.repeat(20)} ")).name == letter.repeat(20)
   expect nursery.invent(flourish(name: unicode.upper(letter).repeat(20))) == Refusal.name_taken
 }

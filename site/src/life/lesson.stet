@@ -188,18 +188,8 @@ pub spec fn is_photo_of(photo: Photo, lesson: Lesson, puppet: Puppet, outcome: O
 
 // Judges a tug at the toy, which the puppet has just made.
 pub fn Lesson.judge(edit self, puppet: Puppet, attempt: Attempt, outcome: Outcome) -> Verdict {
-  // A lucky experiment never goes in the album, and nor does a miss.
-  claim if result is :done(_) {
-    attempt.reach is some(reach)
-      and reach.manner == :exact
-      and is_touching(
-        outcome.tug.place(old @goal(puppet.size()).part),
-        old @goal(puppet.size()).place,
-        puppet.size(),
-      )
-  }
-
-  // A success is never passed over, and its photo is of those very touches.
+  // A success is never passed over, and its photo is of those very touches. A lucky experiment
+  // never goes in the album, and nor does a miss.
   claim (result is :done(_)) == is_success(old self, puppet.size(), attempt, outcome)
   claim if result is :done(photo) { is_photo_of(photo, old self, puppet, outcome) }
 

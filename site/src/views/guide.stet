@@ -19,23 +19,23 @@ pub view Guide() {
         for i in 0..@age.lessons { <span class.lit={i < @done}></span> }
       </span>
       <span class="tally">"{@done} of {@age.lessons} gestures"</span>
-      match @guidance.next_step {
+      match @guidance.offer {
         :birthday => <button class="primary small" on.click={state.grow()}>
           "Have a birthday"
         </button>
-        :restring(_) => <button class="primary small" on.click={state.replace_snapped()}>
+        :new_strings => <button class="primary small" on.click={state.replace_snapped()}>
           "Replace the strings"
         </button>
-        :rusty(gesture) => <button class="primary small" on.click={state.encore(:gesture(gesture))}>
+        :encore(gesture) => <button class="primary small" on.click={state.encore(:gesture(gesture))}>
           "Ask for a {gesture.name}"
         </button>
-        :opening_night | :famous => <button class="primary small" on.click={state.start_show()}>
+        :show => <button class="primary small" on.click={state.start_show()}>
           "Put on a show"
         </button>
-        :hush => {}
-        else => <span class="muted">
+        :not_yet => <span class="muted">
           if @age == :trouper { "before it can put on a show" } else { "before it can grow" }
         </span>
+        :nothing => {}
       }
     </div>
   </section>

@@ -21,7 +21,8 @@ pub view Inventor(draft: Draft) {
     Window.focus("invent")
   }
 
-  // It's no form, since a kept trick can't be changed, and Enter in a field would keep it too soon.
+  // It's no form, since Enter in a field would keep the trick too soon. After that, only its marks
+  // can be changed.
   <section class="inventor" aria-labelledby="inventor-title">
     <h2 id="inventor-title">"A new trick"</h2>
     if state.reopened is some(trick) {
@@ -119,7 +120,7 @@ fn not_kept(trick: Trick) -> Text { "{trick.name} wasn't kept, since another tab
 
 fn explain(refusal: Refusal) -> Text {
   match refusal {
-    :name_length => "A trick needs a name of 1 to {longest_name} characters."
+    :name_blank | :name_too_long => "A trick needs a name of 1 to {longest_name} characters."
     :name_taken => "A gesture or a trick on the shelf already has that name."
     :beat_count => "A trick needs {fewest_beats} to {most_beats} beats."
     :out_of_reach(beat) =>
