@@ -9,7 +9,7 @@ import ./state { Pace }
 import ./views/album { AlbumPages }
 import ./views/guide { Guide }
 import ./views/inventor { Inventor }
-import ./views/marks { HungMarks }
+import ./views/lesson_marks { LessonMarks }
 import ./views/matinee { Placard, Verdicts }
 import ./views/notebook { Notebook }
 import ./views/shelf { Shelf }
@@ -28,8 +28,8 @@ claim never uses state.advance_turn except [state.pass_time]
 claim never uses state.pass_time except [stage.animate]
 
 // A kept trick's marks move only by the method that checks their reach.
-claim never uses Life.revise except [Nursery.move_mark]
-claim never uses Lesson.move_marks except [Nursery.move_mark]
+claim never uses Life.revise except [Nursery.move_lesson_mark]
+claim never uses Lesson.move_marks except [Nursery.move_lesson_mark]
 
 // The only new puppets that can take the stage are the saved one and a newborn, and there's just
 // one way to save.
@@ -95,7 +95,7 @@ view Playroom() {
       <Guide/>
       <Shelf/>
       <Tricks/>
-      if state.hung_trick is some(trick) { <HungMarks trick={trick}/> }
+      if state.lesson_trick is some(trick) { <LessonMarks trick={trick}/> }
       <Steadying/>
       <Notebook/>
     </aside>

@@ -61,7 +61,7 @@ pub live rig = @nursery.life.puppet.rig
 pub live toy_place = @nursery.lesson?.lure.toy_place()
 
 // The trick whose marks can be moved. While there's a draft, only its own can be.
-pub live hung_trick = if @draft is none and @nursery.lesson?.lure is some(:marks(trick)) {
+pub live lesson_trick = if @draft is none and @nursery.lesson?.lure is some(:marks(trick)) {
   trick
 } else {
   none
@@ -69,7 +69,7 @@ pub live hung_trick = if @draft is none and @nursery.lesson?.lure is some(:marks
 
 // A lesson can end in many ways, so a grip is cleared when the next lesson or a draft begins.
 var latest_grip: Grip? = none
-pub live grip = if @hung_trick is none { none } else { @latest_grip }
+pub live grip = if @lesson_trick is none { none } else { @latest_grip }
 
 pub live hunches = @nursery.life.puppet.hunches()
 pub live stock = take_stock(@nursery.life.puppet.memories.all, @nursery.life.puppet.size())
@@ -89,7 +89,7 @@ pub fn show_thoughts(is_on: Bool) { @shows_thoughts = is_on }
 pub fn toggle_lesson(act: Act) {
   @nursery.dangle(if @nursery.is_teaching(act) { none } else { copy act })
   @linger = 0.0
-  release_mark()
+  release_lesson_mark()
 }
 
 pub fn move_toy(place: Point) { @nursery.move_toy(place) }
@@ -102,23 +102,23 @@ pub fn add_act(act: Act) { tend((edit it) => it.add_act(act)) }
 pub fn move_act(from: Size, to: Size) { tend((edit it) => it.move_act(from, to)) }
 pub fn remove_act(index: Size) { tend((edit it) => it.remove_act(index)) }
 
-pub fn grip_mark(index: Size) { @latest_grip = Grip { index } }
-pub fn release_mark() { @latest_grip = none }
+pub fn grip_lesson_mark(index: Size) { @latest_grip = Grip { index } }
+pub fn release_lesson_mark() { @latest_grip = none }
 
 // Begins a drag. The trick doesn't change until the mark is dropped.
-pub fn pick_up_mark(index: Size) {
-  @latest_grip = Grip { index, carried: @hung_trick?.beats.get(index) }
+pub fn pick_up_lesson_mark(index: Size) {
+  @latest_grip = Grip { index, carried: @lesson_trick?.beats.get(index) }
 }
 
-pub fn carry_mark(place: Point) {
+pub fn carry_lesson_mark(place: Point) {
   if edit @latest_grip is some(held) { held.carried = held.carried.map(it => it.moved_to(place)) }
 }
 
 // Hangs one of the lesson's marks at a grown-up's place, or else shows the reason why not.
-pub fn rehang_mark(index: Size, place: Point, reason: Str) {
-  trick = @hung_trick else return
+pub fn move_lesson_mark(index: Size, place: Point, reason: Str) {
+  trick = @lesson_trick else return
   if trick.beats[index].moved_to(place).can_be_touched(Hook.all) {
-    tend((edit it) => it.move_mark(index, place))
+    tend((edit it) => it.move_lesson_mark(index, place))
   } else {
     @latest_grip = Grip { index, refusal: reason }
   }
@@ -126,7 +126,7 @@ pub fn rehang_mark(index: Size, place: Point, reason: Str) {
 
 pub fn begin_draft() {
   @draft = Draft()
-  release_mark()
+  release_lesson_mark()
 }
 
 pub fn drop_draft() {
@@ -146,7 +146,7 @@ pub fn add_beat() { redraft((edit it) => it.add_beat()) }
 pub fn remove_beat(index: Size) { redraft((edit it) => it.remove_beat(index)) }
 pub fn choose_beat(index: Size) { redraft((edit it) => it.chosen = index) }
 pub fn set_part(index: Size, part: Part) { redraft((edit it) => it.beats[index].part = part) }
-pub fn move_mark(place: Point) { redraft((edit it) => it.move_mark(place)) }
+pub fn move_draft_mark(place: Point) { redraft((edit it) => it.move_chosen_mark(place)) }
 
 fn redraft(change: pure fn(edit Draft)) {
   if edit @draft is some(present) { change(edit present) }

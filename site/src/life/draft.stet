@@ -44,7 +44,7 @@ pub fn Draft.remove_beat(edit self, index: Size) {
   @chosen = min(index, @beats.size - 1)
 }
 
-pub fn Draft.move_mark(edit self, place: Point) {
+pub fn Draft.move_chosen_mark(edit self, place: Point) {
   @beats[@chosen] = @beats[@chosen].moved_to(place)
 }
 

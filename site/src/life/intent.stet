@@ -108,7 +108,7 @@ pub fn free_play(memories: Memories, age: Age, edit rng: Rng) -> Intent {
 
   stock = curiosity.take_stock(memories.all, age.size)
   patch = curiosity.most_improved(stock, curiosity.whim(stock, edit rng)).patch
-  goal = Goal { part: patch.part, place: patch.marks(age.size)[rng.below(3)] }
+  goal = Goal { part: patch.part, place: patch.spots(age.size)[rng.below(3)] }
   manner = if rng.chance(0.7) { Manner.varied } else { polished(memories, age, goal) }
   attempt = reach_for(memories, goal, manner, edit rng) else panic("it has memories by now")
   Intent { purpose: :practice(patch), attempt }
@@ -125,7 +125,7 @@ spec fn is_well_practiced(intent: Intent, memories: Memories, age: Age) -> Bool 
   is_most_improved(patch, memories, age)
     and intent.attempt.reach is some(reach)
     and reach.goal.part == patch.part
-    and any mark in patch.marks(age.size) { identical(reach.goal.place, mark) }
+    and any spot in patch.spots(age.size) { identical(reach.goal.place, spot) }
 }
 
 spec fn is_most_improved(patch: Patch, memories: Memories, age: Age) -> Bool {

@@ -41,7 +41,7 @@ test "at every age, what it aims at is inside the ring that's drawn for the plac
   (age, patch) = (each(Age.all), each(Patch.all))
   center = at(patch.x * age.size, patch.y * age.size)
   expect patch.center(age.size) == center
-  expect patch.marks(age.size).map(mark => (mark.distance(center) / age.size).round())
+  expect patch.spots(age.size).map(spot => (spot.distance(center) / age.size).round())
     == [18.0, 18.0, 18.0]
   expect 18.0 < curiosity.patch_radius
 }

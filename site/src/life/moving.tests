@@ -34,7 +34,7 @@ test "18 of 20 grown puppets learn Stretch within 40 tugs, once its first mark i
     var nursery = Nursery(Life {}), rng = random.new(seed)
     raise(edit nursery, edit rng)
     nursery.dangle(:trick(shelve(edit nursery, stretch())))
-    nursery.move_mark(0, at(174.0, -312.0))
+    nursery.move_lesson_mark(0, at(174.0, -312.0))
     expect next_aim(edit nursery, edit rng) == Goal { part: :hand, place: at(174.0, -312.0) }
     for _ in 1..40 { _ = take_turn(edit nursery, edit rng) }
     if nursery.life.mastered.has(:trick(nursery.life.tricks[0])) { quick += 1 }
@@ -46,14 +46,17 @@ test "18 of 20 grown puppets learn Stretch within 40 tugs, once its first mark i
 test "a move that's refused, or to the same place, changes nothing, even in the middle of a row" {
   var rng = random.new(1), nursery = in_a_row(2, edit rng)
   before = copy nursery
-  nursery.move_mark(2, each(at(200.0, -400.0), at(1e9, 1e9), at(150.0, -118.0), at(150.4, -117.6)))
+  nursery.move_lesson_mark(
+    2,
+    each(at(200.0, -400.0), at(1e9, 1e9), at(150.0, -118.0), at(150.4, -117.6)),
+  )
   expect nursery == before
 }
 
 test "a move starts the row again, and a tug that was planned for the old place doesn't count" {
   var rng = random.new(1), nursery = in_a_row(each(0..4), edit rng)
   nursery.begin_turn(edit rng)
-  nursery.move_mark(0, at(173.0, -312.0))
+  nursery.move_lesson_mark(0, at(173.0, -312.0))
   nursery.land_turn()
   expect nursery.lesson?.streak.size == 0
   expect next_aim(edit nursery, edit rng)
@@ -64,7 +67,7 @@ test "if it's working on a mark that it missed, it follows that mark" {
   var rng = random.new(1), nursery = in_a_row(2, edit rng)
   nursery.toggle_steady(:front_foot)
   expect take_turn(edit nursery, edit rng) == :missed
-  nursery.move_mark(2, at(120.0, -84.0))
+  nursery.move_lesson_mark(2, at(120.0, -84.0))
   expect next_aim(edit nursery, edit rng)
     == Goal { part: :front_foot, place: at(120.0, -84.0) * newborn_size }
 }
@@ -76,7 +79,7 @@ test "a moved trick keeps its photo and places but not its tick, and a matinee a
   for act in [first, bow, first] { nursery.add_act(act) }
   before = copy nursery.life
   nursery.dangle(first)
-  nursery.move_mark(0, at(120.0, -180.0))
+  nursery.move_lesson_mark(0, at(120.0, -180.0))
 
   var trick = copy before.tricks[0]
   trick.beats[0] = Beat { part: :hand, x: 120, y: -180 }
@@ -106,7 +109,7 @@ test "a copy from before a move retires the trick from the shelf, the ticks, the
   (earlier, bow) = (copy nursery.life.tricks[0], Act.gesture(:bow))
   for act in [Act.trick(earlier), bow] { nursery.add_act(act) }
   nursery.dangle(:trick(earlier))
-  nursery.move_mark(0, at(162.0, -312.0))
+  nursery.move_lesson_mark(0, at(162.0, -312.0))
   moved = Act.trick(nursery.life.tricks[0])
   teach_act(edit nursery, moved, edit rng)
   expect moved != :trick(earlier) and nursery.life.mastered == [bow, moved]
@@ -137,7 +140,7 @@ test "however its marks are moved, a trick's photo and tick are for a row of the
     nursery.begin_turn(edit rng)
     (index, puppet) = (Int(mark) % 4, copy nursery.life.puppet)
     wanted = Beat { ..marks[index], x: marks[index].x + across, y: marks[index].y + down }
-    nursery.move_mark(index, wanted.place(1.0))
+    nursery.move_lesson_mark(index, wanted.place(1.0))
     if wanted != marks[index] and wanted.can_be_touched(Hook.all) {
       marks[index] = wanted
       row.clear()

@@ -93,7 +93,7 @@ pub type Nursery {
     every act in @life.mastered { old @life.mastered.has(act) }
   }
   // A trick's marks stay where they are, until the caretaker moves one.
-  claim every pub method except [invent, retire, move_mark] {
+  claim every pub method except [invent, retire, move_lesson_mark] {
     identical(@life.tricks, old @life.tricks)
   }
   // Whatever becomes of a trick, a later save never passes for one that hadn't heard of it.

@@ -25,24 +25,24 @@ pub table Patch | label: Str        | part: Part  | x: F64 | y: F64 {
 pub fn Patch.center(self, size: F64) -> Point { at(@x, @y) * size }
 
 // The places in a patch that it aims for, and judges itself by.
-pub fn Patch.marks(self, size: F64) -> List<Point> {
+pub fn Patch.spots(self, size: F64) -> List<Point> {
   List.filled_by(3, i => @center(size) + at(0.0, -0.6 * patch_radius * size).turned(120.0 * F64(i)))
 }
 
-// How near the best trusted tugs have come to a patch's marks, as a percentage.
+// How near the best trusted tugs have come to a patch's spots, as a percentage.
 fn skill_in(memories: [Memory], patch: Patch, size: F64) -> Int {
-  marks = patch.marks(size)
+  spots = patch.spots(size)
   var total_gap = 0.0
-  for mark in marks {
+  for spot in spots {
     var gap = hopeless
     for memory in memories {
-      gap = min(gap, memory.tug.place(patch.part).distance(mark) + memory.doubt(patch.part))
+      gap = min(gap, memory.tug.place(patch.part).distance(spot) + memory.doubt(patch.part))
     }
 
     total_gap += gap
   }
 
-  (100.0 * (1.0 - total_gap / F64(marks.size) / hopeless)).round().to_int_clamped(0, 100)
+  (100.0 * (1.0 - total_gap / F64(spots.size) / hopeless)).round().to_int_clamped(0, 100)
 }
 
 // `gain` is how much of the skill it owes to its latest tugs.

@@ -4,11 +4,11 @@ import ./helpers { remembering }
 const far_off = Point { x: 900.0, y: 900.0 }
 const idle = Tug { pulls: slack, seen: [far_off; 4] }
 
-// Tugs that put the patch's part exactly on each of its marks.
+// Tugs that put the patch's part exactly on each of its spots.
 fn mastering(patch: Patch) -> List<Tug> {
-  patch.marks(1.0).map(mark => {
+  patch.spots(1.0).map(spot => {
     var tug = idle
-    tug.seen[Int(patch.part)] = mark
+    tug.seen[Int(patch.part)] = spot
     tug
   })
 }
@@ -24,7 +24,7 @@ test "a gain counts for ten tugs, and the skill stays" {
   expect progress_in(:back_high, mastering(:back_high) + List.filled(10, idle)) == (100, 0)
 }
 
-test "the marks are 31 apart, so touching one of three is a skill of 83" {
+test "the spots are 31 apart, so touching one of three is a skill of 83" {
   expect progress_in(:nose_up, mastering(:nose_up)[..1]) == (83, 83)
 }
 

@@ -29,7 +29,7 @@ pub fn paint_marks(pen: Pen, beats: [Beat], body: Skeleton, next: Size, made: Si
 
 // A mark that's gripped has arrows round it, and is on top of even the next. One that's dragged
 // leaves a ghost where it still hangs.
-pub fn paint_hung_marks(
+pub fn paint_lesson_marks(
   pen: Pen,
   beats: [Beat],
   body: Skeleton,

@@ -5,7 +5,7 @@ import ../life/gesture { Gesture, is_touching }
 import ../life/lesson { Lesson }
 import ../point { Point, at }
 import ./brush { Pen, disc, glow, ink, line, outline, oval, placed, ring, shape }
-import ./marks { Grip, paint_hung_marks }
+import ./marks { Grip, paint_lesson_marks }
 
 pub fn paint_lesson(
   pen: Pen,
@@ -20,7 +20,7 @@ pub fn paint_lesson(
       paint_toys(pen, gesture, place, body, flit, seconds)
       paint_tally(pen, gesture, place, lesson.streak.size)
     }
-    :marks(trick) => paint_hung_marks(pen, trick.beats, body, lesson.beat, lesson.streak.size, grip)
+    :marks(trick) => paint_lesson_marks(pen, trick.beats, body, lesson.beat, lesson.streak.size, grip)
   }
 }
 

@@ -12,7 +12,7 @@ pub view Guide() {
   <section class="guide" aria-label="What to do next" tabindex="-1">
     <p role="status" class.warning={@guidance.advice is :snag(_, _) | :held_back(_)}>
       {explain(@guidance.advice)}
-      if state.hung_trick is not none { " You can move the trick's marks." }
+      if state.lesson_trick is not none { " You can move the trick's marks." }
     </p>
     <div class="next">
       <span class="beads" aria-hidden="true">

@@ -5,7 +5,7 @@ import ../life/draft { Draft, Refusal, longest_name, most_tricks }
 import ../life/trick { Beat, Trick, fewest_beats, most_beats }
 import ../senses { Part }
 import ../state
-import ./stage { nudge_mark }
+import ./stage { nudge_draft_mark }
 
 pub view Inventor(draft: Draft) {
   var was_refused = false
@@ -78,7 +78,7 @@ view BeatRow(draft: Draft, index: Size, beat: Beat) {
       aria-pressed={index == draft.chosen}
       aria-describedby="mark-keys"
       on.click={state.choose_beat(index)}
-      on.keydown={nudge_mark(event)}
+      on.keydown={nudge_draft_mark(event)}
     >
       <span class="swatch" style.background-color={beat.part.color}></span>"Mark {index + 1}"
     </button>

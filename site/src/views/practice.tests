@@ -48,7 +48,7 @@ test "a dot marks where it saw its hand, unless memories are hidden" {
 }
 
 // At rest the back ankle is at (-13, -9), and its knee's string half pulled takes it to (-84, -32).
-// The low patch's marks are then 76, 55 and 77 away, and 23, 21 and 2 away, out of a hopeless 120.
+// The low patch's spots are then 76, 55 and 77 away, and 23, 21 and 2 away, out of a hopeless 120.
 test "a row gives the whole skill, and marks off the part that's new" {
   var life = Life {}
   for _ in 0..10 { _ = life.puppet.tug(Attempt { pulls: slack, sway: no_sway }) }

@@ -7,7 +7,7 @@ import ../paint/scene { paint_scene }
 import ../paint/theater { height, origin, paint_theater, sharpness, width }
 import ../point { Point, at }
 import ../state
-import ./targets { Target, mark_at, target_at }
+import ./targets { Target, draft_mark_at, target_at }
 
 // A hidden tab gets no frames, so a long gap counts as a short one.
 const longest_frame_ms = 250.0
@@ -55,25 +55,25 @@ fn mark_step(event: KeyEvent) -> Point? {
   if event.shift { step / step.length() } else { step }
 }
 
-pub fn nudge_mark(event: KeyEvent) {
+pub fn nudge_draft_mark(event: KeyEvent) {
   draft = state.draft else return
   step = mark_step(event) else return
   event.prevent_default()
-  state.move_mark(draft.beats[draft.chosen].place(1.0) + step)
+  state.move_draft_mark(draft.beats[draft.chosen].place(1.0) + step)
 }
 
-pub fn nudge_hung_mark(event: KeyEvent, index: Size) {
-  if event.key == "Escape" { return state.release_mark() }
-  beat = state.hung_trick?.beats.get(index) else return
+pub fn nudge_lesson_mark(event: KeyEvent, index: Size) {
+  if event.key == "Escape" { return state.release_lesson_mark() }
+  beat = state.lesson_trick?.beats.get(index) else return
   step = mark_step(event) else return
   event.prevent_default()
   if state.grip?.carried is not none { return }
 
   // A held key would only be refused again, and the search is slow at the very edge.
   if event.repeat and state.grip?.refusal is not none { return }
-  state.grip_mark(index)
+  state.grip_lesson_mark(index)
   reason = "Pip's {beat.part.label} could never touch mark {index + 1} any {way(beat, step)}."
-  state.rehang_mark(index, beat.place(1.0) + step, reason)
+  state.move_lesson_mark(index, beat.place(1.0) + step, reason)
 }
 
 fn way(beat: Beat, step: Point) -> Str {
@@ -83,16 +83,16 @@ fn way(beat: Beat, step: Point) -> Str {
 }
 
 fn press_key(event: KeyEvent) {
-  if state.draft is not none { return nudge_mark(event) }
-  if state.grip is some(grip) { nudge_hung_mark(event, grip.index) } else { nudge_toy(event) }
+  if state.draft is not none { return nudge_draft_mark(event) }
+  if state.grip is some(grip) { nudge_lesson_mark(event, grip.index) } else { nudge_toy(event) }
 }
 
 // Ends a drag. The mark stays chosen, and is back where it hung unless it's dropped within reach.
 fn end_drag(is_dropped: Bool) {
   some(Grip { index, carried: some(beat), .. }) = state.grip else return
-  state.grip_mark(index)
+  state.grip_lesson_mark(index)
   reason = "Pip's {beat.part.label} could never touch mark {index + 1} there, so it has gone back."
-  if is_dropped { state.rehang_mark(index, beat.place(1.0), reason) }
+  if is_dropped { state.move_lesson_mark(index, beat.place(1.0), reason) }
 }
 
 // A finger or a pen may be about to scroll the page, so it moves nothing until it has tapped,
@@ -111,8 +111,8 @@ fn is_swiping(event: PointerEvent, start: Point) -> Bool {
 // Brings the draft's chosen mark, or else the toy, to a press on the bare stage, and says which.
 fn bring_to(event: PointerEvent) -> ignorable Target {
   if state.draft is some(draft) {
-    state.move_mark(on_stage(event) / state.motion.size)
-    return :mark(draft.chosen, Point {})
+    state.move_draft_mark(on_stage(event) / state.motion.size)
+    return :draft_mark(draft.chosen, Point {})
   }
 
   if state.toy_place is none { return :nothing }
@@ -127,7 +127,7 @@ pub view Stage() {
   var press: Press? = none
   var hovered = Target.nothing
   live age = state.nursery.life.puppet.age
-  live chosen_part = if state.grip is some(grip) and state.hung_trick is some(trick) {
+  live chosen_part = if state.grip is some(grip) and state.lesson_trick is some(trick) {
     trick.beats[grip.index].part
   } else {
     state.draft.map(draft => draft.beats[draft.chosen].part)
@@ -136,7 +136,7 @@ pub view Stage() {
   live is_draggable = state.draft is not none or state.toy_place is not none
 
   fn target_of(event: PointerEvent) -> Target {
-    if state.draft is some(draft) { return mark_at(on_stage(event), draft, state.motion.size) }
+    if state.draft is some(draft) { return draft_mark_at(on_stage(event), draft, state.motion.size) }
     target_at(on_stage(event), state.nursery, state.motion, state.grip?.index)
   }
 
@@ -145,9 +145,9 @@ pub view Stage() {
     var target = target_of(event)
     if target == :nothing and not may_scroll(event) { target = bring_to(event) }
     @press = Press { pointer: event.id, target, start: in_window(event) }
-    if target is :hung_mark(beat, _) { return state.pick_up_mark(beat) }
-    state.release_mark()
-    if target is :mark(beat, _) { state.choose_beat(beat) }
+    if target is :lesson_mark(beat, _) { return state.pick_up_lesson_mark(beat) }
+    state.release_lesson_mark()
+    if target is :draft_mark(beat, _) { state.choose_beat(beat) }
   }
 
   fn slide(event: PointerEvent) {
@@ -156,8 +156,8 @@ pub view Stage() {
     if held.pointer != event.id { return }
     match held.target {
       :toy(offset) => state.move_toy(on_stage(event) + offset)
-      :mark(_, offset) => state.move_mark((on_stage(event) + offset) / state.motion.size)
-      :hung_mark(_, offset) => state.carry_mark((on_stage(event) + offset) / state.motion.size)
+      :draft_mark(_, offset) => state.move_draft_mark((on_stage(event) + offset) / state.motion.size)
+      :lesson_mark(_, offset) => state.carry_lesson_mark((on_stage(event) + offset) / state.motion.size)
 
       // A browser doesn't cancel every swipe, such as one that's short.
       :nothing | :reel(_) | :limb(_) => if is_swiping(event, held.start) { @press = none }
@@ -172,9 +172,9 @@ pub view Stage() {
     match ended.target {
       :reel(cord) => state.toggle_tie(cord)
       :limb(part) => state.toggle_steady(part)
-      :hung_mark(_, _) => end_drag(true)
+      :lesson_mark(_, _) => end_drag(true)
       :nothing => if may_scroll(event) { bring_to(event) }
-      :toy(_) | :mark(_, _) => {}
+      :toy(_) | :draft_mark(_, _) => {}
     }
   }
 

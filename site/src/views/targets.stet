@@ -10,16 +10,17 @@ import ../point { Point }
 import ../senses { Cord, Part }
 
 // An `offset` leads from the pointer to a thing's place, so it doesn't jump when it's picked up.
-// A `mark` is a draft's, and a `hung_mark` is a lesson's.
 pub type Target =
   | nothing
   | toy(offset: Point)
-  | mark(beat: Size, offset: Point)
-  | hung_mark(beat: Size, offset: Point)
+  | draft_mark(beat: Size, offset: Point)
+  | lesson_mark(beat: Size, offset: Point)
   | reel(Cord)
   | limb(Part)
 
-pub fn Target.can_be_dragged(self) -> Bool { self is :toy(_) | :mark(_, _) | :hung_mark(_, _) }
+pub fn Target.can_be_dragged(self) -> Bool {
+  self is :toy(_) | :draft_mark(_, _) | :lesson_mark(_, _)
+}
 
 const toy_radius = 34.0
 
@@ -33,7 +34,7 @@ pub fn target_at(place: Point, nursery: Nursery, motion: Motion, gripped: Size?)
   if nursery.lesson is some(lesson) and lesson.lure is :marks(trick) {
     on_top = [gripped else lesson.beat, lesson.beat]
     if nearest_mark(place, trick.beats, on_top, body.size) is some((beat, offset)) {
-      return :hung_mark(beat, offset)
+      return :lesson_mark(beat, offset)
     }
   }
 
@@ -48,9 +49,9 @@ pub fn target_at(place: Point, nursery: Nursery, motion: Motion, gripped: Size?)
 }
 
 // While there's a draft, its marks are all that can be pressed. The chosen one is on top.
-pub fn mark_at(place: Point, draft: Draft, size: F64) -> Target {
+pub fn draft_mark_at(place: Point, draft: Draft, size: F64) -> Target {
   (beat, offset) = nearest_mark(place, draft.beats, [draft.chosen], size) else return :nothing
-  :mark(beat, offset)
+  :draft_mark(beat, offset)
 }
 
 // A tie goes to the mark that's painted on top. From the top down, that's those `on_top`, and then

@@ -14,7 +14,7 @@ fn crowded_lesson(next: Int) -> Nursery {
 
 fn picked_at(x: F64, next: Int, gripped: Size?) -> Size? {
   target = target_at(at(x, -312.0), crowded_lesson(next), Motion(1.0), gripped)
-  if target is :hung_mark(beat, _) { beat } else { none }
+  if target is :lesson_mark(beat, _) { beat } else { none }
 }
 
 test "a press picks up the nearest mark, even from under another" {

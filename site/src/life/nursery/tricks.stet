@@ -22,7 +22,7 @@ pub fn Nursery.retire(edit self, trick: Trick) {
 
 // Moves a mark of the trick that's being taught to a grown-up's place, if its part could touch
 // that.
-pub fn Nursery.move_mark(edit self, index: Size, place: Point) {
+pub fn Nursery.move_lesson_mark(edit self, index: Size, place: Point) {
   claim identical(@life.puppet, old @life.puppet) and identical(@turn, old @turn)
 
   // On the shelf and the bill, a trick stays in its place, and no mark of it is put out of reach.

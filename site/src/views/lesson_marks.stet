@@ -2,9 +2,9 @@
 import ../life/trick { Trick }
 import ../state
 import ./inventor { whereabouts }
-import ./stage { nudge_hung_mark }
+import ./stage { nudge_lesson_mark }
 
-pub view HungMarks(trick: Trick) {
+pub view LessonMarks(trick: Trick) {
   <section class="hung-marks" aria-label="The marks of {trick.name}">
     <ol>
       for i, beat in trick.beats key i {
@@ -13,9 +13,9 @@ pub view HungMarks(trick: Trick) {
             class="small toggle"
             aria-pressed={state.grip?.index == i}
             aria-describedby="hung-mark-{i} hung-mark-keys"
-            on.focus={state.grip_mark(i)}
-            on.click={state.grip_mark(i)}
-            on.keydown={nudge_hung_mark(event, i)}
+            on.focus={state.grip_lesson_mark(i)}
+            on.click={state.grip_lesson_mark(i)}
+            on.keydown={nudge_lesson_mark(event, i)}
           >
             <span class="swatch" style.background-color={beat.part.color}></span>"Mark {i + 1}"
           </button>
