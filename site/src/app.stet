@@ -91,7 +91,11 @@ view Playroom() {
       }
     </section>
     <aside>
-      if state.draft is some(draft) { <Inventor key={state.reopened} draft={draft}/> }
+      if state.workbench.open_sheet() is some(sheet) {
+        // A lost trick's draft can follow straight on from another. The key gives it a fresh card,
+        // which has the focus on its name, and shows no refusal until it has had one.
+        <Inventor key={sheet.lost} draft={sheet.draft} lost={sheet.lost}/>
+      }
       <Guide/>
       <Shelf/>
       <Tricks/>

@@ -10,6 +10,7 @@ import ./life/life { Life }
 import ./life/nursery { Nursery }
 import ./life/trick { Trick }
 import ./life/turn { Result }
+import ./life/workbench { Workbench }
 import ./mind/curiosity { take_stock }
 import ./music
 import ./paint/marks { Grip }
@@ -40,18 +41,8 @@ pub var nursery = restore()
 pub var motion = Motion(@nursery.life.puppet.size())
 pub var pace = Pace.gentle
 pub var shows_thoughts = true
-pub var draft: Draft? = none
-
-// A trick that was kept in this tab, and the draft that it was made from.
-data Kept { trick: Trick, draft: Draft }
-
-// A browser has no lock on its storage, so another tab can save over a trick before it hears of it.
-var kept_here: List<Kept> = []
-
-// Those that were lost like that. One's draft may be open again, and the rest wait their turn.
-pub var reopened: Trick? = none
-var waiting: List<Kept> = []
-pub live waiting_tricks = @waiting.map(kept => kept.trick)
+pub var workbench = Workbench()
+pub live draft = @workbench.open_sheet()?.draft
 
 // After every event and frame, what's saved is the puppet that's on the stage.
 tested claim @saved.value == @nursery.life
@@ -125,22 +116,11 @@ pub fn move_lesson_mark(index: Size, place: Point, reason: Str) {
 }
 
 pub fn begin_draft() {
-  @draft = Draft()
+  @workbench.begin()
   release_lesson_mark()
 }
 
-pub fn drop_draft() {
-  @draft = none
-  reopen_lost_draft()
-}
-
-fn reopen_lost_draft() {
-  if @draft is not none { return }
-  next = if @waiting.is_empty() { none } else { @waiting.remove(0) }
-  @draft = next?.draft
-  @reopened = next?.trick
-}
-
+pub fn cancel_draft() { @workbench.discard_and_go_on() }
 pub fn rename_draft(name: Str) { redraft((edit it) => it.name = copy name) }
 pub fn add_beat() { redraft((edit it) => it.add_beat()) }
 pub fn remove_beat(index: Size) { redraft((edit it) => it.remove_beat(index)) }
@@ -148,9 +128,7 @@ pub fn choose_beat(index: Size) { redraft((edit it) => it.chosen = index) }
 pub fn set_part(index: Size, part: Part) { redraft((edit it) => it.beats[index].part = part) }
 pub fn move_draft_mark(place: Point) { redraft((edit it) => it.move_chosen_mark(place)) }
 
-fn redraft(change: pure fn(edit Draft)) {
-  if edit @draft is some(present) { change(edit present) }
-}
+fn redraft(change: pure fn(edit Draft)) { @workbench.change_open_draft(change) }
 
 // Says whether the trick is on the shelf. If it isn't, the draft stays.
 pub fn keep_draft() -> Bool {
@@ -158,8 +136,7 @@ pub fn keep_draft() -> Bool {
   if present.refusal(@nursery.life.tricks) is not none { return false }
   if not tend((edit it) => _ = it.invent(present)) { return false }
   trick = @nursery.life.tricks.last() else panic("it has just been shelved")
-  @kept_here.push(Kept { trick, draft: present })
-  drop_draft()
+  @workbench.keep_and_go_on(trick)
   true
 }
 
@@ -210,7 +187,7 @@ fn write_save() -> Bool {
 
 // Two tabs that both played would keep saving over each other, so this one gives way.
 fn follow_other_tab() {
-  take_back_lost_tricks()
+  @workbench.take_back_lost(@nursery.life, @saved.value)
   @nursery = restore()
   if not @saved.is_unreadable { @is_save_unread = false }
   if @pace != :paused {
@@ -218,20 +195,6 @@ fn follow_other_tab() {
   }
 
   @pace = :paused
-}
-
-// A trick that's on this shelf and not on the other tab's was either retired there, or lost.
-fn take_back_lost_tricks() {
-  (ours, theirs) = (@nursery.life, @saved.value)
-  for kept in replace(edit @kept_here, []) {
-    if theirs.is_shelved(kept.trick) {
-      @kept_here.push(kept)
-    } else if ours.is_shelved(kept.trick) and not theirs.has_had(kept.trick) {
-      @waiting.push(kept)
-    }
-  }
-
-  reopen_lost_draft()
 }
 
 pub action start_over() {
@@ -257,8 +220,7 @@ pub fn replace_unread_save() {
 fn carve() {
   if not tend((edit it) => it = Nursery(Life { next_trick_id: it.life.next_trick_id })) { return }
   @pace = :gentle
-  @waiting.clear()
-  drop_draft()
+  @workbench.discard_all()
 }
 
 pub fn grow() {

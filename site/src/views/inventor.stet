@@ -7,7 +7,8 @@ import ../senses { Part }
 import ../state
 import ./stage { nudge_draft_mark }
 
-pub view Inventor(draft: Draft) {
+// If another tab has saved over the trick that this draft was kept as, that one is `lost`.
+pub view Inventor(draft: Draft, lost: Trick?) {
   var was_refused = false
   live refusal = if @was_refused { draft.refusal(state.nursery.life.tricks) } else { none }
 
@@ -17,7 +18,7 @@ pub view Inventor(draft: Draft) {
   }
 
   fn cancel() {
-    state.drop_draft()
+    state.cancel_draft()
     Window.focus("invent")
   }
 
@@ -25,10 +26,10 @@ pub view Inventor(draft: Draft) {
   // can be changed.
   <section class="inventor" aria-labelledby="inventor-title">
     <h2 id="inventor-title">"A new trick"</h2>
-    if state.reopened is some(trick) {
+    if lost is some(trick) {
       <p class="not-kept" role="alert">"{not_kept(trick)} Here is its draft, to keep again."</p>
     }
-    for trick in state.waiting_tricks key trick {
+    for trick in state.workbench.waiting_tricks() key trick {
       <p class="not-kept" role="alert">"{not_kept(trick)} Its draft will open after this one."</p>
     }
     <label>

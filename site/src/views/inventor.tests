@@ -249,6 +249,19 @@ test "no draft comes back if another tab saw the trick, and then retired it or s
   expect tab.count(css(".trick, .inventor")) == 0
 }
 
+test "a draft that follows a refused one has a fresh card" {
+  set_time_limit(120s)
+  tab = open_with(Life {})
+  keep_a_trick(tab, "Hop")
+  keep_a_trick(tab, "")
+  tab.store(:local, "marionette", json.encode(tugged(Life {})))
+  expect text_of(tab, ".inventor").contains("A trick needs a name")
+  tab.click("Cancel")
+  expect tab.value("Name") == "Hop" and tab.is_focused("Name")
+  tab.type("Name", "")
+  expect not text_of(tab, ".inventor").contains("A trick needs a name")
+}
+
 test "carving a new puppet drops every draft that has come back" {
   set_time_limit(120s)
   tab = open_with(Life {})
