@@ -4,7 +4,14 @@ import ../senses { Part }
 import ./skeleton { Hook, Skeleton, at_rest }
 
 // Gives where the part is in each pose in turn, so a search can stop at the first that will do.
-pub type PoseGrid { part: Part, hooks: List<Hook>, notches: Int, size: F64, total: Int, done: Int = 0 }
+pub type PoseGrid {
+  part: Part,
+  hooks: List<Hook>,
+  notches: Int,
+  size: F64,
+  total: Int,
+  done: Int = 0,
+}
 
 // Only the given hooks are lifted, each to this many heights, from rest to as high as it goes.
 pub fn PoseGrid.new(part: Part, hooks: [Hook], notches: Int, size: F64) -> PoseGrid {

@@ -20,7 +20,8 @@ pub fn paint_lesson(
       paint_toys(pen, gesture, place, body, flit, seconds)
       paint_tally(pen, gesture, place, lesson.streak.size)
     }
-    :marks(trick) => paint_lesson_marks(pen, trick.beats, body, lesson.beat, lesson.streak.size, grip)
+    :marks(trick) =>
+      paint_lesson_marks(pen, trick.beats, body, lesson.beat, lesson.streak.size, grip)
   }
 }
 

@@ -26,7 +26,10 @@ pub view Guide() {
         :new_strings => <button class="primary small" on.click={state.replace_snapped()}>
           "Replace the strings"
         </button>
-        :encore(gesture) => <button class="primary small" on.click={state.encore(:gesture(gesture))}>
+        :encore(gesture) => <button
+          class="primary small"
+          on.click={state.encore(:gesture(gesture))}
+        >
           "Ask for a {gesture.name}"
         </button>
         :show => <button class="primary small" on.click={state.start_show()}>

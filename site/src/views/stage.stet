@@ -136,7 +136,10 @@ pub view Stage() {
   live is_draggable = state.draft is not none or state.toy_place is not none
 
   fn target_of(event: PointerEvent) -> Target {
-    if state.draft is some(draft) { return draft_mark_at(on_stage(event), draft, state.motion.size) }
+    if state.draft is some(draft) {
+      return draft_mark_at(on_stage(event), draft, state.motion.size)
+    }
+
     target_at(on_stage(event), state.nursery, state.motion, state.grip?.index)
   }
 
@@ -156,8 +159,10 @@ pub view Stage() {
     if held.pointer != event.id { return }
     match held.target {
       :toy(offset) => state.move_toy(on_stage(event) + offset)
-      :draft_mark(_, offset) => state.move_draft_mark((on_stage(event) + offset) / state.motion.size)
-      :lesson_mark(_, offset) => state.carry_lesson_mark((on_stage(event) + offset) / state.motion.size)
+      :draft_mark(_, offset) =>
+        state.move_draft_mark((on_stage(event) + offset) / state.motion.size)
+      :lesson_mark(_, offset) =>
+        state.carry_lesson_mark((on_stage(event) + offset) / state.motion.size)
 
       // A browser doesn't cancel every swipe, such as one that's short.
       :nothing | :reel(_) | :limb(_) => if is_swiping(event, held.start) { @press = none }
