@@ -10,6 +10,7 @@ import ./views/album { AlbumPages }
 import ./views/guide { Guide }
 import ./views/inventor { Inventor }
 import ./views/lesson_marks { LessonMarks }
+import ./views/mark_words
 import ./views/matinee { Placard, Verdicts }
 import ./views/notebook { Notebook }
 import ./views/shelf { Shelf }
@@ -84,7 +85,9 @@ view Playroom() {
     <section id="playhouse" class="playhouse" aria-label="Stage">
       <Stage/>
       <p class="thought">{words.thought(state.nursery)}</p>
-      if state.grip?.refusal is some(reason) { <p class="refusal" aria-hidden="true">{reason}</p> }
+      if mark_words.move_refusal is some(reason) {
+        <p class="refusal" aria-hidden="true">{reason}</p>
+      }
       if state.nursery.matinee is some(matinee) {
         <Placard matinee={matinee}/>
         <Verdicts matinee={matinee}/>

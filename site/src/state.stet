@@ -8,12 +8,11 @@ import ./life/act { Act }
 import ./life/draft { Draft }
 import ./life/life { Life }
 import ./life/nursery { Nursery }
-import ./life/trick { Trick }
+import ./life/trick { Beat, Trick }
 import ./life/turn { Result }
 import ./life/workbench { Workbench }
 import ./mind/curiosity { take_stock }
 import ./music
-import ./paint/marks { Grip }
 import ./paint/motion { Motion }
 import ./point { Point }
 import ./senses { Cord, Part, slack }

@@ -11,10 +11,6 @@ import ./theater { origin }
 
 const mark_radius = 14.0
 
-// The mark that the caretaker has chosen to move, in a trick's lesson. During a drag, `carried` is
-// where it has been taken so far. `refusal` says why its latest move wasn't made.
-pub data Grip { index: Size, carried: Beat? = none, refusal: Text? = none }
-
 // The first `made` of them have been touched in this row. The `next` is on top, since they may
 // overlap.
 pub fn paint_marks(pen: Pen, beats: [Beat], body: Skeleton, next: Size, made: Size = 0) {
@@ -27,7 +23,7 @@ pub fn paint_marks(pen: Pen, beats: [Beat], body: Skeleton, next: Size, made: Si
   paint_mark(pen, beat, next, body.size)
 }
 
-// A mark that's gripped has arrows round it, and is on top of even the next. One that's dragged
+// The `chosen` mark has arrows round it, and is on top of even the next. One that's dragged
 // leaves a ghost where it still hangs.
 pub fn paint_lesson_marks(
   pen: Pen,
@@ -35,20 +31,20 @@ pub fn paint_lesson_marks(
   body: Skeleton,
   next: Size,
   made: Size,
-  grip: Grip?,
+  chosen: (Size, Beat)?,
 ) {
-  Grip { index, carried, .. } = grip else return paint_marks(pen, beats, body, next, made: made)
+  (index, beat) = chosen else return paint_marks(pen, beats, body, next, made: made)
   faded(pen, 0.35, () => paint_mark(pen, beats[index], index, body.size))
   var shown: List<Beat> = copy beats
-  shown[index] = carried else beats[index]
+  shown[index] = beat
   paint_marks(pen, shown, body, next, made: made)
   for degrees in [0.0, 90.0, 180.0, 270.0] {
-    placed(pen, shown[index].place(body.size), degrees, 1.0, () => {
+    placed(pen, beat.place(body.size), degrees, 1.0, () => {
       shape(pen, "M30 -8L42 0L30 8z", "#fffaf0", edge: 1.5)
     })
   }
 
-  paint_mark(pen, shown[index], index, body.size, is_made: index < made)
+  paint_mark(pen, beat, index, body.size, is_made: index < made)
 }
 
 // It has its part's color, and is dark once it's been made.

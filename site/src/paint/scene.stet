@@ -3,6 +3,7 @@ import browser
 import ../body/skeleton { Skeleton }
 import ../life/draft { Draft }
 import ../life/nursery { Nursery }
+import ../life/trick { Beat }
 import ../life/turn { Turn }
 import ../point { Point, at }
 import ./audience { paint_audience, paint_roses }
@@ -11,7 +12,7 @@ import ./confetti { paint_confetti }
 import ./face { Face, Mood }
 import ./figure { paint_figure }
 import ./gloves { paint_gloves }
-import ./marks { Grip, paint_marks }
+import ./marks { paint_marks }
 import ./motion { Motion }
 import ./strings { paint_knots, paint_strings }
 import ./theater { height, origin, sharpness, width }
@@ -22,7 +23,7 @@ pub fn paint_scene(
   pen: Pen,
   nursery: Nursery,
   draft: Draft?,
-  grip: Grip?,
+  chosen_mark: (Size, Beat)?,
   motion: Motion,
   seconds: F64,
   shows_thoughts: Bool,
@@ -43,7 +44,7 @@ pub fn paint_scene(
   if nursery.lesson is some(lesson) {
     // A lesson's marks mustn't be taken for a draft's.
     opacity = if draft is none { 1.0 } else { 0.25 }
-    faded(pen, opacity, () => paint_lesson(pen, lesson, grip, body, motion.flit, seconds))
+    faded(pen, opacity, () => paint_lesson(pen, lesson, chosen_mark, body, motion.flit, seconds))
   }
 
   if shows_thoughts and nursery.turn is some(turn) { paint_plan(pen, puppet, turn) }

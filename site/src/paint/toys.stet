@@ -3,14 +3,15 @@ import browser
 import ../body/skeleton { Skeleton }
 import ../life/gesture { Gesture, is_touching }
 import ../life/lesson { Lesson }
+import ../life/trick { Beat }
 import ../point { Point, at }
 import ./brush { Pen, disc, glow, ink, line, outline, oval, placed, ring, shape }
-import ./marks { Grip, paint_lesson_marks }
+import ./marks { paint_lesson_marks }
 
 pub fn paint_lesson(
   pen: Pen,
   lesson: Lesson,
-  grip: Grip?,
+  chosen_mark: (Size, Beat)?,
   body: Skeleton,
   flit: F64,
   seconds: F64,
@@ -21,7 +22,7 @@ pub fn paint_lesson(
       paint_tally(pen, gesture, place, lesson.streak.size)
     }
     :marks(trick) =>
-      paint_lesson_marks(pen, trick.beats, body, lesson.beat, lesson.streak.size, grip)
+      paint_lesson_marks(pen, trick.beats, body, lesson.beat, lesson.streak.size, chosen_mark)
   }
 }
 

@@ -5,7 +5,8 @@ import ../life/draft { Draft, Refusal, longest_name, most_tricks }
 import ../life/trick { Beat, Trick, fewest_beats, most_beats }
 import ../senses { Part }
 import ../state
-import ./stage { nudge_draft_mark }
+import ./keys
+import ./mark_words { whereabouts }
 
 // If another tab has saved over the trick that this draft was kept as, that one is `lost`.
 pub view Inventor(draft: Draft, lost: Trick?) {
@@ -79,7 +80,7 @@ view BeatRow(draft: Draft, index: Size, beat: Beat) {
       aria-pressed={index == draft.chosen}
       aria-describedby="mark-keys"
       on.click={state.choose_beat(index)}
-      on.keydown={nudge_draft_mark(event)}
+      on.keydown={keys.press_on_draft_mark(event)}
     >
       <span class="swatch" style.background-color={beat.part.color}></span>"Mark {index + 1}"
     </button>
@@ -110,11 +111,6 @@ view BeatRow(draft: Draft, index: Size, beat: Beat) {
 
 fn focus_chosen_mark() {
   if state.draft is some(draft) { Window.focus("mark-{draft.chosen}") }
-}
-
-pub fn whereabouts(beat: Beat) -> Text {
-  across = if beat.x < 0 { "behind" } else { "ahead" }
-  "{beat.x.abs()} {across}, {beat.y.abs()} {if beat.y > 0 { "down" } else { "up" }}"
 }
 
 fn not_kept(trick: Trick) -> Text { "{trick.name} wasn't kept, since another tab saved over it." }

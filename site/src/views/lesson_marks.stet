@@ -1,8 +1,8 @@
 // The marks of the trick that's being taught, each with a button for moving it by keyboard.
 import ../life/trick { Trick }
 import ../state
-import ./inventor { whereabouts }
-import ./stage { nudge_lesson_mark }
+import ./keys
+import ./mark_words { whereabouts }
 
 pub view LessonMarks(trick: Trick) {
   <section class="hung-marks" aria-label="The marks of {trick.name}">
@@ -15,7 +15,7 @@ pub view LessonMarks(trick: Trick) {
             aria-describedby="hung-mark-{i} hung-mark-keys"
             on.focus={state.grip_lesson_mark(i)}
             on.click={state.grip_lesson_mark(i)}
-            on.keydown={nudge_lesson_mark(event, i)}
+            on.keydown={keys.press_on_lesson_mark(event, i)}
           >
             <span class="swatch" style.background-color={beat.part.color}></span>"Mark {i + 1}"
           </button>
@@ -30,6 +30,6 @@ pub view LessonMarks(trick: Trick) {
       "Drag a mark on the stage, or choose it and use the arrow keys, with Shift for small steps. "
       "Escape lets go of it."
     </p>
-    <p role="alert">{state.grip?.refusal else ""}</p>
+    <p role="alert">{mark_words.move_refusal else ""}</p>
   </section>
 }

@@ -1,6 +1,7 @@
 import test_tabs { becomes_true, css }
 import ../helpers { open_nursery, open_with, text_of }
 import ../life/helpers as lessons { raised, taught }
+import ../point { at }
 import ./helpers as staging {
   click_stage, color_on_stage, drag, point_at_stage, press_stage, shows_star_at, wait_for_frame,
 }
