@@ -253,7 +253,7 @@ fn Lesson.add_touch(edit self, puppet: Puppet, outcome: Outcome) -> Verdict {
   part = @goal(puppet.size()).part
   @streak.push(Frame { part, pulls: outcome.tug.pulls, pose: outcome.pose, rig: puppet.rig })
   @beat += 1
-  if @streak.size < @act().touches() { return :touched }
+  if @streak.size < @lure.act().touches() { return :touched }
 
   frames = replace(edit @streak, [])
   if @lure is :marks(_) { @beat = 0 }
