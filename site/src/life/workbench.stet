@@ -14,7 +14,7 @@ pub type Workbench { queue: List<Sheet> = [], kept: List<Kept> = [] }
 
 pub fn Workbench.new() -> Workbench { Workbench {} }
 
-pub fn Workbench.open_sheet(self) -> Sheet? { @queue.first() }
+pub fn Workbench.open_sheet(self) -> read Sheet? { @queue.first() }
 
 // The lost tricks whose drafts are waiting behind the open one.
 pub fn Workbench.waiting_tricks(self) -> List<Trick> {
