@@ -1,7 +1,7 @@
 // A rough survey of where a part can get to, by trying poses at even spacings.
 import ../point { Point }
 import ../senses { Part }
-import ./skeleton { Hook, Skeleton, at_rest }
+import ./skeleton { Hook, Pose, Skeleton, at_rest, hook_count }
 
 // Gives where the part is in each pose in turn, so a search can stop at the first that will do.
 pub type PoseGrid {
@@ -9,27 +9,33 @@ pub type PoseGrid {
   hooks: List<Hook>,
   notches: Int,
   size: F64,
-  total: Int,
-  done: Int = 0,
+
+  // The notch that each hook has got to, and the pose that those make.
+  at_notch: [Int; hook_count] = [0; hook_count],
+  pose: Pose = at_rest,
+  is_done: Bool = false,
 }
 
 // Only the given hooks are lifted, each to this many heights, from rest to as high as it goes.
 pub fn PoseGrid.new(part: Part, hooks: [Hook], notches: Int, size: F64) -> PoseGrid {
-  useful = hooks.filter(hook => hook.moves(part))
-  PoseGrid { part, total: notches.pow(useful.size), hooks: useful, notches, size }
+  PoseGrid { part, hooks: hooks.filter(hook => hook.moves(part)), notches, size }
 }
 
 pub PoseGrid is Iterator {
   fn next(edit self) -> Point? {
-    if @done == @total { return none }
-    var pose = at_rest, rest = @done
+    if @is_done { return none }
+    tip = Skeleton(@pose, @size).tip(@part)
+
+    // As on an odometer, a hook that comes back round to rest carries to the next.
     for hook in @hooks {
-      pose[Int(hook)] = F64(rest % @notches) / F64(@notches - 1)
-      rest /= @notches
+      notch = (@at_notch[Int(hook)] + 1) % @notches
+      @at_notch[Int(hook)] = notch
+      @pose[Int(hook)] = F64(notch) / F64(@notches - 1)
+      if notch > 0 { return tip }
     }
 
-    @done += 1
-    Skeleton(pose, @size).tip(@part)
+    @is_done = true
+    tip
   }
 }
 
@@ -43,4 +49,12 @@ test "it tries each height of just the hooks that move the part" {
   expect PoseGrid(:front_foot, [:heel, :toe], 3, 0.5).list() == tips
   expect PoseGrid(:front_foot, [], 3, 0.5).list() == tips[..1]
   expect PoseGrid(:hand, Hook.all, 3, 0.5).count() == 27
+}
+
+test "it tries every pairing of two hooks' heights" {
+  tips = [(0.0, 0.0), (1.0, 0.0), (0.0, 1.0), (1.0, 1.0)].map(((heel, knee)) => {
+    Skeleton([heel, knee, 0.0, 0.0, 0.0, 0.0, 0.0, 0.0], 1.0).tip(:back_foot)
+  })
+
+  expect PoseGrid(:back_foot, Hook.all, 2, 1.0).list() == tips
 }
