@@ -128,8 +128,8 @@ strings that it was made on.
 
 You can invent a trick at any age, and its marks grow with Pip. Choose a beat, and the stage shades all
 that its part could touch. Place its mark by pressing on the stage, by dragging, or with the arrow keys.
-While a draft is open, only its own marks move, and the toy, limbs and reels on the stage can't be
-pressed.
+While a draft is open, Pip carries on, but only the draft's marks move, and the toy, limbs and reels on
+the stage can't be pressed.
 
 Keeping is refused, with the reason and the draft intact, in these cases:
 
