@@ -201,7 +201,7 @@ fluffed, though its encore goes right.
 
 - **Proved:** An act is added to the bill just if it has a photo, isn't retired, and the bill has fewer
   than eight. It needs no tick. Moving and removing acts are only tested.
-- **Proved:** A matinee starts just if the bill has an act and no string is snapped, and with no help.
+- **Proved:** A matinee starts just if the bill has an act and no string is snapped. It ends all help.
   Unless it's cut short, it goes through each beat of the bill that it began with, in order, and gives
   each act one verdict. It earns no tick, photo or ovation.
 
